@@ -1,0 +1,42 @@
+# Notes
+
+## Open questions
+The brief is silent on these. Each says what the app does until the owner decides.
+
+1. **How is a tie settled?** By lot, both between lists with equal averages and between candidates with equal votes. The server draws it once, at closing, and the result says where it mattered.
+2. **Can someone be elected without a vote?** Yes, since the brief wants every seat filled. A list with no votes gets the seats that no other list can take, and if nobody votes, lots decide them all.
+3. **Is a list with every name struck a valid ballot?** Yes, and all its lines count for that list. Some election laws would void it.
+4. **May a voter change their mind?** Yes, until closing. The new ballot takes the old one's place.
+5. **How private is a ballot?** The app shows it to its voter alone, and officers see only who has voted. It isn't anonymous on the server's disk, and the totals of a very small or unanimous election can give votes away.
+6. **May one officer act alone?** Yes. One can add voters while voting is open, extend it or close it early, and may vote if they're on the roll. Every voter can read in the election's record what was done, and by whom.
+
+## Rules that always hold
+### Who may see and do what
+- A **visitor** can only sign in, or join with an email address that they show is theirs.
+- A **member** sees the elections whose roll has their address, once voting has opened: the lists, the turnout, the record, their own ballot and, after closing, the result. They can't tell that any other election exists.
+- An **officer** also sees every election and its roll. Only an officer can prepare, open or close an election, or change its roll.
+- An **admin** is an officer who also gives out roles.
+
+### Ballots
+- Nobody has more than one ballot in an election.
+- Only someone on the roll can vote, and nobody can cast, change or remove another's ballot.
+- Nobody else can see a ballot, not even an officer or an admin.
+- No ballot has more votes than there are seats, more than two for one person, or a vote for someone who isn't standing.
+- No ballot is cast or changed before voting opens, or from the closing time on.
+- Nobody who has voted is taken off the roll.
+
+### Elections
+- No list has more candidates than there are seats, and nobody stands twice in one election.
+- Once voting has opened, the seats, lists and candidates never change, and the election can't be deleted.
+- Nobody sees any count of votes before closing.
+- A closed election never reopens, and its result and its roll never change.
+- Nothing in an election's record is ever changed or removed.
+
+### The count
+- Every name on a ballot is one vote for that candidate, and one for that candidate's list.
+- Every empty line is one vote for the list that the voter started from. On a blank sheet it counts for nobody.
+- Each seat goes to the list with the highest average, which is its votes divided by one more than the seats that it has so far.
+- No list gets more seats than it has candidates, and every seat is filled if there are enough candidates.
+- A list's seats go to its candidates with the most votes.
+
+## Other rules
