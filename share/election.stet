@@ -1,0 +1,13 @@
+// What an election is about. A form shows the message that follows each `where`.
+
+// A ballot paper has a line for each seat, so there has to be some limit.
+pub const max_seats = 100
+
+pub type Seats = Int where 1 <= it <= max_seats, "Choose from 1 to 100 seats."
+
+pub type Title = Text
+  where not it.is_blank() and it.char_count() <= 100, "Enter a title of up to 100 characters."
+
+pub type Paragraph = Text where it.char_count() <= 1_000, "Keep this to 1,000 characters."
+
+pub data Details { title: Title, seats: Seats, description: Paragraph = "" }

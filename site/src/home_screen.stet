@@ -1,0 +1,46 @@
+// The first screen, which lists the elections that the user may see.
+import icons { Icon }
+import ../../src/account
+import ../../src/elections { Summary }
+import ./details_forms { NewElectionDialog }
+import ./layout { Shell }
+
+view HomeScreen() at "/" in Shell {
+  live summaries = await Server.elections.list()
+  live is_officer = await Server.account.is_staff()
+  var is_creating = false
+
+  <title>"Elections"</title>
+  <header>
+    <hgroup>
+      <h1>"Elections"</h1>
+      <p>"Choose who speaks for you on the pension fund's board."</p>
+    </hgroup>
+    if @is_officer {
+      <button class="primary" on.click={@is_creating = true}>
+        <Icon name={icons.plus}/>
+        "New election"
+      </button>
+    }
+  </header>
+  if @summaries.is_empty() {
+    <p class="empty">
+      if @is_officer {
+        "There are no elections yet. Create one, and then enter its lists and its voters."
+      } else {
+        "You have no election to vote in yet. If you expected one, ask the election officer to put your email address on the roll."
+      }
+    </p>
+  }
+  <ul class="elections">
+    for summary in @summaries { <ElectionCard summary={summary}/> }
+  </ul>
+  if @is_creating { <NewElectionDialog on.close={@is_creating = false}/> }
+}
+
+view ElectionCard(summary: Summary) {
+  <li class="card">
+    <h2>{summary.details.title}</h2>
+    <p class="muted">{summary.details.seats.with_noun("seat", "seats")}</p>
+  </li>
+}
