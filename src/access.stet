@@ -4,7 +4,7 @@ import server/backend { User }
 import ./roles { Role }
 import ./state { Election, State }
 
-pub fn is_officer(user: User) -> Bool { user.role >= Role.staff.rank() }
+pub fn is_officer(user: User) -> Bool { user.role >= Role.officer.rank() }
 
 // The elections that the user may see, by id, with the newest first.
 pub fn elections(db: State, user: User) -> List<(Text, Election)> {

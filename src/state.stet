@@ -35,16 +35,16 @@ pub const store_options: saved_state.Options = saved_state.Options {
 pub State is saved_state.Stored {
   keeps_members = true
   keeps_jobs = true
-  staff_role = Role.staff.rank()  // The lowest rank for an export that takes `Staff`.
+  staff_role = Role.officer.rank()  // The lowest rank for an export that takes `Staff`.
 
   // This runs after every change, whichever mutation, job or sign-up made it. If a rule is broken,
   // nothing is saved. Each `proved require` shows that no change in this program breaks its rule.
   fn rules(before: State, after: State, edit tx: saved_state.Tx) {
     State { names, elections } = after
-    is_officer = tx.role >= Role.staff.rank()
+    is_officer = tx.role >= Role.officer.rank()
 
     only_own_name = names.all_changes(before.names, (member_id, _, _) => member_id == tx.user_id)
-    tx.guard_rule("only staff can set someone else's name", only_own_name or is_officer)
+    tx.guard_rule("only an officer can set someone else's name", only_own_name or is_officer)
 
     run_by_officers = elections.all_changes(before.elections, (_, _, _) => is_officer)
     kept_run_by_officers = tx.keeps_rule("only an officer can change an election", run_by_officers)

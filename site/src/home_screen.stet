@@ -7,7 +7,7 @@ import ./layout { Shell }
 
 view HomeScreen() at "/" in Shell {
   live summaries = await Server.elections.list()
-  live is_officer = await Server.account.is_staff()
+  live is_officer = await Server.account.is_officer()
   var is_creating = false
 
   <title>"Elections"</title>

@@ -27,7 +27,7 @@ pub view Plain(children: view()) in Layout { <main class="flow narrow">children(
 // Goes around the screens that need an account.
 pub view Shell(children: view()) in Layout {
   live name = await Server.account.my_name()
-  live is_officer = await Server.account.is_staff()
+  live is_officer = await Server.account.is_officer()
   live area = Text(router.segments().first() else "elections")
 
   task live { await Server.follow_changes() }
