@@ -11,3 +11,6 @@ pub type Title = Text
 pub type Paragraph = Text where it.char_count() <= 1_000, "Keep this to 1,000 characters."
 
 pub data Details { title: Title, seats: Seats, description: Paragraph = "" }
+
+// All that voters are offered.
+pub data Contest { details: Details }

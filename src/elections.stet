@@ -1,19 +1,38 @@
 // Listing elections, and preparing one.
+import calls { Edit, Seen }
 import codec
 import server/backend { Now, Staff, User }
-import ../share/election { Details }
+import ../share/election { Contest, Details }
 import ./access
 import ./state { Election, State }
 
 pub data Summary { key id: Text, details: Details }
 
 export query list(user: User, db: State) -> List<Summary> {
-  access.elections(db, user).map(((id, saved)) => Summary { id, details: saved.details })
+  access.elections(db, user).map(((id, saved)) => Summary { id, details: saved.contest.details })
+}
+
+pub data Overview { id: Text, contest: Contest }
+
+export query overview(user: User, db: State, id: Text) -> Overview {
+  Overview { id, contest: access.election(db, user, id).contest }
 }
 
 export mutation create(_: Staff, edit db: State, now: Now, details: Details) -> Text {
   // The store's own ids have a counter, which would tell of elections that a member can't see.
   id = codec.hex(Random.bytes(12))
-  db.elections.insert(id, Election { details, created_at: now })
+  db.elections.insert(id, Election { contest: Contest { details }, created_at: now })
   id
+}
+
+export mutation update(staff: Staff, edit db: State, id: Text, change: Edit<Details>) -> Details {
+  saved = access.election_to_prepare(db, staff, id)
+  details = change.over(saved.contest.details)
+  db.elections.put(id, Election { ..saved, contest: Contest { details } })
+  details
+}
+
+export mutation delete(staff: Staff, edit db: State, id: Text, seen: Seen<Contest>) {
+  seen.check_unchanged(access.election_to_prepare(db, staff, id).contest)
+  db.elections.remove(id)
 }

@@ -23,10 +23,39 @@ test "an officer creates an election, once its seats make sense" with test_tabs 
 test "a member can't create an election, or see one that's being prepared" with test_tabs {
   play(() => {
     (ann, creating) = (joined("ann"), Server.elections.create(Details { title: "Board", seats: 5 }))
-    _ = signed_in("admin").send(creating)
+    id = signed_in("admin").send(creating)
+    expect ann.send(Server.elections.overview(id)) fails hidden and hidden.kind is :not_found
     expect ann.send(creating) fails e and e.kind is :forbidden
     tab = ann.open_tab("/")
     expect tab.has_text(css(".empty"), "You have no election to vote in yet.")
     expect not tab.is_visible("New election")
+  })
+}
+
+test "an officer edits an election, and then deletes it" with test_tabs {
+  play(() => {
+    admin = signed_in("admin")
+    id = admin.send(Server.elections.create(Details { title: "Bored", seats: 5 }))
+    tab = admin.open_tab("/elections/{id}")
+    tab.click("Edit details")
+    tab.type("Title", "Board")
+    tab.type("Note to voters (optional)", "For four years.")
+    tab.click("Save")
+    expect tab.texts(css("h1")) == ["Board"] and tab.is_visible("For four years.")
+    tab.click("Delete election")
+    tab.click("Delete it")
+    expect tab.address() == "/" and admin.send(Server.elections.list()).is_empty()
+  })
+}
+
+test "a screen that's out of date can't undo another officer's edit, or delete it" {
+  play(() => {
+    (admin, first) = (signed_in("admin"), Details { title: "Board", seats: 5 })
+    id = admin.send(Server.elections.create(first))
+    seen = Seen.of(admin.send(Server.elections.overview(id)).contest)
+    _ = admin.send(Server.elections.update(id, Edit.of(first, Details { ..first, seats: 7 })))
+    late = Server.elections.update(id, Edit.of(first, Details { ..first, seats: 6 }))
+    expect admin.send(late) fails e and e.code == "changed_elsewhere"
+    expect admin.send(Server.elections.delete(id, seen)) fails e and e.code == "changed_elsewhere"
   })
 }

@@ -3,14 +3,14 @@
 import server/members
 import server/saved_state
 import server/store
-import ../share/election { Details }
+import ../share/election { Contest }
 import ./roles { Role }
 
 // A form shows the message that follows each `where`.
 pub type UserName = Text
   where not it.is_blank() and it.char_count() <= 100, "Enter a name of up to 100 characters."
 
-pub data Election { details: Details, created_at: Moment }
+pub data Election { contest: Contest, created_at: Moment }
 
 pub type State {
   pub names: store.Table<Text, UserName> = store.Table(),      // by user id

@@ -1,5 +1,6 @@
 // These tests break each rule in `State.rules` on purpose. The mutations never do, so nothing else
 // would notice if a rule were weakened or removed.
+import ../share/election { Details }
 
 const officer = Role.officer.rank()
 
@@ -19,7 +20,11 @@ test "only an officer can set someone else's name" {
 }
 
 test "only an officer can change an election" {
-  board = Election { details: Details { title: "Board", seats: 3 }, created_at: Moment.epoch() }
+  board = Election {
+    contest: Contest { details: Details { title: "Board", seats: 3 } },
+    created_at: Moment.epoch(),
+  }
+
   expect is_allowed("ann", officer, db => db.elections.put("new", board))
   expect not is_allowed("ann", db => db.elections.put("new", board))
 }

@@ -1,5 +1,6 @@
 // The forms for an election's title, seats and description.
 import editing { Draft }
+import router
 import widgets/dialog
 import ../../share/election { Details }
 import ../../src/elections
@@ -13,8 +14,8 @@ pub view NewElectionDialog(on.close) {
       edits={edit @draft}
       key={1}
       on.submit={
-        _ = await Server.elections.create(form)
-        on.close()
+        id = await Server.elections.create(form)
+        router.push("/elections/{id}")
       }
     >
       <h2>"A new election"</h2>
@@ -22,6 +23,28 @@ pub view NewElectionDialog(on.close) {
       <footer>
         <button type="button" on.click={on.close()}>"Cancel"</button>
         <button class="primary">"Create"</button>
+      </footer>
+    </form>
+  </dialog.Dialog>
+}
+
+pub view EditDetailsDialog(id: Text, details: Details, on.close) {
+  var draft = Draft.of(details)
+
+  <dialog.Dialog aria-label="The election's details" on.close={on.close()}>
+    <form
+      edits={edit @draft}
+      key={id}
+      on.submit={
+        await Server.elections.update(id, form)
+        on.close()
+      }
+    >
+      <h2>"The election's details"</h2>
+      <DetailsFields details={edit @draft}/>
+      <footer>
+        <button type="button" on.click={on.close()}>"Cancel"</button>
+        <button class="primary">"Save"</button>
       </footer>
     </form>
   </dialog.Dialog>

@@ -40,7 +40,7 @@ view HomeScreen() at "/" in Shell {
 
 view ElectionCard(summary: Summary) {
   <li class="card">
-    <h2>{summary.details.title}</h2>
+    <h2><a href="/elections/{summary.id}">{summary.details.title}</a></h2>
     <p class="muted">{summary.details.seats.with_noun("seat", "seats")}</p>
   </li>
 }
