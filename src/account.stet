@@ -1,13 +1,14 @@
 // Joining, signing in, and a user's own account.
 import calls
 import server/backend { Password, Session, User }
+import ../share/election
 import ../share/joining { anyone_may_join }
 import ./access
 import ./account_mail
 import ./roles { Role }
 import ./state { database, State }
 
-pub type UserName = state.UserName
+pub type UserName = election.Name
 
 pub fn name_of(db: State, user_id: Str) -> Text { db.names.get(user_id) else "" }
 

@@ -4,6 +4,7 @@ import codec
 import server/backend { Now, Staff, User }
 import ../share/election { Contest, Details }
 import ./access
+import ./contests
 import ./state { Election, State }
 
 pub data Summary { key id: Text, details: Details }
@@ -28,7 +29,9 @@ export mutation create(_: Staff, edit db: State, now: Now, details: Details) -> 
 export mutation update(staff: Staff, edit db: State, id: Text, change: Edit<Details>) -> Details {
   saved = access.election_to_prepare(db, staff, id)
   details = change.over(saved.contest.details)
-  db.elections.put(id, Election { ..saved, contest: Contest { details } })
+  contest = Contest { ..saved.contest, details }
+  contests.check(contest)
+  db.elections.put(id, Election { ..saved, contest })
   details
 }
 

@@ -3,17 +3,14 @@
 import server/members
 import server/saved_state
 import server/store
-import ../share/election { Contest }
+import ../share/election { Contest, Name }
+import ./contests
 import ./roles { Role }
-
-// A form shows the message that follows each `where`.
-pub type UserName = Text
-  where not it.is_blank() and it.char_count() <= 100, "Enter a name of up to 100 characters."
 
 pub data Election { contest: Contest, created_at: Moment }
 
 pub type State {
-  pub names: store.Table<Text, UserName> = store.Table(),      // by user id
+  pub names: store.Table<Text, Name> = store.Table(),          // by user id
   pub elections: store.Table<Text, Election> = store.Table(),  // by id
 }
 
@@ -49,5 +46,23 @@ pub State is saved_state.Stored {
     run_by_officers = elections.all_changes(before.elections, (_, _, _) => is_officer)
     kept_run_by_officers = tx.keeps_rule("only an officer can change an election", run_by_officers)
     proved require kept_run_by_officers
+
+    lists_fit = elections.all_new_values(
+      before.elections,
+      saved => saved.contest,
+      contest => {
+        contest.lists.all(list => list.candidates.size <= contest.details.seats)
+      },
+    )
+    kept_lists_fit = tx.keeps_rule("no list has more candidates than there are seats", lists_fit)
+    proved require kept_lists_fit
+
+    stand_once = elections.all_new_values(
+      before.elections,
+      saved => saved.contest,
+      contest => { contests.repeated_candidate(contest) is none },
+    )
+    kept_stand_once = tx.keeps_rule("nobody stands twice", stand_once)
+    proved require kept_stand_once
   }
 }

@@ -1,6 +1,6 @@
 // These tests break each rule in `State.rules` on purpose. The mutations never do, so nothing else
 // would notice if a rule were weakened or removed.
-import ../share/election { Details }
+import ./samples { board, list_of }
 
 const officer = Role.officer.rank()
 
@@ -19,12 +19,17 @@ test "only an officer can set someone else's name" {
   expect is_allowed("bo", officer, db => db.names.put("ann", "Ann"))
 }
 
-test "only an officer can change an election" {
-  board = Election {
-    contest: Contest { details: Details { title: "Board", seats: 3 } },
-    created_at: Moment.epoch(),
-  }
+fn draft(contest: Contest) -> Election { Election { contest, created_at: Moment.epoch() } }
 
-  expect is_allowed("ann", officer, db => db.elections.put("new", board))
-  expect not is_allowed("ann", db => db.elections.put("new", board))
+test "only an officer can change an election" {
+  expect is_allowed("ann", officer, db => db.elections.put("new", draft(board())))
+  expect not is_allowed("ann", db => db.elections.put("new", draft(board())))
+}
+
+test "no list is too long, and nobody stands twice" {
+  var contest = board()
+  contest.lists.push(
+    each(list_of("Cooks", "COO", ["A", "B", "C", "D", "E", "F"]), list_of("Cooks", "COO", ["Hugo"]))
+  )
+  expect not is_allowed("ann", officer, db => db.elections.put("new", draft(contest)))
 }

@@ -1,0 +1,49 @@
+// What an election's lists have to be like, to be put to voters.
+import calls
+import unicode
+import ../share/election { Contest }
+
+pub fn check(contest: Contest) {
+  seats = contest.details.seats
+  if contest.lists.first_where(list => list.candidates.size > seats) is some(long) {
+    fail calls.invalid(
+      "{long.association} can't have {long.candidates.size} candidates for {seats.with_noun("seat", "seats")}."
+    )
+  }
+
+  if repeated_candidate(contest) is some(name) {
+    fail calls.invalid("{name} is already standing. If there are two of them, add an initial.")
+  }
+
+  if first_repeat(contest.lists.map(list => list.association)) is some(association) {
+    fail calls.invalid("{association} already has a list.")
+  }
+
+  if first_repeat(contest.lists.map(list => list.short_name)) is some(short_name) {
+    fail calls.invalid("Another list already has the short name {short_name}.")
+  }
+}
+
+// Someone who was entered twice could get four votes from one ballot.
+pub fn repeated_candidate(contest: Contest) -> Text? {
+  first_repeat(contest.lists.flat_map(list => list.candidates.map(candidate => candidate.name)))
+}
+
+fn first_repeat(names: [Text]) -> Text? {
+  var seen = Set<Text>()
+  for name in names {
+    if not seen.add(spelling(name)) { return name }
+  }
+
+  none
+}
+
+// A name without what a reader wouldn't notice. Pasted names often have non-breaking spaces.
+fn spelling(name: Str) -> Text {
+  unicode.name_key(name.replace("\u{a0}", " ").words().list().join(" "))
+}
+
+expect first_repeat(["Zoë Roth", "Zoe Roth"]) is none
+
+expect first_repeat(["Zoë Roth", "Al Bo", each("ZOË ROTH", " Zoë  Roth ", "Zoë\u{a0}Roth")])
+  is not none
