@@ -11,6 +11,39 @@
 .short { max-width: 28rem }
 .elections { display: grid; gap: 1rem; padding: 0; list-style: none }
 
+.description { max-width: 46rem; white-space: pre-line; overflow-wrap: anywhere }
+
+/* Each list has a color, which always comes with its name. */
+.tint-0 { --tint: light-dark(#0f7173, #5cc8ca) }
+.tint-1 { --tint: light-dark(#b4490f, #f5a067) }
+.tint-2 { --tint: light-dark(#6a45b8, #b9a2f2) }
+.tint-3 { --tint: light-dark(#b02563, #f48fb9) }
+.tint-4 { --tint: light-dark(#477316, #a3cf6c) }
+.tint-5 { --tint: light-dark(#1e62c0, #88b7f7) }
+.tint-6 { --tint: light-dark(#806200, #e0c255) }
+.tint-7 { --tint: light-dark(#52606f, #aebac7) }
+
+.list-tag {
+  flex: none;
+  padding: .125rem .4rem;
+  border-radius: .25rem;
+  background: var(--tint);
+  color: var(--background);
+  font: 700 .72rem/1.4 var(--font-sans);
+  letter-spacing: .04em;
+  text-decoration: none;
+  print-color-adjust: exact;
+}
+.list-heading { display: grid; gap: .4rem; overflow-wrap: anywhere }
+.list-heading h3 { font-size: 1.25rem }
+.list-cards { display: grid; grid-template-columns: repeat(auto-fill, minmax(15rem, 1fr)); gap: 1rem }
+.list-card { display: flex; flex-direction: column; gap: .75rem; border-top: 4px solid var(--tint) }
+.list-card > ol { display: grid; gap: .5rem; margin: 0; padding-inline-start: 1.5rem }
+.list-card > ol > li::marker { color: var(--muted-foreground); font-size: .8rem }
+.list-card > footer { margin-top: auto; padding-top: .5rem }
+.candidate { display: inline-grid; min-width: 0; line-height: 1.3; overflow-wrap: anywhere }
+.candidate .name { font-weight: 600 }
+
 /* Signing in */
 .sign-in { width: 100%; max-width: 24rem; margin-inline: auto }
 .signed-out { visibility: hidden }

@@ -1,3 +1,4 @@
+import test_tabs { css }
 import server/scenarios
 import ../share/election { Details }
 import ./account { signed_in }
@@ -58,5 +59,48 @@ test "a list that has changed or gone can't be edited from a screen that's behin
     admin.send(Server.lists.remove(id, Seen.of(renamed)))
     expect admin.send(late) fails e and e.message == "That list has been removed."
     expect contest_of(admin, id).lists.map(list => list.short_name) == ["NUR", "DOC"]
+  })
+}
+
+// ## Through the page
+
+test "an officer enters a list, mends a mistake in it, and sees it" with test_tabs {
+  play(() => {
+    admin = signed_in("admin")
+    tab = admin.open_tab("/elections/{prepared(admin)}")
+    tab.click("Add a list")
+    tab.type("Association", "Cooks")
+    tab.type("Short name", "COO")
+    tab.type("Name 1", "Ida")
+    tab.type("Job 1", "Baker")
+    tab.click("Add a candidate")
+    expect tab.is_focused("Name 2")
+    tab.type("Name 2", "Hugo")
+    tab.click("Save list")
+    expect tab.screen().contains("Hugo is already standing.")
+
+    tab.type("Name 2", "Hugo B.")
+    tab.click("Save list")
+    expect tab.texts(css(".list-card h3")) == ["Nurses", "Technicians", "Doctors", "Cooks"]
+    expect tab.texts(css(".list-card.tint-3 .name")) == ["Ida", "Hugo B."]
+      and tab.is_visible("Baker")
+  })
+}
+
+test "an officer drops one candidate, moves another, and removes a list" with test_tabs {
+  play(() => {
+    admin = signed_in("admin")
+    tab = admin.open_tab("/elections/{prepared(admin)}")
+    tab.click("Edit Nurses")
+    tab.click("Remove candidate 2")
+    tab.press_in("Move Candidate 1", "space")
+    tab.press("arrowdown")
+    tab.press("space")
+    tab.click("Save list")
+    expect tab.texts(css(".list-card.tint-0 .name")) == ["Carla", "Anna", "Deniz"]
+
+    tab.click("Remove Technicians")
+    tab.click("Remove it")
+    expect tab.texts(css(".list-card h3")) == ["Nurses", "Doctors"]
   })
 }
