@@ -40,3 +40,5 @@ The brief is silent on these. Each says what the app does until the owner decide
 - A list's seats go to its candidates with the most votes.
 
 ## Other rules
+- An election has 1 to 100 seats, and a list has at least one candidate. Two candidates, associations or short names in one election can't differ only in case or spacing, so namesakes need an initial.
+- Addresses are compared without regard to case. If any word that's pasted into a roll isn't an address, nobody is added.

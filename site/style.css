@@ -8,6 +8,7 @@
 }
 
 .account { --gap: .5rem; color: inherit; text-decoration: none }
+.pasted { min-height: 8rem; max-height: 40vh }
 .short { max-width: 28rem }
 .elections { display: grid; gap: 1rem; padding: 0; list-style: none }
 

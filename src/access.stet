@@ -25,3 +25,8 @@ pub fn election(db: State, user: User, id: Str) -> Election {
 pub fn election_to_prepare(db: State, _: Staff, id: Str) -> Election {
   db.elections.get(id) else fail calls.not_found("That election has been deleted.")
 }
+
+// The addresses on an election's roll, in order.
+pub fn roll(db: State, _: Staff, id: Str) -> List<Text> {
+  db.roll.all().under(id).keys().map(key => key.1)
+}

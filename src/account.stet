@@ -34,6 +34,7 @@ export mutation join(
   account_mail.check_can_send()
   backend.sign_up_with_code(edit session, email, password, code, database, (draft, user) => {
     draft.state.names.insert(user.id, name)
+    draft.state.addresses.insert(user.id, user.name.lower_ascii())
   })
 }
 

@@ -37,5 +37,6 @@ export mutation update(staff: Staff, edit db: State, id: Text, change: Edit<Deta
 
 export mutation delete(staff: Staff, edit db: State, id: Text, seen: Seen<Contest>) {
   seen.check_unchanged(access.election_to_prepare(db, staff, id).contest)
+  for key in db.roll.all().under(id).keys() { db.roll.remove(key) }
   db.elections.remove(id)
 }

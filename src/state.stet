@@ -9,9 +9,22 @@ import ./roles { Role }
 
 pub data Election { contest: Contest, created_at: Moment }
 
+pub data AddressIndexes { address: store.Index<Text> }
+
+pub AddressIndexes is store.Indexes<Text, Text> {
+  fn add_keys(edit self, _user_id: Text, address: Text) { @address.add_unique(address) }
+}
+
+// An election's id, and a voter's email address in lower case.
+pub type RollKey = (Text, Text)
+
 pub type State {
-  pub names: store.Table<Text, Name> = store.Table(),          // by user id
+  pub names: store.Table<Text, Name> = store.Table(),  // by user id
+
+  // The email address that each user signs in with, in lower case, by user id.
+  pub addresses: store.Table<Text, Text, store.InMemory, AddressIndexes> = store.Table(),
   pub elections: store.Table<Text, Election> = store.Table(),  // by id
+  pub roll: store.Table<RollKey, Moment> = store.Table(),      // when each voter was added
 }
 
 pub State is store.Tables
@@ -37,14 +50,22 @@ pub State is saved_state.Stored {
   // This runs after every change, whichever mutation, job or sign-up made it. If a rule is broken,
   // nothing is saved. Each `proved require` shows that no change in this program breaks its rule.
   fn rules(before: State, after: State, edit tx: saved_state.Tx) {
-    State { names, elections } = after
+    State { names, addresses, elections, roll } = after
     is_officer = tx.role >= Role.officer.rank()
 
     only_own_name = names.all_changes(before.names, (member_id, _, _) => member_id == tx.user_id)
     tx.guard_rule("only an officer can set someone else's name", only_own_name or is_officer)
 
+    true_addresses = addresses.all_changes(before.addresses, (user_id, _, address) => {
+      address == tx.members.get(user_id).map(member => member.name.lower_ascii())
+    })
+
+    tx.guard_rule("a user's address is the one that they sign in with", true_addresses)
+
     run_by_officers = elections.all_changes(before.elections, (_, _, _) => is_officer)
-    kept_run_by_officers = tx.keeps_rule("only an officer can change an election", run_by_officers)
+      and roll.all_changes(before.roll, (_, _, _) => is_officer)
+    kept_run_by_officers =
+      tx.keeps_rule("only an officer can change an election or its roll", run_by_officers)
     proved require kept_run_by_officers
 
     lists_fit = elections.all_new_values(

@@ -21,7 +21,8 @@ test "only an officer can set someone else's name" {
 
 fn draft(contest: Contest) -> Election { Election { contest, created_at: Moment.epoch() } }
 
-test "only an officer can change an election" {
+test "only an officer can change an election or its roll" {
+  expect not is_allowed("ann", db => db.roll.put(("open", "ann@x.org"), Moment.epoch()))
   expect is_allowed("ann", officer, db => db.elections.put("new", draft(board())))
   expect not is_allowed("ann", db => db.elections.put("new", draft(board())))
 }
@@ -32,4 +33,8 @@ test "no list is too long, and nobody stands twice" {
     each(list_of("Cooks", "COO", ["A", "B", "C", "D", "E", "F"]), list_of("Cooks", "COO", ["Hugo"]))
   )
   expect not is_allowed("ann", officer, db => db.elections.put("new", draft(contest)))
+}
+
+test "nobody takes an address that they don't sign in with" {
+  expect not is_allowed("ann", officer, db => db.addresses.put("ann", "zoe@x.org"))
 }

@@ -8,6 +8,7 @@ import ./list_editor
 import ./overview_screen
 import ./people_screen
 import ./reset_screens
+import ./roll_screen
 import ./welcome { Welcome }
 
 // People often vote at a shared computer.

@@ -1,0 +1,118 @@
+// The officers' view of who may vote.
+import icons { Icon }
+import extra/data_table { DataTable, FilterOption, Query, column }
+import widgets/dialog
+import widgets/toasts
+import ../../src/roll { Status, Voter }
+import ./election_layout { ElectionLayout }
+
+table label(status: Status) -> Str {
+  :no_account => "No account yet"
+  :not_voted  => "Hasn't voted"
+}
+
+view RollScreen(
+  id: Text,
+  edit search: Text = "",
+  edit filter: Text = "",
+  edit sort: Text = "",
+  edit page: Int = 1,
+  edit page_size: Int = 25,
+) at "/elections/{id}/roll" in ElectionLayout {
+  live query = Query {
+    search: @search,
+    filter: @filter,
+    sort: @sort,
+    page: @page,
+    page_size: @page_size,
+  }
+
+  live found = await Server.roll.list(id, Query {
+    search: @search,
+    filter: @filter,
+    sort: @sort,
+    page: @page,
+    page_size: @page_size,
+  })
+
+  live statuses =
+    Status.all.map(status => FilterOption { value: status.name, label: label(status) })
+  live columns = [
+    column("address", "Email"),
+    column("name", "Name"),
+    column("status", "Status", options: @statuses),
+    data_table.actions_column("Remove"),
+  ]
+  live table = data_table.table(
+    @found.rows,
+    voter => voter.address,
+    @columns,
+    @query,
+    default_sort: "address",
+    server_total: @found.total,
+    is_loading: @found.query != @query,
+    on.query: (@search, @filter, @sort, @page, @page_size) = value.parts(),
+  )
+  var is_adding = false
+
+  <header>
+    <hgroup>
+      <h2>"The roll"</h2>
+      <p>
+        "Whoever signs in with one of these addresses may vote. You see whether they have, and never how."
+      </p>
+    </hgroup>
+    <button class="primary" on.click={@is_adding = true}>
+      <Icon name={icons.user_plus}/>"Add voters"
+    </button>
+  </header>
+  <DataTable table={@table} label="The roll" empty="Nobody is on the roll yet.">
+    view cell(voter, field) {
+      match field {
+        "status" => <span class="status">{label(voter.status)}</span>
+        "actions" => <RemoveButton id={id} voter={voter}/>
+        else => "{@table.cell_text(voter, field)}"
+      }
+    }
+  </DataTable>
+  if @is_adding { <AddDialog id={id} on.close={@is_adding = false}/> }
+}
+
+view RemoveButton(id: Text, voter: Voter) {
+  <button
+    class="ghost icon small"
+    aria-label="Remove {voter.address}"
+    on.click={
+      question: Text = "Take {voter.address} off the roll?"
+      if await dialog.confirm(question, accept: "Take them off", is_destructive: true) {
+        await Server.roll.remove(id, voter.address)
+      }
+    }
+  >
+    <Icon name={icons.x}/>
+  </button>
+}
+
+view AddDialog(id: Text, on.close) {
+  <dialog.Dialog aria-label="New voters" on.close={on.close()}>
+    <form
+      on.submit={
+        added = await Server.roll.add(id, form)
+        toasts.show("Added {added.with_noun("new voter", "new voters")}.", kind: :success)
+        on.close()
+      }
+    >
+      <h2>"New voters"</h2>
+      <p class="muted">"Paste a column from a spreadsheet, or put commas between the addresses."</p>
+      <div>
+        <label>
+          "Email addresses" <textarea class="pasted" name="addresses" required autofocus></textarea>
+        </label>
+      </div>
+      <footer>
+        <button type="button" on.click={on.close()}>"Cancel"</button>
+        <button class="primary">"Add to the roll"</button>
+      </footer>
+    </form>
+  </dialog.Dialog>
+}

@@ -1,0 +1,75 @@
+// An election's roll, which has the email addresses of those who may vote in it.
+import calls
+import email { Email }
+import fields
+import text_search
+import extra/data_table { Query, ServerPage }
+import server/backend { Now, Staff }
+import ./access
+import ./account
+import ./state { State }
+
+pub type Status = no_account | not_voted
+
+pub data Voter { key address: Text, name: Text, status: Status }
+
+pub Voter is fields.Fields
+
+export query list(staff: Staff, db: State, id: Text, query: Query) -> ServerPage<Voter> {
+  (words, statuses) = (query.search_words(), query.filter_values("status"))
+  var found = access.roll(db, staff, id).map(address => voter_at(db, address))
+  found.retain(voter => statuses.is_empty() or statuses.has(voter.status.name))
+  found.retain(
+    voter => words.all(word => text_search.contains("{voter.name} {voter.address}", word))
+  )
+
+  order = query.order("address")
+  if order.field == "name" { found.sort_by(voter => text_search.fold(voter.name)) }
+  if order.field == "status" { found.sort_by(voter => Int(voter.status)) }
+  if order.is_descending { found.reverse() }
+  query.page_of(found)
+}
+
+fn voter_at(db: State, address: Str) -> Voter {
+  (user_id, _) = db.addresses.find(it => it.address, address)
+    else return Voter { address, name: "", status: :no_account }
+  Voter { address, name: account.name_of(db, user_id), status: :not_voted }
+}
+
+// Returns how many of the addresses weren't on the roll already.
+export mutation add(staff: Staff, edit db: State, now: Now, id: Text, addresses: Text) -> Int {
+  _ = access.election_to_prepare(db, staff, id)
+  var added = 0
+  for address in read_addresses(addresses) {
+    if db.roll.has((id, address)) { continue }
+    db.roll.insert((id, address), now)
+    added += 1
+  }
+
+  added
+}
+
+export mutation remove(staff: Staff, edit db: State, id: Text, address: Text) {
+  _ = access.election_to_prepare(db, staff, id)
+  db.roll.remove((id, address))
+}
+
+// Every word has to be an address. If others were skipped, "ann meier@example.com" would give a
+// vote to the wrong person.
+fn read_addresses(pasted: Str) -> List<Text> {
+  var addresses = List<Text>()
+  spaced = pasted.replace(",", " ").replace(";", " ").replace("\u{a0}", " ")
+  for word in spaced.words() {
+    address = Email.read(word) else fail calls.invalid(
+      "“{word.first_bytes(100)}” isn't an email address, so nobody was added.",
+      field: "addresses",
+    )
+    addresses.push("{address}")
+  }
+
+  if addresses.is_empty() {
+    fail calls.invalid("Enter an email address.", field: "addresses")
+  }
+
+  addresses
+}

@@ -1,0 +1,54 @@
+import calls { Seen }
+import test_tabs { css }
+import server/scenarios { wait }
+import ./account { joined, signed_in }
+import ./elections
+import ./main { play }
+import ./samples { contest_of, prepared }
+
+with scenarios
+
+expect read_addresses("A@x.org,b@x.org; c@X.org\r\n\td@x.org\n")
+  == ["a@x.org", "b@x.org", "c@x.org", "d@x.org"]
+
+expect read_addresses(each("", " ,", "ann meier@x.org", "a@x.org b@")) fails _
+
+test "an officer pastes a roll, searches it, and takes someone off it" with test_tabs {
+  play(() => {
+    (admin, _) = (signed_in("admin"), joined("Bo"))
+    tab = admin.open_tab("/elections/{prepared(admin)}")
+    tab.click("Roll")
+    expect tab.is_visible("Nobody is on the roll yet.")
+    tab.click("Add voters")
+    tab.type("Email addresses", "bo@example.com, ann")
+    tab.click("Add to the roll")
+    expect tab.is_visible("“ann” isn't an email address, so nobody was added.")
+
+    tab.type("Email addresses", "bo@example.com, ann@example.com, BO@example.com")
+    tab.click("Add to the roll")
+    expect tab.is_visible("Added 2 new voters.")
+    expect tab.texts(css("tbody td:first-child")) == ["ann@example.com", "bo@example.com"]
+    expect tab.texts(css("tbody .status")) == ["No account yet", "Hasn't voted"]
+
+    tab.type("Search", "ann")
+    wait(1s)
+    expect tab.texts(css("tbody td:first-child")) == ["ann@example.com"]
+    tab.click("Remove ann@example.com")
+    tab.click("Take them off")
+    tab.type("Search", "")
+    wait(1s)
+    expect tab.texts(css("tbody td:first-child")) == ["bo@example.com"]
+  })
+}
+
+test "each election has its own roll, which can't be added to once it's deleted" {
+  play(() => {
+    admin = signed_in("admin")
+    (first, second) = (prepared(admin), prepared(admin))
+    expect admin.send(Server.roll.add(first, "a@x.org b@x.org")) == 2
+    expect admin.send(Server.roll.add(second, "a@x.org")) == 1
+    admin.send(Server.elections.delete(first, Seen.of(contest_of(admin, first))))
+    expect admin.send(Server.roll.list(second, Query {})).total == 1
+    expect admin.send(Server.roll.add(first, "c@x.org")) fails e and e.kind is :not_found
+  })
+}
