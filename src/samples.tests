@@ -1,5 +1,6 @@
 // The election that most tests use. It has five seats, and lists of four, three and one.
 import server/scenarios { TestClient }
+import ../share/ballot { Ballot, Vote }
 import ../share/election { Candidate, CandidateList, Contest, Details }
 import ./elections
 import ./lists
@@ -29,4 +30,19 @@ pub fn prepared(officer: TestClient, contest: Contest = board()) -> Text {
 
 pub fn contest_of(client: TestClient, id: Str) -> Contest {
   client.send(Server.elections.overview(id)).contest
+}
+
+// A ballot in `board()` that starts from `list`, and has these names on it.
+pub fn ballot_for(list: Size?, names: [Str]) -> Ballot {
+  Ballot { list, votes: names.map(name => vote_for(name)) }
+}
+
+fn vote_for(name: Str) -> Vote {
+  for list, entered in board().lists {
+    if entered.candidates.find_where(it => it.name == name) is some(place) {
+      return Vote { list, place }
+    }
+  }
+
+  panic("that's not a candidate")
 }
