@@ -46,3 +46,20 @@ fn vote_for(name: Str) -> Vote {
 
   panic("that's not a candidate")
 }
+
+// Worked out by hand:
+// - The Nurses have 9 votes: Carla 4, Anna 2, Deniz 1, Bruno 0, and 2 empty lines.
+// - The Technicians have 5: Farid 2, Eva 1, Greta 0, and 2 empty lines.
+// - The Doctors have 8: Hugo 5, and 3 empty lines.
+// The seats go at averages of 9, 8, 5, 4.5 and 3. The Doctors would take the last with 4, but have
+// no second candidate.
+pub fn six_ballots() -> List<Ballot> {
+  [
+    ballot_for(0, ["Anna", "Carla", "Carla"]),
+    ballot_for(1, ["Farid", "Farid", "Hugo"]),
+    ballot_for(2, ["Hugo", "Hugo"]),
+    ballot_for(none, ["Carla", "Carla", "Hugo", "Hugo", "Deniz"]),
+    ballot_for(none, ["Anna", "Eva"]),
+    ballot_for(none, []),
+  ]
+}
