@@ -3,13 +3,25 @@
 import calls
 import server/backend { Staff, User }
 import ./roles { Role }
-import ./state { Election, State }
+import ./state { Election, RollKey, State }
 
 pub fn is_officer(user: User) -> Bool { user.role >= Role.officer.rank() }
 
+// ## Elections
+
+// The user's place on an election's roll, if they have one.
+pub fn roll_key(db: State, user_id: Str, id: Str) -> RollKey? {
+  key: RollKey = (id, try db.addresses.get(user_id))
+  if db.roll.has(key) { key } else { none }
+}
+
+fn may_see(db: State, user: User, id: Str, saved: Election) -> Bool {
+  is_officer(user) or (saved.phase is not :draft and roll_key(db, user.id, id) is not none)
+}
+
 // The elections that the user may see, by id, with the newest first.
 pub fn elections(db: State, user: User) -> List<(Text, Election)> {
-  var visible = db.elections.all().to_list().filter(_ => is_officer(user))
+  var visible = db.elections.all().to_list().filter(((id, saved)) => may_see(db, user, id, saved))
   visible.sort_by(((_, election)) => -election.created_at.ms())
   visible
 }
@@ -18,12 +30,23 @@ pub fn elections(db: State, user: User) -> List<(Text, Election)> {
 const no_such_election = "There's no such election, or you aren't on its roll."
 
 pub fn election(db: State, user: User, id: Str) -> Election {
-  if db.elections.get(id) is some(saved) and is_officer(user) { return saved }
+  if db.elections.get(id) is some(saved) and may_see(db, user, id, saved) { return saved }
   fail calls.not_found(no_such_election)
 }
 
 pub fn election_to_prepare(db: State, _: Staff, id: Str) -> Election {
-  db.elections.get(id) else fail calls.not_found("That election has been deleted.")
+  saved = db.elections.get(id) else fail calls.not_found("That election has been deleted.")
+  if saved.phase is not :draft {
+    fail calls.forbidden("Voting has opened, so this can no longer be changed.")
+  }
+
+  saved
+}
+
+pub fn election_to_run(db: State, _: Staff, id: Str, now: Moment) -> Election {
+  saved = db.elections.get(id) else fail calls.not_found("That election has been deleted.")
+  if saved.is_over(now) { fail calls.forbidden("Voting has closed.") }
+  saved
 }
 
 // The addresses on an election's roll, in order.

@@ -33,6 +33,7 @@ test "only an officer can tell what a member's email address is" with scenarios 
 const only_for_officers: List<Text> = [
   "/_calls/people/*",
   "/_calls/lists/*",
+  "/_calls/polls/*",
   "/_calls/roll/*",
   "/_calls/elections/create",
   "/_calls/elections/update",

@@ -7,16 +7,26 @@ import ./access
 import ./contests
 import ./state { Election, State }
 
-pub data Summary { key id: Text, details: Details }
+pub type Phase = state.Phase
+
+pub data Summary { key id: Text, details: Details, phase: Phase }
 
 export query list(user: User, db: State) -> List<Summary> {
-  access.elections(db, user).map(((id, saved)) => Summary { id, details: saved.contest.details })
+  access.elections(db, user)
+    .map(((id, saved)) => Summary { id, details: saved.contest.details, phase: saved.phase })
 }
 
-pub data Overview { id: Text, contest: Contest }
+pub data Overview { id: Text, contest: Contest, phase: Phase, voters: Int, may_run: Bool }
 
 export query overview(user: User, db: State, id: Text) -> Overview {
-  Overview { id, contest: access.election(db, user, id).contest }
+  saved = access.election(db, user, id)
+  Overview {
+    id,
+    contest: saved.contest,
+    phase: saved.phase,
+    voters: db.roll.count_under(id),
+    may_run: access.is_officer(user),
+  }
 }
 
 export mutation create(_: Staff, edit db: State, now: Now, details: Details) -> Text {

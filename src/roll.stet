@@ -38,7 +38,7 @@ fn voter_at(db: State, address: Str) -> Voter {
 
 // Returns how many of the addresses weren't on the roll already.
 export mutation add(staff: Staff, edit db: State, now: Now, id: Text, addresses: Text) -> Int {
-  _ = access.election_to_prepare(db, staff, id)
+  _ = access.election_to_run(db, staff, id, now)
   var added = 0
   for address in read_addresses(addresses) {
     if db.roll.has((id, address)) { continue }
@@ -49,8 +49,8 @@ export mutation add(staff: Staff, edit db: State, now: Now, id: Text, addresses:
   added
 }
 
-export mutation remove(staff: Staff, edit db: State, id: Text, address: Text) {
-  _ = access.election_to_prepare(db, staff, id)
+export mutation remove(staff: Staff, edit db: State, now: Now, id: Text, address: Text) {
+  _ = access.election_to_run(db, staff, id, now)
   db.roll.remove((id, address))
 }
 

@@ -6,6 +6,7 @@ import ./account_mail
 import ./elections
 import ./lists
 import ./people
+import ./polls
 import ./reset
 import ./roll
 import ./state { database }
@@ -23,6 +24,7 @@ pub fn add(edit router: backend.Router) {
   elections.add_routes(edit router)
   lists.add_routes(edit router)
   people.add_routes(edit router)
+  polls.add_routes(edit router)
   reset.add_routes(edit router)
   roll.add_routes(edit router)
   backend.add_sign_out(edit router, database)

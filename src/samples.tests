@@ -1,9 +1,13 @@
 // The election that most tests use. It has five seats, and lists of four, three and one.
+import calls { Seen }
+import time
 import server/scenarios { TestClient }
 import ../share/ballot { Ballot, Vote }
 import ../share/election { Candidate, CandidateList, Contest, Details }
 import ./elections
 import ./lists
+import ./polls
+import ./roll
 
 pub fn list_of(association: Str, short_name: Str, names: [Str]) -> CandidateList {
   candidates = List.filled_by(names.size, at => Candidate { id: at, name: names[at] })
@@ -62,4 +66,17 @@ pub fn six_ballots() -> List<Ballot> {
     ballot_for(none, ["Anna", "Eva"]),
     ballot_for(none, []),
   ]
+}
+
+// Scenes start on the Monday before this.
+pub fn friday() -> Moment {
+  time.parse("2027-03-05T18:00:00Z") else panic("that's a time")
+}
+
+// Opens an election to these voters until Friday, and returns its id.
+pub fn opened(officer: TestClient, voters: [Str], contest: Contest = board()) -> Text {
+  id = prepared(officer, contest)
+  _ = officer.send(Server.roll.add(id, voters.map(name => "{name}@example.com").join(" ")))
+  officer.send(Server.polls.open(id, Seen.of(contest_of(officer, id)), friday()))
+  id
 }

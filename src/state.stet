@@ -7,7 +7,17 @@ import ../share/election { Contest, Name }
 import ./contests
 import ./roles { Role }
 
-pub data Election { contest: Contest, created_at: Moment }
+pub type Phase = draft | open(closes_at: Moment)
+
+pub data Election { contest: Contest, created_at: Moment, phase: Phase = :draft }
+
+// This goes by the clock, so that a count that runs late gives nobody more time.
+pub fn Election.is_over(self, now: Moment) -> Bool {
+  match @phase {
+    :draft => false
+    :open(closes_at) => now >= closes_at
+  }
+}
 
 pub data AddressIndexes { address: store.Index<Text> }
 
@@ -85,5 +95,15 @@ pub State is saved_state.Stored {
     )
     kept_stand_once = tx.keeps_rule("nobody stands twice", stand_once)
     proved require kept_stand_once
+
+    stays_fixed = elections.all_changes(before.elections, (_, earlier, later) => {
+      was = earlier else return true
+      was.phase is :draft
+        or (later is some(now) and now.contest == was.contest and now.phase is not :draft)
+    })
+
+    kept_stays_fixed =
+      tx.keeps_rule("once voting has opened, the seats and lists never change", stays_fixed)
+    proved require kept_stays_fixed
   }
 }

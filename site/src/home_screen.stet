@@ -4,6 +4,7 @@ import ../../src/account
 import ../../src/elections { Summary }
 import ./details_forms { NewElectionDialog }
 import ./layout { Shell }
+import ./phases { PhaseBadge }
 
 view HomeScreen() at "/" in Shell {
   live summaries = await Server.elections.list()
@@ -41,6 +42,7 @@ view HomeScreen() at "/" in Shell {
 view ElectionCard(summary: Summary) {
   <li class="card">
     <h2><a href="/elections/{summary.id}">{summary.details.title}</a></h2>
-    <p class="muted">{summary.details.seats.with_noun("seat", "seats")}</p>
+    <p class="muted">{phases.subtitle(summary.details.seats, summary.phase)}</p>
+    <PhaseBadge phase={summary.phase}/>
   </li>
 }

@@ -1,10 +1,10 @@
 // An election's first screen.
-import icons { Icon }
 import ../../src/elections
 import ./election_layout { ElectionLayout }
 import ./list_cards { ListCard }
 import ./list_editor { ListButtons }
 import ./preparing { Preparations }
+import ./running { OfficerButtons }
 
 view OverviewScreen(id: Text) at "/elections/{id}" in ElectionLayout {
   live overview = await Server.elections.overview(id)
@@ -13,18 +13,20 @@ view OverviewScreen(id: Text) at "/elections/{id}" in ElectionLayout {
   if not @contest.details.description.is_blank() {
     <p class="description">{@contest.details.description}</p>
   }
-  <Preparations overview={@overview}/>
+  match @overview.phase {
+    :draft => <Preparations overview={@overview}/>
+    :open(_) => if @overview.may_run { <OfficerButtons overview={@overview}/> }
+  }
   <section>
-    <header>
-      <h2>"The lists"</h2>
-      <a class="button" href="/elections/{id}/new-list"><Icon name={icons.plus}/>"Add a list"</a>
-    </header>
+    <h2>"The lists"</h2>
     if @contest.lists.is_empty() {
       <p class="empty">"No association's list has been entered yet."</p>
     }
     <div class="list-cards">
       for position, list in @contest.lists {
-        <ListCard list={list} position={position}><ListButtons id={id} list={list}/></ListCard>
+        <ListCard list={list} position={position}>
+          if @overview.phase is :draft { <ListButtons id={id} list={list}/> }
+        </ListCard>
       }
     </div>
   </section>

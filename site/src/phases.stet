@@ -1,0 +1,19 @@
+// Where an election stands, in words.
+import locale
+import ../../src/elections { Phase }
+
+pub view PhaseBadge(phase: Phase) {
+  match phase {
+    :draft => <span class="badge warning">"Draft"</span>
+    :open(_) => <span class="badge success">"Voting is open"</span>
+  }
+}
+
+pub fn subtitle(seats: Int, phase: Phase) -> Text {
+  timing: Text = match phase {
+    :draft => "Only officers can see it"
+    :open(closes_at) => "Closes {locale.date_time(closes_at)}"
+  }
+
+  "{seats.with_noun("seat", "seats")} · {timing}"
+}

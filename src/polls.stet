@@ -1,0 +1,41 @@
+// Opening the vote, and giving it more time.
+import calls { Seen }
+import server/backend { Now, Staff }
+import ../share/election { Contest }
+import ./access
+import ./state { Election, State }
+
+export mutation open(
+  staff: Staff,
+  edit db: State,
+  now: Now,
+  id: Text,
+  seen: Seen<Contest>,
+  closes_at: Moment,
+) {
+  saved = access.election_to_prepare(db, staff, id)
+  seen.check_unchanged(saved.contest)
+  if saved.contest.lists.is_empty() { fail calls.invalid("Enter at least one list first.") }
+  if db.roll.count_under(id) == 0 {
+    fail calls.invalid("Put at least one voter on the roll first.")
+  }
+
+  check_closing_time(closes_at, now)
+  db.elections.put(id, Election { ..saved, phase: :open(closes_at) })
+}
+
+export mutation extend(staff: Staff, edit db: State, now: Now, id: Text, closes_at: Moment) {
+  saved = access.election_to_run(db, staff, id, now)
+  :open(announced) = saved.phase else fail calls.invalid("Voting hasn't opened yet.")
+  if closes_at <= announced {
+    fail calls.invalid("Choose a time after the present closing time.")
+  }
+
+  check_closing_time(closes_at, now)
+  db.elections.put(id, Election { ..saved, phase: :open(closes_at) })
+}
+
+fn check_closing_time(closes_at: Moment, now: Moment) {
+  if closes_at <= now { fail calls.invalid("That time has already passed.") }
+  if closes_at > now + 24h * 366 { fail calls.invalid("Voting has to close within a year.") }
+}
