@@ -2,15 +2,17 @@
 // test the user themselves. An export that takes `Staff` is only for officers and admins.
 import calls
 import server/backend { Staff, User }
+import server/private_rows { Private }
+import ../share/election { Contest }
 import ./roles { Role }
-import ./state { Election, RollKey, State }
+import ./state { CastBallot, Election, RollKey, State }
 
 pub fn is_officer(user: User) -> Bool { user.role >= Role.officer.rank() }
 
 // ## Elections
 
 // The user's place on an election's roll, if they have one.
-pub fn roll_key(db: State, user_id: Str, id: Str) -> RollKey? {
+fn roll_key(db: State, user_id: Str, id: Str) -> RollKey? {
   key: RollKey = (id, try db.addresses.get(user_id))
   if db.roll.has(key) { key } else { none }
 }
@@ -29,7 +31,7 @@ pub fn elections(db: State, user: User) -> List<(Text, Election)> {
 // This is the same whether an election is hidden or doesn't exist.
 const no_such_election = "There's no such election, or you aren't on its roll."
 
-pub fn election(db: State, user: User, id: Str) -> Election {
+pub fn election_to_see(db: State, user: User, id: Str) -> Election {
   if db.elections.get(id) is some(saved) and may_see(db, user, id, saved) { return saved }
   fail calls.not_found(no_such_election)
 }
@@ -52,4 +54,44 @@ pub fn election_to_run(db: State, _: Staff, id: Str, now: Moment) -> Election {
 // The addresses on an election's roll, in order.
 pub fn roll(db: State, _: Staff, id: Str) -> List<Text> {
   db.roll.all().under(id).keys().map(key => key.1)
+}
+
+// ## Ballots
+
+// Returns where the user's ballot goes, and what they're choosing from.
+pub fn place_to_vote(db: State, user_id: Str, id: Str, now: Moment) -> (RollKey, Contest) {
+  // The store's rules would all hold if every voter were turned away, so this says exactly who
+  // isn't.
+  claim succeeds
+    == (db.addresses.get(user_id) is some(address)
+      and db.roll.has((id, address))
+      and db.elections.get(id)?.phase is some(:open(closes_at))
+      and now < closes_at)
+
+  key = roll_key(db, user_id, id) else fail calls.not_found(no_such_election)
+  saved = db.elections.get(id) else fail calls.not_found(no_such_election)
+  if saved.phase is :draft { fail calls.not_found(no_such_election) }
+  if saved.is_over(now) {
+    fail calls.forbidden("Voting has closed, so this ballot wasn't counted.")
+  }
+
+  (key, saved.contest)
+}
+
+pub type Participation = not_on_roll | not_voted | voted
+
+pub fn participation(db: State, user: User, id: Str) -> Participation {
+  key = roll_key(db, user.id, id) else return :not_on_roll
+  if db.ballots.has(key) { :voted } else { :not_voted }
+}
+
+pub fn own_ballot(db: State, user: User, id: Str) -> CastBallot? {
+  unseal(user, try db.ballots.get(try roll_key(db, user.id, id)))
+}
+
+// This is a query's only way to look inside a ballot, as main.stet claims.
+pub fn unseal(user: User, sealed: Private<CastBallot>) -> CastBallot? {
+  claim if result is not none { sealed.owner == user.id }
+
+  copy try sealed.read(private_rows.read_as(user.id))
 }

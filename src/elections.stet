@@ -8,6 +8,7 @@ import ./contests
 import ./state { Election, State }
 
 pub type Phase = state.Phase
+pub type Participation = access.Participation
 
 pub data Summary { key id: Text, details: Details, phase: Phase }
 
@@ -16,15 +17,25 @@ export query list(user: User, db: State) -> List<Summary> {
     .map(((id, saved)) => Summary { id, details: saved.contest.details, phase: saved.phase })
 }
 
-pub data Overview { id: Text, contest: Contest, phase: Phase, voters: Int, may_run: Bool }
+pub data Overview {
+  id: Text,
+  contest: Contest,
+  phase: Phase,
+  voters: Int,
+  ballots: Int,
+  participation: Participation,
+  may_run: Bool,
+}
 
 export query overview(user: User, db: State, id: Text) -> Overview {
-  saved = access.election(db, user, id)
+  saved = access.election_to_see(db, user, id)
   Overview {
     id,
     contest: saved.contest,
     phase: saved.phase,
     voters: db.roll.count_under(id),
+    ballots: db.ballots.count_under(id),
+    participation: access.participation(db, user, id),
     may_run: access.is_officer(user),
   }
 }
@@ -47,6 +58,10 @@ export mutation update(staff: Staff, edit db: State, id: Text, change: Edit<Deta
 
 export mutation delete(staff: Staff, edit db: State, id: Text, seen: Seen<Contest>) {
   seen.check_unchanged(access.election_to_prepare(db, staff, id).contest)
-  for key in db.roll.all().under(id).keys() { db.roll.remove(key) }
+  for key in db.roll.all().under(id).keys() {
+    if db.ballots.has(key) { panic("nobody can have voted in a draft") }
+    db.roll.remove(key)
+  }
+
   db.elections.remove(id)
 }

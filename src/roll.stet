@@ -9,7 +9,7 @@ import ./access
 import ./account
 import ./state { State }
 
-pub type Status = no_account | not_voted
+pub type Status = no_account | not_voted | voted
 
 pub data Voter { key address: Text, name: Text, status: Status }
 
@@ -17,7 +17,7 @@ pub Voter is fields.Fields
 
 export query list(staff: Staff, db: State, id: Text, query: Query) -> ServerPage<Voter> {
   (words, statuses) = (query.search_words(), query.filter_values("status"))
-  var found = access.roll(db, staff, id).map(address => voter_at(db, address))
+  var found = access.roll(db, staff, id).map(address => voter_at(db, id, address))
   found.retain(voter => statuses.is_empty() or statuses.has(voter.status.name))
   found.retain(
     voter => words.all(word => text_search.contains("{voter.name} {voter.address}", word))
@@ -30,10 +30,11 @@ export query list(staff: Staff, db: State, id: Text, query: Query) -> ServerPage
   query.page_of(found)
 }
 
-fn voter_at(db: State, address: Str) -> Voter {
+fn voter_at(db: State, id: Str, address: Str) -> Voter {
   (user_id, _) = db.addresses.find(it => it.address, address)
     else return Voter { address, name: "", status: :no_account }
-  Voter { address, name: account.name_of(db, user_id), status: :not_voted }
+  status: Status = if db.ballots.has((id, address)) { :voted } else { :not_voted }
+  Voter { address, name: account.name_of(db, user_id), status }
 }
 
 // Returns how many of the addresses weren't on the roll already.
@@ -51,6 +52,10 @@ export mutation add(staff: Staff, edit db: State, now: Now, id: Text, addresses:
 
 export mutation remove(staff: Staff, edit db: State, now: Now, id: Text, address: Text) {
   _ = access.election_to_run(db, staff, id, now)
+  if db.ballots.has((id, address)) {
+    fail calls.forbidden("{address} has voted, and so stays on the roll.")
+  }
+
   db.roll.remove((id, address))
 }
 

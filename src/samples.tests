@@ -1,5 +1,5 @@
 // The election that most tests use. It has five seats, and lists of four, three and one.
-import calls { Seen }
+import calls { ExportCall, Seen }
 import time
 import server/scenarios { TestClient }
 import ../share/ballot { Ballot, Vote }
@@ -8,6 +8,7 @@ import ./elections
 import ./lists
 import ./polls
 import ./roll
+import ./voting
 
 pub fn list_of(association: Str, short_name: Str, names: [Str]) -> CandidateList {
   candidates = List.filled_by(names.size, at => Candidate { id: at, name: names[at] })
@@ -79,4 +80,8 @@ pub fn opened(officer: TestClient, voters: [Str], contest: Contest = board()) ->
   _ = officer.send(Server.roll.add(id, voters.map(name => "{name}@example.com").join(" ")))
   officer.send(Server.polls.open(id, Seen.of(contest_of(officer, id)), friday()))
   id
+}
+
+pub fn casting(id: Str, ballot: Ballot, replacing: Int = 0) -> ExportCall<()> {
+  Server.voting.cast(id, Seen.of(replacing), ballot)
 }

@@ -1,8 +1,10 @@
 // What the server saves, and the rules that it follows. Rows are held in memory, and each change is
 // synced to a log on disk before the reply is sent.
 import server/members
+import server/private_rows { Private }
 import server/saved_state
 import server/store
+import ../share/ballot { Ballot }
 import ../share/election { Contest, Name }
 import ./contests
 import ./roles { Role }
@@ -18,6 +20,8 @@ pub fn Election.is_over(self, now: Moment) -> Bool {
     :open(closes_at) => now >= closes_at
   }
 }
+
+pub data CastBallot { ballot: Ballot, cast_at: Moment, revision: Int }
 
 pub data AddressIndexes { address: store.Index<Text> }
 
@@ -35,6 +39,9 @@ pub type State {
   pub addresses: store.Table<Text, Text, store.InMemory, AddressIndexes> = store.Table(),
   pub elections: store.Table<Text, Election> = store.Table(),  // by id
   pub roll: store.Table<RollKey, Moment> = store.Table(),      // when each voter was added
+
+  // A ballot is kept under its voter's place on the roll, so there's no room for a second.
+  pub ballots: store.Table<RollKey, Private<CastBallot>> = store.Table(),
 }
 
 pub State is store.Tables
@@ -60,7 +67,7 @@ pub State is saved_state.Stored {
   // This runs after every change, whichever mutation, job or sign-up made it. If a rule is broken,
   // nothing is saved. Each `proved require` shows that no change in this program breaks its rule.
   fn rules(before: State, after: State, edit tx: saved_state.Tx) {
-    State { names, addresses, elections, roll } = after
+    State { names, addresses, elections, roll, ballots } = after
     is_officer = tx.role >= Role.officer.rank()
 
     only_own_name = names.all_changes(before.names, (member_id, _, _) => member_id == tx.user_id)
@@ -105,5 +112,33 @@ pub State is saved_state.Stored {
     kept_stays_fixed =
       tx.keeps_rule("once voting has opened, the seats and lists never change", stays_fixed)
     proved require kept_stays_fixed
+
+    only_own = ballots.all_changes(before.ballots, (key, _, cast) => {
+      before.addresses.get(tx.user_id) == key.1 and cast?.owner == tx.user_id
+    })
+
+    kept_only_own = tx.keeps_rule("nobody casts, changes or removes another's ballot", only_own)
+    proved require kept_only_own
+
+    on_roll = ballots.all_changes(before.ballots, (key, _, _) => roll.has(key))
+      and roll.all_changes(before.roll, (key, _, _) => roll.has(key) or not ballots.has(key))
+    kept_on_roll = tx.keeps_rule("whoever has a ballot is on the roll", on_roll)
+    proved require kept_on_roll
+
+    in_time = ballots.all_changes(before.ballots, (key, _, _) => {
+      before.elections.get(key.0)?.phase is some(:open(closes_at)) and tx.now < closes_at
+    })
+
+    kept_in_time = tx.keeps_rule("ballots are only cast while voting is open", in_time)
+    proved require kept_in_time
+
+    are_valid = ballots.all_changes(before.ballots, (key, _, stored) => {
+      sealed = stored else return true
+      cast = sealed.read(private_rows.read_as(sealed.owner)) else return false
+      elections.get(key.0) is some(saved) and cast.ballot.fault(saved.contest) is none
+    })
+
+    kept_are_valid = tx.keeps_rule("every ballot is valid", are_valid)
+    proved require kept_are_valid
   }
 }

@@ -1,6 +1,6 @@
 // These tests break each rule in `State.rules` on purpose. The mutations never do, so nothing else
 // would notice if a rule were weakened or removed.
-import ./samples { board, list_of }
+import ./samples { ballot_for, board, list_of }
 
 const officer = Role.officer.rank()
 const deadline = Moment.epoch() + 1h
@@ -8,12 +8,25 @@ const deadline = Moment.epoch() + 1h
 fn draft(contest: Contest) -> Election { Election { contest, created_at: Moment.epoch() } }
 fn open_board() -> Election { Election { ..draft(board()), phase: :open(deadline) } }
 
+fn put_ballot(edit db: State, voter: Str, ballot: Ballot = ballot_for(0, [])) {
+  cast = CastBallot { ballot, cast_at: Moment.epoch(), revision: 1 }
+  db.ballots.put(("open", "{voter}@x.org"), Private(voter, cast))
+}
+
 // Returns whether the rules let `user_id` make this edit, while an election is open to Ann and Bo.
-fn is_allowed(user_id: Str, role: Int = 0, make_edit: fn(edit State)) -> Bool {
+// Bo has voted, and Cy isn't on the roll.
+fn is_allowed(
+  user_id: Str,
+  role: Int = 0,
+  now: Moment = Moment.epoch(),
+  make_edit: fn(edit State),
+) -> Bool {
   var before = State {}
   before.elections.put("open", open_board())
   for name in ["ann", "bo"] { before.roll.put(("open", "{name}@x.org"), Moment.epoch()) }
-  var after = copy before, tx = saved_state.fake_tx(user_id, Moment.epoch(), role)
+  for name in ["ann", "bo", "cy"] { before.addresses.put(name, "{name}@x.org") }
+  put_ballot(edit before, "bo")
+  var after = copy before, tx = saved_state.fake_tx(user_id, now, role)
   make_edit(edit after)
   saved_state.run_rules(before, after, edit tx)
   tx.broken_rule is none
@@ -49,4 +62,31 @@ test "an open election can't be edited, made a draft or deleted" {
   expect not is_allowed("ann", officer, db => db.elections.put("open", edited))
   expect not is_allowed("ann", officer, db => db.elections.put("open", draft(board())))
   expect not is_allowed("ann", officer, db => db.elections.remove("open"))
+}
+
+test "nobody casts, changes or removes another's ballot, not even an officer" {
+  expect is_allowed("ann", db => put_ballot(edit db, "ann"))
+  expect not is_allowed(
+    "cy",
+    officer,
+    db => put_ballot(edit db, each("ann", "bo"), ballot_for(1, [])),
+  )
+  expect not is_allowed("ann", officer, db => db.ballots.remove(("open", "bo@x.org")))
+}
+
+test "whoever has a ballot is on the roll" {
+  expect not is_allowed("cy", db => put_ballot(edit db, "cy"))
+  expect is_allowed("cy", officer, db => db.roll.remove(("open", "ann@x.org")))
+  expect not is_allowed("cy", officer, db => db.roll.remove(("open", "bo@x.org")))
+}
+
+test "a ballot is in time until the closing time, but not at it" {
+  expect is_allowed("ann", now: deadline - 1ms, db => put_ballot(edit db, "ann"))
+  expect not is_allowed("ann", now: deadline, db => put_ballot(edit db, "ann"))
+}
+
+test "an invalid ballot can't be saved" {
+  expect not is_allowed("ann", db => put_ballot(edit db, "ann", ballot_for(0, [
+    "Eva", "Eva", "Eva",
+  ])))
 }

@@ -9,6 +9,7 @@ import ./election_layout { ElectionLayout }
 table label(status: Status) -> Str {
   :no_account => "No account yet"
   :not_voted  => "Hasn't voted"
+  :voted      => "Voted"
 }
 
 view RollScreen(
@@ -69,8 +70,10 @@ view RollScreen(
   <DataTable table={@table} label="The roll" empty="Nobody is on the roll yet.">
     view cell(voter, field) {
       match field {
-        "status" => <span class="status">{label(voter.status)}</span>
-        "actions" => <RemoveButton id={id} voter={voter}/>
+        "status" => <span class="status" class.success={voter.status is :voted}>
+          {label(voter.status)}
+        </span>
+        "actions" => if voter.status is not :voted { <RemoveButton id={id} voter={voter}/> }
         else => "{@table.cell_text(voter, field)}"
       }
     }

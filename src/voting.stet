@@ -1,0 +1,41 @@
+// A voter's own ballot.
+import calls { Seen }
+import server/backend { Tx, User }
+import server/private_rows { Private }
+import ../share/ballot { Ballot }
+import ./access
+import ./state { CastBallot, State }
+
+// `revision` counts the times that it has been cast.
+pub data OwnBallot { ballot: Ballot, cast_at: Moment, revision: Int }
+
+export query mine(user: User, db: State, id: Text) -> OwnBallot? {
+  _ = access.election_to_see(db, user, id)
+  CastBallot { ballot, cast_at, revision } = try access.own_ballot(db, user, id)
+  OwnBallot { ballot, cast_at, revision }
+}
+
+// `replacing` is the revision that the voter knows of, or 0. With it, a request that was held up
+// can't replace a ballot that they've cast since.
+export mutation cast(
+  user: User,
+  edit db: State,
+  edit tx: Tx,
+  id: Text,
+  replacing: Seen<Int>,
+  ballot: Ballot,
+) {
+  (key, contest) = access.place_to_vote(db, tx.user_id, id, tx.now)
+  if ballot.fault(contest) is some(fault) { fail calls.invalid(fault.message) }
+
+  revision = access.own_ballot(db, user, id)?.revision else 0
+  replacing.check_unchanged(
+    revision,
+    message: "You've cast a ballot somewhere else meanwhile. Cast this one again to replace it.",
+  )
+  db.ballots.put(key, Private(tx.user_id, CastBallot {
+    ballot,
+    cast_at: tx.now,
+    revision: revision + 1,
+  }))
+}

@@ -1,0 +1,103 @@
+import tasks
+import server/scenarios { anonymous, kill, start, wait }
+import ./account { joined, signed_in }
+import ./elections
+import ./main { play }
+import ./roll
+import ./samples { ballot_for, casting, opened, prepared }
+
+with scenarios
+
+test "a second ballot takes the first one's place, and lasts through a restart" {
+  play(() => {
+    (id, ann) = (opened(signed_in("admin"), ["ann", "bo"]), joined("ann"))
+    ann.send(casting(id, ballot_for(0, ["Anna"])))
+    ann.send(casting(id, ballot_for(1, ["Hugo"]), replacing: 1))
+    kill()
+    start([])
+    expect ann.send(Server.voting.mine(id))?.ballot == ballot_for(1, ["Hugo"])
+    expect ann.send(Server.elections.overview(id)).ballots == 1
+    expect joined("bo").send(Server.voting.mine(id)) is none
+  })
+}
+
+test "an invalid ballot is refused with the reason, and the earlier one stays" {
+  play(() => {
+    (id, ann) = (opened(signed_in("admin"), ["ann"]), joined("ann"))
+    ann.send(casting(id, ballot_for(0, [])))
+    refusals = [
+      (ballot_for(0, ["Eva", "Eva", "Eva"]), "more than two of your votes"),
+      (
+        ballot_for(0, ["Eva", "Eva", "Anna", "Anna", "Hugo", "Hugo"]),
+        "more votes than there are seats",
+      ),
+      (ballot_for(7, []), "That list isn't in this election."),
+    ]
+
+    for (ballot, reason) in refusals {
+      expect ann.send(casting(id, ballot, replacing: 1)) fails e and e.message.contains(reason)
+    }
+
+    expect ann.send(Server.voting.mine(id))?.ballot == ballot_for(0, [])
+  })
+}
+
+test "nobody votes who isn't on that election's roll, not even an admin" {
+  play(() => {
+    admin = signed_in("admin")
+    (id, _) = (opened(admin, ["ann"]), opened(admin, ["mal"]))
+    for outsider in [joined("mal"), admin] {
+      expect outsider.send(casting(id, ballot_for(0, []))) fails e
+        and e.message.contains("you aren't on its roll")
+    }
+
+    expect anonymous().send(casting(id, ballot_for(0, []))) fails e and e.kind is :signed_out
+  })
+}
+
+test "nobody votes before opening, or after the closing time" {
+  play(() => {
+    (admin, ann) = (signed_in("admin"), joined("ann"))
+    (draft, id) = (prepared(admin), opened(admin, ["ann"]))
+    _ = admin.send(Server.roll.add(draft, "ann@example.com"))
+    expect ann.send(casting(draft, ballot_for(0, []))) fails e and e.kind is :not_found
+    wait(24h * 5)
+    expect signed_in("ann").send(casting(id, ballot_for(0, []))) fails e
+      and e.message == "Voting has closed, so this ballot wasn't counted."
+  })
+}
+
+test "when four voters each cast from three devices at once, each has one ballot" {
+  play(() => {
+    simulate(only: [], () => {
+      names = ["ann", "bo", "cy", "di"]
+      (id, voters) = (opened(signed_in("admin"), names), names.map(name => joined(name)))
+      replies =
+        tasks.map_index(12, i => voters[i % 4].post_call(casting(id, ballot_for(i % 3, []))))
+      expect replies.count(reply => reply.status() == 200) == 4
+      expect voters[0].send(Server.elections.overview(id)).ballots == 4
+    })
+  })
+}
+
+test "a ballot is saved once, even if the server crashes or its disk fails" {
+  play(() => {
+    (id, ann) = (opened(signed_in("admin"), ["ann"]), joined("ann"))
+    same_call = ann.with_header("idempotency-key", "first-ballot")
+    _ = simulate(() => same_call.post_call(casting(id, ballot_for(0, []))))
+    same_call.send(casting(id, ballot_for(0, [])))
+    expect ann.send(Server.voting.mine(id))?.revision == 1
+  })
+}
+
+test "someone can be taken off the roll until they've voted" {
+  play(() => {
+    (admin, ann, bo) = (signed_in("admin"), joined("ann"), joined("bo"))
+    id = opened(admin, ["ann", "bo"])
+    ann.send(casting(id, ballot_for(0, [])))
+    expect admin.send(Server.roll.remove(id, "ann@example.com")) fails e
+      and e.message == "ann@example.com has voted, and so stays on the roll."
+    admin.send(Server.roll.remove(id, "bo@example.com"))
+    expect bo.send(casting(id, ballot_for(0, []))) fails e and e.kind is :not_found
+  })
+}
