@@ -1,0 +1,70 @@
+// A ballot as it's being filled in. As on real paper, each name stays on the line where it was put.
+import ../../share/ballot { Ballot, Vote }
+import ../../share/election { Contest }
+
+// `printed` is the name that the list came with, and `vote` is the one that counts.
+pub data Line { printed: Vote? = none, vote: Vote? = none }
+
+pub fn Line.is_struck(self) -> Bool { @printed is not none and @vote != @printed }
+
+pub fn Line.written_in(self) -> Vote? {
+  if @vote == @printed { none } else { @vote }
+}
+
+pub data Paper { list: Size?, lines: List<Line> }
+
+// A list as its association offers it, or a blank sheet.
+pub fn Paper.new(contest: Contest, list: Size?) -> Paper {
+  var lines = List.filled(contest.details.seats, Line {})
+  if list is some(chosen) {
+    for place in 0..contest.lists[chosen].candidates.size {
+      vote = Vote { list: chosen, place }
+      lines[place] = Line { printed: vote, vote }
+    }
+  }
+
+  Paper { list, lines }
+}
+
+// Lays out a valid ballot. Printed names go first, so that nobody else takes their lines.
+pub fn Paper.showing(contest: Contest, ballot: Ballot) -> Paper {
+  var paper = Paper(contest, ballot.list)
+  for edit line in paper.lines {
+    if line.vote is some(vote) and not ballot.votes.has(vote) { line.vote = none }
+  }
+
+  for vote in ballot.votes {
+    if paper.ballot().count_for(vote) < ballot.count_for(vote) { paper.add(vote) }
+  }
+
+  paper
+}
+
+pub fn Paper.ballot(self) -> Ballot {
+  Ballot { list: @list, votes: @lines.filter_map(line => line.vote) }
+}
+
+pub fn Paper.empty_lines(self) -> Int { @lines.count(line => line.vote is none) }
+
+pub fn Paper.lines_for(self, list: Size) -> Int {
+  @lines.count(line => if line.vote is some(vote) { vote.list == list } else { @list == list })
+}
+
+pub fn Paper.strike(edit self, line: Size) { @lines[line].vote = none }
+
+// Says why a vote can't be added, or returns none if it can.
+pub fn Paper.obstacle(self, contest: Contest, vote: Vote) -> Text? {
+  if @empty_lines() == 0 { return "Every line is taken. Strike a name to make room." }
+  var longer = @ballot()
+  longer.votes.push(vote)
+  Text((try longer.fault(contest)).message)
+}
+
+// Restores the name if it was struck from a line that's still empty. Otherwise it's written on the
+// first empty line.
+pub fn Paper.add(edit self, vote: Vote) {
+  at = @lines.find_where(line => line.vote is none and line.printed == vote)
+    else @lines.find_where(line => line.vote is none)
+    else panic("the caller has checked that there's room")
+  @lines[at].vote = vote
+}
