@@ -42,8 +42,28 @@
 .list-card > ol { display: grid; gap: .5rem; margin: 0; padding-inline-start: 1.5rem }
 .list-card > ol > li::marker { color: var(--muted-foreground); font-size: .8rem }
 .list-card > footer { margin-top: auto; padding-top: .5rem }
+.list-card.blank { --tint: var(--border); border-style: solid dashed dashed; background: none; box-shadow: none }
 .candidate { display: inline-grid; min-width: 0; line-height: 1.3; overflow-wrap: anywhere }
 .candidate .name { font-weight: 600 }
+
+/* Voting */
+.desk {
+  display: grid;
+  grid-template-columns: repeat(auto-fit, minmax(min(22rem, 100%), 1fr));
+  gap: 2.5rem;
+  align-items: start;
+}
+.cast-bar {
+  position: sticky;
+  bottom: 0;
+  display: flex;
+  flex-wrap: wrap;
+  gap: .5rem 2.5rem;
+  padding-block: .75rem;
+  border-top: 1px solid var(--border);
+  background: var(--background);
+}
+.cast-bar > * { flex: 1 1 18rem }
 
 /* Signing in */
 .sign-in { width: 100%; max-width: 24rem; margin-inline: auto }

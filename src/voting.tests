@@ -1,4 +1,5 @@
 import tasks
+import test_tabs { BrowserTab, css }
 import server/scenarios { anonymous, kill, start, wait }
 import ./account { joined, signed_in }
 import ./elections
@@ -99,5 +100,62 @@ test "someone can be taken off the roll until they've voted" {
       and e.message == "ann@example.com has voted, and so stays on the roll."
     admin.send(Server.roll.remove(id, "bo@example.com"))
     expect bo.send(casting(id, ballot_for(0, []))) fails e and e.kind is :not_found
+  })
+}
+
+// ## Through the page
+
+fn review_and_cast(tab: BrowserTab) {
+  tab.click("Review and cast")
+  tab.click("Cast my ballot")
+}
+
+test "a voter casts a list as it is, and just once whatever the network does" with test_tabs {
+  play(() => {
+    (id, ann) = (opened(signed_in("admin"), ["ann"]), joined("ann"))
+    tab = ann.open_tab("/elections/{id}")
+    tab.click("My ballot")
+    tab.click("Start from TEC")
+    expect tab.texts(css(".line"))
+      == ["Eva", "Farid", "Greta", "Empty, counts for TEC", "Empty, counts for TEC"]
+    tab.set_network(each(:ok, :lost_request(1), :lost_reply(1), :repeat(5s)))
+    review_and_cast(tab)
+    wait(45s)
+
+    expect tab.is_visible("Your ballot is in the box") and tab.is_visible("5 votes for TEC")
+    expect ann.send(Server.voting.mine(id)) is some(own)
+      and own.revision == 1
+      and own.ballot == ballot_for(1, ["Eva", "Farid", "Greta"])
+  })
+}
+
+test "a voter is warned of a blank ballot, and of leaving without casting it" with test_tabs {
+  play(() => {
+    id = opened(signed_in("admin"), ["ann"])
+    tab = joined("ann").open_tab("/elections/{id}/ballot")
+    tab.click("Start blank")
+    tab.click("Overview")
+    expect tab.texts(css(".breakdown li")) == ["5 unused"]
+    tab.click("Review and cast")
+    expect tab.has_text(css(".alert"), "This ballot is blank.")
+  })
+}
+
+test "a ballot that was held up doesn't replace a later one unless the voter says so"
+    with test_tabs {
+  play(() => {
+    (id, ann) = (opened(signed_in("admin"), ["ann"]), joined("ann"))
+    tab = ann.open_tab("/elections/{id}/ballot")
+    tab.click("Start from DOC")
+    tab.set_network(:late_request(5s))
+    review_and_cast(tab)
+    ann.send(casting(id, ballot_for(0, [])))
+    wait(20s)
+    expect tab.screen().contains("You've cast a ballot somewhere else meanwhile.")
+    expect ann.send(Server.voting.mine(id))?.ballot == ballot_for(0, [])
+
+    tab.set_network(:ok)
+    tab.click("Cast my ballot")
+    expect ann.send(Server.voting.mine(id))?.ballot == ballot_for(2, ["Hugo"])
   })
 }

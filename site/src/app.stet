@@ -3,6 +3,7 @@ import calls { CallError }
 import site
 import ./layout { Layout }
 import ./account_screen
+import ./ballot_screen
 import ./home_screen
 import ./list_editor
 import ./overview_screen

@@ -11,13 +11,16 @@ pub view ElectionLayout(id: Text, children: view()) at "/elections/{id}" in Shel
   <title>{@details.title}</title>
   <header>
     <hgroup>
-      <h1>{@details.title}</h1>
+      <h1 id="election-title" tabindex="-1">{@details.title}</h1>
       <p>{phases.subtitle(@details.seats, @overview.phase)}</p>
     </hgroup>
     <PhaseBadge phase={@overview.phase}/>
   </header>
   <nav class="sections" aria-label="This election">
     <SectionLink href="/elections/{id}" section="">"Overview"</SectionLink>
+    if @overview.participation is not :not_on_roll and @overview.phase is not :draft {
+      <SectionLink href="/elections/{id}/ballot" section="ballot">"My ballot"</SectionLink>
+    }
     if @overview.may_run {
       <SectionLink href="/elections/{id}/roll" section="roll">"Roll"</SectionLink>
     }

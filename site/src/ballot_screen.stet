@@ -1,0 +1,109 @@
+// Where a voter starts a ballot, and sees the one that they've cast.
+import calls
+import icons { Icon }
+import locale
+import router
+import ../../share/election { Contest }
+import ../../src/elections
+import ../../src/voting { OwnBallot }
+import ./ballot_editor { BallotEditor }
+import ./election_layout { ElectionLayout }
+import ./list_cards { ListCard }
+import ./paper { Paper }
+import ./sheet { Breakdown, Sheet }
+import ./welcome { VotingGuide }
+
+view BallotScreen(id: Text) at "/elections/{id}/ballot" in ElectionLayout {
+  live overview = await Server.elections.overview(id)
+  live own = await Server.voting.mine(id)
+  live contest = @overview.contest
+  live is_open = @overview.phase is :open(_)
+  live decision = calls.deciding_on(@own?.revision else 0)
+
+  // This is never stored, so the next person at a shared computer can't find it.
+  var unsent: Paper? = none
+
+  task guard_unsent {
+    run while @unsent is not none and @is_open
+
+    await router.ask_before_leaving("You haven't cast this ballot. Leave anyway?")
+  }
+
+  fn show(paper: Paper?) {
+    @unsent = paper
+    Window.focus("election-title")
+  }
+
+  if @overview.participation is :not_on_roll {
+    <p class="empty">"You aren't on this election's roll, so you have no ballot."</p>
+  } else if @overview.phase is :draft {
+    <p class="empty">"Voting hasn't opened yet."</p>
+  } else if @is_open and @unsent is some(paper) {
+    <BallotEditor
+      contest={@contest}
+      start={paper}
+      is_replacing={@own is not none}
+      on.cast={
+        await Server.voting.cast(id, @decision.seen, value)
+        show(none)
+      }
+      on.discard={show(none)}
+    />
+  } else if @own is some(own) {
+    <CastBallot contest={@contest} own={own} is_open={@is_open} on.revise={show(value)}/>
+  } else {
+    <StartingPoints contest={@contest} on.choose={show(value)}/>
+  }
+}
+
+view StartingPoints(contest: Contest, on.choose: Paper) {
+  <hgroup>
+    <h2>"Where would you like to start?"</h2>
+    <p>
+      "You have {contest.details.seats.with_noun("vote", "votes")}, one for each seat. Cast a list as it is, or make it your own."
+    </p>
+  </hgroup>
+  <div class="list-cards">
+    for position, list in contest.lists {
+      <ListCard list={list} position={position}>
+        <footer>
+          <button on.click={on.choose(Paper(contest, position))}>
+            "Start from {list.short_name}"
+          </button>
+        </footer>
+      </ListCard>
+    }
+    <article class="card list-card blank">
+      <div class="list-heading"><small class="muted">"No list"</small><h3>"A blank sheet"</h3></div>
+      <p class="muted">
+        "Pick every name yourself, from any list. Lines that you leave empty count for nobody."
+      </p>
+      <footer><button on.click={on.choose(Paper(contest, none))}>"Start blank"</button></footer>
+    </article>
+  </div>
+  <VotingGuide/>
+}
+
+view CastBallot(contest: Contest, own: OwnBallot, is_open: Bool, on.revise: Paper) {
+  live shown = Paper.showing(contest, own.ballot)
+
+  <div class="desk">
+    <div class="stack">
+      <h2 class="row">
+        <Icon name={icons.circle_check} class="success"/>"Your ballot is in the box"
+      </h2>
+      <p class="muted">
+        "You cast it on {locale.date_time(own.cast_at)}. This app shows it to nobody else. Officers see only that you've voted."
+      </p>
+      <Breakdown contest={contest} paper={@shown}/>
+      if is_open {
+        <div>
+          <button on.click={on.revise(@shown)}>
+            <Icon name={icons.pencil}/>"Change my ballot"
+          </button>
+        </div>
+      }
+    </div>
+    <Sheet contest={contest} paper={@shown}/>
+  </div>
+}
