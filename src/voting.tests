@@ -159,3 +159,46 @@ test "a ballot that was held up doesn't replace a later one unless the voter say
     expect ann.send(Server.voting.mine(id))?.ballot == ballot_for(2, ["Hugo"])
   })
 }
+
+test "a voter strikes, doubles and borrows, and casts what the review showed" with test_tabs {
+  play(() => {
+    (id, ann) = (opened(signed_in("admin"), ["ann"]), joined("ann"))
+    tab = ann.open_tab("/elections/{id}/ballot")
+    for button in ["Start from NUR", "Double Carla", "Add Eva"] { tab.click(button) }
+    expect tab.is_visible("Every line is taken. Strike a name to make room.")
+
+    for button in ["Strike Anna on line 1", "Strike Bruno on line 2", "Add Eva", "NUR"] {
+      tab.click(button)
+    }
+
+    expect tab.texts(css(".sheet del")) == ["Anna", "Bruno"]
+    expect tab.texts(css(".sheet .name")) == ["Eva", "Carla", "Deniz", "Carla"]
+    expect tab.texts(css(".breakdown li")) == ["4 votes for NUR", "1 vote for TEC"]
+    expect tab.count(css(".blocks .tint-0")) == 4 and tab.count(css(".blocks span")) == 5
+    expect tab.is_disabled("Add Carla") and not tab.is_visible("Double Carla")
+
+    tab.click("Review and cast")
+    expect tab.texts(css(".review div")) == ["Eva", "Carla", "Deniz"]
+    expect tab.texts(css(".review strong")) == ["1 vote", "2 votes", "1 vote"]
+    tab.click("Cast my ballot")
+    expect ann.send(Server.voting.mine(id))?.ballot
+      == ballot_for(0, ["Eva", "Carla", "Deniz", "Carla"])
+  })
+}
+
+test "a voter changes a ballot, which only counts once it's cast again" with test_tabs {
+  play(() => {
+    (id, ann) = (opened(signed_in("admin"), ["ann"]), joined("ann"))
+    ann.send(casting(id, ballot_for(1, ["Eva"])))
+    tab = ann.open_tab("/elections/{id}/ballot")
+    for button in ["Change my ballot", "Restore Greta on line 3"] { tab.click(button) }
+    expect tab.texts(css(".sheet .name")) == ["Eva", "Greta"]
+    tab.click("Keep my earlier ballot")
+    expect tab.texts(css(".sheet .name")) == ["Eva"]
+
+    for button in ["Start a new one", "Start blank", "DOC", "Add Hugo"] { tab.click(button) }
+    review_and_cast(tab)
+    expect tab.texts(css(".breakdown li")) == ["1 vote for DOC", "4 unused"]
+    expect ann.send(Server.voting.mine(id))?.ballot == ballot_for(none, ["Hugo"])
+  })
+}

@@ -1,9 +1,12 @@
 // Filling in a ballot, and checking it before it's cast.
+import icons { Icon }
 import widgets/dialog
-import ../../share/ballot { Ballot }
+import widgets/toasts
+import ../../share/ballot { Ballot, Vote }
 import ../../share/election { Contest }
+import ./candidate_picker { CandidatePicker }
 import ./list_cards { ListTag }
-import ./paper { Paper }
+import ./paper { Line, Paper }
 import ./sheet { Breakdown, Sheet, candidate_for }
 
 pub view BallotEditor(
@@ -16,8 +19,28 @@ pub view BallotEditor(
   var paper = start
   var is_reviewing = false
 
+  fn add(vote: Vote) {
+    if @paper.obstacle(contest, vote) is some(reason) {
+      toasts.show(reason, kind: :warning)
+    } else {
+      @paper.add(vote)
+    }
+  }
+
   <div class="desk">
-    <Sheet contest={contest} paper={@paper}/>
+    <Sheet contest={contest} paper={@paper}>
+      view buttons(at, line) {
+        <LineButtons
+          contest={contest}
+          paper={@paper}
+          line={line}
+          number={at + 1}
+          on.add={add(value)}
+          on.strike={@paper.strike(at)}
+        />
+      }
+    </Sheet>
+    <CandidatePicker contest={contest} paper={@paper} on.pick={add(value)}/>
   </div>
   <div class="cast-bar">
     <Breakdown contest={contest} paper={@paper}/>
@@ -46,6 +69,33 @@ pub view BallotEditor(
       </form>
     </dialog.Dialog>
   }
+}
+
+view LineButtons(contest: Contest, paper: Paper, line: Line, number: Int, on.add: Vote, on.strike) {
+  vote = line.vote else line.printed else return
+  name = candidate_for(contest, vote).name
+  is_counted = line.vote is not none
+
+  if is_counted and paper.ballot().count_for(vote) == 1 {
+    <button class="ghost small" aria-label="Double {name}" on.click={on.add(vote)}>
+      <Icon name={icons.copy_plus} class="wide-only"/>
+      "Double"
+    </button>
+  } else if is_counted {
+    <span class="badge primary">"Doubled"</span>
+  }
+
+  // One button both strikes and restores, so that it keeps the keyboard's focus.
+  verb = if is_counted { "Strike" } else { "Restore" }
+
+  <button
+    class="ghost small"
+    aria-label="{verb} {name} on line {number}"
+    on.click={if is_counted { on.strike() } else { on.add(vote) }}
+  >
+    <Icon name={if is_counted { icons.strikethrough } else { icons.undo_2 }} class="wide-only"/>
+    {verb}
+  </button>
 }
 
 view Review(contest: Contest, paper: Paper) {

@@ -22,6 +22,7 @@ view BallotScreen(id: Text) at "/elections/{id}/ballot" in ElectionLayout {
 
   // This is never stored, so the next person at a shared computer can't find it.
   var unsent: Paper? = none
+  var is_starting_anew = false
 
   task guard_unsent {
     run while @unsent is not none and @is_open
@@ -31,6 +32,7 @@ view BallotScreen(id: Text) at "/elections/{id}/ballot" in ElectionLayout {
 
   fn show(paper: Paper?) {
     @unsent = paper
+    @is_starting_anew = false
     Window.focus("election-title")
   }
 
@@ -49,9 +51,21 @@ view BallotScreen(id: Text) at "/elections/{id}/ballot" in ElectionLayout {
       }
       on.discard={show(none)}
     />
-  } else if @own is some(own) {
-    <CastBallot contest={@contest} own={own} is_open={@is_open} on.revise={show(value)}/>
+  } else if @own is some(own) and not (@is_starting_anew and @is_open) {
+    <CastBallot
+      contest={@contest}
+      own={own}
+      is_open={@is_open}
+      on.revise={show(value)}
+      on.restart={@is_starting_anew = true}
+    />
   } else {
+    if @own is not none {
+      <div class="row">
+        <p>"Your earlier ballot counts until you cast a new one."</p>
+        <button class="small" on.click={show(none)}>"Keep my earlier ballot"</button>
+      </div>
+    }
     <StartingPoints contest={@contest} on.choose={show(value)}/>
   }
 }
@@ -84,7 +98,7 @@ view StartingPoints(contest: Contest, on.choose: Paper) {
   <VotingGuide/>
 }
 
-view CastBallot(contest: Contest, own: OwnBallot, is_open: Bool, on.revise: Paper) {
+view CastBallot(contest: Contest, own: OwnBallot, is_open: Bool, on.revise: Paper, on.restart) {
   live shown = Paper.showing(contest, own.ballot)
 
   <div class="desk">
@@ -97,10 +111,11 @@ view CastBallot(contest: Contest, own: OwnBallot, is_open: Bool, on.revise: Pape
       </p>
       <Breakdown contest={contest} paper={@shown}/>
       if is_open {
-        <div>
+        <div class="row">
           <button on.click={on.revise(@shown)}>
             <Icon name={icons.pencil}/>"Change my ballot"
           </button>
+          <button class="ghost" on.click={on.restart()}>"Start a new one"</button>
         </div>
       }
     </div>

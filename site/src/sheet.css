@@ -17,7 +17,7 @@ ol > li {
 }
 .line-number { min-width: 1.25rem; color: var(--muted-foreground); font-size: .8rem }
 .line { display: grid; flex: 1; min-width: 0; padding-block: .25rem; line-height: 1.3; overflow-wrap: anywhere }
-.buttons { display: flex; gap: .25rem }
+.buttons { display: flex; gap: .25rem; align-items: center }
 del { color: var(--muted-foreground); text-decoration: line-through 2px var(--destructive) }
 
 /* What the voter adds looks like a pen's work. */
