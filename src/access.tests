@@ -32,6 +32,7 @@ test "only an officer can tell what a member's email address is" with scenarios 
 
 const only_for_officers: List<Text> = [
   "/_calls/people/*",
+  "/_calls/closing/*",
   "/_calls/lists/*",
   "/_calls/polls/*",
   "/_calls/roll/*",

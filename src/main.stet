@@ -13,12 +13,13 @@ import server/http
 import server/private_rows
 import server/saved_state
 import ./access
+import ./closing
 import ./people
 import ./routes
 import ./state { database }
 
 // Nothing else can look inside a saved ballot.
-claim never uses private_rows.read_as except [access.unseal, state.State.rules]
+claim never uses private_rows.read_as except [access.unseal, closing.close, state.State.rules]
 
 fn main() {
   system.private_file_modes()  // so that this machine's other users can't read what it saves

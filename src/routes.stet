@@ -3,6 +3,7 @@ import server/backend
 import server/http
 import ./account
 import ./account_mail
+import ./closing
 import ./elections
 import ./lists
 import ./people
@@ -22,6 +23,7 @@ pub fn config() -> http.Config {
 // A file's add_routes serves its queries and mutations.
 pub fn add(edit router: backend.Router) {
   account.add_routes(edit router)
+  closing.add_routes(edit router)
   elections.add_routes(edit router)
   lists.add_routes(edit router)
   people.add_routes(edit router)
@@ -30,6 +32,7 @@ pub fn add(edit router: backend.Router) {
   roll.add_routes(edit router)
   voting.add_routes(edit router)
   backend.add_sign_out(edit router, database)
+  router.background(() => closing.close_when_due())
   router.background(() => account_mail.send_codes(database))
   router.background(() => account_mail.send_links(database))
 }

@@ -4,6 +4,7 @@ import time
 import server/scenarios { TestClient }
 import ../share/ballot { Ballot, Vote }
 import ../share/election { Candidate, CandidateList, Contest, Details }
+import ./account { joined }
 import ./elections
 import ./lists
 import ./polls
@@ -84,4 +85,15 @@ pub fn opened(officer: TestClient, voters: [Str], contest: Contest = board()) ->
 
 pub fn casting(id: Str, ballot: Ballot, replacing: Int = 0) -> ExportCall<()> {
   Server.voting.cast(id, Seen.of(replacing), ballot)
+}
+
+// Opens an election, and has a different voter cast each ballot. Ann is on its roll too.
+pub fn voted_in(officer: TestClient, ballots: [Ballot], contest: Contest = board()) -> Text {
+  id = opened(officer, ["ann"], contest)
+  for number, ballot in ballots {
+    _ = officer.send(Server.roll.add(id, "voter{number}@example.com"))
+    joined("voter{number}").send(casting(id, ballot))
+  }
+
+  id
 }

@@ -7,9 +7,12 @@ import server/store
 import ../share/ballot { Ballot }
 import ../share/election { Contest, Name }
 import ./contests
+import ./count { Count }
 import ./roles { Role }
 
-pub type Phase = draft | open(closes_at: Moment)
+pub data Outcome { closed_at: Moment, count: Count }
+
+pub type Phase = draft | open(closes_at: Moment) | closed(Outcome)
 
 pub data Election { contest: Contest, created_at: Moment, phase: Phase = :draft }
 
@@ -18,6 +21,15 @@ pub fn Election.is_over(self, now: Moment) -> Bool {
   match @phase {
     :draft => false
     :open(closes_at) => now >= closes_at
+    :closed(_) => true
+  }
+}
+
+pub data ElectionIndexes { closes: store.Due }
+
+pub ElectionIndexes is store.Indexes<Text, Election> {
+  fn add_keys(edit self, _id: Text, saved: Election) {
+    if saved.phase is :open(closes_at) { @closes.add(closes_at) }
   }
 }
 
@@ -37,8 +49,9 @@ pub type State {
 
   // The email address that each user signs in with, in lower case, by user id.
   pub addresses: store.Table<Text, Text, store.InMemory, AddressIndexes> = store.Table(),
-  pub elections: store.Table<Text, Election> = store.Table(),  // by id
-  pub roll: store.Table<RollKey, Moment> = store.Table(),      // when each voter was added
+  // by id
+  pub elections: store.Table<Text, Election, store.InMemory, ElectionIndexes> = store.Table(),
+  pub roll: store.Table<RollKey, Moment> = store.Table(),  // when each voter was added
 
   // A ballot is kept under its voter's place on the roll, so there's no room for a second.
   pub ballots: store.Table<RollKey, Private<CastBallot>> = store.Table(),
@@ -79,8 +92,14 @@ pub State is saved_state.Stored {
 
     tx.guard_rule("a user's address is the one that they sign in with", true_addresses)
 
-    run_by_officers = elections.all_changes(before.elections, (_, _, _) => is_officer)
-      and roll.all_changes(before.roll, (_, _, _) => is_officer)
+    // The server itself closes an election whose time is up.
+    run_by_officers = elections.all_changes(before.elections, (_, earlier, later) => {
+      is_officer
+        or (earlier?.phase is some(:open(closes_at))
+          and closes_at <= tx.now
+          and later?.phase is some(:closed(_)))
+    }) and roll.all_changes(before.roll, (_, _, _) => is_officer)
+
     kept_run_by_officers =
       tx.keeps_rule("only an officer can change an election or its roll", run_by_officers)
     proved require kept_run_by_officers
@@ -112,6 +131,14 @@ pub State is saved_state.Stored {
     kept_stays_fixed =
       tx.keeps_rule("once voting has opened, the seats and lists never change", stays_fixed)
     proved require kept_stays_fixed
+
+    stays_closed = elections.all_old_rows(before.elections, saved => saved.phase is not :closed(_))
+      and roll.all_changes(
+        before.roll,
+        (key, _, _) => before.elections.get(key.0)?.phase is not some(:closed(_)),
+      )
+    kept_stays_closed = tx.keeps_rule("a closed election and its roll never change", stays_closed)
+    proved require kept_stays_closed
 
     only_own = ballots.all_changes(before.ballots, (key, _, cast) => {
       before.addresses.get(tx.user_id) == key.1 and cast?.owner == tx.user_id

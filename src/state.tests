@@ -8,6 +8,11 @@ const deadline = Moment.epoch() + 1h
 fn draft(contest: Contest) -> Election { Election { contest, created_at: Moment.epoch() } }
 fn open_board() -> Election { Election { ..draft(board()), phase: :open(deadline) } }
 
+fn closed_board(ballots: [Ballot] = []) -> Election {
+  outcome = Outcome { closed_at: deadline, count: count.of(board(), ballots, 0) }
+  Election { ..draft(board()), phase: :closed(outcome) }
+}
+
 fn put_ballot(edit db: State, voter: Str, ballot: Ballot = ballot_for(0, [])) {
   cast = CastBallot { ballot, cast_at: Moment.epoch(), revision: 1 }
   db.ballots.put(("open", "{voter}@x.org"), Private(voter, cast))
@@ -23,6 +28,7 @@ fn is_allowed(
 ) -> Bool {
   var before = State {}
   before.elections.put("open", open_board())
+  before.elections.put("closed", closed_board())
   for name in ["ann", "bo"] { before.roll.put(("open", "{name}@x.org"), Moment.epoch()) }
   for name in ["ann", "bo", "cy"] { before.addresses.put(name, "{name}@x.org") }
   put_ballot(edit before, "bo")
@@ -89,4 +95,16 @@ test "an invalid ballot can't be saved" {
   expect not is_allowed("ann", db => put_ballot(edit db, "ann", ballot_for(0, [
     "Eva", "Eva", "Eva",
   ])))
+}
+
+test "only an officer closes an election before its time" {
+  expect is_allowed("ann", officer, db => db.elections.put("open", closed_board()))
+  expect is_allowed("", now: deadline, db => db.elections.put("open", closed_board()))
+  expect not is_allowed("", now: deadline - 1ms, db => db.elections.put("open", closed_board()))
+}
+
+test "a closed election and its roll never change" {
+  changed = each(open_board(), closed_board([ballot_for(0, [])]))
+  expect not is_allowed("ann", officer, db => db.elections.put("closed", changed))
+  expect not is_allowed("ann", officer, db => db.roll.put(("closed", "cy@x.org"), deadline))
 }

@@ -52,6 +52,11 @@ view BallotScreen(id: Text) at "/elections/{id}/ballot" in ElectionLayout {
       on.discard={show(none)}
     />
   } else if @own is some(own) and not (@is_starting_anew and @is_open) {
+    if @unsent is not none {
+      <p class="alert warning">
+        "Voting closed before you cast your changes, so your earlier ballot was counted."
+      </p>
+    }
     <CastBallot
       contest={@contest}
       own={own}
@@ -59,6 +64,8 @@ view BallotScreen(id: Text) at "/elections/{id}/ballot" in ElectionLayout {
       on.revise={show(value)}
       on.restart={@is_starting_anew = true}
     />
+  } else if not @is_open {
+    <p class="empty">"Voting has closed, and you didn't cast a ballot."</p>
   } else {
     if @own is not none {
       <div class="row">

@@ -16,6 +16,7 @@ view OverviewScreen(id: Text) at "/elections/{id}" in ElectionLayout {
   match @overview.phase {
     :draft => <Preparations overview={@overview}/>
     :open(_) => if @overview.may_run { <OfficerButtons overview={@overview}/> }
+    :closed(_) => <p>"The votes have been counted."</p>
   }
   <section>
     <h2>"The lists"</h2>

@@ -6,6 +6,7 @@ pub view PhaseBadge(phase: Phase) {
   match phase {
     :draft => <span class="badge warning">"Draft"</span>
     :open(_) => <span class="badge success">"Voting is open"</span>
+    :closed(_) => <span class="badge">"Closed"</span>
   }
 }
 
@@ -13,6 +14,7 @@ pub fn subtitle(seats: Int, phase: Phase) -> Text {
   timing: Text = match phase {
     :draft => "Only officers can see it"
     :open(closes_at) => "Closes {locale.date_time(closes_at)}"
+    :closed(outcome) => "Closed {locale.date_time(outcome.closed_at)}"
   }
 
   "{seats.with_noun("seat", "seats")} · {timing}"

@@ -1,0 +1,46 @@
+// Closing an election, at its time or earlier, and counting its ballots.
+import calls
+import server/backend { Now, Staff, Tx }
+import server/jobs
+import server/private_rows
+import ../share/ballot { Ballot }
+import ./access
+import ./count
+import ./state { database, Election, Outcome, State }
+
+export mutation close_early(staff: Staff, edit db: State, now: Now, id: Text) {
+  if access.election_to_run(db, staff, id, now).phase is :draft {
+    fail calls.invalid("Voting hasn't opened yet.")
+  }
+
+  close(edit db, id, now)
+}
+
+// Runs until the server stops. It also closes those that came due while the server was down.
+pub fn close_when_due() {
+  jobs.when_due(database, db => db.elections.times(it => it.closes), close_if_over)
+}
+
+fn close_if_over(edit db: State, edit tx: Tx, id: Str) {
+  if db.elections.get(id) is some(saved) and saved.is_over(tx.now) { close(edit db, id, tx.now) }
+}
+
+// This reads every ballot, so it returns nothing, and saves only their totals.
+pub fn close(edit db: State, id: Str, now: Moment) {
+  saved = db.elections.get(id) else panic("only an election that exists is closed")
+  :open(closes_at) = saved.phase else panic("only an open election is closed")
+
+  var ballots = List<Ballot>()
+  for sealed in db.ballots.all().under(id).values() {
+    cast = sealed.read(private_rows.read_as(sealed.owner)) else panic("that's its owner")
+    ballots.push(cast.ballot)
+  }
+
+  seed = Random.below(Int.max_value())
+  outcome = Outcome {
+    closed_at: min(now, closes_at),
+    count: count.of(saved.contest, ballots, seed),
+  }
+
+  db.elections.put(id, Election { ..saved, phase: :closed(outcome) })
+}

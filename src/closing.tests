@@ -1,0 +1,104 @@
+import tasks
+import test_tabs
+import server/scenarios { TestClient, becomes_true, kill, start, wait }
+import ./account { joined, signed_in }
+import ./elections
+import ./main { play }
+import ./polls
+import ./roll
+import ./samples { ballot_for, casting, friday, opened, prepared, six_ballots, voted_in }
+
+with scenarios
+
+fn outcome_of(client: TestClient, id: Str) -> Outcome? {
+  if client.send(Server.elections.overview(id)).phase is :closed(outcome) { outcome } else { none }
+}
+
+test "the count has each voter's last ballot, and none from another election" {
+  play(() => {
+    admin = signed_in("admin")
+    (id, other) = (voted_in(admin, six_ballots()), opened(admin, ["ann"]))
+    ann = joined("ann")
+    ann.send(casting(other, ballot_for(0, [])))
+    ann.send(casting(id, ballot_for(2, [])))
+    ann.send(casting(id, ballot_for(1, []), replacing: 1))
+    admin.send(Server.closing.close_early(id))
+
+    expect outcome_of(ann, id) is some(outcome)
+      and outcome.count.ballots == 7
+      and outcome.count.tallies.map(tally => tally.votes()) == [9, 10, 8]
+    expect outcome_of(ann, other) is none
+  })
+}
+
+test "an election closes by itself, even if the server was down at the time" {
+  play(() => {
+    id = opened(signed_in("admin"), ["ann"])
+    is_down = each(false, true)
+    if is_down { kill() }
+    wait(24h * 5)
+    if is_down { start([]) }
+    admin = signed_in("admin")
+    expect becomes_true(10s, () => outcome_of(admin, id)?.closed_at == friday())
+  })
+}
+
+test "a result stands: no second drawing of lots, no more time and no change to the roll" {
+  play(() => {
+    admin = signed_in("admin")
+    id = opened(admin, ["ann"])
+    admin.send(Server.closing.close_early(id))
+    first = outcome_of(admin, id)
+    kill()
+    start([])
+    replies = [
+      admin.post_call(Server.closing.close_early(id)),
+      admin.post_call(Server.polls.extend(id, friday() + 1h)),
+      admin.post_call(Server.roll.add(id, "bo@example.com")),
+      admin.post_call(Server.roll.remove(id, "ann@example.com")),
+      joined("ann").post_call(casting(id, ballot_for(0, []))),
+    ]
+
+    expect replies.all(reply => reply.contains("Voting has closed"))
+    expect first is not none and outcome_of(admin, id) == first
+  })
+}
+
+test "a draft can't be closed" {
+  play(() => {
+    admin = signed_in("admin")
+    expect admin.send(Server.closing.close_early(prepared(admin))) fails e
+      and e.message == "Voting hasn't opened yet."
+  })
+}
+
+test "of the ballots that race the closing, just those that were accepted are counted" {
+  play(() => {
+    simulate(only: [], () => {
+      (admin, names) = (signed_in("admin"), ["ann", "bo", "cy", "di"])
+      (id, voters) = (opened(admin, names), names.map(name => joined(name)))
+      var requests = voters.map(voter => (copy voter, casting(id, ballot_for(0, []))))
+      requests.insert(2, (copy admin, Server.closing.close_early(id)))
+      var replies = tasks.map_index(5, i => requests[i].0.post_call(requests[i].1))
+      expect replies.remove(2).status() == 200
+      expect outcome_of(admin, id)?.count.ballots == replies.count(reply => reply.status() == 200)
+    })
+  })
+}
+
+test "an officer closes early, and a voter who was still choosing is told" with test_tabs {
+  play(() => {
+    admin = signed_in("admin")
+    id = voted_in(admin, [ballot_for(0, []), ballot_for(0, [])])
+    (office, booth) =
+      (admin.open_tab("/elections/{id}"), joined("ann").open_tab("/elections/{id}/ballot"))
+    booth.click("Start blank")
+    office.click("Close voting now")
+    expect office.screen().contains("1 voter hasn't voted")
+    office.click("Close and count")
+    expect becomes_true(
+      5s,
+      () => booth.is_visible("Voting has closed, and you didn't cast a ballot."),
+    )
+  })
+}
