@@ -5,8 +5,10 @@ import server/backend { Now, Staff, User }
 import ../share/election { Contest, Details }
 import ./access
 import ./contests
+import ./count
 import ./state { Election, State }
 
+pub type Count = count.Count
 pub type Phase = state.Phase
 pub type Participation = access.Participation
 

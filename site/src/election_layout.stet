@@ -17,7 +17,9 @@ pub view ElectionLayout(id: Text, children: view()) at "/elections/{id}" in Shel
     <PhaseBadge phase={@overview.phase}/>
   </header>
   <nav class="sections" aria-label="This election">
-    <SectionLink href="/elections/{id}" section="">"Overview"</SectionLink>
+    <SectionLink href="/elections/{id}" section="">
+      if @overview.phase is :closed(_) { "Result" } else { "Overview" }
+    </SectionLink>
     if @overview.participation is not :not_on_roll and @overview.phase is not :draft {
       <SectionLink href="/elections/{id}/ballot" section="ballot">"My ballot"</SectionLink>
     }

@@ -1,9 +1,10 @@
-// An election's first screen.
-import ../../src/elections
+// An election's first screen, which has its lists, or its result once it has closed.
+import ../../src/elections { Overview }
 import ./election_layout { ElectionLayout }
 import ./list_cards { ListCard }
 import ./list_editor { ListButtons }
 import ./preparing { Preparations }
+import ./results { Delegates, Rankings }
 import ./running { OfficerButtons }
 
 view OverviewScreen(id: Text) at "/elections/{id}" in ElectionLayout {
@@ -14,19 +15,31 @@ view OverviewScreen(id: Text) at "/elections/{id}" in ElectionLayout {
     <p class="description">{@contest.details.description}</p>
   }
   match @overview.phase {
-    :draft => <Preparations overview={@overview}/>
-    :open(_) => if @overview.may_run { <OfficerButtons overview={@overview}/> }
-    :closed(_) => <p>"The votes have been counted."</p>
+    :draft => {
+      <Preparations overview={@overview}/>
+      <Lists overview={@overview}/>
+    }
+    :open(_) => {
+      if @overview.may_run { <OfficerButtons overview={@overview}/> }
+      <Lists overview={@overview}/>
+    }
+    :closed(outcome) => {
+      <Delegates contest={@contest} count={outcome.count}/>
+      <Rankings contest={@contest} count={outcome.count}/>
+    }
   }
+}
+
+view Lists(overview: Overview) {
   <section>
     <h2>"The lists"</h2>
-    if @contest.lists.is_empty() {
+    if overview.contest.lists.is_empty() {
       <p class="empty">"No association's list has been entered yet."</p>
     }
     <div class="list-cards">
-      for position, list in @contest.lists {
+      for position, list in overview.contest.lists {
         <ListCard list={list} position={position}>
-          if @overview.phase is :draft { <ListButtons id={id} list={list}/> }
+          if overview.phase is :draft { <ListButtons id={overview.id} list={list}/> }
         </ListCard>
       }
     </div>

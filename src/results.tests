@@ -1,0 +1,61 @@
+// What the page shows once an election has closed. samples.tests has the count by hand.
+import test_tabs { BrowserTab, css }
+import server/scenarios
+import ../share/ballot { Ballot }
+import ../share/election { Contest }
+import ./account { joined, signed_in }
+import ./closing
+import ./main { play }
+import ./samples { ballot_for, board, six_ballots, voted_in }
+
+with scenarios
+
+// Holds an election, and opens its result as a voter.
+fn result_of(ballots: [Ballot], contest: Contest = board()) -> BrowserTab {
+  admin = signed_in("admin")
+  id = voted_in(admin, ballots, contest)
+  admin.send(Server.closing.close_early(id))
+  joined("ann").open_tab("/elections/{id}")
+}
+
+test "a voter sees who is elected, and which list passed a seat on" with test_tabs {
+  play(() => {
+    tab = result_of(six_ballots())
+    expect tab.texts(css(".delegates span"))
+      == ["Nurses, 3 seats", "Technicians, 1 seat", "Doctors, 1 seat"]
+    expect tab.texts(css(".delegates dd")) == ["Carla · Anna · Deniz", "Farid", "Hugo"]
+    expect tab.count(css("circle.tint-0")) == 3 and tab.count(css("circle.tint-2")) == 1
+    expect tab.texts(css(".remark")) is [remark] and remark.starts_with("Doctors earned more seats")
+
+    expect tab.texts(css(".ranking .name"))
+      == ["Carla", "Anna", "Deniz", "Bruno", "Farid", "Eva", "Greta", "Hugo"]
+    expect tab.texts(css(".score strong")) == ["4", "2", "1", "0", "2", "1", "0", "5"]
+    expect tab.texts(css(".tint-1 .score small")) == ["Elected", "Not elected", "Not elected"]
+    expect tab.attribute(css(".tint-1 .elected .bar"), "style") is some(style)
+      and style.contains("40%")
+  })
+}
+
+test "the result says where lots decided it" with test_tabs {
+  play(() => {
+    tab = result_of([ballot_for(0, []), ballot_for(1, ["Eva"])], Contest {
+      ..board(),
+      lists: board().lists[..2],
+    })
+
+    expect tab.texts(css(".remark"))
+      == ["Nurses and Technicians had the same average for the last seat, so lots were drawn."]
+    expect tab.texts(css(".tint-0 .score small"))
+      is ["Elected by lot", "Elected by lot", _, "Lost the lot"]
+    expect tab.texts(css(".tint-1 .score small"))[0] == "Elected"
+  })
+}
+
+test "with too few candidates and no ballots, all are elected and the other seats stay empty"
+    with test_tabs {
+  play(() => {
+    tab = result_of([], Contest { ..board(), lists: board().lists[1..] })
+    expect tab.texts(css(".remark")) == ["Every candidate is elected, and 1 seat stays empty."]
+    expect tab.count(css("circle.vacant")) == 1 and tab.count(css(".elected")) == 4
+  })
+}
