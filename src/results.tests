@@ -59,3 +59,30 @@ test "with too few candidates and no ballots, all are elected and the other seat
     expect tab.count(css("circle.vacant")) == 1 and tab.count(css(".elected")) == 4
   })
 }
+
+fn cells(tab: BrowserTab, selector: Str, width: Size) -> List<Text> {
+  var rows = List<Text>()
+  texts = tab.texts(css("{selector} tbody td"))
+  for row in texts.chunks(width) { rows.push(row.join(" | ")) }
+  rows
+}
+
+test "the lists' votes and averages are those that were worked out by hand" with test_tabs {
+  play(() => {
+    tab = result_of(six_ballots())
+    expect cells(tab, ".list-votes", 7) == [
+      "NUR Nurses | 1 | 7 | 2 | 9 | 40.9% | 3",
+      "DOC Doctors | 1 | 5 | 3 | 8 | 36.4% | 1",
+      "TEC Technicians | 1 | 3 | 2 | 5 | 22.7% | 1",
+    ]
+    expect tab.is_visible(
+      "3 ballots started from a blank sheet, and 1 stayed blank. 8 empty lines on those sheets counted for nobody."
+    )
+    expect cells(tab, ".averages", 4) == [
+      "÷ 1 | Seat 1 9.00 | Seat 3 5.00 | Seat 2 8.00",
+      "÷ 2 | Seat 4 4.50 | 2.50 | No candidate 4.00",
+      "÷ 3 | Seat 5 3.00 | 1.67 | No candidate 2.67",
+      "÷ 4 | 2.25 | No candidate 1.25 | No candidate 2.00",
+    ]
+  })
+}

@@ -6,6 +6,7 @@ import ./list_editor { ListButtons }
 import ./preparing { Preparations }
 import ./results { Delegates, Rankings }
 import ./running { OfficerButtons }
+import ./workings { Averages, ListVotes }
 
 view OverviewScreen(id: Text) at "/elections/{id}" in ElectionLayout {
   live overview = await Server.elections.overview(id)
@@ -25,6 +26,8 @@ view OverviewScreen(id: Text) at "/elections/{id}" in ElectionLayout {
     }
     :closed(outcome) => {
       <Delegates contest={@contest} count={outcome.count}/>
+      <ListVotes contest={@contest} count={outcome.count}/>
+      <Averages contest={@contest} count={outcome.count}/>
       <Rankings contest={@contest} count={outcome.count}/>
     }
   }
