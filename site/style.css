@@ -12,6 +12,11 @@
 .short { max-width: 28rem }
 .elections { display: grid; gap: 1rem; padding: 0; list-style: none }
 
+.elections hgroup, .call-to-vote hgroup { flex: 1 1 14rem; overflow-wrap: anywhere }
+.elections h2 a { color: inherit }
+.elections h2 a:not(:hover) { text-decoration: none }
+.call-to-vote { --gap: 1rem; background: color-mix(in oklab, var(--primary) 7%, var(--card)) }
+.call-to-vote > svg { width: 2.25rem; height: 2.25rem; color: var(--primary-text) }
 .description { max-width: 46rem; white-space: pre-line; overflow-wrap: anywhere }
 
 /* Each list has a color, which always comes with its name. */

@@ -12,11 +12,15 @@ pub type Count = count.Count
 pub type Phase = state.Phase
 pub type Participation = access.Participation
 
-pub data Summary { key id: Text, details: Details, phase: Phase }
+pub data Summary { key id: Text, details: Details, phase: Phase, participation: Participation }
 
 export query list(user: User, db: State) -> List<Summary> {
-  access.elections(db, user)
-    .map(((id, saved)) => Summary { id, details: saved.contest.details, phase: saved.phase })
+  access.elections(db, user).map(((id, saved)) => Summary {
+    id,
+    details: saved.contest.details,
+    phase: saved.phase,
+    participation: access.participation(db, user, id),
+  })
 }
 
 pub data Overview {

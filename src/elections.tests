@@ -1,7 +1,8 @@
 import test_tabs { css }
-import server/scenarios
+import server/scenarios { becomes_true, wait }
 import ./account { joined, signed_in }
 import ./main { play }
+import ./samples { ballot_for, board, casting, opened }
 
 with scenarios
 
@@ -57,5 +58,34 @@ test "a screen that's out of date can't undo another officer's edit, or delete i
     late = Server.elections.update(id, Edit.of(first, Details { ..first, seats: 6 }))
     expect admin.send(late) fails e and e.code == "changed_elsewhere"
     expect admin.send(Server.elections.delete(id, seen)) fails e and e.code == "changed_elsewhere"
+  })
+}
+
+test "a voter's elections are listed newest first, with where they've voted" with test_tabs {
+  play(() => {
+    (admin, ann) = (signed_in("admin"), joined("ann"))
+    ann.send(casting(opened(admin, ["ann"]), ballot_for(0, [])))
+    wait(1m)
+    newer = opened(admin, ["ann"], Contest {
+      ..board(),
+      details: Details { title: "Deputies", seats: 4 },
+    })
+
+    tab = ann.open_tab("/")
+    expect tab.texts(css(".elections h2")) == ["Deputies", "Board 2027"]
+    expect tab.has_text(css(".elections li:last-child"), "You've voted")
+    tab.click("Vote now")
+    expect tab.address() == "/elections/{newer}/ballot"
+  })
+}
+
+test "the turnout follows other people's ballots" with test_tabs {
+  play(() => {
+    id = opened(signed_in("admin"), ["ann", "bo", "cy"])
+    tab = joined("ann").open_tab("/elections/{id}")
+    expect tab.texts(css(".stats dd")) == ["3", "0", "0.0%"]
+    joined("bo").send(casting(id, ballot_for(0, [])))
+    expect becomes_true(5s, () => tab.texts(css(".stats dd")) == ["3", "1", "33.3%"])
+    expect tab.is_visible("Your ballot is waiting") and not tab.is_visible("Close voting now")
   })
 }

@@ -40,9 +40,18 @@ view HomeScreen() at "/" in Shell {
 }
 
 view ElectionCard(summary: Summary) {
-  <li class="card">
-    <h2><a href="/elections/{summary.id}">{summary.details.title}</a></h2>
-    <p class="muted">{phases.subtitle(summary.details.seats, summary.phase)}</p>
+  <li class="card row">
+    <hgroup>
+      <h2><a href="/elections/{summary.id}">{summary.details.title}</a></h2>
+      <p>{phases.subtitle(summary.details.seats, summary.phase)}</p>
+    </hgroup>
     <PhaseBadge phase={summary.phase}/>
+    if summary.phase is :closed(_) {
+      <a class="button" href="/elections/{summary.id}">"See the result"</a>
+    } else if summary.participation is :voted {
+      <span class="status success">"You've voted"</span>
+    } else if summary.phase is :open(_) and summary.participation is :not_voted {
+      <a class="button primary" href="/elections/{summary.id}/ballot">"Vote now"</a>
+    }
   </li>
 }

@@ -6,6 +6,7 @@ import ./list_editor { ListButtons }
 import ./preparing { Preparations }
 import ./results { Delegates, Rankings }
 import ./running { OfficerButtons }
+import ./turnout { CallToVote, Turnout }
 import ./workings { Averages, ListVotes }
 
 view OverviewScreen(id: Text) at "/elections/{id}" in ElectionLayout {
@@ -20,12 +21,15 @@ view OverviewScreen(id: Text) at "/elections/{id}" in ElectionLayout {
       <Preparations overview={@overview}/>
       <Lists overview={@overview}/>
     }
-    :open(_) => {
+    :open(closes_at) => {
+      <CallToVote overview={@overview} closes_at={closes_at}/>
+      <Turnout overview={@overview}/>
       if @overview.may_run { <OfficerButtons overview={@overview}/> }
       <Lists overview={@overview}/>
     }
     :closed(outcome) => {
       <Delegates contest={@contest} count={outcome.count}/>
+      <Turnout overview={@overview}/>
       <ListVotes contest={@contest} count={outcome.count}/>
       <Averages contest={@contest} count={outcome.count}/>
       <Rankings contest={@contest} count={outcome.count}/>

@@ -6,6 +6,7 @@ import ../../share/election { Contest }
 import ../../src/elections { Count }
 import ./list_cards { ListTag, tint }
 import ./standings { Standing }
+import ./turnout { percent }
 
 pub view ListVotes(contest: Contest, count: Count) {
   live lists = standings.of_lists(contest, count)
@@ -43,7 +44,7 @@ pub view ListVotes(contest: Contest, count: Count) {
             <ListTag list={contest.lists[list.position]} position={list.position}/>
             " {list.association}"
           </span>
-          "share" => "{locale.percent(F64(list.votes) / F64(max(@total, 1)), decimals: 1)}"
+          "share" => "{percent(list.votes, @total)}"
           else => "{@table.cell_text(list, field)}"
         }
       }

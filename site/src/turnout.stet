@@ -1,0 +1,38 @@
+// How many have voted, and whether the user is one of them.
+import icons { Icon }
+import locale
+import widgets/relative_time { RelativeTime }
+import ../../src/elections { Overview }
+
+pub view Turnout(overview: Overview) {
+  <dl class="stats">
+    <div><dt>"On the roll"</dt><dd>{overview.voters.with_commas()}</dd></div>
+    <div><dt>"Ballots cast"</dt><dd>{overview.ballots.with_commas()}</dd></div>
+    <div><dt>"Turnout"</dt><dd>{percent(overview.ballots, overview.voters)}</dd></div>
+  </dl>
+}
+
+pub fn percent(part: Int, whole: Int) -> Text {
+  locale.percent(F64(part) / F64(max(whole, 1)), decimals: 1)
+}
+
+pub view CallToVote(overview: Overview, closes_at: Moment) {
+  if overview.participation is :not_on_roll { return }
+
+  has_voted = overview.participation is :voted
+
+  <div class="card row call-to-vote">
+    <Icon name={if has_voted { icons.circle_check } else { icons.vote }}/>
+    <hgroup>
+      <h2>
+        if has_voted { "Thank you for voting" } else { "Your ballot is waiting" }
+      </h2>
+      <p>
+        "Voting closes " <RelativeTime at={closes_at}/> ". You can change your mind until then."
+      </p>
+    </hgroup>
+    <a class="button" class.primary={not has_voted} href="/elections/{overview.id}/ballot">
+      if has_voted { "See my ballot" } else { "Vote now" }
+    </a>
+  </div>
+}
