@@ -30,7 +30,7 @@ The brief is silent on these. Each says what the app does until the owner decide
 - Once voting has opened, the seats, lists and candidates never change, and the election can't be deleted.
 - Nobody sees any count of votes before closing.
 - A closed election never reopens, and its result and its roll never change.
-- Nothing in an election's record is ever changed or removed.
+- From its opening on, each change to an election or its roll is in its record, which is never rewritten.
 
 ### The count
 - Every name on a ballot is one vote for that candidate, and one for that candidate's list.

@@ -5,7 +5,7 @@ import server/backend { Staff, User }
 import server/private_rows { Private }
 import ../share/election { Contest }
 import ./roles { Role }
-import ./state { CastBallot, Election, RollKey, State }
+import ./state { CastBallot, Election, Entry, RollKey, State }
 
 pub fn is_officer(user: User) -> Bool { user.role >= Role.officer.rank() }
 
@@ -54,6 +54,11 @@ pub fn election_to_run(db: State, _: Staff, id: Str, now: Moment) -> Election {
 // The addresses on an election's roll, in order.
 pub fn roll(db: State, _: Staff, id: Str) -> List<Text> {
   db.roll.all().under(id).keys().map(key => key.1)
+}
+
+pub fn record(db: State, user: User, id: Str) -> List<Entry> {
+  _ = election_to_see(db, user, id)
+  db.record.all().under(id).values()
 }
 
 // ## Ballots

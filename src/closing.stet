@@ -1,19 +1,20 @@
 // Closing an election, at its time or earlier, and counting its ballots.
 import calls
-import server/backend { Now, Staff, Tx }
+import server/backend { Staff, Tx }
 import server/jobs
 import server/private_rows
 import ../share/ballot { Ballot }
 import ./access
 import ./count
+import ./record
 import ./state { database, Election, Outcome, State }
 
-export mutation close_early(staff: Staff, edit db: State, now: Now, id: Text) {
-  if access.election_to_run(db, staff, id, now).phase is :draft {
+export mutation close_early(staff: Staff, edit db: State, edit tx: Tx, id: Text) {
+  if access.election_to_run(db, staff, id, tx.now).phase is :draft {
     fail calls.invalid("Voting hasn't opened yet.")
   }
 
-  close(edit db, id, now)
+  close(edit db, tx, id)
 }
 
 // Runs until the server stops. It also closes those that came due while the server was down.
@@ -22,11 +23,11 @@ pub fn close_when_due() {
 }
 
 fn close_if_over(edit db: State, edit tx: Tx, id: Str) {
-  if db.elections.get(id) is some(saved) and saved.is_over(tx.now) { close(edit db, id, tx.now) }
+  if db.elections.get(id) is some(saved) and saved.is_over(tx.now) { close(edit db, tx, id) }
 }
 
 // This reads every ballot, so it returns nothing, and saves only their totals.
-pub fn close(edit db: State, id: Str, now: Moment) {
+pub fn close(edit db: State, tx: Tx, id: Str) {
   saved = db.elections.get(id) else panic("only an election that exists is closed")
   :open(closes_at) = saved.phase else panic("only an open election is closed")
 
@@ -38,9 +39,10 @@ pub fn close(edit db: State, id: Str, now: Moment) {
 
   seed = Random.below(Int.max_value())
   outcome = Outcome {
-    closed_at: min(now, closes_at),
+    closed_at: min(tx.now, closes_at),
     count: count.of(saved.contest, ballots, seed),
   }
 
   db.elections.put(id, Election { ..saved, phase: :closed(outcome) })
+  record.add(edit db, tx, id, if tx.now < closes_at { :closed_early } else { :closed_on_time })
 }

@@ -1,14 +1,15 @@
 // Opening the vote, and giving it more time.
 import calls { Seen }
-import server/backend { Now, Staff }
+import server/backend { Staff, Tx }
 import ../share/election { Contest }
 import ./access
+import ./record
 import ./state { Election, State }
 
 export mutation open(
   staff: Staff,
   edit db: State,
-  now: Now,
+  edit tx: Tx,
   id: Text,
   seen: Seen<Contest>,
   closes_at: Moment,
@@ -20,19 +21,21 @@ export mutation open(
     fail calls.invalid("Put at least one voter on the roll first.")
   }
 
-  check_closing_time(closes_at, now)
+  check_closing_time(closes_at, tx.now)
   db.elections.put(id, Election { ..saved, phase: :open(closes_at) })
+  record.add(edit db, tx, id, :opened(db.roll.count_under(id), closes_at))
 }
 
-export mutation extend(staff: Staff, edit db: State, now: Now, id: Text, closes_at: Moment) {
-  saved = access.election_to_run(db, staff, id, now)
+export mutation extend(staff: Staff, edit db: State, edit tx: Tx, id: Text, closes_at: Moment) {
+  saved = access.election_to_run(db, staff, id, tx.now)
   :open(announced) = saved.phase else fail calls.invalid("Voting hasn't opened yet.")
   if closes_at <= announced {
     fail calls.invalid("Choose a time after the present closing time.")
   }
 
-  check_closing_time(closes_at, now)
+  check_closing_time(closes_at, tx.now)
   db.elections.put(id, Election { ..saved, phase: :open(closes_at) })
+  record.add(edit db, tx, id, :extended(closes_at))
 }
 
 fn check_closing_time(closes_at: Moment, now: Moment) {

@@ -4,9 +4,10 @@ import email { Email }
 import fields
 import text_search
 import extra/data_table { Query, ServerPage }
-import server/backend { Now, Staff }
+import server/backend { Staff, Tx }
 import ./access
 import ./account
+import ./record
 import ./state { State }
 
 pub type Status = no_account | not_voted | voted
@@ -38,25 +39,28 @@ fn voter_at(db: State, id: Str, address: Str) -> Voter {
 }
 
 // Returns how many of the addresses weren't on the roll already.
-export mutation add(staff: Staff, edit db: State, now: Now, id: Text, addresses: Text) -> Int {
-  _ = access.election_to_run(db, staff, id, now)
+export mutation add(staff: Staff, edit db: State, edit tx: Tx, id: Text, addresses: Text) -> Int {
+  saved = access.election_to_run(db, staff, id, tx.now)
   var added = 0
   for address in read_addresses(addresses) {
     if db.roll.has((id, address)) { continue }
-    db.roll.insert((id, address), now)
+    db.roll.insert((id, address), tx.now)
     added += 1
   }
 
+  if added > 0 and saved.phase is not :draft { record.add(edit db, tx, id, :added_voters(added)) }
   added
 }
 
-export mutation remove(staff: Staff, edit db: State, now: Now, id: Text, address: Text) {
-  _ = access.election_to_run(db, staff, id, now)
+export mutation remove(staff: Staff, edit db: State, edit tx: Tx, id: Text, address: Text) {
+  saved = access.election_to_run(db, staff, id, tx.now)
   if db.ballots.has((id, address)) {
     fail calls.forbidden("{address} has voted, and so stays on the roll.")
   }
 
+  if not db.roll.has((id, address)) { return }
   db.roll.remove((id, address))
+  if saved.phase is not :draft { record.add(edit db, tx, id, :removed_voter) }
 }
 
 // Every word has to be an address. If others were skipped, "ann meier@example.com" would give a

@@ -8,6 +8,7 @@ import ./elections
 import ./lists
 import ./people
 import ./polls
+import ./record
 import ./reset
 import ./roll
 import ./state { database }
@@ -28,6 +29,7 @@ pub fn add(edit router: backend.Router) {
   lists.add_routes(edit router)
   people.add_routes(edit router)
   polls.add_routes(edit router)
+  record.add_routes(edit router)
   reset.add_routes(edit router)
   roll.add_routes(edit router)
   voting.add_routes(edit router)

@@ -35,6 +35,16 @@ pub ElectionIndexes is store.Indexes<Text, Election> {
 
 pub data CastBallot { ballot: Ballot, cast_at: Moment, revision: Int }
 
+pub type Event =
+  | opened(voters: Int, closes_at: Moment)
+  | extended(closes_at: Moment)
+  | added_voters(Int)
+  | removed_voter
+  | closed_early
+  | closed_on_time
+
+pub data Entry { at: Moment, user_id: Text, event: Event }
+
 pub data AddressIndexes { address: store.Index<Text> }
 
 pub AddressIndexes is store.Indexes<Text, Text> {
@@ -55,6 +65,7 @@ pub type State {
 
   // A ballot is kept under its voter's place on the roll, so there's no room for a second.
   pub ballots: store.Table<RollKey, Private<CastBallot>> = store.Table(),
+  pub record: store.Table<(Text, Int), Entry> = store.Table(),  // by election, in order
 }
 
 pub State is store.Tables
@@ -80,7 +91,7 @@ pub State is saved_state.Stored {
   // This runs after every change, whichever mutation, job or sign-up made it. If a rule is broken,
   // nothing is saved. Each `proved require` shows that no change in this program breaks its rule.
   fn rules(before: State, after: State, edit tx: saved_state.Tx) {
-    State { names, addresses, elections, roll, ballots } = after
+    State { names, addresses, elections, roll, ballots, record } = after
     is_officer = tx.role >= Role.officer.rank()
 
     only_own_name = names.all_changes(before.names, (member_id, _, _) => member_id == tx.user_id)
@@ -140,6 +151,19 @@ pub State is saved_state.Stored {
     kept_stays_closed = tx.keeps_rule("a closed election and its roll never change", stays_closed)
     proved require kept_stays_closed
 
+    is_recorded = elections.all_changes(
+      before.elections,
+      (id, _, _) => has_recorded(before, after, id),
+    ) and roll.all_changes(before.roll, (key, _, _) => has_recorded(before, after, key.0))
+    tx.guard_rule(
+      "from its opening on, each change to an election or its roll is recorded",
+      is_recorded,
+    )
+
+    record_stays = record.all_old_rows(before.record, _ => false)
+    kept_record_stays = tx.keeps_rule("the record is never rewritten", record_stays)
+    proved require kept_record_stays
+
     only_own = ballots.all_changes(before.ballots, (key, _, cast) => {
       before.addresses.get(tx.user_id) == key.1 and cast?.owner == tx.user_id
     })
@@ -168,4 +192,9 @@ pub State is saved_state.Stored {
     kept_are_valid = tx.keeps_rule("every ballot is valid", are_valid)
     proved require kept_are_valid
   }
+}
+
+fn has_recorded(before: State, after: State, id: Str) -> Bool {
+  after.elections.get(id)?.phase is none | some(:draft)
+    or after.record.count_under(id) > before.record.count_under(id)
 }

@@ -13,6 +13,8 @@ fn closed_board(ballots: [Ballot] = []) -> Election {
   Election { ..draft(board()), phase: :closed(outcome) }
 }
 
+fn entry_by(user_id: Str) -> Entry { Entry { at: Moment.epoch(), user_id, event: :removed_voter } }
+
 fn put_ballot(edit db: State, voter: Str, ballot: Ballot = ballot_for(0, [])) {
   cast = CastBallot { ballot, cast_at: Moment.epoch(), revision: 1 }
   db.ballots.put(("open", "{voter}@x.org"), Private(voter, cast))
@@ -31,8 +33,12 @@ fn is_allowed(
   before.elections.put("closed", closed_board())
   for name in ["ann", "bo"] { before.roll.put(("open", "{name}@x.org"), Moment.epoch()) }
   for name in ["ann", "bo", "cy"] { before.addresses.put(name, "{name}@x.org") }
+  before.record.put(("open", 0), entry_by("olga"))
   put_ballot(edit before, "bo")
   var after = copy before, tx = saved_state.fake_tx(user_id, now, role)
+
+  // These are for the rule that changes are recorded, which would otherwise hide a gap in another.
+  for id in ["open", "closed"] { after.record.put((id, 1), entry_by(user_id)) }
   make_edit(edit after)
   saved_state.run_rules(before, after, edit tx)
   tx.broken_rule is none
@@ -107,4 +113,21 @@ test "a closed election and its roll never change" {
   changed = each(open_board(), closed_board([ballot_for(0, [])]))
   expect not is_allowed("ann", officer, db => db.elections.put("closed", changed))
   expect not is_allowed("ann", officer, db => db.roll.put(("closed", "cy@x.org"), deadline))
+}
+
+test "the record is never rewritten" {
+  expect not is_allowed("ann", officer, db => db.record.put(("open", 0), entry_by("bo")))
+  expect not is_allowed("ann", officer, db => db.record.remove(("open", 0)))
+}
+
+test "an open election and its roll don't change off the record" {
+  is_closing = each(true, false)
+  expect not is_allowed("ann", officer, db => {
+    db.record.remove(("open", 1))
+    if is_closing {
+      db.elections.put("open", closed_board())
+    } else {
+      db.roll.remove(("open", "ann@x.org"))
+    }
+  })
 }

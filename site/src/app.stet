@@ -8,6 +8,7 @@ import ./home_screen
 import ./list_editor
 import ./overview_screen
 import ./people_screen
+import ./record_screen
 import ./reset_screens
 import ./roll_screen
 import ./welcome { Welcome }

@@ -26,6 +26,7 @@ pub view ElectionLayout(id: Text, children: view()) at "/elections/{id}" in Shel
     if @overview.may_run {
       <SectionLink href="/elections/{id}/roll" section="roll">"Roll"</SectionLink>
     }
+    <SectionLink href="/elections/{id}/record" section="record">"Record"</SectionLink>
   </nav>
   children()
 }
