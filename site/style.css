@@ -7,6 +7,10 @@
   --font-size: 15px;
 }
 
+h2 { font-family: var(--font-heading); font-size: 1.45rem }
+.stats { grid-template-columns: repeat(3, 1fr); margin-top: 2rem }
+.steps > li { gap: .75rem; align-items: center }
+.steps > li > svg { align-self: center; width: 1.5rem; height: 1.5rem }
 .account { --gap: .5rem; color: inherit; text-decoration: none }
 .pasted { min-height: 8rem; max-height: 40vh }
 .short { max-width: 28rem }
@@ -41,8 +45,9 @@
   print-color-adjust: exact;
 }
 .list-heading { display: grid; gap: .4rem; overflow-wrap: anywhere }
-.list-heading h3 { font-size: 1.25rem }
-.list-cards { display: grid; grid-template-columns: repeat(auto-fill, minmax(15rem, 1fr)); gap: 1rem }
+.list-heading > *, .list-card > * { margin: 0 }
+.list-heading h3 { font: 600 1.3rem/1.2 var(--font-heading) }
+.list-cards { display: grid; grid-template-columns: repeat(auto-fit, minmax(15rem, 1fr)); gap: 1rem; margin-block: 1rem 2rem }
 .list-card { display: flex; flex-direction: column; gap: .75rem; border-top: 4px solid var(--tint) }
 .list-card > ol { display: grid; gap: .5rem; margin: 0; padding-inline-start: 1.5rem }
 .list-card > ol > li::marker { color: var(--muted-foreground); font-size: .8rem }
@@ -61,14 +66,20 @@
 .cast-bar {
   position: sticky;
   bottom: 0;
+  margin-inline: -.5rem;
   display: flex;
   flex-wrap: wrap;
   gap: .5rem 2.5rem;
-  padding-block: .75rem;
+  padding: .75rem .5rem;
   border-top: 1px solid var(--border);
   background: var(--background);
 }
 .cast-bar > * { flex: 1 1 18rem }
+
+/* On a phone, an officer has links along the bottom of the window. */
+@media (max-width: 40rem) {
+  .shell:has(> header > nav) .cast-bar { bottom: 3.4rem }
+}
 
 /* Signing in */
 .sign-in { width: 100%; max-width: 24rem; margin-inline: auto }

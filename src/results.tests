@@ -23,7 +23,7 @@ test "a voter sees who is elected, and which list passed a seat on" with test_ta
     tab = result_of(six_ballots())
     expect tab.texts(css(".delegates span"))
       == ["Nurses, 3 seats", "Technicians, 1 seat", "Doctors, 1 seat"]
-    expect tab.texts(css(".delegates dd")) == ["Carla · Anna · Deniz", "Farid", "Hugo"]
+    expect tab.texts(css(".delegates dd")) == ["Carla", "Anna", "Deniz", "Farid", "Hugo"]
     expect tab.count(css("circle.tint-0")) == 3 and tab.count(css("circle.tint-2")) == 1
     expect tab.texts(css(".remark")) is [remark] and remark.starts_with("Doctors earned more seats")
 

@@ -1,6 +1,6 @@
 h1 { outline: none; scroll-margin-top: 12rem }
 
-.sections { display: flex; gap: clamp(1rem, 3vw, 1.75rem); overflow-x: auto; box-shadow: inset 0 -1px var(--border) }
+.sections { display: flex; gap: clamp(1rem, 3vw, 1.75rem); margin-block: 1rem 1.75rem; overflow-x: auto; box-shadow: inset 0 -1px var(--border) }
 .sections a {
   padding-block: .5rem;
   border-bottom: 2px solid transparent;

@@ -1,7 +1,9 @@
 .board { display: grid; gap: 2rem; align-items: center }
 .delegates { display: grid; gap: 1rem; overflow-wrap: anywhere }
-dt { display: flex; gap: .5rem; align-items: center; color: var(--muted-foreground) }
-dd { margin: .15rem 0 0; font: 600 1.3rem/1.35 var(--font-heading) }
+.delegates > div { display: flex; flex-wrap: wrap; gap: .15rem 1.5rem }
+dt { display: flex; width: 100%; gap: .5rem; align-items: center; color: var(--muted-foreground) }
+dd { margin: 0; font: 600 1.3rem/1.35 var(--font-heading) }
+.remark { max-width: none }
 
 .list-card > .ranking { gap: .9rem; padding: 0 }
 .ranking li { display: grid; grid-template-columns: 1fr auto; gap: .25rem .5rem; align-items: start }

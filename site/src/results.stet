@@ -35,7 +35,7 @@ view ElectedNames(contest: Contest, count: Count) {
           <ListTag list={list} position={position}/>
           <span>"{list.association}, {count.won[position].with_noun("seat", "seats")}"</span>
         </dt>
-        <dd>{elected.map(placing => placing.candidate.name).join(" · ")}</dd>
+        for rank, placing in elected key rank { <dd>{placing.candidate.name}</dd> }
       </div>
     }
   </dl>

@@ -5,7 +5,7 @@
   background: light-dark(#fffdf5, #26241f);
   box-shadow: 0 1px 2px #0001, 0 10px 24px -12px #0004;
 }
-header { padding-bottom: .75rem; border-bottom: 3px double var(--muted-foreground) }
+header { margin: 0; padding-bottom: .75rem; border-bottom: 3px double var(--muted-foreground) }
 ol, ul { margin: 0; padding: 0; list-style: none }
 ol > li {
   display: flex;

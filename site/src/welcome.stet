@@ -6,7 +6,7 @@ pub view Welcome() {
   <main class="welcome">
     <div class="stack">
       <p class="row name"><Icon name={icons.vote}/>"Open List"</p>
-      <h1>"Your pension. Your delegates. Your own list."</h1>
+      <h1>"Your pension." <br/> "Your delegates." <br/> "Your own list."</h1>
       <p class="muted">
         "Start from a staff association's list or from a blank sheet, and make it yours. The board's seats are shared in proportion to the votes."
       </p>

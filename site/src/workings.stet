@@ -14,7 +14,7 @@ pub view ListVotes(contest: Contest, count: Count) {
   live blank_sheets = count.ballots - @lists.sum(list => list.ballots)
   live unused = count.ballots * contest.details.seats - @total
   live columns = [
-    column("association", "List", cell_class: "wrap"),
+    column("association", "List", width: 320, cell_class: "wrap"),
     column("ballots", "Ballots"),
     column("name_votes", "Names"),
     column("empty_lines", "Empty lines"),
@@ -64,9 +64,10 @@ pub view Averages(contest: Contest, count: Count) {
 
   // The last row shows how near each list came to another seat.
   live rows = List.filled_by((count.won.max() else 0) + 1, index => Division { divisor: index + 1 })
-  live columns = [column("divisor", "Votes", sortable: false)] + contest.lists.map(list => {
-    column(list.id, list.short_name, numeric: true, has_data: false)
-  })
+  live columns = [column("divisor", "Votes", sortable: false, width: 72)]
+    + contest.lists.map(list => {
+      column(list.id, list.short_name, numeric: true, has_data: false)
+    })
 
   live table = data_table.table(@rows, row => "{row.divisor}", @columns, is_paged: false)
 
