@@ -33,8 +33,9 @@ pub fn Paper.showing(contest: Contest, ballot: Ballot) -> Paper {
     if line.vote is some(vote) and not ballot.votes.has(vote) { line.vote = none }
   }
 
-  for vote in ballot.votes {
-    if paper.ballot().count_for(vote) < ballot.count_for(vote) { paper.add(vote) }
+  for at, vote in ballot.votes {
+    so_far = ballot.votes[..at + 1].count(other => other == vote)
+    if paper.ballot().count_for(vote) < so_far { paper.add(vote) }
   }
 
   paper

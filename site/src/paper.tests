@@ -20,6 +20,14 @@ test "a struck name comes back on its own line" {
   expect paper.lines.map(line => line.is_struck()) == [true, false, false, false]
 }
 
+test "names that were written in keep their order when the ballot is shown again" {
+  var paper = Paper(contest(), 0)
+  paper.strike(1)
+  paper.add(Vote { list: 1, place: 0 })
+  paper.add(Vote { list: 0, place: 0 })
+  expect Paper.showing(contest(), paper.ballot()) == paper
+}
+
 test "whatever a voter does, the paper is a valid ballot that can be shown again" (
   start: ListNumber?,
   strokes: List<Stroke>,
