@@ -1,9 +1,16 @@
+import calls { Edit, Seen }
 import server/access_test { Customer }
-import server/scenarios { anonymous }
+import server/scenarios { TestClient, anonymous }
 import server/two_worlds
 import ./account { joined, signed_in }
 import ./main { play }
 import ./people { invited }
+import ./samples { ballot_for, board, casting, contest_of, friday, opened, prepared }
+import ./closing
+import ./roll
+import ./polls
+import ./elections
+import ./lists
 
 // This fails if a user can see or change what's another's, or use what's only for officers. It
 // finds each export by itself.
@@ -26,6 +33,60 @@ test "only an officer can tell what a member's email address is" with scenarios 
       outsiders: [bo, anonymous()],
       () => admin.post_call(Server.people.invite("Ann", "ann@example.com", :member)),
       () => admin.post_call(Server.people.invite("Ann", "amy@example.com", :member)),
+    )
+  })
+}
+
+test "while voting is open, nobody can tell how someone voted, or how the count stands"
+    with scenarios {
+  set_time_limit(5m)
+  two_worlds.run(play, worlds => {
+    (admin, ann, bo) = (signed_in("admin"), joined("ann"), joined("bo"))
+    id = opened(admin, ["ann", "bo"])
+    _ = worlds.secretly_either(
+      owner: ann,
+      outsiders: [admin, bo, anonymous()],
+      () => ann.post_call(casting(id, ballot_for(0, ["Anna", "Anna"]))),
+      () => ann.post_call(casting(id, ballot_for(none, ["Hugo"]))),
+    )
+  })
+}
+
+test "after closing, nobody can tell which of two voters cast which ballot" with scenarios {
+  set_time_limit(5m)
+  two_worlds.run(play, worlds => {
+    (admin, ann, bo, cy) = (signed_in("admin"), joined("ann"), joined("bo"), joined("cy"))
+    id = opened(admin, ["ann", "bo", "cy"])
+    cy.send(casting(id, ballot_for(2, [])))
+    (one, other) = (casting(id, ballot_for(0, ["Anna"])), casting(id, ballot_for(1, ["Hugo"])))
+    _ = worlds.secretly_either(
+      owner: ann,
+      outsiders: [copy admin, cy],
+      () => {
+        bo.send(one)
+        ann.post_call(other)
+      },
+      () => {
+        bo.send(other)
+        ann.post_call(one)
+      },
+    )
+    admin.send(Server.closing.close_early(id))
+  })
+}
+
+test "someone who isn't on its roll can't tell that an election exists" with scenarios {
+  set_time_limit(5m)
+  two_worlds.run(play, worlds => {
+    (admin, bo) = (signed_in("admin"), joined("bo"))
+    id = prepared(admin)
+    _ = admin.send(Server.roll.add(id, "ann@example.com"))
+    seen = Seen.of(contest_of(admin, id))
+    _ = worlds.secretly_either(
+      owner: admin,
+      outsiders: [bo, anonymous()],
+      () => admin.post_call(Server.polls.open(id, seen, friday())),
+      () => admin.post_call(Server.elections.delete(id, seen)),
     )
   })
 }
@@ -54,6 +115,11 @@ fn set_up_users(name: Str) -> Customer {
   expect signed_out.post("/_calls/sign_out", "").status() == 204
   ((clerk, _), (leaver, leaver_id)) =
     (invited("clerk-{name}", :officer), invited("left-{name}", :officer))
+
+  var contest = board()
+  contest.details.title = "The board of {name}"
+  user.send(casting(opened(admin, [name], contest), ballot_for(0, ["Anna"])))
+  edit_lists(admin)
   Customer {
     people: [user],
     staff: [copy admin, copy clerk],  // They may see every user's data.
@@ -61,4 +127,12 @@ fn set_up_users(name: Str) -> Customer {
     refused: [(signed_out, "/_calls/account/my_name"), (clerk, only_for_admins)],
     leavers: [(leaver, admin.new_call(Server.people.set_disabled(leaver_id, true)))],
   }
+}
+
+// The access test can't work out these two requests by itself.
+fn edit_lists(officer: TestClient) {
+  id = prepared(officer)
+  entered = contest_of(officer, id).lists
+  _ = officer.send(Server.lists.update(id, entered[0].id, Edit.of(entered[0], entered[0])))
+  officer.send(Server.lists.remove(id, Seen.of(entered[1])))
 }

@@ -9,9 +9,19 @@ import ./count
 import ./record
 import ./state { database, Election, Outcome, State }
 
+// Officers see who has voted. If one could close after a single ballot, or after that and their
+// own, the totals would show them what was on it.
+const fewest_ballots = 3
+
 export mutation close_early(staff: Staff, edit db: State, edit tx: Tx, id: Text) {
   if access.election_to_run(db, staff, id, tx.now).phase is :draft {
     fail calls.invalid("Voting hasn't opened yet.")
+  }
+
+  if 0 < db.ballots.count_under(id) < min(fewest_ballots, db.roll.count_under(id)) {
+    fail calls.invalid(
+      "With so few ballots, the result would show how people voted. Wait until there are {fewest_ballots}, or everyone has voted."
+    )
   }
 
   close(edit db, tx, id)

@@ -64,6 +64,17 @@ test "a result stands: no second drawing of lots, no more time and no change to 
   })
 }
 
+test "an officer can't close early on one or two ballots, unless that's everyone" {
+  play(() => {
+    admin = signed_in("admin")
+    id = voted_in(admin, six_ballots()[..each(1, 2)])
+    expect admin.send(Server.closing.close_early(id)) fails e
+      and e.message.starts_with("With so few ballots")
+    joined("ann").send(casting(id, ballot_for(0, [])))
+    admin.send(Server.closing.close_early(id))
+  })
+}
+
 test "a draft can't be closed" {
   play(() => {
     admin = signed_in("admin")
@@ -76,12 +87,14 @@ test "of the ballots that race the closing, just those that were accepted are co
   play(() => {
     simulate(only: [], () => {
       (admin, names) = (signed_in("admin"), ["ann", "bo", "cy", "di"])
-      (id, voters) = (opened(admin, names), names.map(name => joined(name)))
+      (id, voters) = (voted_in(admin, six_ballots()[..3]), names.map(name => joined(name)))
+      _ = admin.send(Server.roll.add(id, "bo@example.com cy@example.com di@example.com"))
       var requests = voters.map(voter => (copy voter, casting(id, ballot_for(0, []))))
       requests.insert(2, (copy admin, Server.closing.close_early(id)))
       var replies = tasks.map_index(5, i => requests[i].0.post_call(requests[i].1))
       expect replies.remove(2).status() == 200
-      expect outcome_of(admin, id)?.count.ballots == replies.count(reply => reply.status() == 200)
+      expect outcome_of(admin, id)?.count.ballots
+        == 3 + replies.count(reply => reply.status() == 200)
     })
   })
 }
@@ -89,7 +102,7 @@ test "of the ballots that race the closing, just those that were accepted are co
 test "an officer closes early, and a voter who was still choosing is told" with test_tabs {
   play(() => {
     admin = signed_in("admin")
-    id = voted_in(admin, [ballot_for(0, []), ballot_for(0, [])])
+    id = voted_in(admin, six_ballots()[..3])
     (office, booth) =
       (admin.open_tab("/elections/{id}"), joined("ann").open_tab("/elections/{id}/ballot"))
     booth.click("Start blank")

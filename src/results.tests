@@ -38,7 +38,7 @@ test "a voter sees who is elected, and which list passed a seat on" with test_ta
 
 test "the result says where lots decided it" with test_tabs {
   play(() => {
-    tab = result_of([ballot_for(0, []), ballot_for(1, ["Eva"])], Contest {
+    tab = result_of([ballot_for(0, []), ballot_for(1, ["Eva"]), ballot_for(none, [])], Contest {
       ..board(),
       lists: board().lists[..2],
     })
