@@ -6,7 +6,7 @@ import server/saved_state
 import server/store
 import ../share/ballot { Ballot }
 import ../share/election { Contest, Name }
-import ./contests
+import ./changes
 import ./count { Count }
 import ./roles { Role }
 
@@ -91,110 +91,54 @@ pub State is saved_state.Stored {
   // This runs after every change, whichever mutation, job or sign-up made it. If a rule is broken,
   // nothing is saved. Each `proved require` shows that no change in this program breaks its rule.
   fn rules(before: State, after: State, edit tx: saved_state.Tx) {
-    State { names, addresses, elections, roll, ballots, record } = after
-    is_officer = tx.role >= Role.officer.rank()
-
-    only_own_name = names.all_changes(before.names, (member_id, _, _) => member_id == tx.user_id)
-    tx.guard_rule("only an officer can set someone else's name", only_own_name or is_officer)
-
-    true_addresses = addresses.all_changes(before.addresses, (user_id, _, address) => {
-      address == tx.members.get(user_id).map(member => member.name.lower_ascii())
-    })
-
-    tx.guard_rule("a user's address is the one that they sign in with", true_addresses)
-
-    // The server itself closes an election whose time is up.
-    run_by_officers = elections.all_changes(before.elections, (_, earlier, later) => {
-      is_officer
-        or (earlier?.phase is some(:open(closes_at))
-          and closes_at <= tx.now
-          and later?.phase is some(:closed(_)))
-    }) and roll.all_changes(before.roll, (_, _, _) => is_officer)
-
-    kept_run_by_officers =
-      tx.keeps_rule("only an officer can change an election or its roll", run_by_officers)
-    proved require kept_run_by_officers
-
-    lists_fit = elections.all_new_values(
-      before.elections,
-      saved => saved.contest,
-      contest => {
-        contest.lists.all(list => list.candidates.size <= contest.details.seats)
-      },
-    )
-    kept_lists_fit = tx.keeps_rule("no list has more candidates than there are seats", lists_fit)
-    proved require kept_lists_fit
-
-    stand_once = elections.all_new_values(
-      before.elections,
-      saved => saved.contest,
-      contest => { contests.repeated_candidate(contest) is none },
-    )
-    kept_stand_once = tx.keeps_rule("nobody stands twice", stand_once)
-    proved require kept_stand_once
-
-    stays_fixed = elections.all_changes(before.elections, (_, earlier, later) => {
-      was = earlier else return true
-      was.phase is :draft
-        or (later is some(now) and now.contest == was.contest and now.phase is not :draft)
-    })
-
-    kept_stays_fixed =
-      tx.keeps_rule("once voting has opened, the seats and lists never change", stays_fixed)
-    proved require kept_stays_fixed
-
-    stays_closed = elections.all_old_rows(before.elections, saved => saved.phase is not :closed(_))
-      and roll.all_changes(
-        before.roll,
-        (key, _, _) => before.elections.get(key.0)?.phase is not some(:closed(_)),
-      )
-    kept_stays_closed = tx.keeps_rule("a closed election and its roll never change", stays_closed)
-    proved require kept_stays_closed
-
-    is_recorded = elections.all_changes(
-      before.elections,
-      (id, _, _) => has_recorded(before, after, id),
-    ) and roll.all_changes(before.roll, (key, _, _) => has_recorded(before, after, key.0))
     tx.guard_rule(
-      "from its opening on, each change to an election or its roll is recorded",
-      is_recorded,
+      "only an officer can set someone else's name",
+      changes.may_set_names(before, after, tx),
     )
+    tx.guard_rule(
+      "a user's address is the one that they sign in with",
+      changes.has_true_addresses(before, after, tx),
+    )
+    tx.guard_rule("each change after opening is recorded", changes.is_recorded(before, after))
 
-    record_stays = record.all_old_rows(before.record, _ => false)
-    kept_record_stays = tx.keeps_rule("the record is never rewritten", record_stays)
-    proved require kept_record_stays
+    by_officers = tx.keeps_rule(
+      "only an officer can change an election or its roll",
+      changes.may_run_elections(before, after, tx),
+    )
+    proved require by_officers
 
-    only_own = ballots.all_changes(before.ballots, (key, _, cast) => {
-      before.addresses.get(tx.user_id) == key.1 and cast?.owner == tx.user_id
-    })
+    sound = tx.keeps_rule(
+      "no list is too long, and nobody stands twice",
+      changes.has_sound_lists(before, after),
+    )
+    proved require sound
 
-    kept_only_own = tx.keeps_rule("nobody casts, changes or removes another's ballot", only_own)
-    proved require kept_only_own
+    fixed = tx.keeps_rule(
+      "the seats and lists are fixed once voting opens",
+      changes.keeps_open_lists(before, after),
+    )
+    proved require fixed
 
-    on_roll = ballots.all_changes(before.ballots, (key, _, _) => roll.has(key))
-      and roll.all_changes(before.roll, (key, _, _) => roll.has(key) or not ballots.has(key))
-    kept_on_roll = tx.keeps_rule("whoever has a ballot is on the roll", on_roll)
-    proved require kept_on_roll
+    final =
+      tx.keeps_rule("a result and its roll never change", changes.keeps_results(before, after))
+    proved require final
 
-    in_time = ballots.all_changes(before.ballots, (key, _, _) => {
-      before.elections.get(key.0)?.phase is some(:open(closes_at)) and tx.now < closes_at
-    })
+    lasting = tx.keeps_rule("the record is never rewritten", changes.keeps_record(before, after))
+    proved require lasting
 
-    kept_in_time = tx.keeps_rule("ballots are only cast while voting is open", in_time)
-    proved require kept_in_time
+    own = tx.keeps_rule(
+      "nobody casts, changes or removes another's ballot",
+      changes.casts_own_ballot(before, after, tx),
+    )
+    proved require own
 
-    are_valid = ballots.all_changes(before.ballots, (key, _, stored) => {
-      sealed = stored else return true
-      cast = sealed.read(private_rows.read_as(sealed.owner)) else return false
-      elections.get(key.0) is some(saved) and cast.ballot.fault(saved.contest) is none
-    })
+    on_roll = tx.keeps_rule("every voter is on the roll", changes.has_voters_on_roll(before, after))
+    proved require on_roll
 
-    kept_are_valid = tx.keeps_rule("every ballot is valid", are_valid)
-    proved require kept_are_valid
+    in_time = tx.keeps_rule("no ballot is early or late", changes.votes_in_time(before, after, tx))
+    proved require in_time
+
+    valid = tx.keeps_rule("every ballot is valid", changes.has_valid_ballots(before, after))
+    proved require valid
   }
-}
-
-fn has_recorded(before: State, after: State, id: Str) -> Bool {
-  after.elections.get(id)?.phase is none | some(:draft)
-    or after.record.count_under(id) > before.record.count_under(id)
 }

@@ -1,0 +1,101 @@
+// What each rule in `State.rules` asks of a change. They look only at the rows that changed.
+import server/private_rows
+import server/saved_state { Tx }
+import ../share/election { Contest }
+import ./contests
+import ./roles { Role }
+import ./state { State }
+
+fn is_by_officer(tx: Tx) -> Bool { tx.role >= Role.officer.rank() }
+
+// ## People
+
+pub fn may_set_names(before: State, after: State, tx: Tx) -> Bool {
+  is_by_officer(tx) or after.names.all_changes(before.names, (id, _, _) => id == tx.user_id)
+}
+
+pub fn has_true_addresses(before: State, after: State, tx: Tx) -> Bool {
+  after.addresses.all_changes(before.addresses, (user_id, _, address) => {
+    address == tx.members.get(user_id).map(member => member.name.lower_ascii())
+  })
+}
+
+// ## Elections
+
+// The one thing that needs no officer is closing an election whose time is up.
+pub fn may_run_elections(before: State, after: State, tx: Tx) -> Bool {
+  only_closes = after.elections.all_changes(before.elections, (_, earlier, later) => {
+    earlier?.phase is some(:open(closes_at))
+      and closes_at <= tx.now
+      and later?.phase is some(:closed(_))
+  })
+
+  is_by_officer(tx) or (only_closes and after.roll.all_changes(before.roll, (_, _, _) => false))
+}
+
+pub fn has_sound_lists(before: State, after: State) -> Bool {
+  after.elections.all_new_values(before.elections, saved => saved.contest, is_sound)
+}
+
+fn is_sound(contest: Contest) -> Bool {
+  contest.lists.all(list => list.candidates.size <= contest.details.seats)
+    and contests.repeated_candidate(contest) is none
+}
+
+pub fn keeps_open_lists(before: State, after: State) -> Bool {
+  after.elections.all_changes(before.elections, (_, earlier, later) => {
+    was = earlier else return true
+    was.phase is :draft
+      or (later is some(now) and now.contest == was.contest and now.phase is not :draft)
+  })
+}
+
+pub fn keeps_results(before: State, after: State) -> Bool {
+  rolls_stay = after.roll.all_changes(before.roll, (key, _, _) => {
+    before.elections.get(key.0)?.phase is not some(:closed(_))
+  })
+
+  rolls_stay and after.elections.all_old_rows(before.elections, was => was.phase is not :closed(_))
+}
+
+pub fn is_recorded(before: State, after: State) -> Bool {
+  after.elections.all_changes(before.elections, (id, _, _) => has_recorded(before, after, id))
+    and after.roll.all_changes(before.roll, (key, _, _) => has_recorded(before, after, key.0))
+}
+
+fn has_recorded(before: State, after: State, id: Str) -> Bool {
+  after.elections.get(id)?.phase is none | some(:draft)
+    or after.record.count_under(id) > before.record.count_under(id)
+}
+
+pub fn keeps_record(before: State, after: State) -> Bool {
+  after.record.all_old_rows(before.record, _ => false)
+}
+
+// ## Ballots
+
+pub fn casts_own_ballot(before: State, after: State, tx: Tx) -> Bool {
+  after.ballots.all_changes(before.ballots, (key, _, cast) => {
+    before.addresses.get(tx.user_id) == key.1 and cast?.owner == tx.user_id
+  })
+}
+
+pub fn has_voters_on_roll(before: State, after: State) -> Bool {
+  State { ballots, roll, .. } = after
+  ballots.all_changes(before.ballots, (key, _, _) => roll.has(key))
+    and roll.all_changes(before.roll, (key, _, _) => roll.has(key) or not ballots.has(key))
+}
+
+pub fn votes_in_time(before: State, after: State, tx: Tx) -> Bool {
+  after.ballots.all_changes(before.ballots, (key, _, _) => {
+    before.elections.get(key.0)?.phase is some(:open(closes_at)) and tx.now < closes_at
+  })
+}
+
+pub fn has_valid_ballots(before: State, after: State) -> Bool {
+  after.ballots.all_changes(before.ballots, (key, _, stored) => {
+    sealed = stored else return true
+    cast = sealed.read(private_rows.read_as(sealed.owner)) else return false
+    after.elections.get(key.0) is some(saved) and cast.ballot.fault(saved.contest) is none
+  })
+}
