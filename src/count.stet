@@ -27,6 +27,13 @@ pub fn of(contest: Contest, ballots: [Ballot], seed: Int) -> Count {
       and result.won[list] <= contest.lists[list].candidates.size
   }
 
+  claim every list, counted in result.tallies {
+    every place in 0..contest.lists[list].candidates.size {
+      counted.candidate_votes[place]
+        == ballots.sum(ballot => tally.mentions(ballot.votes, list, place))
+    }
+  }
+
   claim result.won.sum()
     == min(contest.details.seats, contest.lists.sum(list => list.candidates.size))
   claim every holder, held in result.won {
