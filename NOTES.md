@@ -15,7 +15,7 @@ The brief is silent on these. Each says what the app does until the owner decide
 - A **visitor** can only sign in, or join with an email address that they show is theirs.
 - A **member** sees the elections whose roll has their address, once voting has opened: the lists, the turnout, the record, their own ballot and, after closing, the result. They can't tell that any other election exists.
 - An **officer** also sees every election and its roll. Only an officer can prepare, open or close an election, or change its roll.
-- An **admin** is an officer who also gives out roles.
+- An **admin** is an officer who also gives out roles, and can disable an account. Its owner then can't sign in to vote, though a ballot that they've cast still counts. That isn't in any election's record.
 
 ### Ballots
 - Nobody has more than one ballot in an election.

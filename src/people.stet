@@ -87,7 +87,8 @@ export mutation set_role(staff: Staff, edit _db: State, edit tx: Tx, id: Text, r
   members.set_role(edit tx, id, role.rank(), members.as_staff(staff), database)
 }
 
-// For someone who has left. They're signed out and can't sign in, and their rows stay.
+// For someone who has left. They're signed out and can't sign in, and their rows stay. This also
+// keeps them from voting, with nothing in an election's record, so an officer can't do it.
 export mutation set_disabled(
   staff: Staff,
   edit _db: State,
@@ -95,6 +96,7 @@ export mutation set_disabled(
   id: Text,
   is_disabled: Bool,
 ) {
+  roles.check_at_least(staff.role, :admin)
   if is_disabled {
     members.disable(edit tx, id, members.as_staff(staff), database)
   } else {

@@ -40,9 +40,9 @@ test "an admin invites someone as an officer, demotes them, and disables them"
   })
 }
 
-test "officers can't give a role, or change their equals or an admin" with scenarios {
+test "officers can't give a role, or disable anyone" with scenarios {
   play(() => {
-    ((ann, _), _) = (invited("ann", :officer), invited("bo", :officer))
+    ((ann, _), _, _) = (invited("ann", :officer), invited("bo", :officer), invited("di"))
     inviting = Server.people.invite("cy", "cy@example.com", :officer)
     expect ann.send(inviting) fails e and e.kind is :forbidden
     for person in ann.send(Server.people.list()) {
