@@ -34,6 +34,8 @@ test "an election appears to those on its roll, and to nobody else, once it's op
     ann.visit("/elections/{id}")
     expect ann.texts(css(".list-card h3")) == ["Nurses", "Technicians", "Doctors"]
     expect not ann.is_visible("Roll") and not office.is_visible("Edit Nurses")
+    office.visit("/elections/{id}/new-list")
+    expect office.is_visible("Voting has opened, so the lists can no longer be changed.")
     expect stranger.send(Server.elections.list()).is_empty()
     expect stranger.send(Server.elections.overview(id)) fails e and e.kind is :not_found
   })

@@ -2,9 +2,10 @@ import calls { Seen }
 import test_tabs { css }
 import server/scenarios { wait }
 import ./account { joined, signed_in }
+import ./closing
 import ./elections
 import ./main { play }
-import ./samples { contest_of, prepared }
+import ./samples { contest_of, prepared, six_ballots, voted_in }
 
 with scenarios
 
@@ -50,5 +51,20 @@ test "each election has its own roll, which can't be added to once it's deleted"
     admin.send(Server.elections.delete(first, Seen.of(contest_of(admin, first))))
     expect admin.send(Server.roll.list(second, Query {})).total == 1
     expect admin.send(Server.roll.add(first, "c@x.org")) fails e and e.kind is :not_found
+  })
+}
+
+test "the roll shows who has voted, and offers only the changes that are allowed" with test_tabs {
+  play(() => {
+    admin = signed_in("admin")
+    id = voted_in(admin, six_ballots()[..3])
+    tab = admin.open_tab("/elections/{id}/roll?sort=-status")
+    expect tab.texts(css("tbody .status")) == ["Voted", "Voted", "Voted", "No account yet"]
+    expect tab.count(css("tbody button")) == 1
+    expect admin.send(Server.roll.list(id, Query { filter: "status:voted" })).total == 3
+
+    admin.send(Server.closing.close_early(id))
+    wait(2s)
+    expect tab.count(css("tbody button")) == 0 and not tab.is_visible("Add voters")
   })
 }

@@ -11,9 +11,16 @@ import ../../src/lists
 import ./election_layout { ElectionLayout }
 import ./layout { Field }
 
+const too_late = "Voting has opened, so the lists can no longer be changed."
+
 view NewListScreen(id: Text) at "/elections/{id}/new-list" in ElectionLayout {
   live overview = await Server.elections.overview(id)
   var draft = Draft<CandidateList>.blank().preset((edit list) => list.candidates.add().id.set(0))
+
+  if @overview.phase is not :draft {
+    <p class="empty">{too_late}</p>
+    return
+  }
 
   <form
     class="card list-form"
@@ -35,7 +42,9 @@ view EditListScreen(
 ) at "/elections/{id}/lists/{list_id}" in ElectionLayout {
   live overview = await Server.elections.overview(id)
 
-  if @overview.contest.lists.first_where(list => list.id == list_id) is some(list) {
+  if @overview.phase is not :draft {
+    <p class="empty">{too_late}</p>
+  } else if @overview.contest.lists.first_where(list => list.id == list_id) is some(list) {
     <EditListForm id={id} list={list} seats={@overview.contest.details.seats}/>
   } else {
     <p class="empty">"That list has been removed."</p>

@@ -3,6 +3,7 @@ import icons { Icon }
 import extra/data_table { DataTable, FilterOption, Query, column }
 import widgets/dialog
 import widgets/toasts
+import ../../src/elections
 import ../../src/roll { Status, Voter }
 import ./election_layout { ElectionLayout }
 
@@ -20,6 +21,8 @@ view RollScreen(
   edit page: Int = 1,
   edit page_size: Int = 25,
 ) at "/elections/{id}/roll" in ElectionLayout {
+  live overview = await Server.elections.overview(id)
+  live may_change = @overview.phase is not :closed(_)
   live query = Query {
     search: @search,
     filter: @filter,
@@ -63,9 +66,11 @@ view RollScreen(
         "Whoever signs in with one of these addresses may vote. You see whether they have, and never how."
       </p>
     </hgroup>
-    <button class="primary" on.click={@is_adding = true}>
-      <Icon name={icons.user_plus}/>"Add voters"
-    </button>
+    if @may_change {
+      <button class="primary" on.click={@is_adding = true}>
+        <Icon name={icons.user_plus}/>"Add voters"
+      </button>
+    }
   </header>
   <DataTable table={@table} label="The roll" empty="Nobody is on the roll yet.">
     view cell(voter, field) {
@@ -73,7 +78,9 @@ view RollScreen(
         "status" => <span class="status" class.success={voter.status is :voted}>
           {label(voter.status)}
         </span>
-        "actions" => if voter.status is not :voted { <RemoveButton id={id} voter={voter}/> }
+        "actions" => if @may_change and voter.status is not :voted {
+          <RemoveButton id={id} voter={voter}/>
+        }
         else => "{@table.cell_text(voter, field)}"
       }
     }
