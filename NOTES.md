@@ -45,3 +45,4 @@ The brief is silent on these. Each says what the app does until the owner decide
 - Voting opens when an officer opens it, which takes a list and a voter. Its closing time is at most a year ahead, and can only be moved later. Times are shown in each reader's own zone.
 - A ballot that hasn't been cast is kept nowhere, so the page asks before it's left. To double or borrow on a full ballot, the voter strikes a name first: the app never drops one for them.
 - An officer can't close early while there are just one or two ballots, unless everyone on the roll has voted.
+- The app doesn't mail the roll. It gives the officer a message with the link, to send themselves.

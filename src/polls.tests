@@ -102,3 +102,16 @@ test "voting can be extended, but not shortened, and not once its time is up" wi
       and e.message == "Voting has closed."
   })
 }
+
+test "an officer gets a message for voters, with the link and the closing time" with test_tabs {
+  play(() => {
+    admin = signed_in("admin")
+    id = opened(admin, ["ann"])
+    tab = admin.open_tab("/elections/{id}")
+    tab.click("Tell the voters")
+    expect tab.has_text(css("dialog .alert"), "Board 2027, until Mar 5, 2027, 6:00 PM.")
+    expect tab.has_text(css("dialog .alert"), "/elections/{id}")
+    tab.click("Copy")
+    expect tab.is_visible("Copied.")
+  })
+}

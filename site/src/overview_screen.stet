@@ -24,7 +24,9 @@ view OverviewScreen(id: Text) at "/elections/{id}" in ElectionLayout {
     :open(closes_at) => {
       <CallToVote overview={@overview} closes_at={closes_at}/>
       <Turnout overview={@overview}/>
-      if @overview.may_run { <OfficerButtons overview={@overview}/> }
+      if @overview.may_run {
+        <OfficerButtons overview={@overview} closes_at={closes_at}/>
+      }
       <Lists overview={@overview}/>
     }
     :closed(outcome) => {

@@ -1,11 +1,14 @@
 // What an officer does while voting is open.
+import browser { window }
+import locale
 import widgets/dialog
+import widgets/toasts
 import ../../src/closing
 import ../../src/elections { Overview }
 import ../../src/polls
 import ./closing_time { ClosingTimeDialog }
 
-pub view OfficerButtons(overview: Overview) {
+pub view OfficerButtons(overview: Overview, closes_at: Moment) {
   var is_extending = false
 
   action close_early() {
@@ -22,6 +25,7 @@ pub view OfficerButtons(overview: Overview) {
   }
 
   <div class="row">
+    <AnnounceButton overview={overview} closes_at={closes_at}/>
     <button on.click={@is_extending = true}>"Extend voting"</button>
     <button on.click={close_early()}>"Close voting now"</button>
   </div>
@@ -34,5 +38,44 @@ pub view OfficerButtons(overview: Overview) {
     >
       <p>"Voters will see the new closing time at once."</p>
     </ClosingTimeDialog>
+  }
+}
+
+// The app doesn't mail the roll itself, so this gives the officer a message to send.
+view AnnounceButton(overview: Overview, closes_at: Moment) {
+  var message: Text? = none
+
+  fn write_message() {
+    @message = """
+      Voting is open for {overview.contest.details.title}, until {locale.date_time(closes_at)}.
+
+      {window.origin}/elections/{overview.id}
+
+      Sign in, or create an account with the address that this message was sent to.
+      """
+  }
+
+  action copy_message(text: Text) {
+    skip if running
+
+    is_copied = await Clipboard.write(text)
+    toasts.show(
+      if is_copied { "Copied." } else { "That didn't work, so select the text and copy it." }
+    )
+  }
+
+  <button on.click={write_message()}>"Tell the voters"</button>
+  if @message is some(message) {
+    <dialog.Dialog aria-label="A message for voters" on.close={@message = none}>
+      <form on.submit={copy_message(message)}>
+        <h2>"A message for voters"</h2>
+        <p class="muted">"Send this to everyone on the roll, from your usual mail."</p>
+        <p class="alert description">{message}</p>
+        <footer>
+          <button type="button" on.click={@message = none}>"Close"</button>
+          <button class="primary">"Copy"</button>
+        </footer>
+      </form>
+    </dialog.Dialog>
   }
 }
