@@ -52,7 +52,7 @@ pub fn keeps_open_lists(before: State, after: State) -> Bool {
 
 pub fn keeps_results(before: State, after: State) -> Bool {
   rolls_stay = after.roll.all_changes(before.roll, (key, _, _) => {
-    before.elections.get(key.0)?.phase is not some(:closed(_))
+    before.elections.read(key.0, was => was.phase is :closed(_)) != true
   })
 
   rolls_stay and after.elections.all_old_rows(before.elections, was => was.phase is not :closed(_))
@@ -64,7 +64,7 @@ pub fn is_recorded(before: State, after: State) -> Bool {
 }
 
 fn has_recorded(before: State, after: State, id: Str) -> Bool {
-  after.elections.get(id)?.phase is none | some(:draft)
+  after.elections.read(id, saved => saved.phase is :draft) != false
     or after.record.count_under(id) > before.record.count_under(id)
 }
 

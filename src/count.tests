@@ -17,3 +17,10 @@ test "a lot favors neither the first list nor the first name" {
   expect 250 <= counts.count(count => count.won == [3, 2, 0]) <= 350
   expect 160 <= counts.count(count => count.rankings[1][0] == 0) <= 240
 }
+
+test "sixty thousand ballots give the same seats as the six that they repeat" {
+  six = six_ballots()
+  count = of(board(), List.filled_by(60_000, at => six[at % 6]), 0)
+  expect count.tallies.map(counted => counted.votes()) == [90_000, 50_000, 80_000]
+  expect count.won == [3, 1, 1]
+}
