@@ -63,6 +63,11 @@ h2 { font-family: var(--font-heading); font-size: 1.45rem }
   gap: 2.5rem;
   align-items: start;
 }
+
+/* No association may be out of sight, as it would be in a row that scrolls. */
+.desk [role=tablist] { flex-wrap: wrap; row-gap: 0 }
+#picker { outline: none; scroll-margin-block: 5rem 12rem }
+
 .cast-bar {
   position: sticky;
   bottom: 0;
@@ -77,7 +82,7 @@ h2 { font-family: var(--font-heading); font-size: 1.45rem }
 .cast-bar > * { flex: 1 1 18rem }
 
 /* On a phone, an officer has links along the bottom of the window. */
-@media (max-width: 40rem) {
+@media (width < 48rem) {
   .shell:has(> header > nav) .cast-bar { bottom: 3.4rem }
 }
 

@@ -72,6 +72,11 @@ pub view BallotEditor(
 }
 
 view LineButtons(contest: Contest, paper: Paper, line: Line, number: Int, on.add: Vote, on.strike) {
+  // On a phone, the other candidates are out of sight below the paper.
+  if line.vote is none and line.printed is none {
+    <button class="ghost small narrow-only" on.click={Window.focus("picker")}>"Find a name"</button>
+  }
+
   vote = line.vote else line.printed else return
   name = candidate_for(contest, vote).name
   is_counted = line.vote is not none

@@ -13,7 +13,7 @@ pub view CandidatePicker(contest: Contest, paper: Paper, on.pick: Vote) {
   // The voter's own list is on the paper already, so this begins with another.
   var shown: Size = if paper.list == 0 and contest.lists.size > 1 { 1 } else { 0 }
 
-  <div class="stack">
+  <div id="picker" class="stack" tabindex="-1">
     <hgroup>
       <h2>"Add a name"</h2>
       <p role="status">

@@ -66,7 +66,7 @@ pub view Averages(contest: Contest, count: Count) {
   live rows = List.filled_by((count.won.max() else 0) + 1, index => Division { divisor: index + 1 })
   live columns = [column("divisor", "Votes", sortable: false, width: 72)]
     + contest.lists.map(list => {
-      column(list.id, list.short_name, numeric: true, has_data: false)
+      column(list.id, list.short_name, width: 168, numeric: true, has_data: false)
     })
 
   live table = data_table.table(@rows, row => "{row.divisor}", @columns, is_paged: false)
