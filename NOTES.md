@@ -4,10 +4,10 @@
 The brief is silent on these. Each says what the app does until the owner decides.
 
 1. **How is a tie settled?** By lot, both between lists with equal averages and between candidates with equal votes. The server draws it once, at closing, and the result says where it mattered.
-2. **Can someone be elected without a vote?** Yes, since the brief wants every seat filled. A list with no votes gets the seats that no other list can take, and if nobody votes, lots decide them all.
+2. **Can someone be elected without a vote?** Yes, since the brief wants every seat filled. A list with no votes gets the seats that no other list can take, and if nobody votes, lots decide them all: the luckiest list seats all its candidates, and then the next.
 3. **Is a list with every name struck a valid ballot?** Yes, and all its lines count for that list. Some election laws would void it.
 4. **May a voter change their mind?** Yes, until closing. The new ballot takes the old one's place.
-5. **How private is a ballot?** The app shows it to its voter alone, and officers see only who has voted. It isn't anonymous on the server's disk, and the totals of a very small or unanimous election can give votes away.
+5. **How private is a ballot?** The app shows it to its voter alone, and officers see only who has voted. It isn't anonymous on the server's disk, and the totals of a very small or unanimous election can give votes away. An officer could make an election that small by taking everyone else off its roll, though the record would show it.
 6. **May one officer act alone?** Yes. One can add voters while voting is open, extend it or close it early, and may vote if they're on the roll. Every voter can read in the election's record what was done, and by whom.
 
 ## Rules that always hold
