@@ -115,3 +115,16 @@ test "an officer closes early, and a voter who was still choosing is told" with 
     )
   })
 }
+
+test "a voter whose changes come too late is shown the ballot that was counted" with test_tabs {
+  play(() => {
+    (admin, ann) = (signed_in("admin"), joined("ann"))
+    id = opened(admin, ["ann"])
+    ann.send(casting(id, ballot_for(0, [])))
+    tab = ann.open_tab("/elections/{id}/ballot")
+    for button in ["Change my ballot", "Add Eva"] { tab.click(button) }
+    admin.send(Server.closing.close_early(id))
+    expect becomes_true(5s, () => tab.screen().contains("your earlier ballot was counted"))
+    expect tab.is_visible("5 votes for NUR") and not tab.is_visible("Change my ballot")
+  })
+}

@@ -115,3 +115,14 @@ test "an officer gets a message for voters, with the link and the closing time" 
     expect tab.is_visible("Copied.")
   })
 }
+
+test "an officer is warned before opening with too few candidates" with test_tabs {
+  play(() => {
+    admin = signed_in("admin")
+    id = prepared(admin, Contest { ..board(), lists: board().lists[2..] })
+    _ = admin.send(Server.roll.add(id, "ann@example.com"))
+    tab = admin.open_tab("/elections/{id}")
+    tab.click("Open voting")
+    expect tab.is_visible("With so few candidates, 4 seats will stay empty.")
+  })
+}
