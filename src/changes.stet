@@ -50,6 +50,26 @@ pub fn keeps_open_lists(before: State, after: State) -> Bool {
   })
 }
 
+// Once its time is up, an election that's waiting for its count can't be given more.
+pub fn only_extends(before: State, after: State, tx: Tx) -> Bool {
+  after.elections.all_changes(before.elections, (_, earlier, later) => {
+    some(:open(announced)) = earlier?.phase else return true
+    some(:open(closes_at)) = later?.phase else return true
+    closes_at == announced or tx.now < announced < closes_at
+  })
+}
+
+// The numbers are written out, so that a slip in closing.stet can't change the rule too. It goes by
+// the longer roll, so that no change can drop those who haven't voted as it closes.
+pub fn closes_on_enough_ballots(before: State, after: State, tx: Tx) -> Bool {
+  after.elections.all_changes(before.elections, (id, earlier, later) => {
+    some(:open(closes_at)) = earlier?.phase else return true
+    if tx.now >= closes_at or later?.phase is not some(:closed(_)) { return true }
+    ballots = after.ballots.count_under(id)
+    ballots is not 1 | 2 or ballots >= max(before.roll.count_under(id), after.roll.count_under(id))
+  })
+}
+
 pub fn keeps_results(before: State, after: State) -> Bool {
   rolls_stay = after.roll.all_changes(before.roll, (key, _, _) => {
     before.elections.read(key.0, was => was.phase is :closed(_)) != true

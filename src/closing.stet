@@ -14,6 +14,13 @@ import ./state { database, Election, Outcome, State }
 const fewest_ballots = 3
 
 export mutation close_early(staff: Staff, edit db: State, edit tx: Tx, id: Text) {
+  // The store's rules would hold if nobody could close early, so this says when an officer can.
+  spec cast = (old db).ballots.count_in(:under(id))
+  claim succeeds
+    == ((old db).elections.row(id)?.phase is some(:open(closes_at))
+      and tx.now < closes_at
+      and (cast == 0 or cast >= 3 or cast >= (old db).roll.count_in(:under(id))))
+
   if access.election_to_run(db, staff, id, tx.now).phase is :draft {
     fail calls.invalid("Voting hasn't opened yet.")
   }

@@ -27,6 +27,12 @@ export mutation open(
 }
 
 export mutation extend(staff: Staff, edit db: State, edit tx: Tx, id: Text, closes_at: Moment) {
+  // The store's rules would hold if every extension were refused, so this says which aren't.
+  claim succeeds
+    == ((old db).elections.row(id)?.phase is some(:open(was))
+      and tx.now < was < closes_at <= tx.now + 24h * 366)
+  claim if succeeds { db.elections.row(id)?.phase == some(:open(closes_at)) }
+
   saved = access.election_to_run(db, staff, id, tx.now)
   :open(announced) = saved.phase else fail calls.invalid("Voting hasn't opened yet.")
   if closes_at <= announced {

@@ -119,6 +119,18 @@ pub State is saved_state.Stored {
     )
     proved require fixed
 
+    later = tx.keeps_rule(
+      "a closing time only moves later, and only before it has come",
+      changes.only_extends(before, after, tx),
+    )
+    proved require later
+
+    enough = tx.keeps_rule(
+      "nobody closes early on one or two ballots, unless that's everyone",
+      changes.closes_on_enough_ballots(before, after, tx),
+    )
+    proved require enough
+
     final =
       tx.keeps_rule("a result and its roll never change", changes.keeps_results(before, after))
     proved require final

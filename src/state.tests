@@ -20,21 +20,23 @@ fn put_ballot(edit db: State, voter: Str, ballot: Ballot = ballot_for(0, [])) {
   db.ballots.put(("open", "{voter}@x.org"), Private(voter, cast))
 }
 
-// Returns whether the rules let `user_id` make this edit, while an election is open to Ann and Bo.
-// Bo has voted, and Cy isn't on the roll.
+// Returns whether the rules let `user_id` make this edit, while an election is open. By default
+// Ann and Bo are on its roll, Bo has voted, and Cy isn't on the roll.
 fn is_allowed(
   user_id: Str,
   role: Int = 0,
   now: Moment = Moment.epoch(),
+  roll: [Str] = ["ann", "bo"],
+  voted: [Str] = ["bo"],
   make_edit: fn(edit State),
 ) -> Bool {
   var before = State {}
   before.elections.put("open", open_board())
   before.elections.put("closed", closed_board())
-  for name in ["ann", "bo"] { before.roll.put(("open", "{name}@x.org"), Moment.epoch()) }
+  for name in roll { before.roll.put(("open", "{name}@x.org"), Moment.epoch()) }
   for name in ["ann", "bo", "cy"] { before.addresses.put(name, "{name}@x.org") }
   before.record.put(("open", 0), entry_by("olga"))
-  put_ballot(edit before, "bo")
+  for name in voted { put_ballot(edit before, name) }
   var after = copy before, tx = saved_state.fake_tx(user_id, now, role)
 
   // These are for the rule that changes are recorded, which would otherwise hide a gap in another.
@@ -103,10 +105,40 @@ test "an invalid ballot can't be saved" {
   ])))
 }
 
+fn close(edit db: State) { db.elections.put("open", closed_board()) }
+
 test "only an officer closes an election before its time" {
-  expect is_allowed("ann", officer, db => db.elections.put("open", closed_board()))
-  expect is_allowed("", now: deadline, db => db.elections.put("open", closed_board()))
-  expect not is_allowed("", now: deadline - 1ms, db => db.elections.put("open", closed_board()))
+  expect is_allowed("ann", officer, voted: ["ann", "bo"], db => close(edit db))
+  expect is_allowed("", now: deadline, db => close(edit db))
+  expect not is_allowed("", now: deadline - 1ms, voted: ["ann", "bo"], db => close(edit db))
+}
+
+test "an election isn't closed early on one or two ballots, unless that's everyone" {
+  four: [Str] = ["ann", "bo", "cy", "di"]
+  (ballots, is_enough) = each((0, true), (1, false), (2, false), (3, true), (4, true))
+  (voted, now) = (four[..ballots], deadline - 1ms)
+  expect is_allowed("ann", officer, now, roll: four, voted: voted, db => close(edit db))
+    == is_enough
+  expect is_allowed("ann", officer, now, roll: voted, voted: voted, db => close(edit db))
+  expect is_allowed("ann", officer, deadline, roll: four, voted: voted, db => close(edit db))
+}
+
+test "a change can't close early by dropping those who haven't voted" {
+  expect not is_allowed("cy", officer, db => {
+    db.roll.remove(("open", "ann@x.org"))
+    close(edit db)
+  })
+}
+
+fn may_move_closing(to: Moment, now: Moment) -> Bool {
+  moved = Election { ..open_board(), phase: :open(to) }
+  is_allowed("ann", officer, now, db => db.elections.put("open", moved))
+}
+
+test "a closing time only moves later, and only before it has come" {
+  expect may_move_closing(deadline + 1ms, now: deadline - 1ms)
+  expect not may_move_closing(deadline - 1ms, now: Moment.epoch())
+  expect not may_move_closing(deadline + 1h, now: deadline)
 }
 
 test "a closed election and its roll never change" {
@@ -122,12 +154,8 @@ test "the record is never rewritten" {
 
 test "an open election and its roll don't change off the record" {
   is_closing = each(true, false)
-  expect not is_allowed("ann", officer, db => {
+  expect not is_allowed("ann", officer, voted: [], db => {
     db.record.remove(("open", 1))
-    if is_closing {
-      db.elections.put("open", closed_board())
-    } else {
-      db.roll.remove(("open", "ann@x.org"))
-    }
+    if is_closing { close(edit db) } else { db.roll.remove(("open", "ann@x.org")) }
   })
 }
