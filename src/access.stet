@@ -63,15 +63,18 @@ pub fn record(db: State, user: User, id: Str) -> List<Entry> {
 
 // ## Ballots
 
+pub spec fn may_vote(db: State, user_id: Str, id: Str, now: Moment) -> Bool {
+  db.addresses.get(user_id) is some(address)
+    and db.roll.has((id, address))
+    and db.elections.get(id)?.phase is some(:open(closes_at))
+    and now < closes_at
+}
+
 // Returns where the user's ballot goes, and what they're choosing from.
 pub fn place_to_vote(db: State, user_id: Str, id: Str, now: Moment) -> (RollKey, Contest) {
   // The store's rules would all hold if every voter were turned away, so this says exactly who
   // isn't.
-  claim succeeds
-    == (db.addresses.get(user_id) is some(address)
-      and db.roll.has((id, address))
-      and db.elections.get(id)?.phase is some(:open(closes_at))
-      and now < closes_at)
+  claim succeeds == may_vote(db, user_id, id, now)
 
   key = roll_key(db, user_id, id) else fail calls.not_found(no_such_election)
   saved = db.elections.get(id) else fail calls.not_found(no_such_election)

@@ -35,6 +35,11 @@ pub ElectionIndexes is store.Indexes<Text, Election> {
 
 pub data CastBallot { ballot: Ballot, cast_at: Moment, revision: Int }
 
+// What's inside a saved ballot, for claims. It's never none, and no code can call it.
+pub spec fn contents(sealed: Private<CastBallot>) -> CastBallot? {
+  sealed.read(private_rows.read_as(sealed.owner))
+}
+
 pub type Event =
   | opened(voters: Int, closes_at: Moment)
   | extended(closes_at: Moment)
@@ -69,6 +74,8 @@ pub type State {
 }
 
 pub State is store.Tables
+
+pub spec fn State.ballot_at(self, key: RollKey) -> CastBallot? { contents(try @ballots.row(key)) }
 
 pub const database = saved_state.Database<State>.new()
 

@@ -10,6 +10,14 @@ import ./state { CastBallot, State }
 pub data OwnBallot { ballot: Ballot, cast_at: Moment, revision: Int }
 
 export query mine(user: User, db: State, id: Text) -> OwnBallot? {
+  // A voter is shown their ballot just as it's saved.
+  claim if succeeds
+      and db.addresses.row(user.id) is some(address)
+      and db.roll.has((id, address))
+      and db.ballots.row((id, address))?.owner == user.id {
+    result?.ballot == db.ballot_at((id, address))?.ballot
+  }
+
   _ = access.election_to_see(db, user, id)
   CastBallot { ballot, cast_at, revision } = try access.own_ballot(db, user, id)
   OwnBallot { ballot, cast_at, revision }
@@ -25,6 +33,27 @@ export mutation cast(
   replacing: Seen<Int>,
   ballot: Ballot,
 ) {
+  spec place = (id, (old db).addresses.row((old tx).user_id) else "")
+
+  // The ballot that's saved is the one that was sent, and no other changes.
+  claim if succeeds {
+    db.ballot_at(place) is some(kept)
+      and kept.ballot == ballot
+      and kept.revision == replacing.value + 1
+      and db.ballots.differs_only_at((old db).ballots, place)
+  }
+
+  // This says exactly which ballots are accepted. Its condition holds of every real request, since
+  // an address never passes from an account that has voted to another.
+  spec owner = (old db).ballots.row(place)?.owner else user.id
+  claim if tx.user_id == user.id and owner == user.id {
+    succeeds
+      == (access.may_vote(old db, user.id, id, tx.now)
+        and (old db).elections.row(id) is some(saved)
+        and ballot.is_valid(saved.contest)
+        and replacing.value == ((old db).ballot_at(place)?.revision else 0))
+  }
+
   (key, contest) = access.place_to_vote(db, tx.user_id, id, tx.now)
   if ballot.fault(contest) is some(fault) { fail calls.invalid(fault.message) }
 
