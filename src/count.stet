@@ -2,47 +2,24 @@
 import random
 import ../share/ballot { Ballot }
 import ../share/election { Contest }
+import ../share/result { Count, is_ranking }
 import ./seats { Contender }
-import ./tally { ListTally }
+import ./tally
 
-pub data Count {
-  ballots: Size,
-  blank_ballots: Size,  // those with no list and no name
-
-  // These have an item for each list. A ranking has the candidates' places on their list, with the
-  // most votes first, and the first `won` of them are elected.
-  tallies: List<ListTally>,
-  won: List<Size>,
-  rankings: List<List<Size>>,
-
-  seat_order: List<Size>,  // the list that took each seat in turn
+// This settles every figure of a count, apart from what a lot decides.
+pub spec fn is_right(count: Count, contest: Contest, ballots: [Ballot]) -> Bool {
+  count.ballots == ballots.size
+    and count.blank_ballots
+      == ballots.count(ballot => ballot.list is none and ballot.votes.size == 0)
+    and (every list, counted in count.tallies {
+      tally.adds_up(counted, ballots, list, contest.details.seats)
+    })
+    and count.follows_from_votes(contest)
 }
 
 // `seed` decides the lots, which only matter in a tie.
 pub fn of(contest: Contest, ballots: [Ballot], seed: Int) -> Count {
-  claim result.tallies.size == contest.lists.size
-  claim every list, counted in result.tallies {
-    counted.total() == ballots.sum(ballot => tally.worth(ballot, list, contest.details.seats))
-      and is_ranking(result.rankings[list], counted.candidate_votes)
-      and result.won[list] <= contest.lists[list].candidates.size
-  }
-
-  claim every list, counted in result.tallies {
-    every place in 0..contest.lists[list].candidates.size {
-      counted.candidate_votes[place]
-        == ballots.sum(ballot => tally.mentions(ballot.votes, list, place))
-    }
-  }
-
-  claim result.won.sum()
-    == min(contest.details.seats, contest.lists.sum(list => list.candidates.size))
-  claim every holder, held in result.won {
-    every rival, rivals in result.won {
-      if rivals < contest.lists[rival].candidates.size {
-        result.tallies[holder].total() * (rivals + 1) >= result.tallies[rival].total() * held
-      }
-    }
-  }
+  claim is_right(result, contest, ballots)
 
   var rng = random.new(seed)
   list_lots = draw_lots(edit rng, contest.lists.size)
@@ -77,13 +54,6 @@ fn draw_lots(edit rng: random.Rng, size: Size) -> List<Int> {
   var lots = List.filled_by(size, lot => Int(lot))
   rng.shuffle(edit lots)
   lots
-}
-
-// It has each candidate once, and nobody is ahead of someone with more votes.
-spec fn is_ranking(ranking: [Size], votes: [Size]) -> Bool {
-  ranking.size == votes.size
-    and (every place in 0..votes.size { ranking.has(place) })
-    and every at in 1..ranking.size { votes[ranking[at - 1]] >= votes[ranking[at]] }
 }
 
 fn rank(votes: [Size], lots: [Int]) -> List<Size> {

@@ -5,10 +5,8 @@ import server/backend { Now, Staff, User }
 import ../share/election { Contest, Details }
 import ./access
 import ./contests
-import ./count
 import ./state { Election, State }
 
-pub type Count = count.Count
 pub type Phase = state.Phase
 pub type Participation = access.Participation
 

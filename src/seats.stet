@@ -1,4 +1,5 @@
 // Sharing seats between lists by highest averages, which is D'Hondt's method.
+import ../share/result { taken }
 
 // Of two lists with the same average, the one with the higher `lot` goes first.
 pub data Contender { votes: Size, candidates: Size, lot: Int = 0 }
@@ -18,15 +19,29 @@ pub spec fn is_fair(lists: [Contender], won: [Size]) -> Bool {
   }
 }
 
+// After the `earlier` seats, no list with a candidate to spare has a higher average than `taker`.
+pub spec fn is_next(lists: [Contender], earlier: [Size], taker: Size) -> Bool {
+  taker < lists.size and every rival, list in lists {
+    if taken(earlier, rival) < list.candidates {
+      lists[taker].votes * (taken(earlier, rival) + 1) >= list.votes * (taken(earlier, taker) + 1)
+    }
+  }
+}
+
 pub fn award(lists: [Contender], seats: Size) -> Award {
   claim is_fair(lists, result.won)
   claim every at, list in lists { result.won[at] <= list.candidates }
   claim result.won.sum() == min(seats, lists.sum(list => list.candidates))
+  claim result.order.size == result.won.sum()
+  claim every list, held in result.won { taken(result.order, list) == held }
+  claim every turn, taker in result.order { is_next(lists, result.order[..turn], taker) }
 
   var won = List.filled(lists.size, Size(0)), order = List<Size>()
   for filled in 0..seats {
     invariant won.sum() == filled and is_fair(lists, won)
     invariant every at, list in lists { won[at] <= list.candidates }
+    invariant order.size == filled and every list, held in won { taken(order, list) == held }
+    invariant every turn, taker in order { is_next(lists, order[..turn], taker) }
 
     winner = next_winner(lists, won) else break
     won[winner] += 1

@@ -6,8 +6,8 @@ import server/saved_state
 import server/store
 import ../share/ballot { Ballot }
 import ../share/election { Contest, Name }
+import ../share/result { Count }
 import ./changes
-import ./count { Count }
 import ./roles { Role }
 
 pub data Outcome { closed_at: Moment, count: Count }

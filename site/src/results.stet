@@ -2,7 +2,7 @@
 import icons { Icon }
 import locale
 import ../../share/election { Contest }
-import ../../src/elections { Count }
+import ../../share/result { Count }
 import ./list_cards { CandidateName, ListHeading, ListTag, tint }
 import ./seat_chart { SeatChart }
 import ./standings { Placing, Standing }

@@ -1,7 +1,7 @@
 // Reads a count for the result's screen, and finds what needs explaining in it.
 import fields
 import ../../share/election { Candidate, Contest }
-import ../../src/elections { Count }
+import ../../share/result { Count }
 
 // How one list did.
 pub data Standing {

@@ -3,7 +3,7 @@ import fields
 import locale
 import extra/data_table { column }
 import ../../share/election { Contest }
-import ../../src/elections { Count }
+import ../../share/result { Count }
 import ./list_cards { ListTag, tint }
 import ./standings { Standing }
 import ./turnout { percent }
