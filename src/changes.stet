@@ -3,6 +3,7 @@ import server/private_rows
 import server/saved_state { Tx }
 import ../share/election { Contest }
 import ./contests
+import ./count
 import ./roles { Role }
 import ./state { State }
 
@@ -118,4 +119,15 @@ pub fn has_valid_ballots(before: State, after: State) -> Bool {
     cast = sealed.read(private_rows.read_as(sealed.owner)) else return false
     after.elections.get(key.0) is some(saved) and cast.ballot.fault(saved.contest) is none
   })
+}
+
+// An election only gets a result that's the count of its own ballots.
+pub spec fn counts_its_ballots(before: State, after: State) -> Bool {
+  every id: Text {
+    if after.elections.row(id) is some(saved)
+        and saved.phase is :closed(outcome)
+        and before.elections.row(id)?.phase is not some(:closed(_)) {
+      count.is_right(outcome.count, saved.contest, after.ballots_in(id))
+    }
+  }
 }

@@ -2,12 +2,12 @@
 import calls
 import server/backend { Staff, Tx }
 import server/jobs
-import server/private_rows
+import server/private_rows { Private }
 import ../share/ballot { Ballot }
 import ./access
 import ./count
 import ./record
-import ./state { database, Election, Outcome, State }
+import ./state { CastBallot, database, Election, Outcome, RollKey, State }
 
 // Officers see who has voted. If one could close after a single ballot, or after that and their
 // own, the totals would show them what was on it.
@@ -20,6 +20,7 @@ export mutation close_early(staff: Staff, edit db: State, edit tx: Tx, id: Text)
     == ((old db).elections.row(id)?.phase is some(:open(closes_at))
       and tx.now < closes_at
       and (cast == 0 or cast >= 3 or cast >= (old db).roll.count_in(:under(id))))
+  claim if succeeds { db.elections.row(id)?.phase is some(:closed(_)) }
 
   if access.election_to_run(db, staff, id, tx.now).phase is :draft {
     fail calls.invalid("Voting hasn't opened yet.")
@@ -45,15 +46,14 @@ fn close_if_over(edit db: State, edit tx: Tx, id: Str) {
 
 // This reads every ballot, so it returns nothing, and saves only their totals.
 pub fn close(edit db: State, tx: Tx, id: Str) {
+  claim db.elections.row(id) is some(closed)
+    and closed.phase is :closed(final)
+    and count.is_right(final.count, closed.contest, db.ballots_in(id))
+
   saved = db.elections.get(id) else panic("only an election that exists is closed")
   :open(closes_at) = saved.phase else panic("only an open election is closed")
 
-  var ballots = List<Ballot>()
-  for sealed in db.ballots.all().under(id).values() {
-    cast = sealed.read(private_rows.read_as(sealed.owner)) else panic("that's its owner")
-    ballots.push(cast.ballot)
-  }
-
+  ballots = open_box(db, id)
   seed = Random.below(Int.max_value())
   outcome = Outcome {
     closed_at: min(tx.now, closes_at),
@@ -62,4 +62,36 @@ pub fn close(edit db: State, tx: Tx, id: Str) {
 
   db.elections.put(id, Election { ..saved, phase: :closed(outcome) })
   record.add(edit db, tx, id, if tx.now < closes_at { :closed_early } else { :closed_on_time })
+}
+
+fn open_box(db: State, id: Str) -> List<Ballot> {
+  claim result == db.ballots_in(id)
+
+  var ballots = List<Ballot>()
+  rows = rows_of(db, id)
+  for done, (_, sealed) in rows {
+    invariant ballots == rows[..done].filter_map(((_, it)) => state.contents(it)?.ballot)
+
+    cast = sealed.read(private_rows.read_as(sealed.owner)) else panic("that's its owner")
+    ballots.push(cast.ballot)
+  }
+
+  ballots
+}
+
+fn rows_of(db: State, id: Str) -> List<(RollKey, Private<CastBallot>)> {
+  spec own = db.ballots.entries().filter(((key, _)) => key.0 == id)
+  claim identical(result[..], own)
+
+  rows = db.ballots.all().under(id).to_list()
+  prove every row in rows { row.0.0 == id }
+  prove every row in rows { identical(db.ballots.row(row.0), some(row.1)) }
+  prove every row in rows { db.ballots.entries().has(row) }
+  prove every row in rows { own.has(row) }
+  prove every row in own { rows.map(it => it.0).has(row.0) }
+  prove every row in own { rows.has(row) }
+  prove rows.strictly_sorted((a, b) => a.0 < b.0)
+  prove own.strictly_sorted((a, b) => a.0 < b.0)
+  proof same_members_sorted(rows, own, (a, b) => a.0 < b.0)
+  rows
 }

@@ -32,6 +32,13 @@ pub data Overview {
 }
 
 export query overview(user: User, db: State, id: Text) -> Overview {
+  // The page is sent the lists and the result just as they're saved.
+  claim if succeeds {
+    db.elections.row(id) is some(kept)
+      and result.contest == kept.contest
+      and result.phase == kept.phase
+  }
+
   saved = access.election_to_see(db, user, id)
   Overview {
     id,

@@ -77,6 +77,13 @@ pub State is store.Tables
 
 pub spec fn State.ballot_at(self, key: RollKey) -> CastBallot? { contents(try @ballots.row(key)) }
 
+// The ballots of one election, each once.
+pub spec fn State.ballots_in(self, id: Str) -> [Ballot] {
+  @ballots.entries()
+    .filter(((key, _)) => key.0 == id)
+    .filter_map(((_, sealed)) => contents(sealed)?.ballot)
+}
+
 pub const database = saved_state.Database<State>.new()
 
 // Users sign in with an email address that they've shown is theirs. Their session is in a cookie.
@@ -159,5 +166,10 @@ pub State is saved_state.Stored {
 
     valid = tx.keeps_rule("every ballot is valid", changes.has_valid_ballots(before, after))
     proved require valid
+
+    // This one has no guard, which would have to count the ballots again.
+    if not tx.skips_proof {
+      proved require changes.counts_its_ballots(before, after)
+    }
   }
 }
