@@ -68,6 +68,7 @@ pub spec fn may_vote(db: State, user_id: Str, id: Str, now: Moment) -> Bool {
     and db.roll.has((id, address))
     and db.elections.get(id)?.phase is some(:open(closes_at))
     and now < closes_at
+    and (db.ballots.row((id, address)) is none or db.ballots.row((id, address))?.owner == user_id)
 }
 
 // Returns where the user's ballot goes, and what they're choosing from.
@@ -81,6 +82,12 @@ pub fn place_to_vote(db: State, user_id: Str, id: Str, now: Moment) -> (RollKey,
   if saved.phase is :draft { fail calls.not_found(no_such_election) }
   if saved.is_over(now) {
     fail calls.forbidden("Voting has closed, so this ballot wasn't counted.")
+  }
+
+  // No address can pass from a voter to another account today, but that would change if accounts
+  // could be deleted or renamed.
+  if db.ballots.read(key, sealed => sealed.owner != user_id) == true {
+    fail calls.forbidden("Another account has already voted with this address.")
   }
 
   (key, saved.contest)

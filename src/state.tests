@@ -89,6 +89,20 @@ test "nobody casts, changes or removes another's ballot, not even an officer" {
   expect not is_allowed("ann", officer, db => db.ballots.remove(("open", "bo@x.org")))
 }
 
+test "an account can't replace a ballot that another cast under the same address" {
+  var before = State {}
+  before.addresses.put("newcomer", "bo@x.org")
+  put_ballot(edit before, "bo")
+  var after = copy before
+  cast = CastBallot { ballot: ballot_for(1, []), cast_at: Moment.epoch(), revision: 1 }
+  after.ballots.put(("open", "bo@x.org"), Private("newcomer", cast))
+  expect not changes.casts_own_ballot(
+    before,
+    after,
+    saved_state.fake_tx("newcomer", Moment.epoch(), 0),
+  )
+}
+
 test "whoever has a ballot is on the roll" {
   expect not is_allowed("cy", db => put_ballot(edit db, "cy"))
   expect is_allowed("cy", officer, db => db.roll.remove(("open", "ann@x.org")))

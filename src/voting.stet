@@ -43,10 +43,8 @@ export mutation cast(
       and db.ballots.differs_only_at((old db).ballots, place)
   }
 
-  // This says exactly which ballots are accepted. Its condition holds of every real request, since
-  // an address never passes from an account that has voted to another.
-  spec owner = (old db).ballots.row(place)?.owner else user.id
-  claim if tx.user_id == user.id and owner == user.id {
+  // This says exactly which ballots are accepted. The two ids are the same in every request.
+  claim if tx.user_id == user.id {
     succeeds
       == (access.may_vote(old db, user.id, id, tx.now)
         and (old db).elections.row(id) is some(saved)

@@ -4,6 +4,7 @@ import server/scenarios { anonymous, kill, start, wait }
 import ./account { joined, signed_in }
 import ./elections
 import ./main { play }
+import ./people { invited }
 import ./roll
 import ./samples { ballot_for, casting, opened, prepared }
 
@@ -100,6 +101,17 @@ test "someone can be taken off the roll until they've voted" {
       and e.message == "ann@example.com has voted, and so stays on the roll."
     admin.send(Server.roll.remove(id, "bo@example.com"))
     expect bo.send(casting(id, ballot_for(0, []))) fails e and e.kind is :not_found
+  })
+}
+
+test "not even an admin can free a voter's address, or invite someone else to it" {
+  play(() => {
+    (admin, (ann, ann_id)) = (signed_in("admin"), invited("ann"))
+    id = opened(admin, ["ann"])
+    ann.send(casting(id, ballot_for(0, [])))
+    expect admin.post_call(Server.people.withdraw(ann_id)).status() == 409
+    expect admin.post_call(Server.people.invite("Mal", "ANN@example.com", :member)).status() == 409
+    expect ann.send(Server.voting.mine(id))?.ballot == ballot_for(0, [])
   })
 }
 
