@@ -97,7 +97,9 @@ pub fn keeps_record(before: State, after: State) -> Bool {
 
 pub fn casts_own_ballot(before: State, after: State, tx: Tx) -> Bool {
   after.ballots.all_changes(before.ballots, (key, earlier, cast) => {
-    before.addresses.get(tx.user_id) == key.1 and cast?.owner == tx.user_id and (earlier is none or earlier?.owner == tx.user_id)
+    before.addresses.get(tx.user_id) == key.1
+      and cast?.owner == tx.user_id
+      and (earlier is none or earlier?.owner == tx.user_id)
   })
 }
 

@@ -69,10 +69,7 @@ export mutation update(staff: Staff, edit db: State, id: Text, change: Edit<Deta
 
 export mutation delete(staff: Staff, edit db: State, id: Text, seen: Seen<Contest>) {
   seen.check_unchanged(access.election_to_prepare(db, staff, id).contest)
-  for key in db.roll.all().under(id).keys() {
-    if db.ballots.has(key) { panic("nobody can have voted in a draft") }
-    db.roll.remove(key)
-  }
-
+  if db.ballots.count_under(id) > 0 { panic("nobody can have voted in a draft") }
+  _ = db.roll.remove_range(:under(id))
   db.elections.remove(id)
 }

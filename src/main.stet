@@ -13,13 +13,26 @@ import server/http
 import server/private_rows
 import server/saved_state
 import ./access
+import ./changes
 import ./closing
 import ./people
+import ./privacy
 import ./routes
 import ./state { database }
 
 // Nothing else can look inside a saved ballot.
-claim never uses private_rows.read_as except [access.unseal, closing.close, state.State.rules]
+claim never uses private_rows.read_as except [
+  access.unseal,
+  closing.open_box,
+  changes.has_valid_ballots,
+]
+
+claim never uses private_rows.Private.read_for_index
+
+// The last two open anyone's, so they only serve the store's rules and the one count at closing.
+claim never uses changes.has_valid_ballots except [state.State.rules]
+claim never uses closing.open_box except [closing.close]
+claim never uses closing.close except [closing.close_early, closing.close_if_over]
 
 fn main() {
   system.private_file_modes()  // so that this machine's other users can't read what it saves

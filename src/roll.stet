@@ -5,10 +5,11 @@ import fields
 import text_search
 import extra/data_table { Query, ServerPage }
 import server/backend { Staff, Tx }
+import server/store
 import ./access
 import ./account
 import ./record
-import ./state { State }
+import ./state { RollKey, State }
 
 pub type Status = no_account | not_voted | voted
 
@@ -41,14 +42,19 @@ fn voter_at(db: State, id: Str, address: Str) -> Voter {
 // Returns how many of the addresses weren't on the roll already.
 export mutation add(staff: Staff, edit db: State, edit tx: Tx, id: Text, addresses: Text) -> Int {
   saved = access.election_to_run(db, staff, id, tx.now)
+  added = enroll(edit db.roll, id, read_addresses(addresses), tx.now)
+  if added > 0 and saved.phase is not :draft { record.add(edit db, tx, id, :added_voters(added)) }
+  added
+}
+
+fn enroll(edit roll: store.Table<RollKey, Moment>, id: Str, addresses: [Text], now: Moment) -> Int {
   var added = 0
-  for address in read_addresses(addresses) {
-    if db.roll.has((id, address)) { continue }
-    db.roll.insert((id, address), tx.now)
+  for address in addresses {
+    if roll.has((id, address)) { continue }
+    roll.insert((id, address), now)
     added += 1
   }
 
-  if added > 0 and saved.phase is not :draft { record.add(edit db, tx, id, :added_voters(added)) }
   added
 }
 

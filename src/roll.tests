@@ -68,3 +68,16 @@ test "the roll shows who has voted, and offers only the changes that are allowed
     expect tab.count(css("tbody button")) == 0 and not tab.is_visible("Add voters")
   })
 }
+
+test "deleting a draft takes its roll with it, and no other" {
+  play(() => {
+    admin = signed_in("admin")
+    ids = [prepared(admin), prepared(admin)]
+    for id in ids {
+      _ = admin.send(Server.roll.add(id, "ann@example.com bo@example.com"))
+    }
+
+    admin.send(Server.elections.delete(ids[0], Seen.of(contest_of(admin, ids[0]))))
+    expect ids.map(id => admin.send(Server.roll.list(id, Query {})).total) == [0, 2]
+  })
+}
