@@ -50,6 +50,9 @@ pub fn close(edit db: State, tx: Tx, id: Str) {
     and closed.phase is :closed(final)
     and count.is_right(final.count, closed.contest, db.ballots_in(id))
 
+  // The lots are drawn afresh, so nobody can foresee them, and they tell nothing of a ballot.
+  claim before count.of(_, _, drawn) { last Random.below(Int.max_value()) returned drawn }
+
   saved = db.elections.get(id) else panic("only an election that exists is closed")
   :open(closes_at) = saved.phase else panic("only an open election is closed")
 

@@ -2,8 +2,8 @@
 import random
 import ../share/ballot { Ballot }
 import ../share/election { Contest }
-import ../share/result { Count, is_ranking }
-import ./seats { Contender }
+import ../share/result { Count, ListTally, is_ranking }
+import ./seats { Award, Contender }
 import ./tally
 
 // This settles every figure of a count, apart from what a lot decides.
@@ -21,9 +21,21 @@ pub spec fn is_right(count: Count, contest: Contest, ballots: [Ballot]) -> Bool 
 pub fn of(contest: Contest, ballots: [Ballot], seed: Int) -> Count {
   claim is_right(result, contest, ballots)
 
+  tallies = List.filled_by(contest.lists.size, list => tally.of_list(contest, list, ballots))
+  (award, rankings) = decide(contest, tallies, seed)
+  Count {
+    ballots: ballots.size,
+    blank_ballots: ballots.count(ballot => ballot.list is none and ballot.votes.is_empty()),
+    tallies,
+    won: award.won,
+    rankings,
+    seat_order: award.order,
+  }
+}
+
+fn decide(contest: Contest, tallies: [ListTally], seed: Int) -> (Award, List<List<Size>>) {
   var rng = random.new(seed)
   list_lots = draw_lots(edit rng, contest.lists.size)
-  tallies = List.filled_by(contest.lists.size, list => tally.of_list(contest, list, ballots))
   contenders = List.filled_by(contest.lists.size, list => Contender {
     votes: tallies[list].votes(),
     candidates: contest.lists[list].candidates.size,
@@ -40,14 +52,7 @@ pub fn of(contest: Contest, ballots: [Ballot], seed: Int) -> Count {
     rankings.push(rank(counted.candidate_votes, draw_lots(edit rng, counted.candidate_votes.size)))
   }
 
-  Count {
-    ballots: ballots.size,
-    blank_ballots: ballots.count(ballot => ballot.list is none and ballot.votes.is_empty()),
-    tallies,
-    won: award.won,
-    rankings,
-    seat_order: award.order,
-  }
+  (award, rankings)
 }
 
 fn draw_lots(edit rng: random.Rng, size: Size) -> List<Int> {
@@ -60,4 +65,18 @@ fn rank(votes: [Size], lots: [Int]) -> List<Size> {
   claim is_ranking(result, votes)
 
   List.filled_by(votes.size, place => Size(place)).sorted_by(place => (-votes[place], lots[place]))
+}
+
+// Ballots are saved in the order of their voters' addresses. With the same lots, any other order
+// gives the same result, so that says nothing of who cast which.
+pub proof fn order_is_forgotten(
+  contest: Contest,
+  ballots: [Ballot],
+  shuffled: [Ballot],
+  seed: Int,
+) {
+  require is_permutation(ballots, shuffled)
+  claim if of(contest, ballots, seed) returns one and of(contest, shuffled, seed) returns other {
+    one == other
+  }
 }
