@@ -28,8 +28,7 @@ pub view Delegates(contest: Contest, count: Count) {
 view ElectedNames(contest: Contest, count: Count) {
   <dl class="delegates">
     for position, list in contest.lists if count.won[position] > 0 {
-      elected =
-        standings.of_candidates(contest, count, position).filter(placing => placing.is_elected)
+      elected = standings.delegates(contest, count, position)
       <div>
         <dt>
           <ListTag list={list} position={position}/>
