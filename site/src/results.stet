@@ -5,7 +5,8 @@ import ../../share/election { Contest }
 import ../../share/result { Count }
 import ./list_cards { CandidateName, ListHeading, ListTag, tint }
 import ./seat_chart { SeatChart }
-import ./standings { Placing, Standing }
+import ./seating { Remarks }
+import ./standings { Placing }
 
 pub view Delegates(contest: Contest, count: Count) {
   live lists = standings.of_lists(contest, count)
@@ -21,7 +22,9 @@ pub view Delegates(contest: Contest, count: Count) {
       <SeatChart seats={contest.details.seats} lists={@lists}/>
       <ElectedNames contest={contest} count={count}/>
     </div>
-    for remark in remarks(contest, count, @lists) { <p class="alert remark">{remark}</p> }
+    for remark in in_words(seating.remarks(contest, count)) {
+      <p class="alert remark">{remark}</p>
+    }
   </div>
 }
 
@@ -40,18 +43,17 @@ view ElectedNames(contest: Contest, count: Count) {
   </dl>
 }
 
-fn remarks(contest: Contest, count: Count, lists: [Standing]) -> List<Text> {
-  vacant = contest.details.seats - count.seat_order.size
+fn in_words(remarks: Remarks) -> List<Text> {
+  vacant = remarks.vacant
   if vacant > 0 {
     return ["Every candidate is elected, and {vacant.with_noun("seat stays", "seats stay")} empty."]
   }
 
-  last = lists[count.seat_order.last() else panic("an election has at least one seat")]
-  var said: List<Text> = standings.passed_on(lists, last).map(list => {
+  var said: List<Text> = remarks.passed_on.map(list => {
     "{list.association} earned more seats than it has candidates, and passed the rest on to the next highest averages."
   })
 
-  tied = standings.tied(lists, last).map(list => list.association)
+  tied = remarks.tied.map(list => list.association)
   if not tied.is_empty() {
     said.push("{locale.list(tied)} had the same average for the last seat, so lots were drawn.")
   }

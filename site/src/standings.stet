@@ -1,8 +1,8 @@
-// Reads a count for the result's screen, and finds what needs explaining in it. The claims rest
-// on `Count.follows_from_votes`, which the server proves of every result that it saves.
+// Reads a count for the result's screen. The claims rest on `Count.follows_from_votes`, which the
+// server proves of every result that it saves.
 import fields
 import ../../share/election { Candidate, Contest }
-import ../../share/result { Count, taken }
+import ../../share/result { Count }
 
 // How one list did.
 pub data Standing {
@@ -99,27 +99,4 @@ pub fn delegates(contest: Contest, count: Count, list: Size) -> List<Placing> {
   }
 
   of_candidates(contest, count, list).filter(placing => placing.is_elected)
-}
-
-// The lists that would have taken another seat, if they'd had a candidate for it. `last` is the
-// list that took the last seat.
-pub fn passed_on(lists: [Standing], last: Standing) -> List<Standing> {
-  lists.filter(list => list.seats == list.candidates and margin(list, list.seats + 1, last) > 0)
-}
-
-// The lists between which a lot decided a seat.
-pub fn tied(lists: [Standing], last: Standing) -> List<Standing> {
-  level = lists.filter(
-    list => lost_lot(list, last) or (list.seats > 0 and margin(list, list.seats, last) == 0)
-  )
-  if level.size > 1 and level.any(list => lost_lot(list, last)) { level } else { [] }
-}
-
-fn lost_lot(list: Standing, last: Standing) -> Bool {
-  list.seats < list.candidates and margin(list, list.seats + 1, last) == 0
-}
-
-// Its sign compares one of a list's averages with the one that took the last seat.
-fn margin(list: Standing, divisor: Int, last: Standing) -> Int {
-  list.votes * last.seats - last.votes * divisor
 }

@@ -5,6 +5,7 @@ import extra/data_table { column }
 import ../../share/election { Contest }
 import ../../share/result { Count }
 import ./list_cards { ListTag, tint }
+import ./seating
 import ./standings { Standing }
 import ./turnout { percent }
 
@@ -93,7 +94,7 @@ pub view Averages(contest: Contest, count: Count) {
 view Average(list: Standing, divisor: Int, seat_order: List<Size>) {
   average = locale.number(F64(list.votes) / F64(divisor), decimals: 2)
 
-  if seats_taken(seat_order, list.position).get(divisor - 1) is some(seat) {
+  if seating.seat_numbers(seat_order, list.position).get(divisor - 1) is some(seat) {
     <span class="list-tag tint-{tint(list.position)}">"Seat {seat}"</span>
     <strong>" {average}"</strong>
   } else if divisor > list.candidates {
@@ -101,9 +102,4 @@ view Average(list: Standing, divisor: Int, seat_order: List<Size>) {
   } else {
     <span class="muted">{average}</span>
   }
-}
-
-// The numbers of a list's seats, counting from 1.
-fn seats_taken(seat_order: [Size], list: Size) -> List<Int> {
-  List.filled_by(seat_order.size, index => index + 1).filter(seat => seat_order[seat - 1] == list)
 }

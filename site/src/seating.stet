@@ -1,0 +1,191 @@
+// What the result's screen reads from the order in which the seats were taken.
+import ../../share/election { Contest }
+import ../../share/result { Count, taken }
+import ./standings { Standing }
+
+// The numbers of a list's seats, counting from 1.
+pub fn seat_numbers(seat_order: [Size], list: Size) -> List<Int> {
+  claim result.size == taken(seat_order, list)
+  claim every earlier, seat in result {
+    1 <= seat <= seat_order.size
+      and seat_order[seat - 1] == list
+      and taken(seat_order[..seat - 1], list) == earlier
+  }
+
+  var numbers = List<Int>()
+  for turn, taker in seat_order {
+    invariant numbers.size == taken(seat_order[..turn], list)
+    invariant every earlier, seat in numbers {
+      1 <= seat <= turn
+        and seat_order[seat - 1] == list
+        and taken(seat_order[..seat - 1], list) == earlier
+    }
+
+    if taker == list { numbers.push(turn + 1) }
+  }
+
+  numbers
+}
+
+// What's unusual about how the seats were shared.
+pub data Remarks { vacant: Int = 0, passed_on: List<Standing> = [], tied: List<Standing> = [] }
+
+// It has run out of candidates, and its next average is above one that took a seat.
+spec fn has_passed_on(list: Standing, lists: [Standing]) -> Bool {
+  list.seats == list.candidates
+    and any holder in lists { list.votes * holder.seats > holder.votes * (list.seats + 1) }
+}
+
+// `loser` had a candidate for the last of `winner`'s seats, and the same average.
+spec fn beat_by_lot(winner: Standing, loser: Standing) -> Bool {
+  winner.position != loser.position
+    and winner.seats > 0
+    and loser.seats < loser.candidates
+    and loser.votes * winner.seats == winner.votes * (loser.seats + 1)
+}
+
+spec fn drew_lots(list: Standing, lists: [Standing]) -> Bool {
+  any other in lists { beat_by_lot(list, other) or beat_by_lot(other, list) }
+}
+
+// The code goes by the order of the seats, and the claims by the votes alone.
+pub fn remarks(contest: Contest, count: Count) -> Remarks {
+  claim if count.follows_from_votes(contest) {
+    result.vacant == max(contest.details.seats - contest.lists.sum(list => list.candidates.size), 0)
+  }
+
+  claim if count.follows_from_votes(contest)
+      and result.vacant == 0
+      and standings.of_lists(contest, count) returns all {
+    result.passed_on == all.filter(list => has_passed_on(list, all))
+      and result.tied == all.filter(list => drew_lots(list, all))
+  }
+
+  vacant = contest.details.seats - count.seat_order.size
+  if vacant > 0 { return Remarks { vacant } }
+
+  lists = standings.of_lists(contest, count)
+  last = lists[count.seat_order.last() else panic("an election has at least one seat")]
+  prove if count.follows_from_votes(contest) { took_last_seat(last, lists) } by {
+    prove every holder in lists { last.votes * holder.seats <= holder.votes * last.seats } by {
+      last_is_lowest(contest, count, holder.position, count.seat_order.size)
+    }
+  }
+
+  Remarks { passed_on: passed_on(lists, last), tied: tied(lists, last) }
+}
+
+// No seat was taken at a lower average, and no list with a candidate to spare has a higher one.
+spec fn took_last_seat(last: Standing, lists: [Standing]) -> Bool {
+  lists.has(last) and last.seats > 0 and every at, list in lists {
+    list.position == at
+      and list.votes >= 0
+      and list.votes * last.seats >= last.votes * list.seats
+      and (if list.seats < list.candidates {
+        last.votes * (list.seats + 1) >= list.votes * last.seats
+      })
+  }
+}
+
+// Of the first `turns` seats, none went to `holder` at a lower average than the last of all did.
+proof fn last_is_lowest(contest: Contest, count: Count, holder: Size, turns: Int) {
+  require count.follows_from_votes(contest), holder < contest.lists.size
+  require 0 <= turns <= count.seat_order.size, count.seat_order.size > 0
+
+  spec last = count.seat_order[count.seat_order.size - 1]
+  claim count.tallies[holder].total() * count.won[last]
+    >= count.tallies[last].total() * taken(count.seat_order[..turns], holder)
+
+  if turns > 0 {
+    last_is_lowest(contest, count, holder, turns - 1)
+    prove taken(count.seat_order[..turns - 1], last) < count.won[last]
+  }
+}
+
+// The lists that would have taken another seat, if they'd had a candidate for it. `last` is the
+// list that took the last seat.
+fn passed_on(lists: [Standing], last: Standing) -> List<Standing> {
+  claim if took_last_seat(last, lists) {
+    result == lists.filter(list => has_passed_on(list, lists))
+  }
+
+  lists.filter(list => list.seats == list.candidates and margin(list, list.seats + 1, last) > 0)
+}
+
+// The lists between which a lot decided a seat.
+fn tied(lists: [Standing], last: Standing) -> List<Standing> {
+  claim if took_last_seat(last, lists) { result == lists.filter(list => drew_lots(list, lists)) }
+
+  level = lists.filter(
+    list => lost_lot(list, last) or (list.seats > 0 and margin(list, list.seats, last) == 0)
+  )
+  prove if took_last_seat(last, lists) {
+    every list in lists {
+      drew_lots(list, lists)
+        == (level.has(list) and level.size > 1 and level.any(it => lost_lot(it, last)))
+    }
+  } by {
+    prove every winner in lists {
+      every loser in lists {
+        beat_by_lot(winner, loser)
+          == (winner.position != loser.position
+            and holds_level(winner, last)
+            and wants_level(loser, last))
+      }
+    } by {
+      lots_are_for_the_last_seat(lists, last, winner, loser)
+    }
+
+    prove every list in lists {
+      level.has(list) == (holds_level(list, last) or wants_level(list, last))
+    }
+
+    prove level.has(last)
+    prove level.all_distinct(it => it.position)
+    prove if level.size > 1 {
+      level[0].position != level[1].position and lists.has(level[0]) and lists.has(level[1])
+    }
+
+    prove every list in lists {
+      if drew_lots(list, lists) {
+        level.has(list) and level.size > 1 and level.any(it => wants_level(it, last))
+      }
+    }
+
+    prove if level.size > 1 and level.any(it => wants_level(it, last)) {
+      every list in level { drew_lots(list, lists) }
+    }
+  }
+
+  if level.size > 1 and level.any(list => lost_lot(list, last)) { level } else { [] }
+}
+
+fn lost_lot(list: Standing, last: Standing) -> Bool {
+  list.seats < list.candidates and margin(list, list.seats + 1, last) == 0
+}
+
+// Its sign compares one of a list's averages with the one that took the last seat.
+fn margin(list: Standing, divisor: Int, last: Standing) -> Int {
+  list.votes * last.seats - last.votes * divisor
+}
+
+spec fn holds_level(list: Standing, last: Standing) -> Bool {
+  list.seats > 0 and list.votes * last.seats == last.votes * list.seats
+}
+
+spec fn wants_level(list: Standing, last: Standing) -> Bool {
+  list.seats < list.candidates and list.votes * last.seats == last.votes * (list.seats + 1)
+}
+
+proof fn lots_are_for_the_last_seat(
+  lists: [Standing],
+  last: Standing,
+  winner: Standing,
+  loser: Standing,
+) {
+  require took_last_seat(last, lists), lists.has(winner), lists.has(loser)
+  claim beat_by_lot(winner, loser)
+    == (winner.position != loser.position
+      and holds_level(winner, last)
+      and wants_level(loser, last))
+}
