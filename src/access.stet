@@ -21,8 +21,22 @@ fn may_see(db: State, user: User, id: Str, saved: Election) -> Bool {
   is_officer(user) or (saved.phase is not :draft and roll_key(db, user.id, id) is not none)
 }
 
+// Who sees an election, as NOTES.md says it. It shares no helper with the code that it judges.
+pub spec fn is_shown_to(db: State, user: User, id: Str) -> Bool {
+  saved = db.elections.row(id) else return false
+  user.role >= Role.officer.rank()
+    or (saved.phase is not :draft
+      and db.addresses.row(user.id) is some(address)
+      and db.roll.row((id, address)) is not none)
+}
+
 // The elections that the user may see, by id, with the newest first.
 pub fn elections(db: State, user: User) -> List<(Text, Election)> {
+  claim every (id, _) in result { is_shown_to(db, user, id) }
+  claim every row in db.elections.entries() {
+    if is_shown_to(db, user, row.0) { result.has(row) }
+  }
+
   var visible = db.elections.all().to_list().filter(((id, saved)) => may_see(db, user, id, saved))
   visible.sort_by(((_, election)) => -election.created_at.ms())
   visible
@@ -32,6 +46,8 @@ pub fn elections(db: State, user: User) -> List<(Text, Election)> {
 const no_such_election = "There's no such election, or you aren't on its roll."
 
 pub fn election_to_see(db: State, user: User, id: Str) -> Election {
+  claim succeeds == is_shown_to(db, user, id)
+
   if db.elections.get(id) is some(saved) and may_see(db, user, id, saved) { return saved }
   fail calls.not_found(no_such_election)
 }

@@ -13,6 +13,8 @@ pub type Participation = access.Participation
 pub data Summary { key id: Text, details: Details, phase: Phase, participation: Participation }
 
 export query list(user: User, db: State) -> List<Summary> {
+  claim succeeds and every summary in result { access.is_shown_to(db, user, summary.id) }
+
   access.elections(db, user).map(((id, saved)) => Summary {
     id,
     details: saved.contest.details,
@@ -32,6 +34,8 @@ pub data Overview {
 }
 
 export query overview(user: User, db: State, id: Text) -> Overview {
+  claim succeeds == access.is_shown_to(db, user, id)
+
   // The page is sent the lists and the result just as they're saved.
   claim if succeeds {
     db.elections.row(id) is some(kept)

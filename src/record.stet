@@ -10,6 +10,8 @@ pub type Event = state.Event
 pub data ShownEntry { at: Moment, officer: Text, event: Event }
 
 export query list(user: User, db: State, id: Text) -> List<ShownEntry> {
+  claim succeeds == access.is_shown_to(db, user, id)
+
   access.record(db, user, id).map(entry => ShownEntry {
     at: entry.at,
     officer: account.name_of(db, entry.user_id),

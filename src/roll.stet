@@ -50,6 +50,11 @@ export mutation add(staff: Staff, edit db: State, edit tx: Tx, id: Text, address
 fn enroll(edit roll: store.Table<RollKey, Moment>, id: Str, addresses: [Text], now: Moment) -> Int {
   var added = 0
   for address in addresses {
+    invariant added >= 0 and roll.has_same_origin(old roll)
+    invariant every key: RollKey {
+      identical(roll.row(key), (old roll).row(key)) or (key.0 == id and added > 0)
+    }
+
     if roll.has((id, address)) { continue }
     roll.insert((id, address), now)
     added += 1

@@ -113,7 +113,6 @@ pub State is saved_state.Stored {
       "a user's address is the one that they sign in with",
       changes.has_true_addresses(before, after, tx),
     )
-    tx.guard_rule("each change after opening is recorded", changes.is_recorded(before, after))
 
     by_officers = tx.keeps_rule(
       "only an officer can change an election or its roll",
@@ -148,6 +147,10 @@ pub State is saved_state.Stored {
     final =
       tx.keeps_rule("a result and its roll never change", changes.keeps_results(before, after))
     proved require final
+
+    recorded =
+      tx.keeps_rule("each change after opening is recorded", changes.is_recorded(before, after))
+    proved require recorded
 
     lasting = tx.keeps_rule("the record is never rewritten", changes.keeps_record(before, after))
     proved require lasting

@@ -10,6 +10,8 @@ import ./state { CastBallot, State }
 pub data OwnBallot { ballot: Ballot, cast_at: Moment, revision: Int }
 
 export query mine(user: User, db: State, id: Text) -> OwnBallot? {
+  claim succeeds == access.is_shown_to(db, user, id)
+
   // A voter is shown their ballot just as it's saved.
   claim if succeeds
       and db.addresses.row(user.id) is some(address)
