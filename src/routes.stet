@@ -1,4 +1,5 @@
 // The server's routes.
+import system
 import server/backend
 import server/http
 import ./account
@@ -24,7 +25,6 @@ pub fn config() -> http.Config {
 // A file's add_routes serves its queries and mutations.
 pub fn add(edit router: backend.Router) {
   account.add_routes(edit router)
-  closing.add_routes(edit router)
   elections.add_routes(edit router)
   lists.add_routes(edit router)
   people.add_routes(edit router)
@@ -33,6 +33,10 @@ pub fn add(edit router: backend.Router) {
   reset.add_routes(edit router)
   roll.add_routes(edit router)
   voting.add_routes(edit router)
+
+  // A count holds its election's ballots at once, which may be more than a request usually gets.
+  router.with(http.Options { memory: system.no_limit }, group => closing.add_routes(edit group))
+
   backend.add_sign_out(edit router, database)
   router.background(() => closing.close_when_due())
   router.background(() => account_mail.send_codes(database))
