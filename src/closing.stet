@@ -82,6 +82,7 @@ fn open_box(db: State, id: Str) -> List<Ballot> {
   ballots
 }
 
+// The walk and the filter have the same rows, both in the order of their keys, so they're equal.
 fn rows_of(db: State, id: Str) -> List<(RollKey, Private<CastBallot>)> {
   spec own = db.ballots.entries().filter(((key, _)) => key.0 == id)
   claim identical(result[..], own)

@@ -33,6 +33,7 @@ pub fn of(contest: Contest, ballots: [Ballot], seed: Int) -> Count {
   }
 }
 
+// The seats and the rankings, which go by the totals and the lots alone.
 fn decide(contest: Contest, tallies: [ListTally], seed: Int) -> (Award, List<List<Size>>) {
   var rng = random.new(seed)
   list_lots = draw_lots(edit rng, contest.lists.size)

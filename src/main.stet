@@ -21,13 +21,13 @@ import ./routes
 import ./state { database }
 
 // Nothing else can look inside a saved ballot.
+claim never uses private_rows.Private.read_for_index
+
 claim never uses private_rows.read_as except [
   access.unseal,
   closing.open_box,
   changes.has_valid_ballots,
 ]
-
-claim never uses private_rows.Private.read_for_index
 
 // The last two open anyone's, so they only serve the store's rules and the one count at closing.
 claim never uses changes.has_valid_ballots except [state.State.rules]

@@ -47,6 +47,7 @@ export mutation add(staff: Staff, edit db: State, edit tx: Tx, id: Text, address
   added
 }
 
+// This isn't handed the ballots, so the proof of their privacy needn't follow its loop.
 fn enroll(edit roll: store.Table<RollKey, Moment>, id: Str, addresses: [Text], now: Moment) -> Int {
   var added = 0
   for address in addresses {

@@ -39,9 +39,6 @@ pub fn award(lists: [Contender], seats: Size) -> Award {
   var won = List.filled(lists.size, Size(0)), order = List<Size>()
   for filled in 0..seats {
     invariant won.sum() == filled and is_fair(lists, won)
-    invariant every at, list in lists { won[at] <= list.candidates }
-    invariant order.size == filled and every list, held in won { taken(order, list) == held }
-    invariant every turn, taker in order { is_next(lists, order[..turn], taker) }
 
     winner = next_winner(lists, won) else break
     won[winner] += 1
@@ -66,13 +63,6 @@ fn next_winner(lists: [Contender], won: [Size]) -> Size? {
 
   var best: Size? = none
   for at, list in lists {
-    invariant if best is some(winner) { winner < at and won[winner] < lists[winner].candidates }
-    invariant every rival in 0..at {
-      if won[rival] < lists[rival].candidates {
-        best is some(winner) and lead(lists, won, winner, rival) >= 0
-      }
-    }
-
     if won[at] >= list.candidates { continue }
     if best is some(leader) {
       margin = lead(lists, won, at, leader)

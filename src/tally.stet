@@ -37,7 +37,6 @@ pub fn of_list(contest: Contest, list: Size, ballots: [Ballot]) -> ListTally {
 
   var tally = ListTally { candidate_votes: List.filled(contest.lists[list].candidates.size, 0) }
   for done, next in ballots {
-    invariant tally.candidate_votes.size == contest.lists[list].candidates.size
     invariant adds_up(tally, ballots[..done], list, contest.details.seats)
 
     add(edit tally, next, list, contest.details.seats)
@@ -57,9 +56,6 @@ fn add(edit tally: ListTally, ballot: Ballot, list: Size, seats: Size) {
 
   spec before = tally.candidate_votes
   for done, next in ballot.votes {
-    invariant tally.candidate_votes.size == before.size
-    invariant tally.candidate_votes.sum()
-      == before.sum() + ballot.votes[..done].count(vote => vote.list == list)
     invariant every place, votes in tally.candidate_votes {
       votes == before[place] + mentions(ballot.votes[..done], list, place)
     }

@@ -1,4 +1,6 @@
 // What the result's screen reads from the order in which the seats were taken.
+part seating_proofs
+
 import ../../share/election { Contest }
 import ../../share/result { Count, taken }
 import ./standings { Standing }
@@ -14,13 +16,6 @@ pub fn seat_numbers(seat_order: [Size], list: Size) -> List<Int> {
 
   var numbers = List<Int>()
   for turn, taker in seat_order {
-    invariant numbers.size == taken(seat_order[..turn], list)
-    invariant every earlier, seat in numbers {
-      1 <= seat <= turn
-        and seat_order[seat - 1] == list
-        and taken(seat_order[..seat - 1], list) == earlier
-    }
-
     if taker == list { numbers.push(turn + 1) }
   }
 
@@ -75,33 +70,6 @@ pub fn remarks(contest: Contest, count: Count) -> Remarks {
   Remarks { passed_on: passed_on(lists, last), tied: tied(lists, last) }
 }
 
-// No seat was taken at a lower average, and no list with a candidate to spare has a higher one.
-spec fn took_last_seat(last: Standing, lists: [Standing]) -> Bool {
-  lists.has(last) and last.seats > 0 and every at, list in lists {
-    list.position == at
-      and list.votes >= 0
-      and list.votes * last.seats >= last.votes * list.seats
-      and (if list.seats < list.candidates {
-        last.votes * (list.seats + 1) >= list.votes * last.seats
-      })
-  }
-}
-
-// Of the first `turns` seats, none went to `holder` at a lower average than the last of all did.
-proof fn last_is_lowest(contest: Contest, count: Count, holder: Size, turns: Int) {
-  require count.follows_from_votes(contest), holder < contest.lists.size
-  require 0 <= turns <= count.seat_order.size, count.seat_order.size > 0
-
-  spec last = count.seat_order[count.seat_order.size - 1]
-  claim count.tallies[holder].total() * count.won[last]
-    >= count.tallies[last].total() * taken(count.seat_order[..turns], holder)
-
-  if turns > 0 {
-    last_is_lowest(contest, count, holder, turns - 1)
-    prove taken(count.seat_order[..turns - 1], last) < count.won[last]
-  }
-}
-
 // The lists that would have taken another seat, if they'd had a candidate for it. `last` is the
 // list that took the last seat.
 fn passed_on(lists: [Standing], last: Standing) -> List<Standing> {
@@ -119,44 +87,8 @@ fn tied(lists: [Standing], last: Standing) -> List<Standing> {
   level = lists.filter(
     list => lost_lot(list, last) or (list.seats > 0 and margin(list, list.seats, last) == 0)
   )
-  prove if took_last_seat(last, lists) {
-    every list in lists {
-      drew_lots(list, lists)
-        == (level.has(list) and level.size > 1 and level.any(it => lost_lot(it, last)))
-    }
-  } by {
-    prove every winner in lists {
-      every loser in lists {
-        beat_by_lot(winner, loser)
-          == (winner.position != loser.position
-            and holds_level(winner, last)
-            and wants_level(loser, last))
-      }
-    } by {
-      lots_are_for_the_last_seat(lists, last, winner, loser)
-    }
-
-    prove every list in lists {
-      level.has(list) == (holds_level(list, last) or wants_level(list, last))
-    }
-
-    prove level.has(last)
-    prove level.all_distinct(it => it.position)
-    prove if level.size > 1 {
-      level[0].position != level[1].position and lists.has(level[0]) and lists.has(level[1])
-    }
-
-    prove every list in lists {
-      if drew_lots(list, lists) {
-        level.has(list) and level.size > 1 and level.any(it => wants_level(it, last))
-      }
-    }
-
-    prove if level.size > 1 and level.any(it => wants_level(it, last)) {
-      every list in level { drew_lots(list, lists) }
-    }
-  }
-
+  prove level == lists.filter(list => wants_level(list, last) or holds_level(list, last))
+  proof lots_are_among(level, lists, last)
   if level.size > 1 and level.any(list => lost_lot(list, last)) { level } else { [] }
 }
 
@@ -167,25 +99,4 @@ fn lost_lot(list: Standing, last: Standing) -> Bool {
 // Its sign compares one of a list's averages with the one that took the last seat.
 fn margin(list: Standing, divisor: Int, last: Standing) -> Int {
   list.votes * last.seats - last.votes * divisor
-}
-
-spec fn holds_level(list: Standing, last: Standing) -> Bool {
-  list.seats > 0 and list.votes * last.seats == last.votes * list.seats
-}
-
-spec fn wants_level(list: Standing, last: Standing) -> Bool {
-  list.seats < list.candidates and list.votes * last.seats == last.votes * (list.seats + 1)
-}
-
-proof fn lots_are_for_the_last_seat(
-  lists: [Standing],
-  last: Standing,
-  winner: Standing,
-  loser: Standing,
-) {
-  require took_last_seat(last, lists), lists.has(winner), lists.has(loser)
-  claim beat_by_lot(winner, loser)
-    == (winner.position != loser.position
-      and holds_level(winner, last)
-      and wants_level(loser, last))
 }
