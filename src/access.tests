@@ -45,10 +45,16 @@ test "while voting is open, nobody can tell how someone voted, or how the count 
     id = opened(admin, ["ann", "bo"])
     _ = worlds.secretly_either(
       owner: ann,
-      outsiders: [admin, bo, anonymous()],
+      outsiders: [copy admin, copy bo, anonymous()],
       () => ann.post_call(casting(id, ballot_for(0, ["Anna", "Anna"]))),
       () => ann.post_call(casting(id, ballot_for(none, ["Hugo"]))),
     )
+
+    // The test can't work out these two requests by itself.
+    for outsider in [admin, bo, anonymous()] {
+      _ = outsider.post_call(Server.polls.extend(id, friday() + 1h))
+      _ = outsider.post_call(Server.closing.close_early(id))
+    }
   })
 }
 

@@ -7,7 +7,7 @@ import ../share/ballot { Ballot }
 import ./access
 import ./count
 import ./record
-import ./state { CastBallot, database, Election, Outcome, RollKey, State }
+import ./state { CastBallot, Entry, database, Election, Outcome, RollKey, State }
 
 // Officers see who has voted. If one could close after a single ballot, or after that and their
 // own, the totals would show them what was on it.
@@ -46,9 +46,25 @@ fn close_if_over(edit db: State, edit tx: Tx, id: Str) {
 
 // This reads every ballot, so it returns nothing, and saves only their totals.
 pub fn close(edit db: State, tx: Tx, id: Str) {
-  claim db.elections.row(id) is some(closed)
+  claim (old db).elections.row(id) is some(was)
+    and was.phase is :open(due)
+    and db.elections.row(id) is some(closed)
+    and identical(closed, Election { ..was, phase: closed.phase })
     and closed.phase is :closed(final)
+    and final.closed_at == min(tx.now, due)
     and count.is_right(final.count, closed.contest, db.ballots_in(id))
+
+  // All else that it saves is one line in the record, so no ballot gets out that way.
+  spec line = (id, (old db).record.count_in(:under(id)))
+  claim identical(db, State { ..old db, elections: db.elections, record: db.record })
+  claim db.elections.differs_only_at((old db).elections, id)
+  claim db.record.differs_only_at((old db).record, line)
+  claim (old db).elections.row(id)?.phase is some(:open(due))
+    and db.record.row(line) == Entry {
+      at: tx.now,
+      user_id: tx.user_id,
+      event: if tx.now < due { :closed_early } else { :closed_on_time },
+    }
 
   // The lots are drawn afresh, so nobody can foresee them, and they tell nothing of a ballot.
   claim before count.of(_, _, drawn) { last Random.below(Int.max_value()) returned drawn }

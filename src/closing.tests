@@ -7,6 +7,7 @@ import ./main { play }
 import ./polls
 import ./roll
 import ./samples { ballot_for, casting, friday, opened, prepared, six_ballots, voted_in }
+import ./voting
 
 with scenarios
 
@@ -95,6 +96,28 @@ test "of the ballots that race the closing, just those that were accepted are co
       expect replies.remove(2).status() == 200
       expect outcome_of(admin, id)?.count.ballots
         == 3 + replies.count(reply => reply.status() == 200)
+    })
+  })
+}
+
+test "a changed ballot that races the closing is counted just if it was accepted" {
+  play(() => {
+    (admin, ann) = (signed_in("admin"), joined("ann"))
+    id = opened(admin, ["ann"])
+    ann.send(casting(id, ballot_for(0, [])))
+    requests = [
+      (copy ann, casting(id, ballot_for(1, []), replacing: 1)),
+      (copy admin, Server.closing.close_early(id)),
+      (copy admin, Server.closing.close_early(id)),
+    ]
+
+    simulate(only: [], () => {
+      worked = tasks.map_index(3, i => requests[i].0.post_call(requests[i].1).status() == 200)
+      expect worked[1] != worked[2]
+      expect outcome_of(ann, id) is some(outcome)
+        and outcome.count.tallies.map(tally => tally.votes())
+          == if worked[0] { [0, 5, 0] } else { [5, 0, 0] }
+      expect ann.send(Server.voting.mine(id))?.ballot == ballot_for(Int(worked[0]), [])
     })
   })
 }
