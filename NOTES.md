@@ -20,6 +20,7 @@ The brief is silent on these. Each says what the app does until the owner decide
 ### Ballots
 - Nobody has more than one ballot in an election.
 - Only someone on the roll can vote, and nobody can cast, change or remove another's ballot.
+- The ballot that's saved is the one that its voter sent.
 - Nobody else can see a ballot, not even an officer or an admin.
 - No ballot has more votes than there are seats, more than two for one person, or a vote for someone who isn't standing.
 - No ballot is cast or changed before voting opens, or from the closing time on.
@@ -28,11 +29,14 @@ The brief is silent on these. Each says what the app does until the owner decide
 ### Elections
 - No list has more candidates than there are seats, and nobody stands twice in one election.
 - Once voting has opened, the seats, lists and candidates never change, and the election can't be deleted.
+- A closing time only moves later, and not once it has come.
+- No election is closed early on one or two ballots, unless everyone on its roll has voted.
 - Nobody sees any count of votes before closing.
 - A closed election never reopens, and its result and its roll never change.
 - From its opening on, each change to an election or its roll is in its record, which is never rewritten.
 
 ### The count
+- A result counts each voter's last ballot in that election once, and no other.
 - Every name on a ballot is one vote for that candidate, and one for that candidate's list.
 - Every empty line is one vote for the list that the voter started from. On a blank sheet it counts for nobody.
 - Each seat goes to the list with the highest average, which is its votes divided by one more than the seats that it has so far.
@@ -42,7 +46,7 @@ The brief is silent on these. Each says what the app does until the owner decide
 ## Other rules
 - An election has 1 to 100 seats, and a list has at least one candidate. Two candidates, associations or short names in one election can't differ only in case or spacing, so namesakes need an initial.
 - Addresses are compared without regard to case. If any word that's pasted into a roll isn't an address, nobody is added.
-- Voting opens when an officer opens it, which takes a list and a voter. Its closing time is at most a year ahead, and can only be moved later. Times are shown in each reader's own zone.
+- Voting opens when an officer opens it, which takes a list and a voter. Its closing time is at most a year ahead. Times are shown in each reader's own zone.
 - A ballot that hasn't been cast is kept nowhere, so the page asks before it's left. To double or borrow on a full ballot, the voter strikes a name first: the app never drops one for them.
-- An officer can't close early while there are just one or two ballots, unless everyone on the roll has voted.
+- About 600 people an hour can join from one network address, which slows a large workplace that shares one.
 - The app doesn't mail the roll. It gives the officer a message with the link, to send themselves.
