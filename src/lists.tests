@@ -29,6 +29,23 @@ test "a list that's too long, or repeats a name, is refused with the reason" {
   })
 }
 
+test "a candidate can't stand again under a name that only differs in spacing or case" {
+  play(() => {
+    admin = signed_in("admin")
+    id = prepared(admin)
+    admin.send(Server.lists.add(id, list_of("Cooks", "COO", ["Ida LeBlanc", "İpek Işık"])))
+    again = each(
+      "Ida\u{202f}LeBlanc",           // a narrow space
+      "Ida Le\u{ad}Blanc",            // a soft hyphen
+      "\u{202a}Ida LeBlanc\u{202c}",  // direction marks, as copied from a phone's contacts
+      "Ida Le Blanc",
+      "İPEK IŞIK",
+    )
+    expect admin.send(Server.lists.add(id, list_of("Porters", "POR", [again]))) fails e
+      and e.message.contains("is already standing.")
+  })
+}
+
 test "the seats can't be cut to fewer than a list has candidates" {
   play(() => {
     (admin, five) = (signed_in("admin"), board().details)
