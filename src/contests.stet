@@ -26,10 +26,22 @@ pub fn check(contest: Contest) {
 
 // Someone who was entered twice could get four votes from one ballot.
 pub fn repeated_candidate(contest: Contest) -> Text? {
+  // The store's rule calls this too, so its proof alone wouldn't notice a name that's skipped.
+  claim (result is none)
+    == are_all_different(contest.lists.flat_map(list => list.candidates.map(it => it.name)))
+
   first_repeat(contest.lists.flat_map(list => list.candidates.map(candidate => candidate.name)))
 }
 
+spec fn are_all_different(names: [Text]) -> Bool {
+  every later, name in names {
+    every earlier in 0..later { spelling(names[earlier]) != spelling(name) }
+  }
+}
+
 fn first_repeat(names: [Text]) -> Text? {
+  claim (result is none) == are_all_different(names)
+
   var seen = Set<Text>()
   for name in names {
     if not seen.add(spelling(name)) { return name }
