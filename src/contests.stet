@@ -50,9 +50,15 @@ fn first_repeat(names: [Text]) -> Text? {
   none
 }
 
-// A name without what a reader wouldn't notice. Pasted names often have non-breaking spaces.
+// A name without its case, its spaces, or the invisible characters that pasted names often have.
 fn spelling(name: Str) -> Text {
-  unicode.name_key(name.replace("\u{a0}", " ").words().list().join(" "))
+  var visible = ""
+  for char in name.chars {
+    if not char.is_space() and not unicode.is_default_ignorable(char) { visible.push_char(char) }
+  }
+
+  // Turkish pairs ı with I and i with İ, which name_key doesn't, so all four count as one letter.
+  unicode.name_key(visible).replace("ı", "i").replace("i\u{307}", "i")
 }
 
 expect first_repeat(["Zoë Roth", "Zoe Roth"]) is none

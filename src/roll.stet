@@ -3,6 +3,7 @@ import calls
 import email { Email }
 import fields
 import text_search
+import unicode
 import extra/data_table { Query, ServerPage }
 import server/backend { Staff, Tx }
 import server/store
@@ -79,8 +80,8 @@ export mutation remove(staff: Staff, edit db: State, edit tx: Tx, id: Text, addr
 // vote to the wrong person.
 fn read_addresses(pasted: Str) -> List<Text> {
   var addresses = List<Text>()
-  spaced = pasted.replace(",", " ").replace(";", " ").replace("\u{a0}", " ")
-  for word in spaced.words() {
+  spaced = pasted.replace(",", " ").replace(";", " ")
+  for word in unicode.words(spaced) {
     address = Email.read(word) else fail calls.invalid(
       "“{word.first_bytes(100)}” isn't an email address, so nobody was added.",
       field: "addresses",
