@@ -4,6 +4,7 @@ import server/scenarios { TestClient, becomes_true, kill, start, wait }
 import ./account { joined, signed_in }
 import ./elections
 import ./main { play }
+import ./people { invited }
 import ./polls
 import ./roll
 import ./samples { ballot_for, casting, friday, opened, prepared, six_ballots, voted_in }
@@ -136,6 +137,28 @@ test "an officer closes early, and a voter who was still choosing is told" with 
       5s,
       () => booth.is_visible("Voting has closed, and you didn't cast a ballot."),
     )
+  })
+}
+
+test "an officer who was told that everyone has voted doesn't shut out voters added since"
+    with test_tabs {
+  play(() => {
+    admin = signed_in("admin")
+    id = voted_in(admin, six_ballots()[..3])
+    joined("ann").send(casting(id, ballot_for(0, [])))
+    office = admin.open_tab("/elections/{id}")
+    office.click("Close voting now")
+    expect office.screen().contains("0 voters haven't voted")
+
+    _ = invited("olga", :officer).0.send(Server.roll.add(id, "bo@example.com cy@example.com"))
+    wait(5s)
+    office.click("Close and count")
+    expect outcome_of(admin, id) is none
+
+    office.click("Close voting now")
+    expect office.screen().contains("2 voters haven't voted")
+    office.click("Close and count")
+    expect outcome_of(admin, id) is not none
   })
 }
 
