@@ -5,8 +5,7 @@ import server/two_worlds
 import ./account { joined, signed_in }
 import ./main { play }
 import ./people { invited }
-import ./samples { ballot_for, board, casting, contest_of, friday, opened, prepared }
-import ./closing
+import ./samples { ballot_for, board, casting, closing_early, contest_of, friday, opened, prepared }
 import ./roll
 import ./polls
 import ./elections
@@ -53,7 +52,7 @@ test "while voting is open, nobody can tell how someone voted, or how the count 
     // The test can't work out these two requests by itself.
     for outsider in [admin, bo, anonymous()] {
       _ = outsider.post_call(Server.polls.extend(id, friday() + 1h))
-      _ = outsider.post_call(Server.closing.close_early(id))
+      _ = outsider.post_call(closing_early(admin, id))
     }
   })
 }
@@ -77,7 +76,7 @@ test "after closing, nobody can tell which of two voters cast which ballot" with
         ann.post_call(one)
       },
     )
-    admin.send(Server.closing.close_early(id))
+    admin.send(closing_early(admin, id))
   })
 }
 

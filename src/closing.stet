@@ -1,5 +1,5 @@
 // Closing an election, at its time or earlier, and counting its ballots.
-import calls
+import calls { Seen }
 import server/backend { Staff, Tx }
 import server/jobs
 import server/private_rows { Private }
@@ -13,12 +13,20 @@ import ./state { CastBallot, Entry, database, Election, Outcome, RollKey, State 
 // own, the totals would show them what was on it.
 const fewest_ballots = 3
 
-export mutation close_early(staff: Staff, edit db: State, edit tx: Tx, id: Text) {
+// `revision` is that of the overview by which the officer decided.
+export mutation close_early(
+  staff: Staff,
+  edit db: State,
+  edit tx: Tx,
+  id: Text,
+  revision: Seen<Int>,
+) {
   // The store's rules would hold if nobody could close early, so this says when an officer can.
   spec cast = (old db).ballots.count_in(:under(id))
   claim succeeds
     == ((old db).elections.row(id)?.phase is some(:open(closes_at))
       and tx.now < closes_at
+      and revision.value == (old db).record.count_in(:under(id))
       and (cast == 0 or cast >= 3 or cast >= (old db).roll.count_in(:under(id))))
   claim if succeeds { db.elections.row(id)?.phase is some(:closed(_)) }
 

@@ -7,7 +7,9 @@ import ./main { play }
 import ./people { invited }
 import ./polls
 import ./roll
-import ./samples { ballot_for, casting, friday, opened, prepared, six_ballots, voted_in }
+import ./samples {
+  ballot_for, casting, closing_early, friday, opened, prepared, six_ballots, voted_in,
+}
 import ./voting
 
 with scenarios
@@ -24,7 +26,7 @@ test "the count has each voter's last ballot, and none from another election" {
     ann.send(casting(other, ballot_for(0, [])))
     ann.send(casting(id, ballot_for(2, [])))
     ann.send(casting(id, ballot_for(1, []), replacing: 1))
-    admin.send(Server.closing.close_early(id))
+    admin.send(closing_early(admin, id))
 
     expect outcome_of(ann, id) is some(outcome)
       and outcome.count.ballots == 7
@@ -49,12 +51,12 @@ test "a result stands: no second drawing of lots, no more time and no change to 
   play(() => {
     admin = signed_in("admin")
     id = opened(admin, ["ann"])
-    admin.send(Server.closing.close_early(id))
+    admin.send(closing_early(admin, id))
     first = outcome_of(admin, id)
     kill()
     start([])
     replies = [
-      admin.post_call(Server.closing.close_early(id)),
+      admin.post_call(closing_early(admin, id)),
       admin.post_call(Server.polls.extend(id, friday() + 1h)),
       admin.post_call(Server.roll.add(id, "bo@example.com")),
       admin.post_call(Server.roll.remove(id, "ann@example.com")),
@@ -70,17 +72,33 @@ test "an officer can't close early on one or two ballots, unless that's everyone
   play(() => {
     admin = signed_in("admin")
     id = voted_in(admin, six_ballots()[..each(1, 2)])
-    expect admin.send(Server.closing.close_early(id)) fails e
+    expect admin.send(closing_early(admin, id)) fails e
       and e.message.starts_with("With so few ballots")
     joined("ann").send(casting(id, ballot_for(0, [])))
-    admin.send(Server.closing.close_early(id))
+    admin.send(closing_early(admin, id))
+  })
+}
+
+test "any change by an officer stops an early close that was decided before it" {
+  play(() => {
+    admin = signed_in("admin")
+    id = voted_in(admin, six_ballots()[..3])
+    decided = closing_early(admin, id)
+    (adds, removes, extends) =
+      each((true, false, false), (false, true, false), (true, true, false), (false, false, true))
+    if adds { _ = admin.send(Server.roll.add(id, "bo@example.com")) }
+    if removes { admin.send(Server.roll.remove(id, "ann@example.com")) }
+    if extends { admin.send(Server.polls.extend(id, friday() + 1h)) }
+
+    expect admin.send(decided) fails e and e.code == "changed_elsewhere"
+    expect outcome_of(admin, id) is none
   })
 }
 
 test "a draft can't be closed" {
   play(() => {
     admin = signed_in("admin")
-    expect admin.send(Server.closing.close_early(prepared(admin))) fails e
+    expect admin.send(closing_early(admin, prepared(admin))) fails e
       and e.message == "Voting hasn't opened yet."
   })
 }
@@ -92,7 +110,7 @@ test "of the ballots that race the closing, just those that were accepted are co
       (id, voters) = (voted_in(admin, six_ballots()[..3]), names.map(name => joined(name)))
       _ = admin.send(Server.roll.add(id, "bo@example.com cy@example.com di@example.com"))
       var requests = voters.map(voter => (copy voter, casting(id, ballot_for(0, []))))
-      requests.insert(2, (copy admin, Server.closing.close_early(id)))
+      requests.insert(2, (copy admin, closing_early(admin, id)))
       var replies = tasks.map_index(5, i => requests[i].0.post_call(requests[i].1))
       expect replies.remove(2).status() == 200
       expect outcome_of(admin, id)?.count.ballots
@@ -108,8 +126,8 @@ test "a changed ballot that races the closing is counted just if it was accepted
     ann.send(casting(id, ballot_for(0, [])))
     requests = [
       (copy ann, casting(id, ballot_for(1, []), replacing: 1)),
-      (copy admin, Server.closing.close_early(id)),
-      (copy admin, Server.closing.close_early(id)),
+      (copy admin, closing_early(admin, id)),
+      (copy admin, closing_early(admin, id)),
     ]
 
     simulate(only: [], () => {
@@ -169,7 +187,7 @@ test "a voter whose changes come too late is shown the ballot that was counted" 
     ann.send(casting(id, ballot_for(0, [])))
     tab = ann.open_tab("/elections/{id}/ballot")
     for button in ["Change my ballot", "Add Eva"] { tab.click(button) }
-    admin.send(Server.closing.close_early(id))
+    admin.send(closing_early(admin, id))
     expect becomes_true(5s, () => tab.screen().contains("your earlier ballot was counted"))
     expect tab.is_visible("5 votes for NUR") and not tab.is_visible("Change my ballot")
   })

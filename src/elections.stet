@@ -31,6 +31,7 @@ pub data Overview {
   ballots: Int,
   participation: Participation,
   may_run: Bool,
+  revision: Int,  // the lines in its record, which grows with each change to it or its roll
 }
 
 export query overview(user: User, db: State, id: Text) -> Overview {
@@ -52,6 +53,7 @@ export query overview(user: User, db: State, id: Text) -> Overview {
     ballots: db.ballots.count_under(id),
     participation: access.participation(db, user, id),
     may_run: access.is_officer(user),
+    revision: db.record.count_under(id),
   }
 }
 

@@ -261,7 +261,8 @@ pub fn people_set_disabled(edit twins: Twins, call: Call, is_disabled: Bool) -> 
 }
 
 // Closing saves the totals, which do depend on the ballot, so only its reply is compared.
-pub fn closing_close_early(twins: Twins, call: Call, luck: Luck) -> Alike fails nothing {
+pub fn closing_close_early(twins: Twins, call: Call, luck: Luck, seen: Seen<Int>) -> Alike
+    fails nothing {
   claim result
 
   var one = copy twins.one, other = copy twins.other
@@ -269,7 +270,7 @@ pub fn closing_close_early(twins: Twins, call: Call, luck: Luck) -> Alike fails 
   with Random = luck {
     // allow(lost-edit): these are two trial runs.
     writes_alike(edit one, edit other, call, (db, tx) => {
-      closing.close_early(call.staff, edit db, edit tx, call.id)
+      closing.close_early(call.staff, edit db, edit tx, call.id, seen)
     })
   }
 }

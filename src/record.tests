@@ -1,12 +1,11 @@
 import test_tabs { css }
 import server/scenarios { wait }
 import ./account { joined, signed_in }
-import ./closing
 import ./main { play }
 import ./people { invited }
 import ./polls
 import ./roll
-import ./samples { friday, opened }
+import ./samples { closing_early, friday, opened }
 
 with scenarios
 
@@ -17,7 +16,7 @@ test "a voter can read who did what once voting had opened" with test_tabs {
     for _ in 0..2 { olga.send(Server.roll.remove(id, "bo@example.com")) }
     olga.send(Server.polls.extend(id, friday() + 1h))
     is_early = each(true, false)
-    if is_early { olga.send(Server.closing.close_early(id)) } else { wait(24h * 5) }
+    if is_early { olga.send(closing_early(olga, id)) } else { wait(24h * 5) }
 
     tab = joined("ann").open_tab("/elections/{id}")
     tab.click("Record")

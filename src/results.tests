@@ -4,9 +4,8 @@ import server/scenarios
 import ../share/ballot { Ballot }
 import ../share/election { Contest }
 import ./account { joined, signed_in }
-import ./closing
 import ./main { play }
-import ./samples { ballot_for, board, six_ballots, voted_in }
+import ./samples { ballot_for, board, closing_early, six_ballots, voted_in }
 
 with scenarios
 
@@ -14,7 +13,7 @@ with scenarios
 fn result_of(ballots: [Ballot], contest: Contest = board()) -> BrowserTab {
   admin = signed_in("admin")
   id = voted_in(admin, ballots, contest)
-  admin.send(Server.closing.close_early(id))
+  admin.send(closing_early(admin, id))
   joined("ann").open_tab("/elections/{id}")
 }
 

@@ -2,10 +2,9 @@ import calls { Seen }
 import test_tabs { css }
 import server/scenarios { wait }
 import ./account { joined, signed_in }
-import ./closing
 import ./elections
 import ./main { play }
-import ./samples { contest_of, prepared, six_ballots, voted_in }
+import ./samples { closing_early, contest_of, prepared, six_ballots, voted_in }
 
 with scenarios
 
@@ -66,7 +65,7 @@ test "the roll shows who has voted, and offers only the changes that are allowed
     expect tab.count(css("tbody button")) == 1
     expect admin.send(Server.roll.list(id, Query { filter: "status:voted" })).total == 3
 
-    admin.send(Server.closing.close_early(id))
+    admin.send(closing_early(admin, id))
     wait(2s)
     expect tab.count(css("tbody button")) == 0 and not tab.is_visible("Add voters")
   })

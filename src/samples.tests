@@ -5,6 +5,7 @@ import server/scenarios { TestClient }
 import ../share/ballot { Ballot, Vote }
 import ../share/election { Candidate, CandidateList, Contest, Details }
 import ./account { joined }
+import ./closing
 import ./elections
 import ./lists
 import ./polls
@@ -85,6 +86,11 @@ pub fn opened(officer: TestClient, voters: [Str], contest: Contest = board()) ->
 
 pub fn casting(id: Str, ballot: Ballot, replacing: Int = 0) -> ExportCall<()> {
   Server.voting.cast(id, Seen.of(replacing), ballot)
+}
+
+// Closes an election as the officer sees it now.
+pub fn closing_early(officer: TestClient, id: Str) -> ExportCall<()> {
+  Server.closing.close_early(id, Seen.of(officer.send(Server.elections.overview(id)).revision))
 }
 
 // Opens an election, and has a different voter cast each ballot. Ann is on its roll too.

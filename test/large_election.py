@@ -185,7 +185,8 @@ def hold_election(relay):
         server.wait()
         server = start_server(relay)
         admin = signed_in_admin()
-        admin.call("closing/close_early", id=election)
+        revision = admin.call("elections/overview", id=election)["revision"]
+        admin.call("closing/close_early", id=election, revision=revision)
         count = admin.call("elections/overview", id=election)["phase"]["closed"]["count"]
     finally:
         server.terminate()

@@ -1,5 +1,6 @@
 // What an officer does while voting is open.
 import browser { window }
+import calls
 import locale
 import widgets/dialog
 import widgets/toasts
@@ -21,7 +22,9 @@ pub view OfficerButtons(overview: Overview, closes_at: Moment) {
       accept: "Close and count",
       is_destructive: true,
     )
-    if is_sure { await Server.closing.close_early(overview.id) }
+    if is_sure {
+      await Server.closing.close_early(overview.id, calls.Seen.of(overview.revision))
+    }
   }
 
   <div class="row">
