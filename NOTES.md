@@ -47,6 +47,7 @@ The brief is silent on these. Each says what the app does until the owner decide
 - An election has 1 to 100 seats, and a list has at least one candidate. Two candidates, associations or short names in one election can't differ only in case, spacing or invisible characters, so namesakes need an initial.
 - Addresses are compared without regard to case. If any word that's pasted into a roll isn't an address, nobody is added.
 - Voting opens when an officer opens it, which takes a list and a voter. Its closing time is at most a year ahead. Times are shown in each reader's own zone.
+- An early close is refused if the roll or the closing time has changed since the officer looked. They can then decide again.
 - A ballot that hasn't been cast is kept nowhere, so the page asks before it's left. To double or borrow on a full ballot, the voter strikes a name first: the app never drops one for them.
 - About 600 people an hour can join from one network address, which slows a large workplace that shares one.
 - The app doesn't mail the roll. It gives the officer a message with the link, to send themselves.

@@ -13,6 +13,8 @@ import ./state { CastBallot, Entry, database, Election, Outcome, RollKey, State 
 // own, the totals would show them what was on it.
 const fewest_ballots = 3
 
+const changed_meanwhile = "The roll or the closing time has just changed, so voting is still open."
+
 // `revision` is that of the overview by which the officer decided.
 export mutation close_early(
   staff: Staff,
@@ -34,6 +36,7 @@ export mutation close_early(
     fail calls.invalid("Voting hasn't opened yet.")
   }
 
+  revision.check_unchanged(db.record.count_under(id), message: changed_meanwhile)
   if 0 < db.ballots.count_under(id) < min(fewest_ballots, db.roll.count_under(id)) {
     fail calls.invalid(
       "With so few ballots, the result would show how people voted. Wait until there are {fewest_ballots}, or everyone has voted."

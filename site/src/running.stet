@@ -10,6 +10,7 @@ import ../../src/polls
 import ./closing_time { ClosingTimeDialog }
 
 pub view OfficerButtons(overview: Overview, closes_at: Moment) {
+  live decision = calls.deciding_on(overview.revision)
   var is_extending = false
 
   action close_early() {
@@ -22,9 +23,7 @@ pub view OfficerButtons(overview: Overview, closes_at: Moment) {
       accept: "Close and count",
       is_destructive: true,
     )
-    if is_sure {
-      await Server.closing.close_early(overview.id, calls.Seen.of(overview.revision))
-    }
+    if is_sure { await Server.closing.close_early(overview.id, @decision.seen) }
   }
 
   <div class="row">
