@@ -192,3 +192,22 @@ test "a voter whose changes come too late is shown the ballot that was counted" 
     expect tab.is_visible("5 votes for NUR") and not tab.is_visible("Change my ballot")
   })
 }
+
+test "a voter whose changes were saved, but who got no reply, isn't told that they weren't"
+    with test_tabs {
+  play(() => {
+    (admin, ann) = (signed_in("admin"), joined("ann"))
+    id = opened(admin, ["ann"])
+    ann.send(casting(id, ballot_for(0, [])))
+    tab = ann.open_tab("/elections/{id}/ballot")
+    for button in ["Change my ballot", "Add Eva", "Review and cast"] { tab.click(button) }
+    tab.set_network(:lost_reply(50))
+    tab.click("Cast my ballot")
+    wait(1m)
+    tab.set_network(:ok)
+    admin.send(closing_early(admin, id))
+    expect becomes_true(1m, () => tab.is_visible("Your ballot is in the box"))
+    expect tab.is_visible("1 vote for TEC")
+    expect not tab.screen().contains("your earlier ballot was counted")
+  })
+}
