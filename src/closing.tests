@@ -1,5 +1,5 @@
 import tasks
-import test_tabs
+import test_tabs { css }
 import server/scenarios { TestClient, becomes_true, kill, start, wait }
 import ./account { joined, signed_in }
 import ./elections
@@ -209,5 +209,40 @@ test "a voter whose changes were saved, but who got no reply, isn't told that th
     expect becomes_true(1m, () => tab.is_visible("Your ballot is in the box"))
     expect tab.is_visible("1 vote for TEC")
     expect not tab.screen().contains("your earlier ballot was counted")
+  })
+}
+
+test "whatever became of a cast, the page calls a paper uncast just if it isn't what's in the box"
+    with test_tabs {
+  set_time_limit(3m)
+  play(() => {
+    (admin, ann) = (signed_in("admin"), joined("ann"))
+    id = opened(admin, ["ann"])
+    has_voted = each(false, true)
+    if has_voted { ann.send(casting(id, ballot_for(2, ["Hugo"]))) }
+    tab = ann.open_tab("/elections/{id}/ballot")
+    tab.click(if has_voted { "Change my ballot" } else { "Start from DOC" })
+    tab.click("Add Anna")
+
+    tab.click("Review and cast")
+    tab.set_network(each(:lost_request(50), :lost_reply(50)))
+    tab.click("Cast my ballot")
+    wait(1m)
+    tab.set_network(:ok)
+    wait(1m)
+    tab.click("Go back")
+    for button in each([], ["Add Bruno"], ["Strike Anna on line 2"]) { tab.click(button) }
+
+    on_paper = ballot_for(2, tab.texts(css(".sheet .name")).map(name => name[..]))
+    in_box = ann.send(Server.voting.mine(id))?.ballot
+    if each(true, false) {
+      admin.send(closing_early(admin, id))
+      wait(5s)
+      expect tab.screen().contains("your earlier ballot was counted")
+        == (in_box is not none and in_box != on_paper)
+    } else {
+      tab.click("Overview")  // A test's tab stays if it's asked whether to leave.
+      expect tab.address().ends_with("/ballot") == (in_box != on_paper)
+    }
   })
 }
