@@ -11,12 +11,11 @@ import ./sheet { Breakdown, Sheet, candidate_for }
 
 pub view BallotEditor(
   contest: Contest,
-  start: Paper,
+  edit paper: Paper,
   is_replacing: Bool,
   on.cast: Ballot,
   on.discard,
 ) {
-  var paper = start
   var is_reviewing = false
 
   fn add(vote: Vote) {

@@ -21,17 +21,20 @@ view BallotScreen(id: Text) at "/elections/{id}/ballot" in ElectionLayout {
   live decision = calls.deciding_on(@own?.revision else 0)
 
   // This is never stored, so the next person at a shared computer can't find it.
-  var unsent: Paper? = none
+  var on_desk: Paper? = none
   var is_starting_anew = false
 
-  task guard_unsent {
-    run while @unsent is not none and @is_open
+  // This goes by what the server has, since a cast may have been saved though its reply was lost.
+  live has_uncast = @on_desk is some(paper) and not (@own is some(own) and paper.matches(own.ballot))
+
+  task guard_uncast {
+    run while @has_uncast and @is_open
 
     await router.ask_before_leaving("You haven't cast this ballot. Leave anyway?")
   }
 
   fn show(paper: Paper?) {
-    @unsent = paper
+    @on_desk = paper
     @is_starting_anew = false
     Window.focus("election-title")
   }
@@ -40,10 +43,10 @@ view BallotScreen(id: Text) at "/elections/{id}/ballot" in ElectionLayout {
     <p class="empty">"You aren't on this election's roll, so you have no ballot."</p>
   } else if @overview.phase is :draft {
     <p class="empty">"Voting hasn't opened yet."</p>
-  } else if @is_open and @unsent is some(paper) {
+  } else if @is_open and @on_desk is some(paper) {
     <BallotEditor
       contest={@contest}
-      start={paper}
+      paper={edit paper}
       is_replacing={@own is not none}
       on.cast={
         await Server.voting.cast(id, @decision.seen, value)
@@ -52,7 +55,7 @@ view BallotScreen(id: Text) at "/elections/{id}/ballot" in ElectionLayout {
       on.discard={show(none)}
     />
   } else if @own is some(own) and not (@is_starting_anew and @is_open) {
-    if @unsent is not none {
+    if @has_uncast {
       <p class="alert warning">
         "Voting closed before you cast your changes, so your earlier ballot was counted."
       </p>

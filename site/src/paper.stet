@@ -45,6 +45,14 @@ pub fn Paper.ballot(self) -> Ballot {
   Ballot { list: @list, votes: @lines.filter_map(line => line.vote) }
 }
 
+// Whether the paper counts just as this ballot does. The order of the lines makes no difference.
+pub fn Paper.matches(self, ballot: Ballot) -> Bool {
+  own = @ballot()
+  own.list == ballot.list
+    and own.votes.size == ballot.votes.size
+    and own.votes.all(vote => own.count_for(vote) == ballot.count_for(vote))
+}
+
 pub fn Paper.empty_lines(self) -> Int { @lines.count(line => line.vote is none) }
 
 pub fn Paper.lines_for(self, list: Size) -> Int {

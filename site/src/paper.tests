@@ -47,6 +47,19 @@ test "whatever a voter does, the paper is a valid ballot that can be shown again
   }
 }
 
+test "a paper matches a ballot with the same list and votes, in any order, and no other" {
+  (a, b) = (Vote { list: 0, place: 0 }, Vote { list: 1, place: 0 })
+  paper = Paper.showing(contest(), Ballot { list: none, votes: [a, a, b] })
+  expect paper.matches(Ballot { list: none, votes: [b, a, a] })
+  expect not paper.matches(
+    each(
+      Ballot { list: 0, votes: [a, a, b] },
+      Ballot { list: none, votes: [a, b, b] },
+      Ballot { list: none, votes: [a, a, b, Vote { list: 1, place: 1 }] },
+    )
+  )
+}
+
 fn sorted_votes(paper: Paper) -> List<Vote> {
   paper.ballot().votes.sorted_by(vote => (vote.list, vote.place))
 }
