@@ -56,6 +56,16 @@ test "each election has its own roll, which can't be added to once it's deleted"
   })
 }
 
+test "an address is taken off the roll in any case, unless it has voted" {
+  play(() => {
+    admin = signed_in("admin")
+    id = voted_in(admin, six_ballots()[..1])
+    admin.send(Server.roll.remove(id, "Ann@Example.com"))
+    expect admin.send(Server.roll.list(id, Query {})).total == 1
+    expect admin.send(Server.roll.remove(id, "Voter0@Example.com")) fails e and e.kind is :forbidden
+  })
+}
+
 test "the roll shows who has voted, and offers only the changes that are allowed" with test_tabs {
   play(() => {
     admin = signed_in("admin")
