@@ -67,12 +67,13 @@ fn enroll(edit roll: store.Table<RollKey, Moment>, id: Str, addresses: [Text], n
 
 export mutation remove(staff: Staff, edit db: State, edit tx: Tx, id: Text, address: Text) {
   saved = access.election_to_run(db, staff, id, tx.now)
-  if db.ballots.has((id, address)) {
+  key: RollKey = (id, address.lower_ascii())
+  if db.ballots.has(key) {
     fail calls.forbidden("{address} has voted, and so stays on the roll.")
   }
 
-  if not db.roll.has((id, address)) { return }
-  db.roll.remove((id, address))
+  if not db.roll.has(key) { return }
+  db.roll.remove(key)
   if saved.phase is not :draft { record.add(edit db, tx, id, :removed_voter) }
 }
 
