@@ -44,6 +44,8 @@ export query overview(user: User, db: State, id: Text) -> Overview {
       and result.phase == kept.phase
   }
 
+  claim if succeeds { result.revision == db.record.count_in(:under(id)) }
+
   saved = access.election_to_see(db, user, id)
   Overview {
     id,

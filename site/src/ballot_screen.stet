@@ -25,7 +25,8 @@ view BallotScreen(id: Text) at "/elections/{id}/ballot" in ElectionLayout {
   var is_starting_anew = false
 
   // This goes by what the server has, since a cast may have been saved though its reply was lost.
-  live has_uncast = @on_desk is some(paper) and not (@own is some(own) and paper.matches(own.ballot))
+  live has_uncast =
+    @on_desk is some(paper) and not (@own is some(own) and paper.matches(own.ballot))
 
   task guard_uncast {
     run while @has_uncast and @is_open

@@ -23,7 +23,9 @@ pub view OfficerButtons(overview: Overview, closes_at: Moment) {
       accept: "Close and count",
       is_destructive: true,
     )
-    if is_sure { await Server.closing.close_early(overview.id, @decision.seen) }
+    if is_sure {
+      await Server.closing.close_early(overview.id, @decision.seen)
+    }
   }
 
   <div class="row">
