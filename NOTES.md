@@ -7,8 +7,9 @@ The brief is silent on these. Each says what the app does until the owner decide
 2. **Can someone be elected without a vote?** Yes, since the brief wants every seat filled. A list with no votes gets the seats that no other list can take, and if nobody votes, lots decide them all: the luckiest list seats all its candidates, and then the next.
 3. **Is a list with every name struck a valid ballot?** Yes, and all its lines count for that list. Some election laws would void it.
 4. **May a voter change their mind?** Yes, until closing. The new ballot takes the old one's place.
-5. **How private is a ballot?** The app shows it to its voter alone, and officers see only who has voted. It isn't anonymous on the server's disk, and the totals of a very small or unanimous election can give votes away. An officer could make an election that small by taking everyone else off its roll, though the record would show it.
-6. **May one officer act alone?** Yes. One can add voters while voting is open, extend it or close it early, and may vote if they're on the roll. Every voter can read in the election's record what was done, and by whom.
+5. **May one officer be trusted with a ballot's secrecy? Decide this before a real election.** The app shows a ballot to its voter alone, but today an officer can work out the first voter's from the result. They can take everyone else off the roll and close, or add two addresses of their own, vote with both and close. No minimum of ballots stops that. It would take a second officer's consent to an early close and to any change of an open roll, or else allowing neither. A ballot also isn't anonymous on the server's disk, and the totals of a very small or unanimous election can give votes away.
+6. **May one officer act alone?** Yes. One can add or remove voters while voting is open, extend it or close it early, and may vote if they're on the roll. A voter is an address, so an officer who adds several of their own has several ballots. The record says how many were added but not who, and someone who is taken off the roll isn't told and can no longer read it. It names the officer only by a display name, which two people may share. The alternative is a record with addresses, which would show voters each other's.
+7. **What if a voter's invitation has expired?** After a week they can neither join nor ask for a link, until an officer invites them again or deletes the invitation. So an officer can keep someone who has no account yet from voting, with nothing in the record, while the roll says "Hasn't voted". The alternative is to let only admins invite, or nobody, since voters can join by themselves.
 
 ## Rules that always hold
 ### Who may see and do what
@@ -21,7 +22,7 @@ The brief is silent on these. Each says what the app does until the owner decide
 - Nobody has more than one ballot in an election.
 - Only someone on the roll can vote, and nobody can cast, change or remove another's ballot.
 - The ballot that's saved is the one that its voter sent.
-- Nobody else can see a ballot, not even an officer or an admin.
+- Nobody else is shown a ballot, not even an officer or an admin. Question 5 says how one can still be worked out.
 - No ballot has more votes than there are seats, more than two for one person, or a vote for someone who isn't standing.
 - No ballot is cast or changed before voting opens, or from the closing time on.
 - Nobody who has voted is taken off the roll.
@@ -45,9 +46,10 @@ The brief is silent on these. Each says what the app does until the owner decide
 
 ## Other rules
 - An election has 1 to 100 seats, and a list has at least one candidate. Two candidates, associations or short names in one election can't differ only in case, spacing or invisible characters, so namesakes need an initial.
-- Addresses are compared without regard to case. If any word that's pasted into a roll isn't an address, nobody is added.
+- Addresses are compared without regard to case. If any word that's pasted into a roll isn't an address, nobody is added. An address with an accent in it can't be on a roll. One paste can be up to 2 MB, which is about 45,000 addresses.
 - Voting opens when an officer opens it, which takes a list and a voter. Its closing time is at most a year ahead. Times are shown in each reader's own zone.
 - An early close is refused if the roll or the closing time has changed since the officer looked. They can then decide again.
 - A ballot that hasn't been cast is kept nowhere, so the page asks before it's left. To double or borrow on a full ballot, the voter strikes a name first: the app never drops one for them.
-- About 600 people an hour can join from one network address, which slows a large workplace that shares one.
+- About 600 people an hour can join from one network address, and the rest are told to try later. A large workplace that shares one should have its voters join well before closing.
+- A printed result's table of averages runs off the paper if there are more than a few lists.
 - The app doesn't mail the roll. It gives the officer a message with the link, to send themselves.
