@@ -8,7 +8,8 @@ import ./people { invited }
 import ./polls
 import ./roll
 import ./samples {
-  ballot_for, casting, closing_early, friday, opened, prepared, six_ballots, voted_in,
+  ballot_for, casting, closing_early, committee, four_voters, friday, opened, prepared, six_ballots,
+  voted_in,
 }
 import ./voting
 
@@ -76,6 +77,50 @@ test "an officer can't close early on one or two ballots, unless that's everyone
       and e.message.starts_with("With so few ballots")
     joined("ann").send(casting(id, ballot_for(0, [])))
     admin.send(closing_early(admin, id))
+  })
+}
+
+test "blank ballots from an officer's own addresses don't let them close on one real ballot" {
+  play(() => {
+    (admin, (olga, _)) = (signed_in("admin"), invited("olga", :officer))
+    id = opened(admin, four_voters, committee())
+    joined("ann").send(casting(id, ballot_for(0, ["Nora", "Nora", "Tess"], committee())))
+    _ = olga.send(Server.roll.add(id, "x1@example.com x2@example.com ANN@example.com"))
+    for name in ["x1", "x2"] { joined(name).send(casting(id, ballot_for(none, []))) }
+    expect olga.send(closing_early(olga, id)) fails e
+      and e.message == "3 voters haven't voted, so voting can't be closed early."
+
+    joined("ben").send(casting(id, ballot_for(0, ["Nora", "Nils", "Nina"], committee())))
+    joined("cleo").send(casting(id, ballot_for(1, ["Tess", "Tess"], committee())))
+    expect olga.send(closing_early(olga, id)) fails e
+      and e.message == "1 voter hasn't voted, so voting can't be closed early."
+
+    joined("dan").send(casting(id, ballot_for(none, ["Nils", "Nils"], committee())))
+    olga.send(closing_early(olga, id))
+    counted = (outcome_of(olga, id) else panic("it has closed")).count
+    expect (counted.ballots, counted.blank_ballots) == (6, 2)
+    expect counted.tallies.map(tally => tally.votes()) == [7, 4] and counted.won == [2, 1]
+
+    // Nora and Nils have three votes each, so a lot orders them. Tess leads her list.
+    expect counted.rankings[0][..2].sorted() == [0, 1] and counted.rankings[1][0] == 1
+  })
+}
+
+test "an election closes early with no ballot, but with only one it waits for its time" {
+  play(() => {
+    admin = signed_in("admin")
+    (mistake, id) =
+      (opened(admin, four_voters, committee()), opened(admin, four_voters, committee()))
+    joined("ann").send(casting(id, ballot_for(0, [])))
+    admin.send(closing_early(admin, mistake))
+    expect outcome_of(admin, mistake)?.count.ballots == 0
+    expect admin.send(closing_early(admin, id)) fails e
+      and e.message == "3 voters haven't voted, so voting can't be closed early."
+
+    wait(24h * 5)
+    expect outcome_of(signed_in("admin"), id) is some(outcome)
+      and outcome.closed_at == friday()
+      and outcome.count.tallies.map(tally => tally.votes()) == [3, 0]
   })
 }
 

@@ -4,7 +4,11 @@ import server/scenarios { wait }
 import ./account { joined, signed_in }
 import ./elections
 import ./main { play }
-import ./samples { closing_early, contest_of, prepared, six_ballots, voted_in }
+import ./record
+import ./samples {
+  ballot_for, casting, closing_early, committee, contest_of, four_voters, opened, prepared,
+  six_ballots, voted_in,
+}
 
 with scenarios
 
@@ -63,6 +67,46 @@ test "an address is taken off the roll in any case, unless it has voted" {
     admin.send(Server.roll.remove(id, "Ann@Example.com"))
     expect admin.send(Server.roll.list(id, Query {})).total == 1
     expect admin.send(Server.roll.remove(id, "Voter0@Example.com")) fails e and e.kind is :forbidden
+  })
+}
+
+test "once voting has opened, nobody comes off the roll, whether or not anyone has voted" {
+  play(() => {
+    (admin, ann, ben) = (signed_in("admin"), joined("ann"), joined("ben"))
+    id = opened(admin, four_voters, committee())
+    if each(false, true) { ann.send(casting(id, ballot_for(0, []))) }
+    for address in ["ben@example.com", "Ben@Example.com", "ann@example.com"] {
+      expect admin.send(Server.roll.remove(id, address)) fails e
+        and e.message == "Voting has opened, so nobody can be taken off the roll."
+    }
+
+    expect admin.send(Server.roll.list(id, Query {})).total == 4
+    expect admin.send(Server.record.list(id)).size == 1
+    ben.send(casting(id, ballot_for(1, [])))
+  })
+}
+
+test "the page says that the roll is final before opening, and before adding to an open one"
+    with test_tabs {
+  play(() => {
+    admin = signed_in("admin")
+    id = prepared(admin)
+    _ = admin.send(Server.roll.add(id, "ann@example.com"))
+    (roll, office) = (admin.open_tab("/elections/{id}/roll"), admin.open_tab("/elections/{id}"))
+    roll.click("Add voters")
+    expect not roll.has_text(css("dialog"), "final")
+
+    office.click("Open voting")
+    expect office.has_text(
+      css("dialog"),
+      "The roll is final too: voters can be added, but nobody can be taken off it.",
+    )
+    office.type("Closing day", "2027-03-05")
+    office.click("Open it now")
+    wait(2s)
+    expect roll.has_text(css("dialog"), "Voting has opened, so this is final.")
+    roll.click("Cancel")
+    expect roll.is_visible("ann@example.com") and roll.count(css("tbody button")) == 0
   })
 }
 

@@ -28,6 +28,19 @@ pub fn board() -> Contest {
   }
 }
 
+// A smaller one, for the scenes about what an officer can do to four voters.
+pub fn committee() -> Contest {
+  Contest {
+    details: Details { title: "Committee", seats: 3 },
+    lists: [
+      list_of("Nurses", "NUR", ["Nora", "Nils", "Nina"]),
+      list_of("Technicians", "TEC", ["Tom", "Tess", "Theo"]),
+    ],
+  }
+}
+
+pub const four_voters: [Str] = ["ann", "ben", "cleo", "dan"]
+
 // Enters an election and its lists, and returns its id.
 pub fn prepared(officer: TestClient, contest: Contest = board()) -> Text {
   id = officer.send(Server.elections.create(contest.details))
@@ -39,13 +52,13 @@ pub fn contest_of(client: TestClient, id: Str) -> Contest {
   client.send(Server.elections.overview(id)).contest
 }
 
-// A ballot in `board()` that starts from `list`, and has these names on it.
-pub fn ballot_for(list: Size?, names: [Str]) -> Ballot {
-  Ballot { list, votes: names.map(name => vote_for(name)) }
+// A ballot that starts from `list`, and has these names on it.
+pub fn ballot_for(list: Size?, names: [Str], contest: Contest = board()) -> Ballot {
+  Ballot { list, votes: names.map(name => vote_for(name, contest)) }
 }
 
-fn vote_for(name: Str) -> Vote {
-  for list, entered in board().lists {
+fn vote_for(name: Str, contest: Contest) -> Vote {
+  for list, entered in contest.lists {
     if entered.candidates.find_where(it => it.name == name) is some(place) {
       return Vote { list, place }
     }
