@@ -60,14 +60,20 @@ pub fn only_extends(before: State, after: State, tx: Tx) -> Bool {
   })
 }
 
-// The numbers are written out, so that a slip in closing.stet can't change the rule too. It goes by
-// the longer roll, so that no change can drop those who haven't voted as it closes.
-pub fn closes_on_enough_ballots(before: State, after: State, tx: Tx) -> Bool {
+// This looks for each voter's ballot, so no number of other ballots can stand in for it.
+pub fn waits_for_everyone(before: State, after: State, tx: Tx) -> Bool {
   after.elections.all_changes(before.elections, (id, earlier, later) => {
     some(:open(closes_at)) = earlier?.phase else return true
     if tx.now >= closes_at or later?.phase is not some(:closed(_)) { return true }
-    ballots = after.ballots.count_under(id)
-    ballots is not 1 | 2 or ballots >= max(before.roll.count_under(id), after.roll.count_under(id))
+    after.ballots.count_under(id) == 0
+      or after.roll.all().under(id).keys().all(key => after.ballots.has(key))
+  })
+}
+
+// This goes by the phase afterward, so that no change can drop a voter as it opens the vote.
+pub fn keeps_voters(before: State, after: State) -> Bool {
+  after.roll.all_changes(before.roll, (key, earlier, _) => {
+    earlier is none or after.elections.read(key.0, saved => saved.phase is :draft) != false
   })
 }
 

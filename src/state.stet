@@ -138,11 +138,17 @@ pub State is saved_state.Stored {
     )
     proved require later
 
-    enough = tx.keeps_rule(
-      "nobody closes early on one or two ballots, unless that's everyone",
-      changes.closes_on_enough_ballots(before, after, tx),
+    everyone = tx.keeps_rule(
+      "once anyone has voted, voting only ends early if everyone has",
+      changes.waits_for_everyone(before, after, tx),
     )
-    proved require enough
+    proved require everyone
+
+    staying = tx.keeps_rule(
+      "nobody comes off the roll once voting has opened",
+      changes.keeps_voters(before, after),
+    )
+    proved require staying
 
     final =
       tx.keeps_rule("a result and its roll never change", changes.keeps_results(before, after))

@@ -105,8 +105,20 @@ test "an account can't replace a ballot that another cast under the same address
 
 test "whoever has a ballot is on the roll" {
   expect not is_allowed("cy", db => put_ballot(edit db, "cy"))
-  expect is_allowed("cy", officer, db => db.roll.remove(("open", "ann@x.org")))
   expect not is_allowed("cy", officer, db => db.roll.remove(("open", "bo@x.org")))
+}
+
+test "a voter comes off a draft's roll, but not as it opens or afterward" {
+  var before = State {}
+  before.elections.put("board", draft(board()))
+  before.roll.put(("board", "ann@x.org"), Moment.epoch())
+  var after = copy before
+  after.roll.remove(("board", "ann@x.org"))
+  expect changes.keeps_voters(before, after)
+  after.elections.put("board", open_board())
+  expect not changes.keeps_voters(before, after)
+
+  expect not is_allowed("cy", officer, voted: [], db => db.roll.remove(("open", "ann@x.org")))
 }
 
 test "a ballot is in time until the closing time, but not at it" {
@@ -128,9 +140,9 @@ test "only an officer closes an election before its time" {
   expect not is_allowed("", now: deadline - 1ms, voted: ["ann", "bo"], db => close(edit db))
 }
 
-test "an election isn't closed early on one or two ballots, unless that's everyone" {
+test "an election is only closed early if nobody or everybody has voted" {
   four: [Str] = ["ann", "bo", "cy", "di"]
-  (ballots, is_enough) = each((0, true), (1, false), (2, false), (3, true), (4, true))
+  (ballots, is_enough) = each((0, true), (1, false), (2, false), (3, false), (4, true))
   (voted, now) = (four[..ballots], deadline - 1ms)
   expect is_allowed("ann", officer, now, roll: four, voted: voted, db => close(edit db))
     == is_enough
@@ -171,6 +183,6 @@ test "an open election and its roll don't change off the record" {
   is_closing = each(true, false)
   expect not is_allowed("ann", officer, voted: [], db => {
     db.record.remove(("open", 1))
-    if is_closing { close(edit db) } else { db.roll.remove(("open", "ann@x.org")) }
+    if is_closing { close(edit db) } else { db.roll.put(("open", "cy@x.org"), Moment.epoch()) }
   })
 }
