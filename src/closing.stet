@@ -9,10 +9,6 @@ import ./count
 import ./record
 import ./state { CastBallot, Entry, database, Election, Outcome, RollKey, State }
 
-// Officers see who has voted. If one could close after a single ballot, or after that and their
-// own, the totals would show them what was on it.
-const fewest_ballots = 3
-
 const changed_meanwhile = "The roll or the closing time has just changed, so voting is still open."
 
 // `revision` is that of the overview by which the officer decided.
@@ -24,12 +20,16 @@ export mutation close_early(
   revision: Seen<Int>,
 ) {
   // The store's rules would hold if nobody could close early, so this says when an officer can.
-  spec cast = (old db).ballots.count_in(:under(id))
+  spec is_unused = (old db).ballots.count_in(:under(id)) == 0
+  spec is_complete = every key: RollKey {
+    if key.0 == id and (old db).roll.row(key) is not none { (old db).ballots.row(key) is not none }
+  }
+
   claim succeeds
     == ((old db).elections.row(id)?.phase is some(:open(closes_at))
       and tx.now < closes_at
       and revision.value == (old db).record.count_in(:under(id))
-      and (cast == 0 or cast >= 3 or cast >= (old db).roll.count_in(:under(id))))
+      and (is_unused or is_complete))
   claim if succeeds { db.elections.row(id)?.phase is some(:closed(_)) }
 
   if access.election_to_run(db, staff, id, tx.now).phase is :draft {
@@ -37,10 +37,12 @@ export mutation close_early(
   }
 
   revision.check_unchanged(db.record.count_under(id), message: changed_meanwhile)
-  if 0 < db.ballots.count_under(id) < min(fewest_ballots, db.roll.count_under(id)) {
-    fail calls.invalid(
-      "With so few ballots, the result would show how people voted. Wait until there are {fewest_ballots}, or everyone has voted."
-    )
+
+  // Officers see who has voted, so one who could choose the moment could single a ballot out.
+  missing = db.roll.all().under(id).keys().count(key => not db.ballots.has(key))
+  if missing > 0 and db.ballots.count_under(id) > 0 {
+    voters = missing.with_noun("voter hasn't", "voters haven't")
+    fail calls.invalid("{voters} voted, so voting can't be closed early.")
   }
 
   close(edit db, tx, id)

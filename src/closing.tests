@@ -1,5 +1,5 @@
 import tasks
-import test_tabs { css }
+import test_tabs { css, role }
 import server/scenarios { TestClient, becomes_true, kill, start, wait }
 import ./account { joined, signed_in }
 import ./elections
@@ -69,12 +69,12 @@ test "a result stands: no second drawing of lots, no more time and no change to 
   })
 }
 
-test "an officer can't close early on one or two ballots, unless that's everyone" {
+test "an officer can't close early while one voter is missing, however many have voted" {
   play(() => {
     admin = signed_in("admin")
-    id = voted_in(admin, six_ballots()[..each(1, 2)])
+    id = voted_in(admin, six_ballots()[..each(1, 2, 3, 6)])
     expect admin.send(closing_early(admin, id)) fails e
-      and e.message.starts_with("With so few ballots")
+      and e.message == "1 voter hasn't voted, so voting can't be closed early."
     joined("ann").send(casting(id, ballot_for(0, [])))
     admin.send(closing_early(admin, id))
   })
@@ -127,12 +127,10 @@ test "an election closes early with no ballot, but with only one it waits for it
 test "any change by an officer stops an early close that was decided before it" {
   play(() => {
     admin = signed_in("admin")
-    id = voted_in(admin, six_ballots()[..3])
+    id = opened(admin, ["ann"])
     decided = closing_early(admin, id)
-    (adds, removes, extends) =
-      each((true, false, false), (false, true, false), (true, true, false), (false, false, true))
+    (adds, extends) = each((true, false), (false, true), (true, true))
     if adds { _ = admin.send(Server.roll.add(id, "bo@example.com")) }
-    if removes { admin.send(Server.roll.remove(id, "ann@example.com")) }
     if extends { admin.send(Server.polls.extend(id, friday() + 1h)) }
 
     expect admin.send(decided) fails e and e.code == "changed_elsewhere"
@@ -148,18 +146,37 @@ test "a draft can't be closed" {
   })
 }
 
-test "of the ballots that race the closing, just those that were accepted are counted" {
+test "if first ballots race an early close, it counts all or none, or is refused" {
   play(() => {
     simulate(only: [], () => {
-      (admin, names) = (signed_in("admin"), ["ann", "bo", "cy", "di"])
-      (id, voters) = (voted_in(admin, six_ballots()[..3]), names.map(name => joined(name)))
-      _ = admin.send(Server.roll.add(id, "bo@example.com cy@example.com di@example.com"))
+      admin = signed_in("admin")
+      (id, voters) = (opened(admin, four_voters), four_voters.map(name => joined(name)))
       var requests = voters.map(voter => (copy voter, casting(id, ballot_for(0, []))))
       requests.insert(2, (copy admin, closing_early(admin, id)))
       var replies = tasks.map_index(5, i => requests[i].0.post_call(requests[i].1))
-      expect replies.remove(2).status() == 200
-      expect outcome_of(admin, id)?.count.ballots
-        == 3 + replies.count(reply => reply.status() == 200)
+      (closing, accepted) = (replies.remove(2), replies.count(reply => reply.status() == 200))
+      if closing.status() == 200 {
+        expect accepted is 0 | 4 and outcome_of(admin, id)?.count.ballots == accepted
+      } else {
+        expect closing.contains("so voting can't be closed early")
+        expect accepted == 4 and outcome_of(admin, id) is none
+      }
+    })
+  })
+}
+
+test "of a new voter and an early close that race, just one gets in" {
+  play(() => {
+    admin = signed_in("admin")
+    id = opened(admin, ["ann"])
+    joined("ann").send(casting(id, ballot_for(0, [])))
+    (adding, closing) = (Server.roll.add(id, "bo@example.com"), closing_early(admin, id))
+    simulate(only: [], () => {
+      worked = tasks.map_index(2, i => {
+        (if i == 0 { admin.post_call(adding) } else { admin.post_call(closing) }).status() == 200
+      })
+
+      expect worked[0] != worked[1] and (outcome_of(admin, id) is not none) == worked[1]
     })
   })
 }
@@ -189,7 +206,7 @@ test "a changed ballot that races the closing is counted just if it was accepted
 test "an officer closes early, and a voter who was still choosing is told" with test_tabs {
   play(() => {
     admin = signed_in("admin")
-    id = voted_in(admin, six_ballots()[..3])
+    id = opened(admin, ["ann"])
     (office, booth) =
       (admin.open_tab("/elections/{id}"), joined("ann").open_tab("/elections/{id}/ballot"))
     booth.click("Start blank")
@@ -218,10 +235,26 @@ test "an officer who was told that everyone has voted doesn't shut out voters ad
     office.click("Close and count")
     expect outcome_of(admin, id) is none
 
+    expect office.is_visible("2 voters haven't voted, so voting can't be closed early.")
+    expect office.is_disabled("Close voting now")
+    for name in ["bo", "cy"] { joined(name).send(casting(id, ballot_for(0, []))) }
+    wait(5s)
     office.click("Close voting now")
-    expect office.screen().contains("2 voters haven't voted")
     office.click("Close and count")
     expect outcome_of(admin, id) is not none
+  })
+}
+
+test "an officer who is closing an unused election is told if someone votes first" with test_tabs {
+  play(() => {
+    admin = signed_in("admin")
+    id = opened(admin, four_voters)
+    office = admin.open_tab("/elections/{id}")
+    office.click("Close voting now")
+    joined("ann").send(casting(id, ballot_for(0, [])))
+    office.click("Close and count")
+    expect office.has_text(role(:alert), "3 voters haven't voted, so voting can't be closed early.")
+    expect outcome_of(admin, id) is none
   })
 }
 

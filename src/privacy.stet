@@ -214,7 +214,7 @@ pub fn roll_remove(edit twins: Twins, call: Call, address: Text) -> Alike fails 
   claim result
 
   writes_alike(edit twins.one, edit twins.other, call, (db, tx) => {
-    roll.remove(call.staff, edit db, edit tx, call.id, address)
+    roll.remove(call.staff, edit db, tx.now, call.id, address)
   })
 }
 

@@ -13,7 +13,6 @@ test "a voter can read who did what once voting had opened" with test_tabs {
   play(() => {
     (id, (olga, _)) = (opened(signed_in("admin"), ["ann", "bo"]), invited("olga", :officer))
     _ = olga.send(Server.roll.add(id, "ann@example.com cy@example.com"))
-    for _ in 0..2 { olga.send(Server.roll.remove(id, "bo@example.com")) }
     olga.send(Server.polls.extend(id, friday() + 1h))
     is_early = each(true, false)
     if is_early { olga.send(closing_early(olga, id)) } else { wait(24h * 5) }
@@ -24,7 +23,6 @@ test "a voter can read who did what once voting had opened" with test_tabs {
     expect tab.texts(css(".record p")) == [
       "Admin opened voting to 2 voters, until Mar 5, 2027, 6:00 PM.",
       "olga added 1 voter to the roll.",
-      "olga took someone who hadn't voted off the roll.",
       "olga extended voting until Mar 5, 2027, 7:00 PM.",
       "{ending}, and the ballots were counted.",
     ]

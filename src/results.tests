@@ -5,15 +5,14 @@ import ../share/ballot { Ballot }
 import ../share/election { Contest }
 import ./account { joined, signed_in }
 import ./main { play }
-import ./samples { ballot_for, board, closing_early, six_ballots, voted_in }
+import ./samples { ballot_for, board, six_ballots, voted_in }
 
 with scenarios
 
 // Holds an election, and opens its result as a voter.
 fn result_of(ballots: [Ballot], contest: Contest = board()) -> BrowserTab {
-  admin = signed_in("admin")
-  id = voted_in(admin, ballots, contest)
-  admin.send(closing_early(admin, id))
+  id = voted_in(signed_in("admin"), ballots, contest)
+  scenarios.wait(24h * 5)
   joined("ann").open_tab("/elections/{id}")
 }
 

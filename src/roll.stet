@@ -5,7 +5,7 @@ import fields
 import text_search
 import unicode
 import extra/data_table { Query, ServerPage }
-import server/backend { Staff, Tx }
+import server/backend { Now, Staff, Tx }
 import server/store
 import ./access
 import ./account
@@ -65,16 +65,14 @@ fn enroll(edit roll: store.Table<RollKey, Moment>, id: Str, addresses: [Text], n
   added
 }
 
-export mutation remove(staff: Staff, edit db: State, edit tx: Tx, id: Text, address: Text) {
-  saved = access.election_to_run(db, staff, id, tx.now)
-  key: RollKey = (id, address.lower_ascii())
-  if db.ballots.has(key) {
-    fail calls.forbidden("{address} has voted, and so stays on the roll.")
+export mutation remove(staff: Staff, edit db: State, now: Now, id: Text, address: Text) {
+  if access.election_to_run(db, staff, id, now).phase is not :draft {
+    fail calls.forbidden("Voting has opened, so nobody can be taken off the roll.")
   }
 
-  if not db.roll.has(key) { return }
+  key: RollKey = (id, address.lower_ascii())
+  if db.ballots.has(key) { panic("nobody can have voted in a draft") }
   db.roll.remove(key)
-  if saved.phase is not :draft { record.add(edit db, tx, id, :removed_voter) }
 }
 
 // Every word has to be an address. If others were skipped, "ann meier@example.com" would give a

@@ -60,13 +60,14 @@ test "each election has its own roll, which can't be added to once it's deleted"
   })
 }
 
-test "an address is taken off the roll in any case, unless it has voted" {
+test "an address is taken off a draft's roll in any case" {
   play(() => {
     admin = signed_in("admin")
-    id = voted_in(admin, six_ballots()[..1])
-    admin.send(Server.roll.remove(id, "Ann@Example.com"))
-    expect admin.send(Server.roll.list(id, Query {})).total == 1
-    expect admin.send(Server.roll.remove(id, "Voter0@Example.com")) fails e and e.kind is :forbidden
+    id = prepared(admin)
+    _ = admin.send(Server.roll.add(id, "ann@example.com ben@example.com"))
+    admin.send(Server.roll.remove(id, "Ben@Example.com"))
+    expect admin.send(Server.roll.list(id, Query {})).rows.map(it => it.address)
+      == ["ann@example.com"]
   })
 }
 
@@ -116,9 +117,10 @@ test "the roll shows who has voted, and offers only the changes that are allowed
     id = voted_in(admin, six_ballots()[..3])
     tab = admin.open_tab("/elections/{id}/roll?sort=-status")
     expect tab.texts(css("tbody .status")) == ["Voted", "Voted", "Voted", "No account yet"]
-    expect tab.count(css("tbody button")) == 1
+    expect tab.count(css("tbody button")) == 0 and tab.is_visible("Add voters")
     expect admin.send(Server.roll.list(id, Query { filter: "status:voted" })).total == 3
 
+    joined("ann").send(casting(id, ballot_for(0, [])))
     admin.send(closing_early(admin, id))
     wait(2s)
     expect tab.count(css("tbody button")) == 0 and not tab.is_visible("Add voters")

@@ -44,7 +44,7 @@ pub type Event =
   | opened(voters: Int, closes_at: Moment)
   | extended(closes_at: Moment)
   | added_voters(Int)
-  | removed_voter
+  | removed_voter  // only in older records, from when an open roll could shrink
   | closed_early
   | closed_on_time
 

@@ -5,8 +5,9 @@ import ./account { joined, signed_in }
 import ./elections
 import ./main { play }
 import ./people { invited }
+import ./polls
 import ./roll
-import ./samples { ballot_for, casting, opened, prepared }
+import ./samples { ballot_for, casting, contest_of, friday, opened, prepared }
 
 with scenarios
 
@@ -92,15 +93,14 @@ test "a ballot is saved once, even if the server crashes or its disk fails" {
   })
 }
 
-test "someone can be taken off the roll until they've voted" {
+test "someone who was taken off the roll before opening can't vote" {
   play(() => {
-    (admin, ann, bo) = (signed_in("admin"), joined("ann"), joined("bo"))
-    id = opened(admin, ["ann", "bo"])
-    ann.send(casting(id, ballot_for(0, [])))
-    expect admin.send(Server.roll.remove(id, "ann@example.com")) fails e
-      and e.message == "ann@example.com has voted, and so stays on the roll."
+    admin = signed_in("admin")
+    id = prepared(admin)
+    _ = admin.send(Server.roll.add(id, "ann@example.com bo@example.com"))
     admin.send(Server.roll.remove(id, "bo@example.com"))
-    expect bo.send(casting(id, ballot_for(0, []))) fails e and e.kind is :not_found
+    admin.send(Server.polls.open(id, Seen.of(contest_of(admin, id)), friday()))
+    expect joined("bo").send(casting(id, ballot_for(0, []))) fails e and e.kind is :not_found
   })
 }
 

@@ -1,9 +1,9 @@
 #!/usr/bin/env python3
-"""Holds an election with 100 seats, 13 lists and 40,000 on its roll, on the built server.
+"""Holds an election with 100 seats and 13 lists on the built server, beside one with 40,000 on its roll.
 
 Each voter joins with a mailed code and casts a ballot. The server is killed and started again, and
 its result has to match a count that's made here. The argument is how many vote, and
-slow/full_turnout.sh passes the whole roll.
+slow/full_turnout.sh passes 40,000.
 """
 import collections
 import concurrent.futures
@@ -58,7 +58,7 @@ class Browser:
             "X-Forwarded-For": f"10.0.{number // 256}.{number % 256}",
         }
 
-    def call(self, export, **arguments):
+    def call(self, export, status=200, **arguments):
         connection = http.client.HTTPConnection("127.0.0.1", PORT, timeout=60)
         headers = self.headers | {"Idempotency-Key": str(uuid.uuid4())}
         connection.request("POST", f"/_calls/{export}", json.dumps(arguments), headers)
@@ -67,7 +67,7 @@ class Browser:
         connection.close()
         if cookie := reply.getheader("Set-Cookie"):
             self.headers["Cookie"] = cookie.split(";")[0]
-        assert reply.status == 200, (export, reply.status, body)
+        assert reply.status == status, (export, reply.status, body)
         return json.loads(body or "null")
 
 
@@ -95,17 +95,14 @@ def signed_in_admin():
     raise SystemExit("The server didn't start.")
 
 
-def open_election(admin):
+def open_election(admin, roll):
     election = admin.call("elections/create", details={"title": "Assembly", "seats": SEATS})
     for number, size in enumerate(LIST_SIZES):
         candidates = [{"id": place, "name": f"Candidate {number}.{place}"} for place in range(size)]
         entry = {"association": f"Union {number}", "short_name": f"U{number}", "candidates": candidates}
         admin.call("lists/add", id=election, list=entry)
 
-    assert admin.call("roll/add", id=election, addresses="\n".join(ADDRESSES)) == ON_ROLL
-    search = {"search": "number3999", "sort": "name"}
-    assert admin.call("roll/list", id=election, query=search)["total"] == 11
-
+    assert admin.call("roll/add", id=election, addresses="\n".join(roll)) == len(roll)
     tomorrow = time.strftime("%Y-%m-%dT%H:%M:%SZ", time.gmtime(time.time() + 86_400))
     contest = admin.call("elections/overview", id=election)["contest"]
     admin.call("polls/open", id=election, seen=contest, closes_at=tomorrow)
@@ -172,11 +169,18 @@ def check_seats(count):
     assert quotients[-1][0] / 3 > taken[-1], "the short list should have passed a seat on"
 
 
+def close_early(admin, election, status=200):
+    revision = admin.call("elections/overview", id=election)["revision"]
+    return admin.call("closing/close_early", status, id=election, revision=revision)
+
+
 def hold_election(relay):
     server = start_server(relay)
     try:
         admin = signed_in_admin()
-        election, other_election = open_election(admin), open_election(admin)
+        election, other_election = open_election(admin, ADDRESSES[:VOTERS]), open_election(admin, ADDRESSES)
+        search = {"search": "number3999", "sort": "name"}
+        assert admin.call("roll/list", id=other_election, query=search)["total"] == 11
         with concurrent.futures.ThreadPoolExecutor(8) as voters:
             list(voters.map(lambda number: vote(number, election, other_election), range(VOTERS)))
 
@@ -185,8 +189,9 @@ def hold_election(relay):
         server.wait()
         server = start_server(relay)
         admin = signed_in_admin()
-        revision = admin.call("elections/overview", id=election)["revision"]
-        admin.call("closing/close_early", id=election, revision=revision)
+        refusal = close_early(admin, other_election, status=400)["message"]
+        assert refusal.startswith(f"{ON_ROLL - VOTERS // 10:,} voters haven't voted"), refusal
+        close_early(admin, election)
         count = admin.call("elections/overview", id=election)["phase"]["closed"]["count"]
     finally:
         server.terminate()

@@ -80,6 +80,7 @@ view OpenButton(id: Text, contest: Contest, is_ready: Bool) {
       on.close={@is_asking = false}
     >
       <p>"After this, nobody can change the seats, the lists or the candidates."</p>
+      <p>"The roll is final too: voters can be added, but nobody can be taken off it."</p>
       if @unfilled > 0 {
         <p class="alert warning">
           "With so few candidates, {@unfilled.with_noun("seat", "seats")} will stay empty."

@@ -1,6 +1,6 @@
 // The officers' view of who may vote.
 import icons { Icon }
-import extra/data_table { DataTable, FilterOption, Query, column }
+import extra/data_table { Column, DataTable, FilterOption, Query, column }
 import widgets/dialog
 import widgets/toasts
 import ../../src/elections
@@ -13,6 +13,18 @@ table label(status: Status) -> Str {
   :voted      => "Voted"
 }
 
+fn columns_for(is_draft: Bool) -> List<Column> {
+  statuses = Status.all.map(status => FilterOption { value: status.name, label: label(status) })
+  var shown: List<Column> = [
+    column("address", "Email"),
+    column("name", "Name"),
+    column("status", "Status", options: statuses),
+  ]
+
+  if is_draft { shown.push(data_table.actions_column("Remove")) }
+  shown
+}
+
 view RollScreen(
   id: Text,
   edit search: Text = "",
@@ -22,7 +34,7 @@ view RollScreen(
   edit page_size: Int = 25,
 ) at "/elections/{id}/roll" in ElectionLayout {
   live overview = await Server.elections.overview(id)
-  live may_change = @overview.phase is not :closed(_)
+  live is_draft = @overview.phase is :draft
   live query = Query {
     search: @search,
     filter: @filter,
@@ -39,14 +51,7 @@ view RollScreen(
     page_size: @page_size,
   })
 
-  live statuses =
-    Status.all.map(status => FilterOption { value: status.name, label: label(status) })
-  live columns = [
-    column("address", "Email"),
-    column("name", "Name"),
-    column("status", "Status", options: @statuses),
-    data_table.actions_column("Remove"),
-  ]
+  live columns = columns_for(@is_draft)
   live table = data_table.table(
     @found.rows,
     voter => voter.address,
@@ -66,7 +71,7 @@ view RollScreen(
         "Whoever signs in with one of these addresses may vote. You see whether they have, and never how."
       </p>
     </hgroup>
-    if @may_change {
+    if @overview.phase is not :closed(_) {
       <button class="primary" on.click={@is_adding = true}>
         <Icon name={icons.user_plus}/>"Add voters"
       </button>
@@ -78,14 +83,14 @@ view RollScreen(
         "status" => <span class="status" class.success={voter.status is :voted}>
           {label(voter.status)}
         </span>
-        "actions" => if @may_change and voter.status is not :voted {
-          <RemoveButton id={id} voter={voter}/>
-        }
+        "actions" => <RemoveButton id={id} voter={voter}/>
         else => "{@table.cell_text(voter, field)}"
       }
     }
   </DataTable>
-  if @is_adding { <AddDialog id={id} on.close={@is_adding = false}/> }
+  if @is_adding {
+    <AddDialog id={id} is_final={not @is_draft} on.close={@is_adding = false}/>
+  }
 }
 
 view RemoveButton(id: Text, voter: Voter) {
@@ -103,7 +108,7 @@ view RemoveButton(id: Text, voter: Voter) {
   </button>
 }
 
-view AddDialog(id: Text, on.close) {
+view AddDialog(id: Text, is_final: Bool, on.close) {
   <dialog.Dialog aria-label="New voters" on.close={on.close()}>
     <form
       on.submit={
@@ -119,6 +124,11 @@ view AddDialog(id: Text, on.close) {
           "Email addresses" <textarea class="pasted" name="addresses" required autofocus></textarea>
         </label>
       </div>
+      if is_final {
+        <p class="alert warning">
+          "Voting has opened, so this is final. Nobody you add can be taken off again, and an early close will have to wait for their ballots."
+        </p>
+      }
       <footer>
         <button type="button" on.click={on.close()}>"Cancel"</button>
         <button class="primary">"Add to the roll"</button>

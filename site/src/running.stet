@@ -11,15 +11,16 @@ import ./closing_time { ClosingTimeDialog }
 
 pub view OfficerButtons(overview: Overview, closes_at: Moment) {
   live decision = calls.deciding_on(overview.revision)
+  live missing = (overview.voters - overview.ballots).with_noun("voter hasn't", "voters haven't")
+  live must_wait = 0 < overview.ballots < overview.voters
   var is_extending = false
 
   action close_early() {
     skip if running
 
-    missing = (overview.voters - overview.ballots).with_noun("voter hasn't", "voters haven't")
     is_sure = await dialog.confirm(
       "Close voting before its time?",
-      detail: "{missing} voted. The result will be final, and voting can't be reopened.",
+      detail: "{@missing} voted. The result will be final, and voting can't be reopened.",
       accept: "Close and count",
       is_destructive: true,
     )
@@ -31,7 +32,10 @@ pub view OfficerButtons(overview: Overview, closes_at: Moment) {
   <div class="row">
     <AnnounceButton overview={overview} closes_at={closes_at}/>
     <button on.click={@is_extending = true}>"Extend voting"</button>
-    <button on.click={close_early()}>"Close voting now"</button>
+    <button disabled={@must_wait} on.click={close_early()}>"Close voting now"</button>
+    if @must_wait {
+      <span class="muted">"{@missing} voted, so voting can't be closed early."</span>
+    }
   </div>
   if @is_extending {
     <ClosingTimeDialog
