@@ -4,6 +4,7 @@ import server/scenarios { wait }
 import ./account { joined, signed_in }
 import ./elections
 import ./main { play }
+import ./people { invited }
 import ./record
 import ./samples {
   ballot_for, casting, closing_early, committee, contest_of, four_voters, opened, prepared,
@@ -108,6 +109,28 @@ test "the page says that the roll is final before opening, and before adding to 
     expect roll.has_text(css("dialog"), "Voting has opened, so this is final.")
     roll.click("Cancel")
     expect roll.is_visible("ann@example.com") and roll.count(css("tbody button")) == 0
+  })
+}
+
+test "an officer lists just those who were added since opening, with when and by whom"
+    with test_tabs {
+  play(() => {
+    (admin, (olga, _), ann) = (signed_in("admin"), invited("olga", :officer), joined("ann"))
+    id = opened(admin, four_voters, committee())
+    wait(2h)
+    _ = olga.send(Server.roll.add(id, "x1@example.com x2@example.com ANN@example.com"))
+    _ = admin.send(Server.roll.add(id, "x1@example.com"))
+    if each(false, true) { admin.send(closing_early(admin, id)) }
+
+    tab = admin.open_tab("/elections/{id}/roll?filter=added_at:late")
+    expect tab.texts(css("tbody td:first-child")) == ["x1@example.com", "x2@example.com"]
+    expect tab.texts(css("tbody time")) == ["Mar 1, 2027, 11:00 AM", "Mar 1, 2027, 11:00 AM"]
+    expect tab.texts(css("tbody td:last-child")) == ["olga@example.com", "olga@example.com"]
+
+    booth = ann.open_tab("/elections/{id}/record")
+    expect booth.is_visible("olga added 2 voters to the roll.")
+    for section in ["", "/ballot", "/roll"] { booth.visit("/elections/{id}{section}") }
+    for address in ["x1@", "x2@", "olga@"] { expect not booth.received_text().contains(address) }
   })
 }
 
