@@ -5,7 +5,7 @@ import ../share/election { Contest }
 import ./contests
 import ./count
 import ./roles { Role }
-import ./state { State }
+import ./state { RollKey, State }
 
 fn is_by_officer(tx: Tx) -> Bool { tx.role >= Role.officer.rank() }
 
@@ -75,6 +75,22 @@ pub fn keeps_voters(before: State, after: State) -> Bool {
   after.roll.all_changes(before.roll, (key, earlier, _) => {
     earlier is none or after.elections.read(key.0, saved => saved.phase is :draft) != false
   })
+}
+
+pub fn signs_late_additions(before: State, after: State, tx: Tx) -> Bool {
+  all_signed = after.roll.all_changes(before.roll, (key, _, added_at) => {
+    not is_added_late(before, after, key)
+      or (added_at == tx.now and after.added_by.get(key) == tx.user_id)
+  })
+
+  all_signed
+    and after.added_by.all_changes(before.added_by, (key, _, _) => is_added_late(before, after, key))
+}
+
+fn is_added_late(before: State, after: State, key: RollKey) -> Bool {
+  after.roll.has(key)
+    and not before.roll.has(key)
+    and before.elections.read(key.0, was => was.phase is :draft) == false
 }
 
 pub fn keeps_results(before: State, after: State) -> Bool {

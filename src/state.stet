@@ -68,6 +68,10 @@ pub type State {
   pub elections: store.Table<Text, Election, store.InMemory, ElectionIndexes> = store.Table(),
   pub roll: store.Table<RollKey, Moment> = store.Table(),  // when each voter was added
 
+  // The user id of the officer who added a voter, if that was after opening. Older versions didn't
+  // save this.
+  pub added_by: store.Table<RollKey, Text> = store.Table(),
+
   // A ballot is kept under its voter's place on the roll, so there's no room for a second.
   pub ballots: store.Table<RollKey, Private<CastBallot>> = store.Table(),
   pub record: store.Table<(Text, Int), Entry> = store.Table(),  // by election, in order
@@ -149,6 +153,12 @@ pub State is saved_state.Stored {
       changes.keeps_voters(before, after),
     )
     proved require staying
+
+    signed = tx.keeps_rule(
+      "each voter who's added after opening is saved with when and by whom, for good",
+      changes.signs_late_additions(before, after, tx),
+    )
+    proved require signed
 
     final =
       tx.keeps_rule("a result and its roll never change", changes.keeps_results(before, after))

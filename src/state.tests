@@ -21,6 +21,11 @@ fn put_ballot(edit db: State, voter: Str, ballot: Ballot = ballot_for(0, [])) {
   db.ballots.put(("open", "{voter}@x.org"), Private(voter, cast))
 }
 
+fn add_cy(edit db: State, id: Str = "open", by: Str = "ann") {
+  db.roll.put((id, "cy@x.org"), Moment.epoch())
+  db.added_by.put((id, "cy@x.org"), by)
+}
+
 // Returns whether the rules let `user_id` make this edit, while an election is open. By default
 // Ann and Bo are on its roll, Bo has voted, and Cy isn't on the roll.
 fn is_allowed(
@@ -54,7 +59,7 @@ test "only an officer can set someone else's name" {
 }
 
 test "only an officer can change an election or its roll" {
-  expect not is_allowed("ann", db => db.roll.put(("open", "cy@x.org"), Moment.epoch()))
+  expect not is_allowed("ann", db => add_cy(edit db))
   expect is_allowed("ann", officer, db => db.elections.put("new", draft(board())))
   expect not is_allowed("ann", db => db.elections.put("new", draft(board())))
 }
@@ -121,6 +126,14 @@ test "a voter comes off a draft's roll, but not as it opens or afterward" {
   expect not is_allowed("cy", officer, voted: [], db => db.roll.remove(("open", "ann@x.org")))
 }
 
+test "a voter who's added after opening is saved with the true time and officer, and nobody else is" {
+  expect is_allowed("ann", officer, db => add_cy(edit db))
+  expect not is_allowed("ann", officer, db => db.roll.put(("open", "cy@x.org"), Moment.epoch()))
+  expect not is_allowed("ann", officer, db => add_cy(edit db, by: "bo"))
+  expect not is_allowed("ann", officer, now: deadline - 1ms, db => add_cy(edit db))
+  expect not is_allowed("ann", officer, db => db.added_by.put(("open", "bo@x.org"), "ann"))
+}
+
 test "a ballot is in time until the closing time, but not at it" {
   expect is_allowed("ann", now: deadline - 1ms, db => put_ballot(edit db, "ann"))
   expect not is_allowed("ann", now: deadline, db => put_ballot(edit db, "ann"))
@@ -171,7 +184,7 @@ test "a closing time only moves later, and only before it has come" {
 test "a closed election and its roll never change" {
   changed = each(open_board(), closed_board([ballot_for(0, [])]))
   expect not is_allowed("ann", officer, db => db.elections.put("closed", changed))
-  expect not is_allowed("ann", officer, db => db.roll.put(("closed", "cy@x.org"), deadline))
+  expect not is_allowed("ann", officer, db => add_cy(edit db, "closed"))
 }
 
 test "the record is never rewritten" {
@@ -183,6 +196,6 @@ test "an open election and its roll don't change off the record" {
   is_closing = each(true, false)
   expect not is_allowed("ann", officer, voted: [], db => {
     db.record.remove(("open", 1))
-    if is_closing { close(edit db) } else { db.roll.put(("open", "cy@x.org"), Moment.epoch()) }
+    if is_closing { close(edit db) } else { add_cy(edit db) }
   })
 }
