@@ -43,6 +43,7 @@
 - A voter may change their mind until closing. The new ballot takes the old one's place.
 - One officer may open an election, extend it, add voters or close it early alone, and may vote if they're on the roll.
 - Before opening, and before adding to an open roll, the page says that the roll is final. So a mistyped address stays, and rules out an early close once anyone has voted.
+- Officers can list just the addresses that were added since opening, also after closing, each with its time and the email address of the officer who added it. One that an older version saved has no officer. Voters read only how many were added.
 - An election with no ballot can be closed early, in case it was opened by mistake. If an early close has to wait, the officer is told how many haven't voted.
 - An election has 1 to 100 seats, and a list has at least one candidate. Two candidates, associations or short names in one election can't differ only in case, spacing or invisible characters, so namesakes need an initial.
 - Addresses are compared without regard to case. If any word that's pasted into a roll isn't an address, nobody is added. An address with an accent in it can't be on a roll. One paste can be up to 2 MB, which is about 45,000 addresses.

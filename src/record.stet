@@ -26,3 +26,11 @@ pub fn add(edit db: State, tx: Tx, id: Str, event: Event) {
     event,
   })
 }
+
+// The times at which voters were added after opening. It leaves out the opening's own, which a
+// draft's voters may share.
+pub fn late_times(db: State, id: Str) -> Set<Moment> {
+  lines = db.record.all().under(id).values()
+  additions = lines.filter(line => line.event is :added_voters(_) and line.at != lines[0].at)
+  Set.of(additions.map(line => line.at))
+}

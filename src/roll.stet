@@ -14,13 +14,23 @@ import ./state { RollKey, State }
 
 pub type Status = no_account | not_voted | voted
 
-pub data Voter { key address: Text, name: Text, status: Status }
+// The last two fields are for a voter who was added after opening. `added_by` is the officer's
+// email address, or "" if an older version didn't save it.
+pub data Voter {
+  key address: Text,
+  name: Text = "",
+  status: Status = :no_account,
+  added_at: Moment? = none,
+  added_by: Text = "",
+}
 
 pub Voter is fields.Fields
 
 export query list(staff: Staff, db: State, id: Text, query: Query) -> ServerPage<Voter> {
   (words, statuses) = (query.search_words(), query.filter_values("status"))
-  var found = access.roll(db, staff, id).map(address => voter_at(db, id, address))
+  (only_late, late_times) = (query.filter_values("added_at").has("late"), record.late_times(db, id))
+  var found = access.roll(db, staff, id).map(address => voter_at(db, (id, address), late_times))
+  found.retain(voter => not only_late or voter.added_at is not none)
   found.retain(voter => statuses.is_empty() or statuses.has(voter.status.name))
   found.retain(
     voter => words.all(word => text_search.contains("{voter.name} {voter.address}", word))
@@ -29,36 +39,66 @@ export query list(staff: Staff, db: State, id: Text, query: Query) -> ServerPage
   order = query.order("address")
   if order.field == "name" { found.sort_by(voter => text_search.fold(voter.name)) }
   if order.field == "status" { found.sort_by(voter => Int(voter.status)) }
+  if order.field == "added_at" { found.sort_by(voter => voter.added_at else Moment.epoch()) }
+  if order.field == "added_by" { found.sort_by(voter => voter.added_by[..]) }
   if order.is_descending { found.reverse() }
   query.page_of(found)
 }
 
-fn voter_at(db: State, id: Str, address: Str) -> Voter {
-  (user_id, _) = db.addresses.find(it => it.address, address)
-    else return Voter { address, name: "", status: :no_account }
-  status: Status = if db.ballots.has((id, address)) { :voted } else { :not_voted }
-  Voter { address, name: account.name_of(db, user_id), status }
+fn voter_at(db: State, key: RollKey, late_times: Set<Moment>) -> Voter {
+  var voter = Voter { address: key.1 }
+  if db.addresses.find(it => it.address, key.1) is some((user_id, _)) {
+    voter.name = account.name_of(db, user_id)
+    voter.status = if db.ballots.has(key) { :voted } else { :not_voted }
+  }
+
+  if db.added_by.get(key) is some(officer_id) {
+    voter.added_at = db.roll.get(key)
+    voter.added_by = db.addresses.get(officer_id) else panic("an account that was used stays")
+  } else if db.roll.get(key) is some(added_at) and late_times.has(added_at) {
+    voter.added_at = added_at  // An older version added them, so only the time shows it.
+  }
+
+  voter
 }
 
 // Returns how many of the addresses weren't on the roll already.
 export mutation add(staff: Staff, edit db: State, edit tx: Tx, id: Text, addresses: Text) -> Int {
-  saved = access.election_to_run(db, staff, id, tx.now)
-  added = enroll(edit db.roll, id, read_addresses(addresses), tx.now)
-  if added > 0 and saved.phase is not :draft { record.add(edit db, tx, id, :added_voters(added)) }
+  is_late = access.election_to_run(db, staff, id, tx.now).phase is not :draft
+  added = enroll(edit db.roll, edit db.added_by, tx, id, read_addresses(addresses), is_late)
+  if added > 0 and is_late { record.add(edit db, tx, id, :added_voters(added)) }
   added
 }
 
 // This isn't handed the ballots, so the proof of their privacy needn't follow its loop.
-fn enroll(edit roll: store.Table<RollKey, Moment>, id: Str, addresses: [Text], now: Moment) -> Int {
+fn enroll(
+  edit roll: store.Table<RollKey, Moment>,
+  edit added_by: store.Table<RollKey, Text>,
+  tx: Tx,
+  id: Str,
+  addresses: [Text],
+  is_late: Bool,
+) -> Int {
   var added = 0
   for address in addresses {
-    invariant added >= 0 and roll.has_same_origin(old roll)
+    invariant added >= 0
+      and roll.has_same_origin(old roll)
+      and added_by.has_same_origin(old added_by)
     invariant every key: RollKey {
-      identical(roll.row(key), (old roll).row(key)) or (key.0 == id and added > 0)
+      if identical(roll.row(key), (old roll).row(key)) {
+        identical(added_by.row(key), (old added_by).row(key))
+      } else {
+        key.0 == id
+          and added > 0
+          and (old roll).row(key) is none
+          and roll.row(key) == tx.now
+          and added_by.row(key) == if is_late { some(tx.user_id) } else { (old added_by).row(key) }
+      }
     }
 
     if roll.has((id, address)) { continue }
-    roll.insert((id, address), now)
+    roll.insert((id, address), tx.now)
+    if is_late { added_by.put((id, address), tx.user_id) }
     added += 1
   }
 

@@ -4,10 +4,11 @@ import server/scenarios { wait }
 import ./account { joined, signed_in }
 import ./elections
 import ./main { play }
+import ./state { Entry }
 import ./people { invited }
 import ./record
 import ./samples {
-  ballot_for, casting, closing_early, committee, contest_of, four_voters, opened, prepared,
+  ballot_for, casting, closing_early, committee, contest_of, four_voters, friday, opened, prepared,
   six_ballots, voted_in,
 }
 
@@ -122,8 +123,13 @@ test "an officer lists just those who were added since opening, with when and by
     _ = admin.send(Server.roll.add(id, "x1@example.com"))
     if each(false, true) { admin.send(closing_early(admin, id)) }
 
-    tab = admin.open_tab("/elections/{id}/roll?filter=added_at:late")
-    expect tab.texts(css("tbody td:first-child")) == ["x1@example.com", "x2@example.com"]
+    tab = admin.open_tab("/elections/{id}/roll?sort=-added_by")
+    expect tab.texts(css("tbody td:first-child"))[..3]
+      == ["x2@example.com", "x1@example.com", "dan@example.com"]
+    tab.click(css("button:not(th button)", text: "Added"))
+    tab.click("Since opening")
+    wait(1s)
+    expect tab.texts(css("tbody td:first-child")) == ["x2@example.com", "x1@example.com"]
     expect tab.texts(css("tbody time")) == ["Mar 1, 2027, 11:00 AM", "Mar 1, 2027, 11:00 AM"]
     expect tab.texts(css("tbody td:last-child")) == ["olga@example.com", "olga@example.com"]
 
@@ -132,6 +138,34 @@ test "an officer lists just those who were added since opening, with when and by
     for section in ["", "/ballot", "/roll"] { booth.visit("/elections/{id}{section}") }
     for address in ["x1@", "x2@", "olga@"] { expect not booth.received_text().contains(address) }
   })
+}
+
+fn late_additions(db: State) -> List<(Text, Moment?, Text)> {
+  voters = db.roll.all().keys().map(key => voter_at(db, key, record.late_times(db, "id")))
+  voters.filter(it => it.added_at is not none).map(it => (it.address, it.added_at, it.added_by))
+}
+
+test "an addition that an older version saved is listed without its officer" {
+  (opening, later) = (Moment.epoch() + 1h, Moment.epoch() + 2h)
+  var db = State {}
+  db.record.put(("id", 0), Entry { at: opening, user_id: "olga", event: :opened(1, friday()) })
+  db.record.put(("id", 1), Entry { at: later, user_id: "olga", event: :added_voters(1) })
+  db.roll.put(("id", "early@x.org"), Moment.epoch())
+  db.roll.put(("id", "late@x.org"), later)
+  expect late_additions(db) == [("late@x.org", later, "")]
+}
+
+test "an addition is told from the first roll even if the clock stood still or went back" {
+  opening = Moment.epoch() + 1h
+  (drafted, added) = (opening + each(-1ms, 0ms, 5m), opening + each(-2m, 0ms, 1ms))
+  var db = State {}
+  db.addresses.put("olga", "olga@x.org")
+  db.record.put(("id", 0), Entry { at: opening, user_id: "olga", event: :opened(1, friday()) })
+  db.record.put(("id", 1), Entry { at: added, user_id: "olga", event: :added_voters(1) })
+  db.roll.put(("id", "early@x.org"), drafted)
+  db.roll.put(("id", "late@x.org"), added)
+  db.added_by.put(("id", "late@x.org"), "olga")
+  expect late_additions(db) == [("late@x.org", added, "olga@x.org")]
 }
 
 test "the roll shows who has voted, and offers only the changes that are allowed" with test_tabs {

@@ -1,5 +1,6 @@
 // The officers' view of who may vote.
 import icons { Icon }
+import locale
 import extra/data_table { Column, DataTable, FilterOption, Query, column }
 import widgets/dialog
 import widgets/toasts
@@ -21,7 +22,13 @@ fn columns_for(is_draft: Bool) -> List<Column> {
     column("status", "Status", options: statuses),
   ]
 
-  if is_draft { shown.push(data_table.actions_column("Remove")) }
+  if is_draft {
+    shown.push(data_table.actions_column("Remove"))
+  } else {
+    late = FilterOption { value: "late", label: "Since opening" }
+    shown += [column("added_at", "Added", options: [late]), column("added_by", "Added by")]
+  }
+
   shown
 }
 
@@ -83,6 +90,16 @@ view RollScreen(
         "status" => <span class="status" class.success={voter.status is :voted}>
           {label(voter.status)}
         </span>
+        "added_at" => if voter.added_at is some(added_at) {
+          <time>{locale.date_time(added_at)}</time>
+        } else {
+          <span class="muted">"Before opening"</span>
+        }
+        "added_by" => if voter.added_at is not none and voter.added_by.is_empty() {
+          <span class="muted">"Not recorded"</span>
+        } else {
+          {voter.added_by}
+        }
         "actions" => <RemoveButton id={id} voter={voter}/>
         else => "{@table.cell_text(voter, field)}"
       }
