@@ -1,11 +1,12 @@
-import test_tabs { css }
+import test_tabs { BrowserTab, css }
 import server/scenarios { wait }
 import ./account { joined, signed_in }
 import ./main { play }
+import ./people
 import ./people { invited }
 import ./polls
 import ./roll
-import ./samples { closing_early, friday, opened }
+import ./samples { ballot_for, casting, closing_early, four_voters, friday, opened, prepared }
 
 with scenarios
 
@@ -26,5 +27,55 @@ test "a voter can read who did what once voting had opened" with test_tabs {
       "olga extended voting until Mar 5, 2027, 7:00 PM.",
       "{ending}, and the ballots were counted.",
     ]
+  })
+}
+
+fn lines_about_accounts(tab: BrowserTab, id: Str) -> List<Text> {
+  tab.visit("/elections/{id}/record")
+  tab.texts(css(".record p")).filter(line => line.contains("account"))
+}
+
+test "disabling and enabling a voter are recorded in their open elections, and officers see whom"
+    with test_tabs {
+  play(() => {
+    (admin, (olga, _), (_, ben)) = (signed_in("admin"), invited("olga", :officer), invited("ben"))
+    (first, second, without) =
+      (opened(admin, four_voters), opened(admin, four_voters), opened(admin, ["ann"]))
+    (closed, draft) = (opened(admin, four_voters), prepared(admin))
+    admin.send(closing_early(admin, closed))
+    _ = admin.send(Server.roll.add(draft, "ann@example.com ben@example.com"))
+    (office, booth) = (olga.open_tab("/"), joined("ann").open_tab("/"))
+
+    for _ in 0..2 { admin.send(Server.people.set_disabled(ben, true)) }
+    for id in [first, second, closed, draft] {
+      office.visit("/elections/{id}/roll")
+      expect office.texts(css("tbody tr:has(.badge) td:first-child")) == ["ben@example.com"]
+      expect office.texts(css("tbody .badge")) == ["Account disabled"]
+    }
+
+    for _ in 0..2 { admin.send(Server.people.set_disabled(ben, false)) }
+    for id in [first, second] {
+      expect lines_about_accounts(office, id) == [
+        "Admin disabled the account of ben@example.com.",
+        "Admin enabled the account of ben@example.com.",
+      ]
+      expect lines_about_accounts(booth, id)
+        == ["Admin disabled a voter's account.", "Admin enabled a voter's account."]
+    }
+
+    for id in [without, closed, draft] { expect lines_about_accounts(office, id).is_empty() }
+    expect not booth.received_text().contains("ben@") and not booth.received_text().contains(ben)
+    office.visit("/elections/{first}/roll")
+    expect office.is_visible("ben@example.com") and office.count(css("tbody .badge")) == 0
+    signed_in("ben").send(casting(first, ballot_for(0, [])))
+  })
+}
+
+test "the roll marks an account that was disabled before its address was added" with test_tabs {
+  play(() => {
+    (admin, (_, ben)) = (signed_in("admin"), invited("ben"))
+    admin.send(Server.people.set_disabled(ben, true))
+    tab = admin.open_tab("/elections/{opened(admin, four_voters)}/roll")
+    expect tab.texts(css("tbody tr:has(.badge) td:first-child")) == ["ben@example.com"]
   })
 }
