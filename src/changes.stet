@@ -84,7 +84,10 @@ pub fn signs_late_additions(before: State, after: State, tx: Tx) -> Bool {
   })
 
   all_signed
-    and after.added_by.all_changes(before.added_by, (key, _, _) => is_added_late(before, after, key))
+    and after.added_by.all_changes(
+      before.added_by,
+      (key, _, _) => is_added_late(before, after, key),
+    )
 }
 
 fn is_added_late(before: State, after: State, key: RollKey) -> Bool {

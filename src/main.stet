@@ -10,6 +10,7 @@ import server/compression
 import server/config
 import server/earlier_pages
 import server/http
+import server/members
 import server/private_rows
 import server/saved_state
 import ./access
@@ -33,6 +34,10 @@ claim never uses private_rows.read_as except [
 claim never uses changes.has_valid_ballots except [state.State.rules]
 claim never uses closing.open_box except [closing.close]
 claim never uses closing.close except [closing.close_early, closing.close_if_over]
+
+// Only the route that puts it on the record can shut an account out, or let it back in.
+claim never uses members.disable except [people.set_disabled]
+claim never uses members.enable except [people.set_disabled]
 
 fn main() {
   system.private_file_modes()  // so that this machine's other users can't read what it saves

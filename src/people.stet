@@ -13,7 +13,7 @@ import ./account { UserName }
 import ./account_mail
 import ./roles
 import ./roles { Role }
-import ./state { database, State }
+import ./state { database, Entry, State }
 
 // If the role went to whoever joined first, a stranger could take over a new server. If no admin
 // can sign in, a new ADMIN_EMAIL adds another, who can then disable the old ones.
@@ -91,11 +91,37 @@ export mutation set_role(staff: Staff, edit _db: State, edit tx: Tx, id: Text, r
 // keeps them from voting, with nothing in an election's record, so an officer can't do it.
 export mutation set_disabled(
   staff: Staff,
-  edit _db: State,
+  edit db: State,
   edit tx: Tx,
   id: Text,
   is_disabled: Bool,
 ) {
+  // If the account changes, each open election whose roll has its address gets a line that says so.
+  // No other record changes.
+  spec is_change = (old tx).members.get(id)?.disabled == not is_disabled
+  spec line = Entry {
+    at: (old tx).now,
+    user_id: (old tx).user_id,
+    event: if is_disabled { :disabled_voter } else { :enabled_voter },
+    voter: (old db).addresses.row(id),
+  }
+
+  claim if succeeds {
+    every election: Text {
+      spec lines = (old db).record.count_in(:under(election))
+      if is_change
+          and line.voter is some(address)
+          and (old db).roll.row((election, address)) is not none
+          and (old db).elections.row(election)?.phase is some(:open(closes_at))
+          and tx.now < closes_at {
+        db.record.count_in(:under(election)) == lines + 1
+          and db.record.row((election, lines)) == line
+      } else {
+        db.record.count_in(:under(election)) == lines
+      }
+    }
+  }
+
   roles.check_at_least(staff.role, :admin)
   if is_disabled {
     members.disable(edit tx, id, members.as_staff(staff), database)

@@ -40,6 +40,7 @@ pub spec fn contents(sealed: Private<CastBallot>) -> CastBallot? {
   sealed.read(private_rows.read_as(sealed.owner))
 }
 
+// Voters are sent these, so none of them may say who a voter is.
 pub type Event =
   | opened(voters: Int, closes_at: Moment)
   | extended(closes_at: Moment)
@@ -47,8 +48,11 @@ pub type Event =
   | removed_voter  // only in older records, from when an open roll could shrink
   | closed_early
   | closed_on_time
+  | disabled_voter
+  | enabled_voter
 
-pub data Entry { at: Moment, user_id: Text, event: Event }
+// `voter` is the address of the account that was disabled or enabled, which is for officers alone.
+pub data Entry { at: Moment, user_id: Text, event: Event, voter: Text? = none }
 
 pub data AddressIndexes { address: store.Index<Text> }
 

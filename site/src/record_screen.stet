@@ -27,6 +27,8 @@ fn describe(entry: ShownEntry) -> Text {
     :added_voters(voters) =>
       "{entry.officer} added {voters.with_noun("voter", "voters")} to the roll."
     :removed_voter => "{entry.officer} took someone who hadn't voted off the roll."
+    :disabled_voter => "{entry.officer} disabled a voter's account."
+    :enabled_voter => "{entry.officer} enabled a voter's account."
     :closed_early => "{entry.officer} closed voting early, and the ballots were counted."
     :closed_on_time => "Voting closed on time, and the ballots were counted."
   }
