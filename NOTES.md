@@ -8,7 +8,8 @@
 - A **visitor** can only sign in, or join with an email address that they show is theirs.
 - A **member** sees the elections whose roll has their address, once voting has opened: the lists, the turnout, the record, their own ballot and, after closing, the result. They can't tell that any other election exists.
 - An **officer** also sees every election and its roll. Only an officer can prepare, open or close an election, or change its roll.
-- An **admin** is an officer who also gives out roles, and can disable an account. Its owner then can't sign in to vote, though a ballot that they've cast still counts. That isn't in any election's record.
+- An **admin** is an officer who also gives out roles, and can disable an account. Its owner then can't sign in to vote, though a ballot that they've cast still counts.
+- Nobody but an officer learns who else is on a roll, or whose account was disabled.
 
 ### Ballots
 - Nobody has more than one ballot in an election.
@@ -27,6 +28,7 @@
 - Nobody sees any count of votes before closing.
 - A closed election never reopens, and its result and its roll never change.
 - From its opening on, each change to an election or its roll is in its record, which is never rewritten.
+- Disabling or enabling an account adds a line to the record of each open election whose roll has its address.
 
 ### The count
 - A result counts each voter's last ballot in that election once, and no other.
@@ -44,11 +46,12 @@
 - One officer may open an election, extend it, add voters or close it early alone, and may vote if they're on the roll.
 - Before opening, and before adding to an open roll, the page says that the roll is final. So a mistyped address stays, and rules out an early close once anyone has voted.
 - Officers can list just the addresses that were added since opening, also after closing, each with its time and the email address of the officer who added it. One that an older version saved has no officer. Voters read only how many were added.
+- Voters read that a voter's account was disabled or enabled, and by whom. Disabling a disabled account adds no line, and nor does enabling one that works. A roll marks a disabled account, whenever that was done.
 - An election with no ballot can be closed early, in case it was opened by mistake. If an early close has to wait, the officer is told how many haven't voted.
 - An election has 1 to 100 seats, and a list has at least one candidate. Two candidates, associations or short names in one election can't differ only in case, spacing or invisible characters, so namesakes need an initial.
 - Addresses are compared without regard to case. If any word that's pasted into a roll isn't an address, nobody is added. An address with an accent in it can't be on a roll. One paste can be up to 2 MB, which is about 45,000 addresses.
 - Voting opens when an officer opens it, which takes a list and a voter. Its closing time is at most a year ahead. Times are shown in each reader's own zone.
-- An early close is refused if the roll or the closing time has changed since the officer looked. They can then decide again.
+- An early close is refused if the roll, the closing time or whether a voter's account is disabled has changed since the officer looked. They can then decide again.
 - A ballot that hasn't been cast is kept nowhere, so the page asks before it's left. To double or borrow on a full ballot, the voter strikes a name first: the app never drops one for them.
 - About 600 people an hour can join from one network address, and the rest are told to try later. A large workplace that shares one should have its voters join well before closing.
 - A printed result's table of averages runs off the paper if there are more than a few lists.

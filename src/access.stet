@@ -72,9 +72,11 @@ pub fn roll(db: State, _: Staff, id: Str) -> List<Text> {
   db.roll.all().under(id).keys().map(key => key.1)
 }
 
+// Only an officer is told whose account a line is about.
 pub fn record(db: State, user: User, id: Str) -> List<Entry> {
   _ = election_to_see(db, user, id)
-  db.record.all().under(id).values()
+  entries = db.record.all().under(id).values()
+  if is_officer(user) { entries } else { entries.map(entry => Entry { ..entry, voter: none }) }
 }
 
 // ## Ballots

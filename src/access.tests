@@ -96,6 +96,45 @@ test "someone who isn't on its roll can't tell that an election exists" with sce
   })
 }
 
+test "a voter can't tell who else is on the roll" with scenarios {
+  set_time_limit(5m)
+  two_worlds.run(play, worlds => {
+    (admin, ann, _) = (signed_in("admin"), joined("ann"), joined("bo"))
+    id = opened(admin, ["ann"])
+    _ = worlds.secretly_either(
+      owner: admin,
+      outsiders: [copy ann, anonymous()],
+      () => admin.post_call(Server.roll.add(id, "bo@example.com")),
+      () => admin.post_call(Server.roll.add(id, "cy@example.com")),
+    )
+    ann.send(casting(id, ballot_for(0, [])))  // The test can't work out this request by itself.
+  })
+}
+
+test "a voter can't tell whose account was disabled" with scenarios {
+  set_time_limit(5m)
+  two_worlds.run(
+    play,
+    worlds => {
+      (admin, ann) = (signed_in("admin"), joined("ann"))
+      ((_, bo), (_, cy)) = (invited("bo"), invited("cy"))
+      id = opened(admin, ["ann", "bo", "cy"])
+      _ = worlds.secretly_either(
+        owner: admin,
+        outsiders: [copy ann, anonymous()],
+        () => admin.post_call(Server.people.set_disabled(bo, true)),
+        () => admin.post_call(Server.people.set_disabled(cy, true)),
+      )
+
+      // The test would sign in with Bo's own password, which is meant to tell him. Ann has to
+      // guess.
+      _ = ann.post_call(Server.account.sign_in("bo@example.com", "a-wrong-guess"))
+      ann.send(casting(id, ballot_for(0, [])))
+    },
+    except: ["POST /_calls/account/sign_in"],
+  )
+}
+
 const only_for_officers: List<Text> = [
   "/_calls/people/*",
   "/_calls/closing/*",

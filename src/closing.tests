@@ -4,6 +4,7 @@ import server/scenarios { TestClient, becomes_true, kill, start, wait }
 import ./account { joined, signed_in }
 import ./elections
 import ./main { play }
+import ./people
 import ./people { invited }
 import ./polls
 import ./roll
@@ -126,11 +127,13 @@ test "an election closes early with no ballot, but with only one it waits for it
 
 test "any change by an officer stops an early close that was decided before it" {
   play(() => {
-    admin = signed_in("admin")
+    (admin, (_, ann)) = (signed_in("admin"), invited("ann"))
     id = opened(admin, ["ann"])
     decided = closing_early(admin, id)
-    (adds, extends) = each((true, false), (false, true), (true, true))
+    (adds, disables, extends) =
+      each((true, false, false), (false, true, false), (false, false, true))
     if adds { _ = admin.send(Server.roll.add(id, "bo@example.com")) }
+    if disables { admin.send(Server.people.set_disabled(ann, true)) }
     if extends { admin.send(Server.polls.extend(id, friday() + 1h)) }
 
     expect admin.send(decided) fails e and e.code == "changed_elsewhere"

@@ -11,9 +11,10 @@ import server/password_reset
 import ./account
 import ./account { UserName }
 import ./account_mail
+import ./record
 import ./roles
 import ./roles { Role }
-import ./state { database, Entry, State }
+import ./state { database, Entry, Event, State }
 
 // If the role went to whoever joined first, a stranger could take over a new server. If no admin
 // can sign in, a new ADMIN_EMAIL adds another, who can then disable the old ones.
@@ -88,7 +89,7 @@ export mutation set_role(staff: Staff, edit _db: State, edit tx: Tx, id: Text, r
 }
 
 // For someone who has left. They're signed out and can't sign in, and their rows stay. This also
-// keeps them from voting, with nothing in an election's record, so an officer can't do it.
+// keeps them from voting, so it takes an admin, and goes in the record.
 export mutation set_disabled(
   staff: Staff,
   edit db: State,
@@ -115,6 +116,7 @@ export mutation set_disabled(
           and (old db).elections.row(election)?.phase is some(:open(closes_at))
           and tx.now < closes_at {
         db.record.count_in(:under(election)) == lines + 1
+          and 0 <= lines <= Int.max_value()
           and db.record.row((election, lines)) == line
       } else {
         db.record.count_in(:under(election)) == lines
@@ -123,9 +125,24 @@ export mutation set_disabled(
   }
 
   roles.check_at_least(staff.role, :admin)
+  was_disabled = tx.members.get(id)?.disabled
   if is_disabled {
     members.disable(edit tx, id, members.as_staff(staff), database)
   } else {
     members.enable(edit tx, id, members.as_staff(staff), database)
   }
+
+  if was_disabled == not is_disabled and db.addresses.get(id) is some(address) {
+    event: Event = if is_disabled { :disabled_voter } else { :enabled_voter }
+    entry = Entry { at: tx.now, user_id: tx.user_id, event, voter: address }
+    record.add_to_each(edit db.record, open_elections_of(db, address, tx.now), entry)
+  }
+}
+
+fn open_elections_of(db: State, address: Str, now: Moment) -> List<Text> {
+  db.elections.all().keys().filter(id => {
+    db.roll.has((id, address))
+      and db.elections.get(id)?.phase is some(:open(closes_at))
+      and now < closes_at
+  })
 }

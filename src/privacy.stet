@@ -7,6 +7,7 @@
 import calls { Edit, Seen }
 import extra/data_table { Query }
 import server/backend { Staff, Tx, User }
+import server/members { Members }
 import server/private_rows { Private }
 import ../share/ballot { Ballot }
 import ../share/election { CandidateList, Contest, Details }
@@ -76,10 +77,10 @@ pub fn record_list(twins: Twins, user: User, id: Text) -> Alike fails nothing {
   reads_alike(twins, db => record.list(user, db, id))
 }
 
-pub fn roll_list(twins: Twins, staff: Staff, id: Text, query: Query) -> Alike fails nothing {
+pub fn roll_list(twins: Twins, staff: Staff, accounts: Members, id: Text, query: Query) -> Alike fails nothing {
   claim result
 
-  reads_alike(twins, db => roll.list(staff, db, id, query))
+  reads_alike(twins, db => roll.page(staff, db, accounts, id, query))
 }
 
 pub fn voting_mine(twins: Twins, user: User, id: Text) -> Alike fails nothing {

@@ -1,3 +1,4 @@
+import tasks
 import test_tabs { BrowserTab, css }
 import server/scenarios { wait }
 import ./account { joined, signed_in }
@@ -77,5 +78,19 @@ test "the roll marks an account that was disabled before its address was added" 
     admin.send(Server.people.set_disabled(ben, true))
     tab = admin.open_tab("/elections/{opened(admin, four_voters)}/roll")
     expect tab.texts(css("tbody tr:has(.badge) td:first-child")) == ["ben@example.com"]
+    admin.send(Server.people.set_disabled(ben, false))
+    wait(5s)
+    expect tab.count(css("tbody .badge")) == 0
+  })
+}
+
+test "when two admins disable a voter at once, the record says so once" {
+  play(() => {
+    (admins, (_, ben)) = ([signed_in("admin"), invited("olga", :admin).0], invited("ben"))
+    id = opened(admins[0], four_voters)
+    simulate(only: [], () => {
+      _ = tasks.map_index(2, i => admins[i].post_call(Server.people.set_disabled(ben, true)))
+      expect admins[0].send(Server.record.list(id)) is [_, line] and line.event is :disabled_voter
+    })
   })
 }

@@ -6,11 +6,13 @@ import text_search
 import unicode
 import extra/data_table { Query, ServerPage }
 import server/backend { Now, Staff, Tx }
+import server/http
+import server/members { Members }
 import server/store
 import ./access
 import ./account
 import ./record
-import ./state { RollKey, State }
+import ./state { database, RollKey, State }
 
 pub type Status = no_account | not_voted | voted
 
@@ -20,16 +22,35 @@ pub data Voter {
   key address: Text,
   name: Text = "",
   status: Status = :no_account,
+  is_disabled: Bool = false,
   added_at: Moment? = none,
   added_by: Text = "",
 }
 
 pub Voter is fields.Fields
 
-export query list(staff: Staff, db: State, id: Text, query: Query) -> ServerPage<Voter> {
+// This can't take `db`, since it also reads the accounts.
+export query list(
+  request: http.Request,
+  staff: Staff,
+  id: Text,
+  query: Query,
+) -> ServerPage<Voter> {
+  accounts = database.members()
+  database.read(request, db => page(staff, db, accounts, id, query))
+}
+
+pub fn page(
+  staff: Staff,
+  db: State,
+  accounts: Members,
+  id: Str,
+  query: Query,
+) -> ServerPage<Voter> {
   (words, statuses) = (query.search_words(), query.filter_values("status"))
   (only_late, late_times) = (query.filter_values("added_at").has("late"), record.late_times(db, id))
-  var found = access.roll(db, staff, id).map(address => voter_at(db, (id, address), late_times))
+  var found =
+    access.roll(db, staff, id).map(address => voter_at(db, accounts, (id, address), late_times))
   found.retain(voter => not only_late or voter.added_at is not none)
   found.retain(voter => statuses.is_empty() or statuses.has(voter.status.name))
   found.retain(
@@ -45,9 +66,11 @@ export query list(staff: Staff, db: State, id: Text, query: Query) -> ServerPage
   query.page_of(found)
 }
 
-fn voter_at(db: State, key: RollKey, late_times: Set<Moment>) -> Voter {
+fn voter_at(db: State, accounts: Members, key: RollKey, late_times: Set<Moment>) -> Voter {
   var voter = Voter { address: key.1 }
-  if db.addresses.find(it => it.address, key.1) is some((user_id, _)) {
+  if db.addresses.find(it => it.address, key.1) is some((user_id, _))
+      and accounts.get(user_id) is some(member) {
+    voter.is_disabled = member.disabled
     voter.name = account.name_of(db, user_id)
     voter.status = if db.ballots.has(key) { :voted } else { :not_voted }
   }

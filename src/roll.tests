@@ -1,5 +1,6 @@
 import calls { Seen }
 import test_tabs { css }
+import server/saved_state
 import server/scenarios { wait }
 import ./account { joined, signed_in }
 import ./elections
@@ -141,7 +142,9 @@ test "an officer lists just those who were added since opening, with when and by
 }
 
 fn late_additions(db: State) -> List<(Text, Moment?, Text)> {
-  voters = db.roll.all().keys().map(key => voter_at(db, key, record.late_times(db, "id")))
+  no_accounts = saved_state.fake_tx("", Moment.epoch()).members
+  voters =
+    db.roll.all().keys().map(key => voter_at(db, no_accounts, key, record.late_times(db, "id")))
   voters.filter(it => it.added_at is not none).map(it => (it.address, it.added_at, it.added_by))
 }
 

@@ -87,8 +87,9 @@ view RollScreen(
   <DataTable table={@table} label="The roll" empty="Nobody is on the roll yet.">
     view cell(voter, field) {
       match field {
-        "status" => <span class="status" class.success={voter.status is :voted}>
-          {label(voter.status)}
+        "status" => <span class="row">
+          <span class="status" class.success={voter.status is :voted}>{label(voter.status)}</span>
+          if voter.is_disabled { <span class="badge danger">"Account disabled"</span> }
         </span>
         "added_at" => if voter.added_at is some(added_at) {
           <time>{locale.date_time(added_at)}</time>
