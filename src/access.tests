@@ -4,7 +4,7 @@ import server/scenarios { TestClient, anonymous }
 import server/two_worlds
 import ./account { joined, signed_in }
 import ./main { play }
-import ./people { invited }
+import ./people { appointed }
 import ./samples { ballot_for, board, casting, closing_early, contest_of, friday, opened, prepared }
 import ./roll
 import ./polls
@@ -26,7 +26,7 @@ test "each route keeps users apart" with scenarios {
 test "only an officer can tell what a member's email address is" with scenarios {
   set_time_limit(5m)
   two_worlds.run(play, worlds => {
-    (admin, (bo, _)) = (signed_in("admin"), invited("bo"))
+    (admin, (bo, _)) = (signed_in("admin"), appointed("bo"))
     _ = worlds.secretly_either(
       owner: admin,
       outsiders: [bo, anonymous()],
@@ -117,7 +117,7 @@ test "a voter can't tell whose account was disabled" with scenarios {
     play,
     worlds => {
       (admin, ann) = (signed_in("admin"), joined("ann"))
-      ((_, bo), (_, cy)) = (invited("bo"), invited("cy"))
+      ((_, bo), (_, cy)) = (appointed("bo"), appointed("cy"))
       id = opened(admin, ["ann", "bo", "cy"])
       _ = worlds.secretly_either(
         owner: admin,
@@ -157,7 +157,7 @@ fn set_up_users(name: Str) -> Customer {
   (user, signed_out, admin) = (joined(name), joined("old-{name}"), signed_in("admin"))
   expect signed_out.post("/_calls/sign_out", "").status() == 204
   ((clerk, _), (leaver, leaver_id)) =
-    (invited("clerk-{name}", :officer), invited("left-{name}", :officer))
+    (appointed("clerk-{name}", :officer), appointed("left-{name}", :officer))
 
   var contest = board()
   contest.details.title = "The board of {name}"

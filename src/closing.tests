@@ -5,7 +5,7 @@ import ./account { joined, signed_in }
 import ./elections
 import ./main { play }
 import ./people
-import ./people { invited }
+import ./people { appointed }
 import ./polls
 import ./roll
 import ./samples {
@@ -83,7 +83,7 @@ test "an officer can't close early while one voter is missing, however many have
 
 test "blank ballots from an officer's own addresses don't let them close on one real ballot" {
   play(() => {
-    (admin, (olga, _)) = (signed_in("admin"), invited("olga", :officer))
+    (admin, (olga, _)) = (signed_in("admin"), appointed("olga", :officer))
     id = opened(admin, four_voters, committee())
     joined("ann").send(casting(id, ballot_for(0, ["Nora", "Nora", "Tess"], committee())))
     _ = olga.send(Server.roll.add(id, "x1@example.com x2@example.com ANN@example.com"))
@@ -127,7 +127,7 @@ test "an election closes early with no ballot, but with only one it waits for it
 
 test "any change by an officer stops an early close that was decided before it" {
   play(() => {
-    (admin, (_, ann)) = (signed_in("admin"), invited("ann"))
+    (admin, (_, ann)) = (signed_in("admin"), appointed("ann"))
     id = opened(admin, ["ann"])
     decided = closing_early(admin, id)
     (adds, disables, extends) =
@@ -233,7 +233,7 @@ test "an officer who was told that everyone has voted doesn't shut out voters ad
     office.click("Close voting now")
     expect office.screen().contains("0 voters haven't voted")
 
-    _ = invited("olga", :officer).0.send(Server.roll.add(id, "bo@example.com cy@example.com"))
+    _ = appointed("olga", :officer).0.send(Server.roll.add(id, "bo@example.com cy@example.com"))
     wait(5s)
     office.click("Close and count")
     expect outcome_of(admin, id) is none

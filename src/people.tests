@@ -1,17 +1,17 @@
 import test_tabs { open_tab }
 import server/scenarios { TestClient, anonymous, checkpoint }
-import ./account { mailed_code, signed_in }
+import ./account { joined, mailed_code, signed_in }
 import ./main { play }
 import ./people
 import ./reset
 import ./roles { Role }
 
-// Returns someone whom the admin has invited, and their account's id.
-pub fn invited(name: Str, role: Role = :member) -> (TestClient, Text) {
-  (admin, since) = (signed_in("admin"), checkpoint())
-  admin.send(Server.people.invite(name, "{name}@example.com", role))
-  anonymous().send(Server.reset.set_password(mailed_code(name, since), "a-password"))
-  (signed_in(name), id_of(admin, name))
+// Returns someone who has joined and been given this role, and their account's id.
+pub fn appointed(name: Str, role: Role = :member) -> (TestClient, Text) {
+  (admin, client) = (signed_in("admin"), joined(name))
+  id = id_of(admin, name)
+  if role is not :member { admin.send(Server.people.set_role(id, role)) }
+  (client, id)
 }
 
 fn id_of(staff: TestClient, name: Str) -> Text {
@@ -42,7 +42,7 @@ test "an admin invites someone as an officer, demotes them, and disables them"
 
 test "officers can't give a role, or disable anyone" with scenarios {
   play(() => {
-    ((ann, _), _, _) = (invited("ann", :officer), invited("bo", :officer), invited("di"))
+    ((ann, _), _, _) = (appointed("ann", :officer), appointed("bo", :officer), appointed("di"))
     inviting = Server.people.invite("cy", "cy@example.com", :officer)
     expect ann.send(inviting) fails e and e.kind is :forbidden
     for person in ann.send(Server.people.list()) {
@@ -53,7 +53,7 @@ test "officers can't give a role, or disable anyone" with scenarios {
 
 test "an admin can disable another, even the first, but not themselves" with scenarios {
   play(() => {
-    ((ann, ann_id), first) = (invited("ann", :admin), signed_in("admin"))
+    ((ann, ann_id), first) = (appointed("ann", :admin), signed_in("admin"))
     ann.send(Server.people.set_disabled(id_of(ann, "admin"), true))
     expect first.send(Server.people.list()) fails e and e.kind is :signed_out
     expect ann.send(Server.people.set_disabled(ann_id, true)) fails e and e.kind is :forbidden

@@ -77,7 +77,8 @@ pub fn record_list(twins: Twins, user: User, id: Text) -> Alike fails nothing {
   reads_alike(twins, db => record.list(user, db, id))
 }
 
-pub fn roll_list(twins: Twins, staff: Staff, accounts: Members, id: Text, query: Query) -> Alike fails nothing {
+pub fn roll_list(twins: Twins, staff: Staff, accounts: Members, id: Text, query: Query) -> Alike
+    fails nothing {
   claim result
 
   reads_alike(twins, db => roll.page(staff, db, accounts, id, query))

@@ -46,7 +46,9 @@ pub fn add_to_each(edit record: store.Table<(Text, Int), Entry>, ids: [Text], en
     invariant every other: Text {
       spec lines = (old record).count_in(:under(other))
       if ids[..done].has(other) {
-        record.count_in(:under(other)) == lines + 1 and 0 <= lines <= Int.max_value() and record.row((other, lines)) == entry
+        record.count_in(:under(other)) == lines + 1
+          and 0 <= lines <= Int.max_value()
+          and record.row((other, lines)) == entry
       } else {
         record.count_in(:under(other)) == lines
       }

@@ -4,7 +4,7 @@ import server/scenarios { wait }
 import ./account { joined, signed_in }
 import ./main { play }
 import ./people
-import ./people { invited }
+import ./people { appointed }
 import ./polls
 import ./roll
 import ./samples { ballot_for, casting, closing_early, four_voters, friday, opened, prepared }
@@ -13,7 +13,7 @@ with scenarios
 
 test "a voter can read who did what once voting had opened" with test_tabs {
   play(() => {
-    (id, (olga, _)) = (opened(signed_in("admin"), ["ann", "bo"]), invited("olga", :officer))
+    (id, (olga, _)) = (opened(signed_in("admin"), ["ann", "bo"]), appointed("olga", :officer))
     _ = olga.send(Server.roll.add(id, "ann@example.com cy@example.com"))
     olga.send(Server.polls.extend(id, friday() + 1h))
     is_early = each(true, false)
@@ -39,7 +39,8 @@ fn lines_about_accounts(tab: BrowserTab, id: Str) -> List<Text> {
 test "disabling and enabling a voter are recorded in their open elections, and officers see whom"
     with test_tabs {
   play(() => {
-    (admin, (olga, _), (_, ben)) = (signed_in("admin"), invited("olga", :officer), invited("ben"))
+    (admin, (olga, _), (_, ben)) =
+      (signed_in("admin"), appointed("olga", :officer), appointed("ben"))
     (first, second, without) =
       (opened(admin, four_voters), opened(admin, four_voters), opened(admin, ["ann"]))
     (closed, draft) = (opened(admin, four_voters), prepared(admin))
@@ -74,7 +75,7 @@ test "disabling and enabling a voter are recorded in their open elections, and o
 
 test "the roll marks an account that was disabled before its address was added" with test_tabs {
   play(() => {
-    (admin, (_, ben)) = (signed_in("admin"), invited("ben"))
+    (admin, (_, ben)) = (signed_in("admin"), appointed("ben"))
     admin.send(Server.people.set_disabled(ben, true))
     tab = admin.open_tab("/elections/{opened(admin, four_voters)}/roll")
     expect tab.texts(css("tbody tr:has(.badge) td:first-child")) == ["ben@example.com"]
@@ -86,7 +87,7 @@ test "the roll marks an account that was disabled before its address was added" 
 
 test "when two admins disable a voter at once, the record says so once" {
   play(() => {
-    (admins, (_, ben)) = ([signed_in("admin"), invited("olga", :admin).0], invited("ben"))
+    (admins, (_, ben)) = ([signed_in("admin"), appointed("olga", :admin).0], appointed("ben"))
     id = opened(admins[0], four_voters)
     simulate(only: [], () => {
       _ = tasks.map_index(2, i => admins[i].post_call(Server.people.set_disabled(ben, true)))

@@ -6,7 +6,7 @@ import ./account { joined, signed_in }
 import ./elections
 import ./main { play }
 import ./state { Entry }
-import ./people { invited }
+import ./people { appointed }
 import ./record
 import ./samples {
   ballot_for, casting, closing_early, committee, contest_of, four_voters, friday, opened, prepared,
@@ -117,7 +117,7 @@ test "the page says that the roll is final before opening, and before adding to 
 test "an officer lists just those who were added since opening, with when and by whom"
     with test_tabs {
   play(() => {
-    (admin, (olga, _), ann) = (signed_in("admin"), invited("olga", :officer), joined("ann"))
+    (admin, (olga, _), ann) = (signed_in("admin"), appointed("olga", :officer), joined("ann"))
     id = opened(admin, four_voters, committee())
     wait(2h)
     _ = olga.send(Server.roll.add(id, "x1@example.com x2@example.com ANN@example.com"))

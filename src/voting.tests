@@ -4,7 +4,7 @@ import server/scenarios { anonymous, kill, start, wait }
 import ./account { joined, signed_in }
 import ./elections
 import ./main { play }
-import ./people { invited }
+import ./people { appointed }
 import ./polls
 import ./roll
 import ./samples { ballot_for, casting, contest_of, friday, opened, prepared }
@@ -106,7 +106,7 @@ test "someone who was taken off the roll before opening can't vote" {
 
 test "not even an admin can free a voter's address, or invite someone else to it" {
   play(() => {
-    (admin, (ann, ann_id)) = (signed_in("admin"), invited("ann"))
+    (admin, (ann, ann_id)) = (signed_in("admin"), appointed("ann"))
     id = opened(admin, ["ann"])
     ann.send(casting(id, ballot_for(0, [])))
     expect admin.post_call(Server.people.withdraw(ann_id)).status() == 409

@@ -21,7 +21,12 @@ view RecordScreen(id: Text) at "/elections/{id}/record" in ElectionLayout {
 }
 
 fn describe(entry: ShownEntry) -> Text {
-  account: Text = if entry.voter is some(address) { "the account of {address}" } else { "a voter's account" }
+  account: Text = if entry.voter is some(address) {
+    "the account of {address}"
+  } else {
+    "a voter's account"
+  }
+
   match entry.event {
     :opened(voters, closes_at) => "{entry.officer} opened voting to {voters.with_noun("voter", "voters")}, until {locale.date_time(closes_at)}."
     :extended(closes_at) => "{entry.officer} extended voting until {locale.date_time(closes_at)}."
