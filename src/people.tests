@@ -1,10 +1,17 @@
-import test_tabs { open_tab }
-import server/scenarios { TestClient, anonymous, checkpoint }
+import test_tabs { css, open_tab }
+import server/password_reset
+import server/rules
+import server/saved_state
+import server/scenarios {
+  TestClient, anonymous, checkpoint, run_command, send_sigterm, start, wait,
+}
 import ./account { joined, mailed_code, signed_in }
 import ./main { play }
 import ./people
 import ./reset
 import ./roles { Role }
+import ./samples { ballot_for, casting, friday, opened }
+import ./state
 
 // Returns someone who has joined and been given this role, and their account's id.
 pub fn appointed(name: Str, role: Role = :member) -> (TestClient, Text) {
@@ -57,5 +64,76 @@ test "an admin can disable another, even the first, but not themselves" with sce
     ann.send(Server.people.set_disabled(id_of(ann, "admin"), true))
     expect first.send(Server.people.list()) fails e and e.kind is :signed_out
     expect ann.send(Server.people.set_disabled(ann_id, true)) fails e and e.kind is :forbidden
+  })
+}
+
+// ## Invitations, which only an earlier version could send
+
+test "nobody can invite anyone, on the page or by a direct call" with scenarios, test_tabs {
+  play(() => {
+    (staff, _) = appointed("olga", each(:officer, :admin))
+    tab = staff.open_tab("/people")
+    expect tab.is_visible("olga@example.com") and not tab.is_visible("Invite someone")
+    inviting = `{"name": "Eve", "email": "eve@example.com", "role": "member"}`
+    expect staff.post("/_calls/people/invite", inviting).status() == 404
+    expect staff.send(Server.people.list()).size == 2
+  })
+}
+
+// A program that saves an invitation for Eve in the server's store. The server then mails it.
+pub fn earlier_version(_name: Str) -> u8 {
+  save_invitation() catch _ { return 1 }
+  0
+}
+
+fn save_invitation() {
+  with saved_state.Store = database.open(state.store_options) {
+    database.change(rules.no_caller(), (db, tx) => {
+      eve = password_reset.invite(edit tx, "eve@example.com", members.allowed_by_app(), database)
+      db.addresses.put(eve.id, eve.name)
+    })
+  }
+}
+
+// Returns the code in her link.
+fn invite_eve() -> Text {
+  send_sigterm()
+  expect run_command("", program: "earlier").exit_code == 0
+  since = checkpoint()
+  start([])
+  mailed_code("eve", since)
+}
+
+test "someone whose invitation has expired has no account, and joins once it's deleted"
+    with scenarios, test_tabs {
+  play(() => {
+    code = invite_eve()
+    wait(24h * 8)
+    expect anonymous().send(Server.reset.set_password(code, "a-password")) fails _
+
+    (olga, _) = appointed("olga", :officer)
+    id = opened(olga, ["eve"], closes_at: friday() + 24h * 7)
+    tab = olga.open_tab("/elections/{id}/roll")
+    expect tab.texts(css("tbody .status")) == ["No account yet"]
+
+    tab.click("People")
+    tab.click("Delete eve@example.com")
+    joined("eve").send(casting(id, ballot_for(0, [])))
+    tab.visit("/elections/{id}/roll")
+    expect tab.texts(css("tbody .status")) == ["Voted"]
+  })
+}
+
+test "an invitation can still be accepted, and can't be deleted after that"
+    with scenarios, test_tabs {
+  play(() => {
+    (code, admin) = (invite_eve(), signed_in("admin"))
+    tab = admin.open_tab("/elections/{opened(admin, ["eve"])}/roll")
+    expect tab.texts(css("tbody .status")) == ["No account yet"]
+
+    anonymous().send(Server.reset.set_password(code, "a-password"))
+    tab.reload()
+    expect tab.texts(css("tbody .status")) == ["Hasn't voted"]
+    expect admin.post_call(Server.people.withdraw(id_of(admin, "eve"))).status() == 409
   })
 }

@@ -89,11 +89,11 @@ pub fn friday() -> Moment {
   time.parse("2027-03-05T18:00:00Z") else panic("that's a time")
 }
 
-// Opens an election to these voters until Friday, and returns its id.
-pub fn opened(officer: TestClient, voters: [Str], contest: Contest = board()) -> Text {
+// Opens an election to these voters, and returns its id.
+pub fn opened(officer: TestClient, voters: [Str], contest: Contest = board(), closes_at: Moment = friday()) -> Text {
   id = prepared(officer, contest)
   _ = officer.send(Server.roll.add(id, voters.map(name => "{name}@example.com").join(" ")))
-  officer.send(Server.polls.open(id, Seen.of(contest_of(officer, id)), friday()))
+  officer.send(Server.polls.open(id, Seen.of(contest_of(officer, id)), closes_at))
   id
 }
 
