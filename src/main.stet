@@ -11,6 +11,7 @@ import server/config
 import server/earlier_pages
 import server/http
 import server/members
+import server/password_reset
 import server/private_rows
 import server/saved_state
 import ./access
@@ -38,6 +39,11 @@ claim never uses closing.close except [closing.close_early, closing.close_if_ove
 // Only the route that puts it on the record can shut an account out, or let it back in.
 claim never uses members.disable except [people.set_disabled]
 claim never uses members.enable except [people.set_disabled]
+
+// Everyone joins by themselves. An account that's made for someone would keep them from doing so.
+claim never uses password_reset.invite
+claim never uses password_reset.invite_by_hand
+claim never uses members.add_account
 
 fn main() {
   system.private_file_modes()  // so that this machine's other users can't read what it saves
