@@ -1,11 +1,11 @@
 # Notes
 
 ## Open questions
-- **What if a voter's invitation has expired?** After a week they can neither join nor ask for a link, until an officer invites them again or deletes the invitation.
+None.
 
 ## Rules that always hold
 ### Who may see and do what
-- A **visitor** can only sign in, or join with an email address that they show is theirs.
+- A **visitor** can only sign in, or join with an email address that they show is theirs. Nobody can invite anyone, or make an account for them.
 - A **member** sees the elections whose roll has their address, once voting has opened: the lists, the turnout, the record, their own ballot and, after closing, the result. They can't tell that any other election exists.
 - An **officer** also sees every election and its roll. Only an officer can prepare, open or close an election, or change its roll.
 - An **admin** is an officer who also gives out roles, and can disable an account. Its owner then can't sign in to vote, though a ballot that they've cast still counts.
@@ -55,4 +55,5 @@
 - A ballot that hasn't been cast is kept nowhere, so the page asks before it's left. To double or borrow on a full ballot, the voter strikes a name first: the app never drops one for them.
 - About 600 people an hour can join from one network address, and the rest are told to try later. A large workplace that shares one should have its voters join well before closing.
 - A printed result's table of averages runs off the paper if there are more than a few lists.
+- An invitation that an older version sent can still be accepted within its week, or deleted under People. Until then its owner can't join, and the roll shows them as having no account. Only an admin can delete one that came with a role.
 - The app doesn't mail the roll. It gives the officer a message with the link, to send themselves.

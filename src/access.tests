@@ -2,7 +2,7 @@ import calls { Edit, Seen }
 import server/access_test { Customer }
 import server/scenarios { TestClient, anonymous }
 import server/two_worlds
-import ./account { joined, signed_in }
+import ./account { joined, post_join_with_code, signed_in }
 import ./main { play }
 import ./people { appointed }
 import ./samples { ballot_for, board, casting, closing_early, contest_of, friday, opened, prepared }
@@ -25,15 +25,27 @@ test "each route keeps users apart" with scenarios {
 // something different.
 test "only an officer can tell what a member's email address is" with scenarios {
   set_time_limit(5m)
-  two_worlds.run(play, worlds => {
-    (admin, (bo, _)) = (signed_in("admin"), appointed("bo"))
-    _ = worlds.secretly_either(
-      owner: admin,
-      outsiders: [bo, anonymous()],
-      () => admin.post_call(Server.people.invite("Ann", "ann@example.com", :member)),
-      () => admin.post_call(Server.people.invite("Ann", "amy@example.com", :member)),
-    )
-  })
+  two_worlds.run(
+    play,
+    worlds => {
+      (admin, bo) = (signed_in("admin"), joined("bo"))
+      _ = worlds.secretly_either(
+        owner: admin,
+        outsiders: [copy bo, anonymous()],
+        () => post_join_with_code("ann"),
+        () => post_join_with_code("amy"),
+      )
+
+      // The test would use Ann's own code and password, which are meant to tell her. Bo has to
+      // guess.
+      for code in [none, some("a-wrong-guess")] {
+        _ = bo.post_call(Server.account.join("Ann", "ann@example.com", "a-password", code))
+      }
+
+      _ = bo.post_call(Server.account.sign_in("ann@example.com", "a-wrong-guess"))
+    },
+    except: ["POST /_calls/account/join", "POST /_calls/account/sign_in"],
+  )
 }
 
 test "while voting is open, nobody can tell how someone voted, or how the count stands"
@@ -148,7 +160,7 @@ const only_for_officers: List<Text> = [
 
 // List what a lower role may use after `except`, so that a route that's added later is refused too.
 const only_for_admins = """
-  /_calls/people/* except /_calls/people/list /_calls/people/invite /_calls/people/withdraw
+  /_calls/people/* except /_calls/people/list /_calls/people/withdraw
   """
 
 // This is called for each of two users, on one server. If the test can't make an export work, it

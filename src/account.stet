@@ -2,7 +2,6 @@
 import calls
 import server/backend { Password, Session, User }
 import ../share/election
-import ../share/joining { anyone_may_join }
 import ./access
 import ./account_mail
 import ./roles { Role }
@@ -17,6 +16,8 @@ export query my_name(user: User, db: State) -> Text { name_of(db, user.id) }
 export query is_officer(user: User) -> Bool { access.is_officer(user) }
 export query is_admin(user: User) -> Bool { user.role >= Role.admin.rank() }
 
+const invited_earlier = "You were invited, so choose a password by the link in your invitation. If it has expired, ask an officer to delete it, and then join."
+
 // The page calls this twice: the first call mails a code, and the second brings it. Without that, a
 // stranger could take someone's address, and be given their records by staff who go by it. The
 // function that's passed last runs in the transaction that adds the user. It can refuse them or
@@ -30,12 +31,15 @@ export mutation join(
 ) by anyone {
   safe to repeat
 
-  if not anyone_may_join { fail calls.forbidden("You need an invitation to join.") }
   account_mail.check_can_send()
   backend.sign_up_with_code(edit session, email, password, code, database, (draft, user) => {
     draft.state.names.insert(user.id, name)
     draft.state.addresses.insert(user.id, user.name.lower_ascii())
-  })
+  }) catch calls.CallError(refusal) {
+    // The library's own message says to ask for another invitation.
+    if refusal.code == "invited" { fail calls.CallError { ..refusal, message: invited_earlier } }
+    fail refusal
+  }
 }
 
 export mutation sign_in(edit session: Session, email: Text, password: Password) by anyone {

@@ -7,10 +7,12 @@ import ./main { play }
 
 // `Server.FILE.NAME(…)` makes the call that the page would. A client's `send` sends it and returns
 // the result, or fails as it would on the page. `post_call` returns the whole reply.
-pub fn joined(name: Str) -> TestClient {
+pub fn joined(name: Str) -> TestClient { as_user(name).with_login(post_join_with_code(name)) }
+
+pub fn post_join_with_code(name: Str) -> Reply {
   since = checkpoint()
   _ = post_join(name, none)
-  as_user(name).with_login(post_join(name, mailed_code(name, since)))
+  post_join(name, mailed_code(name, since))
 }
 
 fn post_join(name: Str, code: Text?) -> Reply {

@@ -3,14 +3,11 @@
 // always left.
 //
 // Nothing here sets a password or an address, since whoever can do that can sign in as anyone, and
-// read what's private to them. People choose their own passwords, by a link that's mailed to them.
+// read what's private to them. Everyone joins by themselves, and an admin then gives roles.
 import fields
-import server/backend { After, Staff, Tx }
+import server/backend { Staff, Tx }
 import server/members
-import server/password_reset
 import ./account
-import ./account { UserName }
-import ./account_mail
 import ./record
 import ./roles
 import ./roles { Role }
@@ -56,27 +53,8 @@ export query list(staff: Staff) -> List<Person> {
   })
 }
 
-// Adds a member, and mails them a link. Until they've used it, inviting them again sends a new one.
-// Checking the mail settings needs a port, which a transaction can't use. So this returns `After`,
-// and Invitation's `save` is the transaction.
-export mutation invite(_: Staff, name: UserName, email: Text, role: Role) -> After<Invitation, ()> {
-  account_mail.check_can_send()
-  After(Invitation { name, email, role })
-}
-
-data Invitation { name: UserName, email: Text, role: Role }
-
-Invitation is backend.Change {
-  fn save(self, staff: Staff, edit db: State, edit tx: Tx) {
-    if @role is not :member { roles.check_at_least(staff.role, :admin) }
-    member = password_reset.invite(edit tx, @email, members.as_staff(staff), database)
-    members.set_role(edit tx, member.id, @role.rank(), members.as_staff(staff), database)
-    db.names.put(member.id, @name)
-    db.addresses.put(member.id, member.name.lower_ascii())
-  }
-}
-
-// Removes someone who hasn't accepted, which ends their link and frees their address.
+// An earlier version could invite people. This removes one who hasn't accepted, which ends their
+// link and frees their address, so that they can join.
 export mutation withdraw(staff: Staff, edit db: State, edit tx: Tx, id: Text) {
   members.withdraw_invitation(edit tx, id, members.as_staff(staff), database)
   db.names.remove(id)

@@ -5,7 +5,7 @@ import server/saved_state
 import server/scenarios {
   TestClient, anonymous, checkpoint, run_command, send_sigterm, start, wait,
 }
-import ./account { joined, mailed_code, signed_in }
+import ./account { joined, mailed_code, post_join_with_code, signed_in }
 import ./main { play }
 import ./people
 import ./reset
@@ -26,19 +26,12 @@ fn id_of(staff: TestClient, name: Str) -> Text {
   copy (everyone.first_where(it => it.email == "{name}@example.com") else panic("not listed")).id
 }
 
-test "an admin invites someone as an officer, demotes them, and disables them"
+test "an admin makes someone an officer, demotes them, and disables them"
     with scenarios, test_tabs {
   play(() => {
-    (office, since) = (signed_in("admin").open_tab("/account"), checkpoint())
+    (ann, office) = (joined("ann"), signed_in("admin").open_tab("/account"))
     office.click("People")
-    office.click("Invite someone")
-    office.type("Their name", "ann")
-    office.type("Their email", "ann@example.com")
-    office.type("Their role", "officer")
-    office.click("Invite")
-    anonymous().send(Server.reset.set_password(mailed_code("ann", since), "a-password"))
-
-    ann = signed_in("ann")
+    office.click("Make ann@example.com officer")
     expect ann.send(Server.people.list()).size == 2
     office.click("Make ann@example.com member")
     expect ann.send(Server.people.list()) fails e and e.kind is :forbidden
@@ -50,9 +43,8 @@ test "an admin invites someone as an officer, demotes them, and disables them"
 test "officers can't give a role, or disable anyone" with scenarios {
   play(() => {
     ((ann, _), _, _) = (appointed("ann", :officer), appointed("bo", :officer), appointed("di"))
-    inviting = Server.people.invite("cy", "cy@example.com", :officer)
-    expect ann.send(inviting) fails e and e.kind is :forbidden
     for person in ann.send(Server.people.list()) {
+      expect ann.send(Server.people.set_role(person.id, :officer)) fails e and e.kind is :forbidden
       expect ann.send(Server.people.set_disabled(person.id, true)) fails e and e.kind is :forbidden
     }
   })
@@ -75,7 +67,7 @@ test "nobody can invite anyone, on the page or by a direct call" with scenarios,
     tab = staff.open_tab("/people")
     expect tab.is_visible("olga@example.com") and not tab.is_visible("Invite someone")
     inviting = `{"name": "Eve", "email": "eve@example.com", "role": "member"}`
-    expect staff.post("/_calls/people/invite", inviting).status() == 404
+    expect staff.post("/_calls/people/invite", inviting).text_at("kind") == "out_of_date"
     expect staff.send(Server.people.list()).size == 2
   })
 }
@@ -110,6 +102,8 @@ test "someone whose invitation has expired has no account, and joins once it's d
     code = invite_eve()
     wait(24h * 8)
     expect anonymous().send(Server.reset.set_password(code, "a-password")) fails _
+
+    expect post_join_with_code("eve").contains("If it has expired, ask an officer to delete it")
 
     (olga, _) = appointed("olga", :officer)
     id = opened(olga, ["eve"], closes_at: friday() + 24h * 7)

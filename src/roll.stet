@@ -71,8 +71,10 @@ fn voter_at(db: State, accounts: Members, key: RollKey, late_times: Set<Moment>)
   if db.addresses.find(it => it.address, key.1) is some((user_id, _))
       and accounts.get(user_id) is some(member) {
     voter.is_disabled = member.disabled
-    voter.name = account.name_of(db, user_id)
-    voter.status = if db.ballots.has(key) { :voted } else { :not_voted }
+    if not member.invited {
+      voter.name = account.name_of(db, user_id)
+      voter.status = if db.ballots.has(key) { :voted } else { :not_voted }
+    }
   }
 
   if db.added_by.get(key) is some(officer_id) {

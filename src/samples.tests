@@ -90,7 +90,12 @@ pub fn friday() -> Moment {
 }
 
 // Opens an election to these voters, and returns its id.
-pub fn opened(officer: TestClient, voters: [Str], contest: Contest = board(), closes_at: Moment = friday()) -> Text {
+pub fn opened(
+  officer: TestClient,
+  voters: [Str],
+  contest: Contest = board(),
+  closes_at: Moment = friday(),
+) -> Text {
   id = prepared(officer, contest)
   _ = officer.send(Server.roll.add(id, voters.map(name => "{name}@example.com").join(" ")))
   officer.send(Server.polls.open(id, Seen.of(contest_of(officer, id)), closes_at))

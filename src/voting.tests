@@ -104,13 +104,12 @@ test "someone who was taken off the roll before opening can't vote" {
   })
 }
 
-test "not even an admin can free a voter's address, or invite someone else to it" {
+test "not even an admin can free a voter's address" {
   play(() => {
     (admin, (ann, ann_id)) = (signed_in("admin"), appointed("ann"))
     id = opened(admin, ["ann"])
     ann.send(casting(id, ballot_for(0, [])))
     expect admin.post_call(Server.people.withdraw(ann_id)).status() == 409
-    expect admin.post_call(Server.people.invite("Mal", "ANN@example.com", :member)).status() == 409
     expect ann.send(Server.voting.mine(id))?.ballot == ballot_for(0, [])
   })
 }

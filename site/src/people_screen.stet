@@ -1,13 +1,10 @@
 // The officers' list of accounts. For anyone else the query is refused, and they get the error
 // page.
-import icons { Icon }
 import extra/data_table { DataTable, column }
-import widgets/dialog
-import widgets/toasts
 import ../../src/account
 import ../../src/people { Person }
 import ../../src/roles { Role }
-import ./layout { Field, Shell }
+import ./layout { Shell }
 
 view PeopleScreen() at "/people" in Shell {
   live everyone = await Server.people.list()
@@ -19,18 +16,15 @@ view PeopleScreen() at "/people" in Shell {
     column("changes", "Change", has_data: false),
   ]
   live table = data_table.table(@everyone, person => person.id, @columns)
-  var is_inviting = false
 
   <title>"People"</title>
   <header>
     <hgroup>
       <h1>"People"</h1>
-      <p>"Everyone with an account. To vote, they also have to be on an election's roll."</p>
+      <p>
+        "People create their own accounts. To vote, they also have to be on an election's roll."
+      </p>
     </hgroup>
-    <button class="primary" on.click={@is_inviting = true}>
-      <Icon name={icons.user_plus}/>
-      "Invite someone"
-    </button>
   </header>
   <DataTable table={@table} label="People">
     view cell(person, field) {
@@ -41,8 +35,10 @@ view PeopleScreen() at "/people" in Shell {
       }
     }
   </DataTable>
-  if @is_inviting {
-    <InviteDialog is_admin={@is_admin} on.close={@is_inviting = false}/>
+  if @is_admin {
+    <p class="muted">
+      "An officer can run every election. An admin can also demote or disable any other admin, including you."
+    </p>
   }
 }
 
@@ -85,37 +81,4 @@ view Changes(person: Person, is_admin: Bool) {
       </button>
     }
   </div>
-}
-
-view InviteDialog(is_admin: Bool, on.close) {
-  <dialog.Dialog aria-label="An invitation" on.close={on.close()}>
-    <form
-      on.submit={
-        await Server.people.invite(form)
-        toasts.show("The invitation is on its way.", kind: :success)
-        on.close()
-      }
-    >
-      <h2>"Invite someone"</h2>
-      <Field label="Their name" name="name" required autocomplete="off"/>
-      <Field label="Their email" name="email" type="email" required autocomplete="off"/>
-      <label>
-        "Their role"
-        <select name="role">
-          for role in Role.all.filter(it => is_admin or it is :member) key role {
-            <option value={role}>{role.name}</option>
-          }
-        </select>
-      </label>
-      if is_admin {
-        <p class="muted">
-          "An officer can run every election. An admin can also demote or disable any other admin, including you."
-        </p>
-      }
-      <footer>
-        <button type="button" on.click={on.close()}>"Cancel"</button>
-        <button class="primary">"Invite"</button>
-      </footer>
-    </form>
-  </dialog.Dialog>
 }

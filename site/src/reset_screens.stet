@@ -20,7 +20,7 @@ view ForgotPassword() at "/forgot-password" in Plain {
     <button class="primary">"Send a link"</button>
     <p role="status">
       if @is_sent {
-        "If that address has an account, a link is on its way. We send at most one every ten minutes. If your invitation has expired, ask to be invited again."
+        "If that address has an account, a link is on its way. We send at most one every ten minutes. If your invitation has expired, ask an officer to delete it, and then create an account."
       }
     </p>
     <a href="/">"Back"</a>
