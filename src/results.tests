@@ -2,10 +2,10 @@
 import test_tabs { BrowserTab, css }
 import server/scenarios
 import ../share/ballot { Ballot }
-import ../share/election { Contest }
+import ../share/election { Contest, Details }
 import ./account { joined, signed_in }
 import ./main { play }
-import ./samples { ballot_for, board, six_ballots, voted_in }
+import ./samples { ballot_for, board, list_of, six_ballots, voted_in }
 
 with scenarios
 
@@ -82,5 +82,48 @@ test "the lists' votes and averages are those that were worked out by hand" with
       "÷ 3 | Seat 5 3.00 | 1.67 | No candidate 2.67",
       "÷ 4 | 2.25 | No candidate 1.25 | No candidate 2.00",
     ]
+  })
+}
+
+// ## On paper, and on a wide screen
+
+// The width of upright A4 between margins of 2 cm, in pixels.
+const paper_width = 642
+
+fn contest_with(lists: Size, seats: Int) -> Contest {
+  Contest {
+    details: Details { title: "Assembly", seats },
+    lists: List.filled_by(lists, at => list_of("Union {at}", "U{at}", ["A{at}", "B{at}", "C{at}"])),
+  }
+}
+
+fn print(tab: BrowserTab) {
+  tab.resize(paper_width, 1_000)
+  tab.set_printing(true)
+}
+
+fn is_within_margins(tab: BrowserTab, selector: Str) -> Bool {
+  tab.bounding_boxes(css(selector)).all(box => box.x >= 0 and box.x + box.width <= F64(paper_width))
+}
+
+test "with twelve lists, every average and seat number is printed within the margins"
+    with test_tabs {
+  play(() => {
+    // The last three lists have 14, 7 and 7 votes, so they take 3, 2 and 2 seats.
+    tab = result_of([11, 11, 10, 9].map(list => ballot_for(Size(list), [])), contest_with(12, 7))
+    print(tab)
+    expect tab.texts(css(".averages .list-tag")).sorted()
+      == List.filled_by(7, at => "Seat {at + 1}")
+    expect tab.texts(css(".averages td:not(:first-child)")).size == 12 * 4
+    expect is_within_margins(tab, ".averages th, .averages td, .averages td *")
+  })
+}
+
+test "on a wide screen, three lists' columns of averages are equally wide" with test_tabs {
+  play(() => {
+    tab = result_of(six_ballots())
+    tab.resize(1_200, 900)
+    [_, first, second, third] = tab.bounding_boxes(css(".averages th")) else panic("four columns")
+    expect (first.width - second.width).abs() < 1 and (first.width - third.width).abs() < 1
   })
 }
