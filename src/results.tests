@@ -119,6 +119,34 @@ test "with twelve lists, every average and seat number is printed within the mar
   })
 }
 
+test "however many lists and seats there are, the whole result is printed, at a readable size"
+    with test_tabs {
+  set_time_limit(3m)
+  play(() => {
+    (lists, seats) = each((1, 3), (3, 3), (4, 5), (5, 5), (9, 100), (41, 100))
+    var contest = contest_with(lists, seats)
+    for at, list in contest_with(lists, seats).lists {
+      contest.lists[at] = list_of(
+        "{list.association} {"Hospital staff ".repeat(6)}",
+        "WWWWWWWW{at.zero_pad(2)}",
+        List
+          .filled_by(if at == 0 { seats } else { 1 }, place => "Candidate {at}.{place}")
+          .map(it => it[..]),
+      )
+    }
+
+    tab = result_of([ballot_for(0, []), ballot_for(Size(lists - 1), [])], contest)
+    print(tab)
+    expect tab.texts(css(".averages th:not(:first-child)"))
+      == contest.lists.map(it => Text(it.short_name))
+    expect tab.texts(css(".averages .list-tag")).size == seats
+    rows = tab.texts(css(".averages td:first-child"))
+    expect tab.texts(css(".averages td:not(:first-child)")).size == lists * Set.of(rows).size
+    expect is_within_margins(tab, "main th, main td, main td *, main dd, main li")
+    expect tab.bounding_boxes(css(".averages td > *")).all(box => box.height >= 12)
+  })
+}
+
 test "on a wide screen, three lists' columns of averages are equally wide" with test_tabs {
   play(() => {
     tab = result_of(six_ballots())
