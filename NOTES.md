@@ -54,6 +54,6 @@ None.
 - An early close is refused if the roll, the closing time or whether a voter's account is disabled has changed since the officer looked. They can then decide again.
 - A ballot that hasn't been cast is kept nowhere, so the page asks before it's left. To double or borrow on a full ballot, the voter strikes a name first: the app never drops one for them.
 - About 600 people an hour can join from one network address, and the rest are told to try later. A large workplace that shares one should have its voters join well before closing.
-- A printed result's table of averages runs off the paper if there are more than a few lists.
+- A printed result has a table of averages for every four lists. On a screen there's one table, which scrolls sideways.
 - An invitation that an older version sent can still be accepted within its week, or deleted under People. Until then its owner can't join, and the roll shows them as having no account. Only an admin can delete one that came with a role.
 - The app doesn't mail the roll. It gives the officer a message with the link, to send themselves.

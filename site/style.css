@@ -56,6 +56,15 @@ h2 { font-family: var(--font-heading); font-size: 1.45rem }
 .candidate { display: inline-grid; min-width: 0; line-height: 1.3; overflow-wrap: anywhere }
 .candidate .name { font-weight: 600 }
 
+/* The lists share the table's width evenly. On paper it can't scroll, so their cells wrap. */
+.averages th:not(:first-child) { width: auto }
+
+@media print {
+  .averages table { table-layout: fixed; width: 100%; min-width: 0 }
+  .averages th:first-child { width: 3.5rem }
+  .averages th, .averages th * { white-space: normal; overflow-wrap: anywhere }
+}
+
 /* Voting */
 .desk {
   display: grid;

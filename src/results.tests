@@ -143,6 +143,7 @@ test "however many lists and seats there are, the whole result is printed, at a 
     rows = tab.texts(css(".averages td:first-child"))
     expect tab.texts(css(".averages td:not(:first-child)")).size == lists * Set.of(rows).size
     expect is_within_margins(tab, "main th, main td, main td *, main dd, main li")
+    expect not tab.overflows_horizontally(css(".data-table, main th, main td"))
     expect tab.bounding_boxes(css(".averages td > *")).all(box => box.height >= 12)
   })
 }
@@ -153,5 +154,6 @@ test "on a wide screen, three lists' columns of averages are equally wide" with 
     tab.resize(1_200, 900)
     [_, first, second, third] = tab.bounding_boxes(css(".averages th")) else panic("four columns")
     expect (first.width - second.width).abs() < 1 and (first.width - third.width).abs() < 1
+    expect not tab.overflows_horizontally(css(".averages"))
   })
 }

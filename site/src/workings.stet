@@ -60,17 +60,12 @@ data Division { divisor: Int }
 
 Division is fields.Fields
 
+// This many lists' averages fit across upright A4.
+const lists_across_paper = 4
+
 pub view Averages(contest: Contest, count: Count) {
   live lists = standings.of_lists(contest, count)
-
-  // The last row shows how near each list came to another seat.
-  live rows = List.filled_by((count.won.max() else 0) + 1, index => Division { divisor: index + 1 })
-  live columns = [column("divisor", "Votes", sortable: false, width: 72)]
-    + contest.lists.map(list => {
-      column(list.id, list.short_name, width: 168, numeric: true, has_data: false)
-    })
-
-  live table = data_table.table(@rows, row => "{row.divisor}", @columns, is_paged: false)
+  live is_split = @lists.size > lists_across_paper
 
   <section>
     <hgroup>
@@ -79,16 +74,39 @@ pub view Averages(contest: Contest, count: Count) {
         "Each list's votes are divided by 1, 2, 3 and so on. The highest of these averages take the seats, in the order shown."
       </p>
     </hgroup>
-    <data_table.Table table={@table} label="Averages" cards={false} class="averages pin-first">
-      view cell(row, field) {
-        if contest.lists.find_where(list => list.id == field) is some(position) {
-          <Average list={@lists[position]} divisor={row.divisor} seat_order={count.seat_order}/>
-        } else {
-          "÷ {row.divisor}"
-        }
+    <div class.screen-only={@is_split}>
+      <AveragesTable contest={contest} count={count} lists={@lists}/>
+    </div>
+
+    // A screen scrolls sideways, but paper needs a table for every few lists.
+    if @is_split {
+      for number, few in @lists.chunks(lists_across_paper) key number {
+        <div class="paper-only"><AveragesTable contest={contest} count={count} lists={few}/></div>
       }
-    </data_table.Table>
+    }
   </section>
+}
+
+view AveragesTable(contest: Contest, count: Count, lists: List<Standing>) {
+  // The last row shows how near each list came to another seat.
+  live rows = List.filled_by((count.won.max() else 0) + 1, index => Division { divisor: index + 1 })
+  live columns = [column("divisor", "Votes", sortable: false, width: 72)]
+    + lists.map(list => {
+      name = contest.lists[list.position].short_name
+      column("{list.position}", name, width: 168, numeric: true, cell_class: "wrap", has_data: false)
+    })
+
+  live table = data_table.table(@rows, row => "{row.divisor}", @columns, is_paged: false)
+
+  <data_table.Table table={@table} label="Averages" cards={false} class="averages pin-first">
+    view cell(row, field) {
+      if lists.first_where(list => "{list.position}" == field) is some(list) {
+        <Average list={list} divisor={row.divisor} seat_order={count.seat_order}/>
+      } else {
+        "÷ {row.divisor}"
+      }
+    }
+  </data_table.Table>
 }
 
 view Average(list: Standing, divisor: Int, seat_order: List<Size>) {
