@@ -1,6 +1,6 @@
 #!/bin/sh
-# Holds the large election with all 40,000 voting, which takes about five minutes. Most of that goes
-# on hashing their passwords.
+# Holds the large election with 40,000 voting, and then with enough to test closing's memory limit
+# from both sides. It takes about a quarter of an hour, most of it for people to join.
 set -e
 cd "$(dirname "$0")/.."
 stet build
@@ -9,9 +9,9 @@ folder=$(mktemp -d)
 trap 'rm -rf "$folder"' EXIT
 cd "$folder"
 export PROGRAM="$project/tmp/main" PORT="${PORT:-18080}"
-if ! "$project/test/large_election.py" 40000 2>log; then
+if ! "$project/test/large_election.py" --full 2>log; then
   tail -n 40 log
   exit 1
 fi
 
-echo "All 40,000 ballots were counted as they were cast."
+echo "Every ballot was counted as it was cast, and an early close kept to its memory limit."

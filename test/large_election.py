@@ -2,18 +2,20 @@
 """Holds an election with 100 seats and 13 lists on the built server, beside one with 40,000 on its roll.
 
 Each voter joins with a mailed code and casts a ballot. The server is killed and started again, and
-its result has to match a count that's made here. The argument is how many vote, and
-slow/full_turnout.sh passes 40,000.
+an early close has to match a count that's made here.
+
+With --full, which slow/full_turnout.sh passes, the roll then grows until it's too large to close early.
 """
 import collections
 import concurrent.futures
+import contextlib
 import email
-import email.policy
 import http.client
 import json
 import os
 import queue
 import random
+import shutil
 import socketserver
 import subprocess
 import sys
@@ -23,13 +25,18 @@ import uuid
 from fractions import Fraction
 
 PORT = int(os.environ["PORT"])
-VOTERS = int(sys.argv[1]) if len(sys.argv) > 1 else 1_000
-ON_ROLL = 40_000
+IS_FULL = sys.argv[1:] == ["--full"]
+
+# An early close has to count each of these numbers of ballots. The second needs more memory than an
+# ordinary request gets, and TOO_MANY need more than closing gets.
+TURNOUTS = [40_000, 92_000] if IS_FULL else [1_000]
+TOO_MANY = 136_000
+OTHER_ROLL = 40_000
 SEATS = 100
 LIST_SIZES = [100] * 12 + [2]  # The last earns more seats than it has candidates.
 PASSWORD = "a-long-password"
-ADDRESSES = [f"voter.number{number}@hospital.example.com" for number in range(ON_ROLL)]
-mailed_codes = {address: queue.SimpleQueue() for address in ADDRESSES[:VOTERS]}
+ADDRESSES = [f"voter.number{number}@hospital.example.com" for number in range(TOO_MANY)]
+mailed_codes = {address: queue.SimpleQueue() for address in ADDRESSES}
 
 
 class MailRelay(socketserver.StreamRequestHandler):
@@ -43,8 +50,8 @@ class MailRelay(socketserver.StreamRequestHandler):
             if command.startswith(b"DATA"):
                 self.wfile.write(b"354 go on\r\n")
                 data = b"".join(iter(self.rfile.__next__, b".\r\n"))
-                mail = email.message_from_bytes(data, policy=email.policy.default)
-                mailed_codes[mail["To"].addresses[0].addr_spec].put(mail.get_content().split()[0])
+                mail = email.message_from_bytes(data)
+                mailed_codes[mail["To"].strip("<>")].put(mail.get_payload(decode=True).split()[0].decode())
             self.wfile.write(b"250 ok\r\n")
 
 
@@ -55,7 +62,7 @@ class Browser:
         self.headers = {
             "Content-Type": "application/json",
             "Origin": f"https://127.0.0.1:{PORT}",
-            "X-Forwarded-For": f"10.0.{number // 256}.{number % 256}",
+            "X-Forwarded-For": f"10.{number >> 16}.{number >> 8 & 255}.{number & 255}",
         }
 
     def call(self, export, status=200, **arguments):
@@ -71,8 +78,11 @@ class Browser:
         return json.loads(body or "null")
 
 
-def start_server(relay):
+@contextlib.contextmanager
+def serving(relay, data):
+    """Gives a signed-in admin. It ends in a crash, which all that was accepted has to outlast."""
     settings = {
+        "DATA": data,
         "ADMIN_EMAIL": "admin@example.com",
         "ADMIN_PASSWORD": PASSWORD,
         "STET_BEHIND_PROXY": "https",
@@ -81,11 +91,16 @@ def start_server(relay):
         "MAIL_FROM": "app@example.com",
         "SITE_URL": "https://app.example",
     }
-    return subprocess.Popen([os.environ["PROGRAM"]], env=os.environ | settings)
+    server = subprocess.Popen([os.environ["PROGRAM"]], env=os.environ | settings)
+    try:
+        yield signed_in_admin()
+    finally:
+        server.kill()
+        server.wait()
 
 
 def signed_in_admin():
-    admin = Browser(ON_ROLL)
+    admin = Browser(TOO_MANY)
     for _ in range(600):
         try:
             admin.call("account/sign_in", email="admin@example.com", password=PASSWORD)
@@ -95,7 +110,11 @@ def signed_in_admin():
     raise SystemExit("The server didn't start.")
 
 
-def open_election(admin, roll):
+def seconds_from_now(seconds):
+    return time.strftime("%Y-%m-%dT%H:%M:%SZ", time.gmtime(time.time() + seconds))
+
+
+def open_election(admin, roll, seconds):
     election = admin.call("elections/create", details={"title": "Assembly", "seats": SEATS})
     for number, size in enumerate(LIST_SIZES):
         candidates = [{"id": place, "name": f"Candidate {number}.{place}"} for place in range(size)]
@@ -103,9 +122,8 @@ def open_election(admin, roll):
         admin.call("lists/add", id=election, list=entry)
 
     assert admin.call("roll/add", id=election, addresses="\n".join(roll)) == len(roll)
-    tomorrow = time.strftime("%Y-%m-%dT%H:%M:%SZ", time.gmtime(time.time() + 86_400))
     contest = admin.call("elections/overview", id=election)["contest"]
-    admin.call("polls/open", id=election, seen=contest, closes_at=tomorrow)
+    admin.call("polls/open", id=election, seen=contest, closes_at=seconds_from_now(seconds))
     return election
 
 
@@ -129,11 +147,11 @@ def vote(number, election, other_election):
     voter.call("account/join", **account, code=None)
     voter.call("account/join", **account, code=mailed_codes[ADDRESSES[number]].get(timeout=60))
 
-    # Every tenth also casts two ballots that mustn't be counted.
-    is_busy = number % 10 == 0
+    # Some also cast two ballots that mustn't be counted.
+    is_busy = number % 10 == 0 and number < OTHER_ROLL
     if is_busy:
         for id in (election, other_election):
-            voter.call("voting/cast", id=id, replacing=0, ballot=ballot_of(ON_ROLL + number))
+            voter.call("voting/cast", id=id, replacing=0, ballot=ballot_of(TOO_MANY + number))
     voter.call("voting/cast", id=election, replacing=int(is_busy), ballot=ballot_of(number))
 
 
@@ -169,36 +187,53 @@ def check_seats(count):
     assert quotients[-1][0] / 3 > taken[-1], "the short list should have passed a seat on"
 
 
+def check_result(admin, election, turnout):
+    count = admin.call("elections/overview", id=election)["phase"]["closed"]["count"]
+    check_votes(count, [ballot_of(number) for number in range(turnout)])
+    check_seats(count)
+
+
 def close_early(admin, election, status=200):
     revision = admin.call("elections/overview", id=election)["revision"]
     return admin.call("closing/close_early", status, id=election, revision=revision)
 
 
+def raise_turnout(admin, election, other_election, turnout):
+    """Keeps the closing time two minutes ahead, so that it's never long to wait for."""
+    for first in range(admin.call("elections/overview", id=election)["ballots"], turnout, 1_000):
+        admin.call("roll/add", id=election, addresses="\n".join(ADDRESSES[first : first + 1_000]))
+        admin.call("polls/extend", id=election, closes_at=seconds_from_now(120))
+        with concurrent.futures.ThreadPoolExecutor(8) as voters:
+            list(voters.map(lambda number: vote(number, election, other_election), range(first, first + 1_000)))
+
+
 def hold_election(relay):
-    server = start_server(relay)
-    try:
-        admin = signed_in_admin()
-        election, other_election = open_election(admin, ADDRESSES[:VOTERS]), open_election(admin, ADDRESSES)
+    with serving(relay, "data") as admin:
+        other_election = open_election(admin, ADDRESSES[:OTHER_ROLL], seconds=86_400)
         search = {"search": "number3999", "sort": "name"}
         assert admin.call("roll/list", id=other_election, query=search)["total"] == 11
-        with concurrent.futures.ThreadPoolExecutor(8) as voters:
-            list(voters.map(lambda number: vote(number, election, other_election), range(VOTERS)))
+        election = open_election(admin, ADDRESSES[:1], seconds=60)
 
-        # Every ballot that was accepted has to outlast a crash.
-        server.kill()
-        server.wait()
-        server = start_server(relay)
-        admin = signed_in_admin()
-        refusal = close_early(admin, other_election, status=400)["message"]
-        assert refusal.startswith(f"{ON_ROLL - VOTERS // 10:,} voters haven't voted"), refusal
-        close_early(admin, election)
-        count = admin.call("elections/overview", id=election)["phase"]["closed"]["count"]
-    finally:
-        server.terminate()
-        server.wait()
+    for turnout in TURNOUTS:
+        with serving(relay, "data") as admin:
+            raise_turnout(admin, election, other_election, turnout)
 
-    check_votes(count, [ballot_of(number) for number in range(VOTERS)])
-    check_seats(count)
+        # This closes a copy, so that the election can go on.
+        with serving(relay, shutil.copytree("data", f"data-{turnout}")) as admin:
+            missing = OTHER_ROLL - min(turnout, OTHER_ROLL) // 10
+            refusal = close_early(admin, other_election, status=400)
+            assert refusal["message"].startswith(f"{missing:,} voters haven't voted"), refusal
+            close_early(admin, election)
+            check_result(admin, election, turnout)
+            assert admin.call("roll/list", id=election, query={"filter": "added_at:late"})["total"] == turnout - 1
+
+    if IS_FULL:
+        with serving(relay, "data") as admin:
+            raise_turnout(admin, election, other_election, TOO_MANY)
+            close_early(admin, election, status=413)
+            assert "open" in admin.call("elections/overview", id=election)["phase"]
+            time.sleep(130)
+            check_result(admin, election, TOO_MANY)
 
 
 with socketserver.ThreadingTCPServer(("127.0.0.1", 0), MailRelay) as mail_relay:
