@@ -1,5 +1,4 @@
 // The server's routes.
-import system
 import server/backend
 import server/http
 import ./account
@@ -22,6 +21,10 @@ pub fn config() -> http.Config {
   }
 }
 
+// A count holds its election's ballots at once. This is about twice what 40,000 full ones take
+// with 100 seats. A larger election can close on time, which isn't a request and has no limit.
+const closing_memory = 384 << 20
+
 // A file's add_routes serves its queries and mutations.
 pub fn add(edit router: backend.Router) {
   account.add_routes(edit router)
@@ -34,8 +37,7 @@ pub fn add(edit router: backend.Router) {
   roll.add_routes(edit router)
   voting.add_routes(edit router)
 
-  // A count holds its election's ballots at once, which may be more than a request usually gets.
-  router.with(http.Options { memory: system.no_limit }, group => closing.add_routes(edit group))
+  router.with(http.Options { memory: closing_memory }, group => closing.add_routes(edit group))
 
   backend.add_sign_out(edit router, database)
   router.background(() => closing.close_when_due())

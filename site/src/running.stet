@@ -25,7 +25,14 @@ pub view OfficerButtons(overview: Overview, closes_at: Moment) {
       is_destructive: true,
     )
     if is_sure {
-      await Server.closing.close_early(overview.id, @decision.seen)
+      await Server.closing.close_early(overview.id, @decision.seen) catch error {
+        // The server's own words for passing its memory limit say to ask for less.
+        if error.status == 413 {
+          fail calls.invalid("This election is too large to close early. It stays open, and will close on time.")
+        }
+
+        fail error
+      }
     }
   }
 
