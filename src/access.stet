@@ -67,9 +67,9 @@ pub fn election_to_run(db: State, _: Staff, id: Str, now: Moment) -> Election {
   saved
 }
 
-// The addresses on an election's roll, in order.
-pub fn roll(db: State, _: Staff, id: Str) -> List<Text> {
-  db.roll.all().under(id).keys().map(key => key.1)
+// An election's roll in the order of its addresses, with when each was added.
+pub fn roll(db: State, _: Staff, id: Str) -> List<(RollKey, Moment)> {
+  db.roll.all().under(id).to_list()
 }
 
 // Only an officer is told whose account a line is about.

@@ -50,7 +50,7 @@ pub fn page(
   (words, statuses) = (query.search_words(), query.filter_values("status"))
   (only_late, late_times) = (query.filter_values("added_at").has("late"), record.late_times(db, id))
   var found =
-    access.roll(db, staff, id).map(address => voter_at(db, accounts, (id, address), late_times))
+    access.roll(db, staff, id).map(((key, at)) => voter_at(db, accounts, key, at, late_times))
   found.retain(voter => not only_late or voter.added_at is not none)
   found.retain(voter => statuses.is_empty() or statuses.has(voter.status.name))
   found.retain(
@@ -66,7 +66,13 @@ pub fn page(
   query.page_of(found)
 }
 
-fn voter_at(db: State, accounts: Members, key: RollKey, late_times: Set<Moment>) -> Voter {
+fn voter_at(
+  db: State,
+  accounts: Members,
+  key: RollKey,
+  added_at: Moment,
+  late_times: Set<Moment>,
+) -> Voter {
   var voter = Voter { address: key.1 }
   if db.addresses.find(it => it.address, key.1) is some((user_id, _))
       and accounts.get(user_id) is some(member) {
@@ -78,9 +84,9 @@ fn voter_at(db: State, accounts: Members, key: RollKey, late_times: Set<Moment>)
   }
 
   if db.added_by.get(key) is some(officer_id) {
-    voter.added_at = db.roll.get(key)
+    voter.added_at = added_at
     voter.added_by = db.addresses.get(officer_id) else panic("an account that was used stays")
-  } else if db.roll.get(key) is some(added_at) and late_times.has(added_at) {
+  } else if late_times.has(added_at) {
     voter.added_at = added_at  // An older version added them, so only the time shows it.
   }
 

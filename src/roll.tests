@@ -143,8 +143,9 @@ test "an officer lists just those who were added since opening, with when and by
 
 fn late_additions(db: State) -> List<(Text, Moment?, Text)> {
   no_accounts = saved_state.fake_tx("", Moment.epoch()).members
-  voters =
-    db.roll.all().keys().map(key => voter_at(db, no_accounts, key, record.late_times(db, "id")))
+  voters = db.roll.all()
+    .to_list()
+    .map(((key, at)) => voter_at(db, no_accounts, key, at, record.late_times(db, "id")))
   voters.filter(it => it.added_at is not none).map(it => (it.address, it.added_at, it.added_by))
 }
 
