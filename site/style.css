@@ -62,6 +62,7 @@ h2 { font-family: var(--font-heading); font-size: 1.45rem }
 @media print {
   .averages table { table-layout: fixed; width: 100%; min-width: 0 }
   .averages th:first-child { width: 3.5rem }
+  .averages td:not(:first-child) { padding-inline-start: 1.25rem }
   .averages th, .averages th * { white-space: normal; overflow-wrap: anywhere }
 }
 
