@@ -49,12 +49,10 @@ None.
 - Voters read that a voter's account was disabled or enabled, and by whom. Disabling a disabled account adds no line, and nor does enabling one that works. A roll marks a disabled account, whenever that was done.
 - An election with no ballot can be closed early, in case it was opened by mistake. If an early close has to wait, the officer is told how many haven't voted.
 - An election has 1 to 100 seats, and a list has at least one candidate. Two candidates, associations or short names in one election can't differ only in case, spacing or invisible characters, so namesakes need an initial.
-- Addresses are compared without regard to case. If any word that's pasted into a roll isn't an address, nobody is added. An address with an accent in it can't be on a roll. One paste can be up to 2 MB, which is about 45,000 addresses.
+- Addresses are compared without regard to case. If any word that's pasted into a roll isn't an address, nobody is added.
 - Voting opens when an officer opens it, which takes a list and a voter. Its closing time is at most a year ahead. Times are shown in each reader's own zone.
 - An early close is refused if the roll, the closing time or whether a voter's account is disabled has changed since the officer looked. They can then decide again.
-- An early close may use 384 MiB, which fits 40,000 full ballots with 100 seats about twice over. An election that's too large for that stays open, and closes on time.
 - A ballot that hasn't been cast is kept nowhere, so the page asks before it's left. To double or borrow on a full ballot, the voter strikes a name first: the app never drops one for them.
-- About 600 people an hour can join from one network address, and the rest are told to try later. A large workplace that shares one should have its voters join well before closing.
 - A printed result has a table of averages for every four lists. On a screen there's one table, which scrolls sideways.
 - An invitation that an older version sent can still be accepted within its week, or deleted under People. Until then its owner can't join, and the roll shows them as having no account. Only an admin can delete one that came with a role.
 - The app doesn't mail the roll. It gives the officer a message with the link, to send themselves.
