@@ -28,7 +28,9 @@ pub view OfficerButtons(overview: Overview, closes_at: Moment) {
       await Server.closing.close_early(overview.id, @decision.seen) catch error {
         // The server's own words for passing its memory limit say to ask for less.
         if error.status == 413 {
-          fail calls.invalid("This election is too large to close early. It stays open, and will close on time.")
+          fail calls.invalid(
+            "This election is too large to close early. It stays open, and will close on time."
+          )
         }
 
         fail error

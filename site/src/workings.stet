@@ -90,11 +90,10 @@ pub view Averages(contest: Contest, count: Count) {
 view AveragesTable(contest: Contest, count: Count, lists: List<Standing>) {
   // The last row shows how near each list came to another seat.
   live rows = List.filled_by((count.won.max() else 0) + 1, index => Division { divisor: index + 1 })
-  live columns = [column("divisor", "Votes", sortable: false, width: 72)]
-    + lists.map(list => {
-      name = contest.lists[list.position].short_name
-      column("{list.position}", name, width: 168, numeric: true, cell_class: "wrap", has_data: false)
-    })
+  live columns = [column("divisor", "Votes", sortable: false, width: 72)] + lists.map(list => {
+    name = contest.lists[list.position].short_name
+    column("{list.position}", name, width: 168, numeric: true, cell_class: "wrap", has_data: false)
+  })
 
   live table = data_table.table(@rows, row => "{row.divisor}", @columns, is_paged: false)
 
