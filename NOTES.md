@@ -1,37 +1,52 @@
 # Notes
 
 ## Open questions
-None.
+- Should the count that follows the second signature have its own line in the record? The ticket on paper voting doesn't list one. It has one, since each change to an election has to be in its record.
 
 ## Rules that always hold
 ### Who may see and do what
 - A **visitor** can only sign in, or join with an email address that they show is theirs. Nobody can invite anyone, or make an account for them.
 - A **member** sees the elections whose roll has their address, once voting has opened: the lists, the turnout, the record, their own ballot and, after closing, the result. They can't tell that any other election exists.
-- An **officer** also sees every election and its roll. Only an officer can prepare, open or close an election, or change its roll.
+- An **officer** also sees every election and its roll. Only an officer can prepare, open or close an election, change its roll, or take part in its paper count.
 - An **admin** is an officer who also gives out roles, and can disable an account. Its owner then can't sign in to vote, though a ballot that they've cast still counts.
 - Nobody but an officer learns who else is on a roll, or whose account was disabled.
+- Nobody but an officer sees a tick or a sheet, also after the result.
 
 ### Ballots
 - Nobody has more than one ballot in an election.
 - Only someone on the roll can vote, and nobody can cast, change or remove another's ballot.
 - The ballot that's saved is the one that its voter sent.
-- Nobody else is shown a ballot, not even an officer or an admin.
+- Nobody else is shown an online ballot, not even an officer or an admin. Before the result, nothing shown to anyone depends on how someone else voted online.
+- A paper voter votes only on paper, and an address only online.
 - No ballot has more votes than there are seats, more than two for one person, or a vote for someone who isn't standing.
-- No ballot is cast or changed before voting opens, or from the closing time on.
+- No online ballot is cast or changed before voting opens, or from the closing time on.
 
 ### Elections
 - No list has more candidates than there are seats, and nobody stands twice in one election.
 - Once voting has opened, the seats, lists and candidates never change, and the election can't be deleted.
 - A closing time only moves later, and not once it has come.
-- Whoever is on the roll when voting opens, or is added later, stays on it.
+- Whoever is on the roll when voting opens, or is added later, stays on it. From the closing time on, nobody is added. This goes for paper voters too.
 - Once anyone has voted, voting doesn't end before its closing time while someone on the roll hasn't.
-- Nobody sees any count of votes before closing.
+- An election with a paper voter never closes early.
+- Nobody sees any total of votes, online or paper, before the result.
 - A closed election never reopens, and its result and its roll never change.
 - From its opening on, each change to an election or its roll is in its record, which is never rewritten.
 - Disabling or enabling an account adds a line to the record of each open election whose roll has its address.
 
+### The paper count
+- At its closing time, an election with a paper voter waits for its paper count. Ticks and sheets change only then, and never after the second signature.
+- Only a paper voter on that roll can be ticked off, and counts once.
+- A sheet names no voter. Sheets are numbered from 1, and no number is reused.
+- Nobody corrects or deletes a sheet that has changed since they looked.
+- No sheet counts more votes than there are seats, or more than two for one person. Each third or later mention is struck first, and then any names beyond the seats, from the bottom.
+- An officer signs only when there are as many sheets as ticks, and never for a change that they haven't seen. A change to a tick or a sheet cancels the earlier signature.
+- A result counts just the sheets that two different officers signed, each once, and they are as many as the voters ticked off.
+- A second officer's signature is final, and the election is then counted, whatever its size.
+- The record gets a line when the paper count begins, for each signature with its number of sheets, and when a signature is cancelled. Ticks and sheets add no others.
+
 ### The count
-- A result counts each voter's last ballot in that election once, and no other.
+- A result counts each voter's last online ballot in that election once, and its signed sheets, and nothing else. They share one set of votes, seats and lots.
+- What's left of a sheet after striking counts like an online ballot, empty lines included. A spoiled sheet counts for turnout alone.
 - Every name on a ballot is one vote for that candidate, and one for that candidate's list.
 - Every empty line is one vote for the list that the voter started from. On a blank sheet it counts for nobody.
 - Each seat goes to the list with the highest average, which is its votes divided by one more than the seats that it has so far.
@@ -39,17 +54,25 @@ None.
 - A list's seats go to its candidates with the most votes.
 
 ## Other rules
-- A tie is settled by lot, both between lists with equal averages and between candidates with equal votes. The server draws it once, at closing, and the result says where it mattered.
+- A tie is settled by lot, both between lists with equal averages and between candidates with equal votes. The server draws it once, at the count, and the result says where it mattered.
 - Someone can be elected without a vote. A list with no votes gets the seats that no other list can take, and if nobody votes, lots decide them all: the luckiest list seats all its candidates, and then the next.
 - A list with every name struck is a valid ballot, and all its lines count for that list.
 - A voter may change their mind until closing. The new ballot takes the old one's place.
 - One officer may open an election, extend it, add voters or close it early alone, and may vote if they're on the roll.
 - Before opening, and before adding to an open roll, the page says that the roll is final. So a mistyped address stays, and rules out an early close once anyone has voted.
-- Officers can list just the addresses that were added since opening, also after closing, each with its time and the email address of the officer who added it. One that an older version saved has no officer. Voters read only how many were added.
+- Officers can list just the voters who were added since opening, also after closing, each with its time and the email address of the officer who added it. One that an older version saved has no officer. Voters read only how many were added.
 - Voters read that a voter's account was disabled or enabled, and by whom. Disabling a disabled account adds no line, and nor does enabling one that works. A roll marks a disabled account, whenever that was done.
-- An election with no ballot can be closed early, in case it was opened by mistake. If an early close has to wait, the officer is told how many haven't voted.
+- An election with no ballot and no paper voter can be closed early, in case it was opened by mistake. If an early close has to wait, the officer is told how many haven't voted.
 - An election has 1 to 100 seats, and a list has at least one candidate. Two candidates, associations or short names in one election can't differ only in case, spacing or invisible characters, so namesakes need an initial.
 - Addresses are compared without regard to case. If any word that's pasted into a roll isn't an address, nobody is added.
+- Paper voters are pasted one to a line: a staff number, a comma or a tab, and a name. Blank lines are skipped, and a name may have commas. A number that's repeated with the same name is skipped. With another name, or with any bad line, nobody is added, and the refusal gives the first such line.
+- A staff number has 1 to 20 letters or digits, in any alphabet, and is shown in capitals. Zeros in front count, so 007 isn't 7. A paper voter's name has up to 100 characters, like any other, and two are the same if they differ only in case, spacing or invisible characters.
+- Before paper voters are added, the page says that two officers will be needed.
+- From the opening of an election with paper voters, an officer can print a paper for each list and a blank one. Each starts a page of upright A4, and has the title, the closing time, a line for each seat, room to write, and how to strike, double and borrow.
+- Ticking someone off again, undoing a tick that isn't there, or saving a sheet as it was changes nothing, and so cancels no signature.
+- A sheet can only name lists and candidates that are in the election.
+- Two officers who have seen the same ticks and sheets can sign at once, so either's signature may turn out to be the final one. A signature stands if its officer is later demoted or disabled.
+- A result with paper voters says how many ballots were online, on paper and spoiled, and names the two who signed. Its turnout is all those ballots over the whole roll. Until then, turnout has only the online ones.
 - Voting opens when an officer opens it, which takes a list and a voter. Its closing time is at most a year ahead. Times are shown in each reader's own zone.
 - An early close is refused if the roll, the closing time or whether a voter's account is disabled has changed since the officer looked. They can then decide again.
 - A ballot that hasn't been cast is kept nowhere, so the page asks before it's left. To double or borrow on a full ballot, the voter strikes a name first: the app never drops one for them.
