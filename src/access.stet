@@ -5,7 +5,7 @@ import server/backend { Staff, User }
 import server/private_rows { Private }
 import ../share/election { Contest }
 import ./roles { Role }
-import ./state { CastBallot, Election, Entry, RollKey, State }
+import ./state { CastBallot, Election, Entry, PaperKey, PaperVoter, RollKey, State }
 
 pub fn is_officer(user: User) -> Bool { user.role >= Role.officer.rank() }
 
@@ -70,6 +70,11 @@ pub fn election_to_run(db: State, _: Staff, id: Str, now: Moment) -> Election {
 // An election's roll in the order of its addresses, with when each was added.
 pub fn roll(db: State, _: Staff, id: Str) -> List<(RollKey, Moment)> {
   db.roll.all().under(id).to_list()
+}
+
+// Its paper voters, in the order of their numbers.
+pub fn paper_roll(db: State, _: Staff, id: Str) -> List<(PaperKey, PaperVoter)> {
+  db.paper_roll.all().under(id).to_list()
 }
 
 // Only an officer is told whose account a line is about.

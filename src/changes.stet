@@ -96,6 +96,29 @@ fn is_added_late(before: State, after: State, key: RollKey) -> Bool {
     and before.elections.read(key.0, was => was.phase is :draft) == false
 }
 
+// An officer may change a draft's paper voters freely. While voting is open they can only add one,
+// on the record, and with when and by whom.
+pub fn keeps_paper_roll(before: State, after: State, tx: Tx) -> Bool {
+  after.paper_roll.all_changes(before.paper_roll, (key, earlier, later) => {
+    is_by_officer(tx) and match after.elections.read(key.0, saved => saved.phase) {
+      none | some(:draft) => later?.added_by is none
+      some(:open(closes_at)) => tx.now < closes_at
+        and earlier is none
+        and later?.added_at == tx.now
+        and later?.added_by == tx.user_id
+        and has_recorded(before, after, key.0)
+      else => false
+    }
+  })
+}
+
+pub fn waits_for_envelopes(before: State, after: State, tx: Tx) -> Bool {
+  after.elections.all_changes(before.elections, (id, earlier, later) => {
+    some(:open(closes_at)) = earlier?.phase else return true
+    tx.now >= closes_at or later?.phase is some(:open(_)) or not after.has_paper_voters(id)
+  })
+}
+
 pub fn keeps_results(before: State, after: State) -> Bool {
   rolls_stay = after.roll.all_changes(before.roll, (key, _, _) => {
     before.elections.read(key.0, was => was.phase is :closed(_)) != true

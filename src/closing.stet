@@ -29,6 +29,7 @@ export mutation close_early(
     == ((old db).elections.row(id)?.phase is some(:open(closes_at))
       and tx.now < closes_at
       and revision.value == (old db).record.count_in(:under(id))
+      and (old db).paper_roll.count_in(:under(id)) == 0
       and (is_unused or is_complete))
   claim if succeeds { db.elections.row(id)?.phase is some(:closed(_)) }
 
@@ -37,6 +38,10 @@ export mutation close_early(
   }
 
   revision.check_unchanged(db.record.count_under(id), message: changed_meanwhile)
+
+  if db.has_paper_voters(id) {
+    fail calls.invalid("Envelopes may be in the post, so voting can't be closed early.")
+  }
 
   // Officers see who has voted, so one who could choose the moment could single a ballot out.
   missing = db.roll.all().under(id).keys().count(key => not db.ballots.has(key))

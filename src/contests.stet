@@ -51,7 +51,7 @@ fn first_repeat(names: [Text]) -> Text? {
 }
 
 // A name without its case, its spaces, or the invisible characters that pasted names often have.
-fn spelling(name: Str) -> Text {
+pub fn spelling(name: Str) -> Text {
   var visible = ""
   for char in name.chars {
     if not char.is_space() and not unicode.is_default_ignorable(char) { visible.push_char(char) }

@@ -28,6 +28,7 @@ pub data Overview {
   contest: Contest,
   phase: Phase,
   voters: Int,
+  has_paper_voters: Bool,
   ballots: Int,
   participation: Participation,
   may_run: Bool,
@@ -51,7 +52,8 @@ export query overview(user: User, db: State, id: Text) -> Overview {
     id,
     contest: saved.contest,
     phase: saved.phase,
-    voters: db.roll.count_under(id),
+    voters: db.roll_size(id),
+    has_paper_voters: db.has_paper_voters(id),
     ballots: db.ballots.count_under(id),
     participation: access.participation(db, user, id),
     may_run: access.is_officer(user),
@@ -79,5 +81,6 @@ export mutation delete(staff: Staff, edit db: State, id: Text, seen: Seen<Contes
   seen.check_unchanged(access.election_to_prepare(db, staff, id).contest)
   if db.ballots.count_under(id) > 0 { panic("nobody can have voted in a draft") }
   _ = db.roll.remove_range(:under(id))
+  _ = db.paper_roll.remove_range(:under(id))
   db.elections.remove(id)
 }

@@ -17,13 +17,13 @@ export mutation open(
   saved = access.election_to_prepare(db, staff, id)
   seen.check_unchanged(saved.contest)
   if saved.contest.lists.is_empty() { fail calls.invalid("Enter at least one list first.") }
-  if db.roll.count_under(id) == 0 {
+  if db.roll_size(id) == 0 {
     fail calls.invalid("Put at least one voter on the roll first.")
   }
 
   check_closing_time(closes_at, tx.now)
   db.elections.put(id, Election { ..saved, phase: :open(closes_at) })
-  record.add(edit db, tx, id, :opened(db.roll.count_under(id), closes_at))
+  record.add(edit db, tx, id, :opened(db.roll_size(id), closes_at))
 }
 
 export mutation extend(staff: Staff, edit db: State, edit tx: Tx, id: Text, closes_at: Moment) {

@@ -212,6 +212,14 @@ pub fn roll_add(edit twins: Twins, call: Call, addresses: Text) -> Alike fails n
   })
 }
 
+pub fn roll_add_on_paper(edit twins: Twins, call: Call, voters: Text) -> Alike fails nothing {
+  claim result
+
+  writes_alike(edit twins.one, edit twins.other, call, (db, tx) => {
+    roll.add_on_paper(call.staff, edit db, edit tx, call.id, voters)
+  })
+}
+
 pub fn roll_remove(edit twins: Twins, call: Call, address: Text) -> Alike fails nothing {
   claim result
 

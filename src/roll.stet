@@ -1,4 +1,5 @@
-// An election's roll, which has the email addresses of those who may vote in it.
+// An election's roll, which has the email addresses of those who may vote online, and the staff
+// numbers of those who vote on paper.
 import calls
 import email { Email }
 import fields
@@ -9,15 +10,18 @@ import server/backend { Now, Staff, Tx }
 import server/http
 import server/members { Members }
 import server/store
+import ../share/election { Name }
 import ./access
 import ./account
+import ./paper_voters
 import ./record
-import ./state { database, RollKey, State }
+import ./state { database, PaperKey, PaperVoter, RollKey, State }
 
-pub type Status = no_account | not_voted | voted
+pub type Status = no_account | not_voted | voted | on_paper
 
-// The last two fields are for a voter who was added after opening. `added_by` is the officer's
-// email address, or "" if an older version didn't save it.
+// A paper voter has their staff number in place of an address. The last two fields are for a voter
+// who was added after opening. `added_by` is the officer's email address, or "" if an older version
+// didn't save it.
 pub data Voter {
   key address: Text,
   name: Text = "",
@@ -51,6 +55,7 @@ pub fn page(
   (only_late, late_times) = (query.filter_values("added_at").has("late"), record.late_times(db, id))
   var found =
     access.roll(db, staff, id).map(((key, at)) => voter_at(db, accounts, key, at, late_times))
+  found += access.paper_roll(db, staff, id).map(((key, saved)) => paper_voter_at(db, key, saved))
   found.retain(voter => not only_late or voter.added_at is not none)
   found.retain(voter => statuses.is_empty() or statuses.has(voter.status.name))
   found.retain(
@@ -85,12 +90,26 @@ fn voter_at(
 
   if db.added_by.get(key) is some(officer_id) {
     voter.added_at = added_at
-    voter.added_by = db.addresses.get(officer_id) else panic("an account that was used stays")
+    voter.added_by = address_of(db, officer_id)
   } else if late_times.has(added_at) {
     voter.added_at = added_at  // An older version added them, so only the time shows it.
   }
 
   voter
+}
+
+fn paper_voter_at(db: State, key: PaperKey, saved: PaperVoter) -> Voter {
+  var voter = Voter { address: key.1, name: saved.name, status: :on_paper }
+  if saved.added_by is some(officer_id) {
+    voter.added_at = saved.added_at
+    voter.added_by = address_of(db, officer_id)
+  }
+
+  voter
+}
+
+fn address_of(db: State, officer_id: Str) -> Text {
+  db.addresses.get(officer_id) else panic("an account that was used stays")
 }
 
 // Returns how many of the addresses weren't on the roll already.
@@ -136,6 +155,35 @@ fn enroll(
   added
 }
 
+// `voters` has one to a line. Returns how many of them weren't on the roll already.
+export mutation add_on_paper(
+  staff: Staff,
+  edit db: State,
+  edit tx: Tx,
+  id: Text,
+  voters: Text,
+) -> Int {
+  is_late = access.election_to_run(db, staff, id, tx.now).phase is not :draft
+  names = paper_voters.newcomers(db.paper_roll, id, voters)
+  if names.is_empty() { return 0 }
+  enroll_on_paper(edit db.paper_roll, id, names, tx.now, if is_late { tx.user_id } else { none })
+  if is_late { record.add(edit db, tx, id, :added_voters(names.size)) }
+  names.size
+}
+
+fn enroll_on_paper(
+  edit roll: store.Table<PaperKey, PaperVoter>,
+  id: Str,
+  names: Map<Text, Name>,
+  added_at: Moment,
+  added_by: Text?,
+) {
+  for number, name in names {
+    roll.insert((id, number), PaperVoter { name, added_at, added_by })
+  }
+}
+
+// `address` may also be a staff number, which no address can be mistaken for.
 export mutation remove(staff: Staff, edit db: State, now: Now, id: Text, address: Text) {
   if access.election_to_run(db, staff, id, now).phase is not :draft {
     fail calls.forbidden("Voting has opened, so nobody can be taken off the roll.")
@@ -144,6 +192,7 @@ export mutation remove(staff: Staff, edit db: State, now: Now, id: Text, address
   key: RollKey = (id, address.lower_ascii())
   if db.ballots.has(key) { panic("nobody can have voted in a draft") }
   db.roll.remove(key)
+  db.paper_roll.remove((id, paper_voters.in_capitals(address)))
 }
 
 // Every word has to be an address. If others were skipped, "ann meier@example.com" would give a

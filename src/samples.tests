@@ -102,6 +102,26 @@ pub fn opened(
   id
 }
 
+pub const five_on_paper = "101, Paul\n102, Pia\n103, Pete\n104, Petra\nA7, Pablo"
+
+// A draft of the committee's election, with Ann, Ben and five paper voters on its roll.
+pub fn prepared_with_paper(officer: TestClient) -> Text {
+  id = prepared(officer, committee())
+  _ = officer.send(Server.roll.add(id, "ann@example.com ben@example.com"))
+  _ = officer.send(Server.roll.add_on_paper(id, five_on_paper))
+  id
+}
+
+pub fn open_until_friday(officer: TestClient, id: Str) {
+  officer.send(Server.polls.open(id, Seen.of(contest_of(officer, id)), friday()))
+}
+
+pub fn opened_with_paper(officer: TestClient) -> Text {
+  id = prepared_with_paper(officer)
+  open_until_friday(officer, id)
+  id
+}
+
 pub fn casting(id: Str, ballot: Ballot, replacing: Int = 0) -> ExportCall<()> {
   Server.voting.cast(id, Seen.of(replacing), ballot)
 }

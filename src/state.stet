@@ -63,6 +63,12 @@ pub AddressIndexes is store.Indexes<Text, Text> {
 // An election's id, and a voter's email address in lower case.
 pub type RollKey = (Text, Text)
 
+// An election's id, and a staff number in capitals.
+pub type PaperKey = (Text, Text)
+
+// `added_by` is the user id of the officer who added them, if that was after opening.
+pub data PaperVoter { name: Name, added_at: Moment, added_by: Text? }
+
 pub type State {
   pub names: store.Table<Text, Name> = store.Table(),  // by user id
 
@@ -79,9 +85,16 @@ pub type State {
   // A ballot is kept under its voter's place on the roll, so there's no room for a second.
   pub ballots: store.Table<RollKey, Private<CastBallot>> = store.Table(),
   pub record: store.Table<(Text, Int), Entry> = store.Table(),  // by election, in order
+
+  // The rest of each roll. No account leads here, so none of these voters can vote online.
+  pub paper_roll: store.Table<PaperKey, PaperVoter> = store.Table(),
 }
 
 pub State is store.Tables
+
+pub fn State.roll_size(self, id: Str) -> Int { @roll.count_under(id) + @paper_roll.count_under(id) }
+
+pub fn State.has_paper_voters(self, id: Str) -> Bool { @paper_roll.count_under(id) > 0 }
 
 pub spec fn State.ballot_at(self, key: RollKey) -> CastBallot? { contents(try @ballots.row(key)) }
 
@@ -163,6 +176,18 @@ pub State is saved_state.Stored {
       changes.signs_late_additions(before, after, tx),
     )
     proved require signed
+
+    on_paper = tx.keeps_rule(
+      "the roll's rules hold for its paper voters",
+      changes.keeps_paper_roll(before, after, tx),
+    )
+    proved require on_paper
+
+    in_the_post = tx.keeps_rule(
+      "an election with a paper voter never closes early",
+      changes.waits_for_envelopes(before, after, tx),
+    )
+    proved require in_the_post
 
     final =
       tx.keeps_rule("a result and its roll never change", changes.keeps_results(before, after))

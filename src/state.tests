@@ -26,6 +26,14 @@ fn add_cy(edit db: State, id: Str = "open", by: Str = "ann") {
   db.added_by.put((id, "cy@x.org"), by)
 }
 
+fn put_paper_voter(edit db: State, number: Str, id: Str = "open", by: Text? = "ann") {
+  db.paper_roll.put((id, number), PaperVoter {
+    name: "Paul",
+    added_at: Moment.epoch(),
+    added_by: by,
+  })
+}
+
 // Returns whether the rules let `user_id` make this edit, while an election is open. By default
 // Ann and Bo are on its roll, Bo has voted, and Cy isn't on the roll.
 fn is_allowed(
@@ -34,6 +42,7 @@ fn is_allowed(
   now: Moment = Moment.epoch(),
   roll: [Str] = ["ann", "bo"],
   voted: [Str] = ["bo"],
+  on_paper: [Str] = [],
   make_edit: fn(edit State),
 ) -> Bool {
   var before = State {}
@@ -43,6 +52,7 @@ fn is_allowed(
   for name in ["ann", "bo", "cy"] { before.addresses.put(name, "{name}@x.org") }
   before.record.put(("open", 0), entry_by("olga"))
   for name in voted { put_ballot(edit before, name) }
+  for number in on_paper { put_paper_voter(edit before, number, by: none) }
   var after = copy before, tx = saved_state.fake_tx(user_id, now, role)
 
   // These are for the rule that changes are recorded, which would otherwise hide a gap in another.
@@ -198,4 +208,35 @@ test "an open election and its roll don't change off the record" {
     db.record.remove(("open", 1))
     if is_closing { close(edit db) } else { add_cy(edit db) }
   })
+}
+
+test "a paper voter is added to an open roll only by an officer, signed and on the record" {
+  expect is_allowed("ann", officer, db => put_paper_voter(edit db, "101"))
+  expect not is_allowed("ann", db => put_paper_voter(edit db, "101"))
+  expect not is_allowed(
+    "ann",
+    officer,
+    db => put_paper_voter(edit db, "101", by: each(none, some("bo"))),
+  )
+  expect not is_allowed("ann", officer, deadline - 1ms, db => put_paper_voter(edit db, "101"))
+  expect not is_allowed("ann", officer, db => put_paper_voter(edit db, "101", "closed"))
+  expect not is_allowed("ann", officer, db => {
+    db.record.remove(("open", 1))
+    put_paper_voter(edit db, "101")
+  })
+}
+
+test "a paper voter on an open roll isn't taken off or replaced" {
+  expect not is_allowed(
+    "ann",
+    officer,
+    on_paper: ["101"],
+    db => db.paper_roll.remove(("open", "101")),
+  )
+  expect not is_allowed("ann", officer, on_paper: ["101"], db => put_paper_voter(edit db, "101"))
+}
+
+test "an election with a paper voter isn't closed early" {
+  voted: [Str] = each([], ["ann", "bo"])
+  expect not is_allowed("ann", officer, voted: voted, on_paper: ["101"], db => close(edit db))
 }

@@ -12,12 +12,14 @@ table label(status: Status) -> Str {
   :no_account => "No account yet"
   :not_voted  => "Hasn't voted"
   :voted      => "Voted"
+  :on_paper   => "Votes on paper"
 }
 
-fn columns_for(is_draft: Bool) -> List<Column> {
-  statuses = Status.all.map(status => FilterOption { value: status.name, label: label(status) })
+fn columns_for(is_draft: Bool, has_paper_voters: Bool) -> List<Column> {
+  possible = Status.all.filter(status => has_paper_voters or status is not :on_paper)
+  statuses = possible.map(status => FilterOption { value: status.name, label: label(status) })
   var shown: List<Column> = [
-    column("address", "Email"),
+    column("address", if has_paper_voters { "Email or number" } else { "Email" }),
     column("name", "Name"),
     column("status", "Status", options: statuses),
   ]
@@ -58,7 +60,7 @@ view RollScreen(
     page_size: @page_size,
   })
 
-  live columns = columns_for(@is_draft)
+  live columns = columns_for(@is_draft, @overview.has_paper_voters)
   live table = data_table.table(
     @found.rows,
     voter => voter.address,
@@ -70,18 +72,25 @@ view RollScreen(
     on.query: (@search, @filter, @sort, @page, @page_size) = value.parts(),
   )
   var is_adding = false
+  var is_adding_on_paper = false
 
   <header>
     <hgroup>
       <h2>"The roll"</h2>
       <p>
         "Whoever signs in with one of these addresses may vote. You see whether they have, and never how."
+        if @overview.has_paper_voters { " Those with a staff number vote on paper." }
       </p>
     </hgroup>
     if @overview.phase is not :closed(_) {
-      <button class="primary" on.click={@is_adding = true}>
-        <Icon name={icons.user_plus}/>"Add voters"
-      </button>
+      <div class="row">
+        <button on.click={@is_adding_on_paper = true}>
+          <Icon name={icons.mail}/>"Add paper voters"
+        </button>
+        <button class="primary" on.click={@is_adding = true}>
+          <Icon name={icons.user_plus}/>"Add voters"
+        </button>
+      </div>
     }
   </header>
   <DataTable table={@table} label="The roll" empty="Nobody is on the roll yet.">
@@ -108,6 +117,9 @@ view RollScreen(
   </DataTable>
   if @is_adding {
     <AddDialog id={id} is_final={not @is_draft} on.close={@is_adding = false}/>
+  }
+  if @is_adding_on_paper {
+    <AddOnPaperDialog id={id} is_final={not @is_draft} on.close={@is_adding_on_paper = false}/>
   }
 }
 
@@ -147,6 +159,36 @@ view AddDialog(id: Text, is_final: Bool, on.close) {
           "Voting has opened, so this is final. Nobody you add can be taken off again, and an early close will have to wait for their ballots."
         </p>
       }
+      <footer>
+        <button type="button" on.click={on.close()}>"Cancel"</button>
+        <button class="primary">"Add to the roll"</button>
+      </footer>
+    </form>
+  </dialog.Dialog>
+}
+
+view AddOnPaperDialog(id: Text, is_final: Bool, on.close) {
+  <dialog.Dialog aria-label="New paper voters" on.close={on.close()}>
+    <form
+      on.submit={
+        added = await Server.roll.add_on_paper(id, form)
+        toasts.show("Added {added.with_noun("new voter", "new voters")}.", kind: :success)
+        on.close()
+      }
+    >
+      <h2>"New paper voters"</h2>
+      <p class="muted">
+        "Put one on each line, as in “101, Paul Meier”, or paste two columns from a spreadsheet. Leave out anyone who is on the roll by address."
+      </p>
+      <div>
+        <label>
+          "Staff numbers and names" <textarea class="pasted" name="voters" required autofocus></textarea>
+        </label>
+      </div>
+      <p class="alert warning">
+        "Two officers will be needed: with a paper voter, there's no result until both have signed the paper count. Voting can't be closed early either."
+        if is_final { " Voting has opened, so this is final. Nobody you add can be taken off again." }
+      </p>
       <footer>
         <button type="button" on.click={on.close()}>"Cancel"</button>
         <button class="primary">"Add to the roll"</button>

@@ -12,7 +12,7 @@ import ./closing_time { ClosingTimeDialog }
 pub view OfficerButtons(overview: Overview, closes_at: Moment) {
   live decision = calls.deciding_on(overview.revision)
   live missing = (overview.voters - overview.ballots).with_noun("voter hasn't", "voters haven't")
-  live must_wait = 0 < overview.ballots < overview.voters
+  live must_wait = overview.has_paper_voters or 0 < overview.ballots < overview.voters
   var is_extending = false
 
   action close_early() {
@@ -42,7 +42,9 @@ pub view OfficerButtons(overview: Overview, closes_at: Moment) {
     <AnnounceButton overview={overview} closes_at={closes_at}/>
     <button on.click={@is_extending = true}>"Extend voting"</button>
     <button disabled={@must_wait} on.click={close_early()}>"Close voting now"</button>
-    if @must_wait {
+    if overview.has_paper_voters {
+      <span class="muted">"Envelopes may be in the post, so voting can't be closed early."</span>
+    } else if @must_wait {
       <span class="muted">"{@missing} voted, so voting can't be closed early."</span>
     }
   </div>

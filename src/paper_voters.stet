@@ -1,0 +1,67 @@
+// Reading the paper voters that an officer has pasted.
+import calls
+import unicode
+import server/store
+import ../share/election { Name }
+import ./contests
+import ./state { PaperKey, PaperVoter }
+
+const max_number_size = 20
+
+// A staff number as it's saved, so that its case makes no difference.
+pub fn in_capitals(typed: Str) -> Text {
+  var number = ""
+  for char in unicode.nfc(unicode.trim(typed)).chars {
+    number.push_char(unicode.upper_char(unicode.fold_char(char)))
+  }
+
+  number
+}
+
+// Returns the names of those who aren't on the roll yet, by number.
+pub fn newcomers(roll: store.Table<PaperKey, PaperVoter>, id: Str, pasted: Str) -> Map<Text, Name> {
+  if unicode.trim(pasted).is_empty() { fail calls.invalid("Enter a paper voter.", field: "voters") }
+
+  var found = Map<Text, Name>()
+  for index, line in pasted.replace("\r\n", "\n").replace("\r", "\n").lines() {
+    if unicode.trim(line).is_empty() { continue }
+    (number, name) = read_line(line, index + 1)
+    known: Name? = if found.get(number) is some(above) {
+      above
+    } else {
+      roll.get((id, number))?.name
+    }
+
+    if known is some(other) {
+      if contests.spelling(other) != contests.spelling(name) {
+        fail bad_line(index + 1, "gives {number} to {name}, but that's {other}'s number")
+      }
+    } else {
+      found[number] = name
+    }
+  }
+
+  found
+}
+
+fn read_line(line: Str, line_number: Int) -> (Text, Name) {
+  (before, some(after)) = line.cut_in(ascii_set(",\t"))
+    else fail bad_line(line_number, "needs a staff number, a comma or a tab, and a name")
+
+  number = in_capitals(before)
+  (_, others) =
+    unicode.split_prefix_where(number, char => unicode.is_letter(char) or unicode.is_digit(char))
+  if not others.is_empty() or not (1 <= number.char_count() <= max_number_size) {
+    fail bad_line(line_number, "needs a staff number of 1 to {max_number_size} letters or digits")
+  }
+
+  if Name.of(unicode.words(after).join(" ")) is some(name) and contests.spelling(name) != "" {
+    return (number, name)
+  }
+
+  fail bad_line(line_number, "needs a name of up to 100 characters")
+}
+
+fn bad_line(line_number: Int, fault: Str) -> calls.CallError {
+  calls.invalid("Line {line_number} {fault}, so nobody was added.", field: "voters")
+}
