@@ -66,6 +66,15 @@ h2 { font-family: var(--font-heading); font-size: 1.45rem }
   .averages th, .averages th * { white-space: normal; overflow-wrap: anywhere }
 }
 
+/* Ballot papers are printed with nothing around them. */
+@page papers { size: A4 portrait; margin: 2cm }
+
+@media print {
+  :root:has(.papers) { page: papers }
+  .shell:has(.papers) > header, main:has(> .papers) > header { display: none }
+  main:has(> .papers), main > .papers { margin: 0; padding: 0 }
+}
+
 /* Voting */
 .desk {
   display: grid;

@@ -26,6 +26,9 @@ pub view ElectionLayout(id: Text, children: view()) at "/elections/{id}" in Shel
     if @overview.may_run {
       <SectionLink href="/elections/{id}/roll" section="roll">"Roll"</SectionLink>
     }
+    if @overview.may_run and @overview.has_paper_voters and @overview.phase is not :draft {
+      <SectionLink href="/elections/{id}/papers" section="papers">"Papers"</SectionLink>
+    }
     <SectionLink href="/elections/{id}/record" section="record">"Record"</SectionLink>
   </nav>
   children()

@@ -19,3 +19,11 @@ pub fn subtitle(seats: Int, phase: Phase) -> Text {
 
   "{seats.with_noun("seat", "seats")} · {timing}"
 }
+
+pub fn closing_time(phase: Phase) -> Moment? {
+  match phase {
+    :draft => none
+    :open(closes_at) => closes_at
+    :closed(outcome) => outcome.closed_at
+  }
+}
