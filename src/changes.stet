@@ -23,12 +23,12 @@ pub fn has_true_addresses(before: State, after: State, tx: Tx) -> Bool {
 
 // ## Elections
 
-// The one thing that needs no officer is closing an election whose time is up.
+// The one thing that needs no officer is ending a vote whose time is up.
 pub fn may_run_elections(before: State, after: State, tx: Tx) -> Bool {
   only_closes = after.elections.all_changes(before.elections, (_, earlier, later) => {
     earlier?.phase is some(:open(closes_at))
       and closes_at <= tx.now
-      and later?.phase is some(:closed(_))
+      and later?.phase is some(:closed(_) | :counting(_))
   })
 
   is_by_officer(tx) or (only_closes and after.roll.all_changes(before.roll, (_, _, _) => false))
@@ -112,16 +112,21 @@ pub fn keeps_paper_roll(before: State, after: State, tx: Tx) -> Bool {
   })
 }
 
-pub fn waits_for_envelopes(before: State, after: State, tx: Tx) -> Bool {
+pub fn waits_for_paper(before: State, after: State, tx: Tx) -> Bool {
   after.elections.all_changes(before.elections, (id, earlier, later) => {
-    some(:open(closes_at)) = earlier?.phase else return true
-    tx.now >= closes_at or later?.phase is some(:open(_)) or not after.has_paper_voters(id)
+    match (earlier?.phase, later?.phase) {
+      (some(:open(closes_at)), some(:counting(closed_at))) =>
+        closed_at == closes_at <= tx.now and after.has_paper_voters(id)
+      (some(:counting(_)), _) | (_, some(:counting(_))) => false
+      (_, some(:closed(_))) => not after.has_paper_voters(id)
+      else => true
+    }
   })
 }
 
 pub fn keeps_results(before: State, after: State) -> Bool {
   rolls_stay = after.roll.all_changes(before.roll, (key, _, _) => {
-    before.elections.read(key.0, was => was.phase is :closed(_)) != true
+    before.elections.read(key.0, was => was.phase is :draft | :open(_)) != false
   })
 
   rolls_stay and after.elections.all_old_rows(before.elections, was => was.phase is not :closed(_))

@@ -59,7 +59,15 @@ pub fn close_when_due() {
 }
 
 fn close_if_over(edit db: State, edit tx: Tx, id: Str) {
-  if db.elections.get(id) is some(saved) and saved.is_over(tx.now) { close(edit db, tx, id) }
+  saved = db.elections.get(id) else return
+  :open(closes_at) = saved.phase else return
+  if tx.now < closes_at { return }
+  if db.has_paper_voters(id) {
+    db.elections.put(id, Election { ..saved, phase: :counting(closes_at) })
+    record.add(edit db, tx, id, :began_paper_count)
+  } else {
+    close(edit db, tx, id)
+  }
 }
 
 // This reads every ballot, so it returns nothing, and saves only their totals.

@@ -7,10 +7,11 @@ import ./main { play }
 import ./people
 import ./people { appointed }
 import ./polls
+import ./record
 import ./roll
 import ./samples {
-  ballot_for, casting, closing_early, committee, four_voters, friday, opened, prepared, six_ballots,
-  voted_in,
+  ballot_for, casting, closing_early, committee, four_voters, friday, opened, opened_with_paper,
+  prepared, six_ballots, voted_in,
 }
 import ./voting
 
@@ -325,5 +326,39 @@ test "whatever became of a cast, the page calls a paper uncast just if it isn't 
       tab.click("Overview")  // A test's tab stays if it's asked whether to leave.
       expect tab.address().ends_with("/ballot") == (in_box != on_paper)
     }
+  })
+}
+
+test "an election with paper voters waits at its closing time, and its page says why"
+    with test_tabs {
+  play(() => {
+    id = opened_with_paper(signed_in("admin"))
+    joined("ann").send(casting(id, ballot_for(0, [])))
+    is_down = each(false, true)
+    if is_down { kill() }
+    wait(24h * 5)
+    if is_down { start([]) }
+    wait(10s)
+    (admin, ann) = (signed_in("admin"), signed_in("ann"))
+    replies = [
+      ann.post_call(casting(id, ballot_for(1, []), replacing: 1)),
+      admin.post_call(closing_early(admin, id)),
+      admin.post_call(Server.polls.extend(id, friday() + 24h * 7)),
+      admin.post_call(Server.roll.add(id, "cy@example.com")),
+      admin.post_call(Server.roll.add_on_paper(id, "105, Pam")),
+      admin.post_call(Server.roll.remove(id, "101")),
+    ]
+
+    expect replies.all(reply => reply.contains("Voting has closed"))
+    expect ann.send(Server.record.list(id)) is [_, line] and line.event is :began_paper_count
+
+    tab = ann.open_tab("/elections/{id}")
+    expect tab.is_visible("The paper ballots are being counted")
+    expect tab.texts(css(".stats dt")) == ["On the roll", "Ballots cast online", "Turnout so far"]
+    expect tab.texts(css(".stats dd")) == ["7", "1", "14.3%"]
+    tab.click("My ballot")
+    expect tab.is_visible("Your ballot is in the box") and not tab.is_visible("Change my ballot")
+    office = admin.open_tab("/elections/{id}/roll")
+    expect not office.is_visible("Add voters") and not office.is_visible("Add paper voters")
   })
 }

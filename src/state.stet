@@ -12,7 +12,8 @@ import ./roles { Role }
 
 pub data Outcome { closed_at: Moment, count: Count }
 
-pub type Phase = draft | open(closes_at: Moment) | closed(Outcome)
+// An election with a paper voter is `counting` between being open and closed.
+pub type Phase = draft | open(closes_at: Moment) | closed(Outcome) | counting(closed_at: Moment)
 
 pub data Election { contest: Contest, created_at: Moment, phase: Phase = :draft }
 
@@ -21,7 +22,7 @@ pub fn Election.is_over(self, now: Moment) -> Bool {
   match @phase {
     :draft => false
     :open(closes_at) => now >= closes_at
-    :closed(_) => true
+    :counting(_) | :closed(_) => true
   }
 }
 
@@ -50,6 +51,7 @@ pub type Event =
   | closed_on_time
   | disabled_voter
   | enabled_voter
+  | began_paper_count
 
 // `voter` is the address of the account that was disabled or enabled, which is for officers alone.
 pub data Entry { at: Moment, user_id: Text, event: Event, voter: Text? = none }
@@ -184,8 +186,8 @@ pub State is saved_state.Stored {
     proved require on_paper
 
     in_the_post = tx.keeps_rule(
-      "an election with a paper voter never closes early",
-      changes.waits_for_envelopes(before, after, tx),
+      "an election with a paper voter waits for its closing time, and then for its paper count",
+      changes.waits_for_paper(before, after, tx),
     )
     proved require in_the_post
 

@@ -48,6 +48,8 @@ fn is_allowed(
   var before = State {}
   before.elections.put("open", open_board())
   before.elections.put("closed", closed_board())
+  set_phase(edit before, :counting(deadline), "counting")
+  for number in ["101", "102"] { put_paper_voter(edit before, number, "counting", by: none) }
   for name in roll { before.roll.put(("open", "{name}@x.org"), Moment.epoch()) }
   for name in ["ann", "bo", "cy"] { before.addresses.put(name, "{name}@x.org") }
   before.record.put(("open", 0), entry_by("olga"))
@@ -56,7 +58,7 @@ fn is_allowed(
   var after = copy before, tx = saved_state.fake_tx(user_id, now, role)
 
   // These are for the rule that changes are recorded, which would otherwise hide a gap in another.
-  for id in ["open", "closed"] { after.record.put((id, 1), entry_by(user_id)) }
+  for id in ["open", "counting", "closed"] { after.record.put((id, 1), entry_by(user_id)) }
   make_edit(edit after)
   saved_state.run_rules(before, after, edit tx)
   tx.broken_rule is none
@@ -236,7 +238,31 @@ test "a paper voter on an open roll isn't taken off or replaced" {
   expect not is_allowed("ann", officer, on_paper: ["101"], db => put_paper_voter(edit db, "101"))
 }
 
-test "an election with a paper voter isn't closed early" {
+test "an election with a paper voter isn't closed early, or straight from its closing time" {
   voted: [Str] = each([], ["ann", "bo"])
-  expect not is_allowed("ann", officer, voted: voted, on_paper: ["101"], db => close(edit db))
+  now = each(deadline - 1ms, deadline)
+  expect not is_allowed("ann", officer, now, voted: voted, on_paper: ["101"], db => close(edit db))
+}
+
+fn set_phase(edit db: State, phase: Phase, id: Str = "open") {
+  db.elections.put(id, Election { ..open_board(), phase })
+}
+
+test "a paper count begins only at the closing time, and only with a paper voter" {
+  counting = Phase.counting(deadline)
+  expect is_allowed("", now: deadline, on_paper: ["101"], db => set_phase(edit db, counting))
+  expect not is_allowed("", now: deadline, db => set_phase(edit db, counting))
+  expect not is_allowed(
+    "ann",
+    officer,
+    deadline - 1ms,
+    on_paper: ["101"],
+    db => set_phase(edit db, counting),
+  )
+}
+
+test "during a paper count, voting doesn't reopen and the roll doesn't change" {
+  expect not is_allowed("ann", officer, db => set_phase(edit db, :open(deadline + 1h), "counting"))
+  expect not is_allowed("ann", officer, db => add_cy(edit db, "counting"))
+  expect not is_allowed("ann", officer, db => put_paper_voter(edit db, "103", "counting"))
 }

@@ -1,4 +1,5 @@
 // An election's first screen, which has its lists, or its result once it has closed.
+import icons { Icon }
 import ../../src/elections { Overview }
 import ./election_layout { ElectionLayout }
 import ./list_cards { ListCard }
@@ -29,6 +30,11 @@ view OverviewScreen(id: Text) at "/elections/{id}" in ElectionLayout {
       }
       <Lists overview={@overview}/>
     }
+    :counting(_) => {
+      <Waiting/>
+      <Turnout overview={@overview}/>
+      <Lists overview={@overview}/>
+    }
     :closed(outcome) => {
       <Delegates contest={@contest} count={outcome.count}/>
       <Turnout overview={@overview}/>
@@ -37,6 +43,18 @@ view OverviewScreen(id: Text) at "/elections/{id}" in ElectionLayout {
       <Rankings contest={@contest} count={outcome.count}/>
     }
   }
+}
+
+view Waiting() {
+  <div class="card row call-to-vote">
+    <Icon name={icons.mail_open}/>
+    <hgroup>
+      <h2>"The paper ballots are being counted"</h2>
+      <p>
+        "Voting has closed. Some on the roll vote on paper, so the result comes once two officers have signed for the sheets that came back."
+      </p>
+    </hgroup>
+  </div>
 }
 
 view Lists(overview: Overview) {

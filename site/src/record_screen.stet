@@ -37,5 +37,6 @@ fn describe(entry: ShownEntry) -> Text {
     :enabled_voter => "{entry.officer} enabled {account}."
     :closed_early => "{entry.officer} closed voting early, and the ballots were counted."
     :closed_on_time => "Voting closed on time, and the ballots were counted."
+    :began_paper_count => "Voting closed on time, and the paper count began."
   }
 }

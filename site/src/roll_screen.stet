@@ -82,7 +82,7 @@ view RollScreen(
         if @overview.has_paper_voters { " Those with a staff number vote on paper." }
       </p>
     </hgroup>
-    if @overview.phase is not :closed(_) {
+    if @overview.phase is :draft | :open(_) {
       <div class="row">
         <button on.click={@is_adding_on_paper = true}>
           <Icon name={icons.mail}/>"Add paper voters"

@@ -5,10 +5,12 @@ import widgets/relative_time { RelativeTime }
 import ../../src/elections { Overview }
 
 pub view Turnout(overview: Overview) {
+  live is_online_only = overview.has_paper_voters and overview.phase is not :closed(_)
+
   <dl class="stats">
     <div><dt>"On the roll"</dt><dd>{overview.voters.with_commas()}</dd></div>
-    <div><dt>"Ballots cast"</dt><dd>{overview.ballots.with_commas()}</dd></div>
-    <div><dt>"Turnout"</dt><dd>{percent(overview.ballots, overview.voters)}</dd></div>
+    <div><dt>"Ballots cast" if @is_online_only { " online" }</dt><dd>{overview.ballots.with_commas()}</dd></div>
+    <div><dt>"Turnout" if @is_online_only { " so far" }</dt><dd>{percent(overview.ballots, overview.voters)}</dd></div>
   </dl>
 }
 
