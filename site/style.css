@@ -105,6 +105,9 @@ h2 { font-family: var(--font-heading); font-size: 1.45rem }
   .shell:has(> header > nav) .cast-bar { bottom: 3.4rem }
 }
 
+/* The paper count */
+.tick-off { align-items: end; margin-bottom: 1.5rem }
+
 /* Signing in */
 .sign-in { width: 100%; max-width: 24rem; margin-inline: auto }
 .signed-out { visibility: hidden }

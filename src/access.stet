@@ -67,6 +67,15 @@ pub fn election_to_run(db: State, _: Staff, id: Str, now: Moment) -> Election {
   saved
 }
 
+pub fn election_to_count(db: State, _: Staff, id: Str) -> Election {
+  saved = db.elections.get(id) else fail calls.not_found("That election has been deleted.")
+  match saved.phase {
+    :draft | :open(_) => fail calls.forbidden("The paper count only begins at the closing time.")
+    :counting(_) => saved
+    :closed(_) => fail calls.forbidden("The count is final, so this can no longer be changed.")
+  }
+}
+
 // An election's roll in the order of its addresses, with when each was added.
 pub fn roll(db: State, _: Staff, id: Str) -> List<(RollKey, Moment)> {
   db.roll.all().under(id).to_list()

@@ -146,6 +146,22 @@ pub fn keeps_record(before: State, after: State) -> Bool {
   after.record.all_old_rows(before.record, _ => false)
 }
 
+// ## The paper count
+
+fn may_change_count(before: State, after: State, tx: Tx, id: Str) -> Bool {
+  is_by_officer(tx) and is_counting(before, id) and is_counting(after, id)
+}
+
+fn is_counting(db: State, id: Str) -> Bool {
+  db.elections.read(id, saved => saved.phase is :counting(_)) == true
+}
+
+pub fn ticks_paper_voters(before: State, after: State, tx: Tx) -> Bool {
+  after.ticks.all_changes(before.ticks, (key, _, _) => {
+    may_change_count(before, after, tx, key.0) and after.paper_roll.has(key)
+  })
+}
+
 // ## Ballots
 
 pub fn casts_own_ballot(before: State, after: State, tx: Tx) -> Bool {

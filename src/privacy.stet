@@ -21,6 +21,7 @@ import ./record
 import ./roles { Role }
 import ./roll
 import ./state { CastBallot, RollKey, State }
+import ./ticks
 import ./voting
 
 // Two servers' data, which is the same apart from what's inside `voter`'s ballot at `key`.
@@ -82,6 +83,12 @@ pub fn roll_list(twins: Twins, staff: Staff, accounts: Members, id: Text, query:
   claim result
 
   reads_alike(twins, db => roll.page(staff, db, accounts, id, query))
+}
+
+pub fn ticks_list(twins: Twins, staff: Staff, id: Text, query: Query) -> Alike fails nothing {
+  claim result
+
+  reads_alike(twins, db => ticks.list(staff, db, id, query))
 }
 
 pub fn voting_mine(twins: Twins, user: User, id: Text) -> Alike fails nothing {
@@ -242,6 +249,14 @@ pub fn polls_extend(edit twins: Twins, call: Call, closes_at: Moment) -> Alike f
 
   writes_alike(edit twins.one, edit twins.other, call, (db, tx) => {
     polls.extend(call.staff, edit db, edit tx, call.id, closes_at)
+  })
+}
+
+pub fn ticks_set(edit twins: Twins, call: Call, number: Text, has_come: Bool) -> Alike fails nothing {
+  claim result
+
+  writes_alike(edit twins.one, edit twins.other, call, (db, _) => {
+    ticks.set(call.staff, edit db, call.id, number, has_come)
   })
 }
 

@@ -17,7 +17,7 @@ import ./paper_voters
 import ./record
 import ./state { database, PaperKey, PaperVoter, RollKey, State }
 
-pub type Status = no_account | not_voted | voted | on_paper
+pub type Status = no_account | not_voted | voted | on_paper | ticked_off
 
 // A paper voter has their staff number in place of an address. The last two fields are for a voter
 // who was added after opening. `added_by` is the officer's email address, or "" if an older version
@@ -100,6 +100,7 @@ fn voter_at(
 
 fn paper_voter_at(db: State, key: PaperKey, saved: PaperVoter) -> Voter {
   var voter = Voter { address: key.1, name: saved.name, status: :on_paper }
+  if db.ticks.has(key) { voter.status = :ticked_off }
   if saved.added_by is some(officer_id) {
     voter.added_at = saved.added_at
     voter.added_by = address_of(db, officer_id)

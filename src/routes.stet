@@ -12,6 +12,7 @@ import ./record
 import ./reset
 import ./roll
 import ./state { database }
+import ./ticks
 import ./voting
 
 // To keep one user from filling the server, add `calls_per_tenant` (`stet doc OVERLOAD`).
@@ -35,6 +36,7 @@ pub fn add(edit router: backend.Router) {
   record.add_routes(edit router)
   reset.add_routes(edit router)
   roll.add_routes(edit router)
+  ticks.add_routes(edit router)
   voting.add_routes(edit router)
 
   router.with(http.Options { memory: closing_memory }, group => closing.add_routes(edit group))

@@ -1,13 +1,15 @@
 // The election that most tests use. It has five seats, and lists of four, three and one.
 import calls { ExportCall, Seen }
 import time
+import server/scenarios
 import server/scenarios { TestClient }
 import ../share/ballot { Ballot, Vote }
 import ../share/election { Candidate, CandidateList, Contest, Details }
-import ./account { joined }
+import ./account { joined, signed_in }
 import ./closing
 import ./elections
 import ./lists
+import ./people { appointed }
 import ./polls
 import ./roll
 import ./voting
@@ -120,6 +122,17 @@ pub fn opened_with_paper(officer: TestClient) -> Text {
   id = prepared_with_paper(officer)
   open_until_friday(officer, id)
   id
+}
+
+// Ann casts Nora, Nils and Nils, and Ben casts Nora, Nora and an empty line, both from the Nurses'
+// list. The closing time then comes. Returns the election's id, and the officers Olga and Omar.
+pub fn at_paper_count() -> (Text, TestClient, TestClient) {
+  _ = appointed("omar", :officer)
+  id = opened_with_paper(appointed("olga", :officer).0)
+  joined("ann").send(casting(id, ballot_for(0, ["Nora", "Nils", "Nils"], committee())))
+  joined("ben").send(casting(id, ballot_for(0, ["Nora", "Nora"], committee())))
+  scenarios.wait(24h * 5)
+  (id, signed_in("olga"), signed_in("omar"))
 }
 
 pub fn casting(id: Str, ballot: Ballot, replacing: Int = 0) -> ExportCall<()> {

@@ -90,6 +90,9 @@ pub type State {
 
   // The rest of each roll. No account leads here, so none of these voters can vote online.
   pub paper_roll: store.Table<PaperKey, PaperVoter> = store.Table(),
+
+  // The paper voters whose envelopes came. It has no times, which could tie a voter to a sheet.
+  pub ticks: store.Table<PaperKey, ()> = store.Table(),
 }
 
 pub State is store.Tables
@@ -190,6 +193,12 @@ pub State is saved_state.Stored {
       changes.waits_for_paper(before, after, tx),
     )
     proved require in_the_post
+
+    ticked = tx.keeps_rule(
+      "only officers tick, only during the paper count, and only its paper voters",
+      changes.ticks_paper_voters(before, after, tx),
+    )
+    proved require ticked
 
     final =
       tx.keeps_rule("a result and its roll never change", changes.keeps_results(before, after))

@@ -266,3 +266,12 @@ test "during a paper count, voting doesn't reopen and the roll doesn't change" {
   expect not is_allowed("ann", officer, db => add_cy(edit db, "counting"))
   expect not is_allowed("ann", officer, db => put_paper_voter(edit db, "103", "counting"))
 }
+
+fn tick(edit db: State, number: Str, id: Str = "counting") { db.ticks.put((id, number), ()) }
+
+test "only officers tick, only during the paper count, and only its paper voters" {
+  expect is_allowed("ann", officer, db => tick(edit db, "101"))
+  expect not is_allowed("ann", db => tick(edit db, "101"))
+  expect not is_allowed("ann", officer, db => tick(edit db, "999"))
+  expect not is_allowed("ann", officer, on_paper: ["101"], db => tick(edit db, "101", "open"))
+}

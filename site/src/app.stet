@@ -7,6 +7,7 @@ import ./ballot_screen
 import ./home_screen
 import ./list_editor
 import ./overview_screen
+import ./paper_count_screen
 import ./papers_screen
 import ./people_screen
 import ./record_screen

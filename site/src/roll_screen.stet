@@ -13,10 +13,11 @@ table label(status: Status) -> Str {
   :not_voted  => "Hasn't voted"
   :voted      => "Voted"
   :on_paper   => "Votes on paper"
+  :ticked_off => "Voted on paper"
 }
 
 fn columns_for(is_draft: Bool, has_paper_voters: Bool) -> List<Column> {
-  possible = Status.all.filter(status => has_paper_voters or status is not :on_paper)
+  possible = Status.all.filter(status => has_paper_voters or status is not :on_paper | :ticked_off)
   statuses = possible.map(status => FilterOption { value: status.name, label: label(status) })
   var shown: List<Column> = [
     column("address", if has_paper_voters { "Email or number" } else { "Email" }),
@@ -97,7 +98,7 @@ view RollScreen(
     view cell(voter, field) {
       match field {
         "status" => <span class="row">
-          <span class="status" class.success={voter.status is :voted}>{label(voter.status)}</span>
+          <span class="status" class.success={voter.status is :voted | :ticked_off}>{label(voter.status)}</span>
           if voter.is_disabled { <span class="badge danger">"Account disabled"</span> }
         </span>
         "added_at" => if voter.added_at is some(added_at) {

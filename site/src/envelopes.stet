@@ -1,0 +1,86 @@
+// Ticking off the paper voters whose envelopes came.
+import extra/data_table { Column, DataTable, FilterOption, Query, column }
+import calls
+import widgets/toasts
+import ../../src/ticks { Envelope }
+import ./layout { Field }
+
+table label(has_come: Bool) -> Str {
+  true  => "Ticked off"
+  false => "Not ticked off"
+}
+
+fn columns_for(may_change: Bool) -> List<Column> {
+  options = [true, false].map(it => FilterOption { value: "{it}", label: label(it) })
+  var shown: List<Column> = [
+    column("number", "Number", sortable: false),
+    column("name", "Name", sortable: false),
+    column("has_come", "Envelope", sortable: false, options: options),
+  ]
+
+  if may_change { shown.push(data_table.actions_column("Undo")) }
+  shown
+}
+
+pub view Envelopes(id: Text, may_change: Bool) {
+  var query = Query { page_size: 10 }
+  live latest = Server.ticks.list(id, @query)
+  live found = calls.keep_previous(@latest)
+  live columns = columns_for(may_change)
+  live table = data_table.table(
+    @found.value?.rows,
+    envelope => envelope.number,
+    @columns,
+    @query,
+    server_total: @found.value?.total else 0,
+    is_loading: @found.is_stale,
+    on.query: @query = value,
+  )
+
+  fn tick(number: Text) {
+    was = await Server.ticks.set(id, number, true)
+    if was.has_come {
+      toasts.show("{was.number} {was.name} was already ticked off.", kind: :warning)
+    } else {
+      toasts.show("Ticked off {was.number} {was.name}.", kind: :success)
+    }
+  }
+
+  <section>
+    <hgroup>
+      <h2>"Envelopes"</h2>
+      <p>"Tick off each voter whose envelope came. Mix the sheets before you read any."</p>
+    </hgroup>
+    if may_change {
+      <form
+        class="row tick-off"
+        on.submit={
+          await tick(form)
+          form.reset()
+        }
+      >
+        <Field label="Staff number" name="number" autocomplete="off" required/>
+        <button>"Tick off"</button>
+      </form>
+    }
+    <DataTable table={@table} label="Envelopes" class="envelopes">
+      view cell(envelope, field) {
+        match field {
+          "has_come" => <span class="status" class.success={envelope.has_come}>{label(envelope.has_come)}</span>
+          "actions" => if envelope.has_come { <UndoButton id={id} envelope={envelope}/> }
+          else => "{@table.cell_text(envelope, field)}"
+        }
+      }
+    </DataTable>
+  </section>
+}
+
+view UndoButton(id: Text, envelope: Envelope) {
+  <button
+    class="ghost small"
+    aria-label="Undo the tick for {envelope.number}"
+    on.click={_ = await Server.ticks.set(id, envelope.number, false)}
+  >
+    "Undo"
+  </button>
+}
