@@ -36,6 +36,13 @@ pub fn Ballot.fault(self, contest: Contest) -> Fault? {
   none
 }
 
+// The faults that striking names can't mend.
+pub fn Ballot.stray_mark(self, contest: Contest) -> Fault? {
+  if @list is some(list) and list >= contest.lists.size { return :unknown_list }
+  if not @votes.all(vote => is_standing(contest, vote)) { return :unknown_candidate }
+  none
+}
+
 fn is_standing(contest: Contest, vote: Vote) -> Bool {
   contest.lists.get(vote.list) is some(list) and vote.place < list.candidates.size
 }

@@ -153,6 +153,7 @@ const only_for_officers: List<Text> = [
   "/_calls/lists/*",
   "/_calls/polls/*",
   "/_calls/roll/*",
+  "/_calls/sheets/*",
   "/_calls/ticks/*",
   "/_calls/elections/create",
   "/_calls/elections/update",

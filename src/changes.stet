@@ -162,6 +162,27 @@ pub fn ticks_paper_voters(before: State, after: State, tx: Tx) -> Bool {
   })
 }
 
+pub fn has_valid_sheets(before: State, after: State, tx: Tx) -> Bool {
+  after.sheets.all_changes(before.sheets, (key, _, later) => {
+    if not may_change_count(before, after, tx, key.0) { return false }
+    sheet = later else return true
+    saved = after.elections.get(key.0) else return false
+    counted = sheet.written.counted(saved.contest.details.seats) else return true
+    counted.fault(saved.contest) is none
+  })
+}
+
+pub fn numbers_sheets(before: State, after: State) -> Bool {
+  are_new = after.sheets.all_changes(before.sheets, (key, earlier, _) => {
+    earlier is not none
+      or before.paper_count(key.0).last_number < key.1 <= after.paper_count(key.0).last_number
+  })
+
+  are_new and after.paper_counts.all_changes(before.paper_counts, (id, _, _) => {
+    before.paper_count(id).last_number <= after.paper_count(id).last_number
+  })
+}
+
 // ## Ballots
 
 pub fn casts_own_ballot(before: State, after: State, tx: Tx) -> Bool {

@@ -11,6 +11,7 @@ import server/members { Members }
 import server/private_rows { Private }
 import ../share/ballot { Ballot }
 import ../share/election { CandidateList, Contest, Details }
+import ../share/striking { Written }
 import ./account
 import ./closing
 import ./elections
@@ -20,6 +21,7 @@ import ./polls
 import ./record
 import ./roles { Role }
 import ./roll
+import ./sheets
 import ./state { CastBallot, RollKey, State }
 import ./ticks
 import ./voting
@@ -83,6 +85,12 @@ pub fn roll_list(twins: Twins, staff: Staff, accounts: Members, id: Text, query:
   claim result
 
   reads_alike(twins, db => roll.page(staff, db, accounts, id, query))
+}
+
+pub fn sheets_list(twins: Twins, staff: Staff, id: Text, query: Query) -> Alike fails nothing {
+  claim result
+
+  reads_alike(twins, db => sheets.list(staff, db, id, query))
 }
 
 pub fn ticks_list(twins: Twins, staff: Staff, id: Text, query: Query) -> Alike fails nothing {
@@ -257,6 +265,30 @@ pub fn ticks_set(edit twins: Twins, call: Call, number: Text, has_come: Bool) ->
 
   writes_alike(edit twins.one, edit twins.other, call, (db, _) => {
     ticks.set(call.staff, edit db, call.id, number, has_come)
+  })
+}
+
+pub fn sheets_enter(edit twins: Twins, call: Call, written: Written) -> Alike fails nothing {
+  claim result
+
+  writes_alike(edit twins.one, edit twins.other, call, (db, _) => {
+    sheets.enter(call.staff, edit db, call.id, written)
+  })
+}
+
+pub fn sheets_correct(edit twins: Twins, call: Call, number: Int, seen: Seen<Int>, written: Written) -> Alike fails nothing {
+  claim result
+
+  writes_alike(edit twins.one, edit twins.other, call, (db, _) => {
+    sheets.correct(call.staff, edit db, call.id, number, seen, written)
+  })
+}
+
+pub fn sheets_delete(edit twins: Twins, call: Call, number: Int, seen: Seen<Int>) -> Alike fails nothing {
+  claim result
+
+  writes_alike(edit twins.one, edit twins.other, call, (db, _) => {
+    sheets.delete(call.staff, edit db, call.id, number, seen)
   })
 }
 

@@ -11,6 +11,7 @@ import ./polls
 import ./record
 import ./reset
 import ./roll
+import ./sheets
 import ./state { database }
 import ./ticks
 import ./voting
@@ -36,6 +37,7 @@ pub fn add(edit router: backend.Router) {
   record.add_routes(edit router)
   reset.add_routes(edit router)
   roll.add_routes(edit router)
+  sheets.add_routes(edit router)
   ticks.add_routes(edit router)
   voting.add_routes(edit router)
 

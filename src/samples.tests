@@ -5,6 +5,7 @@ import server/scenarios
 import server/scenarios { TestClient }
 import ../share/ballot { Ballot, Vote }
 import ../share/election { Candidate, CandidateList, Contest, Details }
+import ../share/striking { Written }
 import ./account { joined, signed_in }
 import ./closing
 import ./elections
@@ -134,6 +135,9 @@ pub fn at_paper_count() -> (Text, TestClient, TestClient) {
   scenarios.wait(24h * 5)
   (id, signed_in("olga"), signed_in("omar"))
 }
+
+// A sheet in the committee's election.
+pub fn sheet_for(list: Size?, names: [Str]) -> Written { :marked(ballot_for(list, names, committee())) }
 
 pub fn casting(id: Str, ballot: Ballot, replacing: Int = 0) -> ExportCall<()> {
   Server.voting.cast(id, Seen.of(replacing), ballot)

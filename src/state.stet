@@ -7,6 +7,7 @@ import server/store
 import ../share/ballot { Ballot }
 import ../share/election { Contest, Name }
 import ../share/result { Count }
+import ../share/striking { Written }
 import ./changes
 import ./roles { Role }
 
@@ -71,6 +72,14 @@ pub type PaperKey = (Text, Text)
 // `added_by` is the user id of the officer who added them, if that was after opening.
 pub data PaperVoter { name: Name, added_at: Moment, added_by: Text? }
 
+// An election's id, and a sheet's number.
+pub type SheetKey = (Text, Int)
+
+// `revision` counts its corrections. Like a tick, it has no time.
+pub data Sheet { written: Written, revision: Int = 0 }
+
+pub data PaperCount { last_number: Int = 0 }
+
 pub type State {
   pub names: store.Table<Text, Name> = store.Table(),  // by user id
 
@@ -93,6 +102,8 @@ pub type State {
 
   // The paper voters whose envelopes came. It has no times, which could tie a voter to a sheet.
   pub ticks: store.Table<PaperKey, ()> = store.Table(),
+  pub sheets: store.Table<SheetKey, Sheet> = store.Table(),
+  pub paper_counts: store.Table<Text, PaperCount> = store.Table(),  // by election
 }
 
 pub State is store.Tables
@@ -100,6 +111,8 @@ pub State is store.Tables
 pub fn State.roll_size(self, id: Str) -> Int { @roll.count_under(id) + @paper_roll.count_under(id) }
 
 pub fn State.has_paper_voters(self, id: Str) -> Bool { @paper_roll.count_under(id) > 0 }
+
+pub fn State.paper_count(self, id: Str) -> PaperCount { @paper_counts.get(id) else PaperCount {} }
 
 pub spec fn State.ballot_at(self, key: RollKey) -> CastBallot? { contents(try @ballots.row(key)) }
 
@@ -199,6 +212,15 @@ pub State is saved_state.Stored {
       changes.ticks_paper_voters(before, after, tx),
     )
     proved require ticked
+
+    entered = tx.keeps_rule(
+      "only officers change sheets, only during the paper count, and each counts as a valid ballot",
+      changes.has_valid_sheets(before, after, tx),
+    )
+    proved require entered
+
+    numbered = tx.keeps_rule("no sheet's number is reused", changes.numbers_sheets(before, after))
+    proved require numbered
 
     final =
       tx.keeps_rule("a result and its roll never change", changes.keeps_results(before, after))

@@ -50,6 +50,7 @@ fn is_allowed(
   before.elections.put("closed", closed_board())
   set_phase(edit before, :counting(deadline), "counting")
   for number in ["101", "102"] { put_paper_voter(edit before, number, "counting", by: none) }
+  before.paper_counts.put("counting", PaperCount { last_number: 3 })
   for name in roll { before.roll.put(("open", "{name}@x.org"), Moment.epoch()) }
   for name in ["ann", "bo", "cy"] { before.addresses.put(name, "{name}@x.org") }
   before.record.put(("open", 0), entry_by("olga"))
@@ -274,4 +275,21 @@ test "only officers tick, only during the paper count, and only its paper voters
   expect not is_allowed("ann", db => tick(edit db, "101"))
   expect not is_allowed("ann", officer, db => tick(edit db, "999"))
   expect not is_allowed("ann", officer, on_paper: ["101"], db => tick(edit db, "101", "open"))
+}
+
+fn put_sheet(edit db: State, number: Int, written: Written = :spoiled, id: Str = "counting") {
+  db.sheets.put((id, number), Sheet { written })
+  db.paper_counts.put(id, PaperCount { ..db.paper_count(id), last_number: max(number, 3) })
+}
+
+test "only officers change sheets, only during the paper count, and each counts as a valid ballot" {
+  expect is_allowed("ann", officer, db => put_sheet(edit db, 4))
+  expect not is_allowed("ann", db => put_sheet(edit db, 4))
+  expect not is_allowed("ann", officer, db => put_sheet(edit db, 4, id: each("open", "closed")))
+  expect not is_allowed("ann", officer, db => put_sheet(edit db, 4, :marked(ballot_for(9, []))))
+}
+
+test "no sheet's number is reused" {
+  expect not is_allowed("ann", officer, db => put_sheet(edit db, each(0, 3)))
+  expect not is_allowed("ann", officer, db => db.paper_counts.remove("counting"))
 }

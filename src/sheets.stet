@@ -1,0 +1,76 @@
+// Entering the paper sheets as they're written, and correcting them.
+import calls { Seen }
+import fields
+import extra/data_table { Query, ServerPage }
+import server/backend { Staff }
+import ../share/election { Contest }
+import ../share/striking { Written }
+import ./access
+import ./state { PaperCount, Sheet, State }
+
+pub data ShownSheet { key number: Int, written: Written, revision: Int }
+
+pub ShownSheet is fields.Fields
+
+// A search finds just the sheet with that number.
+export query list(staff: Staff, db: State, id: Text, query: Query) -> ServerPage<ShownSheet> {
+  var keys = db.sheets.all().under(id).keys()
+  if not query.search.is_blank() {
+    wanted = query.search.trim().replace(",", "").to_int()
+    keys.retain(key => key.1 == wanted)
+  }
+
+  if query.order("-number").is_descending { keys.reverse() }
+  page = query.page_of(keys)
+  rows = page.rows.map(key => {
+    Sheet { written, revision } = access.sheet(db, staff, key)
+    ShownSheet { number: key.1, written, revision }
+  })
+
+  ServerPage { rows, total: page.total, query: page.query }
+}
+
+// Returns the sheet's number.
+export mutation enter(staff: Staff, edit db: State, id: Text, written: Written) -> Int {
+  check(written, access.election_to_count(db, staff, id).contest)
+  number = db.paper_count(id).last_number + 1
+  db.sheets.insert((id, number), Sheet { written })
+  db.paper_counts.put(id, PaperCount { ..db.paper_count(id), last_number: number })
+  number
+}
+
+// `revision` is that of the sheet as the officer saw it.
+export mutation correct(
+  staff: Staff,
+  edit db: State,
+  id: Text,
+  number: Int,
+  revision: Seen<Int>,
+  written: Written,
+) {
+  check(written, access.election_to_count(db, staff, id).contest)
+  sheet = unchanged_sheet(db, staff, id, number, revision)
+  if written == sheet.written { return }
+  db.sheets.put((id, number), Sheet { written, revision: sheet.revision + 1 })
+}
+
+export mutation delete(staff: Staff, edit db: State, id: Text, number: Int, revision: Seen<Int>) {
+  _ = access.election_to_count(db, staff, id)
+  _ = unchanged_sheet(db, staff, id, number, revision)
+  db.sheets.remove((id, number))
+}
+
+fn check(written: Written, contest: Contest) {
+  if written is :marked(marks) and marks.stray_mark(contest) is some(fault) {
+    fail calls.invalid(fault.message)
+  }
+}
+
+fn unchanged_sheet(db: State, staff: Staff, id: Str, number: Int, revision: Seen<Int>) -> Sheet {
+  sheet = access.sheet(db, staff, (id, number))
+  revision.check_unchanged(
+    sheet.revision,
+    message: "Sheet {number} has changed since you looked, so look at it again.",
+  )
+  sheet
+}
