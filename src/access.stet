@@ -5,7 +5,9 @@ import server/backend { Staff, User }
 import server/private_rows { Private }
 import ../share/election { Contest }
 import ./roles { Role }
-import ./state { CastBallot, Election, Entry, PaperKey, PaperVoter, RollKey, Sheet, SheetKey, State }
+import ./state {
+  CastBallot, Election, Entry, PaperKey, PaperVoter, RollKey, Sheet, SheetKey, State,
+}
 
 pub fn is_officer(user: User) -> Bool { user.role >= Role.officer.rank() }
 
@@ -87,7 +89,8 @@ pub fn paper_roll(db: State, _: Staff, id: Str) -> List<(PaperKey, PaperVoter)> 
 }
 
 pub fn sheet(db: State, _: Staff, key: SheetKey) -> Sheet {
-  db.sheets.get(key) else fail calls.not_found("There's no sheet {key.1}. It may have been deleted.")
+  db.sheets.get(key)
+    else fail calls.not_found("There's no sheet {key.1}. It may have been deleted.")
 }
 
 // Only an officer is told whose account a line is about.

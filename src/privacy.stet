@@ -260,7 +260,8 @@ pub fn polls_extend(edit twins: Twins, call: Call, closes_at: Moment) -> Alike f
   })
 }
 
-pub fn ticks_set(edit twins: Twins, call: Call, number: Text, has_come: Bool) -> Alike fails nothing {
+pub fn ticks_set(edit twins: Twins, call: Call, number: Text, has_come: Bool) -> Alike
+    fails nothing {
   claim result
 
   writes_alike(edit twins.one, edit twins.other, call, (db, _) => {
@@ -276,7 +277,13 @@ pub fn sheets_enter(edit twins: Twins, call: Call, written: Written) -> Alike fa
   })
 }
 
-pub fn sheets_correct(edit twins: Twins, call: Call, number: Int, seen: Seen<Int>, written: Written) -> Alike fails nothing {
+pub fn sheets_correct(
+  edit twins: Twins,
+  call: Call,
+  number: Int,
+  seen: Seen<Int>,
+  written: Written,
+) -> Alike fails nothing {
   claim result
 
   writes_alike(edit twins.one, edit twins.other, call, (db, _) => {
@@ -284,7 +291,8 @@ pub fn sheets_correct(edit twins: Twins, call: Call, number: Int, seen: Seen<Int
   })
 }
 
-pub fn sheets_delete(edit twins: Twins, call: Call, number: Int, seen: Seen<Int>) -> Alike fails nothing {
+pub fn sheets_delete(edit twins: Twins, call: Call, number: Int, seen: Seen<Int>) -> Alike
+    fails nothing {
   claim result
 
   writes_alike(edit twins.one, edit twins.other, call, (db, _) => {

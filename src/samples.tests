@@ -137,7 +137,9 @@ pub fn at_paper_count() -> (Text, TestClient, TestClient) {
 }
 
 // A sheet in the committee's election.
-pub fn sheet_for(list: Size?, names: [Str]) -> Written { :marked(ballot_for(list, names, committee())) }
+pub fn sheet_for(list: Size?, names: [Str]) -> Written {
+  :marked(ballot_for(list, names, committee()))
+}
 
 pub fn casting(id: Str, ballot: Ballot, replacing: Int = 0) -> ExportCall<()> {
   Server.voting.cast(id, Seen.of(replacing), ballot)

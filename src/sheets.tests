@@ -1,5 +1,6 @@
 import tasks
-import server/scenarios { TestClient }
+import test_tabs { BrowserTab, css, role }
+import server/scenarios { TestClient, wait }
 import ../share/ballot { Ballot, Vote }
 import ./account { signed_in }
 import ./main { play }
@@ -113,5 +114,114 @@ test "sheets are listed with the newest first, and a search finds just that numb
     expect numbers_in(olga, id, Query { page_size: 10, page: 2, sort: "number" }) == [11, 12]
     expect numbers_in(olga, id, Query { search: " 1 " }) == [1]
     expect numbers_in(olga, id, Query { search: "Tom" }).is_empty()
+  })
+}
+
+// ## On the page
+
+pub fn fill_in(tab: BrowserTab, list: Str, names: [Str]) {
+  tab.click("Enter a sheet")
+  tab.type("Its list", list)
+  for name in names {
+    tab.type("Next name", name)
+    tab.press_in("Next name", "enter")
+  }
+}
+
+test "an officer enters sheets as they're written, and is shown what was struck" with test_tabs {
+  play(() => {
+    (id, olga, _) = at_paper_count()
+    tab = olga.open_tab("/elections/{id}/paper-count")
+    expect tab.is_visible("There are no sheets.")
+    fill_in(tab, "Technicians", ["Tess", "tess", "Tess", "Tim", "Tom", "nor"])
+    expect tab.texts(css("dialog del")) == ["Tess", "Nora"]
+    tab.click("Save sheet")
+    expect tab.is_visible("That's sheet 1.")
+
+    fill_in(tab, "Nurses", [])
+    for button in [
+      "Fill in the printed names",
+      "Remove Nils from line 2",
+      "Repeat Nora below line 1",
+      "Save sheet",
+    ] {
+      tab.click(button)
+    }
+
+    for list in ["No list", "Spoiled"] {
+      fill_in(tab, list, [])
+      tab.click("Save sheet")
+    }
+
+    expect listed(olga, id) == [
+      (4, :spoiled),
+      (3, sheet_for(none, [])),
+      (2, sheet_for(0, ["Nora", "Nora", "Nina"])),
+      (1, sheet_for(1, ["Tess", "Tess", "Tess", "Tom", "Nora"])),
+    ]
+    expect tab.texts(css(".sheets td:nth-child(2)"))
+      == ["Spoiled", "No list", "Nurses", "Technicians"]
+    expect tab.texts(css(".written-names")) == [
+      "3 empty lines",
+      "Nora, Nora, Nina",
+      "Tess, Tess, Tess (struck: already named twice), Tom, Nora (struck: beyond the seats)",
+    ]
+  })
+}
+
+test "an officer finds a sheet by its number, moves a name up, and deletes another" with test_tabs {
+  play(() => {
+    (id, olga, _) = at_paper_count()
+    for _ in 0..12 {
+      _ = olga.send(Server.sheets.enter(id, sheet_for(0, ["Nora", "Nils", "Nina", "Tom"])))
+    }
+
+    tab = olga.open_tab("/elections/{id}/paper-count")
+    tab.click("Delete sheet 12")
+    tab.click("Delete it")
+    tab.type("Find a sheet by number", "1")
+    wait(1s)
+    expect tab.texts(css(".sheets td:first-child")) == ["1"]
+    tab.click("Correct sheet 1")
+    tab.focus(css("dialog li:last-child button:not(.mention button)"))
+    for key in ["space", "arrowup", "space"] { tab.press(key) }
+    tab.click("Save sheet")
+    expect tab.texts(css(".written-names")) == ["Nora, Nils, Tom, Nina (struck: beyond the seats)"]
+    expect olga.send(Server.sheets.list(id, Query {})).total == 11
+  })
+}
+
+test "the page doesn't correct or delete a sheet that changed while its dialog was open"
+    with test_tabs {
+  play(() => {
+    (id, olga, omar) = at_paper_count()
+    _ = olga.send(Server.sheets.enter(id, sheet_for(1, ["Tom"])))
+    tab = olga.open_tab("/elections/{id}/paper-count")
+    (first, second) = each(("Correct sheet 1", "Save sheet"), ("Delete sheet 1", "Delete it"))
+    tab.click(first)
+    omar.send(Server.sheets.correct(id, 1, Seen.of(0), :spoiled))
+    wait(5s)
+    tab.click(second)
+    expect tab.has_text(role(:alert), "changed") and listed(olga, id) == [(1, :spoiled)]
+  })
+}
+
+test "a sheet whose reply is lost is saved once, and another just like it is saved too"
+    with test_tabs {
+  play(() => {
+    (id, olga, _) = at_paper_count()
+    tab = olga.open_tab("/elections/{id}/paper-count")
+    fill_in(tab, "Nurses", ["Tom"])
+    is_given_up = each(false, true)
+    tab.set_network(:lost_reply(if is_given_up { 50 } else { 1 }))
+    tab.click("Save sheet")
+    wait(1m)
+    tab.set_network(:ok)
+    if is_given_up { tab.click("Save sheet") }
+    expect listed(olga, id) == [(1, sheet_for(0, ["Tom"]))]
+
+    fill_in(tab, "Nurses", ["Tom"])
+    tab.click("Save sheet")
+    expect numbers_in(olga, id, Query {}) == [2, 1]
   })
 }

@@ -29,7 +29,9 @@ pub view ElectionLayout(id: Text, children: view()) at "/elections/{id}" in Shel
     if @overview.may_run and @overview.has_paper_voters and @overview.phase is not :draft {
       <SectionLink href="/elections/{id}/papers" section="papers">"Papers"</SectionLink>
       if @overview.phase is not :open(_) {
-        <SectionLink href="/elections/{id}/paper-count" section="paper-count">"Paper count"</SectionLink>
+        <SectionLink href="/elections/{id}/paper-count" section="paper-count">
+          "Paper count"
+        </SectionLink>
       }
     }
     <SectionLink href="/elections/{id}/record" section="record">"Record"</SectionLink>

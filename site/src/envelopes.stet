@@ -1,6 +1,6 @@
 // Ticking off the paper voters whose envelopes came.
-import extra/data_table { Column, DataTable, FilterOption, Query, column }
 import calls
+import extra/data_table { Column, DataTable, FilterOption, Query, column }
 import widgets/toasts
 import ../../src/ticks { Envelope }
 import ./layout { Field }
@@ -66,7 +66,9 @@ pub view Envelopes(id: Text, may_change: Bool) {
     <DataTable table={@table} label="Envelopes" class="envelopes">
       view cell(envelope, field) {
         match field {
-          "has_come" => <span class="status" class.success={envelope.has_come}>{label(envelope.has_come)}</span>
+          "has_come" => <span class="status" class.success={envelope.has_come}>
+            {label(envelope.has_come)}
+          </span>
           "actions" => if envelope.has_come { <UndoButton id={id} envelope={envelope}/> }
           else => "{@table.cell_text(envelope, field)}"
         }

@@ -2,6 +2,7 @@
 import ../../src/elections
 import ./election_layout { ElectionLayout }
 import ./envelopes { Envelopes }
+import ./sheet_table { Sheets }
 
 view PaperCountScreen(id: Text) at "/elections/{id}/paper-count" in ElectionLayout {
   live overview = await Server.elections.overview(id)
@@ -13,5 +14,6 @@ view PaperCountScreen(id: Text) at "/elections/{id}/paper-count" in ElectionLayo
     <p class="empty">"The paper count only begins at the closing time."</p>
   } else {
     <Envelopes id={id} may_change={@may_change}/>
+    <Sheets id={id} contest={@overview.contest} may_change={@may_change}/>
   }
 }

@@ -22,11 +22,15 @@ view PapersScreen(id: Text) at "/elections/{id}/papers" in ElectionLayout {
       <button class="primary" on.click={Window.print()}><Icon name={icons.printer}/>"Print"</button>
     </header>
     <div class="papers">
-      for list in @contest.lists { <BallotPaper contest={@contest} list={list} closes_at={closes_at}/> }
+      for list in @contest.lists {
+        <BallotPaper contest={@contest} list={list} closes_at={closes_at}/>
+      }
       <BallotPaper contest={@contest} list={none} closes_at={closes_at}/>
     </div>
   } else {
-    <p class="empty">"The papers can be printed once voting has opened, and the lists are final."</p>
+    <p class="empty">
+      "The papers can be printed once voting has opened, and the lists are final."
+    </p>
   }
 }
 
@@ -40,7 +44,11 @@ view BallotPaper(contest: Contest, list: CandidateList?, closes_at: Moment) {
     </p>
     <Instructions seats={contest.details.seats} has_list={list is not none}/>
     <h3>
-      if list is some(chosen) { "{chosen.association} ({chosen.short_name})" } else { "Blank paper" }
+      if list is some(chosen) {
+        "{chosen.association} ({chosen.short_name})"
+      } else {
+        "Blank paper"
+      }
     </h3>
     <ol>
       for line in 0..contest.details.seats {

@@ -98,7 +98,9 @@ view RollScreen(
     view cell(voter, field) {
       match field {
         "status" => <span class="row">
-          <span class="status" class.success={voter.status is :voted | :ticked_off}>{label(voter.status)}</span>
+          <span class="status" class.success={voter.status is :voted | :ticked_off}>
+            {label(voter.status)}
+          </span>
           if voter.is_disabled { <span class="badge danger">"Account disabled"</span> }
         </span>
         "added_at" => if voter.added_at is some(added_at) {
@@ -183,12 +185,15 @@ view AddOnPaperDialog(id: Text, is_final: Bool, on.close) {
       </p>
       <div>
         <label>
-          "Staff numbers and names" <textarea class="pasted" name="voters" required autofocus></textarea>
+          "Staff numbers and names"
+          <textarea class="pasted" name="voters" required autofocus></textarea>
         </label>
       </div>
       <p class="alert warning">
         "Two officers will be needed: with a paper voter, there's no result until both have signed the paper count. Voting can't be closed early either."
-        if is_final { " Voting has opened, so this is final. Nobody you add can be taken off again." }
+        if is_final {
+          " Voting has opened, so this is final. Nobody you add can be taken off again."
+        }
       </p>
       <footer>
         <button type="button" on.click={on.close()}>"Cancel"</button>

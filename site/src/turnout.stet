@@ -9,8 +9,18 @@ pub view Turnout(overview: Overview) {
 
   <dl class="stats">
     <div><dt>"On the roll"</dt><dd>{overview.voters.with_commas()}</dd></div>
-    <div><dt>"Ballots cast" if @is_online_only { " online" }</dt><dd>{overview.ballots.with_commas()}</dd></div>
-    <div><dt>"Turnout" if @is_online_only { " so far" }</dt><dd>{percent(overview.ballots, overview.voters)}</dd></div>
+    <div>
+      <dt>
+        "Ballots cast" if @is_online_only { " online" }
+      </dt>
+      <dd>{overview.ballots.with_commas()}</dd>
+    </div>
+    <div>
+      <dt>
+        "Turnout" if @is_online_only { " so far" }
+      </dt>
+      <dd>{percent(overview.ballots, overview.voters)}</dd>
+    </div>
   </dl>
 }
 

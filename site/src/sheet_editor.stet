@@ -1,0 +1,198 @@
+// The dialog in which an officer enters a paper sheet, or corrects one.
+import icons { Icon }
+import text_search
+import extra/sortable { Sortable }
+import widgets/combobox
+import widgets/dialog
+import ../../share/ballot { Ballot, Vote }
+import ../../share/election { Contest }
+import ../../share/striking { Fate, Written }
+import ./list_cards { ListTag }
+import ./sheet { candidate_for }
+
+pub type Heading = list(Size) | blank | spoiled
+
+pub fn heading_of(written: Written) -> Heading {
+  :marked(marks) = written else return :spoiled
+  if marks.list is some(list) { :list(list) } else { :blank }
+}
+
+pub fn heading_label(contest: Contest, heading: Heading) -> Text {
+  match heading {
+    :list(position) => contest.lists[position].association
+    :blank => "No list"
+    :spoiled => "Spoiled"
+  }
+}
+
+pub view WrittenName(contest: Contest, vote: Vote, fate: Fate) {
+  name = candidate_for(contest, vote).name
+
+  match fate {
+    :counts => <span>{name}</span>
+    :third_mention => <span><del>{name}</del>" (struck: already named twice)"</span>
+    :beyond_seats => <span><del>{name}</del>" (struck: beyond the seats)"</span>
+  }
+}
+
+// A name can be on a sheet any number of times, so each mention has an id.
+data Mention { id: Int, vote: Vote }
+
+fn mentions_on(written: Written?) -> List<Mention> {
+  some(:marked(marks)) = written else return []
+  List.filled_by(marks.votes.size, at => Mention { id: at, vote: marks.votes[at] })
+}
+
+fn headings_in(contest: Contest) -> List<Heading> {
+  List.filled_by(contest.lists.size, position => Heading.list(position)) + [:blank, :spoiled]
+}
+
+// This isn't a form, in which Enter after a mistyped name would save half a sheet.
+pub view SheetEditor(title: Text, contest: Contest, was: Written?, on.save: Written, on.close) {
+  live headings = headings_in(contest)
+  var chosen: Int? = if was is some(written) {
+    headings_in(contest).find(heading_of(written))
+  } else {
+    none
+  }
+
+  var mentions = mentions_on(was)
+  live heading = @chosen.map(at => @headings[at])
+
+  fn save() {
+    votes = @mentions.map(mention => mention.vote)
+    written: Written = match @heading else return {
+      :list(list) => :marked(Ballot { list, votes })
+      :blank => :marked(Ballot { list: none, votes })
+      :spoiled => :spoiled
+    }
+
+    await on.save(written)
+    await on.close()
+  }
+
+  <dialog.Dialog aria-label={title} on.close={on.close()}>
+    <div class="stack">
+      <h2>{title}</h2>
+      <label>
+        "Its list"
+        <select value={edit @chosen} autofocus>
+          <option value="">"Choose…"</option>
+          for at, choice in @headings key at {
+            <option value="{at}">{heading_label(contest, choice)}</option>
+          }
+        </select>
+      </label>
+      match @heading {
+        none => {}
+        some(:list(list)) => <Names contest={contest} list={list} mentions={edit @mentions}/>
+        some(:blank) => <Names contest={contest} list={none} mentions={edit @mentions}/>
+        some(:spoiled) => <p class="muted">"A spoiled sheet counts for turnout alone."</p>
+      }
+      <footer class="row">
+        <button class="end" on.click={on.close()}>"Cancel"</button>
+        <button class="primary" disabled={@heading is none} on.click={await save()}>
+          "Save sheet"
+        </button>
+      </footer>
+    </div>
+  </dialog.Dialog>
+}
+
+view Names(contest: Contest, list: Size?, edit mentions: List<Mention>) {
+  live marks = Ballot { list, votes: @mentions.map(mention => mention.vote) }
+  live fates = striking.read(@marks, contest.details.seats).fates
+  var typed = ""
+
+  fn write(at: Int, vote: Vote) {
+    @mentions.insert(at, Mention { id: Random.below(1 << 50), vote })
+  }
+
+  <p class="muted">
+    "Enter each name that the voter didn't cross out, from the top, even if there are too many."
+  </p>
+  if list is some(chosen) and @mentions.is_empty() {
+    <div>
+      <button
+        on.click={
+          for place in 0..contest.lists[chosen].candidates.size {
+            write(place, Vote { list: chosen, place })
+          }
+          Window.focus("next-name")
+        }
+      >
+        "Fill in the printed names"
+      </button>
+    </div>
+  }
+  <Sortable
+    items={@mentions}
+    id={mention => mention.id}
+    name={mention => candidate_for(contest, mention.vote).name}
+    label="The names in order"
+    by_handle_only={true}
+    on.move={value.apply(edit @mentions, mention => mention.id)}
+  >
+    view row(mention) {
+      at = @mentions.find_where(other => other.id == mention.id) else return
+      name = candidate_for(contest, mention.vote).name
+
+      <div class="mention">
+        <small class="muted">"{at + 1}"</small>
+        <WrittenName contest={contest} vote={mention.vote} fate={@fates[at]}/>
+        <button
+          class="ghost icon small"
+          aria-label="Repeat {name} below line {at + 1}"
+          title="Repeat"
+          on.click={write(at + 1, mention.vote)}
+        >
+          <Icon name={icons.copy_plus}/>
+        </button>
+        <button
+          class="ghost icon small"
+          aria-label="Remove {name} from line {at + 1}"
+          title="Remove"
+          on.click={@mentions.retain(other => other.id != mention.id)}
+        >
+          <Icon name={icons.x}/>
+        </button>
+      </div>
+    }
+  </Sortable>
+  <combobox.Combobox
+    id="next-name"
+    aria-label="Next name"
+    placeholder="Type the next name"
+    mode={:auto_highlight}
+    text={@typed}
+    options={candidates_like(contest, @typed)}
+    on.input={@typed = value}
+    on.pick={
+      write(@mentions.size, value)
+      @typed = ""
+    }
+  >
+    view row(vote) {
+      <ListTag list={contest.lists[vote.list]} position={vote.list}/>
+      " {candidate_for(contest, vote).name}"
+    }
+  </combobox.Combobox>
+}
+
+const max_suggestions = 50
+
+// An exact match comes first, so that Enter after "Tom" doesn't give Tomas a vote.
+fn candidates_like(contest: Contest, typed: Str) -> List<Vote> {
+  var found = List<Vote>()
+  for list, offered in contest.lists {
+    for place, candidate in offered.candidates {
+      if text_search.contains(candidate.name, typed.trim()) { found.push(Vote { list, place }) }
+    }
+  }
+
+  found.sort_by(
+    vote => not text_search.equals_no_case(candidate_for(contest, vote).name, typed.trim())
+  )
+  found.truncate(max_suggestions)
+  found
+}
