@@ -74,7 +74,8 @@ pub fn election_to_count(db: State, _: Staff, id: Str) -> Election {
   match saved.phase {
     :draft | :open(_) => fail calls.forbidden("The paper count only begins at the closing time.")
     :counting(_) => saved
-    :closed(_) => fail calls.forbidden("The count is final, so this can no longer be changed.")
+    :signed(_) | :closed(_) =>
+      fail calls.forbidden("The count is final, so this can no longer be changed.")
   }
 }
 

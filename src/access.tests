@@ -154,6 +154,7 @@ const only_for_officers: List<Text> = [
   "/_calls/polls/*",
   "/_calls/roll/*",
   "/_calls/sheets/*",
+  "/_calls/signing/*",
   "/_calls/ticks/*",
   "/_calls/elections/create",
   "/_calls/elections/update",

@@ -23,12 +23,14 @@ pub fn has_true_addresses(before: State, after: State, tx: Tx) -> Bool {
 
 // ## Elections
 
-// The one thing that needs no officer is ending a vote whose time is up.
+// The one thing that needs no officer is ending a vote whose time is up, or counting a signed one.
 pub fn may_run_elections(before: State, after: State, tx: Tx) -> Bool {
   only_closes = after.elections.all_changes(before.elections, (_, earlier, later) => {
-    earlier?.phase is some(:open(closes_at))
-      and closes_at <= tx.now
-      and later?.phase is some(:closed(_) | :counting(_))
+    match (earlier?.phase, later?.phase) {
+      (some(:open(closes_at)), some(:closed(_) | :counting(_))) => closes_at <= tx.now
+      (some(:signed(_)), some(:closed(_))) => true
+      else => false
+    }
   })
 
   is_by_officer(tx) or (only_closes and after.roll.all_changes(before.roll, (_, _, _) => false))
@@ -117,7 +119,10 @@ pub fn waits_for_paper(before: State, after: State, tx: Tx) -> Bool {
     match (earlier?.phase, later?.phase) {
       (some(:open(closes_at)), some(:counting(closed_at))) =>
         closed_at == closes_at <= tx.now and after.has_paper_voters(id)
-      (some(:counting(_)), _) | (_, some(:counting(_))) => false
+      (some(:counting(was)), some(:signed(closed_at))) =>
+        closed_at == was and is_signed_by_two(before, after, tx, id)
+      (some(:signed(_)), some(:closed(_))) => true
+      (some(:counting(_) | :signed(_)), _) | (_, some(:counting(_) | :signed(_))) => false
       (_, some(:closed(_))) => not after.has_paper_voters(id)
       else => true
     }
@@ -148,8 +153,13 @@ pub fn keeps_record(before: State, after: State) -> Bool {
 
 // ## The paper count
 
+// A change to a tick or a sheet leaves no signature, and a revision that nobody has seen yet.
 fn may_change_count(before: State, after: State, tx: Tx, id: Str) -> Bool {
-  is_by_officer(tx) and is_counting(before, id) and is_counting(after, id)
+  is_by_officer(tx)
+    and is_counting(before, id)
+    and is_counting(after, id)
+    and after.paper_count(id).first is none
+    and after.paper_count(id).revision > before.paper_count(id).revision
 }
 
 fn is_counting(db: State, id: Str) -> Bool {
@@ -183,6 +193,35 @@ pub fn numbers_sheets(before: State, after: State) -> Bool {
   })
 }
 
+pub fn has_true_signatures(before: State, after: State, tx: Tx) -> Bool {
+  after.paper_counts.all_changes(before.paper_counts, (id, _, _) => {
+    (was, now) = (before.paper_count(id), after.paper_count(id))
+    is_own = now.first == was.first
+      or now.first is none
+      or (was.first is none and now.first == tx.user_id and has_sheet_for_each_tick(after, id))
+
+    is_by_officer(tx)
+      and is_counting(before, id)
+      and now.revision >= was.revision
+      and is_own
+      and (now.second == was.second or not is_counting(after, id))
+      and ((now.first, now.second) == (was.first, was.second) or has_recorded(before, after, id))
+  })
+}
+
+// The first signature still stands, and this change is another officer's.
+fn is_signed_by_two(before: State, after: State, tx: Tx, id: Str) -> Bool {
+  before.paper_count(id).first is some(first)
+    and first != tx.user_id
+    and after.paper_count(id).first == first
+    and after.paper_count(id).second == tx.user_id
+    and has_sheet_for_each_tick(after, id)
+}
+
+fn has_sheet_for_each_tick(db: State, id: Str) -> Bool {
+  db.sheets.count_under(id) == db.ticks.count_under(id)
+}
+
 // ## Ballots
 
 pub fn casts_own_ballot(before: State, after: State, tx: Tx) -> Bool {
@@ -213,13 +252,17 @@ pub fn has_valid_ballots(before: State, after: State) -> Bool {
   })
 }
 
-// An election only gets a result that's the count of its own ballots.
+// An election only gets a result that's the count of its own ballots and sheets.
 pub spec fn counts_its_ballots(before: State, after: State) -> Bool {
   every id: Text {
     if after.elections.row(id) is some(saved)
         and saved.phase is :closed(outcome)
         and before.elections.row(id)?.phase is not some(:closed(_)) {
-      count.is_right(outcome.count, saved.contest, after.ballots_in(id))
+      count.is_right(
+        outcome.count,
+        saved.contest,
+        after.ballots_in(id) + after.sheets_in(id, saved.contest.details.seats),
+      )
     }
   }
 }

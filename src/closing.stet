@@ -7,7 +7,10 @@ import ../share/ballot { Ballot }
 import ./access
 import ./count
 import ./record
-import ./state { CastBallot, Entry, database, Election, Outcome, RollKey, State }
+import ./signing
+import ./state {
+  CastBallot, Entry, Event, database, Election, Outcome, PaperOutcome, Phase, RollKey, State,
+}
 
 const changed_meanwhile = "The roll or the closing time has just changed, so voting is still open."
 
@@ -54,18 +57,18 @@ export mutation close_early(
 }
 
 // Runs until the server stops. It also closes those that came due while the server was down.
+// An election that two officers have signed is due at once.
 pub fn close_when_due() {
   jobs.when_due(database, db => db.elections.times(it => it.closes), close_if_over)
 }
 
 fn close_if_over(edit db: State, edit tx: Tx, id: Str) {
   saved = db.elections.get(id) else return
-  :open(closes_at) = saved.phase else return
-  if tx.now < closes_at { return }
-  if db.has_paper_voters(id) {
+  if not saved.is_over(tx.now) { return }
+  if saved.phase is :open(closes_at) and db.has_paper_voters(id) {
     db.elections.put(id, Election { ..saved, phase: :counting(closes_at) })
     record.add(edit db, tx, id, :began_paper_count)
-  } else {
+  } else if saved.phase is :open(_) | :signed(_) {
     close(edit db, tx, id)
   }
 }
@@ -73,40 +76,69 @@ fn close_if_over(edit db: State, edit tx: Tx, id: Str) {
 // This reads every ballot, so it returns nothing, and saves only their totals.
 pub fn close(edit db: State, tx: Tx, id: Str) {
   claim (old db).elections.row(id) is some(was)
-    and was.phase is :open(due)
     and db.elections.row(id) is some(closed)
     and identical(closed, Election { ..was, phase: closed.phase })
     and closed.phase is :closed(final)
-    and final.closed_at == min(tx.now, due)
-    and count.is_right(final.count, closed.contest, db.ballots_in(id))
+    and count.is_right(
+      final.count,
+      closed.contest,
+      db.ballots_in(id) + db.sheets_in(id, closed.contest.details.seats),
+    )
+    and match was.phase {
+      :open(due) => final.closed_at == min(tx.now, due) and final.paper is none
+      :signed(closed_at) => final.closed_at == closed_at and final.paper is not none
+      else => false
+    }
 
   // All else that it saves is one line in the record, so no ballot gets out that way.
   spec line = (id, (old db).record.count_in(:under(id)))
   claim identical(db, State { ..old db, elections: db.elections, record: db.record })
   claim db.elections.differs_only_at((old db).elections, id)
   claim db.record.differs_only_at((old db).record, line)
-  claim (old db).elections.row(id)?.phase is some(:open(due))
-    and db.record.row(line) == Entry {
-      at: tx.now,
-      user_id: tx.user_id,
-      event: if tx.now < due { :closed_early } else { :closed_on_time },
-    }
+  claim db.record.row(line) == Entry {
+    at: tx.now,
+    user_id: tx.user_id,
+    event: match (old db).elections.row(id)?.phase {
+      some(:open(due)) => if tx.now < due { :closed_early } else { :closed_on_time }
+      else => :counted_with_paper
+    },
+  }
 
   // The lots are drawn afresh, so nobody can foresee them, and they tell nothing of a ballot.
   claim before count.of(_, _, drawn) { last Random.below(Int.max_value()) returned drawn }
 
   saved = db.elections.get(id) else panic("only an election that exists is closed")
-  :open(closes_at) = saved.phase else panic("only an open election is closed")
+  (closed_at, event) = match saved.phase {
+    :open(closes_at) if tx.now < closes_at => (tx.now, Event.closed_early)
+    :open(closes_at) => (closes_at, Event.closed_on_time)
+    :signed(at) => (at, Event.counted_with_paper)
+    else => panic("only an open or a signed election is closed")
+  }
 
-  ballots = open_box(db, id)
+  var ballots = open_box(db, id)
+  from_paper = counted_sheets(db, id, saved.contest.details.seats)
+  sheets = db.sheets.count_under(id)
+  paper = PaperOutcome {
+    sheets,
+    spoiled: sheets - from_paper.size,
+    signers: signing.signers(db, id),
+  }
+
+  ballots.append(from_paper)
+
   seed = Random.below(Int.max_value())
   outcome = Outcome {
-    closed_at: min(tx.now, closes_at),
+    closed_at,
     count: count.of(saved.contest, ballots, seed),
+    paper: if saved.phase is :signed(_) { paper } else { none },
   }
 
   db.elections.put(id, Election { ..saved, phase: :closed(outcome) })
-  record.add(edit db, tx, id, if tx.now < closes_at { :closed_early } else { :closed_on_time })
+  record.add(edit db, tx, id, event)
+}
+
+fn counted_sheets(db: State, id: Str, seats: Size) -> List<Ballot> {
+  db.sheets.all().under(id).to_list().filter_map(((_, sheet)) => sheet.written.counted(seats))
 }
 
 fn open_box(db: State, id: Str) -> List<Ballot> {

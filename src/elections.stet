@@ -8,6 +8,7 @@ import ./contests
 import ./state { Election, State }
 
 pub type Phase = state.Phase
+pub type PaperOutcome = state.PaperOutcome
 pub type Participation = access.Participation
 
 pub data Summary { key id: Text, details: Details, phase: Phase, participation: Participation }
@@ -29,7 +30,7 @@ pub data Overview {
   phase: Phase,
   voters: Int,
   has_paper_voters: Bool,
-  ballots: Int,
+  ballots: Int,  // Sheets are only included once there's a result.
   participation: Participation,
   may_run: Bool,
   revision: Int,  // the lines in its record, which grows with each change to it or its roll
@@ -48,13 +49,14 @@ export query overview(user: User, db: State, id: Text) -> Overview {
   claim if succeeds { result.revision == db.record.count_in(:under(id)) }
 
   saved = access.election_to_see(db, user, id)
+  paper = if saved.phase is :closed(outcome) { outcome.paper } else { none }
   Overview {
     id,
     contest: saved.contest,
     phase: saved.phase,
     voters: db.roll_size(id),
     has_paper_voters: db.has_paper_voters(id),
-    ballots: db.ballots.count_under(id),
+    ballots: db.ballots.count_under(id) + (paper?.sheets else 0),
     participation: access.participation(db, user, id),
     may_run: access.is_officer(user),
     revision: db.record.count_under(id),

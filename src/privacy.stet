@@ -22,6 +22,7 @@ import ./record
 import ./roles { Role }
 import ./roll
 import ./sheets
+import ./signing
 import ./state { CastBallot, RollKey, State }
 import ./ticks
 import ./voting
@@ -91,6 +92,12 @@ pub fn sheets_list(twins: Twins, staff: Staff, id: Text, query: Query) -> Alike 
   claim result
 
   reads_alike(twins, db => sheets.list(staff, db, id, query))
+}
+
+pub fn signing_progress(twins: Twins, staff: Staff, id: Text) -> Alike fails nothing {
+  claim result
+
+  reads_alike(twins, db => signing.progress(staff, db, id))
 }
 
 pub fn ticks_list(twins: Twins, staff: Staff, id: Text, query: Query) -> Alike fails nothing {
@@ -264,16 +271,16 @@ pub fn ticks_set(edit twins: Twins, call: Call, number: Text, has_come: Bool) ->
     fails nothing {
   claim result
 
-  writes_alike(edit twins.one, edit twins.other, call, (db, _) => {
-    ticks.set(call.staff, edit db, call.id, number, has_come)
+  writes_alike(edit twins.one, edit twins.other, call, (db, tx) => {
+    ticks.set(call.staff, edit db, edit tx, call.id, number, has_come)
   })
 }
 
 pub fn sheets_enter(edit twins: Twins, call: Call, written: Written) -> Alike fails nothing {
   claim result
 
-  writes_alike(edit twins.one, edit twins.other, call, (db, _) => {
-    sheets.enter(call.staff, edit db, call.id, written)
+  writes_alike(edit twins.one, edit twins.other, call, (db, tx) => {
+    sheets.enter(call.staff, edit db, edit tx, call.id, written)
   })
 }
 
@@ -286,8 +293,8 @@ pub fn sheets_correct(
 ) -> Alike fails nothing {
   claim result
 
-  writes_alike(edit twins.one, edit twins.other, call, (db, _) => {
-    sheets.correct(call.staff, edit db, call.id, number, seen, written)
+  writes_alike(edit twins.one, edit twins.other, call, (db, tx) => {
+    sheets.correct(call.staff, edit db, edit tx, call.id, number, seen, written)
   })
 }
 
@@ -295,8 +302,16 @@ pub fn sheets_delete(edit twins: Twins, call: Call, number: Int, seen: Seen<Int>
     fails nothing {
   claim result
 
-  writes_alike(edit twins.one, edit twins.other, call, (db, _) => {
-    sheets.delete(call.staff, edit db, call.id, number, seen)
+  writes_alike(edit twins.one, edit twins.other, call, (db, tx) => {
+    sheets.delete(call.staff, edit db, edit tx, call.id, number, seen)
+  })
+}
+
+pub fn signing_sign(edit twins: Twins, call: Call, seen: Seen<Int>) -> Alike fails nothing {
+  claim result
+
+  writes_alike(edit twins.one, edit twins.other, call, (db, tx) => {
+    signing.sign(call.staff, edit db, edit tx, call.id, seen)
   })
 }
 

@@ -12,6 +12,7 @@ import ./record
 import ./reset
 import ./roll
 import ./sheets
+import ./signing
 import ./state { database }
 import ./ticks
 import ./voting
@@ -25,6 +26,7 @@ pub fn config() -> http.Config {
 
 // A count holds its election's ballots at once. This is about twice what 40,000 full ones take
 // with 100 seats. A larger election can close on time, which isn't a request and has no limit.
+// Nor is the count that follows two signatures.
 const closing_memory = 384 << 20
 
 // A file's add_routes serves its queries and mutations.
@@ -38,6 +40,7 @@ pub fn add(edit router: backend.Router) {
   reset.add_routes(edit router)
   roll.add_routes(edit router)
   sheets.add_routes(edit router)
+  signing.add_routes(edit router)
   ticks.add_routes(edit router)
   voting.add_routes(edit router)
 

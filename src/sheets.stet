@@ -2,10 +2,11 @@
 import calls { Seen }
 import fields
 import extra/data_table { Query, ServerPage }
-import server/backend { Staff }
+import server/backend { Staff, Tx }
 import ../share/election { Contest }
 import ../share/striking { Written }
 import ./access
+import ./signing
 import ./state { PaperCount, Sheet, State }
 
 pub data ShownSheet { key number: Int, written: Written, revision: Int }
@@ -31,11 +32,18 @@ export query list(staff: Staff, db: State, id: Text, query: Query) -> ServerPage
 }
 
 // Returns the sheet's number.
-export mutation enter(staff: Staff, edit db: State, id: Text, written: Written) -> Int {
+export mutation enter(
+  staff: Staff,
+  edit db: State,
+  edit tx: Tx,
+  id: Text,
+  written: Written,
+) -> Int {
   check(written, access.election_to_count(db, staff, id).contest)
   number = db.paper_count(id).last_number + 1
   db.sheets.insert((id, number), Sheet { written })
   db.paper_counts.put(id, PaperCount { ..db.paper_count(id), last_number: number })
+  signing.start_over(edit db, tx, id)
   number
 }
 
@@ -43,6 +51,7 @@ export mutation enter(staff: Staff, edit db: State, id: Text, written: Written) 
 export mutation correct(
   staff: Staff,
   edit db: State,
+  edit tx: Tx,
   id: Text,
   number: Int,
   revision: Seen<Int>,
@@ -52,12 +61,21 @@ export mutation correct(
   sheet = unchanged_sheet(db, staff, id, number, revision)
   if written == sheet.written { return }
   db.sheets.put((id, number), Sheet { written, revision: sheet.revision + 1 })
+  signing.start_over(edit db, tx, id)
 }
 
-export mutation delete(staff: Staff, edit db: State, id: Text, number: Int, revision: Seen<Int>) {
+export mutation delete(
+  staff: Staff,
+  edit db: State,
+  edit tx: Tx,
+  id: Text,
+  number: Int,
+  revision: Seen<Int>,
+) {
   _ = access.election_to_count(db, staff, id)
   _ = unchanged_sheet(db, staff, id, number, revision)
   db.sheets.remove((id, number))
+  signing.start_over(edit db, tx, id)
 }
 
 fn check(written: Written, contest: Contest) {

@@ -11,10 +11,20 @@ import ../share/striking { Written }
 import ./changes
 import ./roles { Role }
 
-pub data Outcome { closed_at: Moment, count: Count }
+// `sheets` includes the spoiled ones. Voters are sent this, so `signers` has names and not ids.
+pub data PaperOutcome { sheets: Int, spoiled: Int, signers: List<Text> }
 
-// An election with a paper voter is `counting` between being open and closed.
-pub type Phase = draft | open(closes_at: Moment) | closed(Outcome) | counting(closed_at: Moment)
+// `count` is of the online ballots and the sheets together, apart from the spoiled ones.
+pub data Outcome { closed_at: Moment, count: Count, paper: PaperOutcome? = none }
+
+// An election with a paper voter goes from `open` to `counting`. After the second signature it's
+// `signed` for a moment, until the server has added up its ballots.
+pub type Phase =
+  | draft
+  | open(closes_at: Moment)
+  | closed(Outcome)
+  | counting(closed_at: Moment)
+  | signed(closed_at: Moment)
 
 pub data Election { contest: Contest, created_at: Moment, phase: Phase = :draft }
 
@@ -23,7 +33,7 @@ pub fn Election.is_over(self, now: Moment) -> Bool {
   match @phase {
     :draft => false
     :open(closes_at) => now >= closes_at
-    :counting(_) | :closed(_) => true
+    :counting(_) | :signed(_) | :closed(_) => true
   }
 }
 
@@ -32,6 +42,7 @@ pub data ElectionIndexes { closes: store.Due }
 pub ElectionIndexes is store.Indexes<Text, Election> {
   fn add_keys(edit self, _id: Text, saved: Election) {
     if saved.phase is :open(closes_at) { @closes.add(closes_at) }
+    if saved.phase is :signed(closed_at) { @closes.add(closed_at) }
   }
 }
 
@@ -53,6 +64,9 @@ pub type Event =
   | disabled_voter
   | enabled_voter
   | began_paper_count
+  | signed(sheets: Int)
+  | cancelled_signature(signer: Text)  // that officer's name
+  | counted_with_paper
 
 // `voter` is the address of the account that was disabled or enabled, which is for officers alone.
 pub data Entry { at: Moment, user_id: Text, event: Event, voter: Text? = none }
@@ -78,7 +92,14 @@ pub type SheetKey = (Text, Int)
 // `revision` counts its corrections. Like a tick, it has no time.
 pub data Sheet { written: Written, revision: Int = 0 }
 
-pub data PaperCount { last_number: Int = 0 }
+// `revision` counts the changes to ticks and sheets. `first` and `second` are the user ids of the
+// officers who have signed since the last one.
+pub data PaperCount {
+  last_number: Int = 0,
+  revision: Int = 0,
+  first: Text? = none,
+  second: Text? = none,
+}
 
 pub type State {
   pub names: store.Table<Text, Name> = store.Table(),  // by user id
@@ -121,6 +142,13 @@ pub spec fn State.ballots_in(self, id: Str) -> [Ballot] {
   @ballots.entries()
     .filter(((key, _)) => key.0 == id)
     .filter_map(((_, sealed)) => contents(sealed)?.ballot)
+}
+
+// What its sheets count as, each once. Spoiled ones are left out.
+pub spec fn State.sheets_in(self, id: Str, seats: Size) -> [Ballot] {
+  @sheets.entries()
+    .filter(((key, _)) => key.0 == id)
+    .filter_map(((_, sheet)) => sheet.written.counted(seats))
 }
 
 pub const database = saved_state.Database<State>.new()
@@ -202,7 +230,7 @@ pub State is saved_state.Stored {
     proved require on_paper
 
     in_the_post = tx.keeps_rule(
-      "an election with a paper voter waits for its closing time, and then for its paper count",
+      "an election with a paper voter waits for its closing time, and then for two signatures",
       changes.waits_for_paper(before, after, tx),
     )
     proved require in_the_post
@@ -221,6 +249,12 @@ pub State is saved_state.Stored {
 
     numbered = tx.keeps_rule("no sheet's number is reused", changes.numbers_sheets(before, after))
     proved require numbered
+
+    witnessed = tx.keeps_rule(
+      "officers sign for themselves, on the record, for as many sheets as ticks",
+      changes.has_true_signatures(before, after, tx),
+    )
+    proved require witnessed
 
     final =
       tx.keeps_rule("a result and its roll never change", changes.keeps_results(before, after))

@@ -43,6 +43,8 @@ fn is_allowed(
   roll: [Str] = ["ann", "bo"],
   voted: [Str] = ["bo"],
   on_paper: [Str] = [],
+  signer: Text? = none,
+  ticked: [Str] = [],
   make_edit: fn(edit State),
 ) -> Bool {
   var before = State {}
@@ -50,7 +52,10 @@ fn is_allowed(
   before.elections.put("closed", closed_board())
   set_phase(edit before, :counting(deadline), "counting")
   for number in ["101", "102"] { put_paper_voter(edit before, number, "counting", by: none) }
-  before.paper_counts.put("counting", PaperCount { last_number: 3 })
+  before.paper_counts.put("counting", PaperCount { last_number: 3, first: signer })
+  for number in ticked { before.ticks.put(("counting", number), ()) }
+  set_phase(edit before, :signed(deadline), "signed")
+  put_paper_voter(edit before, "101", "signed", by: none)
   for name in roll { before.roll.put(("open", "{name}@x.org"), Moment.epoch()) }
   for name in ["ann", "bo", "cy"] { before.addresses.put(name, "{name}@x.org") }
   before.record.put(("open", 0), entry_by("olga"))
@@ -59,7 +64,10 @@ fn is_allowed(
   var after = copy before, tx = saved_state.fake_tx(user_id, now, role)
 
   // These are for the rule that changes are recorded, which would otherwise hide a gap in another.
-  for id in ["open", "counting", "closed"] { after.record.put((id, 1), entry_by(user_id)) }
+  for id in ["open", "counting", "signed", "closed"] {
+    after.record.put((id, 1), entry_by(user_id))
+  }
+
   make_edit(edit after)
   saved_state.run_rules(before, after, edit tx)
   tx.broken_rule is none
@@ -268,7 +276,14 @@ test "during a paper count, voting doesn't reopen and the roll doesn't change" {
   expect not is_allowed("ann", officer, db => put_paper_voter(edit db, "103", "counting"))
 }
 
-fn tick(edit db: State, number: Str, id: Str = "counting") { db.ticks.put((id, number), ()) }
+fn start_over(edit db: State, id: Str = "counting") {
+  db.paper_counts.put(id, PaperCount { ..db.paper_count(id), revision: 1, first: none })
+}
+
+fn tick(edit db: State, number: Str, id: Str = "counting") {
+  db.ticks.put((id, number), ())
+  start_over(edit db, id)
+}
 
 test "only officers tick, only during the paper count, and only its paper voters" {
   expect is_allowed("ann", officer, db => tick(edit db, "101"))
@@ -280,16 +295,74 @@ test "only officers tick, only during the paper count, and only its paper voters
 fn put_sheet(edit db: State, number: Int, written: Written = :spoiled, id: Str = "counting") {
   db.sheets.put((id, number), Sheet { written })
   db.paper_counts.put(id, PaperCount { ..db.paper_count(id), last_number: max(number, 3) })
+  start_over(edit db, id)
 }
 
 test "only officers change sheets, only during the paper count, and each counts as a valid ballot" {
   expect is_allowed("ann", officer, db => put_sheet(edit db, 4))
   expect not is_allowed("ann", db => put_sheet(edit db, 4))
-  expect not is_allowed("ann", officer, db => put_sheet(edit db, 4, id: each("open", "closed")))
+  expect not is_allowed(
+    "ann",
+    officer,
+    db => put_sheet(edit db, 4, id: each("open", "signed", "closed")),
+  )
   expect not is_allowed("ann", officer, db => put_sheet(edit db, 4, :marked(ballot_for(9, []))))
 }
 
 test "no sheet's number is reused" {
   expect not is_allowed("ann", officer, db => put_sheet(edit db, each(0, 3)))
   expect not is_allowed("ann", officer, db => db.paper_counts.remove("counting"))
+}
+
+fn sign(edit db: State, first: Text?, second: Text? = none) {
+  db.paper_counts.put("counting", PaperCount { ..db.paper_count("counting"), first, second })
+  if second is not none { set_phase(edit db, :signed(deadline), "counting") }
+}
+
+test "officers sign for themselves, on the record, for as many sheets as ticks" {
+  expect is_allowed("ann", officer, db => sign(edit db, "ann"))
+  expect not is_allowed("ann", db => sign(edit db, "ann"))
+  expect not is_allowed("bo", officer, db => sign(edit db, "ann"))
+  expect not is_allowed("ann", officer, ticked: ["101"], db => sign(edit db, "ann"))
+  expect not is_allowed("ann", officer, db => {
+    db.record.remove(("counting", 1))
+    sign(edit db, "ann")
+  })
+}
+
+test "only a second, different officer's signature leads to a result" {
+  expect is_allowed("bo", officer, signer: "ann", db => sign(edit db, "ann", "bo"))
+  expect not is_allowed("bo", officer, db => sign(edit db, "ann", "bo"))
+  expect not is_allowed(
+    "ann",
+    officer,
+    signer: "ann",
+    db => sign(edit db, "ann", each("ann", "bo")),
+  )
+  expect not is_allowed(
+    "bo",
+    officer,
+    signer: "ann",
+    ticked: ["101"],
+    db => sign(edit db, "ann", "bo"),
+  )
+  expect not is_allowed(
+    "bo",
+    officer,
+    signer: "ann",
+    db => db.elections.put("counting", closed_board()),
+  )
+  expect is_allowed("", db => db.elections.put("signed", closed_board()))
+  expect not is_allowed("ann", officer, db => set_phase(edit db, :counting(deadline), "signed"))
+}
+
+test "no signature outlasts a change to a tick or a sheet, and the change can't go unnoticed" {
+  expect is_allowed("bo", officer, signer: "ann", db => tick(edit db, "101"))
+  expect not is_allowed("bo", officer, signer: "ann", db => {
+    if each(true, false) { tick(edit db, "101") } else { put_sheet(edit db, 4) }
+    sign(edit db, "ann")
+  })
+
+  expect not is_allowed("bo", officer, db => db.ticks.put(("counting", "101"), ()))
+  expect not is_allowed("bo", officer, db => tick(edit db, "101", "signed"))
 }

@@ -3,9 +3,10 @@ import calls
 import fields
 import text_search
 import extra/data_table { Query, ServerPage }
-import server/backend { Staff }
+import server/backend { Staff, Tx }
 import ./access
 import ./paper_voters
+import ./signing
 import ./state { PaperKey, State }
 
 pub data Envelope { key number: Text, name: Text, has_come: Bool }
@@ -29,6 +30,7 @@ export query list(staff: Staff, db: State, id: Text, query: Query) -> ServerPage
 export mutation set(
   staff: Staff,
   edit db: State,
+  edit tx: Tx,
   id: Text,
   number: Text,
   has_come: Bool,
@@ -41,6 +43,7 @@ export mutation set(
   had_come = db.ticks.has(key)
   if has_come != had_come {
     if has_come { db.ticks.put(key, ()) } else { db.ticks.remove(key) }
+    signing.start_over(edit db, tx, id)
   }
 
   Envelope { number: key.1, name: voter.name, has_come: had_come }

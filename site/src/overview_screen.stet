@@ -30,7 +30,7 @@ view OverviewScreen(id: Text) at "/elections/{id}" in ElectionLayout {
       }
       <Lists overview={@overview}/>
     }
-    :counting(_) => {
+    :counting(_) | :signed(_) => {
       <Waiting/>
       <Turnout overview={@overview}/>
       <Lists overview={@overview}/>

@@ -38,5 +38,9 @@ fn describe(entry: ShownEntry) -> Text {
     :closed_early => "{entry.officer} closed voting early, and the ballots were counted."
     :closed_on_time => "Voting closed on time, and the ballots were counted."
     :began_paper_count => "Voting closed on time, and the paper count began."
+    :signed(sheets) => "{entry.officer} signed for {sheets.with_noun("sheet", "sheets")}."
+    :cancelled_signature(signer) =>
+      "{signer}'s signature was cancelled, because {entry.officer} changed a tick or a sheet."
+    :counted_with_paper => "The online and paper ballots were counted together."
   }
 }

@@ -85,7 +85,10 @@ pub view Sheets(id: Text, contest: Contest, may_change: Bool) {
       title="Sheet {sheet.number}"
       contest={contest}
       was={sheet.written}
-      on.save={await Server.sheets.correct(id, sheet.number, Seen.of(sheet.revision), value)}
+      on.save={
+        // allow(unchecked-edit): no refresh changes `correcting`.
+        await Server.sheets.correct(id, sheet.number, Seen.of(sheet.revision), value)
+      }
       on.close={@correcting = none}
     />
   }

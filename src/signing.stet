@@ -1,0 +1,66 @@
+// Two officers' signatures for the paper count.
+import calls { Seen }
+import server/backend { Staff, Tx }
+import ./access
+import ./account
+import ./record
+import ./state { Election, PaperCount, State }
+
+// `signers` are the names of those whose signatures stand, and `has_signed` is for the user's own.
+pub data Progress { ticks: Int, sheets: Int, revision: Int, signers: List<Text>, has_signed: Bool }
+
+export query progress(staff: Staff, db: State, id: Text) -> Progress {
+  counted = db.paper_count(id)
+  Progress {
+    ticks: db.ticks.count_under(id),
+    sheets: db.sheets.count_under(id),
+    revision: counted.revision,
+    signers: signers(db, id),
+    has_signed: counted.first == staff.id or counted.second == staff.id,
+  }
+}
+
+pub fn signers(db: State, id: Str) -> List<Text> {
+  counted = db.paper_count(id)
+  [counted.first, counted.second].filter_map(signer => account.name_of(db, try signer))
+}
+
+// `revision` is that of the progress which the officer saw. The second signature leaves the adding
+// up to closing's job, which has none of a request's limits.
+export mutation sign(staff: Staff, edit db: State, edit tx: Tx, id: Text, revision: Seen<Int>) {
+  saved = access.election_to_count(db, staff, id)
+  :counting(closed_at) = saved.phase else panic("only an election that's counting is given")
+  counted = db.paper_count(id)
+  revision.check_unchanged(
+    counted.revision,
+    message: "A tick or a sheet has changed since you looked, so look again before you sign.",
+  )
+  if counted.first == tx.user_id {
+    fail calls.invalid("You've signed already. The second signature has to be another officer's.")
+  }
+
+  (ticks, sheets) = (db.ticks.count_under(id), db.sheets.count_under(id))
+  if ticks != sheets {
+    fail calls.invalid(
+      "With {ticks.with_noun("tick", "ticks")} and {sheets.with_noun("sheet", "sheets")}, the count can't be signed. There have to be as many sheets as ticks."
+    )
+  }
+
+  if counted.first is none {
+    db.paper_counts.put(id, PaperCount { ..counted, first: tx.user_id })
+  } else {
+    db.paper_counts.put(id, PaperCount { ..counted, second: tx.user_id })
+    db.elections.put(id, Election { ..saved, phase: :signed(closed_at) })
+  }
+
+  record.add(edit db, tx, id, :signed(sheets))
+}
+
+// Follows each change to a tick or a sheet.
+pub fn start_over(edit db: State, tx: Tx, id: Str) {
+  counted = db.paper_count(id)
+  db.paper_counts.put(id, PaperCount { ..counted, revision: counted.revision + 1, first: none })
+  if counted.first is some(signer) {
+    record.add(edit db, tx, id, :cancelled_signature(account.name_of(db, signer)))
+  }
+}

@@ -1,0 +1,164 @@
+import calls { ExportCall }
+import tasks
+import server/scenarios { TestClient, becomes_true, kill, start, wait }
+import ./account { signed_in }
+import ./elections
+import ./main { play }
+import ./record
+import ./samples { at_paper_count, friday, sheet_for }
+import ./sheets
+import ./state { Outcome, PaperOutcome }
+import ./ticks
+
+with scenarios
+
+// Signs for the count as the officer sees it now.
+pub fn signature(officer: TestClient, id: Str) -> ExportCall<()> {
+  Server.signing.sign(id, Seen.of(officer.send(Server.signing.progress(id)).revision))
+}
+
+// Four envelopes have come, and all but the last sheet are entered.
+fn with_three_sheets() -> (Text, TestClient, TestClient) {
+  (id, olga, omar) = at_paper_count()
+  for number in ["101", "102", "103", "104"] { _ = olga.send(Server.ticks.set(id, number, true)) }
+  for sheet in [
+    sheet_for(1, ["Tess", "Tess", "Tess", "Tom", "Nora"]),
+    sheet_for(1, ["Tom"]),
+    sheet_for(none, ["Tess", "Theo"]),
+  ] {
+    _ = olga.send(Server.sheets.enter(id, sheet))
+  }
+
+  (id, olga, omar)
+}
+
+fn signed_by_olga() -> (Text, TestClient, TestClient) {
+  (id, olga, omar) = with_three_sheets()
+  _ = olga.send(Server.sheets.enter(id, :spoiled))
+  olga.send(signature(olga, id))
+  (id, olga, omar)
+}
+
+fn outcome_of(client: TestClient, id: Str) -> Outcome? {
+  wait(2s)
+  if client.send(Server.elections.overview(id)).phase is :closed(outcome) { outcome } else { none }
+}
+
+fn list_votes(client: TestClient, id: Str) -> List<Int>? {
+  (try outcome_of(client, id)).count.tallies.map(tally => tally.votes())
+}
+
+fn events(client: TestClient, id: Str) -> List<record.Event> {
+  client.send(Server.record.list(id))[2..].map(line => line.event)
+}
+
+test "two officers sign, across a restart, and the sheets are counted with the online ballots" {
+  play(() => {
+    (id, olga, omar) = with_three_sheets()
+    expect olga.send(signature(olga, id)) fails e and e.message.contains("4 ticks and 3 sheets")
+    _ = olga.send(Server.sheets.enter(id, :spoiled))
+    expect signed_in("ann").send(signature(olga, id)) fails e and e.kind is :forbidden
+    olga.send(signature(olga, id))
+    expect olga.send(signature(olga, id)) fails e and e.message.contains("another officer's")
+    expect outcome_of(olga, id) is none
+
+    kill()
+    start([])
+    omar.send(signature(omar, id))
+    Outcome { closed_at, count, paper } = outcome_of(omar, id) else panic("both have signed")
+    expect closed_at == friday() and count.won == [1, 2]
+    expect count.tallies.map(it => (copy it.candidate_votes, it.empty_lines))
+      == [([3, 2, 0], 1), ([2, 3, 1], 2)]
+    expect paper == PaperOutcome { sheets: 4, spoiled: 1, signers: ["olga", "omar"] }
+    expect events(olga, id) == [:signed(4), :signed(4), :counted_with_paper]
+
+    replies = [
+      olga.post_call(Server.ticks.set(id, "A7", true)),
+      olga.post_call(Server.ticks.set(id, "101", false)),
+      olga.post_call(Server.sheets.enter(id, :spoiled)),
+      olga.post_call(Server.sheets.correct(id, 1, Seen.of(0), :spoiled)),
+      olga.post_call(Server.sheets.delete(id, 1, Seen.of(0))),
+      signed_in("admin").post_call(signature(olga, id)),
+    ]
+
+    expect replies.all(reply => reply.contains("The count is final"))
+  })
+}
+
+test "a correction cancels the signature, and whoever looked before it has to look again" {
+  play(() => {
+    (id, olga, omar) = signed_by_olga()
+    stale = signature(olga, id)
+    omar.send(Server.sheets.correct(id, 2, Seen.of(0), sheet_for(0, ["Tom"])))
+    omar.send(signature(omar, id))
+    expect olga.send(stale) fails e and e.code == "changed_elsewhere"
+    expect outcome_of(olga, id) is none
+
+    olga.send(signature(olga, id))
+    expect list_votes(olga, id) == some([8, 6])
+    expect outcome_of(olga, id)?.paper?.signers == some(["omar", "olga"])
+    expect events(olga, id)
+      == [:signed(4), :cancelled_signature("olga"), :signed(4), :signed(4), :counted_with_paper]
+  })
+}
+
+test "each kind of change cancels the signature, even the signer's own, but a repeat doesn't" {
+  play(() => {
+    (id, olga, omar) = signed_by_olga()
+    stale = signature(omar, id)
+    _ = omar.send(Server.ticks.set(id, "101", true))
+    _ = omar.send(Server.ticks.set(id, "A7", false))
+    omar.send(Server.sheets.correct(id, 4, Seen.of(0), :spoiled))
+    expect events(olga, id) == [:signed(4)]
+
+    reply = match each(0..4) {
+      0 => olga.post_call(Server.ticks.set(id, "A7", true))
+      1 => olga.post_call(Server.ticks.set(id, "101", false))
+      2 => olga.post_call(Server.sheets.enter(id, :spoiled))
+      else => olga.post_call(Server.sheets.delete(id, 4, Seen.of(0)))
+    }
+
+    expect reply.status() == 200 and olga.send(Server.signing.progress(id)).signers.is_empty()
+    expect events(olga, id) == [:signed(4), :cancelled_signature("olga")]
+    expect omar.send(stale) fails e and e.code == "changed_elsewhere"
+  })
+}
+
+test "of a correction and a second signature that race, just one gets in" {
+  play(() => {
+    (id, olga, omar) = signed_by_olga()
+    requests = [
+      (copy olga, Server.sheets.correct(id, 2, Seen.of(0), sheet_for(0, ["Tom"]))),
+      (copy omar, signature(omar, id)),
+    ]
+
+    simulate(only: [], () => {
+      worked = tasks.map_index(2, i => requests[i].0.post_call(requests[i].1).status() == 200)
+      expect worked[0] != worked[1]
+      expect list_votes(olga, id) == if worked[1] { some([6, 8]) } else { none }
+    })
+  })
+}
+
+test "of three officers who sign at once for no sheets, two get in, and the result is the online vote" {
+  play(() => {
+    (id, olga, omar) = at_paper_count()
+    (officers, call) = ([copy olga, omar, signed_in("admin")], signature(olga, id))
+    expect outcome_of(olga, id) is none
+    simulate(only: [], () => {
+      worked = tasks.map_index(3, i => officers[i].post_call(call).status() == 200)
+      expect worked.count(it => it) == 2 and list_votes(olga, id) == some([6, 0])
+    })
+  })
+}
+
+test "a count that was signed just before a crash is finished afterward" {
+  play(() => {
+    (id, olga, omar) = signed_by_olga()
+    omar.send(signature(omar, id))
+    kill()
+    start([])
+    expect becomes_true(20s, () => list_votes(olga, id) == some([6, 8]))
+    expect events(olga, id) == [:signed(4), :signed(4), :counted_with_paper]
+  })
+}
