@@ -16,7 +16,7 @@ h2 { font-family: var(--font-heading); font-size: 1.45rem }
 .short { max-width: 28rem }
 .elections { display: grid; gap: 1rem; padding: 0; list-style: none }
 
-.elections hgroup, .call-to-vote hgroup { flex: 1 1 14rem; overflow-wrap: anywhere }
+.elections hgroup, .call-to-vote hgroup, .signatures hgroup { flex: 1 1 14rem; overflow-wrap: anywhere }
 .elections h2 a { color: inherit }
 .elections h2 a:not(:hover) { text-decoration: none }
 .call-to-vote { --gap: 1rem; background: color-mix(in oklab, var(--primary) 7%, var(--card)) }

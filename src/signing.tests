@@ -1,12 +1,15 @@
 import calls { ExportCall }
 import tasks
+import test_tabs { BrowserTab, css, role }
 import server/scenarios { TestClient, becomes_true, kill, start, wait }
 import ./account { signed_in }
 import ./elections
 import ./main { play }
 import ./record
-import ./samples { at_paper_count, friday, sheet_for }
+import ./roll
+import ./samples { at_paper_count, committee, friday, open_until_friday, prepared, sheet_for }
 import ./sheets
+import ./sheets { fill_in }
 import ./state { Outcome, PaperOutcome }
 import ./ticks
 
@@ -160,5 +163,125 @@ test "a count that was signed just before a crash is finished afterward" {
     start([])
     expect becomes_true(20s, () => list_votes(olga, id) == some([6, 8]))
     expect events(olga, id) == [:signed(4), :signed(4), :counted_with_paper]
+  })
+}
+
+// ## On the page
+
+fn sign_on(tab: BrowserTab) {
+  tab.click("Sign the count")
+  tab.click("Sign")
+}
+
+test "two officers sign on the page, and a voter then reads the result and who signed"
+    with test_tabs {
+  play(() => {
+    (id, olga, omar) = with_three_sheets()
+    (first, second) =
+      (olga.open_tab("/elections/{id}/paper-count"), omar.open_tab("/elections/{id}/paper-count"))
+    sign_on(first)
+    expect first.has_text(role(:alert), "With 4 ticks and 3 sheets, the count can't be signed.")
+    fill_in(first, "Spoiled", [])
+    first.click("Save sheet")
+    sign_on(first)
+    expect first.is_disabled("Sign the count")
+      and first.has_text(css(".signatures"), "olga has signed")
+
+    booth = signed_in("ann").open_tab("/elections/{id}")
+    expect booth.texts(css(".stats dd")) == ["7", "2", "28.6%"]
+      and not booth.is_visible("Paper count")
+    second.reload()
+    sign_on(second)
+    wait(5s)
+    expect booth.texts(css(".delegates dd")) == ["Nora", "Tess", "Tom"]
+    expect booth.texts(css(".stats dd")) == ["7", "6", "85.7%"]
+    expect booth.is_visible(
+      "6 ballots: 2 online and 4 on paper, 1 of those spoiled. olga and omar signed the paper count."
+    )
+    expect booth.texts(css(".list-votes td:nth-child(5)")) == ["8", "6"]
+    booth.click("Record")
+    expect booth.texts(css(".record p"))[1..] == [
+      "Voting closed on time, and the paper count began.",
+      "olga signed for 4 sheets.",
+      "omar signed for 4 sheets.",
+      "The online and paper ballots were counted together.",
+    ]
+    booth.visit("/elections/{id}/paper-count")
+    expect booth.count(css("table")) == 0 and not booth.received_text().contains("Petra")
+
+    expect first.is_visible("olga and omar have signed, so the count is final.")
+    expect first.count(css(".sheets tbody tr")) == 4 and first.count(css("tbody button")) == 0
+    expect not first.is_visible("Staff number") and not first.is_visible("Enter a sheet")
+  })
+}
+
+test "the page doesn't sign for a correction that came while the officer wasn't looking"
+    with test_tabs {
+  play(() => {
+    (id, olga, omar) = signed_by_olga()
+    (first, second) =
+      (olga.open_tab("/elections/{id}/paper-count"), omar.open_tab("/elections/{id}/paper-count"))
+    second.click("Correct sheet 2")
+    second.type("Its list", "Nurses")
+    second.click("Save sheet")
+    sign_on(second)
+    wait(5s)
+    sign_on(first)
+    expect first.has_text(role(:alert), "changed") and outcome_of(olga, id) is none
+
+    expect first.texts(css(".sheets td:nth-child(2)"))[2] == "Nurses"
+    sign_on(first)
+    wait(2s)
+    first.click("See the result")
+    expect first.texts(css(".delegates dd")) == ["Nora", "Nils", "Tess"]
+    first.click("Record")
+    expect first.is_visible(
+      "olga's signature was cancelled, because omar changed a tick or a sheet."
+    )
+  })
+}
+
+test "if no envelope came, the result still waits for both signatures" with test_tabs {
+  play(() => {
+    (id, olga, omar) = at_paper_count()
+    tab = signed_in("ann").open_tab("/elections/{id}")
+    for officer in [olga, omar] {
+      wait(5s)
+      expect tab.is_visible("The paper ballots are being counted")
+      sign_on(officer.open_tab("/elections/{id}/paper-count"))
+    }
+
+    wait(5s)
+    expect tab.texts(css(".delegates span")) == ["Nurses, 3 seats"]
+    expect tab.texts(css(".list-votes td:nth-child(5)")) == ["6", "0"]
+    expect tab.texts(css(".stats dd")) == ["7", "2", "28.6%"]
+  })
+}
+
+test "an election on paper alone counts no sheet that was deleted, or that's another's"
+    with test_tabs {
+  play(() => {
+    id = prepared(signed_in("admin"), committee())
+    _ = signed_in("admin").send(Server.roll.add_on_paper(id, "101, Paul\n102, Pia"))
+    open_until_friday(signed_in("admin"), id)
+    (_, olga, omar) = signed_by_olga()
+    for number in ["101", "102"] { _ = olga.send(Server.ticks.set(id, number, true)) }
+    olga.send(
+      Server.sheets.delete(id, olga.send(Server.sheets.enter(id, sheet_for(0, []))), Seen.of(0))
+    )
+
+    tab = olga.open_tab("/elections/{id}/paper-count")
+    fill_in(tab, "Nurses", ["Tom", "Tom", "Tom"])
+    tab.set_network(:lost_reply(1))
+    tab.click("Save sheet")
+    _ = omar.send(Server.sheets.enter(id, sheet_for(none, [])))
+    wait(10s)
+    expect tab.texts(css(".sheets td:first-child")) == ["3", "2"]
+
+    for officer in [copy olga, omar] { officer.send(signature(officer, id)) }
+    expect list_votes(olga, id) == some([1, 2])
+    tab.visit("/elections/{id}")
+    expect tab.texts(css(".stats dd")) == ["2", "2", "100.0%"]
+    expect tab.screen().contains("1 ballot started from a blank sheet, and 1 stayed blank.")
   })
 }

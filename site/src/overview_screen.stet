@@ -7,7 +7,7 @@ import ./list_editor { ListButtons }
 import ./preparing { Preparations }
 import ./results { Delegates, Rankings }
 import ./running { OfficerButtons }
-import ./turnout { CallToVote, Turnout }
+import ./turnout { BallotSources, CallToVote, Turnout }
 import ./workings { Averages, ListVotes }
 
 view OverviewScreen(id: Text) at "/elections/{id}" in ElectionLayout {
@@ -38,6 +38,9 @@ view OverviewScreen(id: Text) at "/elections/{id}" in ElectionLayout {
     :closed(outcome) => {
       <Delegates contest={@contest} count={outcome.count}/>
       <Turnout overview={@overview}/>
+      if outcome.paper is some(paper) {
+        <BallotSources ballots={@overview.ballots} paper={paper}/>
+      }
       <ListVotes contest={@contest} count={outcome.count}/>
       <Averages contest={@contest} count={outcome.count}/>
       <Rankings contest={@contest} count={outcome.count}/>

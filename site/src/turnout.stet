@@ -2,7 +2,7 @@
 import icons { Icon }
 import locale
 import widgets/relative_time { RelativeTime }
-import ../../src/elections { Overview }
+import ../../src/elections { Overview, PaperOutcome }
 
 pub view Turnout(overview: Overview) {
   live is_online_only = overview.has_paper_voters and overview.phase is not :closed(_)
@@ -22,6 +22,14 @@ pub view Turnout(overview: Overview) {
       <dd>{percent(overview.ballots, overview.voters)}</dd>
     </div>
   </dl>
+}
+
+pub view BallotSources(ballots: Int, paper: PaperOutcome) {
+  online = (ballots - paper.sheets).with_commas()
+
+  <p class="ballot-sources">
+    "{ballots.with_noun("ballot", "ballots")}: {online} online and {paper.sheets.with_commas()} on paper, {paper.spoiled.with_commas()} of those spoiled. {locale.list(paper.signers)} signed the paper count."
+  </p>
 }
 
 pub fn percent(part: Int, whole: Int) -> Text {
