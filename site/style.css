@@ -106,7 +106,8 @@ h2 { font-family: var(--font-heading); font-size: 1.45rem }
 }
 
 /* The paper count */
-.tick-off { align-items: end; margin-bottom: 1.5rem }
+.tick-off { max-width: 26rem; margin-bottom: 1.5rem }
+.tick-off input { width: 100% }
 
 /* Signing in */
 .sign-in { width: 100%; max-width: 24rem; margin-inline: auto }

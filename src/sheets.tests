@@ -133,7 +133,11 @@ test "an officer enters sheets as they're written, and is shown what was struck"
     (id, olga, _) = at_paper_count()
     tab = olga.open_tab("/elections/{id}/paper-count")
     expect tab.is_visible("There are no sheets.")
-    fill_in(tab, "Technicians", ["Tess", "tess", "Tess", "Tim", "Tom", "nor"])
+    fill_in(tab, "Technicians", ["Tess", "tess", "Tess", "Tom", "nor", "Tim"])
+    tab.click("Save sheet")
+    expect tab.has_text(role(:alert), "“Tim” isn't on the sheet yet.")
+    tab.type("Next name", "")
+    tab.focus("Its list")
     expect tab.texts(css("dialog del")) == ["Tess", "Nora"]
     tab.click("Save sheet")
     expect tab.is_visible("That's sheet 1.")

@@ -3,7 +3,6 @@ import calls
 import extra/data_table { Column, DataTable, FilterOption, Query, column }
 import widgets/toasts
 import ../../src/ticks { Envelope }
-import ./layout { Field }
 
 table label(has_come: Bool) -> Str {
   true  => "Ticked off"
@@ -18,7 +17,10 @@ fn columns_for(may_change: Bool) -> List<Column> {
     column("has_come", "Envelope", sortable: false, options: options),
   ]
 
-  if may_change { shown.push(data_table.actions_column("Undo")) }
+  if may_change {
+    shown.push(column("changes", "Change", sortable: false, has_data: false))
+  }
+
   shown
 }
 
@@ -59,7 +61,15 @@ pub view Envelopes(id: Text, may_change: Bool) {
           form.reset()
         }
       >
-        <Field label="Staff number" name="number" autocomplete="off" required/>
+        <div>
+          <input
+            aria-label="Staff number"
+            placeholder="Staff number"
+            name="number"
+            autocomplete="off"
+            required
+          />
+        </div>
         <button>"Tick off"</button>
       </form>
     }
@@ -69,7 +79,7 @@ pub view Envelopes(id: Text, may_change: Bool) {
           "has_come" => <span class="status" class.success={envelope.has_come}>
             {label(envelope.has_come)}
           </span>
-          "actions" => if envelope.has_come { <UndoButton id={id} envelope={envelope}/> }
+          "changes" => if envelope.has_come { <UndoButton id={id} envelope={envelope}/> }
           else => "{@table.cell_text(envelope, field)}"
         }
       }

@@ -1,4 +1,5 @@
 // The dialog in which an officer enters a paper sheet, or corrects one.
+import calls
 import icons { Icon }
 import text_search
 import extra/sortable { Sortable }
@@ -57,9 +58,14 @@ pub view SheetEditor(title: Text, contest: Contest, was: Written?, on.save: Writ
   }
 
   var mentions = mentions_on(was)
+  var typed = ""
   live heading = @chosen.map(at => @headings[at])
 
   fn save() {
+    if not @typed.is_blank() and @heading is not some(:spoiled) {
+      fail calls.invalid("“{@typed}” isn't on the sheet yet. Pick a name, or clear the field.")
+    }
+
     votes = @mentions.map(mention => mention.vote)
     written: Written = match @heading else return {
       :list(list) => :marked(Ballot { list, votes })
@@ -85,8 +91,18 @@ pub view SheetEditor(title: Text, contest: Contest, was: Written?, on.save: Writ
       </label>
       match @heading {
         none => {}
-        some(:list(list)) => <Names contest={contest} list={list} mentions={edit @mentions}/>
-        some(:blank) => <Names contest={contest} list={none} mentions={edit @mentions}/>
+        some(:list(list)) => <Names
+          contest={contest}
+          list={list}
+          mentions={edit @mentions}
+          typed={edit @typed}
+        />
+        some(:blank) => <Names
+          contest={contest}
+          list={none}
+          mentions={edit @mentions}
+          typed={edit @typed}
+        />
         some(:spoiled) => <p class="muted">"A spoiled sheet counts for turnout alone."</p>
       }
       <footer class="row">
@@ -99,10 +115,9 @@ pub view SheetEditor(title: Text, contest: Contest, was: Written?, on.save: Writ
   </dialog.Dialog>
 }
 
-view Names(contest: Contest, list: Size?, edit mentions: List<Mention>) {
+view Names(contest: Contest, list: Size?, edit mentions: List<Mention>, edit typed: Text) {
   live marks = Ballot { list, votes: @mentions.map(mention => mention.vote) }
   live fates = striking.read(@marks, contest.details.seats).fates
-  var typed = ""
 
   fn write(at: Int, vote: Vote) {
     @mentions.insert(at, Mention { id: Random.below(1 << 50), vote })
