@@ -5,7 +5,7 @@ import ../share/election { Contest }
 import ./contests
 import ./count
 import ./roles { Role }
-import ./state { RollKey, State }
+import ./state { RollKey, SheetKey, State }
 
 fn is_by_officer(tx: Tx) -> Bool { tx.role >= Role.officer.rank() }
 
@@ -175,11 +175,18 @@ pub fn ticks_paper_voters(before: State, after: State, tx: Tx) -> Bool {
 pub fn has_valid_sheets(before: State, after: State, tx: Tx) -> Bool {
   after.sheets.all_changes(before.sheets, (key, _, later) => {
     if not may_change_count(before, after, tx, key.0) { return false }
-    sheet = later else return true
-    saved = after.elections.get(key.0) else return false
-    counted = sheet.written.counted(saved.contest.details.seats) else return true
-    counted.fault(saved.contest) is none
+    counted = later?.counted else return true
+    after.elections.get(key.0) is some(saved) and counted.fault(saved.contest) is none
   })
+}
+
+pub spec fn strikes_by_the_rule(before: State, after: State) -> Bool {
+  every key: SheetKey {
+    if after.sheets.row(key) is some(sheet) and before.sheets.row(key) != sheet {
+      after.elections.row(key.0) is some(saved)
+        and sheet.written.counts_as(sheet.counted, saved.contest.details.seats)
+    }
+  }
 }
 
 pub fn numbers_sheets(before: State, after: State) -> Bool {
@@ -258,11 +265,7 @@ pub spec fn counts_its_ballots(before: State, after: State) -> Bool {
     if after.elections.row(id) is some(saved)
         and saved.phase is :closed(outcome)
         and before.elections.row(id)?.phase is not some(:closed(_)) {
-      count.is_right(
-        outcome.count,
-        saved.contest,
-        after.ballots_in(id) + after.sheets_in(id, saved.contest.details.seats),
-      )
+      count.is_right(outcome.count, saved.contest, after.ballots_in(id) + after.sheets_in(id))
     }
   }
 }

@@ -79,11 +79,7 @@ pub fn close(edit db: State, tx: Tx, id: Str) {
     and db.elections.row(id) is some(closed)
     and identical(closed, Election { ..was, phase: closed.phase })
     and closed.phase is :closed(final)
-    and count.is_right(
-      final.count,
-      closed.contest,
-      db.ballots_in(id) + db.sheets_in(id, closed.contest.details.seats),
-    )
+    and count.is_right(final.count, closed.contest, db.ballots_in(id) + db.sheets_in(id))
     and match was.phase {
       :open(due) => final.closed_at == min(tx.now, due) and final.paper is none
       :signed(closed_at) => final.closed_at == closed_at and final.paper is not none
@@ -116,7 +112,7 @@ pub fn close(edit db: State, tx: Tx, id: Str) {
   }
 
   var ballots = open_box(db, id)
-  from_paper = counted_sheets(db, id, saved.contest.details.seats)
+  from_paper = counted_sheets(db, id)
   sheets = db.sheets.count_under(id)
   paper = PaperOutcome {
     sheets,
@@ -137,8 +133,21 @@ pub fn close(edit db: State, tx: Tx, id: Str) {
   record.add(edit db, tx, id, event)
 }
 
-fn counted_sheets(db: State, id: Str, seats: Size) -> List<Ballot> {
-  db.sheets.all().under(id).to_list().filter_map(((_, sheet)) => sheet.written.counted(seats))
+fn counted_sheets(db: State, id: Str) -> List<Ballot> {
+  spec own = db.sheets.entries().filter(((key, _)) => key.0 == id)
+  claim result == db.sheets_in(id)
+
+  rows = db.sheets.all().under(id).to_list()
+  prove every row in rows { row.0.0 == id }
+  prove every row in rows { identical(db.sheets.row(row.0), some(row.1)) }
+  prove every row in rows { db.sheets.entries().has(row) }
+  prove every row in rows { own.has(row) }
+  prove every row in own { rows.map(it => it.0).has(row.0) }
+  prove every row in own { rows.has(row) }
+  prove rows.strictly_sorted((a, b) => a.0 < b.0)
+  prove own.strictly_sorted((a, b) => a.0 < b.0)
+  proof same_members_sorted(rows, own, (a, b) => a.0 < b.0)
+  rows.filter_map(((_, sheet)) => sheet.counted)
 }
 
 fn open_box(db: State, id: Str) -> List<Ballot> {

@@ -180,6 +180,16 @@ fn enroll_on_paper(
   added_by: Text?,
 ) {
   for number, name in names {
+    invariant roll.has_same_origin(old roll)
+    invariant every key: PaperKey {
+      identical(roll.row(key), (old roll).row(key))
+        or (key.0 == id
+          and (old roll).row(key) is none
+          and roll.row(key) is some(voter)
+          and voter.added_at == added_at
+          and voter.added_by == added_by)
+    }
+
     roll.insert((id, number), PaperVoter { name, added_at, added_by })
   }
 }

@@ -3,6 +3,7 @@ import calls { Seen }
 import fields
 import extra/data_table { Query, ServerPage }
 import server/backend { Staff, Tx }
+import ../share/ballot { Ballot }
 import ../share/election { Contest }
 import ../share/striking { Written }
 import ./access
@@ -24,7 +25,7 @@ export query list(staff: Staff, db: State, id: Text, query: Query) -> ServerPage
   if query.order("-number").is_descending { keys.reverse() }
   page = query.page_of(keys)
   rows = page.rows.map(key => {
-    Sheet { written, revision } = access.sheet(db, staff, key)
+    Sheet { written, revision, .. } = access.sheet(db, staff, key)
     ShownSheet { number: key.1, written, revision }
   })
 
@@ -39,9 +40,9 @@ export mutation enter(
   id: Text,
   written: Written,
 ) -> Int {
-  check(written, access.election_to_count(db, staff, id).contest)
+  counted = strike(written, access.election_to_count(db, staff, id).contest)
   number = db.paper_count(id).last_number + 1
-  db.sheets.insert((id, number), Sheet { written })
+  db.sheets.insert((id, number), Sheet { written, counted })
   db.paper_counts.put(id, PaperCount { ..db.paper_count(id), last_number: number })
   signing.start_over(edit db, tx, id)
   number
@@ -57,10 +58,10 @@ export mutation correct(
   revision: Seen<Int>,
   written: Written,
 ) {
-  check(written, access.election_to_count(db, staff, id).contest)
+  counted = strike(written, access.election_to_count(db, staff, id).contest)
   sheet = unchanged_sheet(db, staff, id, number, revision)
   if written == sheet.written { return }
-  db.sheets.put((id, number), Sheet { written, revision: sheet.revision + 1 })
+  db.sheets.put((id, number), Sheet { written, counted, revision: sheet.revision + 1 })
   signing.start_over(edit db, tx, id)
 }
 
@@ -78,10 +79,12 @@ export mutation delete(
   signing.start_over(edit db, tx, id)
 }
 
-fn check(written: Written, contest: Contest) {
+fn strike(written: Written, contest: Contest) -> Ballot? {
   if written is :marked(marks) and marks.stray_mark(contest) is some(fault) {
     fail calls.invalid(fault.message)
   }
+
+  written.counted(contest.details.seats)
 }
 
 fn unchanged_sheet(db: State, staff: Staff, id: Str, number: Int, revision: Seen<Int>) -> Sheet {

@@ -89,8 +89,9 @@ pub data PaperVoter { name: Name, added_at: Moment, added_by: Text? }
 // An election's id, and a sheet's number.
 pub type SheetKey = (Text, Int)
 
-// `revision` counts its corrections. Like a tick, it has no time.
-pub data Sheet { written: Written, revision: Int = 0 }
+// `counted` is what's left after striking, which is what officers sign for. `revision` counts its
+// corrections. Like a tick, it has no time.
+pub data Sheet { written: Written, counted: Ballot?, revision: Int = 0 }
 
 // `revision` counts the changes to ticks and sheets. `first` and `second` are the user ids of the
 // officers who have signed since the last one.
@@ -145,10 +146,8 @@ pub spec fn State.ballots_in(self, id: Str) -> [Ballot] {
 }
 
 // What its sheets count as, each once. Spoiled ones are left out.
-pub spec fn State.sheets_in(self, id: Str, seats: Size) -> [Ballot] {
-  @sheets.entries()
-    .filter(((key, _)) => key.0 == id)
-    .filter_map(((_, sheet)) => sheet.written.counted(seats))
+pub spec fn State.sheets_in(self, id: Str) -> [Ballot] {
+  @sheets.entries().filter(((key, _)) => key.0 == id).filter_map(((_, sheet)) => sheet.counted)
 }
 
 pub const database = saved_state.Database<State>.new()
@@ -282,8 +281,9 @@ pub State is saved_state.Stored {
     valid = tx.keeps_rule("every ballot is valid", changes.has_valid_ballots(before, after))
     proved require valid
 
-    // This one has no guard, which would have to count the ballots again.
+    // These have no guards, which would have to strike the names or count the ballots again.
     if not tx.skips_proof {
+      proved require changes.strikes_by_the_rule(before, after)
       proved require changes.counts_its_ballots(before, after)
     }
   }

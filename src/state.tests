@@ -293,7 +293,7 @@ test "only officers tick, only during the paper count, and only its paper voters
 }
 
 fn put_sheet(edit db: State, number: Int, written: Written = :spoiled, id: Str = "counting") {
-  db.sheets.put((id, number), Sheet { written })
+  db.sheets.put((id, number), Sheet { written, counted: written.counted(5) })
   db.paper_counts.put(id, PaperCount { ..db.paper_count(id), last_number: max(number, 3) })
   start_over(edit db, id)
 }
