@@ -25,6 +25,11 @@ pub spec fn left_on(votes: [Vote], seats: Size) -> [Vote] {
   without_thirds(votes)[..min(seats, without_thirds(votes).size)]
 }
 
+spec fn fate_at(votes: [Vote], at: Int, seats: Size) -> Fate {
+  if votes[..at].count(it => it == votes[at]) >= 2 { return :third_mention }
+  if without_thirds(votes[..at]).size >= seats { :beyond_seats } else { :counts }
+}
+
 pub spec fn Written.counts_as(self, counted: Ballot?, seats: Size) -> Bool {
   match self {
     :spoiled => counted is none
@@ -36,6 +41,10 @@ pub spec fn Written.counts_as(self, counted: Ballot?, seats: Size) -> Bool {
 
 pub fn read(marks: Ballot, seats: Size) -> Reading {
   claim result.ballot.list == marks.list and result.ballot.votes == left_on(marks.votes, seats)
+
+  // The page shows what was struck by these.
+  claim result.fates.size == marks.votes.size
+  claim every at, fate in result.fates { fate == fate_at(marks.votes, at, seats) }
 
   // No sheet counts for more than a ballot could, or for anyone who isn't on it.
   claim result.ballot.votes.size <= seats
@@ -49,6 +58,8 @@ pub fn read(marks: Ballot, seats: Size) -> Reading {
       (mentions.get(it) else 0) == marks.votes[..done].count(other => other == it)
     }
 
+    invariant fates.size == done
+    invariant every at, fate in fates { fate == fate_at(marks.votes, at, seats) }
     invariant votes == left_on(marks.votes[..done], seats)
     invariant every it: Vote {
       votes.count(other => other == it) <= min(2, mentions.get(it) else 0)

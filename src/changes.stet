@@ -269,3 +269,29 @@ pub spec fn counts_its_ballots(before: State, after: State) -> Bool {
     }
   }
 }
+
+// An election has no sheets before its paper count. Once that's over, two different officers have
+// signed, and there are as many sheets as ticks. A result with no signatures has no sheets.
+pub spec fn has_signed_counts(db: State) -> Bool {
+  every id: Text {
+    spec sheets = db.sheets.count_in(:under(id))
+    spec is_signed = db.paper_counts.row(id) is some(counted)
+      and counted.first is some(first)
+      and counted.second is some(second)
+      and first != second
+      and sheets == db.ticks.count_in(:under(id))
+
+    match db.elections.row(id)?.phase {
+      none | some(:draft | :open(_)) => sheets == 0
+      some(:counting(_)) => true
+      some(:signed(_)) => is_signed
+      some(:closed(outcome)) => if outcome.paper is some(paper) {
+        is_signed and paper.sheets == sheets
+      } else {
+        sheets == 0
+      }
+    }
+  }
+}
+
+pub proof fn new_state_has_signed_counts() { claim has_signed_counts(State {}) }

@@ -82,7 +82,10 @@ pub fn close(edit db: State, tx: Tx, id: Str) {
     and count.is_right(final.count, closed.contest, db.ballots_in(id) + db.sheets_in(id))
     and match was.phase {
       :open(due) => final.closed_at == min(tx.now, due) and final.paper is none
-      :signed(closed_at) => final.closed_at == closed_at and final.paper is not none
+      :signed(closed_at) => final.closed_at == closed_at
+        and final.paper is some(paper)
+        and paper.sheets == db.sheets.count_in(:under(id))
+        and paper.spoiled == paper.sheets - db.sheets_in(id).size
       else => false
     }
 

@@ -40,6 +40,12 @@ export mutation enter(
   id: Text,
   written: Written,
 ) -> Int {
+  claim if succeeds {
+    (old db).sheets.row((id, result)) is none
+      and db.sheets.row((id, result))?.written == written
+      and db.sheets.differs_only_at((old db).sheets, (id, result))
+  }
+
   counted = strike(written, access.election_to_count(db, staff, id).contest)
   number = db.paper_count(id).last_number + 1
   db.sheets.insert((id, number), Sheet { written, counted })
@@ -58,6 +64,15 @@ export mutation correct(
   revision: Seen<Int>,
   written: Written,
 ) {
+  claim if succeeds {
+    (old db).sheets.row((id, number)) is some(was)
+      and was.revision == revision.value
+      and db.sheets.row((id, number)) is some(sheet)
+      and sheet.written == written
+      and (sheet == was or sheet.revision > was.revision)
+      and db.sheets.differs_only_at((old db).sheets, (id, number))
+  }
+
   counted = strike(written, access.election_to_count(db, staff, id).contest)
   sheet = unchanged_sheet(db, staff, id, number, revision)
   if written == sheet.written { return }
@@ -73,6 +88,12 @@ export mutation delete(
   number: Int,
   revision: Seen<Int>,
 ) {
+  claim if succeeds {
+    (old db).sheets.row((id, number))?.revision == revision.value
+      and db.sheets.row((id, number)) is none
+      and db.sheets.differs_only_at((old db).sheets, (id, number))
+  }
+
   _ = access.election_to_count(db, staff, id)
   _ = unchanged_sheet(db, staff, id, number, revision)
   db.sheets.remove((id, number))

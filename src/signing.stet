@@ -10,6 +10,11 @@ import ./state { Election, PaperCount, State }
 pub data Progress { ticks: Int, sheets: Int, revision: Int, signers: List<Text>, has_signed: Bool }
 
 export query progress(staff: Staff, db: State, id: Text) -> Progress {
+  claim succeeds
+    and result.revision == db.paper_count(id).revision
+    and result.ticks == db.ticks.count_in(:under(id))
+    and result.sheets == db.sheets.count_in(:under(id))
+
   counted = db.paper_count(id)
   Progress {
     ticks: db.ticks.count_under(id),
@@ -28,6 +33,21 @@ pub fn signers(db: State, id: Str) -> List<Text> {
 // `revision` is that of the progress which the officer saw. The second signature leaves the adding
 // up to closing's job, which has none of a request's limits.
 export mutation sign(staff: Staff, edit db: State, edit tx: Tx, id: Text, revision: Seen<Int>) {
+  // The store's rules would hold if nobody could sign, so this says exactly who can.
+  spec was = (old db).paper_count(id)
+  claim succeeds
+    == ((old db).elections.row(id)?.phase is some(:counting(_))
+      and revision.value == was.revision
+      and was.first != tx.user_id
+      and (old db).sheets.count_in(:under(id)) == (old db).ticks.count_in(:under(id)))
+  claim if succeeds {
+    if was.first is none {
+      db.paper_count(id).first == tx.user_id
+    } else {
+      db.elections.row(id)?.phase is some(:signed(_))
+    }
+  }
+
   saved = access.election_to_count(db, staff, id)
   :counting(closed_at) = saved.phase else panic("only an election that's counting is given")
   counted = db.paper_count(id)
