@@ -1,11 +1,17 @@
 import calls { Edit, Seen }
 import server/access_test { Customer }
-import server/scenarios { TestClient, anonymous }
+import server/scenarios { TestClient, anonymous, wait }
 import server/two_worlds
 import ./account { joined, post_join_with_code, signed_in }
 import ./main { play }
 import ./people { appointed }
-import ./samples { ballot_for, board, casting, closing_early, contest_of, friday, opened, prepared }
+import ./samples {
+  ballot_for, board, casting, closing_early, contest_of, friday, opened, prepared,
+  prepared_with_paper, sheet_for,
+}
+import ./sheets
+import ./signing { signature }
+import ./ticks
 import ./roll
 import ./polls
 import ./elections
@@ -19,6 +25,18 @@ test "each route keeps users apart" with scenarios {
     :shared("/_calls/account/join"),
     :shared("/_calls/reset/*"),
   ])
+}
+
+// The test above can't set this one up for an officer who has left.
+test "a disabled officer can't open an election" with scenarios {
+  play(() => {
+    (admin, (olga, olga_id)) = (signed_in("admin"), appointed("olga", :officer))
+    id = prepared_with_paper(olga)
+    opening = Server.polls.open(id, Seen.of(contest_of(olga, id)), friday())
+    admin.send(Server.people.set_disabled(olga_id, true))
+    expect olga.send(opening) fails e and e.kind is :signed_out
+    admin.send(opening)
+  })
 }
 
 // This plays a scene twice, changing only a secret, and fails if any route then sends an outsider
@@ -61,10 +79,11 @@ test "while voting is open, nobody can tell how someone voted, or how the count 
       () => ann.post_call(casting(id, ballot_for(none, ["Hugo"]))),
     )
 
-    // The test can't work out these two requests by itself.
+    // The test can't work out these requests by itself.
     for outsider in [admin, bo, anonymous()] {
       _ = outsider.post_call(Server.polls.extend(id, friday() + 1h))
       _ = outsider.post_call(closing_early(admin, id))
+      _ = outsider.post_call(Server.roll.add_on_paper(id, "101, Paul"))
     }
   })
 }
@@ -147,6 +166,84 @@ test "a voter can't tell whose account was disabled" with scenarios {
   )
 }
 
+// Opens an election with paper voters for a minute, so that no session ends before it does.
+fn opened_briefly(officer: TestClient) -> Text {
+  id = prepared_with_paper(officer)
+  officer.send(Server.polls.open(id, Seen.of(contest_of(officer, id)), Clock.now() + 1m))
+  id
+}
+
+test "during the paper count, nobody can tell how someone voted online" with scenarios {
+  set_time_limit(5m)
+  two_worlds.run(play, worlds => {
+    (admin, ann, ben) = (signed_in("admin"), joined("ann"), joined("ben"))
+    id = opened_briefly(admin)
+    _ = worlds.secretly_either(
+      owner: ann,
+      outsiders: [copy admin, ben],
+      () => ann.post_call(casting(id, ballot_for(0, ["Anna", "Anna"]))),
+      () => ann.post_call(casting(id, ballot_for(none, ["Eva"]))),
+    )
+    wait(2m)
+    enter_envelope(admin, id)
+    admin.send(signature(admin, id))
+  })
+}
+
+test "a voter can't tell who votes on paper" with scenarios {
+  set_time_limit(5m)
+  two_worlds.run(play, worlds => {
+    (admin, ann) = (signed_in("admin"), joined("ann"))
+    id = opened(admin, ["ann"])
+    _ = worlds.secretly_either(
+      owner: admin,
+      outsiders: [copy ann, anonymous()],
+      () => admin.post_call(Server.roll.add_on_paper(id, "105, Pam")),
+      () => admin.post_call(Server.roll.add_on_paper(id, "106, Phil")),
+    )
+    ann.send(casting(id, ballot_for(0, [])))
+  })
+}
+
+test "a voter can't tell that there are ticks or sheets, until an officer signs for them"
+    with scenarios {
+  set_time_limit(5m)
+  two_worlds.run(play, worlds => {
+    (admin, ann) = (signed_in("admin"), joined("ann"))
+    id = opened_briefly(admin)
+    wait(2m)
+    _ = worlds.secretly(owner: admin, outsiders: [copy ann, anonymous()], () => {
+      _ = admin.send(Server.sheets.enter(id, sheet_for(1, ["Tom"])))
+      admin.post_call(Server.ticks.set(id, "101", true))
+    })
+
+    _ = ann.post_call(Server.sheets.correct(id, 1, Seen.of(0), :spoiled))
+  })
+}
+
+test "after the result, a voter can't tell whose envelope came, or what was struck" with scenarios {
+  set_time_limit(5m)
+  two_worlds.run(play, worlds => {
+    (admin, ann, (olga, _)) = (signed_in("admin"), joined("ann"), appointed("olga", :officer))
+    id = opened_briefly(admin)
+    wait(2m)
+    _ = worlds.secretly_either(
+      owner: admin,
+      outsiders: [ann, anonymous()],
+      () => {
+        _ = admin.send(Server.sheets.enter(id, sheet_for(1, ["Tom", "Tom"])))
+        admin.post_call(Server.ticks.set(id, "101", true))
+      },
+      () => {
+        _ = admin.send(Server.sheets.enter(id, sheet_for(1, ["Tom", "Tom", "Tom"])))
+        admin.post_call(Server.ticks.set(id, "A7", true))
+      },
+    )
+    for officer in [copy admin, olga] { officer.send(signature(officer, id)) }
+    wait(2s)
+  })
+}
+
 const only_for_officers: List<Text> = [
   "/_calls/people/*",
   "/_calls/closing/*",
@@ -174,6 +271,11 @@ fn set_up_users(name: Str) -> Customer {
   ((clerk, _), (leaver, leaver_id)) =
     (appointed("clerk-{name}", :officer), appointed("left-{name}", :officer))
 
+  on_paper = opened_briefly(admin)
+  wait(2m)
+  enter_envelope(admin, on_paper)
+  admin.send(signature(admin, on_paper))
+
   var contest = board()
   contest.details.title = "The board of {name}"
   user.send(casting(opened(admin, [name], contest), ballot_for(0, ["Anna"])))
@@ -193,4 +295,12 @@ fn edit_lists(officer: TestClient) {
   entered = contest_of(officer, id).lists
   _ = officer.send(Server.lists.update(id, entered[0].id, Edit.of(entered[0], entered[0])))
   officer.send(Server.lists.remove(id, Seen.of(entered[1])))
+}
+
+// Leaves one tick and one sheet, after showing the test each request about them.
+fn enter_envelope(officer: TestClient, id: Str) {
+  _ = officer.send(Server.ticks.set(id, "101", true))
+  for _ in 0..2 { _ = officer.send(Server.sheets.enter(id, :spoiled)) }
+  officer.send(Server.sheets.correct(id, 1, Seen.of(0), sheet_for(1, ["Tom"])))
+  officer.send(Server.sheets.delete(id, 2, Seen.of(0)))
 }
