@@ -1,6 +1,7 @@
 #!/bin/sh
 # Holds the large election with 40,000 voting, and then with enough to test closing's memory limit
-# from both sides. It takes about twenty minutes, most of it for people to join.
+# from both sides. The first and the last are also counted with 2,000 paper sheets.
+# It takes about twenty minutes, most of it for people to join.
 set -e
 cd "$(dirname "$0")/.."
 stet build

@@ -2,9 +2,10 @@
 """Holds an election with 100 seats and 13 lists on the built server, beside one with 40,000 on its roll.
 
 Each voter joins with a mailed code and casts a ballot. The server is killed and started again, and
-an early close has to match a count that's made here.
+an early close has to match a count that's made here. So does an election with 2,000 paper sheets.
 
-With --full, which slow/full_turnout.sh passes, the roll then grows until it's too large to close early.
+With --full, which slow/full_turnout.sh passes, the roll then grows until it's too large to close early,
+and the sheets are also counted with 40,000 online ballots and with that many.
 """
 import collections
 import concurrent.futures
@@ -32,11 +33,13 @@ IS_FULL = sys.argv[1:] == ["--full"]
 TURNOUTS = [40_000, 92_000] if IS_FULL else [1_000]
 TOO_MANY = 136_000
 OTHER_ROLL = 40_000
+SHEETS = 2_000
 SEATS = 100
 LIST_SIZES = [100] * 12 + [2]  # The last earns more seats than it has candidates.
 PASSWORD = "a-long-password"
 ADDRESSES = [f"voter.number{number}@hospital.example.com" for number in range(TOO_MANY)]
-mailed_codes = {address: queue.SimpleQueue() for address in ADDRESSES}
+OFFICER = "officer@example.com"
+mailed_codes = {address: queue.SimpleQueue() for address in [*ADDRESSES, OFFICER]}
 
 
 class MailRelay(socketserver.StreamRequestHandler):
@@ -114,6 +117,11 @@ def seconds_from_now(seconds):
     return time.strftime("%Y-%m-%dT%H:%M:%SZ", time.gmtime(time.time() + seconds))
 
 
+def add_paper_voters(admin, election):
+    lines = [f"p{number}\tPensioner {number}" for number in range(SHEETS + 1)]
+    assert admin.call("roll/add_on_paper", id=election, voters="\n".join(lines)) == len(lines)
+
+
 def open_election(admin, roll, seconds):
     election = admin.call("elections/create", details={"title": "Assembly", "seats": SEATS})
     for number, size in enumerate(LIST_SIZES):
@@ -121,7 +129,10 @@ def open_election(admin, roll, seconds):
         entry = {"association": f"Union {number}", "short_name": f"U{number}", "candidates": candidates}
         admin.call("lists/add", id=election, list=entry)
 
-    assert admin.call("roll/add", id=election, addresses="\n".join(roll)) == len(roll)
+    if roll:
+        assert admin.call("roll/add", id=election, addresses="\n".join(roll)) == len(roll)
+    else:
+        add_paper_voters(admin, election)
     contest = admin.call("elections/overview", id=election)["contest"]
     admin.call("polls/open", id=election, seen=contest, closes_at=seconds_from_now(seconds))
     return election
@@ -141,11 +152,16 @@ def ballot_of(seed):
     return {"list": chosen, "votes": dice.sample(POSSIBLE_VOTES, lines)}
 
 
+def joined(number, address):
+    browser = Browser(number)
+    account = {"name": f"Voter {number}", "email": address, "password": PASSWORD}
+    browser.call("account/join", **account, code=None)
+    browser.call("account/join", **account, code=mailed_codes[address].get(timeout=60))
+    return browser
+
+
 def vote(number, election, other_election):
-    voter = Browser(number)
-    account = {"name": f"Voter {number}", "email": ADDRESSES[number], "password": PASSWORD}
-    voter.call("account/join", **account, code=None)
-    voter.call("account/join", **account, code=mailed_codes[ADDRESSES[number]].get(timeout=60))
+    voter = joined(number, ADDRESSES[number])
 
     # Some also cast two ballots that mustn't be counted.
     is_busy = number % 10 == 0 and number < OTHER_ROLL
@@ -198,6 +214,65 @@ def close_early(admin, election, status=200):
     return admin.call("closing/close_early", status, id=election, revision=revision)
 
 
+def sheet_of(number):
+    """Many break the limits, and some are spoiled."""
+    dice = random.Random(f"sheet {number}")
+    if number % 50 == 0:
+        return "spoiled"
+    names = dice.choices(dice.choice([POSSIBLE_VOTES, POSSIBLE_VOTES[:80]]), k=dice.choice([0, 60, 100, 130]))
+    return {"marked": {"list": dice.choice([None, 12, 12, 12, 12, *range(12)]), "votes": names}}
+
+
+def after_striking(marks):
+    names = marks["votes"]
+    left = [name for line, name in enumerate(names) if names[:line].count(name) < 2]
+    return {"list": marks["list"], "votes": left[:SEATS]}
+
+
+def wait_for(admin, election, phase):
+    for _ in range(1_500):
+        overview = admin.call("elections/overview", id=election)
+        if phase in overview["phase"]:
+            return overview
+        time.sleep(0.1)
+    raise SystemExit(f"The election never got to {phase}.")
+
+
+def appoint_officer(admin):
+    joined(TOO_MANY + 1, OFFICER)
+    [account] = [person for person in admin.call("people/list") if person["email"] == OFFICER]
+    admin.call("people/set_role", id=account["id"], role="officer")
+
+
+def count_paper(admin, election, turnout):
+    """Two officers work at once."""
+    officers = [admin, Browser(TOO_MANY + 1)]
+    officers[1].call("account/sign_in", email=OFFICER, password=PASSWORD)
+    wait_for(admin, election, "counting")
+
+    def enter(number):
+        officers[number % 2].call("ticks/set", id=election, number=f"P{number}", has_come=True)
+        return officers[number % 2].call("sheets/enter", id=election, written=sheet_of(number))
+
+    with concurrent.futures.ThreadPoolExecutor(8) as desks:
+        numbers = list(desks.map(enter, range(SHEETS)))
+    assert sorted(numbers) == list(range(1, SHEETS + 1))
+    [found] = admin.call("sheets/list", id=election, query={"search": "1,500"})["rows"]
+    assert (found["number"], found["written"]) == (1_500, sheet_of(numbers.index(1_500)))
+
+    revision = admin.call("signing/progress", id=election)["revision"]
+    for officer in officers:
+        officer.call("signing/sign", id=election, revision=revision)
+
+    overview = wait_for(admin, election, "closed")
+    outcome = overview["phase"]["closed"]
+    marked = [after_striking(sheet["marked"]) for sheet in map(sheet_of, range(SHEETS)) if sheet != "spoiled"]
+    check_votes(outcome["count"], [ballot_of(number) for number in range(turnout)] + marked)
+    check_seats(outcome["count"])
+    assert (overview["ballots"], overview["voters"]) == (turnout + SHEETS, turnout + SHEETS + 1)
+    assert (outcome["paper"]["sheets"], outcome["paper"]["spoiled"]) == (SHEETS, SHEETS - len(marked))
+
+
 def raise_turnout(admin, election, other_election, turnout):
     """Keeps the closing time two minutes ahead, so that it's never long to wait for."""
     for first in range(admin.call("elections/overview", id=election)["ballots"], turnout, 1_000):
@@ -207,8 +282,16 @@ def raise_turnout(admin, election, other_election, turnout):
             list(voters.map(lambda number: vote(number, election, other_election), range(first, first + 1_000)))
 
 
+def copy_with_paper_voters(relay, election, turnout):
+    with serving(relay, shutil.copytree("data", f"paper-{turnout}")) as admin:
+        add_paper_voters(admin, election)
+
+
 def hold_election(relay):
     with serving(relay, "data") as admin:
+        appoint_officer(admin)
+        count_paper(admin, open_election(admin, [], seconds=5), turnout=0)
+
         other_election = open_election(admin, ADDRESSES[:OTHER_ROLL], seconds=86_400)
         search = {"search": "number3999", "sort": "name"}
         assert admin.call("roll/list", id=other_election, query=search)["total"] == 11
@@ -217,6 +300,9 @@ def hold_election(relay):
     for turnout in TURNOUTS:
         with serving(relay, "data") as admin:
             raise_turnout(admin, election, other_election, turnout)
+
+        if IS_FULL and turnout == TURNOUTS[0]:
+            copy_with_paper_voters(relay, election, turnout)
 
         # This closes a copy, so that the election can go on.
         with serving(relay, shutil.copytree("data", f"data-{turnout}")) as admin:
@@ -230,10 +316,17 @@ def hold_election(relay):
     if IS_FULL:
         with serving(relay, "data") as admin:
             raise_turnout(admin, election, other_election, TOO_MANY)
+
+        copy_with_paper_voters(relay, election, TOO_MANY)
+        with serving(relay, "data") as admin:
             close_early(admin, election, status=413)
             assert "open" in admin.call("elections/overview", id=election)["phase"]
             time.sleep(130)
             check_result(admin, election, TOO_MANY)
+
+        for turnout in (TURNOUTS[0], TOO_MANY):
+            with serving(relay, f"paper-{turnout}") as admin:
+                count_paper(admin, election, turnout)
 
 
 with socketserver.ThreadingTCPServer(("127.0.0.1", 0), MailRelay) as mail_relay:
