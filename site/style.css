@@ -108,6 +108,7 @@ h2 { font-family: var(--font-heading); font-size: 1.45rem }
 /* The paper count */
 .tick-off { max-width: 26rem; margin-bottom: 1.5rem }
 .tick-off input { width: 100% }
+.sheets td { padding-block: .5rem; vertical-align: baseline }
 
 /* Signing in */
 .sign-in { width: 100%; max-width: 24rem; margin-inline: auto }

@@ -13,7 +13,7 @@ table label(status: Status) -> Str {
   :not_voted  => "Hasn't voted"
   :voted      => "Voted"
   :on_paper   => "Votes on paper"
-  :ticked_off => "Voted on paper"
+  :ticked_off => "Envelope came"
 }
 
 fn columns_for(is_draft: Bool, has_paper_voters: Bool) -> List<Column> {
