@@ -9,7 +9,7 @@ import ./count
 import ./record
 import ./signing
 import ./state {
-  CastBallot, Entry, Event, database, Election, Outcome, PaperOutcome, Phase, RollKey, State,
+  CastBallot, Entry, Event, database, Election, Outcome, PaperOutcome, RollKey, State,
 }
 
 const changed_meanwhile = "The roll or the closing time has just changed, so voting is still open."
@@ -86,6 +86,7 @@ pub fn close(edit db: State, tx: Tx, id: Str) {
         and final.paper is some(paper)
         and paper.sheets == db.sheets.count_in(:under(id))
         and paper.spoiled == paper.sheets - db.sheets_in(id).size
+        and paper.signers == signing.signers(old db, id)
       else => false
     }
 
