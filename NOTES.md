@@ -1,7 +1,7 @@
 # Notes
 
 ## Open questions
-- Should the count that follows the second signature have its own line in the record? The ticket on paper voting doesn't list one. It has one, since each change to an election has to be in its record.
+- What should happen to an envelope from someone who has also voted online? The ticket on ticking by address takes any address on the roll, but nobody may have two ballots. So that tick is refused, the online ballot counts, and the officer is told to set the envelope aside unopened. Letting the envelope win would mean leaving an online ballot out of the count, which another rule forbids.
 
 ## Rules that always hold
 ### Who may see and do what
@@ -13,11 +13,11 @@
 - Nobody but an officer sees a tick or a sheet, also after the result.
 
 ### Ballots
-- Nobody has more than one ballot in an election.
+- Nobody has more than one ballot in an election. So an address that has voted online is never ticked off.
 - Only someone on the roll can vote, and nobody can cast, change or remove another's ballot.
 - The ballot that's saved is the one that its voter sent.
 - Nobody else is shown an online ballot, not even an officer or an admin. Before the result, nothing shown to anyone depends on how someone else voted online.
-- A paper voter votes only on paper, and an address only online.
+- A paper voter votes only on paper. An address votes online or, if the election has a paper voter, on paper.
 - No ballot has more votes than there are seats, more than two for one person, or a vote for someone who isn't standing.
 - No online ballot is cast or changed before voting opens, or from the closing time on.
 
@@ -35,14 +35,14 @@
 
 ### The paper count
 - At its closing time, an election with a paper voter waits for its paper count. Ticks and sheets change only then, and never after the second signature.
-- Only a paper voter on that roll can be ticked off, and counts once.
+- Only someone on that roll can be ticked off, by staff number or by address, and counts once.
 - A sheet names no voter. Sheets are numbered from 1, and no number is reused.
 - Nobody corrects or deletes a sheet that has changed since they looked.
 - No sheet counts more votes than there are seats, or more than two for one person. Each third or later mention is struck first, and then any names beyond the seats, from the bottom.
 - An officer signs only when there are as many sheets as ticks, and never for a change that they haven't seen. A change to a tick or a sheet cancels the earlier signature.
-- A result counts just the sheets that two different officers signed, each once, and they are as many as the voters ticked off.
+- A result counts just the sheets that two different officers signed, each once, and they are as many as the voters ticked off, by number and by address together.
 - A second officer's signature is final, and the election is then counted, whatever its size.
-- The record gets a line when the paper count begins, for each signature with its number of sheets, and when a signature is cancelled. Ticks and sheets add no others.
+- The record gets a line when the paper count begins, for each signature with its number of sheets, when a signature is cancelled, and for the count after the second signature. Ticks and sheets add no others.
 
 ### The count
 - A result counts each voter's last online ballot in that election once, and its signed sheets, and nothing else. They share one set of votes, seats and lots.
@@ -69,6 +69,9 @@
 - A staff number has 1 to 20 letters or digits, in any alphabet, and is shown in capitals. Zeros in front count, so 007 isn't 7. A paper voter's name has up to 100 characters, like any other, and two are the same if they differ only in case, spacing or invisible characters.
 - Before paper voters are added, the page says that two officers will be needed.
 - From the opening of an election with paper voters, an officer can print a paper for each list and a blank one. Each starts a page of upright A4, and has the title, the closing time, a line for each seat, room to write, and how to strike, double and borrow.
+- An address is ticked off whatever its case and the spaces around it, also if it has no account or a disabled one. The roll then shows that its envelope came.
+- The table of envelopes has every paper voter, and then the ticked addresses in alphabetical order, each with its account's name. An invitation that wasn't accepted gives no name, as on the roll.
+- From the closing time of an election with paper voters, a voter with no online ballot reads that they didn't cast one online, whether or not their envelope came.
 - Ticking someone off again, undoing a tick that isn't there, or saving a sheet as it was changes nothing, and so cancels no signature.
 - A sheet can only name lists and candidates that are in the election.
 - Two officers who have seen the same ticks and sheets can sign at once, so either's signature may turn out to be the final one. A signature stands if its officer is later demoted or disabled.
