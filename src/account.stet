@@ -1,6 +1,7 @@
 // Joining, signing in, and a user's own account.
 import calls
 import server/backend { Password, Session, User }
+import server/members { Members }
 import ../share/election
 import ./access
 import ./account_mail
@@ -10,6 +11,12 @@ import ./state { database, State }
 pub type UserName = election.Name
 
 pub fn name_of(db: State, user_id: Str) -> Text { db.names.get(user_id) else "" }
+
+// This is "" if the address has no account, or only an invitation that an older version sent.
+pub fn name_at(db: State, accounts: Members, address: Str) -> Text {
+  (user_id, _) = db.addresses.find(it => it.address, address) else return ""
+  if accounts.get(user_id)?.invited == false { name_of(db, user_id) } else { "" }
+}
 
 export query my_name(user: User, db: State) -> Text { name_of(db, user.id) }
 

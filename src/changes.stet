@@ -166,9 +166,11 @@ fn is_counting(db: State, id: Str) -> Bool {
   db.elections.read(id, saved => saved.phase is :counting(_)) == true
 }
 
-pub fn ticks_paper_voters(before: State, after: State, tx: Tx) -> Bool {
+pub fn ticks_own_voters(before: State, after: State, tx: Tx) -> Bool {
   after.ticks.all_changes(before.ticks, (key, _, _) => {
-    may_change_count(before, after, tx, key.0) and after.paper_roll.has(key)
+    may_change_count(before, after, tx, key.0)
+      and (after.paper_roll.has(key) or after.roll.has(key))
+      and not after.ballots.has(key)
   })
 }
 

@@ -21,7 +21,7 @@ pub fn appointed(name: Str, role: Role = :member) -> (TestClient, Text) {
   (client, id)
 }
 
-fn id_of(staff: TestClient, name: Str) -> Text {
+pub fn id_of(staff: TestClient, name: Str) -> Text {
   everyone = staff.send(Server.people.list())
   copy (everyone.first_where(it => it.email == "{name}@example.com") else panic("not listed")).id
 }

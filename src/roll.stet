@@ -88,6 +88,7 @@ fn voter_at(
     }
   }
 
+  if db.ticks.has(key) { voter.status = :ticked_off }
   if db.added_by.get(key) is some(officer_id) {
     voter.added_at = added_at
     voter.added_by = address_of(db, officer_id)

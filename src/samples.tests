@@ -130,8 +130,31 @@ pub fn opened_with_paper(officer: TestClient) -> Text {
 pub fn at_paper_count() -> (Text, TestClient, TestClient) {
   _ = appointed("omar", :officer)
   id = opened_with_paper(appointed("olga", :officer).0)
+  vote_online(id)
+  scenarios.wait(24h * 5)
+  (id, signed_in("olga"), signed_in("omar"))
+}
+
+fn vote_online(id: Str) {
   joined("ann").send(casting(id, ballot_for(0, ["Nora", "Nils", "Nils"], committee())))
   joined("ben").send(casting(id, ballot_for(0, ["Nora", "Nora"], committee())))
+}
+
+// An open election in which Ann and Ben have voted in the same way. Cleo and Dan are on its roll by
+// address too, and only Cleo has an account.
+pub fn opened_to_four(on_paper: Str? = "101, Paul\n102, Pia") -> Text {
+  ((olga, _), _, _) = (appointed("olga", :officer), appointed("omar", :officer), joined("cleo"))
+  id = prepared(olga, committee())
+  _ = olga.send(Server.roll.add(id, four_voters.map(name => "{name}@example.com").join(" ")))
+  if on_paper is some(voters) { _ = olga.send(Server.roll.add_on_paper(id, voters)) }
+  open_until_friday(olga, id)
+  vote_online(id)
+  id
+}
+
+// That election at its paper count, with Olga and Omar.
+pub fn counting_for_four() -> (Text, TestClient, TestClient) {
+  id = opened_to_four()
   scenarios.wait(24h * 5)
   (id, signed_in("olga"), signed_in("omar"))
 }

@@ -7,7 +7,9 @@ import ./elections
 import ./main { play }
 import ./record
 import ./roll
-import ./samples { at_paper_count, committee, friday, open_until_friday, prepared, sheet_for }
+import ./samples {
+  at_paper_count, committee, counting_for_four, friday, open_until_friday, prepared, sheet_for,
+}
 import ./sheets
 import ./sheets { fill_in }
 import ./state { Outcome, PaperOutcome }
@@ -163,6 +165,69 @@ test "a count that was signed just before a crash is finished afterward" {
     start([])
     expect becomes_true(20s, () => list_votes(olga, id) == some([6, 8]))
     expect events(olga, id) == [:signed(4), :signed(4), :counted_with_paper]
+  })
+}
+
+// ## With envelopes from addresses
+
+// Cleo's, Dan's and Paul's envelopes have come, and Olga has signed for them.
+fn signed_with_addresses() -> (Text, TestClient, TestClient) {
+  (id, olga, omar) = counting_for_four()
+  for typed in ["dan@example.com", " CLEO@Example.com ", "101"] {
+    _ = olga.send(Server.ticks.set(id, typed, true))
+  }
+
+  _ = olga.send(Server.sheets.enter(id, sheet_for(1, ["Tess", "Tess", "Tom"])))
+  _ = olga.send(Server.sheets.enter(id, sheet_for(1, ["Tom"])))
+  expect olga.send(signature(olga, id)) fails e and e.message.contains("3 ticks and 2 sheets")
+  _ = olga.send(Server.sheets.enter(id, sheet_for(none, ["Tess", "Theo"])))
+  olga.send(signature(olga, id))
+  (id, olga, omar)
+}
+
+test "an address's sheet is among the paper ballots, and the roll is no larger for it"
+    with test_tabs {
+  play(() => {
+    (id, olga, omar) = signed_with_addresses()
+    kill()
+    start([])
+    omar.send(signature(omar, id))
+    expect list_votes(olga, id) == some([6, 8])
+    expect olga.send(Server.ticks.set(id, "dan@example.com", false)) fails e
+      and e.message.contains("The count is final")
+
+    tab = signed_in("ann").open_tab("/elections/{id}")
+    expect tab.texts(css(".delegates dd")) == ["Nora", "Tess", "Tom"]
+    expect tab.texts(css(".stats dd")) == ["6", "5", "83.3%"]
+    expect tab.has_text(css(".ballot-sources"), "5 ballots: 2 online and 3 on paper")
+  })
+}
+
+test "undoing an address's tick cancels the signature, and leaves a sheet too many" with test_tabs {
+  play(() => {
+    (id, olga, omar) = signed_with_addresses()
+    _ = omar.send(Server.ticks.set(id, "dan@example.com", false))
+    expect events(olga, id) == [:signed(3), :cancelled_signature("olga")]
+    expect omar.send(signature(omar, id)) fails e and e.message.contains("2 ticks and 3 sheets")
+    omar.send(Server.sheets.delete(id, 2, Seen.of(0)))
+    for officer in [copy olga, omar] { officer.send(signature(officer, id)) }
+    expect list_votes(olga, id) == some([6, 5])
+
+    tab = olga.open_tab("/elections/{id}")
+    expect tab.texts(css(".delegates dd")) == ["Nora", "Nils", "Tess"]
+    expect tab.texts(css(".stats dd")) == ["6", "4", "66.7%"]
+  })
+}
+
+test "ticking an address cancels the signature, but ticking it again doesn't" {
+  play(() => {
+    (id, olga, omar) = counting_for_four()
+    olga.send(signature(olga, id))
+    _ = omar.send(Server.ticks.set(id, "dan@example.com", true))
+    _ = omar.send(Server.sheets.enter(id, :spoiled))
+    olga.send(signature(olga, id))
+    _ = omar.send(Server.ticks.set(id, "DAN@example.com", true))
+    expect events(olga, id) == [:signed(0), :cancelled_signature("olga"), :signed(1)]
   })
 }
 

@@ -83,6 +83,9 @@ pub type RollKey = (Text, Text)
 // An election's id, and a staff number in capitals.
 pub type PaperKey = (Text, Text)
 
+// A PaperKey or a RollKey. They can't be mixed up, since only an address has an @.
+pub type TickKey = (Text, Text)
+
 // `added_by` is the user id of the officer who added them, if that was after opening.
 pub data PaperVoter { name: Name, added_at: Moment, added_by: Text? }
 
@@ -122,8 +125,8 @@ pub type State {
   // The rest of each roll. No account leads here, so none of these voters can vote online.
   pub paper_roll: store.Table<PaperKey, PaperVoter> = store.Table(),
 
-  // The paper voters whose envelopes came. It has no times, which could tie a voter to a sheet.
-  pub ticks: store.Table<PaperKey, ()> = store.Table(),
+  // The voters whose envelopes came. It has no times, which could tie a voter to a sheet.
+  pub ticks: store.Table<TickKey, ()> = store.Table(),
   pub sheets: store.Table<SheetKey, Sheet> = store.Table(),
   pub paper_counts: store.Table<Text, PaperCount> = store.Table(),  // by election
 }
@@ -235,8 +238,8 @@ pub State is saved_state.Stored {
     proved require in_the_post
 
     ticked = tx.keeps_rule(
-      "only officers tick, only during the paper count, and only its paper voters",
-      changes.ticks_paper_voters(before, after, tx),
+      "only officers tick, only during the paper count, and only its voters with no online ballot",
+      changes.ticks_own_voters(before, after, tx),
     )
     proved require ticked
 

@@ -16,9 +16,9 @@ fn closed_board(ballots: [Ballot] = []) -> Election {
 
 fn entry_by(user_id: Str) -> Entry { Entry { at: Moment.epoch(), user_id, event: :removed_voter } }
 
-fn put_ballot(edit db: State, voter: Str, ballot: Ballot = ballot_for(0, [])) {
+fn put_ballot(edit db: State, voter: Str, ballot: Ballot = ballot_for(0, []), id: Str = "open") {
   cast = CastBallot { ballot, cast_at: Moment.epoch(), revision: 1 }
-  db.ballots.put(("open", "{voter}@x.org"), Private(voter, cast))
+  db.ballots.put((id, "{voter}@x.org"), Private(voter, cast))
 }
 
 fn add_cy(edit db: State, id: Str = "open", by: Str = "ann") {
@@ -52,6 +52,11 @@ fn is_allowed(
   before.elections.put("closed", closed_board())
   set_phase(edit before, :counting(deadline), "counting")
   for number in ["101", "102"] { put_paper_voter(edit before, number, "counting", by: none) }
+  for name in ["ann", "bo"] {
+    before.roll.put(("counting", "{name}@x.org"), Moment.epoch())
+  }
+
+  put_ballot(edit before, "bo", id: "counting")
   before.paper_counts.put("counting", PaperCount { last_number: 3, first: signer })
   for number in ticked { before.ticks.put(("counting", number), ()) }
   set_phase(edit before, :signed(deadline), "signed")
@@ -285,11 +290,19 @@ fn tick(edit db: State, number: Str, id: Str = "counting") {
   start_over(edit db, id)
 }
 
-test "only officers tick, only during the paper count, and only its paper voters" {
+test "only officers tick, only during the paper count, and only its voters" {
   expect is_allowed("ann", officer, db => tick(edit db, "101"))
   expect not is_allowed("ann", db => tick(edit db, "101"))
   expect not is_allowed("ann", officer, db => tick(edit db, "999"))
   expect not is_allowed("ann", officer, on_paper: ["101"], db => tick(edit db, "101", "open"))
+  expect is_allowed("ann", officer, db => tick(edit db, "ann@x.org"))
+  expect not is_allowed("ann", db => tick(edit db, "ann@x.org"))
+  expect not is_allowed("ann", officer, roll: ["bo", "cy"], db => tick(edit db, "cy@x.org"))
+  expect not is_allowed("ann", officer, db => tick(edit db, "ann@x.org", "open"))
+}
+
+test "nobody who has voted online is ticked off" {
+  expect not is_allowed("ann", officer, db => tick(edit db, "bo@x.org"))
 }
 
 fn put_sheet(edit db: State, number: Int, written: Written = :spoiled, id: Str = "counting") {

@@ -1,14 +1,18 @@
-// Ticking off the paper voters whose envelopes came.
+// Ticking off the voters whose envelopes came.
 import calls
 import fields
 import text_search
+import unicode
 import extra/data_table { Query, ServerPage }
 import server/backend { Staff, Tx }
+import server/members { Members }
 import ./access
+import ./account
 import ./paper_voters
 import ./signing
-import ./state { PaperKey, State }
+import ./state { State, TickKey }
 
+// `number` is a staff number, or else an email address. The name is "" if that has no account.
 pub data Envelope { key number: Text, name: Text, has_come: Bool }
 
 pub Envelope is fields.Fields
@@ -36,9 +40,13 @@ export mutation set(
   has_come: Bool,
 ) -> Envelope {
   _ = access.election_to_count(db, staff, id)
-  key: PaperKey = (id, paper_voters.in_capitals(number))
-  voter = db.paper_roll.get(key)
-    else fail calls.invalid("No paper voter has that staff number.", field: "number")
+  (key, name) = find_voter(db, tx.members, id, number)
+  if has_come and db.ballots.has(key) {
+    fail calls.invalid(
+      "{key.1} has voted online, and that ballot counts. Set the envelope aside unopened.",
+      field: "number",
+    )
+  }
 
   had_come = db.ticks.has(key)
   if has_come != had_come {
@@ -46,5 +54,18 @@ export mutation set(
     signing.start_over(edit db, tx, id)
   }
 
-  Envelope { number: key.1, name: voter.name, has_come: had_come }
+  Envelope { number: key.1, name, has_come: had_come }
+}
+
+// Returns where the voter's tick goes, and their name.
+fn find_voter(db: State, accounts: Members, id: Str, typed: Str) -> (TickKey, Text) {
+  if typed.has('@') {
+    key: TickKey = (id, unicode.trim(typed).lower_ascii())
+    if db.roll.has(key) { return (key, account.name_at(db, accounts, key.1)) }
+    fail calls.invalid("That address isn't on this election's roll.", field: "number")
+  }
+
+  key: TickKey = (id, paper_voters.in_capitals(typed))
+  if db.paper_roll.get(key) is some(voter) { return (key, voter.name) }
+  fail calls.invalid("No paper voter has that staff number.", field: "number")
 }

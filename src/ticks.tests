@@ -1,10 +1,17 @@
+import tasks
 import test_tabs { css }
 import server/scenarios { TestClient, wait }
 import ./account { signed_in }
 import ./main { play }
+import ./people
+import ./people { id_of }
 import ./record
 import ./roll
-import ./samples { at_paper_count, opened_with_paper, prepared_with_paper }
+import ./samples {
+  at_paper_count, counting_for_four, opened, opened_to_four, opened_with_paper, prepared_with_paper,
+}
+import ./signing
+import ./signing { signature }
 
 with scenarios
 
@@ -22,7 +29,7 @@ test "nobody is ticked off before the closing time" {
   })
 }
 
-test "only an officer ticks, and only paper voters, each once" {
+test "only an officer ticks, and only those who may vote on paper, each once" {
   play(() => {
     (id, olga, omar) = at_paper_count()
     for number in ["101", "102", "103", "104"] { _ = olga.send(Server.ticks.set(id, number, true)) }
@@ -62,5 +69,88 @@ test "an officer ticks by number, is told of a second envelope, and undoes a tic
     tab.type("Search", "pet")
     wait(1s)
     expect tab.texts(css(".envelopes td:first-child")) == ["103", "104"]
+  })
+}
+
+// ## By address
+
+fn tick_count(officer: TestClient, id: Str) -> Int {
+  officer.send(Server.signing.progress(id)).ticks
+}
+
+fn ticked_on_roll(officer: TestClient, id: Str) -> List<Text> {
+  officer.send(Server.roll.list(id, Query { filter: "status:ticked_off" })).rows
+    .map(it => it.address)
+}
+
+test "an address is ticked off once, however it's typed, and only after the closing time" {
+  play(() => {
+    id = opened_to_four()
+    expect signed_in("olga").send(Server.ticks.set(id, "cleo@example.com", true)) fails e
+      and e.message == "The paper count only begins at the closing time."
+
+    wait(24h * 5)
+    olga = signed_in("olga")
+    for typed in ["dan@example.com", " CLEO@Example.com ", "101"] {
+      expect not olga.send(Server.ticks.set(id, typed, true)).has_come
+    }
+
+    expect tick_count(olga, id) == 3
+    expect olga.send(Server.ticks.set(id, "\u{a0}cleo@example.com\t", true))
+      == Envelope { number: "cleo@example.com", name: "cleo", has_come: true }
+    expect tick_count(olga, id) == 3
+    expect ticked_on_roll(olga, id) == ["cleo@example.com", "dan@example.com", "101"]
+  })
+}
+
+test "only an officer ticks an address, which has to be on this roll, but may be disabled" {
+  play(() => {
+    (id, olga, _) = counting_for_four()
+    _ = opened(olga, ["eve"], closes_at: Clock.now() + 1h)
+    for typed in ["eve@example.com", "cleo", "cleo@", "cleo@example.com dan@example.com"] {
+      expect olga.send(Server.ticks.set(id, typed, true)) fails e and e.kind is :invalid
+    }
+
+    (admin, cleo) = (signed_in("admin"), signed_in("cleo"))
+    for typed in ["cleo@example.com", "dan@example.com", "101"] {
+      expect cleo.send(Server.ticks.set(id, typed, true)) fails e and e.kind is :forbidden
+    }
+
+    admin.send(Server.people.set_disabled(id_of(admin, "cleo"), true))
+    expect olga.send(Server.ticks.set(id, "cleo@example.com", true)).name == "cleo"
+    expect ticked_on_roll(olga, id) == ["cleo@example.com"]
+  })
+}
+
+test "whoever has voted online isn't ticked off, and trying cancels no signature" {
+  play(() => {
+    (id, olga, omar) = counting_for_four()
+    olga.send(signature(olga, id))
+    expect omar.send(Server.ticks.set(id, " Ann@example.com", true)) fails e
+      and e.message
+        == "ann@example.com has voted online, and that ballot counts. Set the envelope aside unopened."
+    expect not omar.send(Server.ticks.set(id, "ann@example.com", false)).has_come
+    expect olga.send(Server.signing.progress(id)).has_signed and tick_count(olga, id) == 0
+  })
+}
+
+test "of two officers who tick one address at once, one is told that it's ticked already" {
+  play(() => {
+    (id, olga, omar) = counting_for_four()
+    desks = [(copy olga, "dan@example.com"), (omar, "Dan@example.com")]
+    simulate(only: [], () => {
+      had_come =
+        tasks.map_index(2, i => desks[i].0.send(Server.ticks.set(id, desks[i].1, true)).has_come)
+      expect had_come[0] != had_come[1] and tick_count(olga, id) == 1
+    })
+  })
+}
+
+test "an election without a paper voter has no paper count for its addresses" {
+  play(() => {
+    id = opened_to_four(on_paper: none)
+    wait(24h * 5)
+    expect signed_in("olga").send(Server.ticks.set(id, "cleo@example.com", true)) fails e
+      and e.kind is :forbidden
   })
 }
