@@ -6,7 +6,7 @@ import server/private_rows { Private }
 import ../share/election { Contest }
 import ./roles { Role }
 import ./state {
-  CastBallot, Election, Entry, PaperKey, PaperVoter, RollKey, Sheet, SheetKey, State,
+  CastBallot, Election, Entry, PaperKey, PaperVoter, RollKey, Sheet, SheetKey, State, TickKey,
 }
 
 pub fn is_officer(user: User) -> Bool { user.role >= Role.officer.rank() }
@@ -87,6 +87,11 @@ pub fn roll(db: State, _: Staff, id: Str) -> List<(RollKey, Moment)> {
 // Its paper voters, in the order of their numbers.
 pub fn paper_roll(db: State, _: Staff, id: Str) -> List<(PaperKey, PaperVoter)> {
   db.paper_roll.all().under(id).to_list()
+}
+
+// Those of its addresses that are ticked off, in order.
+pub fn ticked_addresses(db: State, _: Staff, id: Str) -> List<TickKey> {
+  db.ticks.all().under(id).keys().filter(key => db.roll.has(key))
 }
 
 pub fn sheet(db: State, _: Staff, key: SheetKey) -> Sheet {

@@ -79,16 +79,20 @@ pub fn earlier_version(_name: Str) -> u8 {
 }
 
 fn save_invitation() {
-  with saved_state.Store = database.open(state.store_options) {
+  var opened_store = database.open(state.store_options)
+  operator = opened_store.operator()
+  with saved_state.Store = edit opened_store {
     database.change(rules.no_caller(), (db, tx) => {
       eve = password_reset.invite(edit tx, "eve@example.com", members.allowed_by_app(), database)
+      tx.act_for(operator, eve.id)  // Only she or an officer may save her name.
+      db.names.put(eve.id, "Eve")
       db.addresses.put(eve.id, eve.name)
     })
   }
 }
 
 // Returns the code in her link.
-fn invite_eve() -> Text {
+pub fn invite_eve() -> Text {
   send_sigterm()
   expect run_command("", program: "earlier").exit_code == 0
   since = checkpoint()

@@ -276,7 +276,7 @@ test "two officers sign on the page, and a voter then reads the result and who s
 
     expect first.is_visible("olga and omar have signed, so the count is final.")
     expect first.count(css(".sheets tbody tr")) == 4 and first.count(css("tbody button")) == 0
-    expect not first.is_visible("Staff number") and not first.is_visible("Enter a sheet")
+    expect not first.is_visible("Staff number or email") and not first.is_visible("Enter a sheet")
   })
 }
 

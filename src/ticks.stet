@@ -5,24 +5,48 @@ import text_search
 import unicode
 import extra/data_table { Query, ServerPage }
 import server/backend { Staff, Tx }
+import server/http
 import server/members { Members }
 import ./access
 import ./account
 import ./paper_voters
 import ./signing
-import ./state { State, TickKey }
+import ./state { database, State, TickKey }
 
 // `number` is a staff number, or else an email address. The name is "" if that has no account.
 pub data Envelope { key number: Text, name: Text, has_come: Bool }
 
 pub Envelope is fields.Fields
 
-export query list(staff: Staff, db: State, id: Text, query: Query) -> ServerPage<Envelope> {
+// This can't take `db`, since it also reads the accounts.
+export query list(
+  request: http.Request,
+  staff: Staff,
+  id: Text,
+  query: Query,
+) -> ServerPage<Envelope> {
+  accounts = database.members()
+  database.read(request, db => page(staff, db, accounts, id, query))
+}
+
+pub fn page(
+  staff: Staff,
+  db: State,
+  accounts: Members,
+  id: Str,
+  query: Query,
+) -> ServerPage<Envelope> {
   (words, wanted) = (query.search_words(), query.filter_values("has_come"))
   var found = access.paper_roll(db, staff, id).map(((key, voter)) => Envelope {
     number: key.1,
     name: voter.name,
     has_come: db.ticks.has(key),
+  })
+
+  found += access.ticked_addresses(db, staff, id).map(key => Envelope {
+    number: key.1,
+    name: account.name_at(db, accounts, key.1),
+    has_come: true,
   })
 
   found.retain(it => wanted.is_empty() or wanted.has("{it.has_come}"))

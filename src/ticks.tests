@@ -1,10 +1,10 @@
 import tasks
 import test_tabs { css }
-import server/scenarios { TestClient, wait }
-import ./account { signed_in }
+import server/scenarios { TestClient, anonymous, checkpoint, wait }
+import ./account { mailed_code, signed_in }
 import ./main { play }
 import ./people
-import ./people { id_of }
+import ./people { id_of, invite_eve }
 import ./record
 import ./roll
 import ./samples {
@@ -58,7 +58,7 @@ test "an officer ticks by number, is told of a second envelope, and undoes a tic
       ("A7", "A7 Pablo was already ticked off."),
       ("999", "No paper voter has that staff number."),
     ] {
-      tab.type("Staff number", typed)
+      tab.type("Staff number or email", typed)
       tab.click("Tick off")
       expect tab.is_visible(answer)
     }
@@ -152,5 +152,71 @@ test "an election without a paper voter has no paper count for its addresses" {
     wait(24h * 5)
     expect signed_in("olga").send(Server.ticks.set(id, "cleo@example.com", true)) fails e
       and e.kind is :forbidden
+  })
+}
+
+test "the table has the ticked addresses after the paper voters, until they're undone"
+    with test_tabs {
+  play(() => {
+    (id, olga, _) = counting_for_four()
+    tab = olga.open_tab("/elections/{id}/paper-count")
+    (numbers, names) = (css(".envelopes td:first-child"), css(".envelopes td:nth-child(2)"))
+    expect tab.texts(numbers) == ["101", "102"]
+    for (typed, answer) in [
+      ("dan@example.com", "Ticked off dan@example.com."),
+      (" CLEO@Example.com ", "Ticked off cleo@example.com cleo."),
+      ("101", "Ticked off 101 Paul."),
+      ("cleo@example.com", "cleo@example.com cleo was already ticked off."),
+      ("eve@example.com", "That address isn't on this election's roll."),
+      (
+        "ben@example.com",
+        "ben@example.com has voted online, and that ballot counts. Set the envelope aside unopened.",
+      ),
+    ] {
+      tab.type("Staff number or email", typed)
+      tab.click("Tick off")
+      expect tab.is_visible(answer)
+    }
+
+    expect tab.is_visible("3 ticks and 0 sheets")
+    expect tab.texts(numbers) == ["101", "102", "cleo@example.com", "dan@example.com"]
+    expect tab.texts(names) == ["Paul", "Pia", "cleo", ""]
+    expect ticked(olga, id) == ["101", "cleo@example.com", "dan@example.com"]
+
+    roll_tab = olga.open_tab("/elections/{id}/roll")
+    expect roll_tab.texts(css("tbody .status"))
+      == ["Voted", "Voted", "Envelope came", "Envelope came", "Envelope came", "Votes on paper"]
+
+    tab.type("Search", "DAN@")
+    wait(1s)
+    expect tab.texts(numbers) == ["dan@example.com"]
+    tab.click("Undo the tick for dan@example.com")
+    tab.type("Search", "")
+    wait(1s)
+    expect tab.texts(numbers) == ["101", "102", "cleo@example.com"]
+    expect ticked_on_roll(olga, id) == ["cleo@example.com", "101"]
+  })
+}
+
+test "an address has its account's name, which search finds, but an invitation gives it none" {
+  play(() => {
+    _ = invite_eve()
+    (admin, since) = (signed_in("admin"), checkpoint())
+    _ = anonymous()
+      .post_call(Server.account.join("Sven Meier", "7@example.com", "a-password", none))
+    anonymous().send(
+      Server.account.join("Sven Meier", "7@example.com", "a-password", mailed_code("7", since))
+    )
+    id = opened(admin, ["eve", "7"], closes_at: Clock.now() + 1m)
+    _ = admin.send(Server.roll.add_on_paper(id, "Z9, Zoe"))
+    wait(2m)
+    for (typed, name) in [("eve@example.com", ""), ("7@example.com", "Sven Meier")] {
+      expect admin.send(Server.ticks.set(id, typed, true)).name == name
+    }
+
+    expect admin.send(Server.ticks.list(id, Query {})).rows.map(it => "{it.number}={it.name}")
+      == ["Z9=Zoe", "7@example.com=Sven Meier", "eve@example.com="]
+    expect admin.send(Server.ticks.list(id, Query { search: "meier" })).rows.map(it => it.number)
+      == ["7@example.com"]
   })
 }

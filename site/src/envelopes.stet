@@ -1,4 +1,4 @@
-// Ticking off the paper voters whose envelopes came.
+// Ticking off the voters whose envelopes came.
 import calls
 import extra/data_table { Column, DataTable, FilterOption, Query, column }
 import widgets/toasts
@@ -12,7 +12,7 @@ table label(has_come: Bool) -> Str {
 fn columns_for(may_change: Bool) -> List<Column> {
   options = [true, false].map(it => FilterOption { value: "{it}", label: label(it) })
   var shown: List<Column> = [
-    column("number", "Number", sortable: false),
+    column("number", "Number or email", sortable: false),
     column("name", "Name", sortable: false),
     column("has_come", "Envelope", sortable: false, options: options),
   ]
@@ -41,10 +41,11 @@ pub view Envelopes(id: Text, may_change: Bool) {
 
   fn tick(number: Text) {
     was = await Server.ticks.set(id, number, true)
+    voter: Text = if was.name.is_empty() { was.number } else { "{was.number} {was.name}" }
     if was.has_come {
-      toasts.show("{was.number} {was.name} was already ticked off.", kind: :warning)
+      toasts.show("{voter} was already ticked off.", kind: :warning)
     } else {
-      toasts.show("Ticked off {was.number} {was.name}.", kind: :success)
+      toasts.show("Ticked off {voter}.", kind: :success)
     }
   }
 
@@ -63,8 +64,8 @@ pub view Envelopes(id: Text, may_change: Bool) {
       >
         <div>
           <input
-            aria-label="Staff number"
-            placeholder="Staff number"
+            aria-label="Staff number or email"
+            placeholder="Staff number or email"
             name="number"
             autocomplete="off"
             required
