@@ -244,6 +244,24 @@ test "after the result, a voter can't tell whose envelope came, or what was stru
   })
 }
 
+test "no voter can tell which address was ticked off, not even its owner" with scenarios {
+  set_time_limit(5m)
+  two_worlds.run(play, worlds => {
+    (admin, ann, (olga, _)) = (signed_in("admin"), joined("ann"), appointed("olga", :officer))
+    id = opened_briefly(admin)
+    wait(2m)
+    _ = admin.send(Server.sheets.enter(id, :spoiled))
+    _ = worlds.secretly_either(
+      owner: admin,
+      outsiders: [ann, anonymous()],
+      () => admin.post_call(Server.ticks.set(id, "ann@example.com", true)),
+      () => admin.post_call(Server.ticks.set(id, "ben@example.com", true)),
+    )
+    for officer in [copy admin, olga] { officer.send(signature(officer, id)) }
+    wait(2s)
+  })
+}
+
 const only_for_officers: List<Text> = [
   "/_calls/people/*",
   "/_calls/closing/*",

@@ -10,6 +10,7 @@ import ./roll
 import ./samples {
   at_paper_count, counting_for_four, opened, opened_to_four, opened_with_paper, prepared_with_paper,
 }
+import ./sheets
 import ./signing
 import ./signing { signature }
 
@@ -146,12 +147,17 @@ test "of two officers who tick one address at once, one is told that it's ticked
   })
 }
 
-test "an election without a paper voter has no paper count for its addresses" {
+test "an election without a paper voter has no paper count for its addresses" with test_tabs {
   play(() => {
     id = opened_to_four(on_paper: none)
     wait(24h * 5)
     expect signed_in("olga").send(Server.ticks.set(id, "cleo@example.com", true)) fails e
       and e.kind is :forbidden
+
+    tab = signed_in("cleo").open_tab("/elections/{id}")
+    expect tab.texts(css(".stats dd")) == ["4", "2", "50.0%"]
+    tab.click("My ballot")
+    expect tab.is_visible("Voting has closed, and you didn't cast a ballot.")
   })
 }
 
@@ -218,5 +224,31 @@ test "an address has its account's name, which search finds, but an invitation g
       == ["Z9=Zoe", "7@example.com=Sven Meier", "eve@example.com="]
     expect admin.send(Server.ticks.list(id, Query { search: "meier" })).rows.map(it => it.number)
       == ["7@example.com"]
+  })
+}
+
+test "a voter reads that they cast no ballot online, and no voter learns whose envelope came"
+    with test_tabs {
+  play(() => {
+    (id, olga, omar) = counting_for_four()
+    booth = signed_in("cleo").open_tab("/elections/{id}/ballot")
+    no_ballot = "Voting has closed, and you didn't cast a ballot online."
+    expect booth.is_visible(no_ballot)
+    for name in ["cleo", "dan"] {
+      _ = olga.send(Server.ticks.set(id, "{name}@example.com", true))
+      _ = olga.send(Server.sheets.enter(id, :spoiled))
+    }
+
+    tab = signed_in("ann").open_tab("/")
+    for officer in [olga, omar] {
+      officer.send(signature(officer, id))
+      wait(2s)
+      booth.reload()
+      expect booth.is_visible(no_ballot)
+      for screen in ["", "/ballot", "/record", "/roll", "/paper-count"] {
+        tab.visit("/elections/{id}{screen}")
+        expect not tab.received_text().contains("cleo") and not tab.received_text().contains("dan@")
+      }
+    }
   })
 }

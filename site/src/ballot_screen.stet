@@ -69,7 +69,14 @@ view BallotScreen(id: Text) at "/elections/{id}/ballot" in ElectionLayout {
       on.restart={@is_starting_anew = true}
     />
   } else if not @is_open {
-    <p class="empty">"Voting has closed, and you didn't cast a ballot."</p>
+    // They may have posted an envelope, but only officers see whose came.
+    <p class="empty">
+      if @overview.has_paper_voters {
+        "Voting has closed, and you didn't cast a ballot online."
+      } else {
+        "Voting has closed, and you didn't cast a ballot."
+      }
+    </p>
   } else {
     if @own is not none {
       <div class="row">
