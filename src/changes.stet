@@ -5,7 +5,7 @@ import ../share/election { Contest }
 import ./contests
 import ./count
 import ./roles { Role }
-import ./state { RollKey, SheetKey, State }
+import ./state { RollKey, SheetKey, State, TickKey }
 
 fn is_by_officer(tx: Tx) -> Bool { tx.role >= Role.officer.rank() }
 
@@ -170,7 +170,7 @@ pub fn ticks_own_voters(before: State, after: State, tx: Tx) -> Bool {
   after.ticks.all_changes(before.ticks, (key, _, _) => {
     may_change_count(before, after, tx, key.0)
       and (after.paper_roll.has(key) or after.roll.has(key))
-      and not after.ballots.has(key)
+      and not (after.ticks.has(key) and after.ballots.has(key))
   })
 }
 
@@ -297,3 +297,15 @@ pub spec fn has_signed_counts(db: State) -> Bool {
 }
 
 pub proof fn new_state_has_signed_counts() { claim has_signed_counts(State {}) }
+
+// Nobody is counted both by an envelope and online, whichever came first.
+pub spec fn has_no_double_voters(db: State) -> Bool {
+  every key: TickKey {
+    if db.ticks.row(key) is not none {
+      db.ballots.row(key) is none
+        and db.elections.row(key.0)?.phase is some(:counting(_) | :signed(_) | :closed(_))
+    }
+  }
+}
+
+pub proof fn new_state_has_no_double_voters() { claim has_no_double_voters(State {}) }

@@ -100,7 +100,8 @@ pub fn signing_progress(twins: Twins, staff: Staff, id: Text) -> Alike fails not
   reads_alike(twins, db => signing.progress(staff, db, id))
 }
 
-pub fn ticks_list(twins: Twins, staff: Staff, accounts: Members, id: Text, query: Query) -> Alike fails nothing {
+pub fn ticks_list(twins: Twins, staff: Staff, accounts: Members, id: Text, query: Query) -> Alike
+    fails nothing {
   claim result
 
   reads_alike(twins, db => ticks.page(staff, db, accounts, id, query))

@@ -289,6 +289,7 @@ pub State is saved_state.Stored {
       proved require changes.strikes_by_the_rule(before, after)
       proved require changes.counts_its_ballots(before, after)
       proved require if changes.has_signed_counts(before) { changes.has_signed_counts(after) }
+      proved require if changes.has_no_double_voters(before) { changes.has_no_double_voters(after) }
     }
   }
 }

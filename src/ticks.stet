@@ -63,6 +63,20 @@ export mutation set(
   number: Text,
   has_come: Bool,
 ) -> Envelope {
+  // The store's rules would hold if every address were refused, so this says exactly which aren't.
+  spec place = (id, unicode.trim(number).lower_ascii())
+  claim if number.has('@') {
+    succeeds
+      == ((old db).elections.row(id)?.phase is some(:counting(_))
+        and (old db).roll.row(place) is not none
+        and not (has_come and (old db).ballots.row(place) is not none))
+  }
+
+  claim if succeeds and number.has('@') {
+    (db.ticks.row(place) is not none) == has_come
+      and db.ticks.differs_only_at((old db).ticks, place)
+  }
+
   _ = access.election_to_count(db, staff, id)
   (key, name) = find_voter(db, tx.members, id, number)
   if has_come and db.ballots.has(key) {
