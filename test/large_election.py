@@ -2,7 +2,8 @@
 """Holds an election with 100 seats and 13 lists on the built server, beside one with 40,000 on its roll.
 
 Each voter joins with a mailed code and casts a ballot. The server is killed and started again, and
-an early close has to match a count that's made here. So does an election with 2,000 paper sheets.
+an early close has to match a count that's made here. So does an election with 2,000 paper sheets,
+half of which come from voters who are on its roll by address.
 
 With --full, which slow/full_turnout.sh passes, the roll then grows until it's too large to close early,
 and the sheets are also counted with 40,000 online ballots and with that many.
@@ -38,6 +39,7 @@ SEATS = 100
 LIST_SIZES = [100] * 12 + [2]  # The last earns more seats than it has candidates.
 PASSWORD = "a-long-password"
 ADDRESSES = [f"voter.number{number}@hospital.example.com" for number in range(TOO_MANY)]
+BY_POST = [f"by.post{number}@hospital.example.com" for number in range(SHEETS // 2)]
 OFFICER = "officer@example.com"
 mailed_codes = {address: queue.SimpleQueue() for address in [*ADDRESSES, OFFICER]}
 
@@ -117,9 +119,10 @@ def seconds_from_now(seconds):
     return time.strftime("%Y-%m-%dT%H:%M:%SZ", time.gmtime(time.time() + seconds))
 
 
-def add_paper_voters(admin, election):
-    lines = [f"p{number}\tPensioner {number}" for number in range(SHEETS + 1)]
+def add_postal_voters(admin, election):
+    lines = [f"p{number}\tPensioner {number}" for number in range(len(BY_POST), SHEETS + 1)]
     assert admin.call("roll/add_on_paper", id=election, voters="\n".join(lines)) == len(lines)
+    assert admin.call("roll/add", id=election, addresses="\n".join(BY_POST)) == len(BY_POST)
 
 
 def open_election(admin, roll, seconds):
@@ -132,7 +135,7 @@ def open_election(admin, roll, seconds):
     if roll:
         assert admin.call("roll/add", id=election, addresses="\n".join(roll)) == len(roll)
     else:
-        add_paper_voters(admin, election)
+        add_postal_voters(admin, election)
     contest = admin.call("elections/overview", id=election)["contest"]
     admin.call("polls/open", id=election, seen=contest, closes_at=seconds_from_now(seconds))
     return election
@@ -251,12 +254,17 @@ def count_paper(admin, election, turnout):
     wait_for(admin, election, "counting")
 
     def enter(number):
-        officers[number % 2].call("ticks/set", id=election, number=f"P{number}", has_come=True)
+        voter = BY_POST[number] if number < len(BY_POST) else f"P{number}"
+        officers[number % 2].call("ticks/set", id=election, number=voter, has_come=True)
         return officers[number % 2].call("sheets/enter", id=election, written=sheet_of(number))
 
     with concurrent.futures.ThreadPoolExecutor(8) as desks:
         numbers = list(desks.map(enter, range(SHEETS)))
     assert sorted(numbers) == list(range(1, SHEETS + 1))
+    envelopes = admin.call("ticks/list", id=election, query={"page": SHEETS})
+    assert (envelopes["total"], envelopes["rows"][-1]["number"]) == (SHEETS + 1, max(BY_POST))
+    if turnout:
+        admin.call("ticks/set", 400, id=election, number=ADDRESSES[0], has_come=True)
     [found] = admin.call("sheets/list", id=election, query={"search": "1,500"})["rows"]
     assert (found["number"], found["written"]) == (1_500, sheet_of(numbers.index(1_500)))
 
@@ -284,7 +292,7 @@ def raise_turnout(admin, election, other_election, turnout):
 
 def copy_with_paper_voters(relay, election, turnout):
     with serving(relay, shutil.copytree("data", f"paper-{turnout}")) as admin:
-        add_paper_voters(admin, election)
+        add_postal_voters(admin, election)
 
 
 def hold_election(relay):
