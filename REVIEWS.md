@@ -43,3 +43,41 @@ Each of these was tried. README.md or NOTES.md names the last six.
 - **One officer can fill the board without a vote,** by closing early before the first ballot. That's final.
 - **A voter who's disabled before opening can't vote,** and the record says nothing of it.
 - **Someone who's on the roll both ways has two ballots.** They voted online, and their staff number was then ticked off with no warning, though the names were the same.
+
+## 2027-01-08, a second review, at 3835c31
+
+The code is the same, so bugs 1 to 4 stand, and these are numbered on from them.
+
+### What was tried
+All of this was on the built server, with Chromium for the screens.
+- Upgrades from 72ddc5e and 7257b7a, with ballots, a result, invitations, an election that came due meanwhile, a half-signed paper count and a voter's page left open. Nothing was lost.
+- slow/full_turnout.sh, which passed in 13 minutes. With 136,000 voters, People and the roll still opened in a few seconds. With 40,000, casting stayed under 20 ms while a script imitated 1,000 open pages.
+- A second server on the same folder, and a damaged or halved data file, which all refuse to start. One that lacks only its last kilobyte starts without those ballots, and says so in the log.
+- A mail relay that defers or refuses some addresses, which held up nobody else. Twenty mails that it hung on held up the next code for over 90 seconds.
+- A session that ends in mid-ballot, another person signing in at that browser, and a 75-second outage.
+- Two officers editing one list, reordering, double clicks, a row that leaves while its question is open, closing times at a clock change, and closing each of the ballot, voters and sheet dialogs during a slow save.
+
+Backups are still untried, since `stet deploy docker` needs a tool that this machine lacks.
+
+### Bugs, worst first
+**5. A change that's made to a sheet while it's being saved is dropped, and the sheet is reported as saved.**
+- Input: an officer chooses Nurses, presses Fill in the printed names, and presses Save sheet. The request takes 2.5 seconds. Meanwhile she sees that the voter struck Nora, and removes her. The dialog now shows Nils and Nina.
+- Right answer: the dialog takes no change while it's saving, or it stays open with the change unsaved. The sheet that's confirmed has to be the one that she was shown, as the review dialog of an online ballot ensures.
+- What happened: the dialog closed with "That's sheet 1.", and the sheet was saved as Nora, Nils and Nina. So a struck candidate got a vote. Only the sheet's row in the table shows it, and the check of ticks against sheets can't. In a scene, put `tab.set_network(:late_request(5s))` before Save sheet.
+
+**6. A slow save of one sheet closes the dialog of the next, and throws away what's in it.**
+- Input: sheets 1 and 2 are both Nora, Nils and Nina, and there are two ticks. An officer corrects sheet 1 and presses Save sheet, and the request takes five seconds. She closes the waiting dialog with Cancel, opens Correct sheet 2, and removes Nora.
+- Right answer: sheet 2's dialog stays until she saves or cancels it.
+- What happened: when sheet 1's reply came, sheet 2's dialog closed with no message, just as it does after a saved correction. Sheet 2 kept Nora, sheet 1's change was saved in spite of Cancel, and her signature was then accepted. New sheets do it too: the second paper's dialog vanished with its names, under the message "That's sheet 1.", which is the number that she's told to note on the paper. The correction was also seen in a scene, with the same late request as in bug 5.
+
+**7. An officer can undo an admin's disabling of an invited voter, with no line in the record.** This needs data from an older version.
+- Input: at 72ddc5e, invite ivy@example.com, and open an election with her on its roll. Upgrade. An admin disables her. An officer who isn't an admin presses Delete in her row under People, and she joins with that address.
+- Right answer: she stays shut out until an admin enables her, and the record then says so. NOTES.md gives that power to admins, and says that the owner of a disabled account can't sign in to vote.
+- What happened: her ballot was accepted. The record's last line still says "Admin disabled the account of ivy@example.com."
+
+### For the owner to decide
+Each of these was tried.
+- **Should the record tell officers of the same name apart?** People choose their own names. A second account called Olga was made an officer and extended the vote. Even an admin reads only "Olga extended voting", under the other's "Olga opened voting". Every admin from ADMIN_EMAIL is called Admin.
+- **Should an outage at the closing time be recorded?** With the server down from before that time until after it, the election was counted at the restart, and couldn't be extended. The record says that voting closed on time, though nobody could vote at the end.
+- **Should pasted paper voters be shown before they're added?** A spreadsheet's "1,001", a tab and "Paul" gives the number 1 to "001 Paul". Swapped columns give the number PAUL to "101", and "Meier, Paul" gives the number MEIER. None is refused, and after opening none can be removed.
+- **Should a half-entered sheet be guarded?** One click beside its dialog discards every name, with no question. A sheet can have 100.
