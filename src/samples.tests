@@ -159,6 +159,22 @@ pub fn counting_for_four() -> (Text, TestClient, TestClient) {
   (id, signed_in("olga"), signed_in("omar"))
 }
 
+// An election at its paper count, whose roll has just the paper voters 101 to 113.
+pub fn counting_for_thirteen(contest: Contest = committee()) -> (Text, TestClient, TestClient) {
+  ((olga, _), (omar, _)) = (appointed("olga", :officer), appointed("omar", :officer))
+  id = prepared(olga, contest)
+  voters = List.filled_by(13, at => "{101 + at}, Voter {at + 1}")
+  _ = olga.send(Server.roll.add_on_paper(id, voters.join("\n")))
+  olga.send(Server.polls.open(id, Seen.of(contest_of(olga, id)), Clock.now() + 1m))
+  scenarios.wait(2m)
+  (id, olga, omar)
+}
+
+// One of the committee's lists, with nothing changed.
+pub fn unchanged(list: Size) -> Written {
+  :marked(Ballot { list, votes: List.filled_by(3, place => Vote { list, place }) })
+}
+
 // A sheet in the committee's election.
 pub fn sheet_for(list: Size?, names: [Str]) -> Written {
   :marked(ballot_for(list, names, committee()))

@@ -8,7 +8,8 @@ import ./main { play }
 import ./record
 import ./roll
 import ./samples {
-  at_paper_count, committee, counting_for_four, friday, open_until_friday, prepared, sheet_for,
+  at_paper_count, committee, counting_for_four, counting_for_thirteen, friday, open_until_friday,
+  prepared, sheet_for, unchanged,
 }
 import ./sheets
 import ./sheets { fill_in }
@@ -348,5 +349,102 @@ test "an election on paper alone counts no sheet that was deleted, or that's ano
     tab.visit("/elections/{id}")
     expect tab.texts(css(".stats dd")) == ["2", "2", "100.0%"]
     expect tab.screen().contains("1 ballot started from a blank sheet, and 1 stayed blank.")
+  })
+}
+
+// ## What an officer is told before signing
+
+// Sheets 1 to 7 are the Nurses' unchanged list, and 8 to 13 the Technicians'. So sheet 1 is on the
+// table's second page, and decides a seat.
+fn with_thirteen_sheets(ticks: Int) -> (Text, TestClient, TestClient) {
+  (id, olga, omar) = counting_for_thirteen()
+  for at in 0..ticks { _ = olga.send(Server.ticks.set(id, "{101 + at}", true)) }
+  for number in 1..=13 {
+    _ = olga.send(Server.sheets.enter(id, unchanged(if number <= 7 { 0 } else { 1 })))
+  }
+
+  (id, olga, omar)
+}
+
+// Presses "Sign the count", and returns the question's sentences that name sheets.
+fn ask_to_sign(tab: BrowserTab) -> List<Text> {
+  tab.click("Sign the count")
+  sentences = tab.texts(css("dialog p")).join(" ").split('.').list().map(it => Text(it.trim()))
+  sentences.filter(it => it.starts_with("Corrected") or it.starts_with("Deleted"))
+}
+
+fn votes_and_seats(client: TestClient, id: Str) -> (List<Int>, List<Int>)? {
+  count = (try outcome_of(client, id)).count
+  (count.tallies.map(tally => tally.votes()), count.won.map(seats => Int(seats)))
+}
+
+fn tick_slowly(tab: BrowserTab, number: Str) {
+  tab.type("Staff number or email", number)
+  tab.set_network(:late_request(1s))
+  tab.click("Tick off")
+}
+
+test "a correction that came during an officer's own save stops her signature, and is named"
+    with test_tabs {
+  play(() => {
+    (id, olga, omar) = with_thirteen_sheets(ticks: 12)
+    tab = olga.open_tab("/elections/{id}/paper-count")
+    tick_slowly(tab, "113")
+    omar.send(Server.sheets.correct(id, 1, Seen.of(0), unchanged(1)))
+    expect omar.send(Server.signing.progress(id)).ticks == 12
+    wait(2s)
+    omar.send(signature(omar, id))
+    wait(5s)
+    sign_on(tab)
+    expect outcome_of(olga, id) is none and tab.has_text(role(:alert), "changed")
+
+    expect ask_to_sign(tab) == ["Corrected: sheet 1"]
+    tab.click("Cancel")
+    tab.type("Find a sheet by number", "1")
+    wait(1s)
+    tab.click("Correct sheet 1")
+    tab.type("Its list", "Nurses")
+    for name in ["Tom", "Tess", "Theo"] { tab.click("Remove {name} from line 1") }
+    tab.click("Fill in the printed names")
+    tab.click("Save sheet")
+    expect olga.send(Server.signing.progress(id)).signers.is_empty()
+    sign_on(tab)
+    omar.send(signature(omar, id))
+    expect votes_and_seats(olga, id) == some(([21, 18], [2, 1]))
+  })
+}
+
+test "an officer's own slow save doesn't stop her signature" with test_tabs {
+  play(() => {
+    (id, olga, omar) = with_thirteen_sheets(ticks: 12)
+    tab = olga.open_tab("/elections/{id}/paper-count")
+    tick_slowly(tab, "113")
+    wait(2s)
+    omar.send(signature(omar, id))
+    wait(5s)
+    expect ask_to_sign(tab).is_empty()
+    tab.click("Sign")
+    expect votes_and_seats(olga, id) == some(([21, 18], [2, 1]))
+  })
+}
+
+test "both officers are told which sheets were corrected and deleted, also after a restart"
+    with test_tabs {
+  play(() => {
+    (id, olga, omar) = with_thirteen_sheets(ticks: 13)
+    first = olga.open_tab("/elections/{id}/roll")
+    omar.send(Server.sheets.correct(id, 1, Seen.of(0), unchanged(1)))
+    omar.send(Server.sheets.correct(id, 3, Seen.of(0), unchanged(0)))
+    omar.send(Server.sheets.delete(id, 2, Seen.of(0)))
+    expect omar.send(Server.sheets.enter(id, unchanged(0))) == 14
+    kill()
+    start([])
+    first.click("Paper count")
+    for tab in [first, omar.open_tab("/elections/{id}/paper-count")] {
+      expect ask_to_sign(tab) == ["Corrected: sheet 1", "Deleted: sheet 2"]
+      tab.click("Sign")
+    }
+
+    expect votes_and_seats(olga, id) == some(([18, 21], [1, 2]))
   })
 }
