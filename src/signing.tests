@@ -1,6 +1,7 @@
 import calls { ExportCall }
 import tasks
 import test_tabs { BrowserTab, css, role }
+import extra/data_table { Query }
 import server/scenarios { TestClient, becomes_true, kill, start, wait }
 import ./account { signed_in }
 import ./elections
@@ -446,5 +447,145 @@ test "both officers are told which sheets were corrected and deleted, also after
     }
 
     expect votes_and_seats(olga, id) == some(([18, 21], [1, 2]))
+  })
+}
+
+type OwnSave = tick | second_tick | undo | entry | correction | deletion
+type OtherChange = correction | other_sheet | other_tick
+type Timing = before_save | during_save | after_save | during_question
+
+// What has become of the sheets, as the test keeps track of it.
+data History { standing: List<Int> = [], corrected: Set<Int> = Set(), deleted: List<Int> = [] }
+
+fn History.enter(edit self, officer: TestClient, id: Str) {
+  @standing.push(officer.send(Server.sheets.enter(id, unchanged(0))))
+}
+
+fn History.strike_off(edit self, number: Int) {
+  @standing.retain(it => it != number)
+  @deleted.push(number)
+}
+
+fn History.sentences(self) -> List<Text> {
+  corrected = @standing.filter(number => @corrected.has(number))
+  [("Corrected", corrected), ("Deleted", @deleted.sorted())]
+    .filter(((_, numbers)) => not numbers.is_empty())
+    .map(((word, numbers)) => {
+      "{word}: {if numbers.size == 1 { "sheet" } else { "sheets" }} {numbers.map(it => "{it}").join(", ")}"
+    })
+}
+
+fn shown_sheet(officer: TestClient, id: Str, number: Int) -> sheets.ShownSheet {
+  copy officer.send(Server.sheets.list(id, Query { search: "{number}" })).rows[0]
+}
+
+fn History.delete_oldest(edit self, officer: TestClient, id: Str) {
+  sheet = shown_sheet(officer, id, @standing[0])
+  officer.send(Server.sheets.delete(id, sheet.number, Seen.of(sheet.revision)))
+  @strike_off(sheet.number)
+}
+
+// Leaves things so that there are as many sheets as ticks after `own`.
+fn History.prepare(edit self, officer: TestClient, id: Str, own: OwnSave) {
+  for (number, has_come) in [("101", true), ("102", true), ("103", own is :undo), ("104", false)] {
+    _ = officer.send(Server.ticks.set(id, number, has_come))
+  }
+
+  while not @standing.is_empty() { @delete_oldest(officer, id) }
+  sheets = match own {
+    :entry => 1
+    :second_tick | :undo | :correction => 2
+    :tick | :deletion => 3
+  }
+
+  for _ in 0..sheets { @enter(officer, id) }
+}
+
+fn History.save_on(edit self, tab: BrowserTab, own: OwnSave) {
+  newest = @standing[@standing.size - 1]
+  match own {
+    :tick | :second_tick => {
+      tab.type("Staff number or email", if own is :tick { "103" } else { "102" })
+      tab.click("Tick off")
+    }
+    :undo => tab.click("Undo the tick for 103")
+    :entry => {
+      fill_in(tab, "Spoiled", [])
+      tab.click("Save sheet")
+    }
+    :correction => {
+      tab.click("Correct sheet {newest}")
+      tab.type("Its list", "Spoiled")
+      tab.click("Save sheet")
+      _ = @corrected.add(newest)
+    }
+    :deletion => {
+      tab.click("Delete sheet {newest}")
+      tab.click("Delete it")
+      @strike_off(newest)
+    }
+  }
+}
+
+// None of these changes the number of ticks or of sheets, so nothing on the page need look
+// different.
+fn History.change(edit self, officer: TestClient, id: Str, change: OtherChange) {
+  match change {
+    :correction => {
+      officer.send(Server.sheets.correct(id, @standing[0], Seen.of(0), unchanged(1)))
+      _ = @corrected.add(@standing[0])
+    }
+    :other_sheet => {
+      @delete_oldest(officer, id)
+      @enter(officer, id)
+    }
+    :other_tick => {
+      _ = officer.send(Server.ticks.set(id, "101", false))
+      _ = officer.send(Server.ticks.set(id, "104", true))
+    }
+  }
+}
+
+test "whatever an officer saves, just another's change stops her signature, once, whenever it comes"
+    with test_tabs {
+  set_time_limit(3m)
+  play(() => {
+    (id, olga, omar) = counting_for_thirteen()
+    own = OwnSave.all[each(0..6)]
+    var history = History {}, rounds: List<(OtherChange, Timing)?> = [none]
+    for change in OtherChange.all {
+      for timing in Timing.all { rounds.push((change, timing)) }
+    }
+
+    for round in rounds {
+      history.prepare(omar, id, own)
+      tab = olga.open_tab("/elections/{id}/paper-count")
+      if round is some((change, :before_save)) { history.change(omar, id, change) }
+      wait(2s)
+      tab.set_network(:late_request(1s))
+      history.save_on(tab, own)
+      if round is some((change, :during_save)) { history.change(omar, id, change) }
+      wait(2s)
+      if own is :entry {
+        history.standing.push(history.standing.size + history.deleted.size + 1)
+      }
+
+      if round is some((change, :after_save)) { history.change(omar, id, change) }
+      wait(2s)
+
+      var told = ask_to_sign(tab)
+      if round is some((change, :during_question)) { history.change(omar, id, change) }
+      wait(2s)
+      tab.click("Sign")
+      expect olga.send(Server.signing.progress(id)).has_signed == (round is none)
+      if round is not none {
+        expect tab.has_text(role(:alert), "changed")
+        told = ask_to_sign(tab)
+        tab.click("Sign")
+      }
+
+      expect olga.send(Server.signing.progress(id)).has_signed and told == history.sentences()
+      tab.close()
+    }
   })
 }
