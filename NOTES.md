@@ -1,7 +1,7 @@
 # Notes
 
 ## Open questions
-- What should happen to an envelope from someone who has also voted online? The ticket on ticking by address takes any address on the roll, but nobody may have two ballots. So that tick is refused, the online ballot counts, and the officer is told to set the envelope aside unopened. Letting the envelope win would mean leaving an online ballot out of the count, which another rule forbids.
+None.
 
 ## Rules that always hold
 ### Who may see and do what
@@ -13,7 +13,7 @@
 - Nobody but an officer sees a tick or a sheet, also after the result.
 
 ### Ballots
-- Nobody has more than one ballot in an election. So an address that has voted online is never ticked off.
+- Nobody has more than one ballot in an election. So an address that has voted online is never ticked off: its online ballot counts, and the officer is told to set the envelope aside unopened.
 - Only someone on the roll can vote, and nobody can cast, change or remove another's ballot.
 - The ballot that's saved is the one that its voter sent.
 - Nobody else is shown an online ballot, not even an officer or an admin. Before the result, nothing shown to anyone depends on how someone else voted online.
@@ -39,7 +39,8 @@
 - A sheet names no voter. Sheets are numbered from 1, and no number is reused.
 - Nobody corrects or deletes a sheet that has changed since they looked.
 - No sheet counts more votes than there are seats, or more than two for one person. Each third or later mention is struck first, and then any names beyond the seats, from the bottom.
-- An officer signs only when there are as many sheets as ticks, and never for a change that they haven't seen. A change to a tick or a sheet cancels the earlier signature.
+- An officer signs only when there are as many sheets as ticks, and never for a change that their page hasn't had. A change to a tick or a sheet cancels the earlier signature.
+- No officer signs without being told of every corrected or deleted sheet, whoever changed it.
 - A result counts just the sheets that two different officers signed, each once, and they are as many as the voters ticked off, by number and by address together.
 - A second officer's signature is final, and the election is then counted, whatever its size.
 - The record gets a line when the paper count begins, for each signature with its number of sheets, when a signature is cancelled, and for the count after the second signature. Ticks and sheets add no others.
@@ -73,6 +74,8 @@
 - The table of envelopes has every paper voter, and then the ticked addresses in alphabetical order, each with its account's name. An invitation that wasn't accepted gives no name, as on the roll.
 - From the closing time of an election with paper voters, a voter with no online ballot reads that they didn't cast one online, whether or not their envelope came.
 - Ticking someone off again, undoing a tick that isn't there, or saving a sheet as it was changes nothing, and so cancels no signature.
+- If a tick or a sheet has been changed from anywhere else since an officer opened Paper count, their next signature is refused, and they can then sign again. Their own saves on that page cause no refusal, but "Sign the count" waits for them.
+- The question before a signature names the corrected sheets by number, and then the deleted ones. A sheet that was corrected back is still named, one that was saved as it was isn't, and one that was corrected and then deleted is named only as deleted.
 - A sheet can only name lists and candidates that are in the election.
 - Two officers who have seen the same ticks and sheets can sign at once, so either's signature may turn out to be the final one. A signature stands if its officer is later demoted or disabled.
 - A result with paper voters says how many ballots were online, on paper and spoiled, and names the two who signed. Its turnout is all those ballots over the whole roll. Until then, turnout has only the online ones.

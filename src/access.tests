@@ -221,6 +221,32 @@ test "a voter can't tell that there are ticks or sheets, until an officer signs 
   })
 }
 
+test "a voter can't tell which sheets were corrected or deleted" with scenarios {
+  set_time_limit(5m)
+  two_worlds.run(play, worlds => {
+    (admin, ann, (olga, _)) = (signed_in("admin"), joined("ann"), appointed("olga", :officer))
+    id = opened_briefly(admin)
+    wait(2m)
+    _ = admin.send(Server.ticks.set(id, "101", true))
+    for _ in 0..2 {
+      _ = admin.send(Server.sheets.enter(id, sheet_for(1, ["Tom"])))
+    }
+
+    _ = worlds.secretly_either(
+      owner: admin,
+      outsiders: [ann, anonymous()],
+      () => admin.post_call(Server.sheets.delete(id, 1, Seen.of(0))),
+      () => {
+        admin.send(Server.sheets.correct(id, 1, Seen.of(0), :spoiled))
+        admin.send(Server.sheets.correct(id, 1, Seen.of(1), sheet_for(1, ["Tom"])))
+        admin.post_call(Server.sheets.delete(id, 2, Seen.of(0)))
+      },
+    )
+    for officer in [copy admin, olga] { officer.send(signature(officer, id)) }
+    wait(2s)
+  })
+}
+
 test "after the result, a voter can't tell whose envelope came, or what was struck" with scenarios {
   set_time_limit(5m)
   two_worlds.run(play, worlds => {

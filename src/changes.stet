@@ -202,6 +202,14 @@ pub fn numbers_sheets(before: State, after: State) -> Bool {
   })
 }
 
+pub fn marks_corrections(before: State, after: State) -> Bool {
+  after.sheets.all_changes(before.sheets, (_, earlier, later) => {
+    now = later else return true
+    was = earlier else return now.revision == 0
+    now.revision > was.revision and now.written != was.written
+  })
+}
+
 pub fn has_true_signatures(before: State, after: State, tx: Tx) -> Bool {
   after.paper_counts.all_changes(before.paper_counts, (id, _, _) => {
     (was, now) = (before.paper_count(id), after.paper_count(id))

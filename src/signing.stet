@@ -7,7 +7,17 @@ import ./record
 import ./state { Election, PaperCount, State }
 
 // `signers` are the names of those whose signatures stand, and `has_signed` is for the user's own.
-pub data Progress { ticks: Int, sheets: Int, revision: Int, signers: List<Text>, has_signed: Bool }
+// `revision` counts the changes to ticks and sheets, and `own_changes` those that the user made.
+pub data Progress {
+  ticks: Int,
+  sheets: Int,
+  revision: Int,
+  own_changes: Int,
+  corrected: List<Int>,
+  deleted: List<Int>,
+  signers: List<Text>,
+  has_signed: Bool,
+}
 
 export query progress(staff: Staff, db: State, id: Text) -> Progress {
   claim succeeds
@@ -15,11 +25,30 @@ export query progress(staff: Staff, db: State, id: Text) -> Progress {
     and result.ticks == db.ticks.count_in(:under(id))
     and result.sheets == db.sheets.count_in(:under(id))
 
+  // Each number up to the last was once a sheet's, and each correction raises a sheet's revision.
+  claim succeeds and every number: Int {
+    spec was_given = 1 <= number <= db.paper_count(id).last_number
+    spec sheet = db.sheets.row((id, number))
+    result.corrected.has(number) == (was_given and sheet is some(kept) and kept.revision > 0)
+      and result.deleted.has(number) == (was_given and sheet is none)
+  }
+
   counted = db.paper_count(id)
+  var corrected = List<Int>(), deleted = List<Int>()
+  for number in 1..=counted.last_number {
+    match db.sheets.read((id, number), sheet => sheet.revision) {
+      none => deleted.push(number)
+      some(revision) => if revision > 0 { corrected.push(number) }
+    }
+  }
+
   Progress {
     ticks: db.ticks.count_under(id),
     sheets: db.sheets.count_under(id),
     revision: counted.revision,
+    own_changes: counted.changes_of(staff.id),
+    corrected,
+    deleted,
     signers: signers(db, id),
     has_signed: counted.first == staff.id or counted.second == staff.id,
   }
@@ -79,7 +108,9 @@ export mutation sign(staff: Staff, edit db: State, edit tx: Tx, id: Text, revisi
 // Follows each change to a tick or a sheet.
 pub fn start_over(edit db: State, tx: Tx, id: Str) {
   counted = db.paper_count(id)
-  db.paper_counts.put(id, PaperCount { ..counted, revision: counted.revision + 1, first: none })
+  var changed = PaperCount { ..counted, revision: counted.revision + 1, first: none }
+  changed.changes_by[tx.user_id] = counted.changes_of(tx.user_id) + 1
+  db.paper_counts.put(id, changed)
   if counted.first is some(signer) {
     record.add(edit db, tx, id, :cancelled_signature(account.name_of(db, signer)))
   }

@@ -589,3 +589,41 @@ test "whatever an officer saves, just another's change stops her signature, once
     }
   })
 }
+
+test "the question waits for an officer's own deletion, and names it" with test_tabs {
+  play(() => {
+    (id, olga, _) = with_thirteen_sheets(ticks: 12)
+    tab = olga.open_tab("/elections/{id}/paper-count")
+    tab.click("Delete sheet 13")
+    tab.set_network(each(:late_request(1s), :late_reply(1s)))
+    tab.click("Delete it")
+    expect tab.is_disabled("Sign the count")
+    wait(2s)
+    expect ask_to_sign(tab) == ["Deleted: sheet 13"]
+    tab.click("Sign")
+    expect olga.send(Server.signing.progress(id)).has_signed
+  })
+}
+
+test "an officer's own tick doesn't stop her signature if its reply is lost, but does from another page"
+    with test_tabs {
+  play(() => {
+    (id, olga, _) = with_thirteen_sheets(ticks: 11)
+    tab = olga.open_tab("/elections/{id}/paper-count")
+    is_elsewhere = each(false, true)
+    if is_elsewhere {
+      _ = olga.send(Server.ticks.set(id, "112", true))
+    } else {
+      tick_slowly(tab, "112")
+    }
+
+    wait(5s)
+    tab.type("Staff number or email", "113")
+    tab.set_network(:lost_reply(50))
+    tab.click("Tick off")
+    wait(1m)
+    tab.set_network(:ok)
+    sign_on(tab)
+    expect olga.send(Server.signing.progress(id)).has_signed == not is_elsewhere
+  })
+}

@@ -96,14 +96,18 @@ pub type SheetKey = (Text, Int)
 // corrections. Like a tick, it has no time.
 pub data Sheet { written: Written, counted: Ballot?, revision: Int = 0 }
 
-// `revision` counts the changes to ticks and sheets. `first` and `second` are the user ids of the
-// officers who have signed since the last one.
+// `revision` counts the changes to ticks and sheets, and `changes_by` each officer's, by user id.
+// Older versions didn't save whose they were. `first` and `second` are the user ids of the officers
+// who have signed since the last one.
 pub data PaperCount {
   last_number: Int = 0,
   revision: Int = 0,
   first: Text? = none,
   second: Text? = none,
+  changes_by: Map<Text, Int> = Map(),
 }
+
+pub fn PaperCount.changes_of(self, user_id: Str) -> Int { @changes_by.get(user_id) else 0 }
 
 pub type State {
   pub names: store.Table<Text, Name> = store.Table(),  // by user id
@@ -251,6 +255,12 @@ pub State is saved_state.Stored {
 
     numbered = tx.keeps_rule("no sheet's number is reused", changes.numbers_sheets(before, after))
     proved require numbered
+
+    marked = tx.keeps_rule(
+      "a sheet's revision shows for good that it was corrected",
+      changes.marks_corrections(before, after),
+    )
+    proved require marked
 
     witnessed = tx.keeps_rule(
       "officers sign for themselves, on the record, for as many sheets as ticks",

@@ -45,6 +45,7 @@ fn is_allowed(
   on_paper: [Str] = [],
   signer: Text? = none,
   ticked: [Str] = [],
+  first_sheet: Sheet? = none,
   make_edit: fn(edit State),
 ) -> Bool {
   var before = State {}
@@ -59,6 +60,7 @@ fn is_allowed(
   put_ballot(edit before, "bo", id: "counting")
   before.paper_counts.put("counting", PaperCount { last_number: 3, first: signer })
   for number in ticked { before.ticks.put(("counting", number), ()) }
+  if first_sheet is some(sheet) { before.sheets.put(("counting", 1), sheet) }
   set_phase(edit before, :signed(deadline), "signed")
   put_paper_voter(edit before, "101", "signed", by: none)
   for name in roll { before.roll.put(("open", "{name}@x.org"), Moment.epoch()) }
@@ -325,6 +327,25 @@ test "only officers change sheets, only during the paper count, and each counts 
 test "no sheet's number is reused" {
   expect not is_allowed("ann", officer, db => put_sheet(edit db, each(0, 3)))
   expect not is_allowed("ann", officer, db => db.paper_counts.remove("counting"))
+}
+
+fn revise(edit db: State, number: Int, written: Written, revision: Int) {
+  put_sheet(edit db, number, written)
+  _ = db.sheets.update(("counting", number), sheet => { sheet.revision = revision })
+}
+
+test "a sheet's revision shows for good that it was corrected" {
+  was = Sheet { written: :spoiled, counted: none, revision: 1 }
+  other = Written.marked(ballot_for(0, []))
+  expect is_allowed("ann", officer, first_sheet: was, db => revise(edit db, 1, other, 2))
+  expect not is_allowed(
+    "ann",
+    officer,
+    first_sheet: was,
+    db => revise(edit db, 1, other, each(0, 1)),
+  )
+  expect not is_allowed("ann", officer, first_sheet: was, db => revise(edit db, 1, :spoiled, 2))
+  expect not is_allowed("ann", officer, db => revise(edit db, 4, other, each(-1, 1)))
 }
 
 fn sign(edit db: State, first: Text?, second: Text? = none) {
