@@ -2,10 +2,13 @@ import tasks
 import test_tabs { BrowserTab, css, role }
 import server/scenarios { TestClient, wait }
 import ../share/ballot { Ballot, Vote }
+import ../share/election { CandidateList }
 import ./account { signed_in }
 import ./main { play }
 import ./record
-import ./samples { at_paper_count, opened_with_paper, sheet_for }
+import ./samples {
+  at_paper_count, committee, counting_for_thirteen, list_of, opened_with_paper, sheet_for,
+}
 
 with scenarios
 
@@ -227,5 +230,80 @@ test "a sheet whose reply is lost is saved once, and another just like it is sav
     fill_in(tab, "Nurses", ["Tom"])
     tab.click("Save sheet")
     expect numbers_in(olga, id, Query {}) == [2, 1]
+  })
+}
+
+// ## Typing a name
+
+// Opens a new blank sheet, in an election whose two lists offer these names.
+fn blank_sheet_for(nurses: [Str], technicians: [Str]) -> BrowserTab {
+  lists: List<CandidateList> = [
+    list_of("Nurses", "NUR", nurses),
+    list_of("Technicians", "TEC", technicians),
+  ]
+  (id, olga, _) = counting_for_thirteen(Contest { ..committee(), lists })
+  tab = olga.open_tab("/elections/{id}/paper-count")
+  fill_in(tab, "No list", [])
+  tab
+}
+
+fn names_on(tab: BrowserTab) -> List<Text> { tab.texts(css("dialog .mention > span")) }
+
+fn suggested(tab: BrowserTab) -> List<Text> { tab.texts(css("[role=listbox] [role=option]")) }
+
+// Types a name and presses Enter. Returns whom that added, and takes them off the sheet again.
+fn entered_by(tab: BrowserTab, typed: Str) -> Text? {
+  tab.type("Next name", typed)
+  tab.press("enter")
+  name = copy try names_on(tab).first()
+  expect tab.value("Next name") == ""
+  tab.click(css("dialog .mention button[title=Remove]"))
+  name
+}
+
+fn with_two_meiers() -> BrowserTab {
+  blank_sheet_for(["Johanna Meier", "Irene Roth", "Nina"], ["Anna Meier ", "René Roth", "Theo"])
+}
+
+test "Enter takes a whole name before a part of another" with test_tabs {
+  play(() => {
+    tab = with_two_meiers()
+    expect entered_by(tab, "Anna Meier") == "Anna Meier"
+    expect entered_by(tab, " anna  MEIER") == "Anna Meier"
+    expect entered_by(tab, "Rene Roth") == "René Roth"
+    expect entered_by(tab, "Joh") == "Johanna Meier"
+  })
+}
+
+test "Enter leaves a part of two names for the officer to pick, by mouse or by keyboard"
+    with test_tabs {
+  play(() => {
+    tab = with_two_meiers()
+    for at, (list, name) in [("NUR", "Johanna Meier"), ("TEC", "Anna Meier")] {
+      for is_by_mouse in [true, false] {
+        expect entered_by(tab, "Meier") is none and tab.value("Next name") == "Meier"
+        expect suggested(tab) == ["NUR Johanna Meier", "TEC Anna Meier"]
+        if is_by_mouse {
+          tab.click(role(:option, "{list} {name}"))
+        } else {
+          for _ in 0..=at { tab.press("arrowdown") }
+          tab.press("enter")
+        }
+
+        expect names_on(tab) == [name] and tab.value("Next name") == ""
+        tab.click(css("dialog .mention button[title=Remove]"))
+      }
+    }
+  })
+}
+
+test "Enter tells apart two names that differ in an accent, and doesn't guess at a third"
+    with test_tabs {
+  play(() => {
+    tab = blank_sheet_for(["René Roth"], ["Rene Roth"])
+    expect entered_by(tab, "René Roth") == "René Roth"
+    expect entered_by(tab, "Rene Roth") == "Rene Roth"
+    expect entered_by(tab, "Renè Roth") is none
+    expect suggested(tab) == ["NUR René Roth", "TEC Rene Roth"]
   })
 }
