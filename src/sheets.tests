@@ -1,5 +1,6 @@
 import tasks
 import test_tabs { BrowserTab, css, role }
+import unicode
 import server/scenarios { TestClient, wait }
 import ../share/ballot { Ballot, Vote }
 import ../share/election { CandidateList }
@@ -305,5 +306,66 @@ test "Enter tells apart two names that differ in an accent, and doesn't guess at
     expect entered_by(tab, "Rene Roth") == "Rene Roth"
     expect entered_by(tab, "Renè Roth") is none
     expect suggested(tab) == ["NUR René Roth", "TEC Rene Roth"]
+  })
+}
+
+// Each of these is a part of another, or differs from one just in its accents.
+const alike: List<Text> = [
+  "Johanna Meier",
+  "Anna Meier ",
+  "Ann\u{200b}a",
+  "Anna Meiér",
+  "Irene\u{a0}Roth",
+  "René  Roth",
+  "Rene\u{300} Roth",
+  "Işık Strauß",
+  "Işık Strauss-Roth",
+]
+
+fn ways_to_type(name: Str) -> List<Text> {
+  plain = unicode.words(name.replace("\u{200b}", "")).join(" ")
+  [
+    Text(name),
+    unicode.upper(plain),
+    unicode.nfc(plain.replace(" ", "")),
+    unicode.nfd(" {plain.replace(" ", " \u{ad} ")}\u{200b}"),
+    plain,
+  ]
+}
+
+test "a candidate's whole name enters that candidate, however it's typed and whoever else stands"
+    with test_tabs {
+  set_time_limit(3m)
+  play(() => {
+    names = if each(false, true) { alike.reversed() } else { copy alike }
+    lists = List.filled_by(3, at => {
+      list_of("Union {at}", "U{at}", names[at * 3..at * 3 + 3].map(name => name[..]))
+    })
+
+    (id, olga, _) = counting_for_thirteen(Contest { ..committee(), lists })
+    tab = olga.open_tab("/elections/{id}/paper-count")
+    var meant = List<Vote>()
+    fill_in(tab, "No list", [])
+    for at, name in names {
+      for typed in ways_to_type(name) {
+        tab.type("Next name", typed)
+        tab.press("enter")
+        meant.push(Vote { list: at / 3, place: at % 3 })
+        expect names_on(tab).size == meant.size
+      }
+    }
+
+    tab.click("Save sheet")
+    expect listed(olga, id) == [(1, :marked(Ballot { list: none, votes: meant }))]
+  })
+}
+
+test "a pointer that passes over a suggestion hasn't picked it" with test_tabs {
+  play(() => {
+    tab = with_two_meiers()
+    tab.type("Next name", "Anna Meier")
+    tab.hover(role(:option, "NUR Johanna Meier"))
+    tab.press("enter")
+    expect names_on(tab) == ["Anna Meier"]
   })
 }
