@@ -63,6 +63,7 @@ view Signatures(id: Text, progress: Progress, is_final: Bool) {
     skip if running
 
     // This is taken with the question, so a change that it doesn't name is never signed for.
+    // allow(unchecked-edit): no refresh changes `known`.
     seen = Seen.of(@known)
     changed = naming("Corrected", progress.corrected) + naming("Deleted", progress.deleted)
     is_sure = await dialog.confirm(
