@@ -37,6 +37,7 @@ None.
 - At its closing time, an election with a paper voter waits for its paper count. Ticks and sheets change only then, and never after the second signature.
 - Only someone on that roll can be ticked off, by staff number or by address, and counts once.
 - A sheet names no voter. Sheets are numbered from 1, and no number is reused.
+- Typing a candidate's whole name never enters someone else.
 - Nobody corrects or deletes a sheet that has changed since they looked.
 - No sheet counts more votes than there are seats, or more than two for one person. Each third or later mention is struck first, and then any names beyond the seats, from the bottom.
 - An officer signs only when there are as many sheets as ticks, and never for a change that their page hasn't had. A change to a tick or a sheet cancels the earlier signature.

@@ -1,7 +1,7 @@
 // What an election's lists have to be like, to be put to voters.
 import calls
-import unicode
 import ../share/election { Contest }
+import ../share/names { spelling }
 
 pub fn check(contest: Contest) {
   seats = contest.details.seats
@@ -48,17 +48,6 @@ fn first_repeat(names: [Text]) -> Text? {
   }
 
   none
-}
-
-// A name without its case, its spaces, or the invisible characters that pasted names often have.
-pub fn spelling(name: Str) -> Text {
-  var visible = ""
-  for char in name.chars {
-    if not char.is_space() and not unicode.is_default_ignorable(char) { visible.push_char(char) }
-  }
-
-  // Turkish pairs ı with I and i with İ, which name_key doesn't, so all four count as one letter.
-  unicode.name_key(visible).replace("ı", "i").replace("i\u{307}", "i")
 }
 
 expect first_repeat(["Zoë Roth", "Zoe Roth"]) is none

@@ -1,5 +1,7 @@
 // A claim can't say which names a reader takes to be the same, so these go through all of Unicode.
 
+import unicode
+
 fn characters_with(property: Str) -> List<Char> {
   ranges = unicode.property_ranges(property) else panic("Unicode has that property")
   var found = List<Char>()

@@ -3,7 +3,7 @@ import calls
 import unicode
 import server/store
 import ../share/election { Name }
-import ./contests
+import ../share/names
 import ./state { PaperKey, PaperVoter }
 
 const max_number_size = 20
@@ -33,7 +33,7 @@ pub fn newcomers(roll: store.Table<PaperKey, PaperVoter>, id: Str, pasted: Str) 
     }
 
     if known is some(other) {
-      if contests.spelling(other) != contests.spelling(name) {
+      if names.spelling(other) != names.spelling(name) {
         fail bad_line(index + 1, "gives {number} to {name}, but that's {other}'s number")
       }
     } else {
@@ -55,7 +55,7 @@ fn read_line(line: Str, line_number: Int) -> (Text, Name) {
     fail bad_line(line_number, "needs a staff number of 1 to {max_number_size} letters or digits")
   }
 
-  if Name.of(unicode.words(after).join(" ")) is some(name) and contests.spelling(name) != "" {
+  if Name.of(unicode.words(after).join(" ")) is some(name) and names.spelling(name) != "" {
     return (number, name)
   }
 

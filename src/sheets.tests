@@ -360,11 +360,17 @@ test "a candidate's whole name enters that candidate, however it's typed and who
   })
 }
 
-test "a pointer that passes over a suggestion hasn't picked it" with test_tabs {
+test "a suggestion isn't picked if the pointer only passed over it, or if its list was closed"
+    with test_tabs {
   play(() => {
     tab = with_two_meiers()
     tab.type("Next name", "Anna Meier")
-    tab.hover(role(:option, "NUR Johanna Meier"))
+    if each(true, false) {
+      tab.hover(role(:option, "NUR Johanna Meier"))
+    } else {
+      for key in ["arrowdown", "arrowdown", "escape"] { tab.press(key) }
+    }
+
     tab.press("enter")
     expect names_on(tab) == ["Anna Meier"]
   })

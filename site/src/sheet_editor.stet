@@ -1,7 +1,6 @@
 // The dialog in which an officer enters a paper sheet, or corrects one.
 import calls
 import icons { Icon }
-import text_search
 import extra/sortable { Sortable }
 import widgets/combobox
 import widgets/dialog
@@ -9,6 +8,7 @@ import ../../share/ballot { Ballot, Vote }
 import ../../share/election { Contest }
 import ../../share/striking { Fate, Written }
 import ./list_cards { ListTag }
+import ./name_search { Spelled }
 import ./sheet { candidate_for }
 
 pub type Heading = list(Size) | blank | spoiled
@@ -174,40 +174,49 @@ view Names(contest: Contest, list: Size?, edit mentions: List<Mention>, edit typ
       </div>
     }
   </Sortable>
-  <combobox.Combobox
-    id="next-name"
-    aria-label="Next name"
-    placeholder="Type the next name"
-    mode={:auto_highlight}
-    text={@typed}
-    options={candidates_like(contest, @typed)}
-    on.input={@typed = value}
-    on.pick={
-      write(@mentions.size, value)
-      @typed = ""
+  <NextName contest={contest} typed={edit @typed} on.add={write(@mentions.size, value)}/>
+}
+
+// This has a field of its own, since a Combobox closes its list at an Enter that picks nothing.
+view NextName(contest: Contest, edit typed: Text, on.add: Vote) {
+  live standing = name_search.all_in(contest)
+  live suggested = name_search.suggestions(@standing, Spelled.of(@typed))
+  live list = combobox.choices(@suggested, on.pick: add(value))
+
+  fn add(vote: Vote) {
+    on.add(vote)
+    @typed = ""
+    @list.close()
+  }
+
+  fn press(key: KeyEvent) {
+    if key.key != "Enter" or @list.active_id is not none {
+      _ = @list.press(key)
+    } else if name_search.meant(@standing, Spelled.of(@typed)) is some(vote) {
+      add(vote)
     }
-  >
+  }
+
+  <input
+    id="next-name"
+    role="combobox"
+    aria-label="Next name"
+    aria-autocomplete="list"
+    aria-expanded={@list.is_showing}
+    aria-controls={@list.id}
+    aria-activedescendant={@list.active_id}
+    autocomplete="off"
+    placeholder="Type the next name"
+    value={edit @typed}
+    on.input={@list.start_over()}
+    on.click={@list.open()}
+    on.keydown={press(event)}
+    on.blur={@list.close()}
+  />
+  <combobox.Listbox list={@list} no_options="No matches">
     view row(vote) {
       <ListTag list={contest.lists[vote.list]} position={vote.list}/>
       " {candidate_for(contest, vote).name}"
     }
-  </combobox.Combobox>
-}
-
-const max_suggestions = 50
-
-// An exact match comes first, so that Enter after "Tom" doesn't give Tomas a vote.
-fn candidates_like(contest: Contest, typed: Str) -> List<Vote> {
-  var found = List<Vote>()
-  for list, offered in contest.lists {
-    for place, candidate in offered.candidates {
-      if text_search.contains(candidate.name, typed.trim()) { found.push(Vote { list, place }) }
-    }
-  }
-
-  found.sort_by(
-    vote => not text_search.equals_no_case(candidate_for(contest, vote).name, typed.trim())
-  )
-  found.truncate(max_suggestions)
-  found
+  </combobox.Listbox>
 }
