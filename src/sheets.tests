@@ -1,7 +1,7 @@
 import tasks
 import test_tabs { BrowserTab, css, role }
 import unicode
-import server/scenarios { TestClient, wait }
+import server/scenarios { TestClient, becomes_true, wait }
 import ../share/ballot { Ballot, Vote }
 import ../share/election { CandidateList }
 import ./account { signed_in }
@@ -9,6 +9,7 @@ import ./main { play }
 import ./record
 import ./samples {
   at_paper_count, committee, counting_for_thirteen, list_of, opened_with_paper, sheet_for,
+  unchanged,
 }
 
 with scenarios
@@ -373,5 +374,51 @@ test "a suggestion isn't picked if the pointer only passed over it, or if its li
 
     tab.press("enter")
     expect names_on(tab) == ["Anna Meier"]
+  })
+}
+
+// ## On a slow line
+
+fn fill_in_nurses(tab: BrowserTab) {
+  fill_in(tab, "Nurses", [])
+  tab.click("Fill in the printed names")
+}
+
+// The page sends a request again after two seconds, so this loses tries until five have passed.
+fn save_slowly(tab: BrowserTab) {
+  tab.set_network(:lost_request(3))
+  tab.click("Save sheet")
+}
+
+test "a sheet takes no change while it's saving, and can be changed again if that fails"
+    with test_tabs {
+  play(() => {
+    (id, olga, _) = counting_for_thirteen()
+    tab = olga.open_tab("/elections/{id}/paper-count")
+    fill_in_nurses(tab)
+    save_slowly(tab)
+    for control in [
+      "Remove Nora from line 1",
+      "Repeat Nora below line 1",
+      "Move Nora",
+      "Next name",
+      "Its list",
+    ] {
+      expect tab.is_disabled(control)
+    }
+
+    expect tab.has_text(role(:dialog), "Saving")
+    expect becomes_true(30s, () => tab.is_visible("That's sheet 1."))
+    expect listed(olga, id) == [(1, unchanged(0))]
+
+    fill_in_nurses(tab)
+    tab.set_network(:offline)
+    tab.click("Save sheet")
+    wait(1m)
+    expect names_on(tab) == ["Nora", "Nils", "Nina"] and not tab.has_text(role(:dialog), "Saving")
+    tab.click("Remove Nora from line 1")
+    tab.set_network(:ok)
+    tab.click("Save sheet")
+    expect listed(olga, id) == [(2, sheet_for(0, ["Nils", "Nina"])), (1, unchanged(0))]
   })
 }
