@@ -1,5 +1,5 @@
 import tasks
-import test_tabs { BrowserTab, css, role }
+import test_tabs { BoundingBox, BrowserTab, css, role }
 import unicode
 import server/scenarios { TestClient, becomes_true, wait }
 import ../share/ballot { Ballot, Vote }
@@ -420,5 +420,52 @@ test "a sheet takes no change while it's saving, and can be changed again if tha
     tab.set_network(:ok)
     tab.click("Save sheet")
     expect listed(olga, id) == [(2, sheet_for(0, ["Nils", "Nina"])), (1, unchanged(0))]
+  })
+}
+
+// Presses the pointer at one place in the dialog and lets go at another, whatever is there.
+fn drag_blindly(tab: BrowserTab, from: BoundingBox, to: BoundingBox) {
+  frame = tab.bounding_box(role(:dialog))
+  tab.point_at(
+    role(:dialog),
+    from.x - frame.x + from.width / 2.0,
+    from.y - frame.y + from.height / 2.0,
+  )
+  tab.pointer_down()
+  tab.point_at(role(:dialog), to.x - frame.x + to.width / 2.0, to.y - frame.y + to.height / 2.0)
+  tab.pointer_up()
+}
+
+test "whatever is pressed, typed or dragged during a save, the sheet is saved as it was last shown"
+    with test_tabs {
+  set_time_limit(3m)
+  play(() => {
+    (id, olga, _) = counting_for_thirteen()
+    tab = olga.open_tab("/elections/{id}/paper-count")
+    fill_in_nurses(tab)
+    if each(false, true) {
+      tab.click("Save sheet")
+      tab.click("Correct sheet 1")
+      tab.click("Repeat Nina below line 3")
+    }
+
+    tab.set_network(:lost_request(50))
+    tab.click("Save sheet")
+    controls =
+      tab.bounding_boxes(css("dialog :is(button, input, select):not(footer *, #notices *)"))
+    handles = tab.bounding_boxes(css("dialog li button:not(.mention button)"))
+    drag_blindly(tab, handles[0], handles[2])
+    for control in controls.reversed() {
+      drag_blindly(tab, control, control)
+      for key in ["t", "arrowdown", "enter"] {
+        if tab.count(css("dialog :focus:not(footer *)")) > 0 { tab.press(key) }
+      }
+    }
+
+    names = names_on(tab).map(name => Text(name.cut(' ').0))
+    list = tab.value("Its list").to_int() else panic("a list is chosen")
+    tab.set_network(:ok)
+    expect becomes_true(30s, () => tab.count(role(:dialog)) == 0)
+    expect listed(olga, id) == [(1, sheet_for(Size(list), names.map(name => name[..])))]
   })
 }
