@@ -61,7 +61,9 @@ pub view SheetEditor(title: Text, contest: Contest, was: Written?, on.save: Writ
   var typed = ""
   live heading = @chosen.map(at => @headings[at])
 
-  fn save() {
+  action save() {
+    skip if running
+
     if not @typed.is_blank() and @heading is not some(:spoiled) {
       fail calls.invalid("“{@typed}” isn't on the sheet yet. Pick a name, or clear the field.")
     }
@@ -80,34 +82,45 @@ pub view SheetEditor(title: Text, contest: Contest, was: Written?, on.save: Writ
   <dialog.Dialog aria-label={title} on.close={on.close()}>
     <div class="stack">
       <h2>{title}</h2>
-      <label>
-        "Its list"
-        <select value={edit @chosen} autofocus>
-          <option value="">"Choose…"</option>
-          for at, choice in @headings key at {
-            <option value="{at}">{heading_label(contest, choice)}</option>
-          }
-        </select>
-      </label>
-      match @heading {
-        none => {}
-        some(:list(list)) => <Names
-          contest={contest}
-          list={list}
-          mentions={edit @mentions}
-          typed={edit @typed}
-        />
-        some(:blank) => <Names
-          contest={contest}
-          list={none}
-          mentions={edit @mentions}
-          typed={edit @typed}
-        />
-        some(:spoiled) => <p class="muted">"A spoiled sheet counts for turnout alone."</p>
-      }
+      // A name can be dragged even in a disabled fieldset, unless that's inert too.
+      <fieldset class="stack sheet-fields" disabled={save.running} inert={save.running}>
+        <label>
+          "Its list"
+          <select value={edit @chosen} autofocus>
+            <option value="">"Choose…"</option>
+            for at, choice in @headings key at {
+              <option value="{at}">{heading_label(contest, choice)}</option>
+            }
+          </select>
+        </label>
+        match @heading {
+          none => {}
+          some(:list(list)) => <Names
+            contest={contest}
+            list={list}
+            mentions={edit @mentions}
+            typed={edit @typed}
+          />
+          some(:blank) => <Names
+            contest={contest}
+            list={none}
+            mentions={edit @mentions}
+            typed={edit @typed}
+          />
+          some(:spoiled) => <p class="muted">"A spoiled sheet counts for turnout alone."</p>
+        }
+      </fieldset>
       <footer class="row">
+        <span role="status" class="muted">
+          if save.running { "Saving…" }
+        </span>
         <button class="end" on.click={on.close()}>"Cancel"</button>
-        <button class="primary" disabled={@heading is none} on.click={await save()}>
+        <button
+          class="primary"
+          disabled={@heading is none}
+          aria-busy={save.running}
+          on.click={save()}
+        >
           "Save sheet"
         </button>
       </footer>
