@@ -469,3 +469,35 @@ test "whatever is pressed, typed or dragged during a save, the sheet is saved as
     expect listed(olga, id) == [(1, sheet_for(Size(list), names.map(name => name[..])))]
   })
 }
+
+fn cancel_when_allowed(tab: BrowserTab) {
+  expect becomes_true(30s, () => tab.count(role(:dialog)) == 0 or tab.is_enabled("Cancel"))
+  if tab.count(role(:dialog)) > 0 { tab.click("Cancel") }
+}
+
+test "a slow save says which sheet it was, and leaves the next sheet's dialog alone"
+    with test_tabs {
+  play(() => {
+    (id, olga, _) = counting_for_thirteen()
+    are_new = each(false, true)
+    if not are_new {
+      for _ in 0..2 { _ = olga.send(Server.sheets.enter(id, unchanged(0))) }
+    }
+
+    tab = olga.open_tab("/elections/{id}/paper-count")
+    if are_new { fill_in_nurses(tab) } else { tab.click("Correct sheet 1") }
+    tab.click("Remove Nina from line 3")
+    save_slowly(tab)
+    cancel_when_allowed(tab)
+    if are_new { fill_in_nurses(tab) } else { tab.click("Correct sheet 2") }
+    tab.click("Remove Nora from line 1")
+    told = if are_new { "That's sheet" } else { "Saved sheet" }
+    expect becomes_true(30s, () => tab.is_visible("{told} 1."))
+    wait(10s)
+    expect names_on(tab) == ["Nils", "Nina"]
+    tab.click("Save sheet")
+    expect tab.is_visible("{told} 2.")
+    expect listed(olga, id)
+      == [(2, sheet_for(0, ["Nils", "Nina"])), (1, sheet_for(0, ["Nora", "Nils"]))]
+  })
+}
