@@ -126,3 +126,22 @@ test "an officer is warned before opening with too few candidates" with test_tab
     expect tab.is_visible("With so few candidates, 4 seats will stay empty.")
   })
 }
+
+// A form that's waiting can be cancelled after 30 seconds.
+test "a late reply to an extension leaves the next dialog open" with test_tabs {
+  play(() => {
+    admin = signed_in("admin")
+    tab = admin.open_tab("/elections/{opened(admin, ["ann"])}")
+    tab.click("Extend voting")
+    tab.type("Closing day", "2027-03-06")
+    tab.set_network(:lost_reply(50))
+    tab.click("Extend it")
+    wait(31s)
+    tab.click("Cancel")
+    tab.click("Extend voting")
+    tab.type("Closing day", "2027-03-07")
+    tab.set_network(:ok)
+    wait(30s)
+    expect tab.value("Closing day") == "2027-03-07"
+  })
+}

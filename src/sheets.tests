@@ -501,3 +501,43 @@ test "a slow save says which sheet it was, and leaves the next sheet's dialog al
       == [(2, sheet_for(0, ["Nils", "Nina"])), (1, sheet_for(0, ["Nora", "Nils"]))]
   })
 }
+
+type WayOut = cancel | escape | click_outside | back_and_forward
+
+test "however an officer tries to leave a save, and whenever, its reply leaves a later dialog alone"
+    with test_tabs {
+  set_time_limit(3m)
+  play(() => {
+    (id, olga, _) = counting_for_thirteen()
+    tab = olga.open_tab("/elections/{id}/roll")
+    tab.click("Paper count")
+    patience = each(0s, 31s)
+    for done, way in WayOut.all {
+      fill_in_nurses(tab)
+      tab.set_network(:lost_reply(50))
+      tab.click("Save sheet")
+      wait(patience)
+      match way {
+        :cancel => if tab.is_enabled("Cancel") { tab.click("Cancel") }
+        :escape => for _ in 0..3 { tab.press("escape") }
+        :click_outside => {
+          tab.point_at(role(:dialog), -20.0, 20.0)
+          tab.pointer_down()
+          tab.pointer_up()
+        }
+        :back_and_forward => {
+          tab.back()
+          tab.forward()
+        }
+      }
+
+      has_left = tab.count(role(:dialog)) == 0
+      if has_left { fill_in(tab, "Technicians", ["Tom"]) }
+      tab.set_network(:ok)
+      wait(30s)
+      expect listed(olga, id).size == done + 1
+      expect names_on(tab) == if has_left { ["Tom"] } else { [] }
+      if has_left { tab.click("Cancel") }
+    }
+  })
+}
