@@ -11,7 +11,7 @@ pub view ClosingTimeDialog(title: Str, accept: Str, on.choose: Moment, on.close,
     closes_at = locale.moment_at(day, of_day)
       else fail calls.invalid("Your device doesn't know its time zone.")
     await on.choose(closes_at)
-    await on.close()
+    on.close()  // This isn't awaited, so it does nothing once the dialog has gone.
   }
 
   <dialog.Dialog aria-label={title} on.close={on.close()}>

@@ -76,10 +76,10 @@ pub view SheetEditor(title: Text, contest: Contest, was: Written?, on.save: Writ
     }
 
     await on.save(written)
-    await on.close()
+    on.close()  // This isn't awaited, so it does nothing once the dialog has gone.
   }
 
-  <dialog.Dialog aria-label={title} on.close={on.close()}>
+  <dialog.Dialog aria-label={title} on.close={if not save.running { on.close() }}>
     <div class="stack">
       <h2>{title}</h2>
       // A name can be dragged even in a disabled fieldset, unless that's inert too.
@@ -114,7 +114,7 @@ pub view SheetEditor(title: Text, contest: Contest, was: Written?, on.save: Writ
         <span role="status" class="muted">
           if save.running { "Saving…" }
         </span>
-        <button class="end" on.click={on.close()}>"Cancel"</button>
+        <button class="end" disabled={save.running} on.click={on.close()}>"Cancel"</button>
         <button
           class="primary"
           disabled={@heading is none}

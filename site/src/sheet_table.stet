@@ -88,6 +88,7 @@ pub view Sheets(id: Text, contest: Contest, may_change: Bool) {
       on.save={
         // allow(unchecked-edit): no refresh changes `correcting`.
         await Server.sheets.correct(id, sheet.number, Seen.of(sheet.revision), value)
+        toasts.show("Saved sheet {sheet.number}.", kind: :success)
       }
       on.close={@correcting = none}
     />
