@@ -541,3 +541,30 @@ test "however an officer tries to leave a save, and whenever, its reply leaves a
     }
   })
 }
+
+// ## After a lost reply
+
+const unsure = "This may or may not have been saved. Please check."
+
+test "after a lost reply, the same dialog gives one sheet, and a new dialog gives another"
+    with test_tabs {
+  play(() => {
+    (id, olga, _) = counting_for_thirteen()
+    tab = olga.open_tab("/elections/{id}/paper-count")
+    fill_in_nurses(tab)
+    tab.set_network(:lost_reply(50))
+    tab.click("Save sheet")
+    expect becomes_true(1m, () => tab.is_visible(unsure))
+    tab.set_network(:ok)
+    if each(true, false) {
+      tab.click("Save sheet")
+      expect tab.is_visible("That's sheet 1.") and listed(olga, id) == [(1, unchanged(0))]
+    } else {
+      tab.click("Cancel")
+      fill_in_nurses(tab)
+      tab.click("Save sheet")
+      expect tab.is_visible("That's sheet 2.")
+      expect listed(olga, id) == [(2, unchanged(0)), (1, unchanged(0))]
+    }
+  })
+}

@@ -252,3 +252,24 @@ test "a voter reads that they cast no ballot online, and no voter learns whose e
     }
   })
 }
+
+// ## After a lost reply
+
+test "a tick whose reply was lost, and which has been undone, is made again" with test_tabs {
+  play(() => {
+    (id, olga, omar) = at_paper_count()
+    tab = olga.open_tab("/elections/{id}/paper-count")
+    tab.type("Staff number or email", "101")
+    tab.set_network(:lost_reply(50))
+    tab.click("Tick off")
+    wait(1m)
+    expect tab.is_visible("This may or may not have been saved. Please check.")
+    expect tab.value("Staff number or email") == "101"
+    tab.set_network(:ok)
+    expect omar.send(Server.ticks.set(id, "101", false)).has_come
+    wait(5s)
+    tab.type("Staff number or email", "101")
+    tab.click("Tick off")
+    expect tab.is_visible("Ticked off 101 Paul.") and ticked(olga, id) == ["101"]
+  })
+}
