@@ -1,4 +1,5 @@
 import tasks
+import test_server { NetworkMode }
 import test_tabs { BoundingBox, BrowserTab, css, role }
 import unicode
 import server/scenarios { TestClient, becomes_true, wait }
@@ -565,6 +566,56 @@ test "after a lost reply, the same dialog gives one sheet, and a new dialog give
       tab.click("Save sheet")
       expect tab.is_visible("That's sheet 2.")
       expect listed(olga, id) == [(2, unchanged(0)), (1, unchanged(0))]
+    }
+  })
+}
+
+type Sequel = same_again | changed_again | paper_alike | paper_unlike
+
+test "whatever follows a failed save, each paper gets at most one sheet, as it was reported"
+    with test_tabs {
+  set_time_limit(3m)
+  play(() => {
+    (id, olga, _) = counting_for_thirteen()
+    tab = olga.open_tab("/elections/{id}/paper-count")
+    (fault, arrives) = each<(NetworkMode, Bool)>(
+      (:lost_reply(50), true),
+      (:lost_request(50), false),
+      (:offline, false),
+    )
+
+    var papers = List<Written>()
+    for sequel in Sequel.all {
+      fill_in_nurses(tab)
+      tab.set_network(fault)
+      tab.click("Save sheet")
+      wait(1m)
+      tab.set_network(:ok)
+      if arrives { papers.push(unchanged(0)) }
+
+      is_new_paper = sequel is :paper_alike | :paper_unlike
+      if is_new_paper {
+        tab.click("Cancel")
+        fill_in_nurses(tab)
+      }
+
+      is_changed = sequel is :changed_again | :paper_unlike
+      if is_changed { tab.click("Remove Nora from line 1") }
+      tab.click("Save sheet")
+      if arrives and sequel is :changed_again {
+        tab.click("Save sheet")
+        expect tab.has_text(role(:alert), "already saved as sheet {papers.size}")
+        tab.click("Cancel")
+      } else {
+        if is_new_paper or not arrives {
+          papers.push(if is_changed { sheet_for(0, ["Nils", "Nina"]) } else { unchanged(0) })
+        }
+
+        expect tab.is_visible("That's sheet {papers.size}.")
+      }
+
+      expect listed(olga, id).reversed().map(((_, written)) => written) == papers
+      wait(10s)
     }
   })
 }

@@ -1,5 +1,6 @@
 import tasks
-import test_tabs { css }
+import test_server { NetworkMode }
+import test_tabs { BrowserTab, css }
 import server/scenarios { TestClient, anonymous, checkpoint, wait }
 import ./account { mailed_code, signed_in }
 import ./main { play }
@@ -271,5 +272,41 @@ test "a tick whose reply was lost, and which has been undone, is made again" wit
     tab.type("Staff number or email", "101")
     tab.click("Tick off")
     expect tab.is_visible("Ticked off 101 Paul.") and ticked(olga, id) == ["101"]
+  })
+}
+
+fn set_on(tab: BrowserTab, has_come: Bool) {
+  if has_come {
+    tab.type("Staff number or email", "101")
+    tab.click("Tick off")
+  } else {
+    tab.click("Undo the tick for 101")
+  }
+}
+
+test "whatever became of an earlier try, the next press ticks or undoes" with test_tabs {
+  set_time_limit(3m)
+  play(() => {
+    (id, olga, omar) = at_paper_count()
+    tab = olga.open_tab("/elections/{id}/paper-count")
+    has_come = each(true, false)
+    faults: List<NetworkMode> = [:lost_reply(50), :lost_request(50), :offline]
+    for fault in faults {
+      for pause in [5s, 1m] {
+        _ = omar.send(Server.ticks.set(id, "101", not has_come))
+        wait(10s)
+        tab.set_network(fault)
+        set_on(tab, has_come)
+
+        // Omar takes it back while her page is still waiting, or after it has given up.
+        wait(pause)
+        _ = omar.send(Server.ticks.set(id, "101", not has_come))
+        wait(1m)
+        tab.set_network(:ok)
+        wait(10s)
+        set_on(tab, has_come)
+        expect ticked(olga, id).has("101") == has_come
+      }
+    }
   })
 }
