@@ -79,6 +79,8 @@ None.
 - If a tick or a sheet has been changed from anywhere else since an officer opened Paper count, their next signature is refused, and they can then sign again. Their own saves on that page cause no refusal, but "Sign the count" waits for them.
 - The question before a signature names the corrected sheets by number, and then the deleted ones. A sheet that was corrected back is still named, one that was saved as it was isn't, and one that was corrected and then deleted is named only as deleted.
 - While a sheet is being saved, its dialog says so, takes no change and can't be closed. If the save fails, it keeps what was entered, and can be changed again. Otherwise the officer is told which sheet was saved, also for a correction. No reply closes or changes a later sheet's dialog.
+- After a lost reply, saving again in the same dialog gives no second sheet. If the sheet that it saved differs from what's now in the dialog, the officer is told to correct that one, and if it has been deleted, it's entered anew. A new dialog always gives a new sheet.
+- Each press of "Tick off" or "Undo" counts, whatever became of the last. So after a lost reply, a tick that still stands is reported as already made.
 - A sheet can only name lists and candidates that are in the election.
 - Two officers who have seen the same ticks and sheets can sign at once, so either's signature may turn out to be the final one. A signature stands if its officer is later demoted or disabled.
 - A result with paper voters says how many ballots were online, on paper and spoiled, and names the two who signed. Its turnout is all those ballots over the whole roll. Until then, turnout has only the online ones.

@@ -9,6 +9,7 @@ import extra/data_table { Query }
 import server/backend { Staff, Tx, User }
 import server/members { Members }
 import server/private_rows { Private }
+import ../share/attempt { Attempt }
 import ../share/ballot { Ballot }
 import ../share/election { CandidateList, Contest, Details }
 import ../share/striking { Written }
@@ -277,11 +278,12 @@ pub fn ticks_set(edit twins: Twins, call: Call, number: Text, has_come: Bool) ->
   })
 }
 
-pub fn sheets_enter(edit twins: Twins, call: Call, written: Written) -> Alike fails nothing {
+pub fn sheets_enter(edit twins: Twins, call: Call, written: Written, paper: Attempt?) -> Alike
+    fails nothing {
   claim result
 
   writes_alike(edit twins.one, edit twins.other, call, (db, tx) => {
-    sheets.enter(call.staff, edit db, edit tx, call.id, written)
+    sheets.enter(call.staff, edit db, edit tx, call.id, written, paper: paper)
   })
 }
 

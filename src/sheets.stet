@@ -3,6 +3,7 @@ import calls { Seen }
 import fields
 import extra/data_table { Query, ServerPage }
 import server/backend { Staff, Tx }
+import ../share/attempt { Attempt }
 import ../share/ballot { Ballot }
 import ../share/election { Contest }
 import ../share/striking { Written }
@@ -32,26 +33,51 @@ export query list(staff: Staff, db: State, id: Text, query: Query) -> ServerPage
   ServerPage { rows, total: page.total, query: page.query }
 }
 
-// Returns the sheet's number.
+// Returns the sheet's number. `paper` is the same for each save from one dialog.
 export mutation enter(
   staff: Staff,
   edit db: State,
   edit tx: Tx,
   id: Text,
   written: Written,
+  paper: Attempt? = none,
+  _press: Attempt? = none,
 ) -> Int {
   claim if succeeds {
-    (old db).sheets.row((id, result)) is none
-      and db.sheets.row((id, result))?.written == written
+    db.sheets.row((id, result))?.written == written
       and db.sheets.differs_only_at((old db).sheets, (id, result))
+      and (paper is none or sheet_from(db, id, paper) == result)
+  }
+
+  // It's a new sheet, unless this dialog has already saved one.
+  claim if succeeds {
+    if sheet_from(old db, id, paper) is some(number) {
+      result == number and identical(db, old db)
+    } else {
+      (old db).sheets.row((id, result)) is none
+    }
   }
 
   counted = strike(written, access.election_to_count(db, staff, id).contest)
+  if sheet_from(db, id, paper) is some(earlier) {
+    if access.sheet(db, staff, (id, earlier)).written == written { return earlier }
+    fail calls.invalid(
+      "This paper is already saved as sheet {earlier}, which differs from this. Press Cancel, and correct that sheet."
+    )
+  }
+
   number = db.paper_count(id).last_number + 1
   db.sheets.insert((id, number), Sheet { written, counted })
+  if paper is some(dialog) { db.entered.put((id, dialog), number) }
   db.paper_counts.put(id, PaperCount { ..db.paper_count(id), last_number: number })
   signing.start_over(edit db, tx, id)
   number
+}
+
+// The sheet that an earlier save from this dialog made, unless it has been deleted.
+fn sheet_from(db: State, id: Str, paper: Attempt?) -> Int? {
+  number = try db.entered.get((id, try paper))
+  if db.sheets.has((id, number)) { number } else { none }
 }
 
 // `revision` is that of the sheet as the officer saw it.

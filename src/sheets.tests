@@ -8,6 +8,8 @@ import ../share/election { CandidateList }
 import ./account { signed_in }
 import ./main { play }
 import ./record
+import ./signing { signature }
+import ./ticks
 import ./samples {
   at_paper_count, committee, counting_for_thirteen, list_of, opened_with_paper, sheet_for,
   unchanged,
@@ -603,7 +605,6 @@ test "whatever follows a failed save, each paper gets at most one sheet, as it w
       if is_changed { tab.click("Remove Nora from line 1") }
       tab.click("Save sheet")
       if arrives and sequel is :changed_again {
-        tab.click("Save sheet")
         expect tab.has_text(role(:alert), "already saved as sheet {papers.size}")
         tab.click("Cancel")
       } else {
@@ -617,5 +618,33 @@ test "whatever follows a failed save, each paper gets at most one sheet, as it w
       expect listed(olga, id).reversed().map(((_, written)) => written) == papers
       wait(10s)
     }
+  })
+}
+
+test "a sheet that was deleted after its reply was lost is entered anew" with test_tabs {
+  play(() => {
+    (id, olga, omar) = counting_for_thirteen()
+    tab = olga.open_tab("/elections/{id}/paper-count")
+    fill_in_nurses(tab)
+    tab.set_network(:lost_reply(50))
+    tab.click("Save sheet")
+    wait(1m)
+    tab.set_network(:ok)
+    omar.send(Server.sheets.delete(id, 1, Seen.of(0)))
+    tab.click("Save sheet")
+    expect tab.is_visible("That's sheet 2.") and listed(olga, id) == [(2, unchanged(0))]
+  })
+}
+
+test "two saves from one dialog that arrive at once give one sheet, and cancel no later signature" {
+  play(() => {
+    (id, olga, _) = counting_for_thirteen()
+    _ = olga.send(Server.ticks.set(id, "101", true))
+    save = Server.sheets.enter(id, :spoiled, paper: 7)
+    simulate(only: [], () => {
+      expect tasks.map_index(2, _ => olga.send(save)) == [1, 1]
+      olga.send(signature(olga, id))
+      expect olga.send(save) == 1 and olga.send(Server.signing.progress(id)).has_signed
+    })
   })
 }

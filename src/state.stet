@@ -4,6 +4,7 @@ import server/members
 import server/private_rows { Private }
 import server/saved_state
 import server/store
+import ../share/attempt { Attempt }
 import ../share/ballot { Ballot }
 import ../share/election { Contest, Name }
 import ../share/result { Count }
@@ -132,6 +133,9 @@ pub type State {
   // The voters whose envelopes came. It has no times, which could tie a voter to a sheet.
   pub ticks: store.Table<TickKey, ()> = store.Table(),
   pub sheets: store.Table<SheetKey, Sheet> = store.Table(),
+
+  // The number of the sheet that each dialog saved, by election, so that it never saves a second.
+  pub entered: store.Table<(Text, Attempt), Int> = store.Table(),
   pub paper_counts: store.Table<Text, PaperCount> = store.Table(),  // by election
 }
 

@@ -7,6 +7,7 @@ import extra/data_table { Query, ServerPage }
 import server/backend { Staff, Tx }
 import server/http
 import server/members { Members }
+import ../share/attempt { Attempt }
 import ./access
 import ./account
 import ./paper_voters
@@ -62,6 +63,7 @@ export mutation set(
   id: Text,
   number: Text,
   has_come: Bool,
+  _press: Attempt? = none,
 ) -> Envelope {
   // The store's rules would hold if every address were refused, so this says exactly which aren't.
   spec place = (id, unicode.trim(number).lower_ascii())

@@ -2,6 +2,7 @@
 import calls
 import extra/data_table { Column, DataTable, FilterOption, Query, column }
 import widgets/toasts
+import ../../share/attempt
 import ../../src/ticks { Envelope }
 
 table label(has_come: Bool) -> Str {
@@ -39,8 +40,25 @@ pub view Envelopes(id: Text, may_change: Bool) {
     on.query: @query = value,
   )
 
+  // After a lost reply, the page would refuse the next press of the same form or button, in case it
+  // saved twice. No tick counts twice, so they're drawn anew, with what was typed.
+  var lost_replies = 0
+  var typed = ""
+
+  fn set(number: Text, has_come: Bool) -> Envelope {
+    await Server.ticks.set(id, number, has_come, _press: attempt.fresh()) catch error {
+      if error.kind is :uncertain { @lost_replies += 1 }
+      fail error
+    }
+  }
+
   fn tick(number: Text) {
-    was = await Server.ticks.set(id, number, true)
+    was = await set(number, true) catch error {
+      if error.kind is :uncertain { Window.focus("voter-to-tick") }
+      fail error
+    }
+
+    @typed = ""
     voter: Text = if was.name.is_empty() { was.number } else { "{was.number} {was.name}" }
     if was.has_come {
       toasts.show("{voter} was already ticked off.", kind: :warning)
@@ -55,18 +73,14 @@ pub view Envelopes(id: Text, may_change: Bool) {
       <p>"Tick off each voter whose envelope came. Mix the sheets before you read any."</p>
     </hgroup>
     if may_change {
-      <form
-        class="row tick-off"
-        on.submit={
-          await tick(form)
-          form.reset()
-        }
-      >
+      <form class="row tick-off" key={@lost_replies} on.submit={await tick(form)}>
         <div>
           <input
             aria-label="Staff number or email"
             placeholder="Staff number or email"
+            id="voter-to-tick"
             name="number"
+            value={edit @typed}
             autocomplete="off"
             required
           />
@@ -80,7 +94,13 @@ pub view Envelopes(id: Text, may_change: Bool) {
           "has_come" => <span class="status" class.success={envelope.has_come}>
             {label(envelope.has_come)}
           </span>
-          "changes" => if envelope.has_come { <UndoButton id={id} envelope={envelope}/> }
+          "changes" => if envelope.has_come {
+            <UndoButton
+              key={@lost_replies}
+              envelope={envelope}
+              on.undo={_ = await set(envelope.number, false)}
+            />
+          }
           else => "{@table.cell_text(envelope, field)}"
         }
       }
@@ -88,11 +108,11 @@ pub view Envelopes(id: Text, may_change: Bool) {
   </section>
 }
 
-view UndoButton(id: Text, envelope: Envelope) {
+view UndoButton(envelope: Envelope, on.undo) {
   <button
     class="ghost small"
     aria-label="Undo the tick for {envelope.number}"
-    on.click={_ = await Server.ticks.set(id, envelope.number, false)}
+    on.click={await on.undo()}
   >
     "Undo"
   </button>

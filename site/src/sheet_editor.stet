@@ -61,6 +61,10 @@ pub view SheetEditor(title: Text, contest: Contest, was: Written?, on.save: Writ
   var typed = ""
   live heading = @chosen.map(at => @headings[at])
 
+  // After a lost reply, the page would refuse the next press of the same button, in case it saved
+  // twice. The server sees to that, so the button is drawn anew.
+  var lost_replies = 0
+
   action save() {
     skip if running
 
@@ -75,7 +79,15 @@ pub view SheetEditor(title: Text, contest: Contest, was: Written?, on.save: Writ
       :spoiled => :spoiled
     }
 
-    await on.save(written)
+    await on.save(written) catch error {
+      if error.kind is :uncertain {
+        @lost_replies += 1
+        Window.focus("save-sheet")
+      }
+
+      fail error
+    }
+
     on.close()  // This isn't awaited, so it does nothing once the dialog has gone.
   }
 
@@ -116,6 +128,8 @@ pub view SheetEditor(title: Text, contest: Contest, was: Written?, on.save: Writ
         </span>
         <button class="end" disabled={save.running} on.click={on.close()}>"Cancel"</button>
         <button
+          id="save-sheet"
+          key={@lost_replies}
           class="primary"
           disabled={@heading is none}
           aria-busy={save.running}

@@ -4,6 +4,7 @@ import icons { Icon }
 import extra/data_table { Column, Query, column }
 import widgets/dialog
 import widgets/toasts
+import ../../share/attempt { Attempt }
 import ../../share/election { Contest }
 import ../../share/striking { Written }
 import ../../src/sheets { ShownSheet }
@@ -38,7 +39,7 @@ pub view Sheets(id: Text, contest: Contest, may_change: Bool) {
     is_loading: @found.is_stale,
     on.query: @query = value,
   )
-  var is_entering = false
+  var entering: Attempt? = none
 
   // This stays as it was when its dialog opened, so a correction can't undo a later one.
   var correcting: ShownSheet? = none
@@ -52,7 +53,9 @@ pub view Sheets(id: Text, contest: Contest, may_change: Bool) {
         </p>
       </hgroup>
       if may_change {
-        <button on.click={@is_entering = true}><Icon name={icons.plus}/>"Enter a sheet"</button>
+        <button on.click={@entering = attempt.fresh()}>
+          <Icon name={icons.plus}/>"Enter a sheet"
+        </button>
       }
     </header>
     <data_table.Search table={@table} label="Find a sheet by number"/>
@@ -68,16 +71,16 @@ pub view Sheets(id: Text, contest: Contest, may_change: Bool) {
     </data_table.Table>
     <data_table.Footer table={@table} label="Pages of sheets"/>
   </section>
-  if @is_entering {
+  if @entering is not none {
     <SheetEditor
       title="A new sheet"
       contest={contest}
       was={none}
       on.save={
-        number = await Server.sheets.enter(id, value)
+        number = await Server.sheets.enter(id, value, paper: @entering, _press: attempt.fresh())
         toasts.show("That's sheet {number}.", kind: :success)
       }
-      on.close={@is_entering = false}
+      on.close={@entering = none}
     />
   }
   if @correcting is some(sheet) {
