@@ -135,3 +135,26 @@ test "an invitation can still be accepted, and can't be deleted after that"
     expect admin.post_call(Server.people.withdraw(id_of(admin, "eve"))).status() == 409
   })
 }
+
+test "a change to an account whose reply was lost, and which has been undone, is made again"
+    with scenarios, test_tabs {
+  play(() => {
+    (admin, (_, id)) = (signed_in("admin"), appointed("ann", :officer))
+    tab = admin.open_tab("/people")
+    button = each("Disable ann@example.com", "Make ann@example.com member")
+    for is_lost in [true, false] {
+      admin.send(Server.people.set_disabled(id, false))
+      admin.send(Server.people.set_role(id, :officer))
+      wait(10s)
+      if is_lost { tab.set_network(:lost_reply(50)) }
+      tab.click(button)
+      wait(1m)
+      tab.set_network(:ok)
+
+      // The page may stop a press once, if it says so.
+      if tab.screen().contains("this one wasn't sent") { tab.click(button) }
+      everyone = admin.send(Server.people.list())
+      expect everyone.any(it => it.id == id and (it.is_disabled or it.role is :member))
+    }
+  })
+}

@@ -200,3 +200,35 @@ test "deleting a draft takes its roll with it, and no other" {
     expect ids.map(id => admin.send(Server.roll.list(id, Query {})).total) == [0, 2]
   })
 }
+
+test "a change to a roll whose reply was lost, and which has been undone, is made again"
+    with test_tabs {
+  play(() => {
+    admin = signed_in("admin")
+    id = prepared(admin)
+    (steps, voter, is_added) = each<(List<Text>, Text, Bool)>(
+      (["Add voters", "Email addresses", "ann@example.com"], "ann@example.com", true),
+      (["Add paper voters", "Staff numbers and names", "101, Paul"], "101", true),
+      (["Remove ann@example.com"], "ann@example.com", false),
+    )
+
+    tab = admin.open_tab("/elections/{id}/roll")
+    for is_lost in [true, false] {
+      if is_added {
+        admin.send(Server.roll.remove(id, voter))
+      } else {
+        _ = admin.send(Server.roll.add(id, voter))
+      }
+
+      wait(10s)
+      if is_lost { tab.set_network(:lost_reply(50)) }
+      tab.click(steps[0])
+      if is_added { tab.type(steps[1], steps[2]) }
+      tab.click(if is_added { "Add to the roll" } else { "Take them off" })
+      wait(1m)
+      tab.set_network(:ok)
+      if is_added and is_lost { tab.click("Cancel") }
+      expect admin.send(Server.roll.list(id, Query {})).total == Int(is_added)
+    }
+  })
+}
