@@ -7,6 +7,7 @@
 import fields
 import server/backend { Staff, Tx }
 import server/members
+import ../share/attempt { Attempt }
 import ./account
 import ./record
 import ./roles
@@ -61,7 +62,14 @@ export mutation withdraw(staff: Staff, edit db: State, edit tx: Tx, id: Text) {
   db.addresses.remove(id)
 }
 
-export mutation set_role(staff: Staff, edit _db: State, edit tx: Tx, id: Text, role: Role) {
+export mutation set_role(
+  staff: Staff,
+  edit _db: State,
+  edit tx: Tx,
+  id: Text,
+  role: Role,
+  _press: Attempt? = none,
+) {
   roles.check_at_least(staff.role, :admin)
   members.set_role(edit tx, id, role.rank(), members.as_staff(staff), database)
 }
@@ -74,6 +82,7 @@ export mutation set_disabled(
   edit tx: Tx,
   id: Text,
   is_disabled: Bool,
+  _press: Attempt? = none,
 ) {
   // If the account changes, each open election whose roll has its address gets a line that says so.
   // No other record changes.

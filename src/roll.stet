@@ -11,6 +11,7 @@ import server/http
 import server/members { Members }
 import server/store
 import ../share/election { Name }
+import ../share/attempt { Attempt }
 import ./access
 import ./account
 import ./paper_voters
@@ -115,7 +116,14 @@ fn address_of(db: State, officer_id: Str) -> Text {
 }
 
 // Returns how many of the addresses weren't on the roll already.
-export mutation add(staff: Staff, edit db: State, edit tx: Tx, id: Text, addresses: Text) -> Int {
+export mutation add(
+  staff: Staff,
+  edit db: State,
+  edit tx: Tx,
+  id: Text,
+  addresses: Text,
+  _dialog: Attempt? = none,
+) -> Int {
   is_late = access.election_to_run(db, staff, id, tx.now).phase is not :draft
   added = enroll(edit db.roll, edit db.added_by, tx, id, read_addresses(addresses), is_late)
   if added > 0 and is_late { record.add(edit db, tx, id, :added_voters(added)) }
@@ -164,6 +172,7 @@ export mutation add_on_paper(
   edit tx: Tx,
   id: Text,
   voters: Text,
+  _dialog: Attempt? = none,
 ) -> Int {
   is_late = access.election_to_run(db, staff, id, tx.now).phase is not :draft
   names = paper_voters.newcomers(db.paper_roll, id, voters)
@@ -196,7 +205,14 @@ fn enroll_on_paper(
 }
 
 // `address` may also be a staff number, which no address can be mistaken for.
-export mutation remove(staff: Staff, edit db: State, now: Now, id: Text, address: Text) {
+export mutation remove(
+  staff: Staff,
+  edit db: State,
+  now: Now,
+  id: Text,
+  address: Text,
+  _press: Attempt? = none,
+) {
   if access.election_to_run(db, staff, id, now).phase is not :draft {
     fail calls.forbidden("Voting has opened, so nobody can be taken off the roll.")
   }

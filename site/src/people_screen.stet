@@ -1,6 +1,7 @@
 // The officers' list of accounts. For anyone else the query is refused, and they get the error
 // page.
 import extra/data_table { DataTable, column }
+import ../../share/attempt
 import ../../src/account
 import ../../src/people { Person }
 import ../../src/roles { Role }
@@ -56,7 +57,7 @@ view Changes(person: Person, is_admin: Bool) {
       <button
         class="small"
         aria-label="Make {person.email} {role.name}"
-        on.click={await Server.people.set_role(person.id, role)}
+        on.click={await Server.people.set_role(person.id, role, _press: attempt.fresh())}
       >
         "Make {role.name}"
       </button>
@@ -66,7 +67,13 @@ view Changes(person: Person, is_admin: Bool) {
       <button
         class="small"
         aria-label="{verb} {person.email}"
-        on.click={await Server.people.set_disabled(person.id, not person.is_disabled)}
+        on.click={
+          await Server.people.set_disabled(
+            person.id,
+            not person.is_disabled,
+            _press: attempt.fresh(),
+          )
+        }
       >
         {verb}
       </button>

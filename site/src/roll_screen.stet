@@ -4,6 +4,7 @@ import locale
 import extra/data_table { Column, DataTable, FilterOption, Query, column }
 import widgets/dialog
 import widgets/toasts
+import ../../share/attempt
 import ../../src/elections
 import ../../src/roll { Status, Voter }
 import ./election_layout { ElectionLayout }
@@ -133,7 +134,7 @@ view RemoveButton(id: Text, voter: Voter) {
     on.click={
       question: Text = "Take {voter.address} off the roll?"
       if await dialog.confirm(question, accept: "Take them off", is_destructive: true) {
-        await Server.roll.remove(id, voter.address)
+        await Server.roll.remove(id, voter.address, _press: attempt.fresh())
       }
     }
   >
@@ -142,10 +143,12 @@ view RemoveButton(id: Text, voter: Voter) {
 }
 
 view AddDialog(id: Text, is_final: Bool, on.close) {
+  var opening = attempt.fresh()
+
   <dialog.Dialog aria-label="New voters" on.close={on.close()}>
     <form
       on.submit={
-        added = await Server.roll.add(id, form)
+        added = await Server.roll.add(id, form, _dialog: @opening)
         toasts.show("Added {added.with_noun("new voter", "new voters")}.", kind: :success)
         on.close()
       }
@@ -171,10 +174,12 @@ view AddDialog(id: Text, is_final: Bool, on.close) {
 }
 
 view AddOnPaperDialog(id: Text, is_final: Bool, on.close) {
+  var opening = attempt.fresh()
+
   <dialog.Dialog aria-label="New paper voters" on.close={on.close()}>
     <form
       on.submit={
-        added = await Server.roll.add_on_paper(id, form)
+        added = await Server.roll.add_on_paper(id, form, _dialog: @opening)
         toasts.show("Added {added.with_noun("new voter", "new voters")}.", kind: :success)
         on.close()
       }
