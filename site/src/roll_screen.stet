@@ -4,7 +4,7 @@ import locale
 import extra/data_table { Column, DataTable, FilterOption, Query, column }
 import widgets/dialog
 import widgets/toasts
-import ../../share/attempt
+import ../../share/attempt { Attempt }
 import ../../src/elections
 import ../../src/roll { Status, Voter }
 import ./election_layout { ElectionLayout }
@@ -73,8 +73,8 @@ view RollScreen(
     is_loading: @found.query != @query,
     on.query: (@search, @filter, @sort, @page, @page_size) = value.parts(),
   )
-  var is_adding = false
-  var is_adding_on_paper = false
+  var adding: Attempt? = none
+  var adding_on_paper: Attempt? = none
 
   <header>
     <hgroup>
@@ -86,10 +86,10 @@ view RollScreen(
     </hgroup>
     if @overview.phase is :draft | :open(_) {
       <div class="row">
-        <button on.click={@is_adding_on_paper = true}>
+        <button on.click={@adding_on_paper = attempt.fresh()}>
           <Icon name={icons.mail}/>"Add paper voters"
         </button>
-        <button class="primary" on.click={@is_adding = true}>
+        <button class="primary" on.click={@adding = attempt.fresh()}>
           <Icon name={icons.user_plus}/>"Add voters"
         </button>
       </div>
@@ -119,11 +119,16 @@ view RollScreen(
       }
     }
   </DataTable>
-  if @is_adding {
-    <AddDialog id={id} is_final={not @is_draft} on.close={@is_adding = false}/>
+  if @adding is some(opening) {
+    <AddDialog id={id} opening={opening} is_final={not @is_draft} on.close={@adding = none}/>
   }
-  if @is_adding_on_paper {
-    <AddOnPaperDialog id={id} is_final={not @is_draft} on.close={@is_adding_on_paper = false}/>
+  if @adding_on_paper is some(opening) {
+    <AddOnPaperDialog
+      id={id}
+      opening={opening}
+      is_final={not @is_draft}
+      on.close={@adding_on_paper = none}
+    />
   }
 }
 
@@ -142,13 +147,11 @@ view RemoveButton(id: Text, voter: Voter) {
   </button>
 }
 
-view AddDialog(id: Text, is_final: Bool, on.close) {
-  var opening = attempt.fresh()
-
+view AddDialog(id: Text, opening: Attempt, is_final: Bool, on.close) {
   <dialog.Dialog aria-label="New voters" on.close={on.close()}>
     <form
       on.submit={
-        added = await Server.roll.add(id, form, _dialog: @opening)
+        added = await Server.roll.add(id, form, _dialog: opening)
         toasts.show("Added {added.with_noun("new voter", "new voters")}.", kind: :success)
         on.close()
       }
@@ -173,13 +176,11 @@ view AddDialog(id: Text, is_final: Bool, on.close) {
   </dialog.Dialog>
 }
 
-view AddOnPaperDialog(id: Text, is_final: Bool, on.close) {
-  var opening = attempt.fresh()
-
+view AddOnPaperDialog(id: Text, opening: Attempt, is_final: Bool, on.close) {
   <dialog.Dialog aria-label="New paper voters" on.close={on.close()}>
     <form
       on.submit={
-        added = await Server.roll.add_on_paper(id, form, _dialog: @opening)
+        added = await Server.roll.add_on_paper(id, form, _dialog: opening)
         toasts.show("Added {added.with_noun("new voter", "new voters")}.", kind: :success)
         on.close()
       }
