@@ -268,9 +268,27 @@ def count_paper(admin, election, turnout):
     [found] = admin.call("sheets/list", id=election, query={"search": "1,500"})["rows"]
     assert (found["number"], found["written"]) == (1_500, sheet_of(numbers.index(1_500)))
 
-    revision = admin.call("signing/progress", id=election)["revision"]
+    # Each odd sheet is corrected and put back, and each fourth is deleted and entered anew.
+    def amend(number):
+        written, sheet = sheet_of(number), {"id": election, "number": numbers[number]}
+        if numbers[number] % 2 == 1:
+            other = {"marked": {"list": None, "votes": []}} if written == "spoiled" else "spoiled"
+            for revision, version in enumerate([other, written]):
+                admin.call("sheets/correct", **sheet, revision=revision, written=version)
+        elif numbers[number] % 4 == 0:
+            admin.call("sheets/delete", **sheet, revision=0)
+            for _ in range(2):
+                admin.call("sheets/enter", id=election, written=written, paper=number)
+
+    with concurrent.futures.ThreadPoolExecutor(8) as desks:
+        list(desks.map(amend, range(SHEETS)))
+    progress = officers[1].call("signing/progress", id=election)
+    assert progress["corrected"] == list(range(1, SHEETS + 1, 2))
+    assert progress["deleted"] == list(range(4, SHEETS + 1, 4))
+    assert progress["own_changes"] == SHEETS
+
     for officer in officers:
-        officer.call("signing/sign", id=election, revision=revision)
+        officer.call("signing/sign", id=election, revision=progress["revision"])
 
     overview = wait_for(admin, election, "closed")
     outcome = overview["phase"]["closed"]
