@@ -1,5 +1,7 @@
 # Reviews
 
+Of the bugs below, 4 and 7 are still open, and the rest have been fixed. Officers are now told which sheets were corrected, which settles the first question.
+
 ## 2027-01-08, at be9a6f6
 
 ### What was tried
