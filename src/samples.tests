@@ -159,6 +159,17 @@ pub fn counting_for_four() -> (Text, TestClient, TestClient) {
   (id, signed_in("olga"), signed_in("omar"))
 }
 
+// An open election whose roll has Ann, Ben, 101 Paul and 102 Pia. Only Ann has voted.
+pub fn waiting_for_ben() -> Text {
+  ((olga, _), _, _) = (appointed("olga", :officer), appointed("omar", :officer), joined("ben"))
+  id = prepared(olga, committee())
+  _ = olga.send(Server.roll.add(id, "ann@example.com ben@example.com"))
+  _ = olga.send(Server.roll.add_on_paper(id, "101, Paul\n102, Pia"))
+  open_until_friday(olga, id)
+  joined("ann").send(casting(id, ballot_for(0, ["Nora", "Nils", "Nils"], committee())))
+  id
+}
+
 // An election at its paper count, whose roll has just the paper voters 101 to 113.
 pub fn counting_for_thirteen(contest: Contest = committee()) -> (Text, TestClient, TestClient) {
   ((olga, _), (omar, _)) = (appointed("olga", :officer), appointed("omar", :officer))

@@ -10,6 +10,7 @@ import ./record
 import ./roll
 import ./samples {
   at_paper_count, counting_for_four, opened, opened_to_four, opened_with_paper, prepared_with_paper,
+  waiting_for_ben,
 }
 import ./sheets
 import ./signing
@@ -308,5 +309,82 @@ test "whatever became of an earlier try, the next press ticks or undoes" with te
         expect ticked(olga, id).has("101") == has_come
       }
     }
+  })
+}
+
+// ## How the field looks afterward
+
+const field = "Staff number or email"
+
+// Olga's Paper count, in an election where Ann has voted online and Ben hasn't.
+fn tab_for_ticking() -> (Text, TestClient, BrowserTab) {
+  id = waiting_for_ben()
+  wait(24h * 5)
+  olga = signed_in("olga")
+  tab = olga.open_tab("/elections/{id}/paper-count")
+  _ = tab.bounding_box(field)  // This moves the test to Chromium, which marks fields by itself too.
+  (id, olga, tab)
+}
+
+// The look gives a red border to a field that either the browser or the page has marked.
+fn is_red(tab: BrowserTab) -> Bool {
+  tab.count(css("input:user-invalid, input[aria-invalid=true]")) > 0
+}
+
+fn is_clear(tab: BrowserTab) -> Bool {
+  tab.value(field) == "" and not is_red(tab) and tab.count(css(".field-error, .form-error")) == 0
+}
+
+fn enter(tab: BrowserTab, typed: Str) {
+  tab.type(field, typed)
+  tab.press("enter")
+}
+
+test "the field is empty and isn't red after a tick, and is red after a refusal" with test_tabs {
+  play(() => {
+    (id, olga, tab) = tab_for_ticking()
+    enter(tab, "101")
+    expect tab.is_visible("Ticked off 101 Paul.") and tab.is_focused(field)
+    expect is_clear(tab)
+    wait(10s)
+    expect is_clear(tab) and tab.is_focused(field)
+    tab.type(field, "ben@example.com")
+    tab.click("Tick off")
+    expect is_clear(tab) and tick_count(olga, id) == 2
+
+    enter(tab, "101")
+    expect tab.is_visible("101 Paul was already ticked off.")
+    expect is_clear(tab) and tick_count(olga, id) == 2
+
+    for (typed, reason) in [
+      (
+        "ann@example.com",
+        "ann@example.com has voted online, and that ballot counts. Set the envelope aside unopened.",
+      ),
+      ("999", "No paper voter has that staff number."),
+    ] {
+      enter(tab, typed)
+      expect tab.is_visible(reason) and tab.value(field) == typed and is_red(tab)
+    }
+
+    enter(tab, "102")
+    expect is_clear(tab) and tick_count(olga, id) == 3
+  })
+}
+
+test "the field keeps a number whose reply was lost, until it's ticked off" with test_tabs {
+  play(() => {
+    (id, olga, tab) = tab_for_ticking()
+    tab.set_network(:lost_reply(50))
+    enter(tab, "101")
+    wait(1m)
+    expect tab.is_visible("This may or may not have been saved. Please check.")
+    expect tab.value(field) == "101"
+    tab.set_network(:ok)
+    expect signed_in("omar").send(Server.ticks.set(id, "101", false)).has_come
+    wait(5s)
+    tab.click("Tick off")
+    expect tick_count(olga, id) == 1
+    expect is_clear(tab)
   })
 }
