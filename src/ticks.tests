@@ -388,3 +388,71 @@ test "the field keeps a number whose reply was lost, until it's ticked off" with
     expect is_clear(tab)
   })
 }
+
+// An entry that's accepted is a second envelope from its second time on.
+table Entry   | typed: Str        | is_accepted: Bool {
+  by_number   | "101"             | true
+  by_address  | "ben@example.com" | true
+  has_voted   | "ann@example.com" | false
+  not_on_roll | "999"             | false
+  nothing     | ""                | false
+}
+
+fn expect_answer(tab: BrowserTab, entry: Entry, by_mouse: Bool) {
+  tab.type(field, entry.typed)
+  if by_mouse { tab.click("Tick off") } else { tab.press("enter") }
+
+  // A browser may mark a field only once it's left.
+  for _ in 0..2 {
+    if entry.is_accepted {
+      expect is_clear(tab)
+    } else {
+      expect is_red(tab) and tab.value(field) == entry.typed
+    }
+
+    wait(1s)
+    tab.focus("Search")
+  }
+}
+
+test "the field is red after just the entries that are refused, whatever came before"
+    with test_tabs {
+  set_time_limit(3m)
+  play(() => {
+    (_, _, tab) = tab_for_ticking()
+    by_mouse = each(false, true)
+    for earlier in Entry.all {
+      for entry in Entry.all {
+        expect_answer(tab, earlier, by_mouse)
+        expect_answer(tab, entry, by_mouse)
+      }
+    }
+
+    faults: List<NetworkMode> = [:lost_reply(50), :lost_request(50), :offline]
+    for fault in faults {
+      for entry in Entry.all {
+        tab.set_network(fault)
+        enter(tab, "102")
+        wait(1m)
+        tab.set_network(:ok)
+        wait(10s)
+        expect_answer(tab, entry, by_mouse)
+      }
+    }
+  })
+}
+
+test "a late reply to a tick leaves no red, and keeps the next number that was typed"
+    with test_tabs {
+  play(() => {
+    (id, olga, tab) = tab_for_ticking()
+    next = each("", "102")
+    tab.set_network(:lost_reply(50))
+    enter(tab, "101")
+    wait(each(3s, 33s))
+    if not next.is_empty() { tab.type(field, next) }
+    tab.set_network(:ok)
+    wait(1m)
+    expect ticked(olga, id) == ["101"] and tab.value(field) == next and not is_red(tab)
+  })
+}
