@@ -36,6 +36,7 @@ None.
 ### The paper count
 - At its closing time, an election with a paper voter waits for its paper count. Ticks and sheets change only then, and never after the second signature.
 - Only someone on that roll can be ticked off, by staff number or by address, and counts once.
+- An accepted tick never looks like a refused one.
 - A sheet names no voter. Sheets are numbered from 1, and no number is reused.
 - A sheet that's reported as saved is saved once, exactly as its dialog showed it.
 - Typing a candidate's whole name never enters someone else.
@@ -81,6 +82,7 @@ None.
 - The question before a signature names the corrected sheets by number, and then the deleted ones. A sheet that was corrected back is still named, one that was saved as it was isn't, and one that was corrected and then deleted is named only as deleted.
 - While a sheet is being saved, its dialog says so, takes no change and can't be closed. If the save fails, it keeps what was entered, and can be changed again. Otherwise the officer is told which sheet was saved, also for a correction. No reply closes or changes a later sheet's dialog.
 - After a lost reply, saving again in the same dialog gives no second sheet. If the sheet that it saved differs from what's now in the dialog, the officer is told to correct that one, and if it has been deleted, it's entered anew. A new dialog always gives a new sheet.
+- After a tick, also one that was already made, its field is empty and has no mark of an error. A refusal leaves it red, with the reason and what was typed.
 - Each press of "Tick off" or "Undo" counts, whatever became of the last. So after a lost reply, a tick that still stands is reported as already made.
 - A sheet can only name lists and candidates that are in the election.
 - Two officers who have seen the same ticks and sheets can sign at once, so either's signature may turn out to be the final one. A signature stands if its officer is later demoted or disabled.

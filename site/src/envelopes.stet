@@ -73,7 +73,14 @@ pub view Envelopes(id: Text, may_change: Bool) {
       <p>"Tick off each voter whose envelope came. Mix the sheets before you read any."</p>
     </hgroup>
     if may_change {
-      <form class="row tick-off" key={@lost_replies} on.submit={await tick(form)}>
+      <form
+        class="row tick-off"
+        key={@lost_replies}
+        on.submit={
+          await tick(form)
+          form.reset()  // Until this, the browser marks the emptied field as missing.
+        }
+      >
         <div>
           <input
             aria-label="Staff number or email"
