@@ -1,13 +1,15 @@
 import tasks
 import test_tabs { BrowserTab, css }
-import server/scenarios { anonymous, kill, start, wait }
+import server/scenarios { TestClient, anonymous, kill, start, wait }
 import ./account { joined, signed_in }
 import ./elections
 import ./main { play }
 import ./people { appointed }
 import ./polls
 import ./roll
-import ./samples { ballot_for, casting, contest_of, friday, opened, prepared }
+import ./samples {
+  ballot_for, casting, committee, contest_of, friday, opened, prepared, waiting_for_ben,
+}
 
 with scenarios
 
@@ -211,5 +213,80 @@ test "a voter changes a ballot, which only counts once it's cast again" with tes
     review_and_cast(tab)
     expect tab.texts(css(".breakdown li")) == ["1 vote for DOC", "4 unused"]
     expect ann.send(Server.voting.mine(id))?.ballot == ballot_for(none, ["Hugo"])
+  })
+}
+
+// ## When a cast's reply is late
+
+const nurses: [Str] = ["Nora", "Nils", "Nina"]
+
+// Ben casts the Nurses' unchanged list, and the replies are lost.
+fn cast_unanswered() -> (Text, TestClient, BrowserTab) {
+  (id, ben) = (waiting_for_ben(), signed_in("ben"))
+  tab = ben.open_tab("/elections/{id}/ballot")
+  tab.click("Start from NUR")
+  tab.set_network(:lost_reply(50))
+  review_and_cast(tab)
+  (id, ben, tab)
+}
+
+fn go_back_and_press(tab: BrowserTab, buttons: [Str]) {
+  wait(31s)
+  tab.click("Go back")
+  for button in buttons { tab.click(button) }
+}
+
+fn recover(tab: BrowserTab) {
+  wait(3s)
+  tab.set_network(:ok)
+  wait(1m)
+}
+
+fn in_box(voter: TestClient, id: Str) -> Ballot? { voter.send(Server.voting.mine(id))?.ballot }
+
+// A test's tab says no when it's asked.
+fn asks_before_leaving(tab: BrowserTab) -> Bool {
+  tab.click("Overview")
+  tab.address().ends_with("/ballot")
+}
+
+test "a late reply leaves a struck name struck, to be cast in place of the first ballot"
+    with test_tabs {
+  play(() => {
+    (id, ben, tab) = cast_unanswered()
+    go_back_and_press(tab, ["Strike Nora on line 1"])
+    recover(tab)
+    expect tab.texts(css(".sheet del")) == ["Nora"]
+    expect in_box(ben, id) == ballot_for(0, nurses, committee())
+    expect asks_before_leaving(tab)
+
+    review_and_cast(tab)
+    expect tab.texts(css(".line")) == ["Struck: Nora Empty, counts for NUR", "Nils", "Nina"]
+    expect in_box(ben, id) == ballot_for(0, ["Nils", "Nina"], committee())
+    expect ben.send(Server.elections.overview(id)).ballots == 2
+  })
+}
+
+test "a late reply leaves a ballot that was started from another list" with test_tabs {
+  play(() => {
+    (id, ben, tab) = cast_unanswered()
+    go_back_and_press(tab, ["Start over", "Start from TEC"])
+    recover(tab)
+    expect tab.texts(css(".line")) == ["Tom", "Tess", "Theo"]
+
+    review_and_cast(tab)
+    expect in_box(ben, id) == ballot_for(1, ["Tom", "Tess", "Theo"], committee())
+    expect ben.send(Server.elections.overview(id)).ballots == 2
+  })
+}
+
+test "a late reply shows the ballot in the box to a voter who has touched nothing" with test_tabs {
+  play(() => {
+    (_, _, tab) = cast_unanswered()
+    wait(7s)
+    recover(tab)
+    expect tab.is_visible("Your ballot is in the box")
+      and tab.texts(css(".line")) == ["Nora", "Nils", "Nina"]
+    expect not asks_before_leaving(tab)
   })
 }
