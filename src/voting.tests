@@ -290,3 +290,62 @@ test "a late reply shows the ballot in the box to a voter who has touched nothin
     expect not asks_before_leaving(tab)
   })
 }
+
+// The ballot's lines, or else the lists to start from.
+fn on_screen(tab: BrowserTab) -> List<Text> { tab.texts(css(".line, .list-card h3")) }
+
+fn names_in_box(voter: TestClient, id: Str) -> List<Text>? {
+  lists = committee().lists
+  (try in_box(voter, id)).votes.map(vote => Text(lists[vote.list].candidates[vote.place].name))
+}
+
+const later_presses: List<List<Text>> = [
+  [],
+  ["Strike Nora on line 1", "Restore Nora on line 1"],
+  ["Strike Nora on line 1", "Double Nils"],
+  ["Strike Nina on line 3", "Add Tom"],
+  ["Strike Nora on line 1", "Review and cast", "Cast my ballot"],
+  ["Start over"],
+  ["Start over", "Start blank"],
+  ["Start over", "Start from NUR", "Strike Nils on line 2"],
+  ["Keep my earlier ballot"],
+  ["Keep my earlier ballot", "Change my ballot"],
+  ["Keep my earlier ballot", "Start a new one"],
+]
+
+test "however a cast ends, the screen keeps what the voter did meanwhile, and it isn't cast"
+    with test_tabs {
+  set_time_limit(3m)
+  play(() => {
+    (id, ben) = (waiting_for_ben(), signed_in("ben"))
+    earlier = each(none, some(ballot_for(1, ["Tom"], committee())))
+    if earlier is some(ballot) { ben.send(casting(id, ballot)) }
+    tab = ben.open_tab("/elections/{id}/ballot")
+    if earlier is not none { tab.click("Start a new one") }
+    tab.click("Start from NUR")
+    has_arrived = each(true, false)
+    tab.set_network(if has_arrived { :lost_reply(50) } else { :lost_request(50) })
+    review_and_cast(tab)
+    go_back_and_press(tab, [])
+    for button in later_presses[each(0..later_presses.size)] {
+      if tab.is_visible(button) and tab.is_enabled(button) { tab.click(button) }
+    }
+
+    // The network recovers while the page is still waiting, or after it has given up.
+    left = on_screen(tab)
+    wait(each(0s, 1m))
+    recover(tab)
+    expect on_screen(tab) == left
+    expect in_box(ben, id)
+      == if has_arrived { some(ballot_for(0, nurses, committee())) } else { earlier }
+
+    // A ballot that differs from the one in the box is guarded, and one press casts it.
+    names = tab.texts(css(".sheet .name"))
+    is_uncast = tab.is_visible(css(".sheet")) and names_in_box(ben, id) != names
+    expect asks_before_leaving(tab) == is_uncast
+    if is_uncast {
+      review_and_cast(tab)
+      expect tab.is_visible("Your ballot is in the box") and names_in_box(ben, id) == names
+    }
+  })
+}
