@@ -15,7 +15,8 @@ None.
 ### Ballots
 - Nobody has more than one ballot in an election. So an address that has voted online is never ticked off: its online ballot counts, and the officer is told to set the envelope aside unopened.
 - Only someone on the roll can vote, and nobody can cast, change or remove another's ballot.
-- The ballot that's saved is the one that its voter sent.
+- The ballot that's saved is the one that its voter reviewed and sent.
+- No reply to a cast discards a change that the voter made after it.
 - Nobody else is shown an online ballot, not even an officer or an admin. Before the result, nothing shown to anyone depends on how someone else voted online.
 - A paper voter votes only on paper. An address votes online or, if the election has a paper voter, on paper.
 - No ballot has more votes than there are seats, more than two for one person, or a vote for someone who isn't standing.
@@ -90,6 +91,8 @@ None.
 - Voting opens when an officer opens it, which takes a list and a voter. Its closing time is at most a year ahead. Times are shown in each reader's own zone.
 - An early close is refused if the roll, the closing time or whether a voter's account is disabled has changed since the officer looked. They can then decide again.
 - A ballot that hasn't been cast is kept nowhere, so the page asks before it's left. To double or borrow on a full ballot, the voter strikes a name first: the app never drops one for them.
+- A voter whose cast has had no reply for 30 seconds can go back, and change the ballot or start over. The reply leaves that on their screen, uncast, unless it counts just as the one that they cast. "Review and cast" and "Keep my earlier ballot" wait until the cast has ended.
+- While a voter with a ballot in the box is working on another, the page says that the earlier one still counts.
 - A printed result has a table of averages for every four lists. On a screen there's one table, which scrolls sideways.
 - An invitation that an older version sent can still be accepted within its week, or deleted under People. Until then its owner can't join, and the roll shows them as having no account. Only an admin can delete one that came with a role.
 - The app doesn't mail the roll. It gives the officer a message with the link, to send themselves.

@@ -99,6 +99,7 @@ h2 { font-family: var(--font-heading); font-size: 1.45rem }
   background: var(--background);
 }
 .cast-bar > * { flex: 1 1 18rem }
+.cast-bar > small { flex-basis: 100% }
 
 /* On a phone, an officer has links along the bottom of the window. */
 @media (width < 48rem) {

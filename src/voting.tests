@@ -257,6 +257,7 @@ test "a late reply leaves a struck name struck, to be cast in place of the first
     go_back_and_press(tab, ["Strike Nora on line 1"])
     recover(tab)
     expect tab.texts(css(".sheet del")) == ["Nora"]
+    expect tab.is_visible("Your earlier ballot counts until you cast this one.")
     expect in_box(ben, id) == ballot_for(0, nurses, committee())
     expect asks_before_leaving(tab)
 

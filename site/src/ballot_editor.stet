@@ -13,6 +13,7 @@ pub view BallotEditor(
   contest: Contest,
   edit paper: Paper,
   is_replacing: Bool,
+  is_casting: Bool,
   on.cast: Ballot,
   on.discard,
 ) {
@@ -42,12 +43,18 @@ pub view BallotEditor(
     <CandidatePicker contest={contest} paper={@paper} on.pick={add(value)}/>
   </div>
   <div class="cast-bar">
+    if is_replacing {
+      <small role="status">"Your earlier ballot counts until you cast this one."</small>
+    }
     <Breakdown contest={contest} paper={@paper}/>
     <div class="row">
-      <button class="ghost" on.click={on.discard()}>
+      // Until a cast has ended, the page can't say which ballot would be kept or replaced.
+      <button class="ghost" disabled={is_casting and is_replacing} on.click={on.discard()}>
         if is_replacing { "Keep my earlier ballot" } else { "Start over" }
       </button>
-      <button class="primary end" on.click={@is_reviewing = true}>"Review and cast"</button>
+      <button class="primary end" disabled={is_casting} on.click={@is_reviewing = true}>
+        "Review and cast"
+      </button>
     </div>
   </div>
   if @is_reviewing {

@@ -3,6 +3,7 @@ import calls
 import icons { Icon }
 import locale
 import router
+import ../../share/ballot { Ballot }
 import ../../share/election { Contest }
 import ../../src/elections
 import ../../src/voting { OwnBallot }
@@ -23,6 +24,7 @@ view BallotScreen(id: Text) at "/elections/{id}/ballot" in ElectionLayout {
   // This is never stored, so the next person at a shared computer can't find it.
   var on_desk: Paper? = none
   var is_starting_anew = false
+  live is_casting = not Server.voting.cast.pending.is_empty()
 
   // This goes by what the server has, since a cast may have been saved though its reply was lost.
   live has_uncast =
@@ -40,6 +42,13 @@ view BallotScreen(id: Text) at "/elections/{id}/ballot" in ElectionLayout {
     Window.focus("election-title")
   }
 
+  fn cast(ballot: Ballot) {
+    await Server.voting.cast(id, @decision.seen, ballot)
+
+    // After 30 seconds with no reply the voter can go back, so the desk may have changed.
+    if @on_desk is some(paper) and paper.matches(ballot) { show(none) }
+  }
+
   if @overview.participation is :not_on_roll {
     <p class="empty">"You aren't on this election's roll, so you have no ballot."</p>
   } else if @overview.phase is :draft {
@@ -49,11 +58,12 @@ view BallotScreen(id: Text) at "/elections/{id}/ballot" in ElectionLayout {
       contest={@contest}
       paper={edit paper}
       is_replacing={@own is not none}
-      on.cast={
-        await Server.voting.cast(id, @decision.seen, value)
+      is_casting={@is_casting}
+      on.cast={await cast(value)}
+      on.discard={
         show(none)
+        @is_starting_anew = @is_casting  // The reply would otherwise take the lists away.
       }
-      on.discard={show(none)}
     />
   } else if @own is some(own) and not (@is_starting_anew and @is_open) {
     if @has_uncast {
