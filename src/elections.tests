@@ -2,7 +2,7 @@ import test_tabs { css }
 import server/scenarios { becomes_true, wait }
 import ./account { joined, signed_in }
 import ./main { play }
-import ./samples { ballot_for, board, casting, opened }
+import ./samples { ballot_for, board, casting, opened, prepared }
 
 with scenarios
 
@@ -87,5 +87,38 @@ test "the turnout follows other people's ballots" with test_tabs {
     joined("bo").send(casting(id, ballot_for(0, [])))
     expect becomes_true(5s, () => tab.texts(css(".stats dd")) == ["3", "1", "33.3%"])
     expect tab.is_visible("Your ballot is waiting") and not tab.is_visible("Close voting now")
+  })
+}
+
+// The sheet's and the closing time's dialogs have such tests of their own.
+table TypedDialog | opener: Str        | field: Str                | first: Str        | later: Str       | save: Str {
+  election        | "New election"     | "Title"                   | "Council"         | "Deputies"       | "Create"
+  details         | "Edit details"     | "Title"                   | "Council"         | "Deputies"       | "Save"
+  voters          | "Add voters"       | "Email addresses"         | "ann@example.com" | "bo@example.com" | "Add to the roll"
+  paper_voters    | "Add paper voters" | "Staff numbers and names" | "101, Paul"       | "102, Pia"       | "Add to the roll"
+}
+
+test "a late reply leaves what an officer has typed in a later dialog" with test_tabs {
+  play(() => {
+    admin = signed_in("admin")
+    id = prepared(admin)
+    dialog = TypedDialog.all[each(0..TypedDialog.all.size)]
+    tab = admin.open_tab(match dialog {
+      :election => "/"
+      :details => "/elections/{id}"
+      :voters | :paper_voters => "/elections/{id}/roll"
+    })
+
+    tab.click(dialog.opener)
+    tab.type(dialog.field, dialog.first)
+    if dialog is :election { tab.type("Seats to fill", "5") }
+    tab.set_network(:lost_reply(50))
+    tab.click(dialog.save)
+    wait(31s)
+    for button in ["Cancel", dialog.opener] { tab.click(button) }
+    tab.type(dialog.field, dialog.later)
+    tab.set_network(:ok)
+    wait(1m)
+    expect tab.is_visible(dialog.field) and tab.value(dialog.field) == dialog.later
   })
 }
