@@ -1,12 +1,11 @@
 // The forms for an election's title, seats and description.
 import editing { Draft }
-import router
 import widgets/dialog
 import ../../share/election { Details }
 import ../../src/elections
 import ./layout { Field }
 
-pub view NewElectionDialog(on.close) {
+pub view NewElectionDialog(on.created: Text, on.close) {
   var draft = Draft<Details>.blank()
 
   <dialog.Dialog aria-label="A new election" on.close={on.close()}>
@@ -15,7 +14,7 @@ pub view NewElectionDialog(on.close) {
       key={1}
       on.submit={
         id = await Server.elections.create(form)
-        router.push("/elections/{id}")
+        on.created(id)  // This isn't awaited, so it does nothing once the dialog has gone.
       }
     >
       <h2>"A new election"</h2>

@@ -1,5 +1,6 @@
 // The first screen, which lists the elections that the user may see.
 import icons { Icon }
+import router
 import ../../src/account
 import ../../src/elections { Summary }
 import ./details_forms { NewElectionDialog }
@@ -36,7 +37,12 @@ view HomeScreen() at "/" in Shell {
   <ul class="elections">
     for summary in @summaries { <ElectionCard summary={summary}/> }
   </ul>
-  if @is_creating { <NewElectionDialog on.close={@is_creating = false}/> }
+  if @is_creating {
+    <NewElectionDialog
+      on.created={router.push("/elections/{value}")}
+      on.close={@is_creating = false}
+    />
+  }
 }
 
 view ElectionCard(summary: Summary) {
