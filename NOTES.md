@@ -71,6 +71,7 @@ None.
 - An election has 1 to 100 seats, and a list has at least one candidate. Two candidates, associations or short names in one election can't differ only in case, spacing or invisible characters, so namesakes need an initial.
 - Addresses are compared without regard to case. If any word that's pasted into a roll isn't an address, nobody is added.
 - After a lost reply, adding voters in a new dialog, removing one, giving a role or disabling an account is never taken for a retry. The page may stop such a press once, and says so.
+- Creating an election or adding a list may take the same entry for a retry after a lost reply, even in a new dialog. It's then saved only once, and the page says so.
 - If an officer closes a new election's dialog while it's still waiting, a late reply doesn't take them to that election.
 - Paper voters are pasted one to a line: a staff number, a comma or a tab, and a name. Blank lines are skipped, and a name may have commas. A number that's repeated with the same name is skipped. With another name, or with any bad line, nobody is added, and the refusal gives the first such line.
 - A staff number has 1 to 20 letters or digits, in any alphabet, and is shown in capitals. Zeros in front count, so 007 isn't 7. A paper voter's name has up to 100 characters, like any other, and two are the same if they differ only in case, spacing or invisible characters.
