@@ -310,6 +310,7 @@ const later_presses: List<List<Text>> = [
   ["Start over", "Start blank"],
   ["Start over", "Start from NUR", "Strike Nils on line 2"],
   ["Keep my earlier ballot"],
+  ["Keep my earlier ballot", "Keep my earlier ballot"],  // The lists have such a button too.
   ["Keep my earlier ballot", "Change my ballot"],
   ["Keep my earlier ballot", "Start a new one"],
 ]
