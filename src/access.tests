@@ -6,8 +6,8 @@ import ./account { joined, post_join_with_code, signed_in }
 import ./main { play }
 import ./people { appointed }
 import ./samples {
-  ballot_for, board, casting, closing_early, contest_of, friday, opened, prepared,
-  prepared_with_paper, sheet_for,
+  ballot_for, board, casting, closing_early, contest_of, friday, opened, opened_with_paper,
+  prepared, prepared_with_paper, sheet_for,
 }
 import ./sheets
 import ./signing { signature }
@@ -166,18 +166,14 @@ test "a voter can't tell whose account was disabled" with scenarios {
   )
 }
 
-// Opens an election with paper voters for a minute, so that no session ends before it does.
-fn opened_briefly(officer: TestClient) -> Text {
-  id = prepared_with_paper(officer)
-  officer.send(Server.polls.open(id, Seen.of(contest_of(officer, id)), Clock.now() + 1m))
-  id
-}
+// A closing time that comes before any session ends.
+fn in_a_minute() -> Moment { Clock.now() + 1m }
 
 test "during the paper count, nobody can tell how someone voted online" with scenarios {
   set_time_limit(5m)
   two_worlds.run(play, worlds => {
     (admin, ann, ben) = (signed_in("admin"), joined("ann"), joined("ben"))
-    id = opened_briefly(admin)
+    id = opened_with_paper(admin, in_a_minute())
     _ = worlds.secretly_either(
       owner: ann,
       outsiders: [copy admin, ben],
@@ -210,7 +206,7 @@ test "a voter can't tell that there are ticks or sheets, until an officer signs 
   set_time_limit(5m)
   two_worlds.run(play, worlds => {
     (admin, ann) = (signed_in("admin"), joined("ann"))
-    id = opened_briefly(admin)
+    id = opened_with_paper(admin, in_a_minute())
     wait(2m)
     _ = worlds.secretly(owner: admin, outsiders: [copy ann, anonymous()], () => {
       _ = admin.send(Server.sheets.enter(id, sheet_for(1, ["Tom"])))
@@ -225,7 +221,7 @@ test "a voter can't tell which sheets were corrected or deleted" with scenarios 
   set_time_limit(5m)
   two_worlds.run(play, worlds => {
     (admin, ann, (olga, _)) = (signed_in("admin"), joined("ann"), appointed("olga", :officer))
-    id = opened_briefly(admin)
+    id = opened_with_paper(admin, in_a_minute())
     wait(2m)
     _ = admin.send(Server.ticks.set(id, "101", true))
     for _ in 0..2 {
@@ -251,7 +247,7 @@ test "after the result, a voter can't tell whose envelope came, or what was stru
   set_time_limit(5m)
   two_worlds.run(play, worlds => {
     (admin, ann, (olga, _)) = (signed_in("admin"), joined("ann"), appointed("olga", :officer))
-    id = opened_briefly(admin)
+    id = opened_with_paper(admin, in_a_minute())
     wait(2m)
     _ = worlds.secretly_either(
       owner: admin,
@@ -274,7 +270,7 @@ test "no voter can tell which address was ticked off, not even its owner" with s
   set_time_limit(5m)
   two_worlds.run(play, worlds => {
     (admin, ann, (olga, _)) = (signed_in("admin"), joined("ann"), appointed("olga", :officer))
-    id = opened_briefly(admin)
+    id = opened_with_paper(admin, in_a_minute())
     wait(2m)
     _ = admin.send(Server.sheets.enter(id, :spoiled))
     _ = worlds.secretly_either(
@@ -315,7 +311,7 @@ fn set_up_users(name: Str) -> Customer {
   ((clerk, _), (leaver, leaver_id)) =
     (appointed("clerk-{name}", :officer), appointed("left-{name}", :officer))
 
-  on_paper = opened_briefly(admin)
+  on_paper = opened_with_paper(admin, in_a_minute())
   wait(2m)
   enter_envelope(admin, on_paper)
   admin.send(signature(admin, on_paper))

@@ -2,7 +2,6 @@ import tasks
 import test_tabs { css, role }
 import server/scenarios { TestClient, becomes_true, kill, start, wait }
 import ./account { joined, signed_in }
-import ./elections
 import ./main { play }
 import ./people
 import ./people { appointed }
@@ -11,15 +10,11 @@ import ./record
 import ./roll
 import ./samples {
   ballot_for, casting, closing_early, committee, four_voters, friday, opened, opened_with_paper,
-  prepared, six_ballots, voted_in,
+  outcome_of, prepared, six_ballots, voted_in,
 }
 import ./voting
 
 with scenarios
-
-fn outcome_of(client: TestClient, id: Str) -> Outcome? {
-  if client.send(Server.elections.overview(id)).phase is :closed(outcome) { outcome } else { none }
-}
 
 test "the count has each voter's last ballot, and none from another election" {
   play(() => {

@@ -9,8 +9,8 @@ import ./people { appointed }
 import ./record
 import ./roll
 import ./samples {
-  ballot_for, casting, closing_early, committee, contest_of, five_on_paper, friday,
-  open_until_friday, opened_with_paper, prepared, prepared_with_paper,
+  ballot_for, casting, closing_early, committee, contest_of, five_on_paper, friday, open_voting,
+  opened_with_paper, prepared, prepared_with_paper,
 }
 
 with scenarios
@@ -114,7 +114,7 @@ test "a roll may have only paper voters, who go when their draft is deleted" {
     }
 
     admin.send(Server.elections.delete(ids[0], Seen.of(contest_of(admin, ids[0]))))
-    open_until_friday(admin, ids[1])
+    open_voting(admin, ids[1])
     expect ids.map(id => admin.send(Server.roll.list(id, Query {})).total) == [0, 5]
     expect admin.send(Server.record.list(ids[1]))[0].event == :opened(5, friday())
   })

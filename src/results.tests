@@ -8,7 +8,7 @@ import ./account { joined, signed_in }
 import ./main { play }
 import ./roll
 import ./samples {
-  ballot_for, board, list_of, open_until_friday, opened_with_paper, prepared, prepared_with_paper,
+  ballot_for, board, list_of, open_voting, opened_with_paper, prepared, prepared_with_paper,
   six_ballots, voted_in,
 }
 
@@ -196,7 +196,7 @@ test "with 100 seats and the longest names, each line is printed with room to wr
     })
 
     _ = admin.send(Server.roll.add_on_paper(id, "101, Paul"))
-    open_until_friday(admin, id)
+    open_voting(admin, id)
     tab = admin.open_tab("/elections/{id}/papers")
     print(tab)
     rooms = tab.bounding_boxes(css(".room"))

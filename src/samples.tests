@@ -1,4 +1,4 @@
-// The election that most tests use. It has five seats, and lists of four, three and one.
+// The elections that scenes start from, and the calls that many of them make.
 import calls { ExportCall, Seen }
 import time
 import server/scenarios
@@ -13,6 +13,7 @@ import ./lists
 import ./people { appointed }
 import ./polls
 import ./roll
+import ./state { Outcome }
 import ./voting
 
 pub fn list_of(association: Str, short_name: Str, names: [Str]) -> CandidateList {
@@ -20,6 +21,7 @@ pub fn list_of(association: Str, short_name: Str, names: [Str]) -> CandidateList
   CandidateList { association, short_name, candidates }
 }
 
+// The election that most tests use. It has five seats, and lists of four, three and one.
 pub fn board() -> Contest {
   Contest {
     details: Details { title: "Board 2027", seats: 5 },
@@ -31,7 +33,7 @@ pub fn board() -> Contest {
   }
 }
 
-// A smaller one, for the scenes about what an officer can do to four voters.
+// A smaller one, which the scenes about paper use.
 pub fn committee() -> Contest {
   Contest {
     details: Details { title: "Committee", seats: 3 },
@@ -92,16 +94,29 @@ pub fn friday() -> Moment {
   time.parse("2027-03-05T18:00:00Z") else panic("that's a time")
 }
 
+// A draft with these voters' addresses on its roll, and any paper voters.
+fn prepared_for(officer: TestClient, voters: [Str], on_paper: Str?, contest: Contest) -> Text {
+  id = prepared(officer, contest)
+  addresses = voters.map(name => "{name}@example.com").join(" ")
+  if not voters.is_empty() { _ = officer.send(Server.roll.add(id, addresses)) }
+  if on_paper is some(pasted) { _ = officer.send(Server.roll.add_on_paper(id, pasted)) }
+  id
+}
+
+pub fn open_voting(officer: TestClient, id: Str, closes_at: Moment = friday()) {
+  officer.send(Server.polls.open(id, Seen.of(contest_of(officer, id)), closes_at))
+}
+
 // Opens an election to these voters, and returns its id.
 pub fn opened(
   officer: TestClient,
   voters: [Str],
   contest: Contest = board(),
   closes_at: Moment = friday(),
+  on_paper: Str? = none,
 ) -> Text {
-  id = prepared(officer, contest)
-  _ = officer.send(Server.roll.add(id, voters.map(name => "{name}@example.com").join(" ")))
-  officer.send(Server.polls.open(id, Seen.of(contest_of(officer, id)), closes_at))
+  id = prepared_for(officer, voters, on_paper, contest)
+  open_voting(officer, id, closes_at)
   id
 }
 
@@ -109,76 +124,64 @@ pub const five_on_paper = "101, Paul\n102, Pia\n103, Pete\n104, Petra\nA7, Pablo
 
 // A draft of the committee's election, with Ann, Ben and five paper voters on its roll.
 pub fn prepared_with_paper(officer: TestClient) -> Text {
-  id = prepared(officer, committee())
-  _ = officer.send(Server.roll.add(id, "ann@example.com ben@example.com"))
-  _ = officer.send(Server.roll.add_on_paper(id, five_on_paper))
+  prepared_for(officer, ["ann", "ben"], five_on_paper, committee())
+}
+
+pub fn opened_with_paper(officer: TestClient, closes_at: Moment = friday()) -> Text {
+  opened(officer, ["ann", "ben"], committee(), closes_at, five_on_paper)
+}
+
+// Who is on a roll, by how far they've got. `on_paper` is as an officer would paste it.
+pub data Roll {
+  voted: List<Text> = [],
+  not_voted: List<Text> = [],
+  no_account: List<Text> = [],
+  on_paper: Text? = none,
+}
+
+pub const with_five_on_paper = Roll { voted: ["ann", "ben"], on_paper: five_on_paper }
+
+pub const with_four_addresses = Roll {
+  voted: ["ann", "ben"],
+  not_voted: ["cleo"],
+  no_account: ["dan"],
+  on_paper: "101, Paul\n102, Pia",
+}
+
+pub const with_ben_to_vote = Roll {
+  voted: ["ann"],
+  not_voted: ["ben"],
+  on_paper: "101, Paul\n102, Pia",
+}
+
+// Their numbers are 101 to 113.
+pub const with_thirteen_on_paper = Roll {
+  on_paper: List.filled_by(13, at => "{101 + at}, Voter {at + 1}").join("\n"),
+}
+
+// An open election, whose officers are Olga and Omar. Up to two have voted, both from the Nurses'
+// list: the first cast Nora, Nils and Nils, and the second Nora, Nora and an empty line.
+pub fn under_way(voters: Roll, contest: Contest = committee()) -> Text {
+  ((olga, _), _) = (appointed("olga", :officer), appointed("omar", :officer))
+  names = voters.voted + voters.not_voted + voters.no_account
+  id = opened(olga, names.map(name => name[..]), contest, on_paper: voters.on_paper)
+  for name in voters.not_voted { _ = joined(name) }
+  ballots = [
+    ballot_for(0, ["Nora", "Nils", "Nils"], committee()),
+    ballot_for(0, ["Nora", "Nora"], committee()),
+  ]
+  for at, name in voters.voted { joined(name).send(casting(id, ballots[at])) }
   id
 }
 
-pub fn open_until_friday(officer: TestClient, id: Str) {
-  officer.send(Server.polls.open(id, Seen.of(contest_of(officer, id)), friday()))
-}
-
-pub fn opened_with_paper(officer: TestClient) -> Text {
-  id = prepared_with_paper(officer)
-  open_until_friday(officer, id)
-  id
-}
-
-// Ann casts Nora, Nils and Nils, and Ben casts Nora, Nora and an empty line, both from the Nurses'
-// list. The closing time then comes. Returns the election's id, and the officers Olga and Omar.
-pub fn at_paper_count() -> (Text, TestClient, TestClient) {
-  _ = appointed("omar", :officer)
-  id = opened_with_paper(appointed("olga", :officer).0)
-  vote_online(id)
+// That election after its closing time. Returns its id, Olga and Omar.
+pub fn at_paper_count(
+  voters: Roll = with_five_on_paper,
+  contest: Contest = committee(),
+) -> (Text, TestClient, TestClient) {
+  id = under_way(voters, contest)
   scenarios.wait(24h * 5)
   (id, signed_in("olga"), signed_in("omar"))
-}
-
-fn vote_online(id: Str) {
-  joined("ann").send(casting(id, ballot_for(0, ["Nora", "Nils", "Nils"], committee())))
-  joined("ben").send(casting(id, ballot_for(0, ["Nora", "Nora"], committee())))
-}
-
-// An open election in which Ann and Ben have voted in the same way. Cleo and Dan are on its roll by
-// address too, and only Cleo has an account.
-pub fn opened_to_four(on_paper: Str? = "101, Paul\n102, Pia") -> Text {
-  ((olga, _), _, _) = (appointed("olga", :officer), appointed("omar", :officer), joined("cleo"))
-  id = prepared(olga, committee())
-  _ = olga.send(Server.roll.add(id, four_voters.map(name => "{name}@example.com").join(" ")))
-  if on_paper is some(voters) { _ = olga.send(Server.roll.add_on_paper(id, voters)) }
-  open_until_friday(olga, id)
-  vote_online(id)
-  id
-}
-
-// That election at its paper count, with Olga and Omar.
-pub fn counting_for_four() -> (Text, TestClient, TestClient) {
-  id = opened_to_four()
-  scenarios.wait(24h * 5)
-  (id, signed_in("olga"), signed_in("omar"))
-}
-
-// An open election whose roll has Ann, Ben, 101 Paul and 102 Pia. Only Ann has voted.
-pub fn waiting_for_ben() -> Text {
-  ((olga, _), _, _) = (appointed("olga", :officer), appointed("omar", :officer), joined("ben"))
-  id = prepared(olga, committee())
-  _ = olga.send(Server.roll.add(id, "ann@example.com ben@example.com"))
-  _ = olga.send(Server.roll.add_on_paper(id, "101, Paul\n102, Pia"))
-  open_until_friday(olga, id)
-  joined("ann").send(casting(id, ballot_for(0, ["Nora", "Nils", "Nils"], committee())))
-  id
-}
-
-// An election at its paper count, whose roll has just the paper voters 101 to 113.
-pub fn counting_for_thirteen(contest: Contest = committee()) -> (Text, TestClient, TestClient) {
-  ((olga, _), (omar, _)) = (appointed("olga", :officer), appointed("omar", :officer))
-  id = prepared(olga, contest)
-  voters = List.filled_by(13, at => "{101 + at}, Voter {at + 1}")
-  _ = olga.send(Server.roll.add_on_paper(id, voters.join("\n")))
-  olga.send(Server.polls.open(id, Seen.of(contest_of(olga, id)), Clock.now() + 1m))
-  scenarios.wait(2m)
-  (id, olga, omar)
 }
 
 // One of the committee's lists, with nothing changed.
@@ -209,4 +212,15 @@ pub fn voted_in(officer: TestClient, ballots: [Ballot], contest: Contest = board
   }
 
   id
+}
+
+// The result as it stands now. An early close has to have saved it by the time of its reply.
+pub fn outcome_of(client: TestClient, id: Str) -> Outcome? {
+  if client.send(Server.elections.overview(id)).phase is :closed(outcome) { outcome } else { none }
+}
+
+// The same once closing's job has had time to run, since that's what counts a signed election.
+pub fn settled_outcome_of(client: TestClient, id: Str) -> Outcome? {
+  scenarios.wait(2s)
+  outcome_of(client, id)
 }

@@ -11,8 +11,8 @@ import ./record
 import ./signing { signature }
 import ./ticks
 import ./samples {
-  at_paper_count, committee, counting_for_thirteen, list_of, opened_with_paper, sheet_for,
-  unchanged,
+  at_paper_count, committee, list_of, opened_with_paper, sheet_for, unchanged,
+  with_thirteen_on_paper,
 }
 
 with scenarios
@@ -246,7 +246,7 @@ fn blank_sheet_for(nurses: [Str], technicians: [Str]) -> BrowserTab {
     list_of("Nurses", "NUR", nurses),
     list_of("Technicians", "TEC", technicians),
   ]
-  (id, olga, _) = counting_for_thirteen(Contest { ..committee(), lists })
+  (id, olga, _) = at_paper_count(with_thirteen_on_paper, Contest { ..committee(), lists })
   tab = olga.open_tab("/elections/{id}/paper-count")
   fill_in(tab, "No list", [])
   tab
@@ -346,7 +346,7 @@ test "a candidate's whole name enters that candidate, however it's typed and who
       list_of("Union {at}", "U{at}", names[at * 3..at * 3 + 3].map(name => name[..]))
     })
 
-    (id, olga, _) = counting_for_thirteen(Contest { ..committee(), lists })
+    (id, olga, _) = at_paper_count(with_thirteen_on_paper, Contest { ..committee(), lists })
     tab = olga.open_tab("/elections/{id}/paper-count")
     var meant = List<Vote>()
     fill_in(tab, "No list", [])
@@ -396,7 +396,7 @@ fn save_slowly(tab: BrowserTab) {
 test "a sheet takes no change while it's saving, and can be changed again if that fails"
     with test_tabs {
   play(() => {
-    (id, olga, _) = counting_for_thirteen()
+    (id, olga, _) = at_paper_count(with_thirteen_on_paper)
     tab = olga.open_tab("/elections/{id}/paper-count")
     fill_in_nurses(tab)
     save_slowly(tab)
@@ -443,7 +443,7 @@ test "whatever is pressed, typed or dragged during a save, the sheet is saved as
     with test_tabs {
   set_time_limit(3m)
   play(() => {
-    (id, olga, _) = counting_for_thirteen()
+    (id, olga, _) = at_paper_count(with_thirteen_on_paper)
     tab = olga.open_tab("/elections/{id}/paper-count")
     fill_in_nurses(tab)
     if each(false, true) {
@@ -481,7 +481,7 @@ fn cancel_when_allowed(tab: BrowserTab) {
 test "a slow save says which sheet it was, and leaves the next sheet's dialog alone"
     with test_tabs {
   play(() => {
-    (id, olga, _) = counting_for_thirteen()
+    (id, olga, _) = at_paper_count(with_thirteen_on_paper)
     are_new = each(false, true)
     if not are_new {
       for _ in 0..2 { _ = olga.send(Server.sheets.enter(id, unchanged(0))) }
@@ -511,7 +511,7 @@ test "however an officer tries to leave a save, and whenever, its reply leaves a
     with test_tabs {
   set_time_limit(3m)
   play(() => {
-    (id, olga, _) = counting_for_thirteen()
+    (id, olga, _) = at_paper_count(with_thirteen_on_paper)
     tab = olga.open_tab("/elections/{id}/roll")
     tab.click("Paper count")
     patience = each(0s, 31s)
@@ -552,7 +552,7 @@ const unsure = "This may or may not have been saved. Please check."
 test "after a lost reply, the same dialog gives one sheet, and a new dialog gives another"
     with test_tabs {
   play(() => {
-    (id, olga, _) = counting_for_thirteen()
+    (id, olga, _) = at_paper_count(with_thirteen_on_paper)
     tab = olga.open_tab("/elections/{id}/paper-count")
     fill_in_nurses(tab)
     tab.set_network(:lost_reply(50))
@@ -578,7 +578,7 @@ test "whatever follows a failed save, each paper gets at most one sheet, as it w
     with test_tabs {
   set_time_limit(3m)
   play(() => {
-    (id, olga, _) = counting_for_thirteen()
+    (id, olga, _) = at_paper_count(with_thirteen_on_paper)
     tab = olga.open_tab("/elections/{id}/paper-count")
     (fault, arrives) = each<(NetworkMode, Bool)>(
       (:lost_reply(50), true),
@@ -623,7 +623,7 @@ test "whatever follows a failed save, each paper gets at most one sheet, as it w
 
 test "a sheet that was deleted after its reply was lost is entered anew" with test_tabs {
   play(() => {
-    (id, olga, omar) = counting_for_thirteen()
+    (id, olga, omar) = at_paper_count(with_thirteen_on_paper)
     tab = olga.open_tab("/elections/{id}/paper-count")
     fill_in_nurses(tab)
     tab.set_network(:lost_reply(50))
@@ -638,7 +638,7 @@ test "a sheet that was deleted after its reply was lost is entered anew" with te
 
 test "two saves from one dialog that arrive at once give one sheet, and cancel no later signature" {
   play(() => {
-    (id, olga, _) = counting_for_thirteen()
+    (id, olga, _) = at_paper_count(with_thirteen_on_paper)
     _ = olga.send(Server.ticks.set(id, "101", true))
     save = Server.sheets.enter(id, :spoiled, paper: 7)
     simulate(only: [], () => {

@@ -4,13 +4,11 @@ import test_tabs { BrowserTab, css, role }
 import extra/data_table { Query }
 import server/scenarios { TestClient, becomes_true, kill, start, wait }
 import ./account { signed_in }
-import ./elections
 import ./main { play }
 import ./record
-import ./roll
 import ./samples {
-  at_paper_count, committee, counting_for_four, counting_for_thirteen, friday, open_until_friday,
-  prepared, sheet_for, unchanged,
+  at_paper_count, committee, friday, opened, settled_outcome_of, sheet_for, unchanged,
+  with_four_addresses, with_thirteen_on_paper,
 }
 import ./sheets
 import ./sheets { fill_in }
@@ -46,13 +44,8 @@ fn signed_by_olga() -> (Text, TestClient, TestClient) {
   (id, olga, omar)
 }
 
-fn outcome_of(client: TestClient, id: Str) -> Outcome? {
-  wait(2s)
-  if client.send(Server.elections.overview(id)).phase is :closed(outcome) { outcome } else { none }
-}
-
 fn list_votes(client: TestClient, id: Str) -> List<Int>? {
-  (try outcome_of(client, id)).count.tallies.map(tally => tally.votes())
+  (try settled_outcome_of(client, id)).count.tallies.map(tally => tally.votes())
 }
 
 fn events(client: TestClient, id: Str) -> List<record.Event> {
@@ -67,12 +60,13 @@ test "two officers sign, across a restart, and the sheets are counted with the o
     expect signed_in("ann").send(signature(olga, id)) fails e and e.kind is :forbidden
     olga.send(signature(olga, id))
     expect olga.send(signature(olga, id)) fails e and e.message.contains("another officer's")
-    expect outcome_of(olga, id) is none
+    expect settled_outcome_of(olga, id) is none
 
     kill()
     start([])
     omar.send(signature(omar, id))
-    Outcome { closed_at, count, paper } = outcome_of(omar, id) else panic("both have signed")
+    Outcome { closed_at, count, paper } =
+      settled_outcome_of(omar, id) else panic("both have signed")
     expect closed_at == friday() and count.won == [1, 2]
     expect count.tallies.map(it => (copy it.candidate_votes, it.empty_lines))
       == [([3, 2, 0], 1), ([2, 3, 1], 2)]
@@ -99,11 +93,11 @@ test "a correction cancels the signature, and whoever looked before it has to lo
     omar.send(Server.sheets.correct(id, 2, Seen.of(0), sheet_for(0, ["Tom"])))
     omar.send(signature(omar, id))
     expect olga.send(stale) fails e and e.code == "changed_elsewhere"
-    expect outcome_of(olga, id) is none
+    expect settled_outcome_of(olga, id) is none
 
     olga.send(signature(olga, id))
     expect list_votes(olga, id) == some([8, 6])
-    expect outcome_of(olga, id)?.paper?.signers == some(["omar", "olga"])
+    expect settled_outcome_of(olga, id)?.paper?.signers == some(["omar", "olga"])
     expect events(olga, id)
       == [:signed(4), :cancelled_signature("olga"), :signed(4), :signed(4), :counted_with_paper]
   })
@@ -151,7 +145,7 @@ test "of three officers who sign at once for no sheets, two get in, and the resu
   play(() => {
     (id, olga, omar) = at_paper_count()
     (officers, call) = ([copy olga, omar, signed_in("admin")], signature(olga, id))
-    expect outcome_of(olga, id) is none
+    expect settled_outcome_of(olga, id) is none
     simulate(only: [], () => {
       worked = tasks.map_index(3, i => officers[i].post_call(call).status() == 200)
       expect worked.count(it => it) == 2 and list_votes(olga, id) == some([6, 0])
@@ -174,7 +168,7 @@ test "a count that was signed just before a crash is finished afterward" {
 
 // Cleo's, Dan's and Paul's envelopes have come, and Olga has signed for them.
 fn signed_with_addresses() -> (Text, TestClient, TestClient) {
-  (id, olga, omar) = counting_for_four()
+  (id, olga, omar) = at_paper_count(with_four_addresses)
   for typed in ["dan@example.com", " CLEO@Example.com ", "101"] {
     _ = olga.send(Server.ticks.set(id, typed, true))
   }
@@ -223,7 +217,7 @@ test "undoing an address's tick cancels the signature, and leaves a sheet too ma
 
 test "ticking an address cancels the signature, but ticking it again doesn't" {
   play(() => {
-    (id, olga, omar) = counting_for_four()
+    (id, olga, omar) = at_paper_count(with_four_addresses)
     olga.send(signature(olga, id))
     _ = omar.send(Server.ticks.set(id, "dan@example.com", true))
     _ = omar.send(Server.sheets.enter(id, :spoiled))
@@ -294,7 +288,7 @@ test "the page doesn't sign for a correction that came while the officer wasn't 
     sign_on(second)
     wait(5s)
     sign_on(first)
-    expect first.has_text(role(:alert), "changed") and outcome_of(olga, id) is none
+    expect first.has_text(role(:alert), "changed") and settled_outcome_of(olga, id) is none
 
     expect first.texts(css(".sheets td:nth-child(2)"))[2] == "Nurses"
     sign_on(first)
@@ -328,9 +322,7 @@ test "if no envelope came, the result still waits for both signatures" with test
 test "an election on paper alone counts no sheet that was deleted, or that's another's"
     with test_tabs {
   play(() => {
-    id = prepared(signed_in("admin"), committee())
-    _ = signed_in("admin").send(Server.roll.add_on_paper(id, "101, Paul\n102, Pia"))
-    open_until_friday(signed_in("admin"), id)
+    id = opened(signed_in("admin"), [], committee(), on_paper: "101, Paul\n102, Pia")
     (_, olga, omar) = signed_by_olga()
     for number in ["101", "102"] { _ = olga.send(Server.ticks.set(id, number, true)) }
     olga.send(
@@ -358,7 +350,7 @@ test "an election on paper alone counts no sheet that was deleted, or that's ano
 // Sheets 1 to 7 are the Nurses' unchanged list, and 8 to 13 the Technicians'. So sheet 1 is on the
 // table's second page, and decides a seat.
 fn with_thirteen_sheets(ticks: Int) -> (Text, TestClient, TestClient) {
-  (id, olga, omar) = counting_for_thirteen()
+  (id, olga, omar) = at_paper_count(with_thirteen_on_paper)
   for at in 0..ticks { _ = olga.send(Server.ticks.set(id, "{101 + at}", true)) }
   for number in 1..=13 {
     _ = olga.send(Server.sheets.enter(id, unchanged(if number <= 7 { 0 } else { 1 })))
@@ -375,7 +367,7 @@ fn ask_to_sign(tab: BrowserTab) -> List<Text> {
 }
 
 fn votes_and_seats(client: TestClient, id: Str) -> (List<Int>, List<Int>)? {
-  count = (try outcome_of(client, id)).count
+  count = (try settled_outcome_of(client, id)).count
   (count.tallies.map(tally => tally.votes()), count.won.map(seats => Int(seats)))
 }
 
@@ -397,7 +389,7 @@ test "a correction that came during an officer's own save stops her signature, a
     omar.send(signature(omar, id))
     wait(5s)
     sign_on(tab)
-    expect outcome_of(olga, id) is none and tab.has_text(role(:alert), "changed")
+    expect settled_outcome_of(olga, id) is none and tab.has_text(role(:alert), "changed")
 
     expect ask_to_sign(tab) == ["Corrected: sheet 1"]
     tab.click("Cancel")
@@ -550,7 +542,7 @@ test "whatever an officer saves, just another's change stops her signature, once
     with test_tabs {
   set_time_limit(3m)
   play(() => {
-    (id, olga, omar) = counting_for_thirteen()
+    (id, olga, omar) = at_paper_count(with_thirteen_on_paper)
     own = OwnSave.all[each(0..6)]
     var history = History {}, rounds: List<(OtherChange, Timing)?> = [none]
     for change in OtherChange.all {

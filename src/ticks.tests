@@ -9,8 +9,8 @@ import ./people { id_of, invite_eve }
 import ./record
 import ./roll
 import ./samples {
-  at_paper_count, counting_for_four, opened, opened_to_four, opened_with_paper, prepared_with_paper,
-  waiting_for_ben,
+  at_paper_count, opened, opened_with_paper, prepared_with_paper, under_way, with_ben_to_vote,
+  with_four_addresses, Roll,
 }
 import ./sheets
 import ./signing
@@ -88,7 +88,7 @@ fn ticked_on_roll(officer: TestClient, id: Str) -> List<Text> {
 
 test "an address is ticked off once, however it's typed, and only after the closing time" {
   play(() => {
-    id = opened_to_four()
+    id = under_way(with_four_addresses)
     expect signed_in("olga").send(Server.ticks.set(id, "cleo@example.com", true)) fails e
       and e.message == "The paper count only begins at the closing time."
 
@@ -108,7 +108,7 @@ test "an address is ticked off once, however it's typed, and only after the clos
 
 test "only an officer ticks an address, which has to be on this roll, but may be disabled" {
   play(() => {
-    (id, olga, _) = counting_for_four()
+    (id, olga, _) = at_paper_count(with_four_addresses)
     _ = opened(olga, ["eve"], closes_at: Clock.now() + 1h)
     for typed in ["eve@example.com", "cleo", "cleo@", "cleo@example.com dan@example.com"] {
       expect olga.send(Server.ticks.set(id, typed, true)) fails e and e.kind is :invalid
@@ -127,7 +127,7 @@ test "only an officer ticks an address, which has to be on this roll, but may be
 
 test "whoever has voted online isn't ticked off, and trying cancels no signature" {
   play(() => {
-    (id, olga, omar) = counting_for_four()
+    (id, olga, omar) = at_paper_count(with_four_addresses)
     olga.send(signature(olga, id))
     expect omar.send(Server.ticks.set(id, " Ann@example.com", true)) fails e
       and e.message
@@ -139,7 +139,7 @@ test "whoever has voted online isn't ticked off, and trying cancels no signature
 
 test "of two officers who tick one address at once, one is told that it's ticked already" {
   play(() => {
-    (id, olga, omar) = counting_for_four()
+    (id, olga, omar) = at_paper_count(with_four_addresses)
     desks = [(copy olga, "dan@example.com"), (omar, "Dan@example.com")]
     simulate(only: [], () => {
       had_come =
@@ -151,7 +151,7 @@ test "of two officers who tick one address at once, one is told that it's ticked
 
 test "an election without a paper voter has no paper count for its addresses" with test_tabs {
   play(() => {
-    id = opened_to_four(on_paper: none)
+    id = under_way(Roll { ..with_four_addresses, on_paper: none })
     wait(24h * 5)
     expect signed_in("olga").send(Server.ticks.set(id, "cleo@example.com", true)) fails e
       and e.kind is :forbidden
@@ -166,7 +166,7 @@ test "an election without a paper voter has no paper count for its addresses" wi
 test "the table has the ticked addresses after the paper voters, until they're undone"
     with test_tabs {
   play(() => {
-    (id, olga, _) = counting_for_four()
+    (id, olga, _) = at_paper_count(with_four_addresses)
     tab = olga.open_tab("/elections/{id}/paper-count")
     (numbers, names) = (css(".envelopes td:first-child"), css(".envelopes td:nth-child(2)"))
     expect tab.texts(numbers) == ["101", "102"]
@@ -232,7 +232,7 @@ test "an address has its account's name, which search finds, but an invitation g
 test "a voter reads that they cast no ballot online, and no voter learns whose envelope came"
     with test_tabs {
   play(() => {
-    (id, olga, omar) = counting_for_four()
+    (id, olga, omar) = at_paper_count(with_four_addresses)
     booth = signed_in("cleo").open_tab("/elections/{id}/ballot")
     no_ballot = "Voting has closed, and you didn't cast a ballot online."
     expect booth.is_visible(no_ballot)
@@ -318,9 +318,7 @@ const field = "Staff number or email"
 
 // Olga's Paper count, in an election where Ann has voted online and Ben hasn't.
 fn tab_for_ticking() -> (Text, TestClient, BrowserTab) {
-  id = waiting_for_ben()
-  wait(24h * 5)
-  olga = signed_in("olga")
+  (id, olga, _) = at_paper_count(with_ben_to_vote)
   tab = olga.open_tab("/elections/{id}/paper-count")
   _ = tab.bounding_box(field)  // This moves the test to Chromium, which marks fields by itself too.
   (id, olga, tab)

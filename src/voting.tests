@@ -8,7 +8,7 @@ import ./people { appointed }
 import ./polls
 import ./roll
 import ./samples {
-  ballot_for, casting, committee, contest_of, friday, opened, prepared, waiting_for_ben,
+  ballot_for, casting, committee, contest_of, friday, opened, prepared, under_way, with_ben_to_vote,
 }
 
 with scenarios
@@ -222,7 +222,7 @@ const nurses: [Str] = ["Nora", "Nils", "Nina"]
 
 // Ben casts the Nurses' unchanged list, and the replies are lost.
 fn cast_unanswered() -> (Text, TestClient, BrowserTab) {
-  (id, ben) = (waiting_for_ben(), signed_in("ben"))
+  (id, ben) = (under_way(with_ben_to_vote), signed_in("ben"))
   tab = ben.open_tab("/elections/{id}/ballot")
   tab.click("Start from NUR")
   tab.set_network(:lost_reply(50))
@@ -319,7 +319,7 @@ test "however a cast ends, the screen keeps what the voter did meanwhile, and it
     with test_tabs {
   set_time_limit(3m)
   play(() => {
-    (id, ben) = (waiting_for_ben(), signed_in("ben"))
+    (id, ben) = (under_way(with_ben_to_vote), signed_in("ben"))
     earlier = each(none, some(ballot_for(1, ["Tom"], committee())))
     if earlier is some(ballot) { ben.send(casting(id, ballot)) }
     tab = ben.open_tab("/elections/{id}/ballot")
