@@ -33,6 +33,19 @@ test "the count has each voter's last ballot, and none from another election" {
   })
 }
 
+test "a ballot still counts once its voter's account is disabled" {
+  play(() => {
+    ((olga, _), (ann, ann_id)) = (appointed("olga", :officer), appointed("ann"))
+    id = opened(olga, ["ann", "ben"], committee())
+    ann.send(casting(id, ballot_for(0, ["Nora", "Nils", "Nina"], committee())))
+    joined("ben").send(casting(id, ballot_for(1, ["Tom", "Nora"], committee())))
+    signed_in("admin").send(Server.people.set_disabled(ann_id, true))
+    olga.send(closing_early(olga, id))
+    expect outcome_of(olga, id) is some(outcome)
+      and outcome.count.tallies.map(tally => tally.votes()) == [4, 2]
+  })
+}
+
 test "an election closes by itself, even if the server was down at the time" {
   play(() => {
     id = opened(signed_in("admin"), ["ann"])

@@ -10,7 +10,7 @@ import ./record
 import ./roll
 import ./samples {
   ballot_for, casting, closing_early, committee, contest_of, five_on_paper, friday, open_voting,
-  opened_with_paper, prepared, prepared_with_paper,
+  opened, opened_with_paper, prepared, prepared_with_paper,
 }
 
 with scenarios
@@ -117,6 +117,23 @@ test "a roll may have only paper voters, who go when their draft is deleted" {
     open_voting(admin, ids[1])
     expect ids.map(id => admin.send(Server.roll.list(id, Query {})).total) == [0, 5]
     expect admin.send(Server.record.list(ids[1]))[0].event == :opened(5, friday())
+  })
+}
+
+test "an open election's first paper voter gives it papers, and a paper count to wait for"
+    with test_tabs {
+  play(() => {
+    (olga, _) = appointed("olga", :officer)
+    id = opened(olga, ["ann"], committee())
+    tab = olga.open_tab("/elections/{id}/paper-count")
+    expect tab.is_visible("This election has no paper voters.") and not tab.is_visible("Papers")
+
+    _ = olga.send(Server.roll.add_on_paper(id, "101, Paul"))
+    wait(5s)
+    expect tab.is_visible("The paper count only begins at the closing time.")
+    expect tab.is_visible("Papers") and not tab.is_visible("Paper count")
+    expect olga.send(closing_early(olga, id)) fails e
+      and e.message == "Envelopes may be in the post, so voting can't be closed early."
   })
 }
 

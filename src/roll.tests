@@ -51,6 +51,24 @@ test "an officer pastes a roll, searches it, and takes someone off it" with test
   })
 }
 
+test "the screen's address sorts and searches both kinds of voter together" with test_tabs {
+  play(() => {
+    (admin, _) = (signed_in("admin"), joined("ann"))
+    id = opened(admin, ["ann", "dan"], committee(), on_paper: "101, Zoe\n102, Émile\n103, bea")
+    tab = admin.open_tab("/elections/{id}/roll?sort=name")
+    voters = css("tbody td:first-child")
+    expect tab.texts(voters) == ["dan@example.com", "ann@example.com", "103", "102", "101"]
+    tab.visit("/elections/{id}/roll?search=emile")
+    expect tab.texts(voters) == ["102"]
+
+    tab.visit("/elections/{id}/roll")
+    tab.click("Email or number")
+    wait(1s)
+    expect tab.address() == "/elections/{id}/roll?sort=-address"
+    expect tab.texts(voters) == ["103", "102", "101", "dan@example.com", "ann@example.com"]
+  })
+}
+
 test "each election has its own roll, which can't be added to once it's deleted" {
   play(() => {
     admin = signed_in("admin")

@@ -8,7 +8,7 @@ import ../share/election { CandidateList }
 import ./account { signed_in }
 import ./main { play }
 import ./record
-import ./signing { signature }
+import ./signing { list_votes, signature }
 import ./ticks
 import ./samples {
   at_paper_count, committee, list_of, opened_with_paper, sheet_for, unchanged,
@@ -178,6 +178,30 @@ test "an officer enters sheets as they're written, and is shown what was struck"
       "Nora, Nora, Nina",
       "Tess, Tess, Tess (struck: already named twice), Tom, Nora (struck: beyond the seats)",
     ]
+  })
+}
+
+test "a sheet keeps its names when its list is changed, and a spoiled one ignores them"
+    with test_tabs {
+  play(() => {
+    (id, olga, omar) = at_paper_count(with_thirteen_on_paper)
+    for number in ["101", "102"] { _ = olga.send(Server.ticks.set(id, number, true)) }
+    tab = olga.open_tab("/elections/{id}/paper-count")
+    fill_in_nurses(tab)
+    tab.click("Remove Nina from line 3")
+    for list in ["Spoiled", "Technicians"] { tab.type("Its list", list) }
+    expect names_on(tab) == ["Nora", "Nils"]
+    tab.click("Save sheet")
+    expect tab.texts(css(".written-names")) == ["Nora, Nils, 1 empty line"]
+
+    fill_in_nurses(tab)
+    tab.type("Next name", "Tim")
+    tab.type("Its list", "Spoiled")
+    tab.click("Save sheet")
+    expect listed(olga, id) == [(2, :spoiled), (1, sheet_for(1, ["Nora", "Nils"]))]
+
+    for officer in [copy olga, omar] { officer.send(signature(officer, id)) }
+    expect list_votes(olga, id) == some([2, 1])
   })
 }
 
@@ -558,6 +582,7 @@ test "after a lost reply, the same dialog gives one sheet, and a new dialog give
     tab.set_network(:lost_reply(50))
     tab.click("Save sheet")
     expect becomes_true(1m, () => tab.is_visible(unsure))
+    expect tab.is_focused("Save sheet")
     tab.set_network(:ok)
     if each(true, false) {
       tab.click("Save sheet")

@@ -5,6 +5,8 @@ import extra/data_table { Query }
 import server/scenarios { TestClient, becomes_true, kill, start, wait }
 import ./account { signed_in }
 import ./main { play }
+import ./people
+import ./people { id_of }
 import ./record
 import ./samples {
   at_paper_count, committee, friday, opened, settled_outcome_of, sheet_for, unchanged,
@@ -44,7 +46,7 @@ fn signed_by_olga() -> (Text, TestClient, TestClient) {
   (id, olga, omar)
 }
 
-fn list_votes(client: TestClient, id: Str) -> List<Int>? {
+pub fn list_votes(client: TestClient, id: Str) -> List<Int>? {
   (try settled_outcome_of(client, id)).count.tallies.map(tally => tally.votes())
 }
 
@@ -161,6 +163,26 @@ test "a count that was signed just before a crash is finished afterward" {
     start([])
     expect becomes_true(20s, () => list_votes(olga, id) == some([6, 8]))
     expect events(olga, id) == [:signed(4), :signed(4), :counted_with_paper]
+  })
+}
+
+test "a signature stands if its officer is then demoted or disabled" {
+  play(() => {
+    (id, olga, omar) = at_paper_count(with_thirteen_on_paper)
+    _ = olga.send(Server.ticks.set(id, "101", true))
+    _ = olga.send(Server.sheets.enter(id, unchanged(1)))
+    olga.send(signature(olga, id))
+    admin = signed_in("admin")
+    if each(true, false) {
+      admin.send(Server.people.set_role(id_of(admin, "olga"), :member))
+    } else {
+      admin.send(Server.people.set_disabled(id_of(admin, "olga"), true))
+    }
+
+    omar.send(signature(omar, id))
+    expect settled_outcome_of(omar, id) is some(outcome)
+      and outcome.paper?.signers == some(["olga", "omar"])
+      and outcome.count.won == [0, 3]
   })
 }
 
@@ -439,6 +461,25 @@ test "both officers are told which sheets were corrected and deleted, also after
     }
 
     expect votes_and_seats(olga, id) == some(([18, 21], [1, 2]))
+  })
+}
+
+test "a half-signed count goes on after a restart, and the second officer is told of its changes"
+    with test_tabs {
+  play(() => {
+    (id, olga, omar) = at_paper_count(with_thirteen_on_paper)
+    for number in ["101", "102"] { _ = olga.send(Server.ticks.set(id, number, true)) }
+    for _ in 0..3 { _ = olga.send(Server.sheets.enter(id, unchanged(0))) }
+    omar.send(Server.sheets.correct(id, 1, Seen.of(0), sheet_for(1, ["Tom", "Tom", "Nora"])))
+    omar.send(Server.sheets.delete(id, 2, Seen.of(0)))
+    olga.send(signature(olga, id))
+    kill()
+    start([])
+    tab = omar.open_tab("/elections/{id}/paper-count")
+    expect tab.has_text(css(".signatures"), "olga has signed")
+    expect ask_to_sign(tab) == ["Corrected: sheet 1", "Deleted: sheet 2"]
+    tab.click("Sign")
+    expect votes_and_seats(omar, id) == some(([4, 2], [2, 1]))
   })
 }
 

@@ -1,6 +1,6 @@
 import tasks
 import test_server { NetworkMode }
-import test_tabs { BrowserTab, css }
+import test_tabs { BrowserTab, css, role }
 import server/scenarios { TestClient, anonymous, checkpoint, wait }
 import ./account { mailed_code, signed_in }
 import ./main { play }
@@ -206,6 +206,29 @@ test "the table has the ticked addresses after the paper voters, until they're u
   })
 }
 
+test "zeros in front tell numbers apart, and the table filters both kinds of voter" with test_tabs {
+  play(() => {
+    (id, olga, _) =
+      at_paper_count(Roll { not_voted: ["ann"], on_paper: "007, Pia\n7, Pete\nA7, Pablo" })
+    tab = olga.open_tab("/elections/{id}/paper-count")
+    for (typed, answer) in [
+      ("7", "Ticked off 7 Pete."),
+      ("07", "No paper voter has that staff number."),
+      ("ann@example.com", "Ticked off ann@example.com ann."),
+    ] {
+      enter(tab, typed)
+      expect tab.is_visible(answer)
+    }
+
+    (filter, voters) =
+      each(("Not ticked off", ["007", "A7"]), ("Ticked off", ["7", "ann@example.com"]))
+    tab.click(css("button:not(th button)", text: "Envelope"))
+    tab.click(role(:checkbox, filter))
+    wait(1s)
+    expect tab.texts(css(".envelopes td:first-child")) == voters.map(voter => Text(voter))
+  })
+}
+
 test "an address has its account's name, which search finds, but an invitation gives it none" {
   play(() => {
     _ = invite_eve()
@@ -377,7 +400,7 @@ test "the field keeps a number whose reply was lost, until it's ticked off" with
     enter(tab, "101")
     wait(1m)
     expect tab.is_visible("This may or may not have been saved. Please check.")
-    expect tab.value(field) == "101"
+    expect tab.value(field) == "101" and tab.is_focused(field)
     tab.set_network(:ok)
     expect signed_in("omar").send(Server.ticks.set(id, "101", false)).has_come
     wait(5s)
@@ -452,5 +475,19 @@ test "a late reply to a tick leaves no red, and keeps the next number that was t
     tab.set_network(:ok)
     wait(1m)
     expect ticked(olga, id) == ["101"] and tab.value(field) == next and not is_red(tab)
+  })
+}
+
+test "a number that's entered while the form is busy isn't ticked off, and the officer is told"
+    with test_tabs {
+  play(() => {
+    (id, olga, tab) = tab_for_ticking()
+    tab.set_network(:late_request(3s))
+    enter(tab, "101")
+    for key in ["1", "0", "2", "enter"] { tab.press(key) }
+    notice = "The form was busy, so it didn't take what you typed: “102”"
+    expect tab.has_text(css("#notices"), notice)
+    wait(5s)
+    expect ticked(olga, id) == ["101"] and is_clear(tab) and tab.has_text(css("#notices"), notice)
   })
 }
