@@ -68,7 +68,7 @@ export mutation set_role(
   edit tx: Tx,
   id: Text,
   role: Role,
-  _press: Attempt? = none,
+  _attempt: Attempt? = none,  // so that the page doesn't take a new press for a retry
 ) {
   roles.check_at_least(staff.role, :admin)
   members.set_role(edit tx, id, role.rank(), members.as_staff(staff), database)
@@ -82,7 +82,7 @@ export mutation set_disabled(
   edit tx: Tx,
   id: Text,
   is_disabled: Bool,
-  _press: Attempt? = none,
+  _attempt: Attempt? = none,  // so that the page doesn't take a new press for a retry
 ) {
   // If the account changes, each open election whose roll has its address gets a line that says so.
   // No other record changes.

@@ -278,12 +278,12 @@ pub fn ticks_set(edit twins: Twins, call: Call, number: Text, has_come: Bool) ->
   })
 }
 
-pub fn sheets_enter(edit twins: Twins, call: Call, written: Written, paper: Attempt?) -> Alike
+pub fn sheets_enter(edit twins: Twins, call: Call, written: Written, dialog_attempt: Attempt?) -> Alike
     fails nothing {
   claim result
 
   writes_alike(edit twins.one, edit twins.other, call, (db, tx) => {
-    sheets.enter(call.staff, edit db, edit tx, call.id, written, paper: paper)
+    sheets.enter(call.staff, edit db, edit tx, call.id, written, dialog_attempt: dialog_attempt)
   })
 }
 

@@ -122,7 +122,7 @@ export mutation add(
   edit tx: Tx,
   id: Text,
   addresses: Text,
-  _dialog: Attempt? = none,
+  _attempt: Attempt? = none,  // so that the page doesn't take a new dialog for a retry
 ) -> Int {
   is_late = access.election_to_run(db, staff, id, tx.now).phase is not :draft
   added = enroll(edit db.roll, edit db.added_by, tx, id, read_addresses(addresses), is_late)
@@ -172,7 +172,7 @@ export mutation add_on_paper(
   edit tx: Tx,
   id: Text,
   voters: Text,
-  _dialog: Attempt? = none,
+  _attempt: Attempt? = none,  // so that the page doesn't take a new dialog for a retry
 ) -> Int {
   is_late = access.election_to_run(db, staff, id, tx.now).phase is not :draft
   names = paper_voters.newcomers(db.paper_roll, id, voters)
@@ -211,7 +211,7 @@ export mutation remove(
   now: Now,
   id: Text,
   address: Text,
-  _press: Attempt? = none,
+  _attempt: Attempt? = none,  // so that the page doesn't take a new press for a retry
 ) {
   if access.election_to_run(db, staff, id, now).phase is not :draft {
     fail calls.forbidden("Voting has opened, so nobody can be taken off the roll.")

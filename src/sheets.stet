@@ -33,25 +33,27 @@ export query list(staff: Staff, db: State, id: Text, query: Query) -> ServerPage
   ServerPage { rows, total: page.total, query: page.query }
 }
 
-// Returns the sheet's number. `paper` is the same for each save from one dialog.
+// Returns the sheet's number. `dialog_attempt` is the same for each press in one dialog, and is
+// saved so that one paper never gives two sheets. `_attempt` differs, so that each press gets here,
+// since the sheet may have been changed or deleted since the last.
 export mutation enter(
   staff: Staff,
   edit db: State,
   edit tx: Tx,
   id: Text,
   written: Written,
-  paper: Attempt? = none,
-  _press: Attempt? = none,
+  dialog_attempt: Attempt? = none,
+  _attempt: Attempt? = none,  // so that the page doesn't take a new press for a retry
 ) -> Int {
   claim if succeeds {
     db.sheets.row((id, result))?.written == written
       and db.sheets.differs_only_at((old db).sheets, (id, result))
-      and (paper is none or sheet_from(db, id, paper) == result)
+      and (dialog_attempt is none or sheet_from(db, id, dialog_attempt) == result)
   }
 
   // It's a new sheet, unless this dialog has already saved one.
   claim if succeeds {
-    if sheet_from(old db, id, paper) is some(number) {
+    if sheet_from(old db, id, dialog_attempt) is some(number) {
       result == number and identical(db, old db)
     } else {
       (old db).sheets.row((id, result)) is none
@@ -59,7 +61,7 @@ export mutation enter(
   }
 
   counted = strike(written, access.election_to_count(db, staff, id).contest)
-  if sheet_from(db, id, paper) is some(earlier) {
+  if sheet_from(db, id, dialog_attempt) is some(earlier) {
     if access.sheet(db, staff, (id, earlier)).written == written { return earlier }
     fail calls.invalid(
       "This paper is already saved as sheet {earlier}, which differs from this. Press Cancel, and correct that sheet."
@@ -68,15 +70,15 @@ export mutation enter(
 
   number = db.paper_count(id).last_number + 1
   db.sheets.insert((id, number), Sheet { written, counted })
-  if paper is some(dialog) { db.entered.put((id, dialog), number) }
+  if dialog_attempt is some(known) { db.entered.put((id, known), number) }
   db.paper_counts.put(id, PaperCount { ..db.paper_count(id), last_number: number })
   signing.start_over(edit db, tx, id)
   number
 }
 
 // The sheet that an earlier save from this dialog made, unless it has been deleted.
-fn sheet_from(db: State, id: Str, paper: Attempt?) -> Int? {
-  number = try db.entered.get((id, try paper))
+fn sheet_from(db: State, id: Str, dialog_attempt: Attempt?) -> Int? {
+  number = try db.entered.get((id, try dialog_attempt))
   if db.sheets.has((id, number)) { number } else { none }
 }
 

@@ -665,7 +665,7 @@ test "two saves from one dialog that arrive at once give one sheet, and cancel n
   play(() => {
     (id, olga, _) = at_paper_count(with_thirteen_on_paper)
     _ = olga.send(Server.ticks.set(id, "101", true))
-    save = Server.sheets.enter(id, :spoiled, paper: 7)
+    save = Server.sheets.enter(id, :spoiled, dialog_attempt: 7)
     simulate(only: [], () => {
       expect tasks.map_index(2, _ => olga.send(save)) == [1, 1]
       olga.send(signature(olga, id))

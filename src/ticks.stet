@@ -63,7 +63,7 @@ export mutation set(
   id: Text,
   number: Text,
   has_come: Bool,
-  _press: Attempt? = none,
+  _attempt: Attempt? = none,  // so that the page doesn't take a new press for a retry
 ) -> Envelope {
   // The store's rules would hold if every address were refused, so this says exactly which aren't.
   spec place = (id, unicode.trim(number).lower_ascii())

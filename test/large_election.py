@@ -278,7 +278,7 @@ def count_paper(admin, election, turnout):
         elif numbers[number] % 4 == 0:
             admin.call("sheets/delete", **sheet, revision=0)
             for _ in range(2):
-                admin.call("sheets/enter", id=election, written=written, paper=number)
+                admin.call("sheets/enter", id=election, written=written, dialog_attempt=number)
 
     with concurrent.futures.ThreadPoolExecutor(8) as desks:
         list(desks.map(amend, range(SHEETS)))

@@ -4,6 +4,7 @@ import extra/data_table { Column, DataTable, FilterOption, Query, column }
 import widgets/toasts
 import ../../share/attempt
 import ../../src/ticks { Envelope }
+import ./lost_replies
 
 table label(has_come: Bool) -> Str {
   true  => "Ticked off"
@@ -40,24 +41,18 @@ pub view Envelopes(id: Text, may_change: Bool) {
     on.query: @query = value,
   )
 
-  // After a lost reply, the page would refuse the next press of the same form or button, in case it
-  // saved twice. No tick counts twice, so they're drawn anew, with what was typed.
-  var lost_replies = 0
-  var typed = ""
+  live redraw = lost_replies.redrawing()  // No tick counts twice.
+  var typed = ""  // This is a var, so that a form that's drawn anew still has it.
 
   fn set(number: Text, has_come: Bool) -> Envelope {
-    await Server.ticks.set(id, number, has_come, _press: attempt.fresh()) catch error {
-      if error.kind is :uncertain { @lost_replies += 1 }
+    await Server.ticks.set(id, number, has_come, _attempt: attempt.fresh()) catch error {
+      @redraw.after(error, focus: if has_come { "voter-to-tick" } else { none })
       fail error
     }
   }
 
   fn tick(number: Text) {
-    was = await set(number, true) catch error {
-      if error.kind is :uncertain { Window.focus("voter-to-tick") }
-      fail error
-    }
-
+    was = await set(number, true)
     @typed = ""
     voter: Text = if was.name.is_empty() { was.number } else { "{was.number} {was.name}" }
     if was.has_come {
@@ -75,7 +70,7 @@ pub view Envelopes(id: Text, may_change: Bool) {
     if may_change {
       <form
         class="row tick-off"
-        key={@lost_replies}
+        key={@redraw.key}
         on.submit={
           await tick(form)
           form.reset()  // Until this, the browser marks the emptied field as missing.
@@ -103,7 +98,7 @@ pub view Envelopes(id: Text, may_change: Bool) {
           </span>
           "changes" => if envelope.has_come {
             <UndoButton
-              key={@lost_replies}
+              key={@redraw.key}
               envelope={envelope}
               on.undo={_ = await set(envelope.number, false)}
             />

@@ -57,7 +57,7 @@ view Changes(person: Person, is_admin: Bool) {
       <button
         class="small"
         aria-label="Make {person.email} {role.name}"
-        on.click={await Server.people.set_role(person.id, role, _press: attempt.fresh())}
+        on.click={await Server.people.set_role(person.id, role, _attempt: attempt.fresh())}
       >
         "Make {role.name}"
       </button>
@@ -71,7 +71,7 @@ view Changes(person: Person, is_admin: Bool) {
           await Server.people.set_disabled(
             person.id,
             not person.is_disabled,
-            _press: attempt.fresh(),
+            _attempt: attempt.fresh(),
           )
         }
       >

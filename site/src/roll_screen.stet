@@ -119,13 +119,13 @@ view RollScreen(
       }
     }
   </DataTable>
-  if @adding is some(opening) {
-    <AddDialog id={id} opening={opening} is_final={not @is_draft} on.close={@adding = none}/>
+  if @adding is some(dialog_attempt) {
+    <AddDialog id={id} dialog_attempt={dialog_attempt} is_final={not @is_draft} on.close={@adding = none}/>
   }
-  if @adding_on_paper is some(opening) {
+  if @adding_on_paper is some(dialog_attempt) {
     <AddOnPaperDialog
       id={id}
-      opening={opening}
+      dialog_attempt={dialog_attempt}
       is_final={not @is_draft}
       on.close={@adding_on_paper = none}
     />
@@ -139,7 +139,7 @@ view RemoveButton(id: Text, voter: Voter) {
     on.click={
       question: Text = "Take {voter.address} off the roll?"
       if await dialog.confirm(question, accept: "Take them off", is_destructive: true) {
-        await Server.roll.remove(id, voter.address, _press: attempt.fresh())
+        await Server.roll.remove(id, voter.address, _attempt: attempt.fresh())
       }
     }
   >
@@ -147,11 +147,11 @@ view RemoveButton(id: Text, voter: Voter) {
   </button>
 }
 
-view AddDialog(id: Text, opening: Attempt, is_final: Bool, on.close) {
+view AddDialog(id: Text, dialog_attempt: Attempt, is_final: Bool, on.close) {
   <dialog.Dialog aria-label="New voters" on.close={on.close()}>
     <form
       on.submit={
-        added = await Server.roll.add(id, form, _dialog: opening)
+        added = await Server.roll.add(id, form, _attempt: dialog_attempt)
         toasts.show("Added {added.with_noun("new voter", "new voters")}.", kind: :success)
         on.close()
       }
@@ -176,11 +176,11 @@ view AddDialog(id: Text, opening: Attempt, is_final: Bool, on.close) {
   </dialog.Dialog>
 }
 
-view AddOnPaperDialog(id: Text, opening: Attempt, is_final: Bool, on.close) {
+view AddOnPaperDialog(id: Text, dialog_attempt: Attempt, is_final: Bool, on.close) {
   <dialog.Dialog aria-label="New paper voters" on.close={on.close()}>
     <form
       on.submit={
-        added = await Server.roll.add_on_paper(id, form, _dialog: opening)
+        added = await Server.roll.add_on_paper(id, form, _attempt: dialog_attempt)
         toasts.show("Added {added.with_noun("new voter", "new voters")}.", kind: :success)
         on.close()
       }

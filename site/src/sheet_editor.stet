@@ -8,6 +8,7 @@ import ../../share/ballot { Ballot, Vote }
 import ../../share/election { Contest }
 import ../../share/striking { Fate, Written }
 import ./list_cards { ListTag }
+import ./lost_replies
 import ./name_search { Spelled }
 import ./sheet { candidate_for }
 
@@ -60,10 +61,7 @@ pub view SheetEditor(title: Text, contest: Contest, was: Written?, on.save: Writ
   var mentions = mentions_on(was)
   var typed = ""
   live heading = @chosen.map(at => @headings[at])
-
-  // After a lost reply, the page would refuse the next press of the same button, in case it saved
-  // twice. The server sees to that, so the button is drawn anew.
-  var lost_replies = 0
+  live redraw = lost_replies.redrawing()  // No dialog saves two sheets.
 
   action save() {
     skip if running
@@ -80,11 +78,7 @@ pub view SheetEditor(title: Text, contest: Contest, was: Written?, on.save: Writ
     }
 
     await on.save(written) catch error {
-      if error.kind is :uncertain {
-        @lost_replies += 1
-        Window.focus("save-sheet")
-      }
-
+      @redraw.after(error, focus: "save-sheet")
       fail error
     }
 
@@ -129,7 +123,7 @@ pub view SheetEditor(title: Text, contest: Contest, was: Written?, on.save: Writ
         <button class="end" disabled={save.running} on.click={on.close()}>"Cancel"</button>
         <button
           id="save-sheet"
-          key={@lost_replies}
+          key={@redraw.key}
           class="primary"
           disabled={@heading is none}
           aria-busy={save.running}
