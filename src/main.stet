@@ -20,7 +20,10 @@ import ./closing
 import ./people
 import ./privacy
 import ./routes
+import ./sheets
+import ./signing
 import ./state { database }
+import ./ticks
 
 // Nothing else can look inside a saved ballot.
 claim never uses private_rows.Private.read_for_index
@@ -35,6 +38,10 @@ claim never uses private_rows.read_as except [
 claim never uses changes.has_valid_ballots except [state.State.rules]
 claim never uses closing.open_box except [closing.close]
 claim never uses closing.close except [closing.close_early, closing.close_if_over]
+
+// These are all the changes to a tick or a sheet. If you add one, also add it to `is_saving` in
+// site/src/known_changes.stet.
+claim never uses signing.start_over except [ticks.set, sheets.enter, sheets.correct, sheets.delete]
 
 // Only the route that puts it on the record can shut an account out, or let it back in.
 claim never uses members.disable except [people.set_disabled]

@@ -3,11 +3,10 @@ import calls { Seen }
 import locale
 import widgets/dialog
 import ../../src/elections
-import ../../src/sheets
 import ../../src/signing { Progress }
-import ../../src/ticks
 import ./election_layout { ElectionLayout }
 import ./envelopes { Envelopes }
+import ./known_changes
 import ./sheet_table { Sheets }
 
 view PaperCountScreen(id: Text) at "/elections/{id}/paper-count" in ElectionLayout {
@@ -33,38 +32,14 @@ fn naming(what: Str, numbers: [Int]) -> Text {
 }
 
 view Signatures(id: Text, progress: Progress, is_final: Bool) {
-  // The revision that the officer knows of. It follows her saves on this page, and takes in other
-  // changes only once a refusal has warned her of them. `calls.deciding_on` can't do that, since it
-  // takes all that comes with the reply to a save for her own.
-  var known = progress.revision
-  var own_before_saving = progress.own_changes
-  var warnings = 0
-  live is_saving = not (Server.ticks.set.pending.is_empty()
-    and Server.sheets.enter.pending.is_empty()
-    and Server.sheets.correct.pending.is_empty()
-    and Server.sheets.delete.pending.is_empty())
-
-  task follow_own_saves {
-    restart on @is_saving
-
-    if not @is_saving { @known += progress.own_changes - @own_before_saving }
-    @own_before_saving = progress.own_changes
-  }
-
-  // `sign` can't do this itself, since it still has the progress from before its question.
-  task follow_warnings {
-    restart on @warnings
-
-    @known = progress.revision
-    @own_before_saving = progress.own_changes
-  }
+  live known = known_changes.following(progress)
 
   action sign() {
     skip if running
 
     // This is taken with the question, so a change that it doesn't name is never signed for.
-    // allow(unchecked-edit): no refresh changes `known`.
-    seen = Seen.of(@known)
+    // allow(unchecked-edit): no refresh changes this revision.
+    seen = Seen.of(@known.revision)
     changed = naming("Corrected", progress.corrected) + naming("Deleted", progress.deleted)
     is_sure = await dialog.confirm(
       "Sign for {progress.sheets.with_noun("sheet", "sheets")}?",
@@ -73,7 +48,7 @@ view Signatures(id: Text, progress: Progress, is_final: Bool) {
     )
     if not is_sure { return }
     await Server.signing.sign(id, seen) catch error {
-      if error.code == "changed_elsewhere" { @warnings += 1 }
+      if error.code == "changed_elsewhere" { @known.catch_up() }
       fail error
     }
   }
@@ -96,7 +71,7 @@ view Signatures(id: Text, progress: Progress, is_final: Bool) {
     if is_final {
       <a class="button" href="/elections/{id}">"See the result"</a>
     } else {
-      <button class="primary" disabled={progress.has_signed or @is_saving} on.click={sign()}>
+      <button class="primary" disabled={progress.has_signed or @known.is_saving} on.click={sign()}>
         "Sign the count"
       </button>
     }
