@@ -244,11 +244,11 @@ pub fn roll_add_on_paper(edit twins: Twins, call: Call, voters: Text) -> Alike f
   })
 }
 
-pub fn roll_remove(edit twins: Twins, call: Call, address: Text) -> Alike fails nothing {
+pub fn roll_remove(edit twins: Twins, call: Call, address_or_number: Text) -> Alike fails nothing {
   claim result
 
   writes_alike(edit twins.one, edit twins.other, call, (db, tx) => {
-    roll.remove(call.staff, edit db, tx.now, call.id, address)
+    roll.remove(call.staff, edit db, tx.now, call.id, address_or_number)
   })
 }
 
@@ -269,12 +269,12 @@ pub fn polls_extend(edit twins: Twins, call: Call, closes_at: Moment) -> Alike f
   })
 }
 
-pub fn ticks_set(edit twins: Twins, call: Call, number: Text, has_come: Bool) -> Alike
+pub fn ticks_set(edit twins: Twins, call: Call, address_or_number: Text, has_come: Bool) -> Alike
     fails nothing {
   claim result
 
   writes_alike(edit twins.one, edit twins.other, call, (db, tx) => {
-    ticks.set(call.staff, edit db, edit tx, call.id, number, has_come)
+    ticks.set(call.staff, edit db, edit tx, call.id, address_or_number, has_come)
   })
 }
 

@@ -20,11 +20,10 @@ import ./state { database, PaperKey, PaperVoter, RollKey, State }
 
 pub type Status = no_account | not_voted | voted | on_paper | ticked_off
 
-// A paper voter has their staff number in place of an address. The last two fields are for a voter
-// who was added after opening. `added_by` is the officer's email address, or "" if an older version
-// didn't save it.
+// The last two fields are for a voter who was added after opening. `added_by` is the officer's
+// email address, or "" if an older version didn't save it.
 pub data Voter {
-  key address: Text,
+  key address_or_number: Text,
   name: Text = "",
   status: Status = :no_account,
   is_disabled: Bool = false,
@@ -60,7 +59,7 @@ pub fn page(
   found.retain(voter => not only_late or voter.added_at is not none)
   found.retain(voter => statuses.is_empty() or statuses.has(voter.status.name))
   found.retain(
-    voter => words.all(word => text_search.contains("{voter.name} {voter.address}", word))
+    voter => words.all(word => text_search.contains("{voter.name} {voter.address_or_number}", word))
   )
 
   order = query.order("address")
@@ -79,7 +78,7 @@ fn voter_at(
   added_at: Moment,
   late_times: Set<Moment>,
 ) -> Voter {
-  var voter = Voter { address: key.1 }
+  var voter = Voter { address_or_number: key.1 }
   if db.addresses.find(it => it.address, key.1) is some((user_id, _))
       and accounts.get(user_id) is some(member) {
     voter.is_disabled = member.disabled
@@ -101,7 +100,7 @@ fn voter_at(
 }
 
 fn paper_voter_at(db: State, key: PaperKey, saved: PaperVoter) -> Voter {
-  var voter = Voter { address: key.1, name: saved.name, status: :on_paper }
+  var voter = Voter { address_or_number: key.1, name: saved.name, status: :on_paper }
   if db.ticks.has(key) { voter.status = :ticked_off }
   if saved.added_by is some(officer_id) {
     voter.added_at = saved.added_at
@@ -204,23 +203,23 @@ fn enroll_on_paper(
   }
 }
 
-// `address` may also be a staff number, which no address can be mistaken for.
+// This tries both halves of the roll, since no address can be mistaken for a staff number.
 export mutation remove(
   staff: Staff,
   edit db: State,
   now: Now,
   id: Text,
-  address: Text,
+  address_or_number: Text,
   _attempt: Attempt? = none,  // so that the page doesn't take a new press for a retry
 ) {
   if access.election_to_run(db, staff, id, now).phase is not :draft {
     fail calls.forbidden("Voting has opened, so nobody can be taken off the roll.")
   }
 
-  key: RollKey = (id, address.lower_ascii())
+  key: RollKey = (id, address_or_number.lower_ascii())
   if db.ballots.has(key) { panic("nobody can have voted in a draft") }
   db.roll.remove(key)
-  db.paper_roll.remove((id, paper_voters.in_capitals(address)))
+  db.paper_roll.remove((id, paper_voters.in_capitals(address_or_number)))
 }
 
 // Every word has to be an address. If others were skipped, "ann meier@example.com" would give a

@@ -87,7 +87,7 @@ test "an address is taken off a draft's roll in any case" {
     id = prepared(admin)
     _ = admin.send(Server.roll.add(id, "ann@example.com ben@example.com"))
     admin.send(Server.roll.remove(id, "Ben@Example.com"))
-    expect admin.send(Server.roll.list(id, Query {})).rows.map(it => it.address)
+    expect admin.send(Server.roll.list(id, Query {})).rows.map(it => it.address_or_number)
       == ["ann@example.com"]
   })
 }
@@ -164,7 +164,9 @@ fn late_additions(db: State) -> List<(Text, Moment?, Text)> {
   voters = db.roll.all()
     .to_list()
     .map(((key, at)) => voter_at(db, no_accounts, key, at, record.late_times(db, "id")))
-  voters.filter(it => it.added_at is not none).map(it => (it.address, it.added_at, it.added_by))
+  voters
+    .filter(it => it.added_at is not none)
+    .map(it => (it.address_or_number, it.added_at, it.added_by))
 }
 
 test "an addition that an older version saved is listed without its officer" {

@@ -14,8 +14,8 @@ import ./paper_voters
 import ./signing
 import ./state { database, State, TickKey }
 
-// `number` is a staff number, or else an email address. The name is "" if that has no account.
-pub data Envelope { key number: Text, name: Text, has_come: Bool }
+// The name is "" for an address that has no account.
+pub data Envelope { key address_or_number: Text, name: Text, has_come: Bool }
 
 pub Envelope is fields.Fields
 
@@ -39,19 +39,21 @@ pub fn page(
 ) -> ServerPage<Envelope> {
   (words, wanted) = (query.search_words(), query.filter_values("has_come"))
   var found = access.paper_roll(db, staff, id).map(((key, voter)) => Envelope {
-    number: key.1,
+    address_or_number: key.1,
     name: voter.name,
     has_come: db.ticks.has(key),
   })
 
   found += access.ticked_addresses(db, staff, id).map(key => Envelope {
-    number: key.1,
+    address_or_number: key.1,
     name: account.name_at(db, accounts, key.1),
     has_come: true,
   })
 
   found.retain(it => wanted.is_empty() or wanted.has("{it.has_come}"))
-  found.retain(it => words.all(word => text_search.contains("{it.number} {it.name}", word)))
+  found.retain(
+    it => words.all(word => text_search.contains("{it.address_or_number} {it.name}", word))
+  )
   query.page_of(found)
 }
 
@@ -61,30 +63,30 @@ export mutation set(
   edit db: State,
   edit tx: Tx,
   id: Text,
-  number: Text,
+  address_or_number: Text,
   has_come: Bool,
   _attempt: Attempt? = none,  // so that the page doesn't take a new press for a retry
 ) -> Envelope {
   // The store's rules would hold if every address were refused, so this says exactly which aren't.
-  spec place = (id, unicode.trim(number).lower_ascii())
-  claim if number.has('@') {
+  spec place = (id, unicode.trim(address_or_number).lower_ascii())
+  claim if address_or_number.has('@') {
     succeeds
       == ((old db).elections.row(id)?.phase is some(:counting(_))
         and (old db).roll.row(place) is not none
         and not (has_come and (old db).ballots.row(place) is not none))
   }
 
-  claim if succeeds and number.has('@') {
+  claim if succeeds and address_or_number.has('@') {
     (db.ticks.row(place) is not none) == has_come
       and db.ticks.differs_only_at((old db).ticks, place)
   }
 
   _ = access.election_to_count(db, staff, id)
-  (key, name) = find_voter(db, tx.members, id, number)
+  (key, name) = find_voter(db, tx.members, id, address_or_number)
   if has_come and db.ballots.has(key) {
     fail calls.invalid(
       "{key.1} has voted online, and that ballot counts. Set the envelope aside unopened.",
-      field: "number",
+      field: "address_or_number",
     )
   }
 
@@ -94,7 +96,7 @@ export mutation set(
     signing.start_over(edit db, tx, id)
   }
 
-  Envelope { number: key.1, name, has_come: had_come }
+  Envelope { address_or_number: key.1, name, has_come: had_come }
 }
 
 // Returns where the voter's tick goes, and their name.
@@ -102,10 +104,10 @@ fn find_voter(db: State, accounts: Members, id: Str, typed: Str) -> (TickKey, Te
   if typed.has('@') {
     key: TickKey = (id, unicode.trim(typed).lower_ascii())
     if db.roll.has(key) { return (key, account.name_at(db, accounts, key.1)) }
-    fail calls.invalid("That address isn't on this election's roll.", field: "number")
+    fail calls.invalid("That address isn't on this election's roll.", field: "address_or_number")
   }
 
   key: TickKey = (id, paper_voters.in_capitals(typed))
   if db.paper_roll.get(key) is some(voter) { return (key, voter.name) }
-  fail calls.invalid("No paper voter has that staff number.", field: "number")
+  fail calls.invalid("No paper voter has that staff number.", field: "address_or_number")
 }

@@ -19,7 +19,8 @@ import ./signing { signature }
 with scenarios
 
 fn ticked(officer: TestClient, id: Str) -> List<Text> {
-  officer.send(Server.ticks.list(id, Query { filter: "has_come:true" })).rows.map(it => it.number)
+  officer.send(Server.ticks.list(id, Query { filter: "has_come:true" })).rows
+    .map(it => it.address_or_number)
 }
 
 test "nobody is ticked off before the closing time" {
@@ -83,7 +84,7 @@ fn tick_count(officer: TestClient, id: Str) -> Int {
 
 fn ticked_on_roll(officer: TestClient, id: Str) -> List<Text> {
   officer.send(Server.roll.list(id, Query { filter: "status:ticked_off" })).rows
-    .map(it => it.address)
+    .map(it => it.address_or_number)
 }
 
 test "an address is ticked off once, however it's typed, and only after the closing time" {
@@ -100,7 +101,7 @@ test "an address is ticked off once, however it's typed, and only after the clos
 
     expect tick_count(olga, id) == 3
     expect olga.send(Server.ticks.set(id, "\u{a0}cleo@example.com\t", true))
-      == Envelope { number: "cleo@example.com", name: "cleo", has_come: true }
+      == Envelope { address_or_number: "cleo@example.com", name: "cleo", has_come: true }
     expect tick_count(olga, id) == 3
     expect ticked_on_roll(olga, id) == ["cleo@example.com", "dan@example.com", "101"]
   })
@@ -245,9 +246,11 @@ test "an address has its account's name, which search finds, but an invitation g
       expect admin.send(Server.ticks.set(id, typed, true)).name == name
     }
 
-    expect admin.send(Server.ticks.list(id, Query {})).rows.map(it => "{it.number}={it.name}")
+    expect admin.send(Server.ticks.list(id, Query {})).rows
+        .map(it => "{it.address_or_number}={it.name}")
       == ["Z9=Zoe", "7@example.com=Sven Meier", "eve@example.com="]
-    expect admin.send(Server.ticks.list(id, Query { search: "meier" })).rows.map(it => it.number)
+    expect admin.send(Server.ticks.list(id, Query { search: "meier" })).rows
+        .map(it => it.address_or_number)
       == ["7@example.com"]
   })
 }

@@ -255,16 +255,16 @@ def count_paper(admin, election, turnout):
 
     def enter(number):
         voter = BY_POST[number] if number < len(BY_POST) else f"P{number}"
-        officers[number % 2].call("ticks/set", id=election, number=voter, has_come=True)
+        officers[number % 2].call("ticks/set", id=election, address_or_number=voter, has_come=True)
         return officers[number % 2].call("sheets/enter", id=election, written=sheet_of(number))
 
     with concurrent.futures.ThreadPoolExecutor(8) as desks:
         numbers = list(desks.map(enter, range(SHEETS)))
     assert sorted(numbers) == list(range(1, SHEETS + 1))
     envelopes = admin.call("ticks/list", id=election, query={"page": SHEETS})
-    assert (envelopes["total"], envelopes["rows"][-1]["number"]) == (SHEETS + 1, max(BY_POST))
+    assert (envelopes["total"], envelopes["rows"][-1]["address_or_number"]) == (SHEETS + 1, max(BY_POST))
     if turnout:
-        admin.call("ticks/set", 400, id=election, number=ADDRESSES[0], has_come=True)
+        admin.call("ticks/set", 400, id=election, address_or_number=ADDRESSES[0], has_come=True)
     [found] = admin.call("sheets/list", id=election, query={"search": "1,500"})["rows"]
     assert (found["number"], found["written"]) == (1_500, sheet_of(numbers.index(1_500)))
 

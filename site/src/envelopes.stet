@@ -14,7 +14,7 @@ table label(has_come: Bool) -> Str {
 fn columns_for(may_change: Bool) -> List<Column> {
   options = [true, false].map(it => FilterOption { value: "{it}", label: label(it) })
   var shown: List<Column> = [
-    column("number", "Number or email", sortable: false),
+    column("address_or_number", "Number or email", sortable: false),
     column("name", "Name", sortable: false),
     column("has_come", "Envelope", sortable: false, options: options),
   ]
@@ -33,7 +33,7 @@ pub view Envelopes(id: Text, may_change: Bool) {
   live columns = columns_for(may_change)
   live table = data_table.table(
     @found.value?.rows,
-    envelope => envelope.number,
+    envelope => envelope.address_or_number,
     @columns,
     @query,
     server_total: @found.value?.total else 0,
@@ -44,17 +44,17 @@ pub view Envelopes(id: Text, may_change: Bool) {
   live redraw = lost_replies.redrawing()  // No tick counts twice.
   var typed = ""  // This is a var, so that a form that's drawn anew still has it.
 
-  fn set(number: Text, has_come: Bool) -> Envelope {
-    await Server.ticks.set(id, number, has_come, _attempt: attempt.fresh()) catch error {
+  fn set(address_or_number: Text, has_come: Bool) -> Envelope {
+    await Server.ticks.set(id, address_or_number, has_come, _attempt: attempt.fresh()) catch error {
       @redraw.after(error, focus: if has_come { "voter-to-tick" } else { none })
       fail error
     }
   }
 
-  fn tick(number: Text) {
-    was = await set(number, true)
+  fn tick(address_or_number: Text) {
+    was = await set(address_or_number, true)
     @typed = ""
-    voter: Text = if was.name.is_empty() { was.number } else { "{was.number} {was.name}" }
+    voter: Text = if was.name.is_empty() { was.address_or_number } else { "{was.address_or_number} {was.name}" }
     if was.has_come {
       toasts.show("{voter} was already ticked off.", kind: :warning)
     } else {
@@ -81,7 +81,7 @@ pub view Envelopes(id: Text, may_change: Bool) {
             aria-label="Staff number or email"
             placeholder="Staff number or email"
             id="voter-to-tick"
-            name="number"
+            name="address_or_number"
             value={edit @typed}
             autocomplete="off"
             required
@@ -100,7 +100,7 @@ pub view Envelopes(id: Text, may_change: Bool) {
             <UndoButton
               key={@redraw.key}
               envelope={envelope}
-              on.undo={_ = await set(envelope.number, false)}
+              on.undo={_ = await set(envelope.address_or_number, false)}
             />
           }
           else => "{@table.cell_text(envelope, field)}"
@@ -113,7 +113,7 @@ pub view Envelopes(id: Text, may_change: Bool) {
 view UndoButton(envelope: Envelope, on.undo) {
   <button
     class="ghost small"
-    aria-label="Undo the tick for {envelope.number}"
+    aria-label="Undo the tick for {envelope.address_or_number}"
     on.click={await on.undo()}
   >
     "Undo"

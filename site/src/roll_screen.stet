@@ -21,6 +21,7 @@ fn columns_for(is_draft: Bool, has_paper_voters: Bool) -> List<Column> {
   possible = Status.all.filter(status => has_paper_voters or status is not :on_paper | :ticked_off)
   statuses = possible.map(status => FilterOption { value: status.name, label: label(status) })
   var shown: List<Column> = [
+    // A column's name is part of the screen's address, as in ?sort=-address, so links rely on it.
     column("address", if has_paper_voters { "Email or number" } else { "Email" }),
     column("name", "Name"),
     column("status", "Status", options: statuses),
@@ -65,7 +66,7 @@ view RollScreen(
   live columns = columns_for(@is_draft, @overview.has_paper_voters)
   live table = data_table.table(
     @found.rows,
-    voter => voter.address,
+    voter => voter.address_or_number,
     @columns,
     @query,
     default_sort: "address",
@@ -98,6 +99,7 @@ view RollScreen(
   <DataTable table={@table} label="The roll" empty="Nobody is on the roll yet.">
     view cell(voter, field) {
       match field {
+        "address" => "{voter.address_or_number}"
         "status" => <span class="row">
           <span class="status" class.success={voter.status is :voted | :ticked_off}>
             {label(voter.status)}
@@ -135,11 +137,11 @@ view RollScreen(
 view RemoveButton(id: Text, voter: Voter) {
   <button
     class="ghost icon small"
-    aria-label="Remove {voter.address}"
+    aria-label="Remove {voter.address_or_number}"
     on.click={
-      question: Text = "Take {voter.address} off the roll?"
+      question: Text = "Take {voter.address_or_number} off the roll?"
       if await dialog.confirm(question, accept: "Take them off", is_destructive: true) {
-        await Server.roll.remove(id, voter.address, _attempt: attempt.fresh())
+        await Server.roll.remove(id, voter.address_or_number, _attempt: attempt.fresh())
       }
     }
   >
