@@ -12,10 +12,15 @@ pub type UserName = election.Name
 
 pub fn name_of(db: State, user_id: Str) -> Text { db.names.get(user_id) else "" }
 
-// This is "" if the address has no account, or only an invitation that an older version sent.
-pub fn name_at(db: State, accounts: Members, address: Str) -> Text {
-  (user_id, _) = db.addresses.find(it => it.address, address) else return ""
-  if accounts.get(user_id)?.invited == false { name_of(db, user_id) } else { "" }
+// An invitation that an older version sent can be disabled, but has no name until it's accepted.
+pub data Account { has_joined: Bool = false, name: Text = "", is_disabled: Bool = false }
+
+// All its fields have their defaults if the address has neither an account nor an invitation.
+pub fn at_address(db: State, accounts: Members, address: Str) -> Account {
+  (user_id, _) = db.addresses.find(it => it.address, address) else return Account {}
+  member = accounts.get(user_id) else return Account {}
+  if member.invited { return Account { is_disabled: member.disabled } }
+  Account { has_joined: true, name: name_of(db, user_id), is_disabled: member.disabled }
 }
 
 export query my_name(user: User, db: State) -> Text { name_of(db, user.id) }

@@ -13,7 +13,7 @@ import server/store
 import ../share/election { Name }
 import ../share/attempt { Attempt }
 import ./access
-import ./account
+import ./account { Account }
 import ./paper_voters
 import ./record
 import ./state { database, PaperKey, PaperVoter, RollKey, State }
@@ -78,14 +78,10 @@ fn voter_at(
   added_at: Moment,
   late_times: Set<Moment>,
 ) -> Voter {
-  var voter = Voter { address_or_number: key.1 }
-  if db.addresses.find(it => it.address, key.1) is some((user_id, _))
-      and accounts.get(user_id) is some(member) {
-    voter.is_disabled = member.disabled
-    if not member.invited {
-      voter.name = account.name_of(db, user_id)
-      voter.status = if db.ballots.has(key) { :voted } else { :not_voted }
-    }
+  Account { has_joined, name, is_disabled } = account.at_address(db, accounts, key.1)
+  var voter = Voter { address_or_number: key.1, name, is_disabled }
+  if has_joined {
+    voter.status = if db.ballots.has(key) { :voted } else { :not_voted }
   }
 
   if db.ticks.has(key) { voter.status = :ticked_off }

@@ -46,7 +46,7 @@ pub fn page(
 
   found += access.ticked_addresses(db, staff, id).map(key => Envelope {
     address_or_number: key.1,
-    name: account.name_at(db, accounts, key.1),
+    name: account.at_address(db, accounts, key.1).name,
     has_come: true,
   })
 
@@ -103,7 +103,7 @@ export mutation set(
 fn find_voter(db: State, accounts: Members, id: Str, typed: Str) -> (TickKey, Text) {
   if typed.has('@') {
     key: TickKey = (id, unicode.trim(typed).lower_ascii())
-    if db.roll.has(key) { return (key, account.name_at(db, accounts, key.1)) }
+    if db.roll.has(key) { return (key, account.at_address(db, accounts, key.1).name) }
     fail calls.invalid("That address isn't on this election's roll.", field: "address_or_number")
   }
 
