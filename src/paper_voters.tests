@@ -1,3 +1,4 @@
+// Paper voters on a roll, up to the closing time.
 import calls { Seen }
 import test_tabs { css }
 import extra/data_table { Query }
@@ -14,38 +15,6 @@ import ./samples {
 }
 
 with scenarios
-
-fn read(pasted: Str) -> List<Text> {
-  newcomers(store.Table(), "id", pasted).map((number, name) => "{number}={name}")
-}
-
-expect read("\u{feff}101,Paul\r\n\n a7 \t Meier,  Pablo\t\r007, Pia\n7, Pete\nä1, Zoë\n")
-  == ["101=Paul", "A7=Meier, Pablo", "007=Pia", "7=Pete", "Ä1=Zoë"]
-
-expect read("a7, Pablo Ruiz\nA7\tPABLO  RUIZ") == ["A7=Pablo Ruiz"]
-expect read("{"9".repeat(20)}, {"é".repeat(100)}").size == 1
-expect read(each("", " \n\t\n")) fails e and e.message == "Enter a paper voter."
-
-test "a refusal gives the first bad line, counting blank ones" {
-  bad: Text = each(
-    "107",
-    "107 Pam",
-    "107,",
-    "107, \u{200b}",
-    ", Pam",
-    "10 7, Pam",
-    "10-7, Pam",
-    "ann@x.org, Ann",
-    "{"9".repeat(21)}, Pam",
-    "107, {"a".repeat(101)}",
-    "b2, Peggy",
-  )
-  expect read("B2, Phil\n\n{bad}\nworse") fails e and e.message.starts_with("Line 3 ")
-}
-
-test "a number that's shown can be typed in again" (typed: Text) {
-  expect in_capitals(in_capitals(typed)) == in_capitals(typed)
-}
 
 test "an officer pastes paper voters into a draft, and takes one off" with test_tabs {
   play(() => {

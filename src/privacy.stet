@@ -228,19 +228,19 @@ pub fn lists_remove(edit twins: Twins, call: Call, seen: Seen<CandidateList>) ->
   })
 }
 
-pub fn roll_add(edit twins: Twins, call: Call, addresses: Text) -> Alike fails nothing {
+pub fn roll_add(edit twins: Twins, call: Call, pasted: Text) -> Alike fails nothing {
   claim result
 
   writes_alike(edit twins.one, edit twins.other, call, (db, tx) => {
-    roll.add(call.staff, edit db, edit tx, call.id, addresses)
+    roll.add(call.staff, edit db, edit tx, call.id, pasted)
   })
 }
 
-pub fn roll_add_on_paper(edit twins: Twins, call: Call, voters: Text) -> Alike fails nothing {
+pub fn roll_add_on_paper(edit twins: Twins, call: Call, pasted: Text) -> Alike fails nothing {
   claim result
 
   writes_alike(edit twins.one, edit twins.other, call, (db, tx) => {
-    roll.add_on_paper(call.staff, edit db, edit tx, call.id, voters)
+    roll.add_on_paper(call.staff, edit db, edit tx, call.id, pasted)
   })
 }
 

@@ -1,10 +1,8 @@
 // An election's roll, which has the email addresses of those who may vote online, and the staff
 // numbers of those who vote on paper.
 import calls
-import email { Email }
 import fields
 import text_search
-import unicode
 import extra/data_table { Query, ServerPage }
 import server/backend { Now, Staff, Tx }
 import server/http
@@ -14,9 +12,9 @@ import ../share/election { Name }
 import ../share/attempt { Attempt }
 import ./access
 import ./account { Account }
-import ./paper_voters
 import ./record
 import ./state { database, PaperKey, PaperVoter, RollKey, State }
+import ./voter_input
 
 pub type Status = no_account | not_voted | voted | on_paper | ticked_off
 
@@ -116,11 +114,11 @@ export mutation add(
   edit db: State,
   edit tx: Tx,
   id: Text,
-  addresses: Text,
+  pasted: Text,
   _attempt: Attempt? = none,  // so that the page doesn't take a new dialog for a retry
 ) -> Int {
   is_late = access.election_to_run(db, staff, id, tx.now).phase is not :draft
-  added = enroll(edit db.roll, edit db.added_by, tx, id, read_addresses(addresses), is_late)
+  added = enroll(edit db.roll, edit db.added_by, tx, id, voter_input.addresses(pasted), is_late)
   if added > 0 and is_late { record.add(edit db, tx, id, :added_voters(added)) }
   added
 }
@@ -160,17 +158,17 @@ fn enroll(
   added
 }
 
-// `voters` has one to a line. Returns how many of them weren't on the roll already.
+// `pasted` has one voter to a line. Returns how many of them weren't on the roll already.
 export mutation add_on_paper(
   staff: Staff,
   edit db: State,
   edit tx: Tx,
   id: Text,
-  voters: Text,
+  pasted: Text,
   _attempt: Attempt? = none,  // so that the page doesn't take a new dialog for a retry
 ) -> Int {
   is_late = access.election_to_run(db, staff, id, tx.now).phase is not :draft
-  names = paper_voters.newcomers(db.paper_roll, id, voters)
+  names = voter_input.new_paper_voters(db.paper_roll, id, pasted)
   if names.is_empty() { return 0 }
   enroll_on_paper(edit db.paper_roll, id, names, tx.now, if is_late { tx.user_id } else { none })
   if is_late { record.add(edit db, tx, id, :added_voters(names.size)) }
@@ -215,25 +213,5 @@ export mutation remove(
   key: RollKey = (id, address_or_number.lower_ascii())
   if db.ballots.has(key) { panic("nobody can have voted in a draft") }
   db.roll.remove(key)
-  db.paper_roll.remove((id, paper_voters.in_capitals(address_or_number)))
-}
-
-// Every word has to be an address. If others were skipped, "ann meier@example.com" would give a
-// vote to the wrong person.
-fn read_addresses(pasted: Str) -> List<Text> {
-  var addresses = List<Text>()
-  spaced = pasted.replace(",", " ").replace(";", " ")
-  for word in unicode.words(spaced) {
-    address = Email.read(word) else fail calls.invalid(
-      "“{word.first_bytes(100)}” isn't an email address, so nobody was added.",
-      field: "addresses",
-    )
-    addresses.push("{address}")
-  }
-
-  if addresses.is_empty() {
-    fail calls.invalid("Enter an email address.", field: "addresses")
-  }
-
-  addresses
+  db.paper_roll.remove((id, voter_input.staff_number(address_or_number)))
 }

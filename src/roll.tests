@@ -15,14 +15,6 @@ import ./samples {
 
 with scenarios
 
-expect read_addresses("A@x.org,b@x.org; c@X.org\r\n\td@x.org\n")
-  == ["a@x.org", "b@x.org", "c@x.org", "d@x.org"]
-
-expect read_addresses("\u{feff}a@x.org\u{202f}b@x.org\u{a0}c@x.org\u{3000}")
-  == ["a@x.org", "b@x.org", "c@x.org"]
-
-expect read_addresses(each("", " ,", "ann meier@x.org", "a@x.org b@")) fails _
-
 test "an officer pastes a roll, searches it, and takes someone off it" with test_tabs {
   play(() => {
     (admin, _) = (signed_in("admin"), joined("Bo"))

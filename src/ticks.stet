@@ -10,9 +10,9 @@ import server/members { Members }
 import ../share/attempt { Attempt }
 import ./access
 import ./account
-import ./paper_voters
 import ./signing
 import ./state { database, State, TickKey }
+import ./voter_input
 
 // The name is "" for an address that has no account.
 pub data Envelope { key address_or_number: Text, name: Text, has_come: Bool }
@@ -107,7 +107,7 @@ fn find_voter(db: State, accounts: Members, id: Str, typed: Str) -> (TickKey, Te
     fail calls.invalid("That address isn't on this election's roll.", field: "address_or_number")
   }
 
-  key: TickKey = (id, paper_voters.in_capitals(typed))
+  key: TickKey = (id, voter_input.staff_number(typed))
   if db.paper_roll.get(key) is some(voter) { return (key, voter.name) }
   fail calls.invalid("No paper voter has that staff number.", field: "address_or_number")
 }

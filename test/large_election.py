@@ -121,8 +121,8 @@ def seconds_from_now(seconds):
 
 def add_postal_voters(admin, election):
     lines = [f"p{number}\tPensioner {number}" for number in range(len(BY_POST), SHEETS + 1)]
-    assert admin.call("roll/add_on_paper", id=election, voters="\n".join(lines)) == len(lines)
-    assert admin.call("roll/add", id=election, addresses="\n".join(BY_POST)) == len(BY_POST)
+    assert admin.call("roll/add_on_paper", id=election, pasted="\n".join(lines)) == len(lines)
+    assert admin.call("roll/add", id=election, pasted="\n".join(BY_POST)) == len(BY_POST)
 
 
 def open_election(admin, roll, seconds):
@@ -133,7 +133,7 @@ def open_election(admin, roll, seconds):
         admin.call("lists/add", id=election, list=entry)
 
     if roll:
-        assert admin.call("roll/add", id=election, addresses="\n".join(roll)) == len(roll)
+        assert admin.call("roll/add", id=election, pasted="\n".join(roll)) == len(roll)
     else:
         add_postal_voters(admin, election)
     contest = admin.call("elections/overview", id=election)["contest"]
@@ -302,7 +302,7 @@ def count_paper(admin, election, turnout):
 def raise_turnout(admin, election, other_election, turnout):
     """Keeps the closing time two minutes ahead, so that it's never long to wait for."""
     for first in range(admin.call("elections/overview", id=election)["ballots"], turnout, 1_000):
-        admin.call("roll/add", id=election, addresses="\n".join(ADDRESSES[first : first + 1_000]))
+        admin.call("roll/add", id=election, pasted="\n".join(ADDRESSES[first : first + 1_000]))
         admin.call("polls/extend", id=election, closes_at=seconds_from_now(120))
         with concurrent.futures.ThreadPoolExecutor(8) as voters:
             list(voters.map(lambda number: vote(number, election, other_election), range(first, first + 1_000)))

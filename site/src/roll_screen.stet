@@ -162,7 +162,7 @@ view AddDialog(id: Text, dialog_attempt: Attempt, is_final: Bool, on.close) {
       <p class="muted">"Paste a column from a spreadsheet, or put commas between the addresses."</p>
       <div>
         <label>
-          "Email addresses" <textarea class="pasted" name="addresses" required autofocus></textarea>
+          "Email addresses" <textarea class="pasted" name="pasted" required autofocus></textarea>
         </label>
       </div>
       if is_final {
@@ -194,7 +194,7 @@ view AddOnPaperDialog(id: Text, dialog_attempt: Attempt, is_final: Bool, on.clos
       <div>
         <label>
           "Staff numbers and names"
-          <textarea class="pasted" name="voters" required autofocus></textarea>
+          <textarea class="pasted" name="pasted" required autofocus></textarea>
         </label>
       </div>
       <p class="alert warning">

@@ -1,15 +1,37 @@
-// Reading the paper voters that an officer has pasted.
+// Reading the voters that an officer has pasted or typed, by address or by staff number.
 import calls
+import email { Email }
 import unicode
 import server/store
 import ../share/election { Name }
 import ../share/names
 import ./state { PaperKey, PaperVoter }
 
+fn refusal(message: Str) -> calls.CallError { calls.invalid(message, field: "pasted") }
+
+// ## Addresses
+
+// Every word has to be an address. If others were skipped, "ann meier@example.com" would give a
+// vote to the wrong person.
+pub fn addresses(pasted: Str) -> List<Text> {
+  var found = List<Text>()
+  spaced = pasted.replace(",", " ").replace(";", " ")
+  for word in unicode.words(spaced) {
+    address = Email.read(word)
+      else fail refusal("“{word.first_bytes(100)}” isn't an email address, so nobody was added.")
+    found.push("{address}")
+  }
+
+  if found.is_empty() { fail refusal("Enter an email address.") }
+  found
+}
+
+// ## Paper voters
+
 const max_number_size = 20
 
 // A staff number as it's saved, so that its case makes no difference.
-pub fn in_capitals(typed: Str) -> Text {
+pub fn staff_number(typed: Str) -> Text {
   var number = ""
   for char in unicode.nfc(unicode.trim(typed)).chars {
     number.push_char(unicode.upper_char(unicode.fold_char(char)))
@@ -19,8 +41,12 @@ pub fn in_capitals(typed: Str) -> Text {
 }
 
 // Returns the names of those who aren't on the roll yet, by number.
-pub fn newcomers(roll: store.Table<PaperKey, PaperVoter>, id: Str, pasted: Str) -> Map<Text, Name> {
-  if unicode.trim(pasted).is_empty() { fail calls.invalid("Enter a paper voter.", field: "voters") }
+pub fn new_paper_voters(
+  roll: store.Table<PaperKey, PaperVoter>,
+  id: Str,
+  pasted: Str,
+) -> Map<Text, Name> {
+  if unicode.trim(pasted).is_empty() { fail refusal("Enter a paper voter.") }
 
   var found = Map<Text, Name>()
   for index, line in pasted.replace("\r\n", "\n").replace("\r", "\n").lines() {
@@ -48,7 +74,7 @@ fn read_line(line: Str, line_number: Int) -> (Text, Name) {
   (before, some(after)) = line.cut_in(ascii_set(",\t"))
     else fail bad_line(line_number, "needs a staff number, a comma or a tab, and a name")
 
-  number = in_capitals(before)
+  number = staff_number(before)
   (_, others) =
     unicode.split_prefix_where(number, char => unicode.is_letter(char) or unicode.is_digit(char))
   if not others.is_empty() or not (1 <= number.char_count() <= max_number_size) {
@@ -63,5 +89,5 @@ fn read_line(line: Str, line_number: Int) -> (Text, Name) {
 }
 
 fn bad_line(line_number: Int, fault: Str) -> calls.CallError {
-  calls.invalid("Line {line_number} {fault}, so nobody was added.", field: "voters")
+  refusal("Line {line_number} {fault}, so nobody was added.")
 }
