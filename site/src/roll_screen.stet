@@ -55,6 +55,7 @@ view RollScreen(
     page_size: @page_size,
   }
 
+  // This can't use `query`, since an awaited query's arguments may only use the screen's parameters.
   live found = await Server.roll.list(id, Query {
     search: @search,
     filter: @filter,
@@ -74,8 +75,7 @@ view RollScreen(
     is_loading: @found.query != @query,
     on.query: (@search, @filter, @sort, @page, @page_size) = value.parts(),
   )
-  var adding: Attempt? = none
-  var adding_on_paper: Attempt? = none
+  var adding: (VoterKind, Attempt)? = none
 
   <header>
     <hgroup>
@@ -87,10 +87,10 @@ view RollScreen(
     </hgroup>
     if @overview.phase is :draft | :open(_) {
       <div class="row">
-        <button on.click={@adding_on_paper = attempt.fresh()}>
+        <button on.click={@adding = (:on_paper, attempt.fresh())}>
           <Icon name={icons.mail}/>"Add paper voters"
         </button>
-        <button class="primary" on.click={@adding = attempt.fresh()}>
+        <button class="primary" on.click={@adding = (:by_address, attempt.fresh())}>
           <Icon name={icons.user_plus}/>"Add voters"
         </button>
       </div>
@@ -121,16 +121,8 @@ view RollScreen(
       }
     }
   </DataTable>
-  if @adding is some(dialog_attempt) {
-    <AddDialog id={id} dialog_attempt={dialog_attempt} is_final={not @is_draft} on.close={@adding = none}/>
-  }
-  if @adding_on_paper is some(dialog_attempt) {
-    <AddOnPaperDialog
-      id={id}
-      dialog_attempt={dialog_attempt}
-      is_final={not @is_draft}
-      on.close={@adding_on_paper = none}
-    />
+  if @adding is some((kind, dialog_attempt)) {
+    <AddDialog id={id} kind={kind} dialog_attempt={dialog_attempt} is_final={not @is_draft} on.close={@adding = none}/>
   }
 }
 
@@ -149,27 +141,36 @@ view RemoveButton(id: Text, voter: Voter) {
   </button>
 }
 
-view AddDialog(id: Text, dialog_attempt: Attempt, is_final: Bool, on.close) {
-  <dialog.Dialog aria-label="New voters" on.close={on.close()}>
+table VoterKind | title: Str | label: Str {
+  by_address | "New voters" | "Email addresses"
+  on_paper | "New paper voters" | "Staff numbers and names"
+}
+
+view AddDialog(id: Text, kind: VoterKind, dialog_attempt: Attempt, is_final: Bool, on.close) {
+  <dialog.Dialog aria-label={kind.title} on.close={on.close()}>
     <form
       on.submit={
-        added = await Server.roll.add(id, form, _attempt: dialog_attempt)
+        added = match kind {
+          :by_address => await Server.roll.add(id, form, _attempt: dialog_attempt)
+          :on_paper => await Server.roll.add_on_paper(id, form, _attempt: dialog_attempt)
+        }
         toasts.show("Added {added.with_noun("new voter", "new voters")}.", kind: :success)
         on.close()
       }
     >
-      <h2>"New voters"</h2>
-      <p class="muted">"Paste a column from a spreadsheet, or put commas between the addresses."</p>
+      <h2>{kind.title}</h2>
+      <p class="muted">
+        match kind {
+          :by_address => "Paste a column from a spreadsheet, or put commas between the addresses."
+          :on_paper => "Put one on each line, as in “101, Paul Meier”, or paste two columns from a spreadsheet. Leave out anyone who is on the roll by address."
+        }
+      </p>
       <div>
         <label>
-          "Email addresses" <textarea class="pasted" name="pasted" required autofocus></textarea>
+          {kind.label} <textarea class="pasted" name="pasted" required autofocus></textarea>
         </label>
       </div>
-      if is_final {
-        <p class="alert warning">
-          "Voting has opened, so this is final. Nobody you add can be taken off again, and an early close will have to wait for their ballots."
-        </p>
-      }
+      <AddWarning kind={kind} is_final={is_final}/>
       <footer>
         <button type="button" on.click={on.close()}>"Cancel"</button>
         <button class="primary">"Add to the roll"</button>
@@ -178,35 +179,17 @@ view AddDialog(id: Text, dialog_attempt: Attempt, is_final: Bool, on.close) {
   </dialog.Dialog>
 }
 
-view AddOnPaperDialog(id: Text, dialog_attempt: Attempt, is_final: Bool, on.close) {
-  <dialog.Dialog aria-label="New paper voters" on.close={on.close()}>
-    <form
-      on.submit={
-        added = await Server.roll.add_on_paper(id, form, _attempt: dialog_attempt)
-        toasts.show("Added {added.with_noun("new voter", "new voters")}.", kind: :success)
-        on.close()
+view AddWarning(kind: VoterKind, is_final: Bool) {
+  if kind is :on_paper {
+    <p class="alert warning">
+      "Two officers will be needed: with a paper voter, there's no result until both have signed the paper count. Voting can't be closed early either."
+      if is_final {
+        " Voting has opened, so this is final. Nobody you add can be taken off again."
       }
-    >
-      <h2>"New paper voters"</h2>
-      <p class="muted">
-        "Put one on each line, as in “101, Paul Meier”, or paste two columns from a spreadsheet. Leave out anyone who is on the roll by address."
-      </p>
-      <div>
-        <label>
-          "Staff numbers and names"
-          <textarea class="pasted" name="pasted" required autofocus></textarea>
-        </label>
-      </div>
-      <p class="alert warning">
-        "Two officers will be needed: with a paper voter, there's no result until both have signed the paper count. Voting can't be closed early either."
-        if is_final {
-          " Voting has opened, so this is final. Nobody you add can be taken off again."
-        }
-      </p>
-      <footer>
-        <button type="button" on.click={on.close()}>"Cancel"</button>
-        <button class="primary">"Add to the roll"</button>
-      </footer>
-    </form>
-  </dialog.Dialog>
+    </p>
+  } else if is_final {
+    <p class="alert warning">
+      "Voting has opened, so this is final. Nobody you add can be taken off again, and an early close will have to wait for their ballots."
+    </p>
+  }
 }
