@@ -1,9 +1,13 @@
 // A ballot, and what makes one valid. The page and the server go by the same rule.
-import ./election { Contest }
+import ./election { Candidate, Contest }
 
 // A vote for the candidate at `place` on a list. Both count from 0, and they can't come to mean
 // anyone else, since the lists are fixed before anyone votes.
 pub data Vote { list: Size, place: Size }
+
+pub fn candidate_for(contest: Contest, vote: Vote) -> Candidate {
+  contest.lists[vote.list].candidates[vote.place]
+}
 
 // `list` is the one that the voter started from, or none for a blank sheet. Each vote takes one
 // line, and the remaining lines are empty.

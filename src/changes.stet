@@ -79,13 +79,13 @@ pub fn keeps_voters(before: State, after: State) -> Bool {
   })
 }
 
-pub fn signs_late_additions(before: State, after: State, tx: Tx) -> Bool {
-  all_signed = after.roll.all_changes(before.roll, (key, _, added_at) => {
+pub fn attributes_late_additions(before: State, after: State, tx: Tx) -> Bool {
+  all_attributed = after.roll.all_changes(before.roll, (key, _, added_at) => {
     not is_added_late(before, after, key)
       or (added_at == tx.now and after.added_by.get(key) == tx.user_id)
   })
 
-  all_signed
+  all_attributed
     and after.added_by.all_changes(
       before.added_by,
       (key, _, _) => is_added_late(before, after, key),

@@ -302,7 +302,7 @@ test "a voter whose changes were saved, but who got no reply, isn't told that th
   })
 }
 
-test "whatever became of a cast, the page calls a paper uncast just if it isn't what's in the box"
+test "whatever became of a cast, the page calls a ballot uncast just if it isn't what's in the box"
     with test_tabs {
   set_time_limit(3m)
   play(() => {
@@ -323,16 +323,16 @@ test "whatever became of a cast, the page calls a paper uncast just if it isn't 
     tab.click("Go back")
     for button in each([], ["Add Bruno"], ["Strike Anna on line 2"]) { tab.click(button) }
 
-    on_paper = ballot_for(2, tab.texts(css(".sheet .name")).map(name => name[..]))
+    on_desk = ballot_for(2, tab.texts(css(".ballot-card .name")).map(name => name[..]))
     in_box = ann.send(Server.voting.mine(id))?.ballot
     if each(true, false) {
       admin.send(closing_early(admin, id))
       wait(5s)
       expect tab.screen().contains("your earlier ballot was counted")
-        == (in_box is not none and in_box != on_paper)
+        == (in_box is not none and in_box != on_desk)
     } else {
       tab.click("Overview")  // A test's tab stays if it's asked whether to leave.
-      expect tab.address().ends_with("/ballot") == (in_box != on_paper)
+      expect tab.address().ends_with("/ballot") == (in_box != on_desk)
     }
   })
 }

@@ -227,11 +227,11 @@ pub State is saved_state.Stored {
     )
     proved require staying
 
-    signed = tx.keeps_rule(
+    attributed = tx.keeps_rule(
       "each voter who's added after opening is saved with when and by whom, for good",
-      changes.signs_late_additions(before, after, tx),
+      changes.attributes_late_additions(before, after, tx),
     )
-    proved require signed
+    proved require attributed
 
     on_paper = tx.keeps_rule(
       "the roll's rules hold for its paper voters",

@@ -228,7 +228,7 @@ test "an open election and its roll don't change off the record" {
   })
 }
 
-test "a paper voter is added to an open roll only by an officer, signed and on the record" {
+test "a paper voter is added to an open roll only by an officer, in their name and on the record" {
   expect is_allowed("ann", officer, db => put_paper_voter(edit db, "101"))
   expect not is_allowed("ann", db => put_paper_voter(edit db, "101"))
   expect not is_allowed(

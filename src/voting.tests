@@ -184,8 +184,8 @@ test "a voter strikes, doubles and borrows, and casts what the review showed" wi
       tab.click(button)
     }
 
-    expect tab.texts(css(".sheet del")) == ["Anna", "Bruno"]
-    expect tab.texts(css(".sheet .name")) == ["Eva", "Carla", "Deniz", "Carla"]
+    expect tab.texts(css(".ballot-card del")) == ["Anna", "Bruno"]
+    expect tab.texts(css(".ballot-card .name")) == ["Eva", "Carla", "Deniz", "Carla"]
     expect tab.texts(css(".breakdown li")) == ["4 votes for NUR", "1 vote for TEC"]
     expect tab.count(css(".blocks .tint-0")) == 4 and tab.count(css(".blocks span")) == 5
     expect tab.is_disabled("Add Carla") and not tab.is_visible("Double Carla")
@@ -205,9 +205,9 @@ test "a voter changes a ballot, which only counts once it's cast again" with tes
     ann.send(casting(id, ballot_for(1, ["Eva"])))
     tab = ann.open_tab("/elections/{id}/ballot")
     for button in ["Change my ballot", "Restore Greta on line 3"] { tab.click(button) }
-    expect tab.texts(css(".sheet .name")) == ["Eva", "Greta"]
+    expect tab.texts(css(".ballot-card .name")) == ["Eva", "Greta"]
     tab.click("Keep my earlier ballot")
-    expect tab.texts(css(".sheet .name")) == ["Eva"]
+    expect tab.texts(css(".ballot-card .name")) == ["Eva"]
 
     for button in ["Start a new one", "Start blank", "DOC", "Add Hugo"] { tab.click(button) }
     review_and_cast(tab)
@@ -256,7 +256,7 @@ test "a late reply leaves a struck name struck, to be cast in place of the first
     (id, ben, tab) = cast_unanswered()
     go_back_and_press(tab, ["Strike Nora on line 1"])
     recover(tab)
-    expect tab.texts(css(".sheet del")) == ["Nora"]
+    expect tab.texts(css(".ballot-card del")) == ["Nora"]
     expect tab.is_visible("Your earlier ballot counts until you cast this one.")
     expect in_box(ben, id) == ballot_for(0, nurses, committee())
     expect asks_before_leaving(tab)
@@ -342,8 +342,8 @@ test "however a cast ends, the screen keeps what the voter did meanwhile, and it
       == if has_arrived { some(ballot_for(0, nurses, committee())) } else { earlier }
 
     // A ballot that differs from the one in the box is guarded, and one press casts it.
-    names = tab.texts(css(".sheet .name"))
-    is_uncast = tab.is_visible(css(".sheet")) and names_in_box(ben, id) != names
+    names = tab.texts(css(".ballot-card .name"))
+    is_uncast = tab.is_visible(css(".ballot-card")) and names_in_box(ben, id) != names
     expect asks_before_leaving(tab) == is_uncast
     if is_uncast {
       review_and_cast(tab)

@@ -2,16 +2,16 @@
 import icons { Icon }
 import widgets/dialog
 import widgets/toasts
-import ../../share/ballot { Ballot, Vote }
+import ../../share/ballot { Ballot, Vote, candidate_for }
 import ../../share/election { Contest }
+import ./ballot_card { BallotCard, Breakdown }
 import ./candidate_picker { CandidatePicker }
+import ./lined_ballot { Line, LinedBallot }
 import ./list_cards { ListTag }
-import ./paper { Line, Paper }
-import ./sheet { Breakdown, Sheet, candidate_for }
 
 pub view BallotEditor(
   contest: Contest,
-  edit paper: Paper,
+  edit lined: LinedBallot,
   is_replacing: Bool,
   is_casting: Bool,
   on.cast: Ballot,
@@ -20,33 +20,33 @@ pub view BallotEditor(
   var is_reviewing = false
 
   fn add(vote: Vote) {
-    if @paper.obstacle(contest, vote) is some(reason) {
+    if @lined.obstacle(contest, vote) is some(reason) {
       toasts.show(reason, kind: :warning)
     } else {
-      @paper.add(vote)
+      @lined.add(vote)
     }
   }
 
   <div class="desk">
-    <Sheet contest={contest} paper={@paper}>
+    <BallotCard contest={contest} lined={@lined}>
       view buttons(at, line) {
         <LineButtons
           contest={contest}
-          paper={@paper}
+          lined={@lined}
           line={line}
           number={at + 1}
           on.add={add(value)}
-          on.strike={@paper.strike(at)}
+          on.strike={@lined.strike(at)}
         />
       }
-    </Sheet>
-    <CandidatePicker contest={contest} paper={@paper} on.pick={add(value)}/>
+    </BallotCard>
+    <CandidatePicker contest={contest} lined={@lined} on.pick={add(value)}/>
   </div>
   <div class="cast-bar">
     if is_replacing {
       <small role="status">"Your earlier ballot counts until you cast this one."</small>
     }
-    <Breakdown contest={contest} paper={@paper}/>
+    <Breakdown contest={contest} lined={@lined}/>
     <div class="row">
       // Until a cast has ended, the page can't say which ballot would be kept or replaced.
       <button class="ghost" disabled={is_casting and is_replacing} on.click={on.discard()}>
@@ -59,8 +59,8 @@ pub view BallotEditor(
   </div>
   if @is_reviewing {
     <dialog.Dialog aria-label="Check your ballot" on.close={@is_reviewing = false}>
-      <form on.submit={await on.cast(@paper.ballot())}>
-        <Review contest={contest} paper={@paper}/>
+      <form on.submit={await on.cast(@lined.ballot())}>
+        <Review contest={contest} lined={@lined}/>
         <p class="muted">
           if is_replacing {
             "This replaces the ballot that you cast earlier."
@@ -77,8 +77,8 @@ pub view BallotEditor(
   }
 }
 
-view LineButtons(contest: Contest, paper: Paper, line: Line, number: Int, on.add: Vote, on.strike) {
-  // On a phone, the other candidates are out of sight below the paper.
+view LineButtons(contest: Contest, lined: LinedBallot, line: Line, number: Int, on.add: Vote, on.strike) {
+  // On a phone, the other candidates are out of sight below the ballot.
   if line.vote is none and line.printed is none {
     <button class="ghost small narrow-only" on.click={Window.focus("picker")}>"Find a name"</button>
   }
@@ -87,7 +87,7 @@ view LineButtons(contest: Contest, paper: Paper, line: Line, number: Int, on.add
   name = candidate_for(contest, vote).name
   is_counted = line.vote is not none
 
-  if is_counted and paper.ballot().count_for(vote) == 1 {
+  if is_counted and lined.ballot().count_for(vote) == 1 {
     <button class="ghost small" aria-label="Double {name}" on.click={on.add(vote)}>
       <Icon name={icons.copy_plus} class="wide-only"/>
       "Double"
@@ -109,13 +109,13 @@ view LineButtons(contest: Contest, paper: Paper, line: Line, number: Int, on.add
   </button>
 }
 
-view Review(contest: Contest, paper: Paper) {
-  live filled = paper.ballot()
+view Review(contest: Contest, lined: LinedBallot) {
+  live filled = lined.ballot()
 
   <h2>"Check your ballot"</h2>
   if @filled.votes.is_empty() {
     <p class="alert warning">
-      if paper.list is none {
+      if lined.list is none {
         "This ballot is blank. It adds to the turnout, and helps nobody."
       } else {
         "This ballot has no names. It helps the list win seats, and leaves it to others who gets them."
@@ -132,5 +132,5 @@ view Review(contest: Contest, paper: Paper) {
       }
     </ul>
   }
-  <Breakdown contest={contest} paper={paper}/>
+  <Breakdown contest={contest} lined={lined}/>
 }

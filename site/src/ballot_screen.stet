@@ -7,11 +7,11 @@ import ../../share/ballot { Ballot }
 import ../../share/election { Contest }
 import ../../src/elections
 import ../../src/voting { OwnBallot }
+import ./ballot_card { BallotCard, Breakdown }
 import ./ballot_editor { BallotEditor }
 import ./election_layout { ElectionLayout }
+import ./lined_ballot { LinedBallot }
 import ./list_cards { ListCard }
-import ./paper { Paper }
-import ./sheet { Breakdown, Sheet }
 import ./welcome { VotingGuide }
 
 view BallotScreen(id: Text) at "/elections/{id}/ballot" in ElectionLayout {
@@ -22,13 +22,13 @@ view BallotScreen(id: Text) at "/elections/{id}/ballot" in ElectionLayout {
   live decision = calls.deciding_on(@own?.revision else 0)
 
   // This is never stored, so the next person at a shared computer can't find it.
-  var on_desk: Paper? = none
+  var on_desk: LinedBallot? = none
   var is_starting_anew = false
   live is_casting = not Server.voting.cast.pending.is_empty()
 
   // This goes by what the server has, since a cast may have been saved though its reply was lost.
   live has_uncast =
-    @on_desk is some(paper) and not (@own is some(own) and paper.matches(own.ballot))
+    @on_desk is some(lined) and not (@own is some(own) and lined.matches(own.ballot))
 
   task guard_uncast {
     run while @has_uncast and @is_open
@@ -36,8 +36,8 @@ view BallotScreen(id: Text) at "/elections/{id}/ballot" in ElectionLayout {
     await router.ask_before_leaving("You haven't cast this ballot. Leave anyway?")
   }
 
-  fn show(paper: Paper?) {
-    @on_desk = paper
+  fn show(lined: LinedBallot?) {
+    @on_desk = lined
     @is_starting_anew = false
     Window.focus("election-title")
   }
@@ -46,17 +46,17 @@ view BallotScreen(id: Text) at "/elections/{id}/ballot" in ElectionLayout {
     await Server.voting.cast(id, @decision.seen, ballot)
 
     // After 30 seconds with no reply the voter can go back, so the desk may have changed.
-    if @on_desk is some(paper) and paper.matches(ballot) { show(none) }
+    if @on_desk is some(lined) and lined.matches(ballot) { show(none) }
   }
 
   if @overview.participation is :not_on_roll {
     <p class="empty">"You aren't on this election's roll, so you have no ballot."</p>
   } else if @overview.phase is :draft {
     <p class="empty">"Voting hasn't opened yet."</p>
-  } else if @is_open and @on_desk is some(paper) {
+  } else if @is_open and @on_desk is some(lined) {
     <BallotEditor
       contest={@contest}
-      paper={edit paper}
+      lined={edit lined}
       is_replacing={@own is not none}
       is_casting={@is_casting}
       on.cast={await cast(value)}
@@ -98,7 +98,7 @@ view BallotScreen(id: Text) at "/elections/{id}/ballot" in ElectionLayout {
   }
 }
 
-view StartingPoints(contest: Contest, on.choose: Paper) {
+view StartingPoints(contest: Contest, on.choose: LinedBallot) {
   <hgroup>
     <h2>"Where would you like to start?"</h2>
     <p>
@@ -109,7 +109,7 @@ view StartingPoints(contest: Contest, on.choose: Paper) {
     for position, list in contest.lists {
       <ListCard list={list} position={position}>
         <footer>
-          <button on.click={on.choose(Paper(contest, position))}>
+          <button on.click={on.choose(LinedBallot(contest, position))}>
             "Start from {list.short_name}"
           </button>
         </footer>
@@ -120,14 +120,14 @@ view StartingPoints(contest: Contest, on.choose: Paper) {
       <p class="muted">
         "Pick every name yourself, from any list. Lines that you leave empty count for nobody."
       </p>
-      <footer><button on.click={on.choose(Paper(contest, none))}>"Start blank"</button></footer>
+      <footer><button on.click={on.choose(LinedBallot(contest, none))}>"Start blank"</button></footer>
     </article>
   </div>
   <VotingGuide/>
 }
 
-view CastBallot(contest: Contest, own: OwnBallot, is_open: Bool, on.revise: Paper, on.restart) {
-  live shown = Paper.showing(contest, own.ballot)
+view CastBallot(contest: Contest, own: OwnBallot, is_open: Bool, on.revise: LinedBallot, on.restart) {
+  live shown = LinedBallot.showing(contest, own.ballot)
 
   <div class="desk">
     <div class="stack">
@@ -137,7 +137,7 @@ view CastBallot(contest: Contest, own: OwnBallot, is_open: Bool, on.revise: Pape
       <p class="muted">
         "You cast it on {locale.date_time(own.cast_at)}. This app shows it to nobody else. Officers see only that you've voted."
       </p>
-      <Breakdown contest={contest} paper={@shown}/>
+      <Breakdown contest={contest} lined={@shown}/>
       if is_open {
         <div class="row">
           <button on.click={on.revise(@shown)}>
@@ -147,6 +147,6 @@ view CastBallot(contest: Contest, own: OwnBallot, is_open: Bool, on.revise: Pape
         </div>
       }
     </div>
-    <Sheet contest={contest} paper={@shown}/>
+    <BallotCard contest={contest} lined={@shown}/>
   </div>
 }

@@ -3,15 +3,15 @@ import icons { Icon }
 import widgets/tabs
 import ../../share/ballot { Vote }
 import ../../share/election { Contest }
+import ./lined_ballot { LinedBallot }
 import ./list_cards { CandidateName }
-import ./paper { Paper }
 
-pub view CandidatePicker(contest: Contest, paper: Paper, on.pick: Vote) {
+pub view CandidatePicker(contest: Contest, lined: LinedBallot, on.pick: Vote) {
   live positions = List.filled_by(contest.lists.size, position => Size(position))
-  live room = paper.empty_lines()
+  live room = lined.empty_lines()
 
-  // The voter's own list is on the paper already, so this begins with another.
-  var shown: Size = if paper.list == 0 and contest.lists.size > 1 { 1 } else { 0 }
+  // The voter's own list is on the ballot already, so this begins with another.
+  var shown: Size = if lined.list == 0 and contest.lists.size > 1 { 1 } else { 0 }
 
   <div id="picker" class="stack" tabindex="-1">
     <hgroup>
@@ -38,7 +38,7 @@ pub view CandidatePicker(contest: Contest, paper: Paper, on.pick: Vote) {
       <ul class="list">
         for place, candidate in contest.lists[@shown].candidates key place {
           vote = Vote { list: @shown, place }
-          given = paper.ballot().count_for(vote)
+          given = lined.ballot().count_for(vote)
           <li>
             <div><CandidateName candidate={candidate}/></div>
             if given > 0 {

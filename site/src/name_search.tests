@@ -1,12 +1,12 @@
-fn standing_as(names: [Str]) -> List<Standing> {
-  List.filled_by(names.size, place => Standing {
+fn candidates_named(names: [Str]) -> List<SpelledCandidate> {
+  List.filled_by(names.size, place => SpelledCandidate {
     vote: Vote { list: 0, place },
     name: Spelled.of(names[place]),
   })
 }
 
 fn place_meant(names: [Str], typed: Str) -> Size? {
-  meant(standing_as(names), Spelled.of(typed))?.place
+  meant(candidates_named(names), Spelled.of(typed))?.place
 }
 
 // With nothing typed, not even the only candidate is entered.
@@ -21,6 +21,6 @@ expect place_meant(["Al Bo", "AlBo"], "Al Bo") is none
 
 test "a whole name is suggested first, however many others have it as a part" {
   names = List.filled_by(60, number => "Anna {number}") + ["Anná", "Anna"]
-  found = suggestions(standing_as(names.map(name => name[..])), Spelled.of("anna"))
+  found = suggestions(candidates_named(names.map(name => name[..])), Spelled.of("anna"))
   expect found.size == 50 and found[..3].map(vote => Int(vote.place)) == [61, 60, 0]
 }

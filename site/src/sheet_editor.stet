@@ -4,13 +4,12 @@ import icons { Icon }
 import extra/sortable { Sortable }
 import widgets/combobox
 import widgets/dialog
-import ../../share/ballot { Ballot, Vote }
+import ../../share/ballot { Ballot, Vote, candidate_for }
 import ../../share/election { Contest }
 import ../../share/striking { Fate, Written }
 import ./list_cards { ListTag }
 import ./lost_replies
 import ./name_search { Spelled }
-import ./sheet { candidate_for }
 
 pub type Heading = list(Size) | blank | spoiled
 
@@ -200,8 +199,8 @@ view Names(contest: Contest, list: Size?, edit mentions: List<Mention>, edit typ
 
 // This has a field of its own, since a Combobox closes its list at an Enter that picks nothing.
 view NextName(contest: Contest, edit typed: Text, on.add: Vote) {
-  live standing = name_search.all_in(contest)
-  live suggested = name_search.suggestions(@standing, Spelled.of(@typed))
+  live candidates = name_search.all_in(contest)
+  live suggested = name_search.suggestions(@candidates, Spelled.of(@typed))
   live list = combobox.choices(@suggested, on.pick: add(value))
 
   fn add(vote: Vote) {
@@ -213,7 +212,7 @@ view NextName(contest: Contest, edit typed: Text, on.add: Vote) {
   fn press(key: KeyEvent) {
     if key.key != "Enter" or @list.active_id is not none {
       _ = @list.press(key)
-    } else if name_search.meant(@standing, Spelled.of(@typed)) is some(vote) {
+    } else if name_search.meant(@candidates, Spelled.of(@typed)) is some(vote) {
       add(vote)
     }
   }

@@ -1,18 +1,14 @@
-// Draws a ballot paper, and says what it adds up to.
-import ../../share/ballot { Vote }
-import ../../share/election { Candidate, Contest }
+// Draws an online ballot, and says what it adds up to.
+import ../../share/ballot { candidate_for }
+import ../../share/election { Contest }
+import ./lined_ballot { Line, LinedBallot }
 import ./list_cards { CandidateName, ListHeading, ListTag, tint }
-import ./paper { Line, Paper }
-
-pub fn candidate_for(contest: Contest, vote: Vote) -> Candidate {
-  contest.lists[vote.list].candidates[vote.place]
-}
 
 // `buttons` is given each line, and its index.
-pub view Sheet(contest: Contest, paper: Paper, buttons: view(Size, Line)) {
-  <article class="sheet" aria-label="Your ballot paper">
+pub view BallotCard(contest: Contest, lined: LinedBallot, buttons: view(Size, Line)) {
+  <article class="ballot-card" aria-label="Your ballot paper">
     <header>
-      if paper.list is some(list) {
+      if lined.list is some(list) {
         <ListHeading list={contest.lists[list]} position={list}/>
       } else {
         <div class="list-heading">
@@ -21,13 +17,13 @@ pub view Sheet(contest: Contest, paper: Paper, buttons: view(Size, Line)) {
       }
     </header>
     <ol>
-      for at, line in paper.lines key at {
+      for at, line in lined.lines key at {
         <li>
           <span class="line-number" aria-hidden="true">"{at + 1}"</span>
           <div class="line">
             <Names contest={contest} line={line}/>
             if line.vote is none {
-              owner = paper.list.map(list => contest.lists[list].short_name) else "nobody"
+              owner = lined.list.map(list => contest.lists[list].short_name) else "nobody"
               <small class="muted">"Empty, counts for {owner}"</small>
             }
           </div>
@@ -56,20 +52,20 @@ view Names(contest: Contest, line: Line) {
 }
 
 // A block for each line, in the color of the list that it counts for, and the same in figures.
-pub view Breakdown(contest: Contest, paper: Paper) {
-  live unused = if paper.list is none { paper.empty_lines() } else { 0 }
+pub view Breakdown(contest: Contest, lined: LinedBallot) {
+  live unused = if lined.list is none { lined.empty_lines() } else { 0 }
 
   <div class="breakdown">
     <div class="blocks" aria-hidden="true">
       for list in 0..contest.lists.size {
-        for block in 0..paper.lines_for(list) key block { <span class="tint-{tint(list)}"></span> }
+        for block in 0..lined.lines_for(list) key block { <span class="tint-{tint(list)}"></span> }
       }
       for block in 0..@unused key block { <span></span> }
     </div>
     <ul aria-label="Where your votes go" aria-live="polite">
-      for position, list in contest.lists if paper.lines_for(position) > 0 {
+      for position, list in contest.lists if lined.lines_for(position) > 0 {
         <li class="tint-{tint(position)}">
-          "{paper.lines_for(position).with_noun("vote", "votes")} for {list.short_name}"
+          "{lined.lines_for(position).with_noun("vote", "votes")} for {list.short_name}"
         </li>
       }
       if @unused > 0 { <li>"{@unused} unused"</li> }

@@ -1,4 +1,4 @@
-.sheet {
+.ballot-card {
   padding: clamp(.75rem, 3vw, 1.5rem);
   border: 1px solid var(--border);
   border-radius: 3px;

@@ -1,4 +1,4 @@
-// A ballot as it's being filled in. As on real paper, each name stays on the line where it was put.
+// An online ballot as it's being filled in. Each name stays on the line where it was put.
 import ../../share/ballot { Ballot, Vote }
 import ../../share/election { Contest }
 
@@ -11,10 +11,10 @@ pub fn Line.written_in(self) -> Vote? {
   if @vote == @printed { none } else { @vote }
 }
 
-pub data Paper { list: Size?, lines: List<Line> }
+pub data LinedBallot { list: Size?, lines: List<Line> }
 
 // A list as its association offers it, or a blank sheet.
-pub fn Paper.new(contest: Contest, list: Size?) -> Paper {
+pub fn LinedBallot.new(contest: Contest, list: Size?) -> LinedBallot {
   var lines = List.filled(contest.details.seats, Line {})
   if list is some(chosen) {
     for place in 0..contest.lists[chosen].candidates.size {
@@ -23,46 +23,46 @@ pub fn Paper.new(contest: Contest, list: Size?) -> Paper {
     }
   }
 
-  Paper { list, lines }
+  LinedBallot { list, lines }
 }
 
 // Lays out a valid ballot. Printed names go first, so that nobody else takes their lines.
-pub fn Paper.showing(contest: Contest, ballot: Ballot) -> Paper {
-  var paper = Paper(contest, ballot.list)
-  for edit line in paper.lines {
+pub fn LinedBallot.showing(contest: Contest, ballot: Ballot) -> LinedBallot {
+  var lined = LinedBallot(contest, ballot.list)
+  for edit line in lined.lines {
     if line.vote is some(vote) and not ballot.votes.has(vote) { line.vote = none }
   }
 
   for at, vote in ballot.votes {
     so_far = ballot.votes[..at + 1].count(other => other == vote)
-    if paper.ballot().count_for(vote) < so_far { paper.add(vote) }
+    if lined.ballot().count_for(vote) < so_far { lined.add(vote) }
   }
 
-  paper
+  lined
 }
 
-pub fn Paper.ballot(self) -> Ballot {
+pub fn LinedBallot.ballot(self) -> Ballot {
   Ballot { list: @list, votes: @lines.filter_map(line => line.vote) }
 }
 
-// Whether the paper counts just as this ballot does. The order of the lines makes no difference.
-pub fn Paper.matches(self, ballot: Ballot) -> Bool {
+// Whether it counts just as this ballot does. The order of the lines makes no difference.
+pub fn LinedBallot.matches(self, ballot: Ballot) -> Bool {
   own = @ballot()
   own.list == ballot.list
     and own.votes.size == ballot.votes.size
     and own.votes.all(vote => own.count_for(vote) == ballot.count_for(vote))
 }
 
-pub fn Paper.empty_lines(self) -> Int { @lines.count(line => line.vote is none) }
+pub fn LinedBallot.empty_lines(self) -> Int { @lines.count(line => line.vote is none) }
 
-pub fn Paper.lines_for(self, list: Size) -> Int {
+pub fn LinedBallot.lines_for(self, list: Size) -> Int {
   @lines.count(line => if line.vote is some(vote) { vote.list == list } else { @list == list })
 }
 
-pub fn Paper.strike(edit self, line: Size) { @lines[line].vote = none }
+pub fn LinedBallot.strike(edit self, line: Size) { @lines[line].vote = none }
 
 // Says why a vote can't be added, or returns none if it can.
-pub fn Paper.obstacle(self, contest: Contest, vote: Vote) -> Text? {
+pub fn LinedBallot.obstacle(self, contest: Contest, vote: Vote) -> Text? {
   if @empty_lines() == 0 { return "Every line is taken. Strike a name to make room." }
   var longer = @ballot()
   longer.votes.push(vote)
@@ -71,7 +71,7 @@ pub fn Paper.obstacle(self, contest: Contest, vote: Vote) -> Text? {
 
 // Restores the name if it was struck from a line that's still empty. Otherwise it's written on the
 // first empty line.
-pub fn Paper.add(edit self, vote: Vote) {
+pub fn LinedBallot.add(edit self, vote: Vote) {
   at = @lines.find_where(line => line.vote is none and line.printed == vote)
     else @lines.find_where(line => line.vote is none)
     else panic("the caller has checked that there's room")
