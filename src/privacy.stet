@@ -278,8 +278,12 @@ pub fn ticks_set(edit twins: Twins, call: Call, address_or_number: Text, has_com
   })
 }
 
-pub fn sheets_enter(edit twins: Twins, call: Call, written: Written, dialog_attempt: Attempt?) -> Alike
-    fails nothing {
+pub fn sheets_enter(
+  edit twins: Twins,
+  call: Call,
+  written: Written,
+  dialog_attempt: Attempt?,
+) -> Alike fails nothing {
   claim result
 
   writes_alike(edit twins.one, edit twins.other, call, (db, tx) => {

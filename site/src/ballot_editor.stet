@@ -77,7 +77,14 @@ pub view BallotEditor(
   }
 }
 
-view LineButtons(contest: Contest, lined: LinedBallot, line: Line, number: Int, on.add: Vote, on.strike) {
+view LineButtons(
+  contest: Contest,
+  lined: LinedBallot,
+  line: Line,
+  number: Int,
+  on.add: Vote,
+  on.strike,
+) {
   // On a phone, the other candidates are out of sight below the ballot.
   if line.vote is none and line.printed is none {
     <button class="ghost small narrow-only" on.click={Window.focus("picker")}>"Find a name"</button>

@@ -120,13 +120,21 @@ view StartingPoints(contest: Contest, on.choose: LinedBallot) {
       <p class="muted">
         "Pick every name yourself, from any list. Lines that you leave empty count for nobody."
       </p>
-      <footer><button on.click={on.choose(LinedBallot(contest, none))}>"Start blank"</button></footer>
+      <footer>
+        <button on.click={on.choose(LinedBallot(contest, none))}>"Start blank"</button>
+      </footer>
     </article>
   </div>
   <VotingGuide/>
 }
 
-view CastBallot(contest: Contest, own: OwnBallot, is_open: Bool, on.revise: LinedBallot, on.restart) {
+view CastBallot(
+  contest: Contest,
+  own: OwnBallot,
+  is_open: Bool,
+  on.revise: LinedBallot,
+  on.restart,
+) {
   live shown = LinedBallot.showing(contest, own.ballot)
 
   <div class="desk">

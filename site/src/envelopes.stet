@@ -54,7 +54,12 @@ pub view Envelopes(id: Text, may_change: Bool) {
   fn tick(address_or_number: Text) {
     was = await set(address_or_number, true)
     @typed = ""
-    voter: Text = if was.name.is_empty() { was.address_or_number } else { "{was.address_or_number} {was.name}" }
+    voter: Text = if was.name.is_empty() {
+      was.address_or_number
+    } else {
+      "{was.address_or_number} {was.name}"
+    }
+
     if was.has_come {
       toasts.show("{voter} was already ticked off.", kind: :warning)
     } else {

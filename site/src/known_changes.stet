@@ -25,8 +25,8 @@ pub helper following(progress: Progress) {
     @own_before_saving = progress.own_changes
   }
 
-  // Call this when a refusal has told the officer of another's change. It leaves the work to a task,
-  // since its caller still has the progress from before the question.
+  // Call this when a refusal has told the officer of another's change. It leaves the work to a
+  // task, since its caller still has the progress from before the question.
   pub fn catch_up() { @warnings += 1 }
 
   task follow_warnings {

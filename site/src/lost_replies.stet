@@ -1,8 +1,8 @@
 // Letting an officer press again after a lost reply.
 import calls { CallError }
 
-// The page would refuse the next press of the same form or button, in case it saved twice. Where the
-// server sees to that, give the control this `key`, so that it's drawn anew.
+// The page would refuse the next press of the same form or button, in case it saved twice. Where
+// the server sees to that, give the control this `key`, so that it's drawn anew.
 pub helper redrawing() {
   pub var key = 0
 

@@ -55,7 +55,8 @@ view RollScreen(
     page_size: @page_size,
   }
 
-  // This can't use `query`, since an awaited query's arguments may only use the screen's parameters.
+  // This can't use `query`, since an awaited query's arguments may only use the screen's
+  // parameters.
   live found = await Server.roll.list(id, Query {
     search: @search,
     filter: @filter,
@@ -122,7 +123,13 @@ view RollScreen(
     }
   </DataTable>
   if @adding is some((kind, dialog_attempt)) {
-    <AddDialog id={id} kind={kind} dialog_attempt={dialog_attempt} is_final={not @is_draft} on.close={@adding = none}/>
+    <AddDialog
+      id={id}
+      kind={kind}
+      dialog_attempt={dialog_attempt}
+      is_final={not @is_draft}
+      on.close={@adding = none}
+    />
   }
 }
 
@@ -141,9 +148,9 @@ view RemoveButton(id: Text, voter: Voter) {
   </button>
 }
 
-table VoterKind | title: Str | label: Str {
-  by_address | "New voters" | "Email addresses"
-  on_paper | "New paper voters" | "Staff numbers and names"
+table VoterKind | title: Str         | label: Str {
+  by_address    | "New voters"       | "Email addresses"
+  on_paper      | "New paper voters" | "Staff numbers and names"
 }
 
 view AddDialog(id: Text, kind: VoterKind, dialog_attempt: Attempt, is_final: Bool, on.close) {

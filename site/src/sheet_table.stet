@@ -77,7 +77,8 @@ pub view Sheets(id: Text, contest: Contest, may_change: Bool) {
       contest={contest}
       was={none}
       on.save={
-        number = await Server.sheets.enter(id, value, dialog_attempt: @entering, _attempt: attempt.fresh())
+        number =
+          await Server.sheets.enter(id, value, dialog_attempt: @entering, _attempt: attempt.fresh())
         toasts.show("That's sheet {number}.", kind: :success)
       }
       on.close={@entering = none}
