@@ -2,7 +2,8 @@
 import calls { Seen }
 import server/backend { Staff, Tx }
 import server/jobs
-import server/private_rows { Private }
+import server/private_rows
+import server/store
 import ../share/ballot { Ballot }
 import ./access
 import ./count
@@ -117,48 +118,31 @@ pub fn close(edit db: State, tx: Tx, id: Str) {
 
   var ballots = open_box(db, id)
   from_paper = counted_sheets(db, id)
-  sheets = db.sheets.count_under(id)
-  paper = PaperOutcome {
-    sheets,
-    spoiled: sheets - from_paper.size,
-    signers: signing.signers(db, id),
-  }
-
+  paper = if saved.phase is :signed(_) { paper_outcome(db, id, from_paper.size) } else { none }
   ballots.append(from_paper)
 
   seed = Random.below(Int.max_value())
-  outcome = Outcome {
-    closed_at,
-    count: count.of(saved.contest, ballots, seed),
-    paper: if saved.phase is :signed(_) { paper } else { none },
-  }
-
+  outcome = Outcome { closed_at, count: count.of(saved.contest, ballots, seed), paper }
   db.elections.put(id, Election { ..saved, phase: :closed(outcome) })
   record.add(edit db, tx, id, event)
 }
 
+fn paper_outcome(db: State, id: Str, unspoiled: Size) -> PaperOutcome {
+  sheets = db.sheets.count_under(id)
+  PaperOutcome { sheets, spoiled: sheets - unspoiled, signers: signing.signers(db, id) }
+}
+
 fn counted_sheets(db: State, id: Str) -> List<Ballot> {
-  spec own = db.sheets.entries().filter(((key, _)) => key.0 == id)
   claim result == db.sheets_in(id)
 
-  rows = db.sheets.all().under(id).to_list()
-  prove every row in rows { row.0.0 == id }
-  prove every row in rows { identical(db.sheets.row(row.0), some(row.1)) }
-  prove every row in rows { db.sheets.entries().has(row) }
-  prove every row in rows { own.has(row) }
-  prove every row in own { rows.map(it => it.0).has(row.0) }
-  prove every row in own { rows.has(row) }
-  prove rows.strictly_sorted((a, b) => a.0 < b.0)
-  prove own.strictly_sorted((a, b) => a.0 < b.0)
-  proof same_members_sorted(rows, own, (a, b) => a.0 < b.0)
-  rows.filter_map(((_, sheet)) => sheet.counted)
+  rows_of(db.sheets, id).filter_map(((_, sheet)) => sheet.counted)
 }
 
 fn open_box(db: State, id: Str) -> List<Ballot> {
   claim result == db.ballots_in(id)
 
   var ballots = List<Ballot>()
-  rows = rows_of(db, id)
+  rows = rows_of(db.ballots, id)
   for done, (_, sealed) in rows {
     invariant ballots == rows[..done].filter_map(((_, it)) => state.contents(it)?.ballot)
 
@@ -169,15 +153,19 @@ fn open_box(db: State, id: Str) -> List<Ballot> {
   ballots
 }
 
-// The walk and the filter have the same rows, both in the order of their keys, so they're equal.
-fn rows_of(db: State, id: Str) -> List<(RollKey, Private<CastBallot>)> {
-  spec own = db.ballots.entries().filter(((key, _)) => key.0 == id)
+// One election's rows. The walk and the filter have the same ones, both in the order of their keys,
+// so they're equal.
+fn rows_of<K: store.SavedKey, V: Copy + Owned>(
+  table: store.Table<(Text, K), V>,
+  id: Str,
+) -> List<((Text, K), V)> {
+  spec own = table.entries().filter(((key, _)) => key.0 == id)
   claim identical(result[..], own)
 
-  rows = db.ballots.all().under(id).to_list()
+  rows = table.all().under(id).to_list()
   prove every row in rows { row.0.0 == id }
-  prove every row in rows { identical(db.ballots.row(row.0), some(row.1)) }
-  prove every row in rows { db.ballots.entries().has(row) }
+  prove every row in rows { identical(table.row(row.0), some(row.1)) }
+  prove every row in rows { table.entries().has(row) }
   prove every row in rows { own.has(row) }
   prove every row in own { rows.map(it => it.0).has(row.0) }
   prove every row in own { rows.has(row) }
