@@ -3,6 +3,7 @@ import test_tabs { css, role }
 import server/scenarios { TestClient, becomes_true, kill, start, wait }
 import ./account { joined, signed_in }
 import ./main { play }
+import ./outages { lost_replies, lost_requests, press_in_vain }
 import ./people
 import ./people { appointed }
 import ./polls
@@ -291,10 +292,7 @@ test "a voter whose changes were saved, but who got no reply, isn't told that th
     ann.send(casting(id, ballot_for(0, [])))
     tab = ann.open_tab("/elections/{id}/ballot")
     for button in ["Change my ballot", "Add Eva", "Review and cast"] { tab.click(button) }
-    tab.set_network(:lost_reply(50))
-    tab.click("Cast my ballot")
-    wait(1m)
-    tab.set_network(:ok)
+    press_in_vain(tab, "Cast my ballot")
     admin.send(closing_early(admin, id))
     expect becomes_true(1m, () => tab.is_visible("Your ballot is in the box"))
     expect tab.is_visible("1 vote for TEC")
@@ -315,10 +313,7 @@ test "whatever became of a cast, the page calls a ballot uncast just if it isn't
     tab.click("Add Anna")
 
     tab.click("Review and cast")
-    tab.set_network(each(:lost_request(50), :lost_reply(50)))
-    tab.click("Cast my ballot")
-    wait(1m)
-    tab.set_network(:ok)
+    press_in_vain(tab, "Cast my ballot", each(lost_requests, lost_replies))
     wait(1m)
     tab.click("Go back")
     for button in each([], ["Add Bruno"], ["Strike Anna on line 2"]) { tab.click(button) }

@@ -2,6 +2,7 @@ import test_tabs { css }
 import server/scenarios { becomes_true, wait }
 import ./account { joined, signed_in }
 import ./main { play }
+import ./outages { press_unanswered, reconnect, wait_until_free_to_leave }
 import ./samples { ballot_for, board, casting, opened, prepared }
 
 with scenarios
@@ -112,13 +113,11 @@ test "a late reply leaves what an officer has typed in a later dialog" with test
     tab.click(dialog.opener)
     tab.type(dialog.field, dialog.first)
     if dialog is :election { tab.type("Seats to fill", "5") }
-    tab.set_network(:lost_reply(50))
-    tab.click(dialog.save)
-    wait(31s)
+    press_unanswered(tab, dialog.save)
+    wait_until_free_to_leave()
     for button in ["Cancel", dialog.opener] { tab.click(button) }
     tab.type(dialog.field, dialog.later)
-    tab.set_network(:ok)
-    wait(1m)
+    reconnect(tab)
     expect tab.is_visible(dialog.field) and tab.value(dialog.field) == dialog.later
   })
 }

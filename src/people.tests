@@ -7,6 +7,7 @@ import server/scenarios {
 }
 import ./account { joined, mailed_code, post_join_with_code, signed_in }
 import ./main { play }
+import ./outages { press_in_vain }
 import ./people
 import ./reset
 import ./roles { Role }
@@ -146,10 +147,12 @@ test "a change to an account whose reply was lost, and which has been undone, is
       admin.send(Server.people.set_disabled(id, false))
       admin.send(Server.people.set_role(id, :officer))
       wait(10s)
-      if is_lost { tab.set_network(:lost_reply(50)) }
-      tab.click(button)
-      wait(1m)
-      tab.set_network(:ok)
+      if is_lost {
+        press_in_vain(tab, button)
+      } else {
+        tab.click(button)
+        wait(1m)
+      }
 
       // The page may stop a press once, if it says so.
       if tab.screen().contains("this one wasn't sent") { tab.click(button) }

@@ -6,6 +6,7 @@ import ./account { joined, signed_in }
 import ./elections
 import ./lists
 import ./main { play }
+import ./outages { press_unanswered, reconnect, wait_until_free_to_leave }
 import ./roll
 import ./samples { board, contest_of, friday, list_of, opened, prepared }
 
@@ -134,14 +135,12 @@ test "a late reply to an extension leaves the next dialog open" with test_tabs {
     tab = admin.open_tab("/elections/{opened(admin, ["ann"])}")
     tab.click("Extend voting")
     tab.type("Closing day", "2027-03-06")
-    tab.set_network(:lost_reply(50))
-    tab.click("Extend it")
-    wait(31s)
+    press_unanswered(tab, "Extend it")
+    wait_until_free_to_leave()
     tab.click("Cancel")
     tab.click("Extend voting")
     tab.type("Closing day", "2027-03-07")
-    tab.set_network(:ok)
-    wait(30s)
+    reconnect(tab, and_wait: 30s)
     expect tab.value("Closing day") == "2027-03-07"
   })
 }

@@ -5,6 +5,7 @@ import server/scenarios { wait }
 import ./account { joined, signed_in }
 import ./elections
 import ./main { play }
+import ./outages { press_in_vain }
 import ./state { Entry }
 import ./people { appointed }
 import ./record
@@ -233,13 +234,17 @@ test "a change to a roll whose reply was lost, and which has been undone, is mad
       }
 
       wait(10s)
-      if is_lost { tab.set_network(:lost_reply(50)) }
       tab.click(steps[0])
       if is_added { tab.type(steps[1], steps[2]) }
-      tab.click(if is_added { "Add to the roll" } else { "Take them off" })
-      wait(1m)
-      tab.set_network(:ok)
-      if is_added and is_lost { tab.click("Cancel") }
+      save = if is_added { "Add to the roll" } else { "Take them off" }
+      if is_lost {
+        press_in_vain(tab, save)
+        if is_added { tab.click("Cancel") }
+      } else {
+        tab.click(save)
+        wait(1m)
+      }
+
       expect admin.send(Server.roll.list(id, Query {})).total == Int(is_added)
     }
   })

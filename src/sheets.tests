@@ -7,6 +7,7 @@ import ../share/ballot { Ballot, Vote }
 import ../share/election { CandidateList }
 import ./account { signed_in }
 import ./main { play }
+import ./outages { lost_replies, lost_requests, press_in_vain, press_unanswered, reconnect, unsure }
 import ./record
 import ./signing { list_votes, signature }
 import ./ticks
@@ -249,11 +250,14 @@ test "a sheet whose reply is lost is saved once, and another just like it is sav
     tab = olga.open_tab("/elections/{id}/paper-count")
     fill_in(tab, "Nurses", ["Tom"])
     is_given_up = each(false, true)
-    tab.set_network(:lost_reply(if is_given_up { 50 } else { 1 }))
-    tab.click("Save sheet")
-    wait(1m)
-    tab.set_network(:ok)
-    if is_given_up { tab.click("Save sheet") }
+    if is_given_up {
+      press_in_vain(tab, "Save sheet")
+      tab.click("Save sheet")
+    } else {
+      press_unanswered(tab, "Save sheet", :lost_reply(1))
+      wait(1m)
+    }
+
     expect listed(olga, id) == [(1, sheet_for(0, ["Tom"]))]
 
     fill_in(tab, "Nurses", ["Tom"])
@@ -476,8 +480,7 @@ test "whatever is pressed, typed or dragged during a save, the sheet is saved as
       tab.click("Repeat Nina below line 3")
     }
 
-    tab.set_network(:lost_request(50))
-    tab.click("Save sheet")
+    press_unanswered(tab, "Save sheet", lost_requests)
     controls =
       tab.bounding_boxes(css("dialog :is(button, input, select):not(footer *, #notices *)"))
     handles = tab.bounding_boxes(css("dialog li button:not(.mention button)"))
@@ -541,8 +544,7 @@ test "however an officer tries to leave a save, and whenever, its reply leaves a
     patience = each(0s, 31s)
     for done, way in WayOut.all {
       fill_in_nurses(tab)
-      tab.set_network(:lost_reply(50))
-      tab.click("Save sheet")
+      press_unanswered(tab, "Save sheet")
       wait(patience)
       match way {
         :cancel => if tab.is_enabled("Cancel") { tab.click("Cancel") }
@@ -560,8 +562,7 @@ test "however an officer tries to leave a save, and whenever, its reply leaves a
 
       has_left = tab.count(role(:dialog)) == 0
       if has_left { fill_in(tab, "Technicians", ["Tom"]) }
-      tab.set_network(:ok)
-      wait(30s)
+      reconnect(tab, and_wait: 30s)
       expect listed(olga, id).size == done + 1
       expect names_on(tab) == if has_left { ["Tom"] } else { [] }
       if has_left { tab.click("Cancel") }
@@ -571,16 +572,13 @@ test "however an officer tries to leave a save, and whenever, its reply leaves a
 
 // ## After a lost reply
 
-const unsure = "This may or may not have been saved. Please check."
-
 test "after a lost reply, the same dialog gives one sheet, and a new dialog gives another"
     with test_tabs {
   play(() => {
     (id, olga, _) = at_paper_count(with_thirteen_on_paper)
     tab = olga.open_tab("/elections/{id}/paper-count")
     fill_in_nurses(tab)
-    tab.set_network(:lost_reply(50))
-    tab.click("Save sheet")
+    press_unanswered(tab, "Save sheet")
     expect becomes_true(1m, () => tab.is_visible(unsure))
     expect tab.is_focused("Save sheet")
     tab.set_network(:ok)
@@ -605,19 +603,13 @@ test "whatever follows a failed save, each paper gets at most one sheet, as it w
   play(() => {
     (id, olga, _) = at_paper_count(with_thirteen_on_paper)
     tab = olga.open_tab("/elections/{id}/paper-count")
-    (fault, arrives) = each<(NetworkMode, Bool)>(
-      (:lost_reply(50), true),
-      (:lost_request(50), false),
-      (:offline, false),
-    )
+    (outage, arrives) =
+      each<(NetworkMode, Bool)>((lost_replies, true), (lost_requests, false), (:offline, false))
 
     var papers = List<Written>()
     for sequel in Sequel.all {
       fill_in_nurses(tab)
-      tab.set_network(fault)
-      tab.click("Save sheet")
-      wait(1m)
-      tab.set_network(:ok)
+      press_in_vain(tab, "Save sheet", outage)
       if arrives { papers.push(unchanged(0)) }
 
       is_new_paper = sequel is :paper_alike | :paper_unlike
@@ -651,10 +643,7 @@ test "a sheet that was deleted after its reply was lost is entered anew" with te
     (id, olga, omar) = at_paper_count(with_thirteen_on_paper)
     tab = olga.open_tab("/elections/{id}/paper-count")
     fill_in_nurses(tab)
-    tab.set_network(:lost_reply(50))
-    tab.click("Save sheet")
-    wait(1m)
-    tab.set_network(:ok)
+    press_in_vain(tab, "Save sheet")
     omar.send(Server.sheets.delete(id, 1, Seen.of(0)))
     tab.click("Save sheet")
     expect tab.is_visible("That's sheet 2.") and listed(olga, id) == [(2, unchanged(0))]

@@ -5,6 +5,7 @@ import extra/data_table { Query }
 import server/scenarios { TestClient, becomes_true, kill, start, wait }
 import ./account { signed_in }
 import ./main { play }
+import ./outages { press_in_vain }
 import ./people
 import ./people { id_of }
 import ./record
@@ -652,10 +653,7 @@ test "an officer's own tick doesn't stop her signature if its reply is lost, but
 
     wait(5s)
     tab.type("Staff number or email", "113")
-    tab.set_network(:lost_reply(50))
-    tab.click("Tick off")
-    wait(1m)
-    tab.set_network(:ok)
+    press_in_vain(tab, "Tick off")
     sign_on(tab)
     expect olga.send(Server.signing.progress(id)).has_signed == not is_elsewhere
   })

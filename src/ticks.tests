@@ -1,9 +1,11 @@
 import tasks
-import test_server { NetworkMode }
 import test_tabs { BrowserTab, css, role }
 import server/scenarios { TestClient, anonymous, checkpoint, wait }
 import ./account { mailed_code, signed_in }
 import ./main { play }
+import ./outages {
+  every_outage, in_vain, lost_replies, press_unanswered, reconnect, unsure, wait_until_given_up,
+}
 import ./people
 import ./people { id_of, invite_eve }
 import ./record
@@ -288,10 +290,9 @@ test "a tick whose reply was lost, and which has been undone, is made again" wit
     (id, olga, omar) = at_paper_count()
     tab = olga.open_tab("/elections/{id}/paper-count")
     tab.type("Staff number or email", "101")
-    tab.set_network(:lost_reply(50))
-    tab.click("Tick off")
-    wait(1m)
-    expect tab.is_visible("This may or may not have been saved. Please check.")
+    press_unanswered(tab, "Tick off")
+    wait_until_given_up()
+    expect tab.is_visible(unsure)
     expect tab.value("Staff number or email") == "101"
     tab.set_network(:ok)
     expect omar.send(Server.ticks.set(id, "101", false)).has_come
@@ -317,20 +318,18 @@ test "whatever became of an earlier try, the next press ticks or undoes" with te
     (id, olga, omar) = at_paper_count()
     tab = olga.open_tab("/elections/{id}/paper-count")
     has_come = each(true, false)
-    faults: List<NetworkMode> = [:lost_reply(50), :lost_request(50), :offline]
-    for fault in faults {
+    for outage in every_outage {
       for pause in [5s, 1m] {
         _ = omar.send(Server.ticks.set(id, "101", not has_come))
         wait(10s)
-        tab.set_network(fault)
+        tab.set_network(outage)
         set_on(tab, has_come)
 
         // Omar takes it back while her page is still waiting, or after it has given up.
         wait(pause)
         _ = omar.send(Server.ticks.set(id, "101", not has_come))
-        wait(1m)
-        tab.set_network(:ok)
-        wait(10s)
+        wait_until_given_up()
+        reconnect(tab, and_wait: 10s)
         set_on(tab, has_come)
         expect ticked(olga, id).has("101") == has_come
       }
@@ -399,10 +398,10 @@ test "the field is empty and isn't red after a tick, and is red after a refusal"
 test "the field keeps a number whose reply was lost, until it's ticked off" with test_tabs {
   play(() => {
     (id, olga, tab) = tab_for_ticking()
-    tab.set_network(:lost_reply(50))
+    tab.set_network(lost_replies)
     enter(tab, "101")
-    wait(1m)
-    expect tab.is_visible("This may or may not have been saved. Please check.")
+    wait_until_given_up()
+    expect tab.is_visible(unsure)
     expect tab.value(field) == "101" and tab.is_focused(field)
     tab.set_network(:ok)
     expect signed_in("omar").send(Server.ticks.set(id, "101", false)).has_come
@@ -452,13 +451,9 @@ test "the field is red after just the entries that are refused, whatever came be
       }
     }
 
-    faults: List<NetworkMode> = [:lost_reply(50), :lost_request(50), :offline]
-    for fault in faults {
+    for outage in every_outage {
       for entry in Entry.all {
-        tab.set_network(fault)
-        enter(tab, "102")
-        wait(1m)
-        tab.set_network(:ok)
+        in_vain(tab, outage, () => enter(tab, "102"))
         wait(10s)
         expect_answer(tab, entry, by_mouse)
       }
@@ -471,12 +466,11 @@ test "a late reply to a tick leaves no red, and keeps the next number that was t
   play(() => {
     (id, olga, tab) = tab_for_ticking()
     next = each("", "102")
-    tab.set_network(:lost_reply(50))
+    tab.set_network(lost_replies)
     enter(tab, "101")
     wait(each(3s, 33s))
     if not next.is_empty() { tab.type(field, next) }
-    tab.set_network(:ok)
-    wait(1m)
+    reconnect(tab)
     expect ticked(olga, id) == ["101"] and tab.value(field) == next and not is_red(tab)
   })
 }

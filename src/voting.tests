@@ -4,6 +4,9 @@ import server/scenarios { TestClient, anonymous, kill, start, wait }
 import ./account { joined, signed_in }
 import ./elections
 import ./main { play }
+import ./outages {
+  lost_replies, lost_requests, press_unanswered, reconnect, wait_until_free_to_leave,
+}
 import ./people { appointed }
 import ./polls
 import ./roll
@@ -225,21 +228,20 @@ fn cast_unanswered() -> (Text, TestClient, BrowserTab) {
   (id, ben) = (under_way(with_ben_to_vote), signed_in("ben"))
   tab = ben.open_tab("/elections/{id}/ballot")
   tab.click("Start from NUR")
-  tab.set_network(:lost_reply(50))
-  review_and_cast(tab)
+  tab.click("Review and cast")
+  press_unanswered(tab, "Cast my ballot")
   (id, ben, tab)
 }
 
 fn go_back_and_press(tab: BrowserTab, buttons: [Str]) {
-  wait(31s)
+  wait_until_free_to_leave()
   tab.click("Go back")
   for button in buttons { tab.click(button) }
 }
 
 fn recover(tab: BrowserTab) {
   wait(3s)
-  tab.set_network(:ok)
-  wait(1m)
+  reconnect(tab)
 }
 
 fn in_box(voter: TestClient, id: Str) -> Ballot? { voter.send(Server.voting.mine(id))?.ballot }
@@ -326,8 +328,8 @@ test "however a cast ends, the screen keeps what the voter did meanwhile, and it
     if earlier is not none { tab.click("Start a new one") }
     tab.click("Start from NUR")
     has_arrived = each(true, false)
-    tab.set_network(if has_arrived { :lost_reply(50) } else { :lost_request(50) })
-    review_and_cast(tab)
+    tab.click("Review and cast")
+    press_unanswered(tab, "Cast my ballot", if has_arrived { lost_replies } else { lost_requests })
     go_back_and_press(tab, [])
     for button in later_presses[each(0..later_presses.size)] {
       if tab.is_visible(button) and tab.is_enabled(button) { tab.click(button) }
