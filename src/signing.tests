@@ -13,8 +13,8 @@ import ./samples {
   at_paper_count, committee, friday, opened, settled_outcome_of, sheet_for, unchanged,
   with_four_addresses, with_thirteen_on_paper,
 }
+import ./sheet_dialog { fill_in }
 import ./sheets
-import ./sheets { fill_in }
 import ./state { Outcome, PaperOutcome }
 import ./ticks
 
