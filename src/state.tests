@@ -34,46 +34,64 @@ fn put_paper_voter(edit db: State, number: Str, id: Str = "open", by: Text? = "a
   })
 }
 
-// Returns whether the rules let `user_id` make this edit, while an election is open. By default
-// Ann and Bo are on its roll, Bo has voted, and Cy isn't on the roll.
+fn set_phase(edit db: State, phase: Phase, id: Str = "open") {
+  db.elections.put(id, Election { ..open_board(), phase })
+}
+
+// An election in each phase after the draft, with that phase for its id. They're all there in each
+// test, so that a rule which looks at the wrong one is caught. Ann, Bo and Cy have accounts, and
+// the parameters describe the open election.
+fn four_elections(
+  roll: [Str] = ["ann", "bo"],
+  voted: [Str] = ["bo"],
+  on_paper: [Str] = [],
+) -> State {
+  var db = State {}
+  for name in ["ann", "bo", "cy"] { db.addresses.put(name, "{name}@x.org") }
+
+  db.elections.put("open", open_board())
+  db.record.put(("open", 0), entry_by("olga"))
+  for name in roll { db.roll.put(("open", "{name}@x.org"), Moment.epoch()) }
+  for name in voted { put_ballot(edit db, name) }
+  for number in on_paper { put_paper_voter(edit db, number, by: none) }
+
+  set_phase(edit db, :counting(deadline), "counting")
+  for name in ["ann", "bo"] { db.roll.put(("counting", "{name}@x.org"), Moment.epoch()) }
+  put_ballot(edit db, "bo", id: "counting")
+  for number in ["101", "102"] { put_paper_voter(edit db, number, "counting", by: none) }
+  db.paper_counts.put("counting", PaperCount { last_number: 3 })
+
+  set_phase(edit db, :signed(deadline), "signed")
+  put_paper_voter(edit db, "101", "signed", by: none)
+
+  db.elections.put("closed", closed_board())
+  db
+}
+
+// The same four, with a paper voter on the open roll.
+fn with_paul() -> State { four_elections(on_paper: ["101"]) }
+
+// The same four, with the paper count further on.
+fn counted_so_far(signer: Text? = none, ticked: [Str] = [], first_sheet: Sheet? = none) -> State {
+  var db = four_elections()
+  db.paper_counts.put("counting", PaperCount { ..db.paper_count("counting"), first: signer })
+  for number in ticked { db.ticks.put(("counting", number), ()) }
+  if first_sheet is some(sheet) { db.sheets.put(("counting", 1), sheet) }
+  db
+}
+
+// Returns whether the rules let `user_id` make this edit to `before`.
 fn is_allowed(
   user_id: Str,
   role: Int = 0,
   now: Moment = Moment.epoch(),
-  roll: [Str] = ["ann", "bo"],
-  voted: [Str] = ["bo"],
-  on_paper: [Str] = [],
-  signer: Text? = none,
-  ticked: [Str] = [],
-  first_sheet: Sheet? = none,
+  before: State = four_elections(),
   make_edit: fn(edit State),
 ) -> Bool {
-  var before = State {}
-  before.elections.put("open", open_board())
-  before.elections.put("closed", closed_board())
-  set_phase(edit before, :counting(deadline), "counting")
-  for number in ["101", "102"] { put_paper_voter(edit before, number, "counting", by: none) }
-  for name in ["ann", "bo"] {
-    before.roll.put(("counting", "{name}@x.org"), Moment.epoch())
-  }
-
-  put_ballot(edit before, "bo", id: "counting")
-  before.paper_counts.put("counting", PaperCount { last_number: 3, first: signer })
-  for number in ticked { before.ticks.put(("counting", number), ()) }
-  if first_sheet is some(sheet) { before.sheets.put(("counting", 1), sheet) }
-  set_phase(edit before, :signed(deadline), "signed")
-  put_paper_voter(edit before, "101", "signed", by: none)
-  for name in roll { before.roll.put(("open", "{name}@x.org"), Moment.epoch()) }
-  for name in ["ann", "bo", "cy"] { before.addresses.put(name, "{name}@x.org") }
-  before.record.put(("open", 0), entry_by("olga"))
-  for name in voted { put_ballot(edit before, name) }
-  for number in on_paper { put_paper_voter(edit before, number, by: none) }
   var after = copy before, tx = saved_state.fake_tx(user_id, now, role)
 
   // These are for the rule that changes are recorded, which would otherwise hide a gap in another.
-  for id in ["open", "counting", "signed", "closed"] {
-    after.record.put((id, 1), entry_by(user_id))
-  }
+  for id in before.elections.all().keys() { after.record.put((id, 1), entry_by(user_id)) }
 
   make_edit(edit after)
   saved_state.run_rules(before, after, edit tx)
@@ -151,7 +169,12 @@ test "a voter comes off a draft's roll, but not as it opens or afterward" {
   after.elections.put("board", open_board())
   expect not changes.keeps_voters(before, after)
 
-  expect not is_allowed("cy", officer, voted: [], db => db.roll.remove(("open", "ann@x.org")))
+  expect not is_allowed(
+    "cy",
+    officer,
+    before: four_elections(voted: []),
+    db => db.roll.remove(("open", "ann@x.org")),
+  )
 }
 
 test "a voter who's added after opening is saved with the true time and officer, and nobody else is" {
@@ -176,19 +199,30 @@ test "an invalid ballot can't be saved" {
 fn close(edit db: State) { db.elections.put("open", closed_board()) }
 
 test "only an officer closes an election before its time" {
-  expect is_allowed("ann", officer, voted: ["ann", "bo"], db => close(edit db))
+  expect is_allowed(
+    "ann",
+    officer,
+    before: four_elections(voted: ["ann", "bo"]),
+    db => close(edit db),
+  )
   expect is_allowed("", now: deadline, db => close(edit db))
-  expect not is_allowed("", now: deadline - 1ms, voted: ["ann", "bo"], db => close(edit db))
+  expect not is_allowed(
+    "",
+    now: deadline - 1ms,
+    before: four_elections(voted: ["ann", "bo"]),
+    db => close(edit db),
+  )
 }
 
 test "an election is only closed early if nobody or everybody has voted" {
   four: [Str] = ["ann", "bo", "cy", "di"]
   (ballots, is_enough) = each((0, true), (1, false), (2, false), (3, false), (4, true))
   (voted, now) = (four[..ballots], deadline - 1ms)
-  expect is_allowed("ann", officer, now, roll: four, voted: voted, db => close(edit db))
-    == is_enough
-  expect is_allowed("ann", officer, now, roll: voted, voted: voted, db => close(edit db))
-  expect is_allowed("ann", officer, deadline, roll: four, voted: voted, db => close(edit db))
+  (of_four, complete) =
+    (four_elections(roll: four, voted: voted), four_elections(roll: voted, voted: voted))
+  expect is_allowed("ann", officer, now, of_four, db => close(edit db)) == is_enough
+  expect is_allowed("ann", officer, now, complete, db => close(edit db))
+  expect is_allowed("ann", officer, deadline, of_four, db => close(edit db))
 }
 
 test "a change can't close early by dropping those who haven't voted" {
@@ -222,7 +256,7 @@ test "the record is never rewritten" {
 
 test "an open election and its roll don't change off the record" {
   is_closing = each(true, false)
-  expect not is_allowed("ann", officer, voted: [], db => {
+  expect not is_allowed("ann", officer, before: four_elections(voted: []), db => {
     db.record.remove(("open", 1))
     if is_closing { close(edit db) } else { add_cy(edit db) }
   })
@@ -248,31 +282,33 @@ test "a paper voter on an open roll isn't taken off or replaced" {
   expect not is_allowed(
     "ann",
     officer,
-    on_paper: ["101"],
+    before: with_paul(),
     db => db.paper_roll.remove(("open", "101")),
   )
-  expect not is_allowed("ann", officer, on_paper: ["101"], db => put_paper_voter(edit db, "101"))
+  expect not is_allowed("ann", officer, before: with_paul(), db => put_paper_voter(edit db, "101"))
 }
 
 test "an election with a paper voter isn't closed early, or straight from its closing time" {
   voted: [Str] = each([], ["ann", "bo"])
   now = each(deadline - 1ms, deadline)
-  expect not is_allowed("ann", officer, now, voted: voted, on_paper: ["101"], db => close(edit db))
-}
-
-fn set_phase(edit db: State, phase: Phase, id: Str = "open") {
-  db.elections.put(id, Election { ..open_board(), phase })
+  expect not is_allowed(
+    "ann",
+    officer,
+    now,
+    before: four_elections(voted: voted, on_paper: ["101"]),
+    db => close(edit db),
+  )
 }
 
 test "a paper count begins only at the closing time, and only with a paper voter" {
   counting = Phase.counting(deadline)
-  expect is_allowed("", now: deadline, on_paper: ["101"], db => set_phase(edit db, counting))
+  expect is_allowed("", now: deadline, before: with_paul(), db => set_phase(edit db, counting))
   expect not is_allowed("", now: deadline, db => set_phase(edit db, counting))
   expect not is_allowed(
     "ann",
     officer,
     deadline - 1ms,
-    on_paper: ["101"],
+    before: with_paul(),
     db => set_phase(edit db, counting),
   )
 }
@@ -296,10 +332,15 @@ test "only officers tick, only during the paper count, and only its voters" {
   expect is_allowed("ann", officer, db => tick(edit db, "101"))
   expect not is_allowed("ann", db => tick(edit db, "101"))
   expect not is_allowed("ann", officer, db => tick(edit db, "999"))
-  expect not is_allowed("ann", officer, on_paper: ["101"], db => tick(edit db, "101", "open"))
+  expect not is_allowed("ann", officer, before: with_paul(), db => tick(edit db, "101", "open"))
   expect is_allowed("ann", officer, db => tick(edit db, "ann@x.org"))
   expect not is_allowed("ann", db => tick(edit db, "ann@x.org"))
-  expect not is_allowed("ann", officer, roll: ["bo", "cy"], db => tick(edit db, "cy@x.org"))
+  expect not is_allowed(
+    "ann",
+    officer,
+    before: four_elections(roll: ["bo", "cy"]),
+    db => tick(edit db, "cy@x.org"),
+  )
   expect not is_allowed("ann", officer, db => tick(edit db, "ann@x.org", "open"))
 }
 
@@ -335,16 +376,16 @@ fn revise(edit db: State, number: Int, written: Written, revision: Int) {
 }
 
 test "a sheet's revision shows for good that it was corrected" {
-  was = Sheet { written: :spoiled, counted: none, revision: 1 }
+  corrected = counted_so_far(first_sheet: Sheet { written: :spoiled, counted: none, revision: 1 })
   other = Written.marked(ballot_for(0, []))
-  expect is_allowed("ann", officer, first_sheet: was, db => revise(edit db, 1, other, 2))
+  expect is_allowed("ann", officer, before: corrected, db => revise(edit db, 1, other, 2))
   expect not is_allowed(
     "ann",
     officer,
-    first_sheet: was,
+    before: corrected,
     db => revise(edit db, 1, other, each(0, 1)),
   )
-  expect not is_allowed("ann", officer, first_sheet: was, db => revise(edit db, 1, :spoiled, 2))
+  expect not is_allowed("ann", officer, before: corrected, db => revise(edit db, 1, :spoiled, 2))
   expect not is_allowed("ann", officer, db => revise(edit db, 4, other, each(-1, 1)))
 }
 
@@ -357,7 +398,12 @@ test "officers sign for themselves, on the record, for as many sheets as ticks" 
   expect is_allowed("ann", officer, db => sign(edit db, "ann"))
   expect not is_allowed("ann", db => sign(edit db, "ann"))
   expect not is_allowed("bo", officer, db => sign(edit db, "ann"))
-  expect not is_allowed("ann", officer, ticked: ["101"], db => sign(edit db, "ann"))
+  expect not is_allowed(
+    "ann",
+    officer,
+    before: counted_so_far(ticked: ["101"]),
+    db => sign(edit db, "ann"),
+  )
   expect not is_allowed("ann", officer, db => {
     db.record.remove(("counting", 1))
     sign(edit db, "ann")
@@ -365,25 +411,25 @@ test "officers sign for themselves, on the record, for as many sheets as ticks" 
 }
 
 test "only a second, different officer's signature leads to a result" {
-  expect is_allowed("bo", officer, signer: "ann", db => sign(edit db, "ann", "bo"))
+  ann_signed = counted_so_far(signer: "ann")
+  expect is_allowed("bo", officer, before: ann_signed, db => sign(edit db, "ann", "bo"))
   expect not is_allowed("bo", officer, db => sign(edit db, "ann", "bo"))
   expect not is_allowed(
     "ann",
     officer,
-    signer: "ann",
+    before: ann_signed,
     db => sign(edit db, "ann", each("ann", "bo")),
   )
   expect not is_allowed(
     "bo",
     officer,
-    signer: "ann",
-    ticked: ["101"],
+    before: counted_so_far(signer: "ann", ticked: ["101"]),
     db => sign(edit db, "ann", "bo"),
   )
   expect not is_allowed(
     "bo",
     officer,
-    signer: "ann",
+    before: ann_signed,
     db => db.elections.put("counting", closed_board()),
   )
   expect is_allowed("", db => db.elections.put("signed", closed_board()))
@@ -391,8 +437,9 @@ test "only a second, different officer's signature leads to a result" {
 }
 
 test "no signature outlasts a change to a tick or a sheet, and the change can't go unnoticed" {
-  expect is_allowed("bo", officer, signer: "ann", db => tick(edit db, "101"))
-  expect not is_allowed("bo", officer, signer: "ann", db => {
+  ann_signed = counted_so_far(signer: "ann")
+  expect is_allowed("bo", officer, before: ann_signed, db => tick(edit db, "101"))
+  expect not is_allowed("bo", officer, before: ann_signed, db => {
     if each(true, false) { tick(edit db, "101") } else { put_sheet(edit db, 4) }
     sign(edit db, "ann")
   })
