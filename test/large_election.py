@@ -115,30 +115,39 @@ def signed_in_admin():
     raise SystemExit("The server didn't start.")
 
 
+def eight_at_a_time(work, items):
+    with concurrent.futures.ThreadPoolExecutor(8) as pool:
+        return list(pool.map(work, items))
+
+
 def seconds_from_now(seconds):
     return time.strftime("%Y-%m-%dT%H:%M:%SZ", time.gmtime(time.time() + seconds))
 
 
+def add_addresses(admin, election, addresses):
+    assert admin.call("roll/add", id=election, pasted="\n".join(addresses)) == len(addresses)
+
+
 def add_postal_voters(admin, election):
+    """Adds one for each sheet, half of them by address, and one more whose envelope never comes."""
     lines = [f"p{number}\tPensioner {number}" for number in range(len(BY_POST), SHEETS + 1)]
     assert admin.call("roll/add_on_paper", id=election, pasted="\n".join(lines)) == len(lines)
-    assert admin.call("roll/add", id=election, pasted="\n".join(BY_POST)) == len(BY_POST)
+    add_addresses(admin, election, BY_POST)
 
 
-def open_election(admin, roll, seconds):
+def draft_election(admin):
     election = admin.call("elections/create", details={"title": "Assembly", "seats": SEATS})
     for number, size in enumerate(LIST_SIZES):
         candidates = [{"id": place, "name": f"Candidate {number}.{place}"} for place in range(size)]
         entry = {"association": f"Union {number}", "short_name": f"U{number}", "candidates": candidates}
         admin.call("lists/add", id=election, list=entry)
 
-    if roll:
-        assert admin.call("roll/add", id=election, pasted="\n".join(roll)) == len(roll)
-    else:
-        add_postal_voters(admin, election)
+    return election
+
+
+def open_voting(admin, election, seconds):
     contest = admin.call("elections/overview", id=election)["contest"]
     admin.call("polls/open", id=election, seen=contest, closes_at=seconds_from_now(seconds))
-    return election
 
 
 # Each candidate is here twice, so that a sample can double them and no more.
@@ -217,10 +226,10 @@ def close_early(admin, election, status=200):
     return admin.call("closing/close_early", status, id=election, revision=revision)
 
 
-def sheet_of(number):
+def sheet_of(envelope):
     """Many break the limits, and some are spoiled."""
-    dice = random.Random(f"sheet {number}")
-    if number % 50 == 0:
+    dice = random.Random(f"sheet {envelope}")
+    if envelope % 50 == 0:
         return "spoiled"
     names = dice.choices(dice.choice([POSSIBLE_VOTES, POSSIBLE_VOTES[:80]]), k=dice.choice([0, 60, 100, 130]))
     return {"marked": {"list": dice.choice([None, 12, 12, 12, 12, *range(12)]), "votes": names}}
@@ -247,50 +256,57 @@ def appoint_officer(admin):
     admin.call("people/set_role", id=account["id"], role="officer")
 
 
-def count_paper(admin, election, turnout):
-    """Two officers work at once."""
-    officers = [admin, Browser(TOO_MANY + 1)]
-    officers[1].call("account/sign_in", email=OFFICER, password=PASSWORD)
-    wait_for(admin, election, "counting")
+def enter_envelopes(officers, election):
+    """Both officers work at once. Returns the number that each envelope's sheet was given."""
 
-    def enter(number):
-        voter = BY_POST[number] if number < len(BY_POST) else f"P{number}"
-        officers[number % 2].call("ticks/set", id=election, address_or_number=voter, has_come=True)
-        return officers[number % 2].call("sheets/enter", id=election, written=sheet_of(number))
+    def enter(envelope):
+        officer = officers[envelope % 2]
+        voter = BY_POST[envelope] if envelope < len(BY_POST) else f"P{envelope}"
+        officer.call("ticks/set", id=election, address_or_number=voter, has_come=True)
+        return officer.call("sheets/enter", id=election, written=sheet_of(envelope))
 
-    with concurrent.futures.ThreadPoolExecutor(8) as desks:
-        numbers = list(desks.map(enter, range(SHEETS)))
+    numbers = eight_at_a_time(enter, range(SHEETS))
     assert sorted(numbers) == list(range(1, SHEETS + 1))
-    envelopes = admin.call("ticks/list", id=election, query={"page": SHEETS})
-    assert (envelopes["total"], envelopes["rows"][-1]["address_or_number"]) == (SHEETS + 1, max(BY_POST))
-    if turnout:
+    return numbers
+
+
+def check_ticks(admin, election, turnout):
+    last_page = admin.call("ticks/list", id=election, query={"page": SHEETS})
+    assert (last_page["total"], last_page["rows"][-1]["address_or_number"]) == (SHEETS + 1, max(BY_POST))
+    if turnout:  # Someone who has voted online is refused.
         admin.call("ticks/set", 400, id=election, address_or_number=ADDRESSES[0], has_come=True)
+
+
+def check_sheet_search(admin, election, numbers):
     [found] = admin.call("sheets/list", id=election, query={"search": "1,500"})["rows"]
     assert (found["number"], found["written"]) == (1_500, sheet_of(numbers.index(1_500)))
 
-    # Each odd sheet is corrected and put back, and each fourth is deleted and entered anew.
-    def amend(number):
-        written, sheet = sheet_of(number), {"id": election, "number": numbers[number]}
-        if numbers[number] % 2 == 1:
+
+def amend_sheets(admin, election, numbers):
+    """Each odd sheet is corrected and put back, and each fourth is deleted and entered anew."""
+
+    def amend(envelope):
+        written, number = sheet_of(envelope), numbers[envelope]
+        if number % 2 == 1:
             other = {"marked": {"list": None, "votes": []}} if written == "spoiled" else "spoiled"
             for revision, version in enumerate([other, written]):
-                admin.call("sheets/correct", **sheet, revision=revision, written=version)
-        elif numbers[number] % 4 == 0:
-            admin.call("sheets/delete", **sheet, revision=0)
-            for _ in range(2):
-                admin.call("sheets/enter", id=election, written=written, dialog_attempt=number)
+                admin.call("sheets/correct", id=election, number=number, revision=revision, written=version)
+        elif number % 4 == 0:
+            admin.call("sheets/delete", id=election, number=number, revision=0)
+            for _ in range(2):  # The second is a retry, which saves nothing.
+                admin.call("sheets/enter", id=election, written=written, dialog_attempt=envelope)
 
-    with concurrent.futures.ThreadPoolExecutor(8) as desks:
-        list(desks.map(amend, range(SHEETS)))
-    progress = officers[1].call("signing/progress", id=election)
+    eight_at_a_time(amend, range(SHEETS))
+
+
+def check_progress(progress):
+    """This is the second officer's, who made half the ticks and sheets, and amended none."""
     assert progress["corrected"] == list(range(1, SHEETS + 1, 2))
     assert progress["deleted"] == list(range(4, SHEETS + 1, 4))
     assert progress["own_changes"] == SHEETS
 
-    for officer in officers:
-        officer.call("signing/sign", id=election, revision=progress["revision"])
 
-    overview = wait_for(admin, election, "closed")
+def check_paper_result(overview, turnout):
     outcome = overview["phase"]["closed"]
     marked = [after_striking(sheet["marked"]) for sheet in map(sheet_of, range(SHEETS)) if sheet != "spoiled"]
     check_votes(outcome["count"], [ballot_of(number) for number in range(turnout)] + marked)
@@ -299,13 +315,31 @@ def count_paper(admin, election, turnout):
     assert (outcome["paper"]["sheets"], outcome["paper"]["spoiled"]) == (SHEETS, SHEETS - len(marked))
 
 
+def count_paper(admin, election, turnout):
+    """Takes an election with `turnout` online ballots from its closing time to its result."""
+    officer = Browser(TOO_MANY + 1)
+    officer.call("account/sign_in", email=OFFICER, password=PASSWORD)
+    wait_for(admin, election, "counting")
+
+    numbers = enter_envelopes([admin, officer], election)
+    check_ticks(admin, election, turnout)
+    check_sheet_search(admin, election, numbers)
+
+    amend_sheets(admin, election, numbers)
+    progress = officer.call("signing/progress", id=election)
+    check_progress(progress)
+
+    for signer in (admin, officer):
+        signer.call("signing/sign", id=election, revision=progress["revision"])
+    check_paper_result(wait_for(admin, election, "closed"), turnout)
+
+
 def raise_turnout(admin, election, other_election, turnout):
     """Keeps the closing time two minutes ahead, so that it's never long to wait for."""
     for first in range(admin.call("elections/overview", id=election)["ballots"], turnout, 1_000):
         admin.call("roll/add", id=election, pasted="\n".join(ADDRESSES[first : first + 1_000]))
         admin.call("polls/extend", id=election, closes_at=seconds_from_now(120))
-        with concurrent.futures.ThreadPoolExecutor(8) as voters:
-            list(voters.map(lambda number: vote(number, election, other_election), range(first, first + 1_000)))
+        eight_at_a_time(lambda number: vote(number, election, other_election), range(first, first + 1_000))
 
 
 def copy_with_paper_voters(relay, election, turnout):
@@ -316,12 +350,20 @@ def copy_with_paper_voters(relay, election, turnout):
 def hold_election(relay):
     with serving(relay, "data") as admin:
         appoint_officer(admin)
-        count_paper(admin, open_election(admin, [], seconds=5), turnout=0)
+        by_post = draft_election(admin)
+        add_postal_voters(admin, by_post)
+        open_voting(admin, by_post, seconds=5)
+        count_paper(admin, by_post, turnout=0)
 
-        other_election = open_election(admin, ADDRESSES[:OTHER_ROLL], seconds=86_400)
+        other_election = draft_election(admin)
+        add_addresses(admin, other_election, ADDRESSES[:OTHER_ROLL])
+        open_voting(admin, other_election, seconds=86_400)
         search = {"search": "number3999", "sort": "name"}
         assert admin.call("roll/list", id=other_election, query=search)["total"] == 11
-        election = open_election(admin, ADDRESSES[:1], seconds=60)
+
+        election = draft_election(admin)
+        add_addresses(admin, election, ADDRESSES[:1])
+        open_voting(admin, election, seconds=60)
 
     for turnout in TURNOUTS:
         with serving(relay, "data") as admin:
