@@ -5,8 +5,9 @@ import server/scenarios { TestClient }
 import ../share/ballot { Ballot, Vote }
 import ./account { signed_in }
 import ./main { play }
+import ./people { appointed }
 import ./record
-import ./samples { at_paper_count, opened_with_paper, sheet_for, with_thirteen_on_paper }
+import ./samples { at_paper_count, opened_with_paper, sheet_for }
 import ./signing { signature }
 import ./ticks
 
@@ -122,7 +123,10 @@ test "sheets are listed with the newest first, and a search finds just that numb
 
 test "two saves from one dialog that arrive at once give one sheet, and cancel no later signature" {
   play(() => {
-    (id, olga, _) = at_paper_count(with_thirteen_on_paper)
+    // A short scene leaves time to try more orders.
+    (olga, _) = appointed("olga", :officer)
+    id = opened_with_paper(olga, Clock.now() + 1m)
+    scenarios.wait(2m)
     _ = olga.send(Server.ticks.set(id, "101", true))
     save = Server.sheets.enter(id, :spoiled, dialog_attempt: 7)
     simulate(only: [], () => {
